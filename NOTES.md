@@ -1,0 +1,27 @@
+# Notes
+
+## Open questions
+- **What if a holder can't be reached?** The brief only has holders offer their own posts. Here a coordinator may also offer a post on its holder's behalf, to anyone including themselves, and the relief still has to accept. A coordinator may also stand someone down from any post but the top one.
+- **Does the center ever close?** The brief says that the top post can't be left empty, so it doesn't. There's one chart, and between emergencies it shrinks back to a duty officer.
+- **May one person hold several posts?** Here they may, and their load is the sum.
+- **Who reads a briefing note?** It may name casualties or give a door code, so here it's not for the whole center (rule 9).
+
+## Rules that must always hold
+1. Every open task has exactly one person who answers for it: the holder of its post, or else the holder of the nearest filled post above.
+2. The top post is never empty, and can't be removed or put under another.
+3. Two people never hold one post at once.
+4. Nobody is put in a post by someone else. They take an empty one, or accept one that's on offer to them, and until then its holder keeps it.
+5. Only its holder or a coordinator can offer a post or empty it.
+6. Only whoever answers for a task can finish it. No task is ever deleted.
+7. Only a coordinator changes the chart, and every post on it leads up to the top post.
+8. Everyone who holds a post can sign in.
+9. A post's briefings are read only by whoever answers for it, the relief that it's on offer to, and coordinators.
+10. Nothing in the log is ever changed or removed.
+
+## Who may see and do what
+| Person | Sees | Does |
+|-|-|-|
+| A visitor | Only the sign-in form | Nothing. People join by invitation |
+| A responder | The chart, every task, everyone's load and the log | Takes empty posts, offers or steps down from their own, and answers offers. Adds a task to any post, and a note to any task. Finishes the tasks that they answer for |
+| A coordinator | Also every briefing, and people's email addresses | Also opens the center, draws the chart, changes any task, arranges anyone's relief, and invites or disables responders |
+| An admin | The same | Also gives out roles |
