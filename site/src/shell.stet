@@ -1,0 +1,55 @@
+// The frame around the screens that need an account.
+import avatar { Avatar }
+import icons { Icon }
+import router
+import widgets/dialog
+import widgets/menus
+import widgets/toasts
+import ../../src/account
+import ../../src/board
+import ./layout { Layout }
+
+pub view Shell(children: view()) in Layout {
+  live name = await Server.account.my_name()
+  live is_coordinator = await Server.account.is_coordinator()
+  live in_charge = await Server.board.in_charge()
+
+  task live { await Server.follow_changes() }
+
+  <div class="shell">
+    <header>
+      <a class="brand" href="/"><Icon name={icons.radio_tower}/>"Duties Follow the Post"</a>
+      <nav aria-label="Main">
+        <a href="/" aria-current={current_if("")}>
+          <Icon name={icons.clipboard_check}/>"My duties"
+        </a>
+        if @is_coordinator {
+          <a href="/people" aria-current={current_if("people")}>
+            <Icon name={icons.users}/>"People"
+          </a>
+        }
+      </nav>
+      <div class="row">
+        if @in_charge is some(top) {
+          <p class="in-charge wide-only"><small>"{top.post_title} "</small>{top.name}</p>
+        }
+        <AccountMenu name={@name}/>
+      </div>
+    </header>
+    children()
+  </div>
+  <dialog.ConfirmDialog/>
+  <toasts.ToastList/>
+}
+
+fn current_if(section: Str) -> Str? {
+  if (router.segments().first() else "") == section { "page" } else { none }
+}
+
+view AccountMenu(name: Str) {
+  <menus.Menu class="ghost account-button" aria-label="Account menu for {name}">
+    view label() { <Avatar name={name}/> }
+    <menus.MenuLink href="/account">"Your account"</menus.MenuLink>
+    <menus.MenuItem on.click={Server.sign_out("/")}>"Sign out"</menus.MenuItem>
+  </menus.Menu>
+}

@@ -1,0 +1,30 @@
+// The rules that every change to the saved data has to follow, whichever mutation made it. If one
+// is broken, nothing is saved. NOTES.md has them in plain words.
+import server/saved_state { Tx }
+import ./post { top_id }
+import ./roles { Role }
+import ./state { State }
+
+fn is_coordinator(tx: Tx) -> Bool { tx.role >= Role.coordinator.rank() }
+
+pub fn guard_names(before: State, after: State, edit tx: Tx) {
+  only_own_name = after.names.all_changes(before.names, (id, _, _) => id == tx.user_id)
+  tx.guard_rule(
+    "only a coordinator can set someone else's name",
+    only_own_name or is_coordinator(tx),
+  )
+}
+
+pub fn guard_chart(before: State, after: State, edit tx: Tx) {
+  top_stays = after.posts.all_changes(before.posts, (id, _, new_post) => {
+    id != top_id or new_post?.holder is not none
+  })
+
+  tx.guard_rule("the top post is never emptied or removed", top_stays)
+
+  is_same_chart = after.posts.all_changes(before.posts, (_, old_post, new_post) => {
+    old_post?.title == new_post?.title and old_post?.parent_id == new_post?.parent_id
+  })
+
+  tx.guard_rule("only a coordinator changes the chart", is_same_chart or is_coordinator(tx))
+}
