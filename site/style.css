@@ -7,6 +7,7 @@
 .in-charge { display: grid; margin: 0; line-height: 1.2; text-align: end; font-weight: 600 }
 .in-charge small { font-weight: 400; color: var(--muted-foreground) }
 .account-button { padding: 0; border-radius: 50% }
+main.reading { max-width: 56rem; margin-inline: auto; width: 100% }
 .opening { width: 100%; max-width: 30rem; margin: 8vh auto 0 }
 .opening > svg { width: 2.5rem; height: 2.5rem; color: var(--primary-text) }
 

@@ -28,3 +28,11 @@ pub fn guard_chart(before: State, after: State, edit tx: Tx) {
 
   tx.guard_rule("only a coordinator changes the chart", is_same_chart or is_coordinator(tx))
 }
+
+pub fn guard_log(before: State, after: State, edit tx: Tx) {
+  is_only_added_to = after.log.all_old_rows(before.log, _ => false)
+  tx.guard_rule("nothing in the log is changed or removed", is_only_added_to)
+
+  is_signed = after.log.all_new_values(before.log, entry => entry.user_id, id => id == tx.user_id)
+  tx.guard_rule("nothing is logged in someone else's name", is_signed)
+}

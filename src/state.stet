@@ -3,6 +3,7 @@
 import server/members
 import server/saved_state
 import server/store
+import ./entry { Entry, EntryIndexes }
 import ./post { Post }
 import ./roles { Role }
 import ./rules
@@ -14,7 +15,8 @@ pub type UserName = Text
 pub type State {
   // By user id. Show these to others, and not email addresses.
   pub names: store.Table<Text, UserName> = store.Table(),
-  pub posts: store.Table<Text, Post> = store.Table(),  // by id
+  pub posts: store.Table<Text, Post> = store.Table(),                               // by id
+  pub log: store.Table<Text, Entry, store.InMemory, EntryIndexes> = store.Table(),  // oldest first
 }
 
 pub State is store.Tables
@@ -38,9 +40,10 @@ pub State is saved_state.Stored {
 
   fn rules(before: State, after: State, edit tx: saved_state.Tx) {
     // A new table won't compile until it's listed here, as a reminder to give it a rule.
-    State { names: _, posts: _ } = after
+    State { names: _, posts: _, log: _ } = after
 
     rules.guard_names(before, after, edit tx)
     rules.guard_chart(before, after, edit tx)
+    rules.guard_log(before, after, edit tx)
   }
 }

@@ -1,0 +1,30 @@
+// Entries from the log, one under another.
+import icons { Icon }
+import locale
+import ../../src/entry { Topic }
+import ../../src/logbook { Line }
+
+pub view Timeline(lines: [Line]) {
+  <ol class="timeline">
+    for line in lines {
+      <li>
+        <span class="mark {line.topic.name}"><Icon name={icon_for(line.topic)}/></span>
+        <div>
+          <p class="deed"><strong>{line.name}</strong>" {line.deed}"</p>
+          if not line.remark.is_empty() { <p class="remark">{line.remark}</p> }
+        </div>
+        <small class="muted">{day_and_time(line.at)}</small>
+      </li>
+    }
+  </ol>
+}
+
+pub fn day_and_time(at: Moment) -> Text {
+  "{locale.moment_date(at, :month_and_day)}, {locale.moment_time(at)}"
+}
+
+table icon_for(topic: Topic) -> icons.Drawing {
+  :staffing => icons.arrow_right_left
+  :task     => icons.clipboard_check
+  :chart    => icons.network
+}

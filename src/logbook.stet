@@ -1,0 +1,46 @@
+// The record of who did what, and when.
+import server/backend { Tx, User }
+import ./account
+import ./entry { Entry, Topic }
+import ./state { State }
+
+// Logs something that the caller has done to a post or a task.
+pub fn record(
+  edit db: State,
+  edit tx: Tx,
+  topic: Topic,
+  subject_id: Str,
+  deed: Str,
+  remark: Str = "",
+) {
+  name = account.name_of(db, tx.user_id)
+  logged = Entry { at: tx.now, user_id: tx.user_id, name, topic, deed, remark, subject_id }
+  db.log.insert(tx.new_id(), logged)
+}
+
+pub data Line { key id: Text, at: Moment, name: Text, topic: Topic, deed: Text, remark: Text }
+
+// `next` is what to pass as `before` for the following page, if there is one.
+pub data LogPage { lines: List<Line>, next: Text? }
+
+const page_size = 50
+
+fn line_for(id: Str, logged: Entry) -> Line {
+  Entry { at, name, topic, deed, remark, .. } = logged
+  Line { id, at, name, topic, deed, remark }
+}
+
+// Gives the newest entries first, on one topic or on all of them.
+export query page(_: User, db: State, topic: Topic?, before: Text?) -> LogPage {
+  cursor = before else ""
+  found = if topic is some(chosen) {
+    db.log
+      .all_with_key(it => it.topic, chosen.name)
+      .reversed()
+      .page(cursor, page_size, (id, logged) => some(line_for(id, logged)))
+  } else {
+    db.log.all().reversed().page(cursor, page_size, (id, logged) => some(line_for(id, logged)))
+  }
+
+  LogPage { lines: found.items, next: found.next }
+}
