@@ -1,14 +1,123 @@
 // How coordinators draw up the chart.
-import calls
+import calls { Edit, Seen }
+import unicode
 import server/backend { Staff, Tx }
+import ./access
+import ./account
+import ./board { PostName }
 import ./logbook
-import ./post { Holder, Post, PostTitle, top_id }
+import ./outline
+import ./post { Holder, Post, PostDetails, PostTitle, top_id }
 import ./state { State }
 
 // The top post can't be empty, so whoever opens the center is its first holder.
 export mutation open_center(staff: Staff, edit db: State, edit tx: Tx, title: PostTitle) {
   if db.posts.has(top_id) { fail calls.invalid("The center is already open.") }
   holder = Holder { user_id: staff.id, since: tx.now }
-  db.posts.insert(top_id, Post { title: title, parent_id: none, holder })
+  db.posts.insert(top_id, Post { details: PostDetails { title }, parent_id: none, holder })
   logbook.record(edit db, edit tx, :staffing, top_id, "opened the center as {title}")
+}
+
+export mutation add(
+  _: Staff,
+  edit db: State,
+  edit tx: Tx,
+  parent_id: Text,
+  details: PostDetails,
+) -> Text {
+  parent = access.post(db, parent_id)
+  id = tx.new_id()
+  check_title_is_free(db, id, details.title)
+  db.posts.insert(id, Post { details, parent_id, position: next_position(db, parent_id) })
+  logbook.record(edit db, edit tx, :chart, id, "added {details.title} under {parent.details.title}")
+  id
+}
+
+export mutation update(
+  _: Staff,
+  edit db: State,
+  edit tx: Tx,
+  id: Text,
+  change: Edit<PostDetails>,
+) -> PostDetails {
+  saved = access.post(db, id)
+  details = change.over(saved.details)
+  if details == saved.details { return details }
+  check_title_is_free(db, id, details.title)
+  db.posts.put(id, Post { ..saved, details })
+
+  deed = if details.title == saved.details.title {
+    "changed what {details.title} is for"
+  } else {
+    "renamed {saved.details.title} to {details.title}"
+  }
+
+  logbook.record(edit db, edit tx, :chart, id, deed)
+  details
+}
+
+// Puts a post, with all that's under it, before another of its new parent's posts, or else last.
+export mutation move(
+  _: Staff,
+  edit db: State,
+  edit tx: Tx,
+  id: Text,
+  parent_id: Text,
+  before_id: Text?,
+) {
+  (saved, parent) = (access.post(db, id), access.post(db, parent_id))
+  if id == top_id { fail calls.invalid("The top post stays at the top.") }
+  if outline.is_within(db, parent_id, id) {
+    fail calls.invalid(
+      "{saved.details.title} can't report to itself, or to a post that's under it."
+    )
+  }
+
+  var siblings = outline.children(db, parent_id).filter(other => other != id)
+  siblings.insert(siblings.find_where(other => other == before_id) else siblings.size, id)
+  db.posts.put(id, Post { ..saved, parent_id })
+  for position, sibling_id in siblings {
+    _ = db.posts.update(sibling_id, sibling => { sibling.position = position })
+  }
+
+  if saved.parent_id != parent_id {
+    deed = "moved {saved.details.title} under {parent.details.title}"
+    logbook.record(edit db, edit tx, :chart, id, deed)
+  }
+}
+
+// What was under the post passes to the one above it. Only an empty post can go, so nobody's duties
+// change.
+export mutation remove(_: Staff, edit db: State, edit tx: Tx, seen: Seen<PostName>) {
+  id = seen.value.id
+  saved = access.post(db, id)
+  seen.check_unchanged(PostName { id, title: saved.details.title })
+  parent_id = saved.parent_id else fail calls.invalid("The top post can't be removed.")
+  if saved.holder is some(holder) {
+    name = account.name_of(db, holder.user_id)
+    fail calls.invalid("{name} holds {saved.details.title}. Only an empty post can be removed.")
+  }
+
+  for child_id in outline.children(db, id) {
+    child = access.post(db, child_id)
+    db.posts.put(child_id, Post { ..child, parent_id, position: next_position(db, parent_id) })
+  }
+
+  db.posts.remove(id)
+  logbook.record(edit db, edit tx, :chart, id, "removed {saved.details.title}")
+}
+
+fn next_position(db: State, parent_id: Str) -> Int {
+  siblings = db.posts.all_with_key(it => it.parent, parent_id)
+  (siblings.map(row => row.value().position).max() else 0) + 1
+}
+
+// People choose a post by its title, so no two may look the same.
+fn check_title_is_free(db: State, id: Str, title: Str) {
+  wanted = unicode.name_key(title)
+  for row in db.posts.all() {
+    if row.key() != id and unicode.name_key(row.value().details.title) == wanted {
+      fail calls.invalid("Another post already has that title.", field: "title")
+    }
+  }
 }

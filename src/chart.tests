@@ -1,7 +1,13 @@
 import test_tabs { css }
-import server/scenarios { becomes_true }
+import server/scenarios { TestClient, becomes_true }
 import ./account { joined, signed_in }
+import ./helpers { add_post, last_logged }
 import ./main { play }
+
+// The chart, with a dash for each level that a post is below the top.
+fn drawn(client: TestClient) -> List<Text> {
+  client.send(Server.board.posts()).map(post => "{"-".repeat(post.depth)}{post.title}")
+}
 
 test "whoever opens the center holds its top post" with scenarios, test_tabs {
   play(() => {
@@ -18,5 +24,61 @@ test "only a coordinator opens the center, and only once" with scenarios {
     expect joined("Ann").send(opening) fails e and e.kind is :forbidden
     signed_in("admin").send(opening)
     expect signed_in("admin").send(opening) fails e and e.message == "The center is already open."
+  })
+}
+
+test "a post moves with all that's under it, to the place that was asked for" with scenarios {
+  play(() => {
+    center = helpers.open_center()
+    admin = center.admin
+    _ = add_post(admin, center.logistics, "Fuel")
+    admin.send(Server.chart.move(center.shelter, center.logistics, none))
+    expect last_logged(admin) == "Admin moved Shelter Lead under Logistics"
+    admin.send(Server.chart.move(center.logistics, top_id, center.operations))
+    expect drawn(admin)
+      == ["Duty Officer", "-Logistics", "--Fuel", "--Shelter Lead", "---Kitchen", "-Operations"]
+  })
+}
+
+test "no move makes a loop, or puts a post above the top one" with scenarios {
+  play(() => {
+    center = helpers.open_center()
+    for parent_id in [center.operations, center.kitchen] {
+      expect center.admin.send(Server.chart.move(center.operations, parent_id, none)) fails e
+        and e.message == "Operations can't report to itself, or to a post that's under it."
+    }
+
+    expect center.admin.send(Server.chart.move(top_id, center.logistics, none)) fails e
+      and e.message == "The top post stays at the top."
+  })
+}
+
+test "removing a post leaves those under it on the chart" with scenarios {
+  play(() => {
+    center = helpers.open_center()
+    admin = center.admin
+    admin.send(Server.chart.remove(Seen.of(PostName {
+      id: center.operations,
+      title: "Operations",
+    })))
+
+    expect drawn(admin) == ["Duty Officer", "-Logistics", "-Shelter Lead", "--Kitchen"]
+    expect admin.send(Server.chart.add(center.operations, PostDetails { title: "Roads" })) fails e
+      and e.message == "That post is no longer on the chart."
+    expect admin.send(Server.chart.remove(Seen.of(PostName {
+      id: top_id,
+      title: "Duty Officer",
+    }))) fails e and e.message == "The top post can't be removed."
+  })
+}
+
+test "no two posts have the same title" with scenarios {
+  play(() => {
+    center = helpers.open_center()
+    refusal = "Another post already has that title."
+    expect add_post(center.admin, top_id, "shelter lead ") fails e and e.message == refusal
+    renaming = Edit.of(PostDetails { title: "Kitchen" }, PostDetails { title: "Logistics" })
+    expect center.admin.send(Server.chart.update(center.kitchen, renaming)) fails e
+      and e.message == refusal
   })
 }

@@ -1,6 +1,7 @@
 // The rules that every change to the saved data has to follow, whichever mutation made it. If one
 // is broken, nothing is saved. NOTES.md has them in plain words.
-import server/saved_state { Tx }
+import server/saved_state { Checks, Tx }
+import ./outline
 import ./post { top_id }
 import ./roles { Role }
 import ./state { State }
@@ -23,7 +24,9 @@ pub fn guard_chart(before: State, after: State, edit tx: Tx) {
   tx.guard_rule("the top post is never emptied or removed", top_stays)
 
   is_same_chart = after.posts.all_changes(before.posts, (_, old_post, new_post) => {
-    old_post?.title == new_post?.title and old_post?.parent_id == new_post?.parent_id
+    old_post?.details == new_post?.details
+      and old_post?.position == new_post?.position
+      and old_post?.parent_id == new_post?.parent_id
   })
 
   tx.guard_rule("only a coordinator changes the chart", is_same_chart or is_coordinator(tx))
@@ -35,4 +38,15 @@ pub fn guard_log(before: State, after: State, edit tx: Tx) {
 
   is_signed = after.log.all_new_values(before.log, entry => entry.user_id, id => id == tx.user_id)
   tx.guard_rule("nothing is logged in someone else's name", is_signed)
+}
+
+// A loop or a loose end has to go through a post that has changed, so only those are followed.
+pub fn guard_shape(before: State, after: State, edit checks: Checks) {
+  leads_to_top = after.posts.all_changes(before.posts, (id, _, new_post) => match new_post {
+    some(post) =>
+      (id == top_id) == (post.parent_id is none) and outline.is_within(after, id, top_id)
+    none => after.posts.count_by(it => it.parent, id) == 0
+  })
+
+  checks.guard_rule("every post leads up to the top post", leads_to_top)
 }

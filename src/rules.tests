@@ -2,7 +2,7 @@
 // a rule were weakened or removed.
 import server/saved_state
 import ./entry { Entry }
-import ./post { Holder, Post }
+import ./post { Holder, Post, PostDetails }
 
 fn held_by(user_id: Str) -> Holder { Holder { user_id, since: Moment.epoch() } }
 
@@ -11,10 +11,17 @@ fn logged_by(user_id: Str) -> Entry {
   Entry { at, user_id, name: "", topic: :chart, deed: "", remark: "", subject_id: top_id }
 }
 
-// Ann holds the top post.
+fn post_under(parent_id: Text?, holder: Holder? = none) -> Post {
+  Post { details: PostDetails { title: "A post" }, parent_id, holder }
+}
+
+// Ann holds the top post. Under it is "shelter", which Bo holds, and under that "kitchen", which is
+// empty.
 fn sample_state() -> State {
   var sample = State {}
-  sample.posts.insert(top_id, Post { title: "Top", parent_id: none, holder: held_by("ann") })
+  sample.posts.insert(top_id, post_under(none, held_by("ann")))
+  sample.posts.insert("shelter", post_under(top_id, held_by("bo")))
+  sample.posts.insert("kitchen", post_under("shelter"))
   sample.log.insert("1", logged_by("ann"))
   sample
 }
@@ -41,10 +48,16 @@ test "not even a coordinator can remove the top post" {
 }
 
 test "only a coordinator changes the chart" {
-  added = Post { title: "Media", parent_id: top_id }
-  expect broken_by("cora", db => db.posts.put("media", added)) == ""
-  expect broken_by("ann", db => db.posts.put("media", added))
-    == "only a coordinator changes the chart"
+  added = post_under(top_id)
+  id = each("media", "kitchen")
+  expect broken_by("cora", db => db.posts.put(id, added)) == ""
+
+  rule = "only a coordinator changes the chart"
+  expect broken_by("ann", db => db.posts.put(id, added)) == rule
+  expect broken_by("ann", db => db.posts.remove("kitchen")) == rule
+  expect broken_by("bo", db => _ =
+      db.posts.update("shelter", post => { post.details.title = "Chief" }))
+    == rule
 }
 
 test "the log is only added to, and each entry is its author's own" {
@@ -55,4 +68,15 @@ test "the log is only added to, and each entry is its author's own" {
   rule = "nothing in the log is changed or removed"
   expect broken_by("cora", db => db.log.put("1", logged_by("cora"))) == rule
   expect broken_by(each("ann", "cora"), db => db.log.remove("1")) == rule
+}
+
+test "the chart has no loop, loose end or second top" {
+  rule = "every post leads up to the top post"
+  parent_id = each("kitchen", "shelter", "nowhere")
+  expect broken_by("cora", db => db.posts.put("shelter", post_under(parent_id, held_by("bo"))))
+    == rule
+  expect broken_by("cora", db => db.posts.put("shelter", post_under(none, held_by("bo")))) == rule
+  expect broken_by("cora", db => db.posts.put(top_id, post_under("shelter", held_by("ann"))))
+    == rule
+  expect broken_by("cora", db => db.posts.remove("shelter")) == rule
 }

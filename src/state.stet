@@ -4,7 +4,7 @@ import server/members
 import server/saved_state
 import server/store
 import ./entry { Entry, EntryIndexes }
-import ./post { Post }
+import ./post { Post, PostIndexes }
 import ./roles { Role }
 import ./rules
 
@@ -15,7 +15,7 @@ pub type UserName = Text
 pub type State {
   // By user id. Show these to others, and not email addresses.
   pub names: store.Table<Text, UserName> = store.Table(),
-  pub posts: store.Table<Text, Post> = store.Table(),                               // by id
+  pub posts: store.Table<Text, Post, store.InMemory, PostIndexes> = store.Table(),  // by id
   pub log: store.Table<Text, Entry, store.InMemory, EntryIndexes> = store.Table(),  // oldest first
 }
 
@@ -45,5 +45,9 @@ pub State is saved_state.Stored {
     rules.guard_names(before, after, edit tx)
     rules.guard_chart(before, after, edit tx)
     rules.guard_log(before, after, edit tx)
+  }
+
+  fn invariants(before: State, after: State, edit checks: saved_state.Checks) {
+    rules.guard_shape(before, after, edit checks)
   }
 }

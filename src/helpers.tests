@@ -1,0 +1,39 @@
+// A small center for scenes to start from.
+import server/scenarios { TestClient }
+import ./account { signed_in }
+import ./chart
+import ./logbook
+import ./post { PostDetails, top_id }
+
+// The ids of these posts, of which only the first is filled, by the admin:
+//
+//     Duty Officer
+//       Operations
+//         Shelter Lead
+//           Kitchen
+//       Logistics
+pub data Center {
+  admin: TestClient,
+  operations: Text,
+  shelter: Text,
+  kitchen: Text,
+  logistics: Text,
+}
+
+pub fn open_center() -> Center {
+  admin = signed_in("admin")
+  admin.send(Server.chart.open_center("Duty Officer"))
+  operations = add_post(admin, top_id, "Operations")
+  shelter = add_post(admin, operations, "Shelter Lead")
+  kitchen = add_post(admin, shelter, "Kitchen")
+  Center { admin, operations, shelter, kitchen, logistics: add_post(admin, top_id, "Logistics") }
+}
+
+pub fn add_post(coordinator: TestClient, parent_id: Str, title: Str) -> Text {
+  coordinator.send(Server.chart.add(parent_id, PostDetails { title }))
+}
+
+pub fn last_logged(client: TestClient) -> Text {
+  line = copy client.send(Server.logbook.page(none, none)).lines[0]
+  "{line.name} {line.deed}"
+}
