@@ -2,7 +2,7 @@
 import server/backend { User }
 import ./account
 import ./outline
-import ./post { top_id }
+import ./post { PostTitle, Purpose, top_id }
 import ./state { State }
 
 pub data OnDuty { post_title: Text, name: Text }
@@ -15,10 +15,18 @@ export query in_charge(_: User, db: State) -> OnDuty? {
 
 pub data PostName { key id: Text, title: Text }
 
-pub data ChartPost { key id: Text, title: Text, purpose: Text, parent_id: Text?, depth: Int }
+pub data ChartPost {
+  key id: Text,
+  title: PostTitle,
+  purpose: Purpose,
+  parent_id: Text?,
+  depth: Int,
+}
+
+export query posts(_: User, db: State) -> List<ChartPost> { chart_posts(db) }
 
 // Every post, from the top down, with each one followed by those under it.
-export query posts(_: User, db: State) -> List<ChartPost> {
+pub fn chart_posts(db: State) -> List<ChartPost> {
   outline.in_order(db).map(placed => ChartPost {
     id: placed.id,
     title: placed.post.details.title,

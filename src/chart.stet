@@ -4,11 +4,14 @@ import unicode
 import server/backend { Staff, Tx }
 import ./access
 import ./account
-import ./board { PostName }
+import ./board { ChartPost, PostName }
 import ./logbook
 import ./outline
 import ./post { Holder, Post, PostDetails, PostTitle, top_id }
 import ./state { State }
+
+// This is the chart that everyone sees, but it keeps others off the editor's screen.
+export query to_edit(_: Staff, db: State) -> List<ChartPost> { board.chart_posts(db) }
 
 // The top post can't be empty, so whoever opens the center is its first holder.
 export mutation open_center(staff: Staff, edit db: State, edit tx: Tx, title: PostTitle) {
@@ -114,10 +117,14 @@ fn next_position(db: State, parent_id: Str) -> Int {
 
 // People choose a post by its title, so no two may look the same.
 fn check_title_is_free(db: State, id: Str, title: Str) {
-  wanted = unicode.name_key(title)
-  for row in db.posts.all() {
-    if row.key() != id and unicode.name_key(row.value().details.title) == wanted {
-      fail calls.invalid("Another post already has that title.", field: "title")
-    }
+  if is_title_taken(db, id, title) {
+    fail calls.invalid("Another post already has that title.", field: "title")
   }
+}
+
+pub fn is_title_taken(db: State, id: Str, title: Str) -> Bool {
+  wanted = unicode.name_key(title)
+  db.posts.all()
+    .to_list()
+    .any(((other_id, other)) => other_id != id and unicode.name_key(other.details.title) == wanted)
 }

@@ -82,3 +82,38 @@ test "no two posts have the same title" with scenarios {
       and e.message == refusal
   })
 }
+
+// ## Through the editor
+
+fn tree_row(title: Str) -> Text { css("[role=treeitem]", text: title) }
+
+test "a coordinator adds a post, renames it, moves it and removes it" with scenarios, test_tabs {
+  play(() => {
+    admin = helpers.open_center().admin
+    tab = admin.open_tab("/chart/edit")
+    tab.click(tree_row("Logistics"))
+    tab.type("New post under Logistics", "Feul")
+    tab.click("Add post")
+    tab.click(tree_row("Feul"))
+    tab.type("Title", "Fuel")
+    tab.click("Save")
+    expect last_logged(admin) == "Admin renamed Feul to Fuel"
+    expect drawn(admin)[4..] == ["-Logistics", "--Fuel"]
+
+    tab.press_in(css("[role=tree]"), "alt+shift+arrowleft")
+    expect drawn(admin)[4..] == ["-Logistics", "-Fuel"]
+
+    tab.click("Remove this post")
+    tab.click("Remove")
+    expect tab.texts(css("[role=treeitem]"))
+      == ["Duty Officer", "Operations", "Shelter Lead", "Kitchen", "Logistics"]
+  })
+}
+
+test "a responder can't open the editor" with scenarios, test_tabs {
+  play(() => {
+    _ = helpers.open_center()
+    tab = joined("Ann").open_tab("/chart/edit")
+    expect tab.count(css("[role=tree]")) == 0 and tab.is_visible("Go to my duties")
+  })
+}
