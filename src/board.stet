@@ -1,8 +1,9 @@
 // The chart as everyone sees it.
 import server/backend { User }
 import ./account
+import ./duties
 import ./outline
-import ./post { PostTitle, Purpose, top_id }
+import ./post { Holder, PostTitle, Purpose, top_id }
 import ./state { State }
 
 pub data OnDuty { post_title: Text, name: Text }
@@ -15,23 +16,41 @@ export query in_charge(_: User, db: State) -> OnDuty? {
 
 pub data PostName { key id: Text, title: Text }
 
+pub data Person { key id: Text, name: Text, is_me: Bool }
+
+pub fn person(db: State, viewer_id: Str, id: Str) -> Person {
+  Person { id, name: account.name_of(db, id), is_me: id == viewer_id }
+}
+
+// One person's time in one post. A page sends this back, so that a late click can't unseat whoever
+// came after them.
+pub data Tenure { post_id: Text, holder_id: Text, since: Moment }
+
+pub fn Tenure.new(post_id: Str, holder: Holder) -> Tenure {
+  Tenure { post_id, holder_id: holder.user_id, since: holder.since }
+}
+
 pub data ChartPost {
   key id: Text,
   title: PostTitle,
   purpose: Purpose,
   parent_id: Text?,
   depth: Int,
+  tenure: Tenure?,   // It's none while the post is empty.
+  answerer: Person,  // Its holder, or else whoever covers it.
 }
 
-export query posts(_: User, db: State) -> List<ChartPost> { chart_posts(db) }
+export query posts(user: User, db: State) -> List<ChartPost> { chart_posts(db, user.id) }
 
 // Every post, from the top down, with each one followed by those under it.
-pub fn chart_posts(db: State) -> List<ChartPost> {
+pub fn chart_posts(db: State, viewer_id: Str) -> List<ChartPost> {
   outline.in_order(db).map(placed => ChartPost {
     id: placed.id,
     title: placed.post.details.title,
     purpose: placed.post.details.purpose,
     parent_id: placed.post.parent_id,
     depth: placed.depth,
+    tenure: placed.post.holder.map(holder => Tenure(placed.id, holder)),
+    answerer: person(db, viewer_id, duties.answerer(db, placed.id)),
   })
 }

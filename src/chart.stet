@@ -11,7 +11,7 @@ import ./post { Holder, Post, PostDetails, PostTitle, top_id }
 import ./state { State }
 
 // This is the chart that everyone sees, but it keeps others off the editor's screen.
-export query to_edit(_: Staff, db: State) -> List<ChartPost> { board.chart_posts(db) }
+export query to_edit(staff: Staff, db: State) -> List<ChartPost> { board.chart_posts(db, staff.id) }
 
 // The top post can't be empty, so whoever opens the center is its first holder.
 export mutation open_center(staff: Staff, edit db: State, edit tx: Tx, title: PostTitle) {

@@ -1,6 +1,8 @@
 // A small center for scenes to start from.
+import calls { Seen }
 import server/scenarios { TestClient }
 import ./account { signed_in }
+import ./board { Tenure }
 import ./chart
 import ./logbook
 import ./post { PostDetails, top_id }
@@ -36,4 +38,15 @@ pub fn add_post(coordinator: TestClient, parent_id: Str, title: Str) -> Text {
 pub fn last_logged(client: TestClient) -> Text {
   line = copy client.send(Server.logbook.page(none, none)).lines[0]
   "{line.name} {line.deed}"
+}
+
+// Who answers for each post, in the chart's order.
+pub fn answerers(client: TestClient) -> List<Text> {
+  client.send(Server.board.posts()).map(post => post.answerer.name)
+}
+
+// A filled post's holder, as this client sees it now.
+pub fn tenure(client: TestClient, post_id: Str) -> Seen<Tenure> {
+  posts = client.send(Server.board.posts())
+  Seen.of(posts.first_where(post => post.id == post_id)?.tenure else panic("it's empty"))
 }

@@ -8,6 +8,7 @@ import ./chart
 import ./logbook
 import ./people
 import ./reset
+import ./staffing
 import ./standard_chart
 import ./state { database }
 
@@ -26,6 +27,7 @@ pub fn add(edit router: backend.Router) {
   logbook.add_routes(edit router)
   people.add_routes(edit router)
   reset.add_routes(edit router)
+  staffing.add_routes(edit router)
   standard_chart.add_routes(edit router)
   backend.add_sign_out(edit router, database)
   router.background(() => account_mail.send_codes(database))

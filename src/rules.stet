@@ -32,6 +32,23 @@ pub fn guard_chart(before: State, after: State, edit tx: Tx) {
   tx.guard_rule("only a coordinator changes the chart", is_same_chart or is_coordinator(tx))
 }
 
+pub fn guard_holders(before: State, after: State, edit tx: Tx) {
+  is_by_consent = after.posts.all_changes(before.posts, (_, old_post, new_post) => {
+    arriving = new_post?.holder else return true
+    leaving = old_post?.holder else return arriving.user_id == tx.user_id
+    arriving.user_id == leaving.user_id
+  })
+
+  tx.guard_rule("a post is only filled by someone who takes it or accepts it", is_by_consent)
+
+  is_released = after.posts.all_changes(before.posts, (_, old_post, new_post) => {
+    leaving = old_post?.holder else return true
+    new_post?.holder is not none or leaving.user_id == tx.user_id or is_coordinator(tx)
+  })
+
+  tx.guard_rule("only its holder or a coordinator empties a post", is_released)
+}
+
 pub fn guard_log(before: State, after: State, edit tx: Tx) {
   is_only_added_to = after.log.all_old_rows(before.log, _ => false)
   tx.guard_rule("nothing in the log is changed or removed", is_only_added_to)

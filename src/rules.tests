@@ -80,3 +80,21 @@ test "the chart has no loop, loose end or second top" {
     == rule
   expect broken_by("cora", db => db.posts.remove("shelter")) == rule
 }
+
+fn seat(edit db: State, post_id: Str, holder: Holder?) {
+  db.posts.put(post_id, Post { ..(db.posts.get(post_id) else panic("no such post")), holder })
+}
+
+test "nobody is put in a post, and nobody seizes one" {
+  expect broken_by("cy", db => seat(edit db, "kitchen", held_by("cy"))) == ""
+
+  rule = "a post is only filled by someone who takes it or accepts it"
+  expect broken_by("cora", db => seat(edit db, "kitchen", held_by("cy"))) == rule
+  expect broken_by(each("bo", "cy", "cora"), db => seat(edit db, "shelter", held_by("cy"))) == rule
+}
+
+test "only its holder or a coordinator empties a post" {
+  expect broken_by(each("bo", "cora"), db => seat(edit db, "shelter", none)) == ""
+  expect broken_by("ann", db => seat(edit db, "shelter", none))
+    == "only its holder or a coordinator empties a post"
+}

@@ -44,6 +44,7 @@ pub State is saved_state.Stored {
 
     rules.guard_names(before, after, edit tx)
     rules.guard_chart(before, after, edit tx)
+    rules.guard_holders(before, after, edit tx)
     rules.guard_log(before, after, edit tx)
   }
 

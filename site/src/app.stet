@@ -5,6 +5,7 @@ import site
 import ./layout { Layout }
 import ./account_screen
 import ./chart_editor
+import ./chart_screen
 import ./duties_screen
 import ./log_screen
 import ./people_screen

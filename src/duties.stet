@@ -1,0 +1,25 @@
+// Who answers for what. This is never saved, but worked out from the chart whenever it's needed, so
+// it can't fall behind when a post is filled, emptied or moved.
+import ./post { Post }
+import ./state { State }
+
+// The posts that this one's duties pass through, from itself up to the nearest that's filled.
+pub fn route(db: State, post_id: Str) -> List<Text> {
+  var passed = List<Text>(), at = Text(post_id)
+  loop {
+    post = on_chart(db, at)
+    passed.push(at)
+    if post.holder is not none { return passed }
+    at = post.parent_id else panic("the top post is filled")
+  }
+}
+
+// The id of the person who answers for a post's tasks.
+pub fn answerer(db: State, post_id: Str) -> Text {
+  filled_id = route(db, post_id).last() else panic("a route isn't empty")
+  on_chart(db, filled_id).holder?.user_id else panic("a route ends at a filled post")
+}
+
+fn on_chart(db: State, post_id: Str) -> Post {
+  db.posts.get(post_id) else panic("every post leads up to the top post")
+}
