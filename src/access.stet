@@ -1,9 +1,12 @@
 // Who may do what. Queries and mutations ask these functions, and don't test the user themselves.
 import calls
 import server/backend { User }
+import ./account
+import ./duties
 import ./post { Holder, Post }
 import ./roles { Role }
 import ./state { State }
+import ./task { Task }
 
 pub fn is_coordinator(user: User) -> Bool { user.role >= Role.coordinator.rank() }
 
@@ -25,4 +28,30 @@ pub fn post_to_release(db: State, user: User, id: Str) -> (Post, Holder) {
   }
 
   (saved, holder)
+}
+
+// Everyone who is signed in may see every task.
+pub fn task(db: State, number: Int) -> Task {
+  db.tasks.get(number) else fail calls.not_found("There's no task with that number.")
+}
+
+fn open_task(db: State, number: Int) -> Task {
+  saved = task(db, number)
+  if saved.closing is some(closing) {
+    name = account.name_of(db, closing.user_id)
+    fail calls.invalid("{name} has already {closing.outcome.name} this task.")
+  }
+
+  saved
+}
+
+pub fn task_to_finish(db: State, user: User, number: Int) -> Task {
+  saved = open_task(db, number)
+  answerer_id = duties.answerer(db, saved.details.post_id)
+  if answerer_id != user.id {
+    name = account.name_of(db, answerer_id)
+    fail calls.forbidden("{name} answers for this task, so only they can finish it.")
+  }
+
+  saved
 }

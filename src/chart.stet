@@ -18,7 +18,7 @@ export mutation open_center(staff: Staff, edit db: State, edit tx: Tx, title: Po
   if db.posts.has(top_id) { fail calls.invalid("The center is already open.") }
   holder = Holder { user_id: staff.id, since: tx.now }
   db.posts.insert(top_id, Post { details: PostDetails { title }, parent_id: none, holder })
-  logbook.record(edit db, edit tx, :staffing, top_id, "opened the center as {title}")
+  logbook.record(edit db, edit tx, :staffing(top_id), "opened the center as {title}")
 }
 
 export mutation add(
@@ -32,7 +32,7 @@ export mutation add(
   id = tx.new_id()
   check_title_is_free(db, id, details.title)
   db.posts.insert(id, Post { details, parent_id, position: next_position(db, parent_id) })
-  logbook.record(edit db, edit tx, :chart, id, "added {details.title} under {parent.details.title}")
+  logbook.record(edit db, edit tx, :chart(id), "added {details.title} under {parent.details.title}")
   id
 }
 
@@ -55,7 +55,7 @@ export mutation update(
     "renamed {saved.details.title} to {details.title}"
   }
 
-  logbook.record(edit db, edit tx, :chart, id, deed)
+  logbook.record(edit db, edit tx, :chart(id), deed)
   details
 }
 
@@ -85,7 +85,7 @@ export mutation move(
 
   if saved.parent_id != parent_id {
     deed = "moved {saved.details.title} under {parent.details.title}"
-    logbook.record(edit db, edit tx, :chart, id, deed)
+    logbook.record(edit db, edit tx, :chart(id), deed)
   }
 }
 
@@ -106,8 +106,12 @@ export mutation remove(_: Staff, edit db: State, edit tx: Tx, seen: Seen<PostNam
     db.posts.put(child_id, Post { ..child, parent_id, position: next_position(db, parent_id) })
   }
 
+  for number in db.tasks.all_with_key(it => it.post, id).keys() {
+    _ = db.tasks.update(number, task => { task.details.post_id = parent_id })
+  }
+
   db.posts.remove(id)
-  logbook.record(edit db, edit tx, :chart, id, "removed {saved.details.title}")
+  logbook.record(edit db, edit tx, :chart(id), "removed {saved.details.title}")
 }
 
 fn next_position(db: State, parent_id: Str) -> Int {

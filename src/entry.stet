@@ -3,23 +3,27 @@ import server/store
 
 pub type Topic = staffing | task | chart
 
-// An entry keeps its words, so it still reads as it did if a person or a post is renamed. The name
-// and the deed make a sentence, as in "Ann" and "took Shelter Lead".
-pub data Entry {
-  at: Moment,
-  user_id: Text,
-  name: Text,
-  topic: Topic,
-  deed: Text,
-  remark: Text,
-  subject_id: Text,  // The post or the task that it's about.
+// What an entry is about: who holds a post, a task, or a post's place on the chart.
+pub type Subject = staffing(post_id: Text) | task(number: Int) | chart(post_id: Text)
+
+pub table Subject.topic(self) -> Topic {
+  :staffing(_) => :staffing
+  :task(_)     => :task
+  :chart(_)    => :chart
 }
 
-pub data EntryIndexes { subject: store.Index<Text>, topic: store.Index<Text> }
+// An entry keeps its words, so it still reads as it did if a person or a post is renamed. The name
+// and the deed make a sentence, as in "Ann" and "took Shelter Lead".
+pub data Entry { at: Moment, user_id: Text, name: Text, subject: Subject, deed: Text, remark: Text }
+
+pub data EntryIndexes { topic: store.Index<Text>, post: store.Index<Text>, task: store.Index<Int> }
 
 pub EntryIndexes is store.Indexes<Text, Entry> {
   fn add_keys(edit self, _id: Text, entry: Entry) {
-    @subject.add(entry.subject_id)
-    @topic.add(entry.topic.name)
+    @topic.add(entry.subject.topic().name)
+    match entry.subject {
+      :staffing(post_id) | :chart(post_id) => @post.add(post_id)
+      :task(number) => @task.add(number)
+    }
   }
 }

@@ -6,6 +6,9 @@ import ./board { Tenure }
 import ./chart
 import ./logbook
 import ./post { PostDetails, top_id }
+import ./task { TaskDetails }
+import ./task_lists { TaskVersion }
+import ./work
 
 // The ids of these posts, of which only the first is filled, by the admin:
 //
@@ -49,4 +52,16 @@ pub fn answerers(client: TestClient) -> List<Text> {
 pub fn tenure(client: TestClient, post_id: Str) -> Seen<Tenure> {
   posts = client.send(Server.board.posts())
   Seen.of(posts.first_where(post => post.id == post_id)?.tenure else panic("it's empty"))
+}
+
+pub fn add_task(client: TestClient, post_id: Str, title: Str) -> Int {
+  client.send(Server.work.add(TaskDetails { title, post_id }))
+}
+
+pub fn my_tasks(client: TestClient) -> List<Text> {
+  client.send(Server.task_lists.mine()).map(task => task.title)
+}
+
+pub fn version(number: Int, revision: Int) -> Seen<TaskVersion> {
+  Seen.of(TaskVersion { number, revision })
 }

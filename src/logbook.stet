@@ -1,24 +1,17 @@
 // The record of who did what, and when.
 import server/backend { Tx, User }
 import ./account
-import ./entry { Entry, Topic }
+import ./entry { Entry, Subject, Topic }
 import ./state { State }
 
 // Logs something that the caller has done to a post or a task.
-pub fn record(
-  edit db: State,
-  edit tx: Tx,
-  topic: Topic,
-  subject_id: Str,
-  deed: Str,
-  remark: Str = "",
-) {
+pub fn record(edit db: State, edit tx: Tx, subject: Subject, deed: Str, remark: Str = "") {
   name = account.name_of(db, tx.user_id)
-  logged = Entry { at: tx.now, user_id: tx.user_id, name, topic, deed, remark, subject_id }
+  logged = Entry { at: tx.now, user_id: tx.user_id, name, subject, deed, remark }
   db.log.insert(tx.new_id(), logged)
 }
 
-pub data Line { key id: Text, at: Moment, name: Text, topic: Topic, deed: Text, remark: Text }
+pub data Line { key id: Text, at: Moment, name: Text, subject: Subject, deed: Text, remark: Text }
 
 // `next` is what to pass as `before` for the following page, if there is one.
 pub data LogPage { lines: List<Line>, next: Text? }
@@ -26,8 +19,8 @@ pub data LogPage { lines: List<Line>, next: Text? }
 const page_size = 50
 
 fn line_for(id: Str, logged: Entry) -> Line {
-  Entry { at, name, topic, deed, remark, .. } = logged
-  Line { id, at, name, topic, deed, remark }
+  Entry { at, name, subject, deed, remark, .. } = logged
+  Line { id, at, name, subject, deed, remark }
 }
 
 // Gives the newest entries first, on one topic or on all of them.

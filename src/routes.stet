@@ -11,6 +11,8 @@ import ./reset
 import ./staffing
 import ./standard_chart
 import ./state { database }
+import ./task_lists
+import ./work
 
 // To keep one user from filling the server, add `calls_per_tenant` (`stet doc OVERLOAD`).
 pub fn config() -> http.Config {
@@ -29,6 +31,8 @@ pub fn add(edit router: backend.Router) {
   reset.add_routes(edit router)
   staffing.add_routes(edit router)
   standard_chart.add_routes(edit router)
+  task_lists.add_routes(edit router)
+  work.add_routes(edit router)
   backend.add_sign_out(edit router, database)
   router.background(() => account_mail.send_codes(database))
   router.background(() => account_mail.send_links(database))

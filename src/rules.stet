@@ -1,10 +1,12 @@
 // The rules that every change to the saved data has to follow, whichever mutation made it. If one
 // is broken, nothing is saved. NOTES.md has them in plain words.
 import server/saved_state { Checks, Tx }
+import ./duties
 import ./outline
 import ./post { top_id }
 import ./roles { Role }
 import ./state { State }
+import ./task { Task }
 
 fn is_coordinator(tx: Tx) -> Bool { tx.role >= Role.coordinator.rank() }
 
@@ -49,6 +51,25 @@ pub fn guard_holders(before: State, after: State, edit tx: Tx) {
   tx.guard_rule("only its holder or a coordinator empties a post", is_released)
 }
 
+pub fn guard_tasks(before: State, after: State, edit tx: Tx) {
+  is_kept = after.tasks.all_changes(before.tasks, (_, _, new_task) => new_task is not none)
+  tx.guard_rule("no task is deleted", is_kept)
+
+  is_finished_fairly = after.tasks.all_changes(before.tasks, (_, old_task, new_task) => {
+    closing = new_task?.closing else return true
+    if closing.outcome != :finished or old_task?.closing == closing { return true }
+    closing.user_id == tx.user_id
+      and old_task is some(task)
+      and answers_for(before, tx.user_id, task)
+  })
+
+  tx.guard_rule("only whoever answers for a task finishes it", is_finished_fairly)
+}
+
+fn answers_for(db: State, user_id: Str, task: Task) -> Bool {
+  duties.answerer(db, task.details.post_id) == user_id
+}
+
 pub fn guard_log(before: State, after: State, edit tx: Tx) {
   is_only_added_to = after.log.all_old_rows(before.log, _ => false)
   tx.guard_rule("nothing in the log is changed or removed", is_only_added_to)
@@ -66,4 +87,19 @@ pub fn guard_shape(before: State, after: State, edit checks: Checks) {
   })
 
   checks.guard_rule("every post leads up to the top post", leads_to_top)
+}
+
+pub fn guard_attachment(before: State, after: State, edit checks: Checks) {
+  has_post = after.tasks.all_new_values(
+    before.tasks,
+    task => task.details.post_id,
+    id => after.posts.has(id),
+  )
+  checks.guard_rule("a task's post is on the chart", has_post)
+
+  none_left = after.posts.all_changes(before.posts, (id, _, new_post) => {
+    new_post is not none or after.tasks.count_by(it => it.post, id) == 0
+  })
+
+  checks.guard_rule("a removed post leaves no task behind", none_left)
 }

@@ -3,25 +3,32 @@
 import server/saved_state
 import ./entry { Entry }
 import ./post { Holder, Post, PostDetails }
+import ./task { Closing, TaskDetails }
 
 fn held_by(user_id: Str) -> Holder { Holder { user_id, since: Moment.epoch() } }
 
 fn logged_by(user_id: Str) -> Entry {
   at = Moment.epoch()
-  Entry { at, user_id, name: "", topic: :chart, deed: "", remark: "", subject_id: top_id }
+  Entry { at, user_id, name: "", subject: :chart(top_id), deed: "", remark: "" }
 }
 
 fn post_under(parent_id: Text?, holder: Holder? = none) -> Post {
   Post { details: PostDetails { title: "A post" }, parent_id, holder }
 }
 
+fn task_at(post_id: Str, closing: Closing? = none) -> Task {
+  Task { details: TaskDetails { title: "Cook", post_id }, author_id: "ann", closing }
+}
+
 // Ann holds the top post. Under it is "shelter", which Bo holds, and under that "kitchen", which is
-// empty.
+// empty and has a task. There's also an empty "media" under the top post.
 fn sample_state() -> State {
   var sample = State {}
   sample.posts.insert(top_id, post_under(none, held_by("ann")))
   sample.posts.insert("shelter", post_under(top_id, held_by("bo")))
   sample.posts.insert("kitchen", post_under("shelter"))
+  sample.posts.insert("media", post_under(top_id))
+  sample.tasks.insert(1, task_at("kitchen"))
   sample.log.insert("1", logged_by("ann"))
   sample
 }
@@ -49,12 +56,12 @@ test "not even a coordinator can remove the top post" {
 
 test "only a coordinator changes the chart" {
   added = post_under(top_id)
-  id = each("media", "kitchen")
+  id = each("new", "kitchen")
   expect broken_by("cora", db => db.posts.put(id, added)) == ""
 
   rule = "only a coordinator changes the chart"
   expect broken_by("ann", db => db.posts.put(id, added)) == rule
-  expect broken_by("ann", db => db.posts.remove("kitchen")) == rule
+  expect broken_by("ann", db => db.posts.remove("media")) == rule
   expect broken_by("bo", db => _ =
       db.posts.update("shelter", post => { post.details.title = "Chief" }))
     == rule
@@ -97,4 +104,25 @@ test "only its holder or a coordinator empties a post" {
   expect broken_by(each("bo", "cora"), db => seat(edit db, "shelter", none)) == ""
   expect broken_by("ann", db => seat(edit db, "shelter", none))
     == "only its holder or a coordinator empties a post"
+}
+
+fn finished_by(user_id: Str) -> Task {
+  task_at("kitchen", Closing { outcome: :finished, user_id, at: Moment.epoch(), post_title: "" })
+}
+
+test "only whoever answers for a task finishes it" {
+  expect broken_by("bo", db => db.tasks.put(1, finished_by("bo"))) == ""
+
+  rule = "only whoever answers for a task finishes it"
+  other = each("ann", "cora")
+  expect broken_by(other, db => db.tasks.put(1, finished_by(other))) == rule
+  expect broken_by("bo", db => db.tasks.put(1, finished_by(other))) == rule
+}
+
+test "no task is deleted, or left without a post" {
+  expect broken_by("cora", db => db.tasks.remove(1)) == "no task is deleted"
+  expect broken_by("cora", db => db.tasks.put(1, task_at("nowhere")))
+    == "a task's post is on the chart"
+  expect broken_by("cora", db => db.posts.remove("kitchen"))
+    == "a removed post leaves no task behind"
 }

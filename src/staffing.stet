@@ -19,7 +19,7 @@ export mutation take_post(user: User, edit db: State, edit tx: Tx, id: Text) {
   }
 
   db.posts.put(id, Post { ..saved, holder: Holder { user_id: user.id, since: tx.now } })
-  logbook.record(edit db, edit tx, :staffing, id, "took {title}")
+  logbook.record(edit db, edit tx, :staffing(id), "took {title}")
 }
 
 // A holder steps down, or a coordinator stands them down.
@@ -41,5 +41,5 @@ export mutation vacate(user: User, edit db: State, edit tx: Tx, seen: Seen<Tenur
   }
 
   cover = account.name_of(db, duties.answerer(db, id))
-  logbook.record(edit db, edit tx, :staffing, id, "{deed}, which {cover} now covers")
+  logbook.record(edit db, edit tx, :staffing(id), "{deed}, which {cover} now covers")
 }

@@ -67,7 +67,7 @@ export mutation load(_: Staff, edit db: State, edit tx: Tx) {
     }
   }
 
-  logbook.record(edit db, edit tx, :chart, top_id, "loaded the standard chart")
+  logbook.record(edit db, edit tx, :chart(top_id), "loaded the standard chart")
 }
 
 // The top post may have been given one of the standard titles.

@@ -7,6 +7,7 @@ import ./entry { Entry, EntryIndexes }
 import ./post { Post, PostIndexes }
 import ./roles { Role }
 import ./rules
+import ./task { Task, TaskIndexes }
 
 // A form shows the message that follows each `where`.
 pub type UserName = Text
@@ -16,6 +17,7 @@ pub type State {
   // By user id. Show these to others, and not email addresses.
   pub names: store.Table<Text, UserName> = store.Table(),
   pub posts: store.Table<Text, Post, store.InMemory, PostIndexes> = store.Table(),  // by id
+  pub tasks: store.Table<Int, Task, store.InMemory, TaskIndexes> = store.Table(),   // by number
   pub log: store.Table<Text, Entry, store.InMemory, EntryIndexes> = store.Table(),  // oldest first
 }
 
@@ -40,15 +42,17 @@ pub State is saved_state.Stored {
 
   fn rules(before: State, after: State, edit tx: saved_state.Tx) {
     // A new table won't compile until it's listed here, as a reminder to give it a rule.
-    State { names: _, posts: _, log: _ } = after
+    State { names: _, posts: _, tasks: _, log: _ } = after
 
     rules.guard_names(before, after, edit tx)
     rules.guard_chart(before, after, edit tx)
     rules.guard_holders(before, after, edit tx)
+    rules.guard_tasks(before, after, edit tx)
     rules.guard_log(before, after, edit tx)
   }
 
   fn invariants(before: State, after: State, edit checks: saved_state.Checks) {
     rules.guard_shape(before, after, edit checks)
+    rules.guard_attachment(before, after, edit checks)
   }
 }

@@ -14,9 +14,9 @@ li:not(:last-child)::before {
 }
 
 .mark { display: grid; place-items: center; flex: none; width: 1.75rem; height: 1.75rem; border-radius: 50% }
+.mark { background: var(--secondary); color: var(--muted-foreground) }
 .mark.staffing { background: var(--selected); color: var(--primary-text) }
 .mark.task { background: var(--success-soft); color: var(--success) }
-.mark.chart { background: var(--secondary); color: var(--muted-foreground) }
 
 .remark {
   margin-top: 0.35rem;

@@ -1,14 +1,20 @@
 // Entries from the log, one under another.
 import icons { Icon }
 import locale
-import ../../src/entry { Topic }
+import ../../src/entry { Subject }
 import ../../src/logbook { Line }
 
 pub view Timeline(lines: [Line]) {
   <ol class="timeline">
     for line in lines {
       <li>
-        <span class="mark {line.topic.name}"><Icon name={icon_for(line.topic)}/></span>
+        <span
+          class="mark"
+          class.staffing={line.subject is :staffing(_)}
+          class.task={line.subject is :task(_)}
+        >
+          <Icon name={icon_for(line.subject)}/>
+        </span>
         <div>
           <p class="deed"><strong>{line.name}</strong>" {line.deed}"</p>
           if not line.remark.is_empty() { <p class="remark">{line.remark}</p> }
@@ -23,8 +29,8 @@ pub fn day_and_time(at: Moment) -> Text {
   "{locale.moment_date(at, :month_and_day)}, {locale.moment_time(at)}"
 }
 
-table icon_for(topic: Topic) -> icons.Drawing {
-  :staffing => icons.arrow_right_left
-  :task     => icons.clipboard_check
-  :chart    => icons.network
+table icon_for(subject: Subject) -> icons.Drawing {
+  :staffing(_) => icons.arrow_right_left
+  :task(_)     => icons.clipboard_check
+  :chart(_)    => icons.network
 }

@@ -1,0 +1,36 @@
+// A task, as it's saved. It names a post and never a person, which is why it follows the post.
+import server/store
+
+pub type TaskTitle = Text
+  where not it.is_blank() and it.char_count() <= 140,
+    "Say what has to be done, in up to 140 characters."
+
+pub type Description = Text where it.char_count() <= 2_000, "Keep this to 2,000 characters."
+
+// The most pressing comes first.
+pub type Priority = urgent | high | routine
+
+pub data TaskDetails {
+  title: TaskTitle,
+  post_id: Text,
+  priority: Priority = :routine,
+  due: Moment? = none,
+  description: Description = "",
+}
+
+pub type Outcome = finished | canceled
+
+// This keeps the post's title, since the post may later be renamed or removed.
+pub data Closing { outcome: Outcome, user_id: Text, at: Moment, post_title: Text }
+
+// `revision` goes up whenever the task is edited, closed or reopened.
+pub data Task { details: TaskDetails, author_id: Text, closing: Closing? = none, revision: Int = 1 }
+
+pub data TaskIndexes { post: store.Index<Text>, open_at: store.Index<Text> }
+
+pub TaskIndexes is store.Indexes<Int, Task> {
+  fn add_keys(edit self, _number: Int, task: Task) {
+    @post.add(task.details.post_id)
+    if task.closing is none { @open_at.add(task.details.post_id) }
+  }
+}

@@ -1,0 +1,88 @@
+import server/scenarios { anonymous, kill, start }
+import ./account { joined }
+import ./helpers { add_task, last_logged, my_tasks, open_center, version }
+import ./main { play }
+import ./post { top_id }
+import ./staffing
+import ./chart
+import ./board
+
+test "a task passes up while its post is empty, and comes back when it's filled" with scenarios {
+  play(() => {
+    (center, ann, bo) = (open_center(), joined("Ann"), joined("Bo"))
+    _ = add_task(bo, center.kitchen, "Cook")
+    expect my_tasks(center.admin) == ["Cook"] and my_tasks(bo).is_empty()
+    ann.send(Server.staffing.take_post(center.operations))
+    expect my_tasks(ann) == ["Cook"] and my_tasks(center.admin).is_empty()
+    bo.send(Server.staffing.take_post(center.kitchen))
+    expect my_tasks(bo) == ["Cook"] and my_tasks(ann).is_empty()
+  })
+}
+
+test "only whoever answers for a task now can finish it, and only once" with scenarios {
+  play(() => {
+    (center, ann) = (open_center(), joined("Ann"))
+    finishing = Server.work.finish(version(add_task(center.admin, center.kitchen, "Cook"), 1))
+    ann.send(Server.staffing.take_post(center.shelter))
+    expect center.admin.send(finishing) fails e
+      and e.message == "Ann answers for this task, so only they can finish it."
+    expect anonymous().send(finishing) fails e and e.kind is :signed_out
+    ann.send(finishing)
+    expect my_tasks(ann).is_empty() and last_logged(ann) == "Ann finished #1 “Cook”"
+    expect ann.send(finishing) fails e and e.message == "Ann has already finished this task."
+  })
+}
+
+test "tasks are listed by priority, then by when they're due, and then oldest first"
+    with scenarios {
+  play(() => {
+    (center, now) = (open_center(), Clock.now())
+    for details in [
+      TaskDetails { title: "Old", post_id: center.logistics },
+      TaskDetails { title: "New", post_id: top_id },
+      TaskDetails { title: "Later", post_id: top_id, due: now + 2h },
+      TaskDetails { title: "Soon", post_id: center.kitchen, due: now + 1h },
+      TaskDetails { title: "High", post_id: top_id, priority: :high, due: now + 3h },
+      TaskDetails { title: "Urgent", post_id: center.logistics, priority: :urgent },
+    ] {
+      _ = center.admin.send(Server.work.add(details))
+    }
+
+    expect my_tasks(center.admin) == ["Urgent", "High", "Soon", "Later", "Old", "New"]
+  })
+}
+
+test "a new task needs a post that exists, and a time that hasn't passed" with scenarios {
+  play(() => {
+    admin = open_center().admin
+    expect add_task(admin, "nowhere", "Cook") fails e and e.kind is :not_found
+    late = TaskDetails { title: "Cook", post_id: top_id, due: Clock.now() - 1h }
+    expect admin.send(Server.work.add(late)) fails e
+      and e.message == "That time has already passed."
+  })
+}
+
+test "a removed post's tasks pass to the post above it" with scenarios {
+  play(() => {
+    (center, ann) = (open_center(), joined("Ann"))
+    ann.send(Server.staffing.take_post(center.operations))
+    _ = add_task(ann, center.kitchen, "Cook")
+    center.admin.send(Server.chart.remove(Seen.of(board.PostName {
+      id: center.kitchen,
+      title: "Kitchen",
+    })))
+
+    expect ann.send(Server.task_lists.mine()).map(it => it.post.title) == ["Shelter Lead"]
+  })
+}
+
+test "a task is added once, even if it's sent again after the server is killed" with scenarios {
+  play(() => {
+    admin = open_center().admin
+    same_call = admin.with_header("idempotency-key", "k1")
+    expect add_task(same_call, top_id, "Cook") == 1
+    kill()
+    start([])
+    expect add_task(same_call, top_id, "Cook") == 1 and my_tasks(admin) == ["Cook"]
+  })
+}
