@@ -11,6 +11,10 @@ main.reading { max-width: 56rem; margin-inline: auto; width: 100% }
 .opening { width: 100%; max-width: 30rem; margin: 8vh auto 0 }
 .opening > svg { width: 2.5rem; height: 2.5rem; color: var(--primary-text) }
 
+/* Forms */
+dialog.roomy { width: min(34rem, 100% - 1rem) }
+.pair { display: grid; grid-template-columns: repeat(auto-fit, minmax(12rem, 1fr)); gap: 1rem }
+
 /* Signing in */
 
 .sign-in { width: 100%; max-width: 24rem; margin: 8vh auto 0 }

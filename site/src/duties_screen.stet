@@ -1,19 +1,46 @@
 // The first screen, which has what this person answers for.
+import locale
 import ../../src/account
-import ../../src/board
+import ../../src/board { ChartPost }
+import ../../src/task_lists { OpenTask }
 import ./opening { Opening }
 import ./shell { Shell }
+import ./task_forms { AddTaskButton }
+import ./task_list { TaskList }
 
 view DutiesScreen() at "/" in Shell {
   live is_coordinator = await Server.account.is_coordinator()
-  live in_charge = await Server.board.in_charge()
+  live posts = await Server.board.posts()
+  live tasks = await Server.task_lists.mine()
+  live held = @posts.filter(post => post.answerer.is_me and post.tenure is not none)
 
   <title>"My duties"</title>
   <main class="flow">
-    if @in_charge is none {
-      <Opening is_coordinator={@is_coordinator}/>
+    if @posts.first() is some(top) {
+      <header>
+        <hgroup>
+          <h1>"My duties"</h1>
+          <p class="tally">{summary(@held, @tasks)}</p>
+        </hgroup>
+        <AddTaskButton posts={@posts} post_id={@held.first()?.id else top.id}/>
+      </header>
+      if not @tasks.is_empty() {
+        <TaskList tasks={@tasks}/>
+      } else if not @held.is_empty() {
+        <p class="empty">
+          "Nothing is waiting for you. New tasks for your posts will appear here."
+        </p>
+      }
     } else {
-      <h1>"My duties"</h1>
+      <Opening is_coordinator={@is_coordinator}/>
     }
   </main>
+}
+
+fn summary(held: [ChartPost], tasks: [OpenTask]) -> Text {
+  if held.is_empty() { return "You hold no post, so no task is yours." }
+  titles = locale.list(held.map(post => Text(post.title)))
+  total = "As {titles}, you answer for {tasks.size.with_noun("open task", "open tasks")}"
+  passed_up = tasks.count(open => open.is_passed_up)
+  if passed_up == 0 { "{total}." } else { "{total}, {passed_up} from empty posts below you." }
 }

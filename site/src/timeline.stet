@@ -1,8 +1,8 @@
 // Entries from the log, one under another.
 import icons { Icon }
-import locale
 import ../../src/entry { Subject }
 import ../../src/logbook { Line }
+import ./clock { day_and_time }
 
 pub view Timeline(lines: [Line]) {
   <ol class="timeline">
@@ -23,10 +23,6 @@ pub view Timeline(lines: [Line]) {
       </li>
     }
   </ol>
-}
-
-pub fn day_and_time(at: Moment) -> Text {
-  "{locale.moment_date(at, :month_and_day)}, {locale.moment_time(at)}"
 }
 
 table icon_for(subject: Subject) -> icons.Drawing {

@@ -1,0 +1,66 @@
+// Open tasks, one to a row.
+import calls
+import icons { Icon }
+import ../../src/task { Priority }
+import ../../src/task_lists { OpenTask }
+import ../../src/work
+import ./clock
+
+pub view TaskList(tasks: [OpenTask]) {
+  <ul class="tasks" tabindex="-1">
+    for open in tasks key open.version.number { <TaskRow open={open}/> }
+  </ul>
+}
+
+view TaskRow(open: OpenTask) {
+  live number = open.version.number
+  live decision = calls.deciding_on(open.version)
+
+  <li class.urgent={open.priority is :urgent} class.high={open.priority is :high}>
+    <div>
+      <a class="task-title" href="/tasks/{@number}">{open.title}</a>
+      <p class="facts">
+        <span>"#{@number}"</span>
+        <PriorityBadge priority={open.priority}/>
+        <span class="post" class.passed-up={open.is_passed_up}>
+          if open.is_passed_up {
+            <Icon name={icons.corner_left_up}/>
+            "From {open.post.title} (empty)"
+          } else {
+            {open.post.title}
+          }
+        </span>
+        if open.due is some(due) { <Due at={due}/> }
+      </p>
+    </div>
+    if open.answerer.is_me {
+      <button aria-label="Finish {open.title}" on.click={await Server.work.finish(@decision.seen)}>
+        <Icon name={icons.check}/>"Finish"
+      </button>
+    }
+  </li>
+}
+
+pub table priority_label(priority: Priority) -> Str {
+  :urgent  => "Urgent"
+  :high    => "High"
+  :routine => "Routine"
+}
+
+// Most tasks are routine, so those get no badge.
+pub view PriorityBadge(priority: Priority) {
+  if priority != :routine {
+    <span class="badge" class.danger={priority is :urgent} class.warning={priority is :high}>
+      {priority_label(priority)}
+    </span>
+  }
+}
+
+pub view Due(at: Moment) {
+  live time = clock.short_time(at, clock.now)
+
+  <span class="due" class.overdue={at < clock.now}>
+    <Icon name={icons.clock}/>
+    if at < clock.now { "Overdue since {@time}" } else { "Due {@time}" }
+  </span>
+}
