@@ -11,6 +11,9 @@ main.reading { max-width: 56rem; margin-inline: auto; width: 100% }
 .opening { width: 100%; max-width: 30rem; margin: 8vh auto 0 }
 .opening > svg { width: 2.5rem; height: 2.5rem; color: var(--primary-text) }
 
+/* Text that someone typed keeps its lines. */
+.written { white-space: pre-wrap; overflow-wrap: anywhere }
+
 /* Forms */
 dialog.roomy { width: min(34rem, 100% - 1rem) }
 .pair { display: grid; grid-template-columns: repeat(auto-fit, minmax(12rem, 1fr)); gap: 1rem }

@@ -35,22 +35,31 @@ pub fn task(db: State, number: Int) -> Task {
   db.tasks.get(number) else fail calls.not_found("There's no task with that number.")
 }
 
-fn open_task(db: State, number: Int) -> Task {
+pub fn task_to_finish(db: State, user: User, number: Int) -> Task {
   saved = task(db, number)
-  if saved.closing is some(closing) {
-    name = account.name_of(db, closing.user_id)
-    fail calls.invalid("{name} has already {closing.outcome.name} this task.")
+  answerer_id = duties.answerer(db, saved.details.post_id)
+  if answerer_id != user.id {
+    name = account.name_of(db, answerer_id)
+    fail calls.forbidden("{name} answers for this task, so only they can finish it.")
   }
 
   saved
 }
 
-pub fn task_to_finish(db: State, user: User, number: Int) -> Task {
-  saved = open_task(db, number)
-  answerer_id = duties.answerer(db, saved.details.post_id)
-  if answerer_id != user.id {
-    name = account.name_of(db, answerer_id)
-    fail calls.forbidden("{name} answers for this task, so only they can finish it.")
+// Whether the user may edit, move, cancel or reopen a task.
+pub fn may_change_task(db: State, user: User, saved: Task) -> Bool {
+  is_coordinator(user)
+    or saved.author_id == user.id
+    or saved.closing?.user_id == user.id
+    or duties.answerer(db, saved.details.post_id) == user.id
+}
+
+pub fn task_to_change(db: State, user: User, number: Int) -> Task {
+  saved = task(db, number)
+  if not may_change_task(db, user, saved) {
+    fail calls.forbidden(
+      "Only its author, whoever answers for it or a coordinator can change this task."
+    )
   }
 
   saved

@@ -1,5 +1,6 @@
 // The chart as everyone sees it.
 import server/backend { User }
+import ./access
 import ./account
 import ./duties
 import ./outline
@@ -15,6 +16,10 @@ export query in_charge(_: User, db: State) -> OnDuty? {
 }
 
 pub data PostName { key id: Text, title: Text }
+
+pub fn post_name(db: State, id: Str) -> PostName {
+  PostName { id, title: access.post(db, id).details.title }
+}
 
 pub data Person { key id: Text, name: Text, is_me: Bool }
 

@@ -37,3 +37,8 @@ export query page(_: User, db: State, topic: Topic?, before: Text?) -> LogPage {
 
   LogPage { lines: found.items, next: found.next }
 }
+
+// A task's whole history, newest first.
+pub fn about_task(db: State, number: Int) -> List<Line> {
+  db.log.all_with_key(it => it.task, number).reversed().map(row => line_for(row.key(), row.value()))
+}

@@ -12,6 +12,7 @@ import ./staffing
 import ./standard_chart
 import ./state { database }
 import ./task_lists
+import ./task_page
 import ./work
 
 // To keep one user from filling the server, add `calls_per_tenant` (`stet doc OVERLOAD`).
@@ -32,6 +33,7 @@ pub fn add(edit router: backend.Router) {
   staffing.add_routes(edit router)
   standard_chart.add_routes(edit router)
   task_lists.add_routes(edit router)
+  task_page.add_routes(edit router)
   work.add_routes(edit router)
   backend.add_sign_out(edit router, database)
   router.background(() => account_mail.send_codes(database))

@@ -64,6 +64,15 @@ pub fn guard_tasks(before: State, after: State, edit tx: Tx) {
   })
 
   tx.guard_rule("only whoever answers for a task finishes it", is_finished_fairly)
+
+  is_their_business = after.tasks.all_old_rows(before.tasks, task => {
+    is_coordinator(tx)
+      or task.author_id == tx.user_id
+      or task.closing?.user_id == tx.user_id
+      or answers_for(before, tx.user_id, task)
+  })
+
+  tx.guard_rule("a bystander can't change a task", is_their_business)
 }
 
 fn answers_for(db: State, user_id: Str, task: Task) -> Bool {

@@ -126,3 +126,9 @@ test "no task is deleted, or left without a post" {
   expect broken_by("cora", db => db.posts.remove("kitchen"))
     == "a removed post leaves no task behind"
 }
+
+test "a bystander can't change a task" {
+  expect broken_by(each("ann", "bo", "cora"), db => db.tasks.put(1, task_at("media"))) == ""
+  expect broken_by("cy", db => db.tasks.put(1, task_at("media")))
+    == "a bystander can't change a task"
+}

@@ -3,6 +3,7 @@ import server/backend { User }
 import ./access
 import ./board { Person, PostName }
 import ./duties
+import ./logbook { Line }
 import ./state { State }
 import ./task { Priority, Task }
 
@@ -21,6 +22,7 @@ pub data OpenTask {
   post: PostName,
   is_passed_up: Bool,  // Its own post is empty.
   answerer: Person,
+  latest_note: Line?,
 }
 
 // The tasks that the user answers for.
@@ -52,5 +54,6 @@ fn listed(db: State, viewer_id: Str, number: Int, task: Task) -> OpenTask {
     post: PostName { id: details.post_id, title: post.details.title },
     is_passed_up: post.holder is none,
     answerer: board.person(db, viewer_id, duties.answerer(db, details.post_id)),
+    latest_note: logbook.about_task(db, number).first_where(line => not line.remark.is_empty()),
   }
 }

@@ -1,10 +1,11 @@
-// Adding tasks, and finishing them.
-import calls { Seen }
+// Adding, changing and closing tasks.
+import calls { Edit, Seen }
 import server/backend { Tx, User }
 import ./access
+import ./account
 import ./logbook
 import ./state { State }
-import ./task { Closing, Task, TaskDetails }
+import ./task { Closing, Outcome, Task, TaskDetails }
 import ./task_lists { TaskVersion }
 
 // Returns the task's number, which is short enough to say over a radio.
@@ -18,14 +19,87 @@ export mutation add(user: User, edit db: State, edit tx: Tx, details: TaskDetail
   number
 }
 
-export mutation finish(user: User, edit db: State, edit tx: Tx, seen: Seen<TaskVersion>) {
+export mutation update(
+  user: User,
+  edit db: State,
+  edit tx: Tx,
+  number: Int,
+  change: Edit<TaskDetails>,
+) -> TaskDetails {
+  saved = access.task_to_change(db, user, number)
+  check_open(db, saved)
+  details = change.over(saved.details)
+  if details == saved.details { return details }
+  post = access.post(db, details.post_id)
+
+  // An overdue task can still be edited.
+  if details.due != saved.details.due { check_due(details.due, tx.now) }
+  db.tasks.put(number, Task { ..saved, details, revision: saved.revision + 1 })
+
+  deed = if details.post_id == saved.details.post_id {
+    "edited {mention(number, details)}"
+  } else {
+    "moved {mention(number, details)} to {post.details.title}"
+  }
+
+  logbook.record(edit db, edit tx, :task(number), deed)
+  details
+}
+
+// Returns the task's new version, with which the page can undo this.
+export mutation finish(
+  user: User,
+  edit db: State,
+  edit tx: Tx,
+  seen: Seen<TaskVersion>,
+) -> TaskVersion {
+  close(edit db, edit tx, seen, access.task_to_finish(db, user, seen.value.number), :finished)
+}
+
+export mutation cancel(user: User, edit db: State, edit tx: Tx, seen: Seen<TaskVersion>) {
+  _ = close(edit db, edit tx, seen, access.task_to_change(db, user, seen.value.number), :canceled)
+}
+
+fn close(
+  edit db: State,
+  edit tx: Tx,
+  seen: Seen<TaskVersion>,
+  saved: Task,
+  outcome: Outcome,
+) -> TaskVersion {
   number = seen.value.number
-  saved = access.task_to_finish(db, user, number)
+  check_open(db, saved)
   seen.check_unchanged(TaskVersion(number, saved))
   post_title = access.post(db, saved.details.post_id).details.title
-  closing = Closing { outcome: :finished, user_id: user.id, at: tx.now, post_title }
-  db.tasks.put(number, Task { ..saved, closing, revision: saved.revision + 1 })
-  logbook.record(edit db, edit tx, :task(number), "finished {mention(number, saved.details)}")
+  closing = Closing { outcome, user_id: tx.user_id, at: tx.now, post_title }
+  closed = Task { ..saved, closing, revision: saved.revision + 1 }
+  db.tasks.put(number, closed)
+  logbook.record(edit db, edit tx, :task(number), "{outcome.name} {mention(number, saved.details)}")
+  TaskVersion(number, closed)
+}
+
+export mutation reopen(user: User, edit db: State, edit tx: Tx, seen: Seen<TaskVersion>) {
+  number = seen.value.number
+  saved = access.task_to_change(db, user, number)
+  if saved.closing is none { fail calls.invalid("That task is already open.") }
+  seen.check_unchanged(TaskVersion(number, saved))
+  db.tasks.put(number, Task { ..saved, closing: none, revision: saved.revision + 1 })
+  logbook.record(edit db, edit tx, :task(number), "reopened {mention(number, saved.details)}")
+}
+
+pub type Note = Text
+  where not it.is_blank() and it.char_count() <= 1_000, "Enter a note of up to 1,000 characters."
+
+export mutation add_note(_: User, edit db: State, edit tx: Tx, number: Int, note: Note) {
+  deed = "added a note to {mention(number, access.task(db, number).details)}"
+  logbook.record(edit db, edit tx, :task(number), deed, remark: note)
+}
+
+fn check_open(db: State, task: Task) {
+  if task.closing is some(closing) {
+    name = account.name_of(db, closing.user_id)
+    fail calls.invalid("{name} has already {closing.outcome.name} this task.")
+  }
 }
 
 fn check_due(due: Moment?, now: Moment) {

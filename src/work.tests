@@ -1,4 +1,4 @@
-import server/scenarios { anonymous, kill, start }
+import server/scenarios { anonymous, kill, start, wait }
 import ./account { joined }
 import ./helpers { add_task, last_logged, my_tasks, open_center, version }
 import ./main { play }
@@ -27,7 +27,7 @@ test "only whoever answers for a task now can finish it, and only once" with sce
     expect center.admin.send(finishing) fails e
       and e.message == "Ann answers for this task, so only they can finish it."
     expect anonymous().send(finishing) fails e and e.kind is :signed_out
-    ann.send(finishing)
+    _ = ann.send(finishing)
     expect my_tasks(ann).is_empty() and last_logged(ann) == "Ann finished #1 “Cook”"
     expect ann.send(finishing) fails e and e.message == "Ann has already finished this task."
   })
@@ -84,5 +84,51 @@ test "a task is added once, even if it's sent again after the server is killed" 
     kill()
     start([])
     expect add_task(same_call, top_id, "Cook") == 1 and my_tasks(admin) == ["Cook"]
+  })
+}
+
+test "a task that has changed isn't finished from a screen that's behind" with scenarios {
+  play(() => {
+    admin = open_center().admin
+    _ = add_task(admin, top_id, "Cook for 10")
+    was = TaskDetails { title: "Cook for 10", post_id: top_id }
+    _ = admin.send(Server.work.update(1, Edit.of(was, TaskDetails {
+      ..was,
+      title: "Cook for 400",
+    })))
+
+    expect admin.send(Server.work.finish(version(1, 1))) fails e and e.code == "changed_elsewhere"
+
+    // Nor does a late Finish undo a Reopen.
+    admin.send(Server.work.reopen(Seen.of(admin.send(Server.work.finish(version(1, 2))))))
+    expect admin.send(Server.work.finish(version(1, 2))) fails e and e.code == "changed_elsewhere"
+  })
+}
+
+test "a bystander can't edit, cancel or reopen a task" with scenarios {
+  play(() => {
+    (admin, bo) = (open_center().admin, joined("Bo"))
+    was = TaskDetails { title: "Cook", post_id: top_id }
+    _ = admin.send(Server.work.add(was))
+    editing = Server.work.update(1, Edit.of(was, TaskDetails { ..was, title: "Rest" }))
+    expect bo.send(editing) fails e and e.kind is :forbidden
+    expect bo.send(Server.work.cancel(version(1, 1))) fails e and e.kind is :forbidden
+    admin.send(Server.work.cancel(version(1, 1)))
+    expect bo.send(Server.work.reopen(version(1, 2))) fails e and e.kind is :forbidden
+    expect admin.send(editing) fails e and e.message == "Admin has already canceled this task."
+  })
+}
+
+test "an overdue task can be edited, but not given another time that has passed" with scenarios {
+  play(() => {
+    admin = open_center().admin
+    was = TaskDetails { title: "Cook", post_id: top_id, due: Clock.now() + 1m }
+    _ = admin.send(Server.work.add(was))
+    wait(10m)
+    still_late = TaskDetails { ..was, due: Clock.now() - 2m }
+    expect admin.send(Server.work.update(1, Edit.of(was, still_late))) fails e
+      and e.message == "That time has already passed."
+    _ = admin.send(Server.work.update(1, Edit.of(was, TaskDetails { ..was, title: "Bake" })))
+    expect my_tasks(admin) == ["Bake"]
   })
 }

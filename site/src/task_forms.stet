@@ -1,4 +1,4 @@
-// The dialog that adds a task.
+// The dialogs that add a task and edit one.
 import editing { Draft }
 import icons { Icon }
 import widgets/dialog
@@ -38,6 +38,28 @@ view NewTaskDialog(posts: [ChartPost], post_id: Str, on.close) {
       <footer>
         <button type="button" on.click={on.close()}>"Cancel"</button>
         <button class="primary">"Add task"</button>
+      </footer>
+    </form>
+  </dialog.AlertDialog>
+}
+
+pub view EditTaskDialog(number: Int, details: TaskDetails, posts: [ChartPost], on.close) {
+  var draft = Draft.of(details)
+
+  <dialog.AlertDialog aria-label="Edit task" class="roomy" on.close={on.close()}>
+    <form
+      edits={edit @draft}
+      key={number}
+      on.submit={
+        await Server.work.update(number, form)
+        await on.close()
+      }
+    >
+      <h2>"Edit task #{number}"</h2>
+      <TaskFields details={edit @draft} posts={posts}/>
+      <footer>
+        <button type="button" on.click={on.close()}>"Cancel"</button>
+        <button class="primary">"Save"</button>
       </footer>
     </form>
   </dialog.AlertDialog>

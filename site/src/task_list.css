@@ -1,4 +1,4 @@
-.tasks { display: grid; gap: 0.5rem; margin: 0; padding: 0; list-style: none; outline: none }
+.tasks { display: grid; grid-template-columns: minmax(0, 1fr); gap: 0.5rem; margin: 0; padding: 0; list-style: none; outline: none }
 
 li {
   display: flex;
@@ -23,3 +23,4 @@ li > button { flex: none }
 .post, .due { display: inline-flex; align-items: center; gap: 0.25rem }
 .passed-up { color: var(--primary-text) }
 .overdue { color: var(--destructive); font-weight: 600 }
+.latest-note { margin: 0.35rem 0 0; overflow: hidden; font-size: 0.9em; font-style: italic; text-overflow: ellipsis; white-space: nowrap }

@@ -1,8 +1,9 @@
 // Open tasks, one to a row.
-import calls
+import calls { Seen }
 import icons { Icon }
+import widgets/toasts
 import ../../src/task { Priority }
-import ../../src/task_lists { OpenTask }
+import ../../src/task_lists { OpenTask, TaskVersion }
 import ../../src/work
 import ./clock
 
@@ -32,13 +33,25 @@ view TaskRow(open: OpenTask) {
         </span>
         if open.due is some(due) { <Due at={due}/> }
       </p>
+      if open.latest_note is some(note) { <p class="latest-note">"{note.name}: {note.remark}"</p> }
     </div>
     if open.answerer.is_me {
-      <button aria-label="Finish {open.title}" on.click={await Server.work.finish(@decision.seen)}>
+      <button aria-label="Finish {open.title}" on.click={await finish(@decision.seen)}>
         <Icon name={icons.check}/>"Finish"
       </button>
     }
   </li>
+}
+
+fn finish(seen: Seen<TaskVersion>) { offer_undo(await Server.work.finish(seen)) }
+
+// This is outside the row's view, so that it goes on once the row has gone.
+action offer_undo(finished: TaskVersion) {
+  overlap if running
+
+  if await toasts.show_with_button("Finished task #{finished.number}.", "Undo", kind: :success) {
+    await Server.work.reopen(Seen.of(finished))
+  }
 }
 
 pub table priority_label(priority: Priority) -> Str {

@@ -1,0 +1,63 @@
+import test_tabs { css }
+import server/scenarios { becomes_true }
+import ./account { joined }
+import ./helpers { add_task, my_tasks, open_center }
+import ./main { play }
+import ./staffing
+
+test "a task's page shows its way up the chart, and a note follows it" with scenarios, test_tabs {
+  play(() => {
+    (center, ann, bo) = (open_center(), joined("Ann"), joined("Bo"))
+    ann.send(Server.staffing.take_post(center.operations))
+    _ = add_task(center.admin, center.kitchen, "Cook")
+    tab = bo.open_tab("/tasks/1")
+    expect tab.texts(css(".route a")) == ["Kitchen", "Shelter Lead", "Operations"]
+    expect tab.texts(css(".route small")) == ["Empty", "Empty", "Ann answers for it"]
+    expect not tab.is_visible(each("Finish", "Edit or move", "Cancel task"))
+
+    for note in ["No gas", "Gas is back"] {
+      tab.type("Note", note)
+      tab.click("Add note")
+    }
+
+    expect tab.texts(css(".remark")) == ["Gas is back", "No gas"]
+    expect ann.open_tab("/").texts(css(".latest-note")) == ["Bo: Gas is back"]
+  })
+}
+
+test "its author moves a task, cancels it and reopens it" with scenarios, test_tabs {
+  play(() => {
+    (center, ann, bo) = (open_center(), joined("Ann"), joined("Bo"))
+    ann.send(Server.staffing.take_post(center.logistics))
+    tab = bo.open_tab("/tasks/{add_task(bo, center.kitchen, "Cook")}")
+    tab.click("Edit or move")
+    tab.type("Post", center.logistics)
+    tab.click("Save")
+    expect my_tasks(ann) == ["Cook"]
+
+    tab.click("Cancel task")
+    tab.click("Cancel it")
+    expect tab.is_visible("Bo canceled this for Logistics on Mar 1, 9:00 AM.")
+      and my_tasks(ann).is_empty()
+    tab.click("Reopen")
+    expect my_tasks(ann) == ["Cook"]
+    expect tab.texts(css(".deed")) == [
+      "Bo reopened #1 “Cook”",
+      "Bo canceled #1 “Cook”",
+      "Bo moved #1 “Cook” to Logistics",
+      "Bo gave Kitchen #1 “Cook”",
+    ]
+  })
+}
+
+test "a task that was finished by mistake comes back with Undo" with scenarios, test_tabs {
+  play(() => {
+    center = open_center()
+    _ = add_task(center.admin, center.kitchen, "Cook")
+    tab = center.admin.open_tab("/")
+    tab.click("Finish Cook")
+    expect my_tasks(center.admin).is_empty()
+    tab.click("Undo")
+    expect becomes_true(2s, () => tab.is_visible("Finish Cook"))
+  })
+}
