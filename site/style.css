@@ -8,6 +8,8 @@
 .in-charge small { font-weight: 400; color: var(--muted-foreground) }
 .account-button { padding: 0; border-radius: 50% }
 main.reading { max-width: 56rem; margin-inline: auto; width: 100% }
+.with-sidebar { display: grid; grid-template-columns: minmax(0, 1fr); gap: 1.25rem; align-items: start }
+@media (width >= 56rem) { .with-sidebar { grid-template-columns: minmax(0, 1fr) 23rem } }
 .opening { width: 100%; max-width: 30rem; margin: 8vh auto 0 }
 .opening > svg { width: 2.5rem; height: 2.5rem; color: var(--primary-text) }
 

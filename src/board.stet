@@ -41,14 +41,17 @@ pub data ChartPost {
   purpose: Purpose,
   parent_id: Text?,
   depth: Int,
-  tenure: Tenure?,   // It's none while the post is empty.
-  answerer: Person,  // Its holder, or else whoever covers it.
+  tenure: Tenure?,     // It's none while the post is empty.
+  answerer: Person,    // Its holder, or else whoever covers it.
+  own_tasks: Int,      // The open tasks that are attached to it.
+  carried_tasks: Int,  // Those, and the ones that reach it from empty posts below.
 }
 
 export query posts(user: User, db: State) -> List<ChartPost> { chart_posts(db, user.id) }
 
 // Every post, from the top down, with each one followed by those under it.
 pub fn chart_posts(db: State, viewer_id: Str) -> List<ChartPost> {
+  carried = carried_counts(db)
   outline.in_order(db).map(placed => ChartPost {
     id: placed.id,
     title: placed.post.details.title,
@@ -57,5 +60,21 @@ pub fn chart_posts(db: State, viewer_id: Str) -> List<ChartPost> {
     depth: placed.depth,
     tenure: placed.post.holder.map(holder => Tenure(placed.id, holder)),
     answerer: person(db, viewer_id, duties.answerer(db, placed.id)),
+    own_tasks: open_count(db, placed.id),
+    carried_tasks: carried[placed.id],
   })
 }
+
+// Counts each post's open tasks at every post that they pass through.
+fn carried_counts(db: State) -> Map<Text, Int> {
+  var counts = Map<Text, Int>()
+  for post_id in db.posts.all().keys() {
+    for passed_id in duties.route(db, post_id) {
+      counts.get_or_insert(passed_id, 0) += open_count(db, post_id)
+    }
+  }
+
+  counts
+}
+
+fn open_count(db: State, post_id: Str) -> Int { db.tasks.count_by(it => it.open_at, post_id) }

@@ -14,6 +14,7 @@ import ./state { database }
 import ./task_lists
 import ./task_page
 import ./work
+import ./workload
 
 // To keep one user from filling the server, add `calls_per_tenant` (`stet doc OVERLOAD`).
 pub fn config() -> http.Config {
@@ -35,6 +36,7 @@ pub fn add(edit router: backend.Router) {
   task_lists.add_routes(edit router)
   task_page.add_routes(edit router)
   work.add_routes(edit router)
+  workload.add_routes(edit router)
   backend.add_sign_out(edit router, database)
   router.background(() => account_mail.send_codes(database))
   router.background(() => account_mail.send_links(database))

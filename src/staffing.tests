@@ -74,9 +74,9 @@ test "the chart shows who holds or covers each post, as people take them"
     center = open_center()
     (ann, bo) = (joined("Ann").open_tab("/chart"), joined("Bo").open_tab("/chart"))
     ann.click("Take Shelter Lead")
-    expect ann.texts(css(".who > span:last-child"))
+    expect ann.texts(css(".who .name"))
       == ["Admin", "Admin covers this", "Ann (you)", "You cover this", "Admin covers this"]
-    expect becomes_true(5s, () => bo.is_visible("2 of 5 posts filled"))
+    expect becomes_true(5s, () => bo.is_visible("2 of 5 posts filled, 0 open tasks"))
     expect bo.is_visible("Ann covers this") and not bo.is_visible("Take Shelter Lead")
     expect bo.texts(css(".sections > li > .box .title")) == ["Operations", "Logistics"]
     expect bo.texts(css(".units .units .title")) == ["Kitchen"]

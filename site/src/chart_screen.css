@@ -45,12 +45,16 @@ li::before, li::after, .sections::before { content: ""; position: absolute }
 .box.mine { background: var(--selected) }
 .box.unfilled { border-style: dashed }
 .box.unfilled:not(.mine) { background: var(--muted) }
-.box > button { position: relative; grid-column: 2; justify-self: end }
+.box.heaviest { border-color: var(--warning-mark); box-shadow: 0 0 0 2px var(--warning-mark) }
+.box :global(.take) { position: relative; flex: none; margin-inline-start: auto; border: 1px solid var(--input); background: var(--card) }
+.count { align-self: start; font-size: 0.85em; font-weight: 600; white-space: nowrap }
+.unfilled .count { font-weight: 400; color: var(--muted-foreground) }
+.flags { grid-column: 1 / -1; display: flex; flex-wrap: wrap; gap: 0.25rem; margin: 0 }
 
 /* The title's link covers the whole box. */
 .title { font-weight: 600; color: inherit; text-decoration: none; overflow-wrap: anywhere }
 .title::after { content: ""; position: absolute; inset: 0 }
 
-.who { grid-column: 1; display: flex; align-items: center; gap: 0.4rem; margin: 0; font-size: 0.875rem; overflow-wrap: anywhere }
+.who { grid-column: 1 / -1; min-height: 2rem; display: flex; align-items: center; gap: 0.4rem; margin: 0; font-size: 0.875rem; overflow-wrap: anywhere }
 .who :global(svg) { flex: none }
 .unfilled .who { color: var(--muted-foreground) }

@@ -3,12 +3,15 @@ import avatar { Avatar }
 import icons { Icon }
 import ../../src/account
 import ../../src/board { ChartPost }
-import ../../src/staffing
+import ../../src/workload
+import ./load_panel { HeaviestBadge, TakeButton }
 import ./opening { Opening }
 import ./shell { Shell }
 
 view ChartScreen() at "/chart" in Shell {
   live posts = await Server.board.posts()
+  live loads = await Server.workload.loads()
+  live heaviest_ids = @loads.filter(load => load.is_heaviest).map(load => load.person.id)
   live is_coordinator = await Server.account.is_coordinator()
 
   <title>"Command chart"</title>
@@ -23,7 +26,7 @@ view ChartScreen() at "/chart" in Shell {
           <a class="button" href="/chart/edit"><Icon name={icons.pencil}/>"Edit the chart"</a>
         }
       </header>
-      <div class="chart"><Branch post={top} posts={@posts}/></div>
+      <div class="chart"><Branch post={top} posts={@posts} heaviest_ids={@heaviest_ids}/></div>
     } else {
       <Opening is_coordinator={@is_coordinator}/>
     }
@@ -32,46 +35,59 @@ view ChartScreen() at "/chart" in Shell {
 
 fn tally(posts: [ChartPost]) -> Text {
   filled = posts.count(post => post.tenure is not none)
-  "{filled} of {posts.size.with_noun("post", "posts")} filled"
+  tasks = posts.sum(post => post.own_tasks).with_noun("open task", "open tasks")
+  "{filled} of {posts.size.with_noun("post", "posts")} filled, {tasks}"
 }
 
-view Branch(post: ChartPost, posts: [ChartPost]) {
+view Branch(post: ChartPost, posts: [ChartPost], heaviest_ids: [Text]) {
   live below = posts.filter(other => other.parent_id == post.id)
 
-  <PostBox post={post}/>
+  <PostBox
+    post={post}
+    is_heaviest={post.tenure is some(tenure) and heaviest_ids.has(tenure.holder_id)}
+  />
   if not @below.is_empty() {
     <ul class={if post.depth == 0 { "sections" } else { "units" }}>
       for child in @below {
-        <li class.passes-up={child.tenure is none}><Branch post={child} posts={posts}/></li>
+        <li class.passes-up={child.tenure is none}>
+          <Branch post={child} posts={posts} heaviest_ids={heaviest_ids}/>
+        </li>
       }
     </ul>
   }
 }
 
-view PostBox(post: ChartPost) {
-  <div class="box" class.unfilled={post.tenure is none} class.mine={post.answerer.is_me}>
+view PostBox(post: ChartPost, is_heaviest: Bool) {
+  <div
+    class="box"
+    class.unfilled={post.tenure is none}
+    class.mine={post.answerer.is_me}
+    class.heaviest={is_heaviest}
+  >
     <a class="title" href="/posts/{post.id}">{post.title}</a>
+    if post.carried_tasks > 0 {
+      <span class="count">
+        if post.tenure is none {
+          {post.carried_tasks.with_noun("passes up", "pass up")}
+        } else {
+          {post.carried_tasks.with_noun("task", "tasks")}
+        }
+      </span>
+    }
     <p class="who">
       if post.tenure is none {
         <Icon name={icons.corner_left_up}/>
-        <span>
+        <span class="name">
           if post.answerer.is_me { "You cover this" } else { "{post.answerer.name} covers this" }
         </span>
+        <TakeButton post={post}/>
       } else {
         <Avatar name={post.answerer.name}/>
-        <span>
+        <span class="name">
           {post.answerer.name} if post.answerer.is_me { " (you)" }
         </span>
       }
     </p>
-    if post.tenure is none {
-      <button
-        class="small"
-        aria-label="Take {post.title}"
-        on.click={await Server.staffing.take_post(post.id)}
-      >
-        "Take"
-      </button>
-    }
+    if is_heaviest { <p class="flags"><HeaviestBadge/></p> }
   </div>
 }

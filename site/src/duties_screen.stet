@@ -3,6 +3,8 @@ import locale
 import ../../src/account
 import ../../src/board { ChartPost }
 import ../../src/task_lists { OpenTask }
+import ../../src/workload
+import ./load_panel { HelpWanted, LoadPanel }
 import ./opening { Opening }
 import ./shell { Shell }
 import ./task_forms { AddTaskButton }
@@ -12,6 +14,7 @@ view DutiesScreen() at "/" in Shell {
   live is_coordinator = await Server.account.is_coordinator()
   live posts = await Server.board.posts()
   live tasks = await Server.task_lists.mine()
+  live loads = await Server.workload.loads()
   live held = @posts.filter(post => post.answerer.is_me and post.tenure is not none)
 
   <title>"My duties"</title>
@@ -24,13 +27,23 @@ view DutiesScreen() at "/" in Shell {
         </hgroup>
         <AddTaskButton posts={@posts} post_id={@held.first()?.id else top.id}/>
       </header>
-      if not @tasks.is_empty() {
-        <TaskList tasks={@tasks}/>
-      } else if not @held.is_empty() {
-        <p class="empty">
-          "Nothing is waiting for you. New tasks for your posts will appear here."
-        </p>
-      }
+      <div class="with-sidebar">
+        <div class="stack">
+          if @held.is_empty() {
+            <HelpWanted posts={@posts} limit={8}/>
+          } else if @tasks.is_empty() {
+            <p class="empty">
+              "Nothing is waiting for you. New tasks for your posts will appear here."
+            </p>
+          } else {
+            <TaskList tasks={@tasks}/>
+          }
+        </div>
+        <aside class="stack">
+          <LoadPanel loads={@loads}/>
+          if not @held.is_empty() { <HelpWanted posts={@posts} limit={3}/> }
+        </aside>
+      </div>
     } else {
       <Opening is_coordinator={@is_coordinator}/>
     }

@@ -1,0 +1,84 @@
+// Who is carrying what, and which empty posts would relieve them.
+import avatar { Avatar }
+import icons { Icon }
+import ../../src/board { ChartPost }
+import ../../src/staffing
+import ../../src/workload { Load }
+
+pub view LoadPanel(loads: [Load]) {
+  live most = max(1, loads.first()?.total else 0)
+
+  <div class="card stack">
+    <h2>"Who's carrying what"</h2>
+    <ul class="loads">
+      for load in loads key load.person.id { <LoadRow load={load} most={@most}/> }
+    </ul>
+    <p class="legend">
+      <span><i class="own"></i>"Own posts"</span>
+      <span><i class="passed"></i>"From empty posts"</span>
+    </p>
+  </div>
+}
+
+view LoadRow(load: Load, most: Int) {
+  live own = load.total - load.passed_up
+
+  <li class.heaviest={load.is_heaviest}>
+    <Avatar name={load.person.name}/>
+    <div>
+      <p class="carrier">
+        <span class="name">
+          {load.person.name} if load.person.is_me { " (you)" }
+        </span>
+        if load.is_heaviest { <HeaviestBadge/> }
+      </p>
+      <div
+        class="bar"
+        role="img"
+        aria-label="{@own} of their own, {load.passed_up} from empty posts"
+      >
+        <i class="own" style.width="{@own * 100 / most}%"></i>
+        <i class="passed" style.width="{load.passed_up * 100 / most}%"></i>
+      </div>
+    </div>
+    <strong class="total">{load.total}</strong>
+  </li>
+}
+
+pub view HeaviestBadge() {
+  <span class="badge warning"><Icon name={icons.weight}/>"Carrying the most"</span>
+}
+
+// The empty posts that would take the most tasks off someone.
+pub view HelpWanted(posts: [ChartPost], limit: Size) {
+  live empty = posts.filter(post => post.tenure is none).sorted_by(post => -post.carried_tasks)
+
+  <div class="card stack">
+    <h2>"Where help is needed"</h2>
+    if @empty.is_empty() { <p class="muted">"Every post is filled."</p> }
+    <ul class="list wanted">
+      for post in @empty[..min(limit, @empty.size)] {
+        <li>
+          <div><a href="/posts/{post.id}">{post.title}</a><small>{relief_from(post)}</small></div>
+          <TakeButton post={post}/>
+        </li>
+      }
+    </ul>
+  </div>
+}
+
+fn relief_from(post: ChartPost) -> Text {
+  if post.carried_tasks == 0 { return "No open tasks" }
+  name = if post.answerer.is_me { "you" } else { post.answerer.name }
+  "Would take {post.carried_tasks.with_noun("task", "tasks")} off {name}"
+}
+
+pub view TakeButton(post: ChartPost) {
+  <button
+    class="small take"
+    aria-label="Take {post.title}"
+    on.click={await Server.staffing.take_post(post.id)}
+  >
+    "Take"
+  </button>
+}
