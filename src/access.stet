@@ -1,9 +1,10 @@
 // Who may do what. Queries and mutations ask these functions, and don't test the user themselves.
 import calls
 import server/backend { User }
+import server/private_rows { Private }
 import ./account
 import ./duties
-import ./post { Holder, Post }
+import ./post { Briefing, Holder, Post }
 import ./roles { Role }
 import ./state { State }
 import ./task { Task }
@@ -28,6 +29,33 @@ pub fn post_to_release(db: State, user: User, id: Str) -> (Post, Holder) {
   }
 
   (saved, holder)
+}
+
+pub fn post_offered_to(db: State, user: User, id: Str, offer_id: Str) -> (Post, Holder) {
+  saved = post(db, id)
+  if saved.holder is some(holder)
+      and holder.offer is some(offer)
+      and offer.relief_id == user.id
+      and offer.id == offer_id {
+    return (saved, holder)
+  }
+
+  fail calls.forbidden("{saved.details.title} isn't on offer to you now.")
+}
+
+pub fn may_read_briefings(db: State, user: User, post_id: Str) -> Bool {
+  saved = db.posts.get(post_id) else return false
+  is_coordinator(user)
+    or saved.holder?.offer?.relief_id == user.id
+    or duties.answerer(db, post_id) == user.id
+}
+
+// This is the only way to look inside a briefing, as main.stet claims.
+pub fn briefing(db: State, user: User, stored: Private<Briefing>) -> read Briefing? {
+  from stored
+
+  if not may_read_briefings(db, user, stored.owner) { return none }
+  stored.read(private_rows.read_as(stored.owner))
 }
 
 // Everyone who is signed in may see every task.

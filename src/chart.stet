@@ -110,6 +110,7 @@ export mutation remove(_: Staff, edit db: State, edit tx: Tx, seen: Seen<PostNam
     _ = db.tasks.update(number, task => { task.details.post_id = parent_id })
   }
 
+  for key in db.briefings.all().under(id).keys() { db.briefings.remove(key) }
   db.posts.remove(id)
   logbook.record(edit db, edit tx, :chart(id), "removed {saved.details.title}")
 }

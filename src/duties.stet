@@ -20,6 +20,11 @@ pub fn answerer(db: State, post_id: Str) -> Text {
   on_chart(db, filled_id).holder?.user_id else panic("a route ends at a filled post")
 }
 
+// The posts whose tasks come with this one: itself, and the empty ones whose duties reach it.
+pub fn carried_by(db: State, post_id: Str) -> List<Text> {
+  db.posts.all().keys().filter(id => route(db, id).has(post_id))
+}
+
 fn on_chart(db: State, post_id: Str) -> Post {
   db.posts.get(post_id) else panic("every post leads up to the top post")
 }

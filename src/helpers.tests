@@ -4,7 +4,9 @@ import server/scenarios { TestClient }
 import ./account { signed_in }
 import ./board { Tenure }
 import ./chart
+import ./handovers
 import ./logbook
+import ./offers { Terms }
 import ./post { PostDetails, top_id }
 import ./task { TaskDetails }
 import ./task_lists { TaskVersion }
@@ -64,4 +66,13 @@ pub fn my_tasks(client: TestClient) -> List<Text> {
 
 pub fn version(number: Int, revision: Int) -> Seen<TaskVersion> {
   Seen.of(TaskVersion { number, revision })
+}
+
+pub fn offer_to(client: TestClient, post_id: Str, relief_id: Str, note: Str = "All quiet.") {
+  client.send(Server.handovers.offer(tenure(client, post_id), relief_id, note))
+}
+
+// The first offer that's waiting for this client, as they see it now.
+pub fn waiting_terms(relief: TestClient) -> Seen<Terms> {
+  Seen.of(relief.send(Server.offers.mine())[0].terms)
 }

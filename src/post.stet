@@ -12,17 +12,30 @@ pub data PostDetails { title: PostTitle, purpose: Purpose = "" }
 // The chart has one top post, which is saved under this id.
 pub const top_id = "top"
 
-pub data Holder { user_id: Text, since: Moment }
+// `id` is also that of the offer's briefing.
+pub data Offer { id: Text, relief_id: Text, at: Moment }
+
+// An offer is part of its holder, so it can't outlast their time in the post. `declined_by` is
+// whoever turned down the last one.
+pub data Holder { user_id: Text, since: Moment, offer: Offer? = none, declined_by: Text? = none }
 
 // A post has room for just one holder, and the top post, which has no parent, always has one.
 // `position` orders the posts that share a parent.
 pub data Post { details: PostDetails, parent_id: Text?, position: Int = 0, holder: Holder? = none }
   where parent_id is not none or holder is not none
 
-pub data PostIndexes { parent: store.Index<Text> }
+pub data PostIndexes { parent: store.Index<Text>, relief: store.Index<Text> }
 
 pub PostIndexes is store.Indexes<Text, Post> {
   fn add_keys(edit self, _id: Text, post: Post) {
     if post.parent_id is some(parent_id) { @parent.add(parent_id) }
+    if post.holder?.offer is some(offer) { @relief.add(offer.relief_id) }
   }
 }
+
+pub type BriefingNote = Text
+  where not it.is_blank() and it.char_count() <= 4_000,
+    "Write a briefing of up to 4,000 characters."
+
+// A note that's left on stepping down has no relief.
+pub data Briefing { author_id: Text, relief_id: Text?, at: Moment, note: BriefingNote }

@@ -5,7 +5,9 @@ import ./account
 import ./account_mail
 import ./board
 import ./chart
+import ./handovers
 import ./logbook
+import ./offers
 import ./people
 import ./reset
 import ./staffing
@@ -28,7 +30,9 @@ pub fn add(edit router: backend.Router) {
   account.add_routes(edit router)
   board.add_routes(edit router)
   chart.add_routes(edit router)
+  handovers.add_routes(edit router)
   logbook.add_routes(edit router)
+  offers.add_routes(edit router)
   people.add_routes(edit router)
   reset.add_routes(edit router)
   staffing.add_routes(edit router)

@@ -39,6 +39,7 @@ pub fn guard_holders(before: State, after: State, edit tx: Tx) {
     arriving = new_post?.holder else return true
     leaving = old_post?.holder else return arriving.user_id == tx.user_id
     arriving.user_id == leaving.user_id
+      or (arriving.user_id == tx.user_id and leaving.offer?.relief_id == tx.user_id)
   })
 
   tx.guard_rule("a post is only filled by someone who takes it or accepts it", is_by_consent)
@@ -49,6 +50,22 @@ pub fn guard_holders(before: State, after: State, edit tx: Tx) {
   })
 
   tx.guard_rule("only its holder or a coordinator empties a post", is_released)
+
+  is_offered_fairly = after.posts.all_changes(before.posts, (_, old_post, new_post) => {
+    offer = new_post?.holder?.offer else return true
+    holder = old_post?.holder else return false
+    holder.offer == offer or holder.user_id == tx.user_id or is_coordinator(tx)
+  })
+
+  tx.guard_rule("only its holder or a coordinator offers a post", is_offered_fairly)
+}
+
+pub fn guard_briefings(before: State, after: State, edit tx: Tx) {
+  is_kept = after.briefings.all_changes(before.briefings, ((post_id, _), old_note, new_note) => {
+    old_note is none or (new_note is none and not after.posts.has(post_id))
+  })
+
+  tx.guard_rule("a briefing stays as it was written while its post lasts", is_kept)
 }
 
 pub fn guard_tasks(before: State, after: State, edit tx: Tx) {

@@ -1,11 +1,20 @@
 // These tests break each rule on purpose. The mutations never do, so nothing else would notice if
 // a rule were weakened or removed.
+import server/private_rows { Private }
 import server/saved_state
 import ./entry { Entry }
-import ./post { Holder, Post, PostDetails }
+import ./post { Briefing, Holder, Offer, Post, PostDetails }
 import ./task { Closing, TaskDetails }
 
 fn held_by(user_id: Str) -> Holder { Holder { user_id, since: Moment.epoch() } }
+
+fn offering(user_id: Str, relief_id: Str) -> Holder {
+  Holder { ..held_by(user_id), offer: Offer { id: "1", relief_id, at: Moment.epoch() } }
+}
+
+fn briefing(note: Str) -> Private<Briefing> {
+  Private("media", Briefing { author_id: "bo", relief_id: none, at: Moment.epoch(), note })
+}
 
 fn logged_by(user_id: Str) -> Entry {
   at = Moment.epoch()
@@ -20,14 +29,16 @@ fn task_at(post_id: Str, closing: Closing? = none) -> Task {
   Task { details: TaskDetails { title: "Cook", post_id }, author_id: "ann", closing }
 }
 
-// Ann holds the top post. Under it is "shelter", which Bo holds, and under that "kitchen", which is
+// Ann holds the top post, and has offered it to Di.
+// Under it is "shelter", which Bo holds, and under that "kitchen", which is
 // empty and has a task. There's also an empty "media" under the top post.
 fn sample_state() -> State {
   var sample = State {}
-  sample.posts.insert(top_id, post_under(none, held_by("ann")))
+  sample.posts.insert(top_id, post_under(none, offering("ann", "di")))
   sample.posts.insert("shelter", post_under(top_id, held_by("bo")))
   sample.posts.insert("kitchen", post_under("shelter"))
   sample.posts.insert("media", post_under(top_id))
+  sample.briefings.insert(("media", "1"), briefing("All quiet"))
   sample.tasks.insert(1, task_at("kitchen"))
   sample.log.insert("1", logged_by("ann"))
   sample
@@ -131,4 +142,25 @@ test "a bystander can't change a task" {
   expect broken_by(each("ann", "bo", "cora"), db => db.tasks.put(1, task_at("media"))) == ""
   expect broken_by("cy", db => db.tasks.put(1, task_at("media")))
     == "a bystander can't change a task"
+}
+
+test "a held post only passes to the relief, by their own doing" {
+  expect broken_by("di", db => seat(edit db, top_id, held_by("di"))) == ""
+
+  rule = "a post is only filled by someone who takes it or accepts it"
+  expect broken_by(each("ann", "cora"), db => seat(edit db, top_id, held_by("di"))) == rule
+  expect broken_by(each("cy", "di"), db => seat(edit db, top_id, held_by("cy"))) == rule
+}
+
+test "only its holder or a coordinator offers a post" {
+  offered = offering("bo", "cy")
+  expect broken_by(each("bo", "cora"), db => seat(edit db, "shelter", offered)) == ""
+  expect broken_by(each("ann", "cy"), db => seat(edit db, "shelter", offered))
+    == "only its holder or a coordinator offers a post"
+}
+
+test "a briefing stays as it was written while its post lasts" {
+  rule = "a briefing stays as it was written while its post lasts"
+  expect broken_by("cora", db => db.briefings.put(("media", "1"), briefing("Fire"))) == rule
+  expect broken_by("cora", db => db.briefings.remove(("media", "1"))) == rule
 }

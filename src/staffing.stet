@@ -4,9 +4,10 @@ import server/backend { Tx, User }
 import ./access
 import ./account
 import ./board { Tenure }
+import ./briefings
 import ./duties
 import ./logbook
-import ./post { Holder, Post }
+import ./post { BriefingNote, Holder, Post }
 import ./state { State }
 
 export mutation take_post(user: User, edit db: State, edit tx: Tx, id: Text) {
@@ -22,8 +23,14 @@ export mutation take_post(user: User, edit db: State, edit tx: Tx, id: Text) {
   logbook.record(edit db, edit tx, :staffing(id), "took {title}")
 }
 
-// A holder steps down, or a coordinator stands them down.
-export mutation vacate(user: User, edit db: State, edit tx: Tx, seen: Seen<Tenure>) {
+// A holder steps down, or a coordinator stands them down. The note is for whoever covers the post.
+export mutation vacate(
+  user: User,
+  edit db: State,
+  edit tx: Tx,
+  seen: Seen<Tenure>,
+  note: BriefingNote?,
+) {
   id = seen.value.post_id
   (saved, holder) = access.post_to_release(db, user, id)
   seen.check_unchanged(Tenure(id, holder))
@@ -33,6 +40,7 @@ export mutation vacate(user: User, edit db: State, edit tx: Tx, seen: Seen<Tenur
   }
 
   db.posts.put(id, Post { ..saved, holder: none })
+  if note is some(written) { _ = briefings.leave(edit db, edit tx, id, none, written) }
 
   deed = if holder.user_id == user.id {
     "stepped down from {title}"

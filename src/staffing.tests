@@ -14,7 +14,7 @@ test "an empty post's duties go to the nearest filled post above it" with scenar
     expect answerers(ann) == ["Admin", "Ann", "Ann", "Ann", "Admin"]
     bo.send(Server.staffing.take_post(center.shelter))
     expect answerers(ann) == ["Admin", "Ann", "Bo", "Bo", "Admin"]
-    ann.send(Server.staffing.vacate(tenure(ann, center.operations)))
+    ann.send(Server.staffing.vacate(tenure(ann, center.operations), none))
     expect answerers(ann) == ["Admin", "Admin", "Bo", "Bo", "Admin"]
     expect last_logged(ann) == "Ann stepped down from Operations, which Admin now covers"
     center.admin.send(Server.chart.move(center.logistics, center.kitchen, none))
@@ -38,7 +38,7 @@ test "of four people who take a post at once, one gets it" with scenarios {
 test "the top post can't be left empty" with scenarios {
   play(() => {
     admin = open_center().admin
-    expect admin.send(Server.staffing.vacate(tenure(admin, top_id))) fails e
+    expect admin.send(Server.staffing.vacate(tenure(admin, top_id), none)) fails e
       and e.message
         == "Duty Officer is the top post, so it can't be left empty. Offer it to a relief."
   })
@@ -48,7 +48,7 @@ test "only a coordinator stands someone down, and only the holder whom they saw"
   play(() => {
     (center, ann, bo) = (open_center(), joined("Ann"), joined("Bo"))
     ann.send(Server.staffing.take_post(center.shelter))
-    standing_ann_down = Server.staffing.vacate(tenure(bo, center.shelter))
+    standing_ann_down = Server.staffing.vacate(tenure(bo, center.shelter), none)
     expect bo.send(standing_ann_down) fails e and e.kind is :forbidden
     center.admin.send(standing_ann_down)
     expect last_logged(bo) == "Admin stood Ann down from Shelter Lead, which Admin now covers"

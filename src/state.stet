@@ -1,10 +1,11 @@
 // What the server saves. Rows are held in memory, and each change is
 // synced to a log on disk before the reply is sent.
 import server/members
+import server/private_rows { Private }
 import server/saved_state
 import server/store
 import ./entry { Entry, EntryIndexes }
-import ./post { Post, PostIndexes }
+import ./post { Briefing, Post, PostIndexes }
 import ./roles { Role }
 import ./rules
 import ./task { Task, TaskIndexes }
@@ -17,6 +18,9 @@ pub type State {
   // By user id. Show these to others, and not email addresses.
   pub names: store.Table<Text, UserName> = store.Table(),
   pub posts: store.Table<Text, Post, store.InMemory, PostIndexes> = store.Table(),  // by id
+
+  // By post and id. A briefing's owner is its post, and access.stet says who may read it.
+  pub briefings: store.Table<(Text, Text), Private<Briefing>> = store.Table(),
   pub tasks: store.Table<Int, Task, store.InMemory, TaskIndexes> = store.Table(),   // by number
   pub log: store.Table<Text, Entry, store.InMemory, EntryIndexes> = store.Table(),  // oldest first
 }
@@ -42,11 +46,12 @@ pub State is saved_state.Stored {
 
   fn rules(before: State, after: State, edit tx: saved_state.Tx) {
     // A new table won't compile until it's listed here, as a reminder to give it a rule.
-    State { names: _, posts: _, tasks: _, log: _ } = after
+    State { names: _, posts: _, briefings: _, tasks: _, log: _ } = after
 
     rules.guard_names(before, after, edit tx)
     rules.guard_chart(before, after, edit tx)
     rules.guard_holders(before, after, edit tx)
+    rules.guard_briefings(before, after, edit tx)
     rules.guard_tasks(before, after, edit tx)
     rules.guard_log(before, after, edit tx)
   }

@@ -1,0 +1,86 @@
+// Shift changes. A holder offers their post to a relief, and keeps it until that person accepts.
+import calls { Seen }
+import server/backend { Tx, User }
+import ./access
+import ./account
+import ./board { Tenure }
+import ./briefings
+import ./logbook
+import ./offers { Terms }
+import ./post { BriefingNote, Holder, Offer, Post }
+import ./state { State }
+
+export mutation offer(
+  user: User,
+  edit db: State,
+  edit tx: Tx,
+  seen: Seen<Tenure>,
+  relief_id: Text,
+  note: BriefingNote,
+) {
+  post_id = seen.value.post_id
+  (saved, holder) = access.post_to_release(db, user, post_id)
+  seen.check_unchanged(Tenure(post_id, holder))
+  (title, relief) = (saved.details.title, account.name_of(db, relief_id))
+  if holder.offer is some(earlier) {
+    fail calls.invalid("{title} is already on offer to {account.name_of(db, earlier.relief_id)}.")
+  }
+
+  if relief_id == holder.user_id {
+    fail calls.invalid("{relief} already holds {title}.", field: "relief_id")
+  }
+
+  if not account.can_sign_in(tx.members.get(relief_id)) {
+    fail calls.invalid("That person can't sign in, so they couldn't accept.", field: "relief_id")
+  }
+
+  id = briefings.leave(edit db, edit tx, post_id, relief_id, note)
+  offered = Holder { ..holder, offer: Offer { id, relief_id, at: tx.now }, declined_by: none }
+  db.posts.put(post_id, Post { ..saved, holder: offered })
+
+  behalf = if holder.user_id == user.id {
+    ""
+  } else {
+    " on behalf of {account.name_of(db, holder.user_id)}"
+  }
+
+  logbook.record(edit db, edit tx, :staffing(post_id), "offered {title} to {relief}{behalf}")
+}
+
+// The post's tasks aren't touched. They name the post, so they're the relief's from now on.
+export mutation accept(user: User, edit db: State, edit tx: Tx, seen: Seen<Terms>) {
+  post_id = seen.value.post_id
+  (saved, holder) = access.post_offered_to(db, user, post_id, seen.value.offer_id)
+  terms = offers.terms(db, post_id, seen.value.offer_id)
+  seen.check_unchanged(
+    terms,
+    "This post's tasks have changed. Look at them again before you accept.",
+  )
+  db.posts.put(post_id, Post { ..saved, holder: Holder { user_id: user.id, since: tx.now } })
+
+  tasks = terms.task_numbers.size.with_noun("open task", "open tasks")
+  deed = "relieved {account.name_of(db, holder.user_id)} as {saved.details.title}, with {tasks}"
+  logbook.record(edit db, edit tx, :staffing(post_id), deed)
+}
+
+export mutation decline(user: User, edit db: State, edit tx: Tx, post_id: Text, offer_id: Text) {
+  (saved, holder) = access.post_offered_to(db, user, post_id, offer_id)
+  db.posts.put(post_id, Post {
+    ..saved,
+    holder: Holder { ..holder, offer: none, declined_by: user.id },
+  })
+
+  logbook.record(edit db, edit tx, :staffing(post_id), "declined {saved.details.title}")
+}
+
+export mutation withdraw(user: User, edit db: State, edit tx: Tx, post_id: Text, offer_id: Text) {
+  (saved, holder) = access.post_to_release(db, user, post_id)
+  if holder.offer?.id != offer_id { fail calls.invalid("That offer is no longer open.") }
+  db.posts.put(post_id, Post { ..saved, holder: Holder { ..holder, offer: none } })
+  logbook.record(
+    edit db,
+    edit tx,
+    :staffing(post_id),
+    "withdrew the offer of {saved.details.title}",
+  )
+}

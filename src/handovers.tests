@@ -1,0 +1,137 @@
+import tasks
+import server/scenarios { TestClient, kill, start }
+import ./account { joined }
+import ./helpers {
+  Center, add_task, answerers, last_logged, my_tasks, offer_to, open_center, tenure, waiting_terms,
+}
+import ./main { play }
+import ./people { invited }
+import ./post { top_id }
+import ./staffing
+
+// Ann holds Shelter Lead, covers the kitchen's one task, and has offered the post to Bo.
+fn shift_change() -> (Center, TestClient, TestClient) {
+  (center, ann, (bo, bo_id)) = (open_center(), joined("Ann"), invited("Bo"))
+  ann.send(Server.staffing.take_post(center.shelter))
+  _ = add_task(ann, center.kitchen, "Cook")
+  offer_to(ann, center.shelter, bo_id)
+  (center, ann, bo)
+}
+
+test "a post and its tasks stay with the holder until the relief accepts, across a restart"
+    with scenarios {
+  play(() => {
+    (_, ann, bo) = shift_change()
+    kill()
+    start([])
+    expect my_tasks(ann) == ["Cook"] and my_tasks(bo).is_empty()
+    bo.send(Server.handovers.accept(waiting_terms(bo)))
+    expect my_tasks(bo) == ["Cook"] and my_tasks(ann).is_empty()
+    expect last_logged(ann) == "Bo relieved Ann as Shelter Lead, with 1 open task"
+    expect bo.send(Server.offers.mine()).is_empty()
+  })
+}
+
+test "nobody else can answer an offer, make one or withdraw it" with scenarios {
+  play(() => {
+    ((center, ann, bo), (cy, cy_id)) = (shift_change(), invited("Cy"))
+    seen = waiting_terms(bo)
+    for other in [ann, copy cy, copy center.admin] {
+      expect other.send(Server.handovers.accept(seen)) fails e
+        and e.message == "Shelter Lead isn't on offer to you now."
+      expect other.send(Server.handovers.decline(center.shelter, seen.value.offer_id)) fails e
+        and e.kind is :forbidden
+    }
+
+    expect cy.send(Server.handovers.withdraw(center.shelter, seen.value.offer_id)) fails e
+      and e.kind is :forbidden
+    expect offer_to(cy, top_id, cy_id) fails e and e.message == "You don't hold Duty Officer."
+    expect offer_to(center.admin, center.shelter, cy_id) fails e
+      and e.message == "Shelter Lead is already on offer to Bo."
+  })
+}
+
+test "an offer ends when it's declined or withdrawn, or its holder steps down" with scenarios {
+  play(() => {
+    (center, ann, bo) = shift_change()
+    seen = waiting_terms(bo)
+    match each(0..3) {
+      0 => bo.send(Server.handovers.decline(center.shelter, seen.value.offer_id))
+      1 => ann.send(Server.handovers.withdraw(center.shelter, seen.value.offer_id))
+      else => ann.send(Server.staffing.vacate(tenure(ann, center.shelter), none))
+    }
+
+    expect bo.send(Server.handovers.accept(seen)) fails e
+      and e.message == "Shelter Lead isn't on offer to you now."
+  })
+}
+
+test "a relief can't accept a task or a briefing that they haven't been shown" with scenarios {
+  play(() => {
+    (center, ann, bo) = shift_change()
+    seen = waiting_terms(bo)
+    _ = add_task(ann, center.kitchen, "Wash up")
+    expect bo.send(Server.handovers.accept(seen)) fails e
+      and e.message.contains("tasks have changed")
+
+    first_offer = waiting_terms(bo)
+    ann.send(Server.handovers.withdraw(center.shelter, first_offer.value.offer_id))
+    offer_to(ann, center.shelter, people.id_of(center.admin, "Bo"))
+    expect bo.send(Server.handovers.accept(first_offer)) fails e and e.kind is :forbidden
+  })
+}
+
+test "if an offer is accepted and withdrawn at once, just one of those happens" with scenarios {
+  play(() => {
+    (center, ann, bo) = shift_change()
+    seen = waiting_terms(bo)
+    accepter = each(0, 1)
+    replies = tasks.map_index(2, i => if i == accepter {
+      bo.post_call(Server.handovers.accept(seen))
+    } else {
+      ann.post_call(Server.handovers.withdraw(center.shelter, seen.value.offer_id))
+    })
+
+    expect replies.count(reply => reply.status() < 300) == 1
+    expect answerers(ann)[2] == if replies[accepter].status() < 300 { "Bo" } else { "Ann" }
+  })
+}
+
+test "a handover happens once, even if the server crashes or its disk fails" with scenarios {
+  play(() => {
+    (_, ann, bo) = shift_change()
+    accepting = Server.handovers.accept(waiting_terms(bo))
+    same_call = bo.with_header("idempotency-key", "k1")
+    _ = simulate(() => same_call.post_call(accepting))
+    same_call.send(accepting)
+    expect my_tasks(bo) == ["Cook"] and my_tasks(ann).is_empty()
+    expect ann.send(Server.logbook.page(:staffing, none)).lines
+        .count(line => line.deed.starts_with("relieved"))
+      == 1
+  })
+}
+
+test "a coordinator can offer the top post for a holder who can't be reached" with scenarios {
+  play(() => {
+    (_, (cora, _), (bo, bo_id)) = (open_center(), invited("Cora", :coordinator), invited("Bo"))
+    offer_to(cora, top_id, bo_id)
+    expect last_logged(bo) == "Cora offered Duty Officer to Bo on behalf of Admin"
+      and answerers(bo)[0] == "Admin"
+    bo.send(Server.handovers.accept(waiting_terms(bo)))
+    expect answerers(bo)[0] == "Bo"
+  })
+}
+
+test "a post is only offered to someone else who can sign in" with scenarios {
+  play(() => {
+    admin = open_center().admin
+    admin.send(Server.people.invite("Di", "di@example.com", :responder))
+    for id in ["nobody", people.id_of(admin, "Di")] {
+      expect offer_to(admin, top_id, id) fails e
+        and e.message.starts_with("That person can't sign in")
+    }
+
+    expect offer_to(admin, top_id, people.id_of(admin, "admin")) fails e
+      and e.message == "Admin already holds Duty Officer."
+  })
+}

@@ -1,0 +1,43 @@
+// The offers that are waiting for someone's answer.
+import server/backend { User }
+import ./account
+import ./briefings { ShownBriefing }
+import ./duties
+import ./state { State }
+import ./task_lists { OpenTask }
+
+// What a relief agrees to. They send this back, so that they can't accept tasks that they haven't
+// been shown.
+pub data Terms { post_id: Text, offer_id: Text, task_numbers: List<Int> }
+
+pub fn terms(db: State, post_id: Str, offer_id: Str) -> Terms {
+  numbers = duties.carried_by(db, post_id)
+    .flat_map(id => db.tasks.all_with_key(it => it.open_at, id).keys())
+  Terms { post_id, offer_id, task_numbers: numbers.sorted() }
+}
+
+pub data WaitingOffer {
+  terms: Terms,
+  title: Text,
+  holder: Text,
+  briefing: ShownBriefing,
+  tasks: List<OpenTask>,
+}
+
+export query mine(user: User, db: State) -> List<WaitingOffer> {
+  var waiting = List<WaitingOffer>()
+  for row in db.posts.all_with_key(it => it.relief, user.id) {
+    (post_id, post) = (row.key(), row.value())
+    holder = post.holder else continue
+    offer = holder.offer else continue
+    waiting.push(WaitingOffer {
+      terms: terms(db, post_id, offer.id),
+      title: post.details.title,
+      holder: account.name_of(db, holder.user_id),
+      briefing: briefings.get(db, user, post_id, offer.id) else panic("an offer has a briefing"),
+      tasks: task_lists.open_at(db, user.id, duties.carried_by(db, post_id)),
+    })
+  }
+
+  waiting
+}
