@@ -3,7 +3,7 @@ import server/backend { User }
 import ./access
 import ./account
 import ./duties
-import ./outline
+import ./outline { Placed }
 import ./post { Holder, PostTitle, Purpose, top_id }
 import ./state { State }
 
@@ -35,14 +35,20 @@ pub fn Tenure.new(post_id: Str, holder: Holder) -> Tenure {
   Tenure { post_id, holder_id: holder.user_id, since: holder.since }
 }
 
+pub data OpenOffer { id: Text, relief: Text, at: Moment }
+
 pub data ChartPost {
   key id: Text,
   title: PostTitle,
   purpose: Purpose,
   parent_id: Text?,
   depth: Int,
-  tenure: Tenure?,     // It's none while the post is empty.
-  answerer: Person,    // Its holder, or else whoever covers it.
+  tenure: Tenure?,  // It's none while the post is empty.
+  nearest_filled_id: Text,
+  answerer: Person,     // Its holder, or else whoever covers it.
+  next_in_line: Text?,  // Who would cover it if it were empty.
+  offer: OpenOffer?,
+  declined_by: Text?,
   own_tasks: Int,      // The open tasks that are attached to it.
   carried_tasks: Int,  // Those, and the ones that reach it from empty posts below.
 }
@@ -52,17 +58,30 @@ export query posts(user: User, db: State) -> List<ChartPost> { chart_posts(db, u
 // Every post, from the top down, with each one followed by those under it.
 pub fn chart_posts(db: State, viewer_id: Str) -> List<ChartPost> {
   carried = carried_counts(db)
-  outline.in_order(db).map(placed => ChartPost {
-    id: placed.id,
-    title: placed.post.details.title,
-    purpose: placed.post.details.purpose,
-    parent_id: placed.post.parent_id,
-    depth: placed.depth,
-    tenure: placed.post.holder.map(holder => Tenure(placed.id, holder)),
-    answerer: person(db, viewer_id, duties.answerer(db, placed.id)),
-    own_tasks: open_count(db, placed.id),
-    carried_tasks: carried[placed.id],
-  })
+  outline.in_order(db).map(placed => describe(db, viewer_id, placed, carried[placed.id]))
+}
+
+fn describe(db: State, viewer_id: Str, placed: Placed, carried_tasks: Int) -> ChartPost {
+  Placed { id, post, depth } = placed
+  ChartPost {
+    id,
+    title: post.details.title,
+    purpose: post.details.purpose,
+    parent_id: post.parent_id,
+    depth,
+    tenure: post.holder.map(holder => Tenure(id, holder)),
+    nearest_filled_id: duties.nearest_filled(db, id),
+    answerer: person(db, viewer_id, duties.answerer(db, id)),
+    next_in_line: post.parent_id.map(above => account.name_of(db, duties.answerer(db, above))),
+    offer: (post.holder?.offer).map(offer => OpenOffer {
+      id: offer.id,
+      relief: account.name_of(db, offer.relief_id),
+      at: offer.at,
+    }),
+    declined_by: (post.holder?.declined_by).map(user_id => account.name_of(db, user_id)),
+    own_tasks: open_count(db, id),
+    carried_tasks,
+  }
 }
 
 // Counts each post's open tasks at every post that they pass through.

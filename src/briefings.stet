@@ -20,7 +20,14 @@ pub fn leave(
   id
 }
 
-pub data ShownBriefing { key id: Text, author: Text, relief: Text?, at: Moment, note: Text }
+pub data ShownBriefing {
+  key id: Text,
+  author: Text,
+  is_mine: Bool,
+  relief: Text?,
+  at: Moment,
+  note: Text,
+}
 
 // Returns none to someone who may not read the post's briefings.
 pub fn get(db: State, user: User, post_id: Str, id: Str) -> ShownBriefing? {
@@ -29,8 +36,28 @@ pub fn get(db: State, user: User, post_id: Str, id: Str) -> ShownBriefing? {
   ShownBriefing {
     id,
     author: account.name_of(db, briefing.author_id),
+    is_mine: briefing.author_id == user.id,
     relief: briefing.relief_id.map(relief_id => account.name_of(db, relief_id)),
     at: briefing.at,
     note: briefing.note,
   }
+}
+
+// Up to `limit` of a post's briefings, newest first.
+pub fn newest(db: State, user: User, post_id: Str, limit: Int) -> List<ShownBriefing> {
+  keys = db.briefings.all().under(post_id).reversed().limit(limit).keys()
+  keys.filter_map(key => get(db, user, post_id, key.1))
+}
+
+// The post's newest briefing, unless the user wrote it.
+export query latest_for_me(user: User, db: State, post_id: Text) -> ShownBriefing? {
+  newest(db, user, post_id, 1).first_where(briefing => not briefing.is_mine)
+}
+
+// What the user wrote for an offer that was declined or withdrawn, to start their next one from.
+export query unused_note(user: User, db: State, post_id: Text) -> Text {
+  holder = access.post(db, post_id).holder else return ""
+  unused = newest(db, user, post_id, 1)
+    .first_where(it => it.is_mine and it.relief is not none and it.at >= holder.since)
+  unused?.note else ""
 }

@@ -14,10 +14,15 @@ pub fn route(db: State, post_id: Str) -> List<Text> {
   }
 }
 
+// The id of the post itself if it's filled, or else of the nearest filled one above it.
+pub fn nearest_filled(db: State, post_id: Str) -> Text {
+  route(db, post_id).last() else panic("a route isn't empty")
+}
+
 // The id of the person who answers for a post's tasks.
 pub fn answerer(db: State, post_id: Str) -> Text {
-  filled_id = route(db, post_id).last() else panic("a route isn't empty")
-  on_chart(db, filled_id).holder?.user_id else panic("a route ends at a filled post")
+  on_chart(db, nearest_filled(db, post_id)).holder?.user_id
+    else panic("a route ends at a filled post")
 }
 
 // The posts whose tasks come with this one: itself, and the empty ones whose duties reach it.

@@ -3,7 +3,7 @@ import server/backend { User }
 import ./account
 import ./briefings { ShownBriefing }
 import ./duties
-import ./state { State }
+import ./state { database, State }
 import ./task_lists { OpenTask }
 
 // What a relief agrees to. They send this back, so that they can't accept tasks that they haven't
@@ -40,4 +40,17 @@ export query mine(user: User, db: State) -> List<WaitingOffer> {
   }
 
   waiting
+}
+
+pub data Relief { key id: Text, name: Text }
+
+// Everyone who could accept an offer.
+export query reliefs(_: User) -> List<Relief> {
+  active = database.members().list().items.filter(member => account.can_sign_in(member))
+  found = active.map(member => Relief {
+    id: member.id,
+    name: account.name_of(database.state(), member.id),
+  })
+
+  found.sorted_by(relief => relief.name[..])
 }

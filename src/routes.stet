@@ -4,6 +4,7 @@ import server/http
 import ./account
 import ./account_mail
 import ./board
+import ./briefings
 import ./chart
 import ./handovers
 import ./logbook
@@ -29,6 +30,7 @@ pub fn config() -> http.Config {
 pub fn add(edit router: backend.Router) {
   account.add_routes(edit router)
   board.add_routes(edit router)
+  briefings.add_routes(edit router)
   chart.add_routes(edit router)
   handovers.add_routes(edit router)
   logbook.add_routes(edit router)

@@ -88,6 +88,15 @@ view PostBox(post: ChartPost, is_heaviest: Bool) {
         </span>
       }
     </p>
-    if is_heaviest { <p class="flags"><HeaviestBadge/></p> }
+    if is_heaviest or post.offer is not none {
+      <p class="flags">
+        if is_heaviest { <HeaviestBadge/> }
+        if post.offer is some(offer) {
+          <span class="badge primary">
+            <Icon name={icons.arrow_right_left}/>"Offered to {offer.relief}"
+          </span>
+        }
+      </p>
+    }
   </div>
 }

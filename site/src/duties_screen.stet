@@ -2,9 +2,12 @@
 import locale
 import ../../src/account
 import ../../src/board { ChartPost }
+import ../../src/offers
 import ../../src/task_lists { OpenTask }
 import ../../src/workload
+import ./held_post { HeldPost }
 import ./load_panel { HelpWanted, LoadPanel }
+import ./offer_card { OfferCard }
 import ./opening { Opening }
 import ./shell { Shell }
 import ./task_forms { AddTaskButton }
@@ -15,6 +18,7 @@ view DutiesScreen() at "/" in Shell {
   live posts = await Server.board.posts()
   live tasks = await Server.task_lists.mine()
   live loads = await Server.workload.loads()
+  live offers = await Server.offers.mine()
   live held = @posts.filter(post => post.answerer.is_me and post.tenure is not none)
 
   <title>"My duties"</title>
@@ -27,6 +31,7 @@ view DutiesScreen() at "/" in Shell {
         </hgroup>
         <AddTaskButton posts={@posts} post_id={@held.first()?.id else top.id}/>
       </header>
+      for offer in @offers key offer.terms.offer_id { <OfferCard offer={offer}/> }
       <div class="with-sidebar">
         <div class="stack">
           if @held.is_empty() {
@@ -40,6 +45,11 @@ view DutiesScreen() at "/" in Shell {
           }
         </div>
         <aside class="stack">
+          for post in @held {
+            if post.tenure is some(tenure) {
+              <HeldPost post={post} tenure={tenure} posts={@posts}/>
+            }
+          }
           <LoadPanel loads={@loads}/>
           if not @held.is_empty() { <HelpWanted posts={@posts} limit={3}/> }
         </aside>

@@ -11,6 +11,3 @@
 
 .legend { display: flex; gap: 1rem; font-size: 0.85em; color: var(--muted-foreground) }
 .legend i { display: inline-block; width: 1.1rem; height: 0.5rem; margin-inline-end: 0.35rem; border-radius: 2px }
-
-.wanted a { font-weight: 600; color: inherit; text-decoration: none }
-.wanted a:hover { text-decoration: underline }

@@ -59,7 +59,10 @@ pub view HelpWanted(posts: [ChartPost], limit: Size) {
     <ul class="list wanted">
       for post in @empty[..min(limit, @empty.size)] {
         <li>
-          <div><a href="/posts/{post.id}">{post.title}</a><small>{relief_from(post)}</small></div>
+          <div>
+            <a class="quiet" href="/posts/{post.id}">{post.title}</a>
+            <small>{relief_from(post)}</small>
+          </div>
           <TakeButton post={post}/>
         </li>
       }

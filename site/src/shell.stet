@@ -7,12 +7,14 @@ import widgets/menus
 import widgets/toasts
 import ../../src/account
 import ../../src/board
+import ../../src/offers
 import ./layout { Layout }
 
 pub view Shell(children: view()) in Layout {
   live name = await Server.account.my_name()
   live is_coordinator = await Server.account.is_coordinator()
   live in_charge = await Server.board.in_charge()
+  live offers = await Server.offers.mine()
 
   task live { await Server.follow_changes() }
 
@@ -38,6 +40,12 @@ pub view Shell(children: view()) in Layout {
         <AccountMenu name={@name}/>
       </div>
     </header>
+    if current_if("") is none and @offers.first() is some(offer) {
+      <p class="offer-banner" role="status">
+        <span>"{offer.title} is on offer to you."</span>
+        <a href="/">"Read the briefing"</a>
+      </p>
+    }
     children()
   </div>
   <dialog.ConfirmDialog/>

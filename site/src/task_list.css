@@ -16,9 +16,6 @@ li.high { border-inline-start-color: var(--warning-mark) }
 li > div { flex: 1; min-width: 0 }
 li > button { flex: none }
 
-.task-title { font-weight: 600; color: inherit; text-decoration: none; overflow-wrap: anywhere }
-.task-title:hover { text-decoration: underline }
-
 .facts { display: flex; flex-wrap: wrap; align-items: center; gap: 0.2rem 0.75rem; margin: 0.25rem 0 0; font-size: 0.9em; color: var(--muted-foreground) }
 .post, .due { display: inline-flex; align-items: center; gap: 0.25rem }
 .passed-up { color: var(--primary-text) }

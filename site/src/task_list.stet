@@ -19,7 +19,7 @@ view TaskRow(open: OpenTask) {
 
   <li class.urgent={open.priority is :urgent} class.high={open.priority is :high}>
     <div>
-      <a class="task-title" href="/tasks/{@number}">{open.title}</a>
+      <a class="quiet task-title" href="/tasks/{@number}">{open.title}</a>
       <p class="facts">
         <span>"#{@number}"</span>
         <PriorityBadge priority={open.priority}/>

@@ -15,6 +15,4 @@ form > div { flex: 1 }
 }
 .route li.unfilled { border: 1px dashed var(--input); background: var(--muted) }
 .route li.unfilled::after { content: "→" / ""; position: absolute; inset-inline-start: 100%; width: 2rem; text-align: center; color: var(--muted-foreground) }
-.route a { font-weight: 600; color: inherit; text-decoration: none }
-.route a:hover { text-decoration: underline }
 .route small { display: block; color: var(--muted-foreground) }

@@ -99,13 +99,13 @@ view Route(route: [PostName], answerer: Person) {
     for i, post in route {
       if i + 1 < route.size {
         <li class="unfilled">
-          <div><a href="/posts/{post.id}">{post.title}</a><small>"Empty"</small></div>
+          <div><a class="quiet" href="/posts/{post.id}">{post.title}</a><small>"Empty"</small></div>
         </li>
       } else {
         <li>
           <Avatar name={answerer.name}/>
           <div>
-            <a href="/posts/{post.id}">{post.title}</a>
+            <a class="quiet" href="/posts/{post.id}">{post.title}</a>
             <small>
               if answerer.is_me { "You answer for it" } else { "{answerer.name} answers for it" }
             </small>

@@ -1,0 +1,48 @@
+// A post that's on offer to this person, with all that they'd be taking on.
+import calls
+import icons { Icon }
+import ../../src/briefings { ShownBriefing }
+import ../../src/handovers
+import ../../src/offers { WaitingOffer }
+import ./clock { day_and_time }
+import ./task_list { TaskList }
+
+pub view OfferCard(offer: WaitingOffer) {
+  live decision = calls.deciding_on(offer.terms)
+
+  <article class="card stack offer">
+    <h2>
+      <Icon name={icons.arrow_right_left}/>"Will you relieve {offer.holder} as {offer.title}?"
+    </h2>
+    <div class="columns">
+      <div class="stack"><h3>"Briefing"</h3><BriefingNote briefing={offer.briefing}/></div>
+      <div class="stack">
+        <h3>"It comes with {offer.tasks.size.with_noun("open task", "open tasks")}"</h3>
+        <TaskList tasks={offer.tasks}/>
+      </div>
+    </div>
+    <div class="row">
+      <button class="primary" on.click={await Server.handovers.accept(@decision.seen)}>
+        "Accept {offer.title}"
+      </button>
+      <button
+        aria-label="Decline {offer.title}"
+        on.click={await Server.handovers.decline(offer.terms.post_id, offer.terms.offer_id)}
+      >
+        "Decline"
+      </button>
+      <p class="muted">"{offer.holder} holds it until you accept."</p>
+    </div>
+  </article>
+}
+
+pub view BriefingNote(briefing: ShownBriefing) {
+  <figure class="briefing">
+    <blockquote class="written">{briefing.note}</blockquote>
+    <figcaption>
+      {briefing.author}
+      if briefing.relief is some(relief) { " to {relief}" }
+      ", {day_and_time(briefing.at)}"
+    </figcaption>
+  </figure>
+}

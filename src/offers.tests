@@ -1,0 +1,98 @@
+import test_tabs { BrowserTab, css }
+import server/scenarios { becomes_true }
+import ./account { joined }
+import ./handovers
+import ./helpers { add_task, answerers, offer_to, open_center, waiting_terms }
+import ./main { play }
+import ./people { invited }
+import ./staffing
+
+fn choose_relief(tab: BrowserTab, name: Str) {
+  tab.type("Relief", name)
+  tab.click(css("[role=option]", text: name))
+}
+
+test "a shift change, as both people see it" with scenarios, test_tabs {
+  play(() => {
+    (center, ann, bo) = (open_center(), joined("Ann"), joined("Bo"))
+    ann.send(Server.staffing.take_post(center.operations))
+    joined("Cy").send(Server.staffing.take_post(center.kitchen))
+    _ = add_task(ann, center.operations, "Close the bridge")
+    _ = add_task(ann, center.shelter, "Find cots")
+    _ = add_task(ann, center.kitchen, "Cook")
+
+    (leaving, arriving) = (ann.open_tab("/"), bo.open_tab("/log"))
+    expect leaving.is_visible("You also cover Shelter Lead.")
+    leaving.click("Offer Operations to a relief")
+    choose_relief(leaving, "Bo")
+    leaving.type("Briefing", "The river is rising.")
+    leaving.click("Send offer")
+    expect leaving.has_text(css(".pending"), "Offered to Bo")
+      and leaving.count(css(".task-title")) == 2
+
+    expect becomes_true(5s, () => arriving.is_visible("Operations is on offer to you."))
+    arriving.click("Read the briefing")
+    expect arriving.is_visible("Will you relieve Ann as Operations?")
+      and arriving.is_visible("The river is rising.")
+    expect arriving.texts(css(".offer .task-title")) == ["Close the bridge", "Find cots"]
+    expect not arriving.is_visible("Finish Find cots")
+    arriving.click("Accept Operations")
+    expect arriving.is_visible("Finish Find cots")
+      and arriving.is_visible("Briefing for Operations")
+    expect becomes_true(5s, () => leaving.is_visible("You hold no post, so no task is yours."))
+  })
+}
+
+test "a holder learns that their offer was declined, and keeps the briefing for the next"
+    with scenarios, test_tabs {
+  play(() => {
+    (center, (bo, bo_id), cy) = (open_center(), invited("Bo"), joined("Cy"))
+    offer_to(center.admin, "top", bo_id, "The river is rising.")
+    bo.open_tab("/").click("Decline Duty Officer")
+
+    tab = center.admin.open_tab("/")
+    expect tab.is_visible("Bo declined this post.")
+      and not tab.is_visible("Step down from Duty Officer")
+    tab.click("Offer Duty Officer to a relief")
+    choose_relief(tab, "Cy")
+    tab.click("Send offer")
+    expect cy.send(Server.offers.mine())[0].briefing.note == "The river is rising."
+    tab.click("Withdraw the offer of Duty Officer")
+    expect cy.send(Server.offers.mine()).is_empty()
+  })
+}
+
+test "a relief whose Accept is overtaken by a withdrawal is told so" with scenarios, test_tabs {
+  play(() => {
+    (center, (bo, bo_id)) = (open_center(), invited("Bo"))
+    offer_to(center.admin, "top", bo_id)
+    (tab, offer_id) = (bo.open_tab("/"), waiting_terms(bo).value.offer_id)
+    tab.set_network(:late_request(2s))
+    tab.click("Accept Duty Officer")
+    center.admin.send(Server.handovers.withdraw("top", offer_id))
+    expect becomes_true(
+      10s,
+      () => tab.has_text(css("body"), "Duty Officer isn't on offer to you now."),
+    )
+    expect answerers(bo)[0] == "Admin"
+  })
+}
+
+test "someone who steps down is told who will cover, and can leave them a note"
+    with scenarios, test_tabs {
+  play(() => {
+    (center, ann, bo) = (open_center(), joined("Ann"), joined("Bo"))
+    ann.send(Server.staffing.take_post(center.operations))
+    bo.send(Server.staffing.take_post(center.kitchen))
+    _ = add_task(ann, center.kitchen, "Cook")
+    tab = bo.open_tab("/")
+    tab.click("Step down from Kitchen")
+    expect tab.is_visible("Its duties, with 1 open task, will pass up to Ann.")
+    tab.type("Briefing (optional)", "The soup is on.")
+    tab.click("Leave it empty")
+
+    above = ann.open_tab("/")
+    above.click("Briefing for Kitchen")
+    expect above.is_visible("The soup is on.") and above.is_visible("Finish Cook")
+  })
+}
