@@ -2,8 +2,11 @@ import server/access_test { Customer }
 import server/scenarios { anonymous }
 import server/two_worlds
 import ./account { joined, signed_in }
+import ./helpers { open_center, tenure }
 import ./main { play }
 import ./people { invited }
+import ./staffing
+import ./handovers
 
 // This finds each export by itself, and fails if someone can use one that's above their role.
 // Everyone in a center works on the same chart, so the routes are shared.
@@ -23,6 +26,23 @@ test "only staff can tell what a member's email address is" with scenarios {
       outsiders: [bo, anonymous()],
       () => admin.post_call(Server.people.invite("Ann", "ann@example.com", :responder)),
       () => admin.post_call(Server.people.invite("Ann", "amy@example.com", :responder)),
+    )
+  })
+}
+
+test "a bystander can't tell what a briefing says" with scenarios {
+  set_time_limit(5m)
+  two_worlds.run(play, worlds => {
+    (center, (ann, _), (_, bo_id), (cy, _)) =
+      (open_center(), invited("ann"), invited("bo"), invited("cy"))
+    ann.send(Server.staffing.take_post(center.shelter))
+    cy.send(Server.staffing.take_post(center.operations))
+    seen = tenure(ann, center.shelter)
+    _ = worlds.secretly_either(
+      owner: ann,
+      outsiders: [cy, anonymous()],
+      () => ann.post_call(Server.handovers.offer(seen, bo_id, "The code is 4411.")),
+      () => ann.post_call(Server.handovers.offer(seen, bo_id, "The key is under the mat.")),
     )
   })
 }

@@ -42,3 +42,9 @@ export query page(_: User, db: State, topic: Topic?, before: Text?) -> LogPage {
 pub fn about_task(db: State, number: Int) -> List<Line> {
   db.log.all_with_key(it => it.task, number).reversed().map(row => line_for(row.key(), row.value()))
 }
+
+// The latest entries on who has held a post, and on its place in the chart.
+pub fn about_post(db: State, post_id: Str, limit: Int) -> List<Line> {
+  newest = db.log.all_with_key(it => it.post, post_id).reversed().limit(limit)
+  newest.map(row => line_for(row.key(), row.value()))
+}

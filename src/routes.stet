@@ -10,12 +10,14 @@ import ./handovers
 import ./logbook
 import ./offers
 import ./people
+import ./post_page
 import ./reset
 import ./staffing
 import ./standard_chart
 import ./state { database }
 import ./task_lists
 import ./task_page
+import ./task_table
 import ./work
 import ./workload
 
@@ -36,11 +38,13 @@ pub fn add(edit router: backend.Router) {
   logbook.add_routes(edit router)
   offers.add_routes(edit router)
   people.add_routes(edit router)
+  post_page.add_routes(edit router)
   reset.add_routes(edit router)
   staffing.add_routes(edit router)
   standard_chart.add_routes(edit router)
   task_lists.add_routes(edit router)
   task_page.add_routes(edit router)
+  task_table.add_routes(edit router)
   work.add_routes(edit router)
   workload.add_routes(edit router)
   backend.add_sign_out(edit router, database)

@@ -9,9 +9,11 @@ import ./chart_screen
 import ./duties_screen
 import ./log_screen
 import ./people_screen
+import ./post_screen
 import ./reset_screens
 import ./sign_in { SignInForm }
 import ./task_screen
+import ./tasks_screen
 
 // The page's settings, which an ordinary app leaves as they are.
 const config = site.Config {}

@@ -26,6 +26,9 @@ pub view Shell(children: view()) in Layout {
           <Icon name={icons.clipboard_check}/>"My duties"
         </a>
         <a href="/chart" aria-current={current_if("chart")}><Icon name={icons.network}/>"Chart"</a>
+        <a href="/tasks" aria-current={current_if("tasks")}>
+          <Icon name={icons.list_checks}/>"All tasks"
+        </a>
         <a href="/log" aria-current={current_if("log")}><Icon name={icons.scroll_text}/>"Log"</a>
         if @is_coordinator {
           <a href="/people" aria-current={current_if("people")}>

@@ -1,0 +1,33 @@
+import test_tabs { css }
+import server/scenarios { wait }
+import ./account { joined }
+import ./helpers { add_task, open_center, version }
+import ./main { play }
+import ./staffing
+import ./work
+
+test "the tables list each task once, with who answers for it or who closed it"
+    with scenarios, test_tabs {
+  play(() => {
+    (center, ann) = (open_center(), joined("Ann"))
+    tab = ann.open_tab("/tasks")
+    expect tab.is_visible("There are no open tasks.")
+    ann.send(Server.staffing.take_post(center.shelter))
+    for title in ["Cook", "Wash up", "Sweep"] { _ = add_task(ann, center.kitchen, title) }
+    _ = add_task(ann, center.logistics, "Buy fuel")
+    center.admin.send(Server.work.cancel(version(3, 1)))
+    wait(1m)
+    _ = ann.send(Server.work.finish(version(2, 1)))
+    wait(2s)
+    expect tab.texts(css("tbody .row-link")) == ["#1 Cook", "#4 Buy fuel"]
+    expect tab.texts(css("tbody td:nth-child(3)")) == ["Kitchen (empty)", "Logistics (empty)"]
+    expect tab.texts(css("tbody td:nth-child(4)")) == ["Ann", "Admin"]
+
+    tab.click("Closed")
+    expect tab.texts(css("tbody .row-link")) == ["#2 Wash up", "#3 Sweep"]
+    expect tab.texts(css("tbody td:nth-child(3)")) == ["Finished by Ann", "Canceled by Admin"]
+    tab.type(css("input[type=search]"), "sweep")
+    wait(2s)
+    expect tab.texts(css("tbody .row-link")) == ["#3 Sweep"]
+  })
+}
