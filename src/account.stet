@@ -1,5 +1,6 @@
 // Joining, signing in, and a user's own account.
 import calls
+import unicode
 import server/backend { Password, Session, User }
 import server/members
 import ../share/joining { anyone_may_join }
@@ -11,6 +12,22 @@ import ./state { database, State }
 pub type UserName = state.UserName
 
 pub fn name_of(db: State, user_id: Str) -> Text { db.names.get(user_id) else "" }
+
+// A relief is chosen by name, so no two people's may look the same.
+pub fn set_name(edit db: State, user_id: Str, name: UserName) {
+  wanted = unicode.name_key(name)
+  if db.names.all()
+      .to_list()
+      .any(((id, other)) => id != user_id and unicode.name_key(other) == wanted) {
+    fail calls.invalid("Someone else has that name. Add an initial or a department.", field: "name")
+  }
+
+  db.names.put(user_id, name)
+}
+
+export mutation rename(user: User, edit db: State, name: UserName) {
+  set_name(edit db, user.id, name)
+}
 
 pub fn can_sign_in(member: members.Member?) -> Bool {
   member is some(found) and not found.disabled and not found.invited

@@ -76,6 +76,18 @@ export mutation decline(user: User, edit db: State, edit tx: Tx, post_id: Text, 
 export mutation withdraw(user: User, edit db: State, edit tx: Tx, post_id: Text, offer_id: Text) {
   (saved, holder) = access.post_to_release(db, user, post_id)
   if holder.offer?.id != offer_id { fail calls.invalid("That offer is no longer open.") }
+  end_offer(edit db, edit tx, post_id, saved, holder)
+}
+
+// For someone who can no longer sign in to answer them.
+pub fn withdraw_offers_to(edit db: State, edit tx: Tx, relief_id: Str) {
+  for post_id in db.posts.all_with_key(it => it.relief, relief_id).keys() {
+    saved = access.post(db, post_id)
+    if saved.holder is some(holder) { end_offer(edit db, edit tx, post_id, saved, holder) }
+  }
+}
+
+fn end_offer(edit db: State, edit tx: Tx, post_id: Str, saved: Post, holder: Holder) {
   db.posts.put(post_id, Post { ..saved, holder: Holder { ..holder, offer: none } })
   logbook.record(
     edit db,

@@ -1,15 +1,18 @@
-// What staff and admins do to other people's accounts. Each can change those of a lower rank, and
-// admins can also demote or disable each other. Nobody can change their own, so an admin is always
-// left.
+// What coordinators and admins do to other people's accounts. Each can change those of a lower
+// rank, and admins can also demote or disable each other. Nobody can change their own, so an admin
+// is always left.
 //
 // Nothing here sets a password or an address, since whoever can do that can sign in as anyone, and
 // read what's private to them. People choose their own passwords, by a link that's mailed to them.
+import calls
+import fields
 import server/backend { After, Staff, Tx }
 import server/members
 import server/password_reset
 import ./account
 import ./account { UserName }
 import ./account_mail
+import ./handovers
 import ./roles
 import ./roles { Role }
 import ./state { database, State }
@@ -26,7 +29,7 @@ pub fn add_first_admin() {
   )
 }
 
-pub data Person {
+pub data Account {
   key id: Text,
   name: Text,
   email: Text,
@@ -36,8 +39,10 @@ pub data Person {
   may_change: Bool,
 }
 
-export query list(staff: Staff) -> List<Person> {
-  database.members().list().items.map(member => Person {
+pub Account is fields.Fields
+
+export query list(staff: Staff) -> List<Account> {
+  database.members().list().items.map(member => Account {
     id: member.id,
     name: account.name_of(database.state(), member.id),
     email: member.name,
@@ -64,7 +69,7 @@ Invitation is backend.Change {
     if @role is not :responder { roles.check_at_least(staff.role, :admin) }
     member = password_reset.invite(edit tx, @email, members.as_staff(staff), database)
     members.set_role(edit tx, member.id, @role.rank(), members.as_staff(staff), database)
-    db.names.put(member.id, @name)
+    account.set_name(edit db, member.id, @name)
   }
 }
 
@@ -82,14 +87,25 @@ export mutation set_role(staff: Staff, edit _db: State, edit tx: Tx, id: Text, r
 // For someone who has left. They're signed out and can't sign in, and their rows stay.
 export mutation set_disabled(
   staff: Staff,
-  edit _db: State,
+  edit db: State,
   edit tx: Tx,
   id: Text,
   is_disabled: Bool,
 ) {
   if is_disabled {
     members.disable(edit tx, id, members.as_staff(staff), database)
+    check_holds_no_post(db, id)
+    handovers.withdraw_offers_to(edit db, edit tx, id)
   } else {
     members.enable(edit tx, id, members.as_staff(staff), database)
+  }
+}
+
+// Otherwise that post's tasks would belong to someone who can't see them.
+fn check_holds_no_post(db: State, id: Str) {
+  if db.posts.all().values().first_where(post => post.holder?.user_id == id) is some(held) {
+    fail calls.invalid(
+      "{account.name_of(db, id)} holds {held.details.title}. Stand them down, or find a relief, first."
+    )
   }
 }

@@ -1,10 +1,13 @@
 import test_tabs { open_tab }
 import server/scenarios { TestClient, anonymous, checkpoint }
 import ./account { mailed_code, signed_in }
+import ./helpers { last_logged, offer_to, open_center, tenure }
 import ./main { play }
 import ./people
 import ./reset
 import ./roles { Role }
+import ./staffing
+import ./offers
 
 // Returns someone whom the admin has invited, and their account's id.
 pub fn invited(name: Str, role: Role = :responder) -> (TestClient, Text) {
@@ -33,9 +36,11 @@ test "an admin invites someone as staff, demotes them, and disables them"
 
     ann = signed_in("ann")
     expect ann.send(Server.people.list()).size == 2
-    office.click("Make ann@example.com responder")
+    office.click("Change ann@example.com")
+    office.click("Make responder")
     expect ann.send(Server.people.list()) fails e and e.kind is :forbidden
-    office.click("Disable ann@example.com")
+    office.click("Change ann@example.com")
+    office.click("Disable")
     expect ann.send(Server.people.list()) fails e and e.kind is :signed_out
   })
 }
@@ -57,5 +62,41 @@ test "an admin can disable another, even the first, but not themselves" with sce
     ann.send(Server.people.set_disabled(id_of(ann, "admin"), true))
     expect first.send(Server.people.list()) fails e and e.kind is :signed_out
     expect ann.send(Server.people.set_disabled(ann_id, true)) fails e and e.kind is :forbidden
+  })
+}
+
+test "a holder can't be disabled, and disabling a relief withdraws their offer" with scenarios {
+  play(() => {
+    (center, (ann, ann_id), (_, bo_id)) = (open_center(), invited("Ann"), invited("Bo"))
+    ann.send(Server.staffing.take_post(center.shelter))
+    offer_to(ann, center.shelter, bo_id)
+    disabling_ann = Server.people.set_disabled(ann_id, true)
+    expect center.admin.send(disabling_ann) fails e
+      and e.message == "Ann holds Shelter Lead. Stand them down, or find a relief, first."
+
+    center.admin.send(Server.people.set_disabled(bo_id, true))
+    expect last_logged(ann) == "Admin withdrew the offer of Shelter Lead"
+    expect ann.send(Server.offers.reliefs()).map(relief => relief.name) == ["Admin", "Ann"]
+    expect offer_to(ann, center.shelter, bo_id) fails e
+      and e.message.starts_with("That person can't sign in")
+
+    center.admin.send(Server.staffing.vacate(tenure(ann, center.shelter), none))
+    center.admin.send(disabling_ann)
+  })
+}
+
+test "people choose their own names, but not each other's" with scenarios, test_tabs {
+  play(() => {
+    (center, _) = (open_center(), invited("Ann"))
+    tab = center.admin.open_tab("/account")
+    tab.type("Your name, as others see it", "ann")
+    tab.click("Change name")
+    expect tab.is_visible("Someone else has that name. Add an initial or a department.")
+    tab.type("Your name, as others see it", "Dana")
+    tab.click("Change name")
+    expect helpers.answerers(center.admin)[0] == "Dana"
+    expect last_logged(center.admin) == "Admin added Logistics under Duty Officer"
+    expect center.admin.send(Server.people.invite("Dana", "d@example.com", :responder)) fails e
+      and e.kind is :invalid
   })
 }

@@ -60,6 +60,16 @@ pub fn guard_holders(before: State, after: State, edit tx: Tx) {
   tx.guard_rule("only its holder or a coordinator offers a post", is_offered_fairly)
 }
 
+// Disabling an account changes no post, so this looks at them all.
+pub fn guard_accounts(after: State, edit tx: Tx) {
+  can_sign_in = after.posts.all().values().all(post => {
+    holder = post.holder else return true
+    tx.members.get(holder.user_id)?.disabled != true
+  })
+
+  tx.guard_rule("nobody who holds a post is disabled", can_sign_in)
+}
+
 pub fn guard_briefings(before: State, after: State, edit tx: Tx) {
   is_kept = after.briefings.all_changes(before.briefings, ((post_id, _), old_note, new_note) => {
     old_note is none or (new_note is none and not after.posts.has(post_id))

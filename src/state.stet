@@ -51,6 +51,7 @@ pub State is saved_state.Stored {
     rules.guard_names(before, after, edit tx)
     rules.guard_chart(before, after, edit tx)
     rules.guard_holders(before, after, edit tx)
+    rules.guard_accounts(after, edit tx)
     rules.guard_briefings(before, after, edit tx)
     rules.guard_tasks(before, after, edit tx)
     rules.guard_log(before, after, edit tx)

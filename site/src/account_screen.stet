@@ -1,14 +1,32 @@
 // A user's own account.
+import widgets/toasts
 import ../../src/account
 import ./layout { Field }
 import ./shell { Shell }
 
 view AccountScreen() at "/account" in Shell {
+  live name = await Server.account.my_name()
   var is_changed = false
 
   <title>"Your account"</title>
   <main class="flow narrow">
     <h1>"Your account"</h1>
+    <form
+      class="card"
+      on.submit={
+        await Server.account.rename(form)
+        toasts.show("Your name has been changed.", kind: :success)
+      }
+    >
+      <Field
+        label="Your name, as others see it"
+        name="name"
+        value={@name}
+        required
+        autocomplete="name"
+      />
+      <button>"Change name"</button>
+    </form>
     <form
       class="card"
       on.submit={
@@ -32,7 +50,7 @@ view AccountScreen() at "/account" in Shell {
         required
         autocomplete="new-password"
       />
-      <button class="primary">"Change password"</button>
+      <button>"Change password"</button>
       <p role="status">
         if @is_changed { "Your password has been changed." }
       </p>
