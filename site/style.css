@@ -4,8 +4,18 @@
 @palette { color: #1d4f91; gray: cool }
 
 /* The frame */
-.in-charge { display: grid; margin: 0; line-height: 1.2; text-align: end; font-weight: 600 }
-.in-charge small { font-weight: 400; color: var(--muted-foreground) }
+.in-charge {
+  display: flex;
+  align-items: center;
+  gap: 0.35rem;
+  margin-inline-end: 0.5rem;
+  padding: 0.25rem 0.75rem;
+  border-radius: 1rem;
+  background: var(--selected);
+  color: var(--primary-text);
+  text-decoration: none;
+}
+@media (width < 70rem) { .in-charge { display: none } }
 .offer-banner { display: flex; flex-wrap: wrap; justify-content: center; gap: 0 0.75rem; margin: 0; padding: 0.6rem 1rem; background: var(--primary); color: var(--primary-foreground) }
 .offer-banner a { color: inherit; font-weight: 600; text-decoration: underline }
 .account-button { padding: 0; border-radius: 50% }
@@ -22,8 +32,14 @@ a.quiet:hover { text-decoration: underline }
 /* Text that someone typed keeps its lines. */
 .written { white-space: pre-wrap; overflow-wrap: anywhere }
 
+/* One color marks whoever is carrying the most, wherever they're shown. */
+.badge.most { background: var(--warning); color: var(--background) }
+
 /* Forms */
 dialog.roomy { width: min(34rem, 100% - 1rem) }
+dialog.roomy [role=combobox] { width: 100% }
+textarea[name=note] { min-height: 8rem }
+.alert button { border: 1px solid var(--input); background: var(--card) }
 .pair { display: grid; grid-template-columns: repeat(auto-fit, minmax(12rem, 1fr)); gap: 1rem }
 
 /* Signing in */

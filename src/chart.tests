@@ -14,7 +14,7 @@ test "whoever opens the center holds its top post" with scenarios, test_tabs {
     (ann, admin) = (joined("Ann").open_tab("/"), signed_in("admin").open_tab("/"))
     expect ann.is_visible("The center isn't open yet")
     admin.click("Open the center")
-    expect becomes_true(5s, () => ann.texts(css(".in-charge")) == ["Duty Officer Admin"])
+    expect becomes_true(5s, () => ann.texts(css(".in-charge")) == ["Duty Officer: Admin"])
   })
 }
 

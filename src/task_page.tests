@@ -31,6 +31,7 @@ test "its author moves a task, cancels it and reopens it" with scenarios, test_t
     ann.send(Server.staffing.take_post(center.logistics))
     tab = bo.open_tab("/tasks/{add_task(bo, center.kitchen, "Cook")}")
     tab.click("Edit or move")
+    tab.type("Priority", "high")
     tab.type("Post", center.logistics)
     tab.click("Save")
     expect my_tasks(ann) == ["Cook"]
@@ -45,7 +46,8 @@ test "its author moves a task, cancels it and reopens it" with scenarios, test_t
       "Bo reopened #1 “Cook”",
       "Bo canceled #1 “Cook”",
       "Bo moved #1 “Cook” to Logistics",
-      "Bo gave Kitchen #1 “Cook”",
+      "Bo made #1 “Cook” high priority",
+      "Bo added #1 “Cook” for Kitchen",
     ]
   })
 }

@@ -14,7 +14,7 @@ export mutation add(user: User, edit db: State, edit tx: Tx, details: TaskDetail
   check_due(details.due, tx.now)
   number = db.tasks.size() + 1
   db.tasks.insert(number, Task { details, author_id: user.id })
-  deed = "gave {post.details.title} {mention(number, details)}"
+  deed = "added {mention(number, details)} for {post.details.title}"
   logbook.record(edit db, edit tx, :task(number), deed)
   number
 }
@@ -36,13 +36,10 @@ export mutation update(
   if details.due != saved.details.due { check_due(details.due, tx.now) }
   db.tasks.put(number, Task { ..saved, details, revision: saved.revision + 1 })
 
-  deed = if details.post_id == saved.details.post_id {
-    "edited {mention(number, details)}"
-  } else {
-    "moved {mention(number, details)} to {post.details.title}"
+  for deed in edits(number, saved.details, details, post.details.title) {
+    logbook.record(edit db, edit tx, :task(number), deed)
   }
 
-  logbook.record(edit db, edit tx, :task(number), deed)
   details
 }
 
@@ -93,6 +90,21 @@ pub type Note = Text
 export mutation add_note(_: User, edit db: State, edit tx: Tx, number: Int, note: Note) {
   deed = "added a note to {mention(number, access.task(db, number).details)}"
   logbook.record(edit db, edit tx, :task(number), deed, remark: note)
+}
+
+// Says what's different, for the log.
+fn edits(number: Int, was: TaskDetails, now: TaskDetails, post_title: Str) -> List<Text> {
+  task = mention(number, now)
+  var deeds = List<Text>()
+  if now.title != was.title {
+    deeds.push("renamed {mention(number, was)} to “{now.title}”")
+  }
+
+  if now.description != was.description { deeds.push("changed the details of {task}") }
+  if now.priority != was.priority { deeds.push("made {task} {now.priority.name} priority") }
+  if now.due != was.due { deeds.push("changed when {task} is due") }
+  if now.post_id != was.post_id { deeds.push("moved {task} to {post_title}") }
+  deeds
 }
 
 fn check_open(db: State, task: Task) {

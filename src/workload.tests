@@ -57,7 +57,7 @@ test "loads add up across someone's posts, and show which post would help most"
       == ["Would take 3 tasks off Ann", "Would take 2 tasks off Ann"]
 
     chart = ann.open_tab("/chart")
-    expect chart.texts(css(".count")) == ["3 tasks", "3 tasks", "3 pass up", "2 pass up", "1 task"]
+    expect chart.texts(css(".count")) == ["3 tasks", "3 tasks", "3 tasks", "2 tasks", "1 task"]
     expect chart.texts(css(".box.heaviest .title")) == ["Operations", "Logistics"]
 
     tab.click("Take Kitchen")

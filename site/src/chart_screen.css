@@ -47,14 +47,20 @@ li::before, li::after, .sections::before { content: ""; position: absolute }
 .box.unfilled:not(.mine) { background: var(--muted) }
 .box.heaviest { border-color: var(--warning-mark); box-shadow: 0 0 0 2px var(--warning-mark) }
 .box :global(.take) { position: relative; flex: none; margin-inline-start: auto; border: 1px solid var(--input); background: var(--card) }
-.count { align-self: start; font-size: 0.85em; font-weight: 600; white-space: nowrap }
+.count { align-self: baseline; font-size: 0.85em; font-weight: 600; white-space: nowrap }
 .unfilled .count { font-weight: 400; color: var(--muted-foreground) }
 .flags { grid-column: 1 / -1; display: flex; flex-wrap: wrap; gap: 0.25rem; margin: 0 }
 
 /* The title's link covers the whole box. */
-.title { font-weight: 600; color: inherit; text-decoration: none; overflow-wrap: anywhere }
+.title { align-self: baseline; font-weight: 600; color: inherit; text-decoration: none; overflow-wrap: anywhere }
 .title::after { content: ""; position: absolute; inset: 0 }
 
 .who { grid-column: 1 / -1; min-height: 2rem; display: flex; align-items: center; gap: 0.4rem; margin: 0; font-size: 0.875rem; overflow-wrap: anywhere }
 .who :global(svg) { flex: none }
 .unfilled .who { color: var(--muted-foreground) }
+.offered { outline: 1px solid currentColor; outline-offset: -1px; white-space: normal }
+
+.key { display: flex; flex-wrap: wrap; justify-content: center; gap: 0.25rem 1.5rem; max-width: none; font-size: 0.85em; color: var(--muted-foreground) }
+.key i { display: inline-block; width: 1.2rem; height: 0.75rem; margin-inline-end: 0.4rem; border: 1px solid var(--input); border-radius: 3px; background: var(--card) }
+.key i.unfilled { border-style: dashed; background: var(--muted) }
+.key i.mine { background: var(--selected) }

@@ -4,6 +4,7 @@ import icons { Icon }
 import ../../src/account
 import ../../src/board { ChartPost }
 import ../../src/workload
+import ./chart_editor { StandardChartOffer }
 import ./load_panel { HeaviestBadge, TakeButton }
 import ./opening { Opening }
 import ./shell { Shell }
@@ -26,7 +27,16 @@ view ChartScreen() at "/chart" in Shell {
           <a class="button" href="/chart/edit"><Icon name={icons.pencil}/>"Edit the chart"</a>
         }
       </header>
+      if @is_coordinator and @posts.size == 1 { <StandardChartOffer/> }
       <div class="chart"><Branch post={top} posts={@posts} heaviest_ids={@heaviest_ids}/></div>
+      <p class="key">
+        <span><i></i>"Filled"</span>
+        <span>
+          <i class="unfilled"></i>
+          "Empty, so its tasks also count at the posts above, up to a filled one"
+        </span>
+        <span><i class="mine"></i>"Yours to answer for"</span>
+      </p>
     } else {
       <Opening is_coordinator={@is_coordinator}/>
     }
@@ -66,13 +76,7 @@ view PostBox(post: ChartPost, is_heaviest: Bool) {
   >
     <a class="title" href="/posts/{post.id}">{post.title}</a>
     if post.carried_tasks > 0 {
-      <span class="count">
-        if post.tenure is none {
-          {post.carried_tasks.with_noun("passes up", "pass up")}
-        } else {
-          {post.carried_tasks.with_noun("task", "tasks")}
-        }
-      </span>
+      <span class="count">{post.carried_tasks.with_noun("task", "tasks")}</span>
     }
     <p class="who">
       if post.tenure is none {
@@ -92,7 +96,7 @@ view PostBox(post: ChartPost, is_heaviest: Bool) {
       <p class="flags">
         if is_heaviest { <HeaviestBadge/> }
         if post.offer is some(offer) {
-          <span class="badge primary">
+          <span class="badge primary offered">
             <Icon name={icons.arrow_right_left}/>"Offered to {offer.relief}"
           </span>
         }

@@ -21,7 +21,7 @@ view DutiesScreen() at "/" in Shell {
   live offers = await Server.offers.mine()
   live held = @posts.filter(post => post.answerer.is_me and post.tenure is not none)
 
-  <title>"My duties"</title>
+  <title>"My duties ({@tasks.size})"</title>
   <main class="flow">
     if @posts.first() is some(top) {
       <header>
@@ -31,6 +31,11 @@ view DutiesScreen() at "/" in Shell {
         </hgroup>
         <AddTaskButton posts={@posts} post_id={@held.first()?.id else top.id}/>
       </header>
+      if @is_coordinator and @posts.size == 1 {
+        <p class="alert">
+          "The chart has only its top post so far. " <a href="/chart/edit">"Draw up the rest"</a>
+        </p>
+      }
       for offer in @offers key offer.terms.offer_id { <OfferCard offer={offer}/> }
       <div class="with-sidebar">
         <div class="stack">

@@ -46,7 +46,7 @@ view LoadRow(load: Load, most: Int) {
 }
 
 pub view HeaviestBadge() {
-  <span class="badge warning"><Icon name={icons.weight}/>"Carrying the most"</span>
+  <span class="badge most"><Icon name={icons.weight}/>"Carrying the most"</span>
 }
 
 // The empty posts that would take the most tasks off someone.
@@ -63,7 +63,7 @@ pub view HelpWanted(posts: [ChartPost], limit: Size) {
             <a class="quiet" href="/posts/{post.id}">{post.title}</a>
             <small>{relief_from(post)}</small>
           </div>
-          <TakeButton post={post}/>
+          if not post.answerer.is_me { <TakeButton post={post}/> }
         </li>
       }
     </ul>
@@ -72,8 +72,12 @@ pub view HelpWanted(posts: [ChartPost], limit: Size) {
 
 fn relief_from(post: ChartPost) -> Text {
   if post.carried_tasks == 0 { return "No open tasks" }
-  name = if post.answerer.is_me { "you" } else { post.answerer.name }
-  "Would take {post.carried_tasks.with_noun("task", "tasks")} off {name}"
+  tasks = post.carried_tasks.with_noun("task", "tasks")
+  if post.answerer.is_me {
+    "You're covering its {tasks}"
+  } else {
+    "Would take {tasks} off {post.answerer.name}"
+  }
 }
 
 pub view TakeButton(post: ChartPost) {

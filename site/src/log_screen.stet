@@ -25,7 +25,7 @@ view LogScreen(topic: Topic? = none, before: Text? = none) at "/log" in Shell {
       </div>
     </header>
     if @shown.lines.is_empty() { <p class="empty">"Nothing has been logged yet."</p> }
-    <Timeline lines={@shown.lines}/>
+    <Timeline lines={@shown.lines} links_tasks={true}/>
     <nav class="row" aria-label="Pages">
       if before is not none { <a href={address(topic, "")}>"Newest entries"</a> }
       if @shown.next is some(next) {

@@ -20,9 +20,9 @@ pub view PostActions(post: ChartPost, tenure: Tenure) {
   if post.offer is some(offer) {
     <div class="alert row pending">
       <p>
-        "Offered to {offer.relief} "
+        "Offered to {offer.relief} ("
         <RelativeTime at={offer.at} is_past={true}/>
-        ". Nothing changes until they accept."
+        "). Nothing changes until they accept."
       </p>
       <button
         class="small"
@@ -86,7 +86,6 @@ view OfferDialog(post: ChartPost, seen: Seen<Tenure>, on.close) {
           "Briefing"
           <textarea
             name="note"
-            rows="6"
             required
             value={@unused_note else ""}
             placeholder="What's under way, what's at risk, and who is waiting to hear?"
@@ -138,7 +137,7 @@ view StepDownDialog(post: ChartPost, seen: Seen<Tenure>, on.close) {
         <h2>"Leave {post.title} empty?"</h2>
         <p>"Its duties, with {task_count(post)}, will pass up to {post.next_in_line else ""}."</p>
       </hgroup>
-      <div><label>"Briefing (optional)" <textarea name="note" rows="4"></textarea></label></div>
+      <div><label>"Briefing (optional)" <textarea name="note"></textarea></label></div>
       <footer>
         <button type="button" on.click={on.close()}>"Cancel"</button>
         <button class="primary">"Leave it empty"</button>

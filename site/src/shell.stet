@@ -25,7 +25,9 @@ pub view Shell(children: view()) in Layout {
         <a href="/" aria-current={current_if("")}>
           <Icon name={icons.clipboard_check}/>"My duties"
         </a>
-        <a href="/chart" aria-current={current_if("chart")}><Icon name={icons.network}/>"Chart"</a>
+        <a href="/chart" aria-current={current_if("chart") else current_if("posts")}>
+          <Icon name={icons.network}/>"Chart"
+        </a>
         <a href="/tasks" aria-current={current_if("tasks")}>
           <Icon name={icons.list_checks}/>"All tasks"
         </a>
@@ -38,7 +40,9 @@ pub view Shell(children: view()) in Layout {
       </nav>
       <div class="row">
         if @in_charge is some(top) {
-          <p class="in-charge wide-only"><small>"{top.post_title} "</small>{top.name}</p>
+          <a class="in-charge" href="/chart">
+            <Icon name={icons.shield}/>"{top.post_title}: {top.name}"
+          </a>
         }
         <AccountMenu name={@name}/>
       </div>

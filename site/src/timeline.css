@@ -25,3 +25,6 @@ li:not(:last-child)::before {
   background: var(--muted);
   white-space: pre-wrap;
 }
+
+a { color: inherit; text-decoration: none }
+a:hover { text-decoration: underline }

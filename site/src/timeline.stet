@@ -4,7 +4,8 @@ import ../../src/entry { Subject }
 import ../../src/logbook { Line }
 import ./clock { day_and_time }
 
-pub view Timeline(lines: [Line]) {
+// With `links_tasks`, an entry about a task leads to that task.
+pub view Timeline(lines: [Line], links_tasks: Bool = false) {
   <ol class="timeline">
     for line in lines {
       <li>
@@ -16,7 +17,14 @@ pub view Timeline(lines: [Line]) {
           <Icon name={icon_for(line.subject)}/>
         </span>
         <div>
-          <p class="deed"><strong>{line.name}</strong>" {line.deed}"</p>
+          <p class="deed">
+            <strong>"{line.name} "</strong>
+            if links_tasks and line.subject is :task(number) {
+              <a href="/tasks/{number}">{line.deed}</a>
+            } else {
+              {line.deed}
+            }
+          </p>
           if not line.remark.is_empty() { <p class="remark">{line.remark}</p> }
         </div>
         <small class="muted">{day_and_time(line.at)}</small>
