@@ -1,5 +1,5 @@
 // Joining, signing in, and a user's own account.
-import calls
+import calls { Edit }
 import unicode
 import server/backend { Password, Session, User }
 import server/members
@@ -19,21 +19,27 @@ pub fn set_name(edit db: State, user_id: Str, name: UserName) {
   if db.names.all()
       .to_list()
       .any(((id, other)) => id != user_id and unicode.name_key(other) == wanted) {
-    fail calls.invalid("Someone else has that name. Add an initial or a department.", field: "name")
+    fail calls.invalid("Someone else has that name. Add an initial or a department.")
   }
 
   db.names.put(user_id, name)
 }
 
-export mutation rename(user: User, edit db: State, name: UserName) {
+export mutation rename(user: User, edit db: State, change: Edit<UserName>) -> UserName {
+  name = change.over(own_name(db, user))
   set_name(edit db, user.id, name)
+  name
 }
 
 pub fn can_sign_in(member: members.Member?) -> Bool {
   member is some(found) and not found.disabled and not found.invited
 }
 
-export query my_name(user: User, db: State) -> Text { name_of(db, user.id) }
+export query my_name(user: User, db: State) -> UserName { own_name(db, user) }
+
+fn own_name(db: State, user: User) -> UserName {
+  db.names.get(user.id) else panic("every account is given a name")
+}
 
 export query is_coordinator(user: User) -> Bool { access.is_coordinator(user) }
 export query is_admin(user: User) -> Bool { user.role >= Role.admin.rank() }

@@ -1,4 +1,5 @@
 // A user's own account.
+import editing { Draft }
 import widgets/toasts
 import ../../src/account
 import ./layout { Field }
@@ -6,6 +7,7 @@ import ./shell { Shell }
 
 view AccountScreen() at "/account" in Shell {
   live name = await Server.account.my_name()
+  var draft = Draft.of(@name)
   var is_changed = false
 
   <title>"Your account"</title>
@@ -13,18 +15,14 @@ view AccountScreen() at "/account" in Shell {
     <h1>"Your account"</h1>
     <form
       class="card"
+      edits={edit @draft}
+      key={1}
       on.submit={
         await Server.account.rename(form)
         toasts.show("Your name has been changed.", kind: :success)
       }
     >
-      <Field
-        label="Your name, as others see it"
-        name="name"
-        value={@name}
-        required
-        autocomplete="name"
-      />
+      <Field label="Your name, as others see it" value={edit @draft} required autocomplete="name"/>
       <button>"Change name"</button>
     </form>
     <form

@@ -50,6 +50,7 @@ action offer_undo(finished: TaskVersion) {
   overlap if running
 
   if await toasts.show_with_button("Finished task #{finished.number}.", "Undo", kind: :success) {
+    // allow(unchecked-edit): This is the version that their own Finish made, and no refresh changes it.
     await Server.work.reopen(Seen.of(finished))
   }
 }
