@@ -53,6 +53,11 @@ pub fn may_read_briefings(db: State, user: User, post_id: Str) -> Bool {
 // This is the only way to look inside a briefing, as main.stet claims.
 pub fn briefing(db: State, user: User, stored: Private<Briefing>) -> read Briefing? {
   from stored
+  claim (result is not none)
+    == (db.posts.row(stored.owner) is some(owner)
+      and (user.role >= Role.coordinator.rank()
+        or owner.holder?.offer?.relief_id == user.id
+        or duties.answerer(db, stored.owner) == user.id))
 
   if not may_read_briefings(db, user, stored.owner) { return none }
   stored.read(private_rows.read_as(stored.owner))

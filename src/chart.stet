@@ -14,9 +14,9 @@ import ./state { State }
 export query to_edit(staff: Staff, db: State) -> List<ChartPost> { board.chart_posts(db, staff.id) }
 
 // The top post can't be empty, so whoever opens the center is its first holder.
-export mutation open_center(staff: Staff, edit db: State, edit tx: Tx, title: PostTitle) {
+export mutation open_center(_: Staff, edit db: State, edit tx: Tx, title: PostTitle) {
   if db.posts.has(top_id) { fail calls.invalid("The center is already open.") }
-  holder = Holder { user_id: staff.id, since: tx.now }
+  holder = Holder { user_id: tx.user_id, since: tx.now }
   db.posts.insert(top_id, Post { details: PostDetails { title }, parent_id: none, holder })
   logbook.record(edit db, edit tx, :staffing(top_id), "opened the center as {title}")
 }
@@ -95,24 +95,39 @@ export mutation remove(_: Staff, edit db: State, edit tx: Tx, seen: Seen<PostNam
   id = seen.value.id
   saved = access.post(db, id)
   seen.check_unchanged(PostName { id, title: saved.details.title })
-  parent_id = saved.parent_id else fail calls.invalid("The top post can't be removed.")
+  if id == top_id { fail calls.invalid("The top post can't be removed.") }
   if saved.holder is some(holder) {
     name = account.name_of(db, holder.user_id)
     fail calls.invalid("{name} holds {saved.details.title}. Only an empty post can be removed.")
   }
 
+  parent_id = saved.parent_id else panic("only the top post has no parent")
+  if parent_id == id or not db.posts.has(parent_id) { panic("every post leads up to the top post") }
+  pass_posts_up(edit db, id, parent_id)
+  db.posts.remove(id)
+  pass_tasks_up(edit db, id, parent_id)
+  for key in db.briefings.all().under(id).keys() { db.briefings.remove(key) }
+  logbook.record(edit db, edit tx, :chart(id), "removed {saved.details.title}")
+}
+
+fn pass_posts_up(edit db: State, id: Str, parent_id: Str) {
+  proved require db.posts.has(parent_id)
+
   for child_id in outline.children(db, id) {
+    invariant db.posts.has(parent_id)
+
     child = access.post(db, child_id)
     db.posts.put(child_id, Post { ..child, parent_id, position: next_position(db, parent_id) })
   }
+}
 
+// Closed tasks go too, so that one that's reopened has a post.
+fn pass_tasks_up(edit db: State, id: Str, parent_id: Str) {
   for number in db.tasks.all_with_key(it => it.post, id).keys() {
     _ = db.tasks.update(number, task => { task.details.post_id = parent_id })
   }
 
-  for key in db.briefings.all().under(id).keys() { db.briefings.remove(key) }
-  db.posts.remove(id)
-  logbook.record(edit db, edit tx, :chart(id), "removed {saved.details.title}")
+  if db.tasks.count_by(it => it.post, id) != 0 { panic("they've all been moved") }
 }
 
 fn next_position(db: State, parent_id: Str) -> Int {

@@ -5,8 +5,16 @@ import ./state { State }
 
 // The posts that this one's duties pass through, from itself up to the nearest that's filled.
 pub fn route(db: State, post_id: Str) -> List<Text> {
+  claim result.first() == post_id
+  claim every i in 1..result.size { passes_up(db, result[i - 1], result[i]) }
+  claim result.last() is some(last_id) and holder_of(db, last_id) is not none
+
   var passed = List<Text>(), at = Text(post_id)
   loop {
+    invariant (passed.first() else at) == post_id
+    invariant every i in 1..passed.size { passes_up(db, passed[i - 1], passed[i]) }
+    invariant if passed.last() is some(below) { passes_up(db, below, at) }
+
     post = on_chart(db, at)
     passed.push(at)
     if post.holder is not none { return passed }
@@ -21,6 +29,11 @@ pub fn nearest_filled(db: State, post_id: Str) -> Text {
 
 // The id of the person who answers for a post's tasks.
 pub fn answerer(db: State, post_id: Str) -> Text {
+  claim route(db, post_id).last() is some(last_id) and holder_of(db, last_id) == result
+
+  // Nobody loses their own post's tasks to someone above them.
+  claim if holder_of(db, post_id) is some(holder_id) { result == holder_id }
+
   on_chart(db, nearest_filled(db, post_id)).holder?.user_id
     else panic("a route ends at a filled post")
 }
@@ -28,6 +41,13 @@ pub fn answerer(db: State, post_id: Str) -> Text {
 // The posts whose tasks come with this one: itself, and the empty ones whose duties reach it.
 pub fn carried_by(db: State, post_id: Str) -> List<Text> {
   db.posts.all().keys().filter(id => route(db, id).has(post_id))
+}
+
+spec fn holder_of(db: State, post_id: Text) -> Text? { db.posts.row(post_id)?.holder?.user_id }
+
+// Whether a post is empty, and reports to `above`.
+spec fn passes_up(db: State, post_id: Text, above: Text) -> Bool {
+  db.posts.row(post_id) is some(post) and post.holder is none and post.parent_id == above
 }
 
 fn on_chart(db: State, post_id: Str) -> Post {

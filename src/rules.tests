@@ -4,7 +4,7 @@ import server/private_rows { Private }
 import server/saved_state
 import ./entry { Entry }
 import ./post { Briefing, Holder, Offer, Post, PostDetails }
-import ./task { Closing, TaskDetails }
+import ./task { Closing, Task, TaskDetails }
 
 fn held_by(user_id: Str) -> Holder { Holder { user_id, since: Moment.epoch() } }
 

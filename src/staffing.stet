@@ -7,7 +7,7 @@ import ./board { Tenure }
 import ./briefings
 import ./duties
 import ./logbook
-import ./post { BriefingNote, Holder, Post }
+import ./post { BriefingNote, Holder, Post, top_id }
 import ./state { State }
 
 export mutation take_post(user: User, edit db: State, edit tx: Tx, id: Text) {
@@ -35,7 +35,7 @@ export mutation vacate(
   (saved, holder) = access.post_to_release(db, user, id)
   seen.check_unchanged(Tenure(id, holder))
   title = saved.details.title
-  if saved.parent_id is none {
+  if id == top_id {
     fail calls.invalid("{title} is the top post, so it can't be left empty. Offer it to a relief.")
   }
 

@@ -1,5 +1,5 @@
-// What the server saves. Rows are held in memory, and each change is
-// synced to a log on disk before the reply is sent.
+// What the server saves. Rows are held in memory, and each change is synced to the disk before its
+// reply is sent.
 import server/members
 import server/private_rows { Private }
 import server/saved_state
@@ -44,21 +44,87 @@ pub State is saved_state.Stored {
   keeps_jobs = true
   staff_role = Role.coordinator.rank()  // The lowest rank for an export that takes `Staff`.
 
+  // If a change breaks one of these, nothing is saved. A rule that's followed by `proved require`
+  // is also proved, so no mutation can even try.
   fn rules(before: State, after: State, edit tx: saved_state.Tx) {
     // A new table won't compile until it's listed here, as a reminder to give it a rule.
     State { names: _, posts: _, briefings: _, tasks: _, log: _ } = after
 
-    rules.guard_names(before, after, edit tx)
-    rules.guard_chart(before, after, edit tx)
-    rules.guard_holders(before, after, edit tx)
-    rules.guard_accounts(after, edit tx)
-    rules.guard_briefings(before, after, edit tx)
-    rules.guard_tasks(before, after, edit tx)
-    rules.guard_log(before, after, edit tx)
+    kept_top =
+      tx.keeps_rule("the top post is never emptied or removed", rules.top_stays(before, after))
+    proved require kept_top
+
+    kept_chart = tx.keeps_rule(
+      "only a coordinator changes the chart",
+      rules.chart_is_coordinated(before, after, tx),
+    )
+    proved require kept_chart
+
+    kept_consent = tx.keeps_rule(
+      "a post is only filled by someone who takes it or accepts it",
+      rules.filled_by_consent(before, after, tx),
+    )
+    proved require kept_consent
+
+    kept_emptying = tx.keeps_rule(
+      "only its holder or a coordinator empties a post",
+      rules.emptied_by_right(before, after, tx),
+    )
+    proved require kept_emptying
+
+    kept_offers = tx.keeps_rule(
+      "only its holder or a coordinator offers a post",
+      rules.offered_by_right(before, after, tx),
+    )
+    proved require kept_offers
+
+    kept_tasks = tx.keeps_rule("no task is deleted", rules.tasks_stay(before, after))
+    proved require kept_tasks
+
+    kept_finishing = tx.keeps_rule(
+      "only whoever answers for a task finishes it",
+      rules.finished_by_answerer(before, after, tx),
+    )
+    proved require kept_finishing
+
+    kept_changing =
+      tx.keeps_rule("a bystander can't change a task", rules.changed_by_right(before, after, tx))
+    proved require kept_changing
+
+    kept_briefings = tx.keeps_rule(
+      "a briefing stays as it was written while its post lasts",
+      rules.briefings_stay(before, after),
+    )
+    proved require kept_briefings
+
+    kept_log =
+      tx.keeps_rule("nothing in the log is changed or removed", rules.log_stays(before, after))
+    proved require kept_log
+
+    kept_authors = tx.keeps_rule(
+      "nothing is logged in someone else's name",
+      rules.log_is_signed(before, after, tx),
+    )
+    proved require kept_authors
+
+    tx.guard_rule("nobody who holds a post is disabled", rules.holders_are_enabled(after, tx))
+    tx.guard_rule(
+      "only a coordinator can set someone else's name",
+      rules.named_by_right(before, after, tx),
+    )
   }
 
+  // These are also tested on all the rows that a new release starts with.
   fn invariants(before: State, after: State, edit checks: saved_state.Checks) {
-    rules.guard_shape(before, after, edit checks)
-    rules.guard_attachment(before, after, edit checks)
+    checks.guard_rule("every post leads up to the top post", rules.posts_lead_to_top(before, after))
+
+    kept_posts =
+      checks.keeps_rule("a task's post is on the chart", rules.tasks_have_posts(before, after))
+    proved require kept_posts
+
+    checks.guard_rule(
+      "a removed post leaves no task behind",
+      rules.no_task_is_left_behind(before, after),
+    )
   }
 }

@@ -32,6 +32,14 @@ fn add_up(posts: [ChartPost]) -> List<Load> {
 
 // Marks everyone who ties for the most tasks, unless that's none at all.
 fn with_heaviest(unmarked: [Load]) -> List<Load> {
+  claim result.size == unmarked.size
+  claim every i, load in result {
+    load.person == unmarked[i].person
+      and load.total == unmarked[i].total
+      and load.is_heaviest
+        == (load.total > 0 and every other in unmarked { other.total <= load.total })
+  }
+
   most = unmarked.map(load => load.total).max() else 0
   unmarked.map(load => Load { ..load, is_heaviest: load.total == most and most > 0 })
 }
