@@ -1,18 +1,20 @@
 import server/access_test { Customer }
-import server/scenarios { anonymous }
+import server/scenarios { TestClient, anonymous }
 import server/two_worlds
 import ./account { joined, signed_in }
-import ./helpers { open_center, tenure }
+import ./helpers { add_post, add_task, offer_to, open_center, tenure, version, waiting_terms }
 import ./main { play }
 import ./people { invited }
 import ./staffing
 import ./handovers
+import ./work
+import ./chart
 
 // This finds each export by itself, and fails if someone can use one that's above their role.
 // Everyone in a center works on the same chart, so the routes are shared.
 test "each route refuses those whom it isn't for" with scenarios {
   set_time_limit(5m)
-  access_test.run(play, set_up_users, [:shared("/*")])
+  access_test.run(play_open, set_up_users, [:shared("/*")])
 }
 
 // The test above lets a `:shared` route send anything. This one plays a scene twice, changing only
@@ -37,6 +39,7 @@ test "a bystander can't tell what a briefing says" with scenarios {
       (open_center(), invited("ann"), invited("bo"), invited("cy"))
     ann.send(Server.staffing.take_post(center.shelter))
     cy.send(Server.staffing.take_post(center.operations))
+    _ = cy.send(Server.work.finish(version(add_task(cy, center.operations, "Cook"), 1)))
     seen = tenure(ann, center.shelter)
     _ = worlds.secretly_either(
       owner: ann,
@@ -44,6 +47,7 @@ test "a bystander can't tell what a briefing says" with scenarios {
       () => ann.post_call(Server.handovers.offer(seen, bo_id, "The code is 4411.")),
       () => ann.post_call(Server.handovers.offer(seen, bo_id, "The key is under the mat.")),
     )
+    cy.send(Server.work.reopen(version(1, 2)))
   })
 }
 
@@ -53,18 +57,42 @@ const only_for_admins = """
   /_calls/people/set_disabled
   """
 
-// This is called for each of two users, on one server. If the test can't make an export work, it
-// prints a line to add here, and a release waits for that.
+const for_members = """
+  /_calls/* except /_calls/account/sign_in /_calls/account/join /_calls/reset/* /_calls/session
+  /_calls/sign_out
+  """
+
+fn play_open(scene: fn()) {
+  play(() => {
+    signed_in("admin").send(Server.chart.open_center("Duty Officer"))
+    scene()
+  })
+}
+
+// This is called for each of two users, on one server.
 fn set_up_users(name: Str) -> Customer {
   (user, signed_out, admin) = (joined(name), joined("old-{name}"), signed_in("admin"))
   expect signed_out.post("/_calls/sign_out", "").status() == 204
   ((clerk, _), (leaver, leaver_id)) =
     (invited("clerk-{name}", :coordinator), invited("left-{name}", :coordinator))
+  admin.send(Server.people.set_disabled(leaver_id, true))
+  work_a_shift(admin, user, name)
   Customer {
     people: [user],
     staff: [copy admin, copy clerk],  // They may see every user's data.
     staff_only: ["/_calls/people/*", "/_calls/chart/*", "/_calls/standard_chart/*"],
-    refused: [(signed_out, "/_calls/account/my_name"), (clerk, only_for_admins)],
-    leavers: [(leaver, admin.new_call(Server.people.set_disabled(leaver_id, true)))],
+    refused: [(signed_out, for_members), (leaver, for_members), (clerk, only_for_admins)],
   }
+}
+
+// Leaves a held post that's on offer, an empty one, and an open and a closed task.
+fn work_a_shift(admin: TestClient, user: TestClient, name: Str) {
+  section = add_post(admin, "top", "{name} section")
+  unit = add_post(admin, section, "{name} unit")
+  _ = add_task(user, unit, "{name} work")
+  admin.send(Server.staffing.take_post(section))
+  offer_to(admin, section, people.id_of(admin, name))
+  user.send(Server.handovers.accept(waiting_terms(user)))
+  _ = user.send(Server.work.finish(version(add_task(user, unit, "{name} chore"), 1)))
+  offer_to(user, section, people.id_of(admin, "clerk-{name}"))
 }
