@@ -1,0 +1,73 @@
+#!/usr/bin/env python3
+"""Fills the built server with far more than a large city's center would have, all of it carried by
+one duty officer, and checks that the screens' queries still add up and answer promptly."""
+import http.client, json, os, subprocess, time
+
+POSTS, OPEN_TASKS, CLOSED_TASKS = 200, 1000, 2000
+ADMIN = {"email": "admin@example.com", "password": "a-long-password"}
+headers = {"content-type": "application/json"}
+
+
+def call(path, **arguments):
+    connection.request("POST", f"/_calls/{path}", json.dumps(arguments), headers)
+    reply = connection.getresponse()
+    body = reply.read()
+    assert reply.status == 200, (path, reply.status, body)
+    if cookies := reply.headers.get_all("set-cookie"):
+        headers["cookie"] = "; ".join(cookie.split(";")[0] for cookie in cookies)
+    return json.loads(body)
+
+
+def timed(path, **arguments):
+    started = time.monotonic()
+    result = call(path, **arguments)
+    seconds = time.monotonic() - started
+    print(f"{path}: {seconds * 1000:.0f} ms")
+    assert seconds < 5, f"{path} is too slow"
+    return result
+
+
+def connect():
+    for _ in range(300):
+        try:
+            attempt = http.client.HTTPConnection("127.0.0.1", int(os.environ["PORT"]), timeout=30)
+            attempt.connect()
+            return attempt
+        except ConnectionError:
+            time.sleep(0.1)
+    raise SystemExit("the server didn't start")
+
+
+def fill():
+    call("chart/open_center", title="Duty Officer")
+    posts = ["top"]
+    for number in range(1, POSTS):
+        details = {"title": f"Post {number}", "purpose": ""}
+        posts.append(call("chart/add", parent_id=posts[(number - 1) // 3], details=details))
+    for count in range(OPEN_TASKS + CLOSED_TASKS):
+        details = {"title": "Work", "post_id": posts[count % POSTS], "description": "x" * 2000}
+        number = call("work/add", details=details)
+        if count < CLOSED_TASKS:
+            call("work/finish", seen={"number": number, "revision": 1})
+
+
+def check():
+    assert timed("board/posts")[0]["carried_tasks"] == OPEN_TASKS
+    assert [load["total"] for load in timed("workload/loads")] == [OPEN_TASKS]
+    assert len(timed("task_lists/mine")) == OPEN_TASKS
+    assert len(timed("post_page/get", id="top")["tasks"]) == OPEN_TASKS
+    assert timed("task_table/closed", query={"search": "work"})["total"] == CLOSED_TASKS
+    assert len(timed("logbook/page")["lines"]) == 50
+
+
+settings = {"ADMIN_EMAIL": ADMIN["email"], "ADMIN_PASSWORD": ADMIN["password"]}
+with open("server.log", "w") as log:
+    server = subprocess.Popen([os.environ["PROGRAM"]], env=os.environ | settings, stdout=log, stderr=log)
+try:
+    connection = connect()
+    call("account/sign_in", **ADMIN)
+    fill()
+    check()
+finally:
+    server.terminate()
+    server.wait()
