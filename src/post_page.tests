@@ -64,3 +64,18 @@ test "a post's page has its tasks, and only the buttons that each person may use
     ]
   })
 }
+
+test "a coordinator who meant to stand Ann down doesn't unseat her relief"
+    with scenarios, test_tabs {
+  play(() => {
+    (center, ann, (bo, bo_id)) = (open_center(), joined("Ann"), invited("Bo"))
+    ann.send(Server.staffing.take_post(center.shelter))
+    office = center.admin.open_tab("/posts/{center.shelter}")
+    office.click("Stand Ann down from Shelter Lead")
+    offer_to(ann, center.shelter, bo_id)
+    bo.send(Server.handovers.accept(waiting_terms(bo)))
+    scenarios.wait(3s)
+    office.click("Leave it empty")
+    expect office.has_text(css("body"), "has changed since") and helpers.answerers(bo)[2] == "Bo"
+  })
+}

@@ -4,6 +4,7 @@ import ./account { joined }
 import ./helpers { add_task, my_tasks, open_center }
 import ./main { play }
 import ./staffing
+import ./work
 
 test "a responder sees their own tasks and those of empty posts below, and finishes one"
     with scenarios, test_tabs {
@@ -65,5 +66,19 @@ test "a task is added once, whatever the network does" with scenarios, test_tabs
     tab.click("Add task")
     wait(45s)
     expect my_tasks(admin) == ["Cook"] and not tab.is_visible("Add task")
+  })
+}
+
+test "a task that's due in the far future is still listed, after the others"
+    with scenarios, test_tabs {
+  play(() => {
+    admin = open_center().admin
+    far = Moment.checked_from_ms(253_402_300_799_000) else never  // The end of the year 9999.
+    for (title, due) in [("Far", far), ("Near", Clock.now() + 25h)] {
+      _ = admin.send(Server.work.add(task.TaskDetails { title, post_id: "top", due }))
+    }
+
+    expect admin.open_tab("/").texts(css(".due"))
+      == ["Due Mar 2, 10:00 AM", "Due Dec 31, 9999, 11:59 PM"]
   })
 }
