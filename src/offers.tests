@@ -24,6 +24,7 @@ test "a shift change, as both people see it" with scenarios, test_tabs {
     (leaving, arriving) = (ann.open_tab("/"), bo.open_tab("/log"))
     expect leaving.is_visible("You also cover Shelter Lead.")
     leaving.click("Offer Operations to a relief")
+    expect leaving.has_text(css("dialog"), "The post comes with 2 open tasks")
     choose_relief(leaving, "Bo")
     leaving.type("Briefing", "The river is rising.")
     leaving.click("Send offer")
@@ -31,6 +32,9 @@ test "a shift change, as both people see it" with scenarios, test_tabs {
       and leaving.count(css(".task-title")) == 2
 
     expect becomes_true(5s, () => arriving.is_visible("Operations is on offer to you."))
+    arriving.click("Chart")
+    expect arriving.texts(css(".offered")) == ["Offered to Bo"]
+    expect arriving.is_visible("3 of 5 posts filled, 3 open tasks")
     arriving.click("Read the briefing")
     expect arriving.is_visible("Will you relieve Ann as Operations?")
       and arriving.is_visible("The river is rising.")
@@ -94,5 +98,19 @@ test "someone who steps down is told who will cover, and can leave them a note"
     above = ann.open_tab("/")
     above.click("Briefing for Kitchen")
     expect above.is_visible("The soup is on.") and above.is_visible("Finish Cook")
+  })
+}
+
+test "a briefing from an earlier shift isn't offered for reuse" with scenarios {
+  play(() => {
+    (center, ann, (bo, bo_id)) = (open_center(), joined("Ann"), invited("Bo"))
+    ann.send(Server.staffing.take_post(center.shelter))
+    offer_to(ann, center.shelter, bo_id, "All quiet.")
+    expect ann.send(Server.briefings.unused_note(center.shelter)) == "All quiet."
+    bo.send(Server.handovers.accept(waiting_terms(bo)))
+    bo.send(Server.staffing.vacate(helpers.tenure(bo, center.shelter), none))
+    scenarios.wait(1m)
+    ann.send(Server.staffing.take_post(center.shelter))
+    expect ann.send(Server.briefings.unused_note(center.shelter)) == ""
   })
 }

@@ -33,6 +33,7 @@ test "its author moves a task, cancels it and reopens it" with scenarios, test_t
     tab.click("Edit or move")
     tab.type("Priority", "high")
     tab.type("Post", center.logistics)
+    expect tab.is_visible("The task goes to Ann.")
     tab.click("Save")
     expect my_tasks(ann) == ["Cook"]
 

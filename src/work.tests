@@ -132,3 +132,15 @@ test "an overdue task can be edited, but not given another time that has passed"
     expect my_tasks(admin) == ["Bake"]
   })
 }
+
+test "whoever finished a task can reopen it after they've stepped down" with scenarios {
+  play(() => {
+    (center, ann) = (open_center(), joined("Ann"))
+    ann.send(Server.staffing.take_post(center.kitchen))
+    finished =
+      ann.send(Server.work.finish(version(add_task(center.admin, center.kitchen, "Cook"), 1)))
+    ann.send(Server.staffing.vacate(helpers.tenure(ann, center.kitchen), none))
+    ann.send(Server.work.reopen(Seen.of(finished)))
+    expect my_tasks(center.admin) == ["Cook"]
+  })
+}
