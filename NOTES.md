@@ -4,7 +4,7 @@
 - **What if a holder can't be reached?** The brief only has holders offer their own posts. Here a coordinator may also offer a post on its holder's behalf, to anyone including themselves, and the relief still has to accept. A coordinator may also stand someone down from any post but the top one.
 - **Does the center ever close?** The brief says that the top post can't be left empty, so it doesn't. There's one chart, and between emergencies it shrinks back to a duty officer.
 - **May one person hold several posts?** Here they may, and their load is the sum.
-- **Who reads a briefing note?** It may name casualties or give a door code, so here it's not for the whole center (rule 9).
+- **Who reads a briefing note?** It may name casualties or give a door code, so here it's not for the whole center (rule 9). But any responder may take an empty post, which is logged, and can then read its briefings and those of the empty posts that it covers.
 
 ## Rules that must always hold
 1. Every open task has exactly one person who answers for it: the holder of its post, or else the holder of the nearest filled post above.
@@ -14,14 +14,28 @@
 5. Only its holder or a coordinator can offer a post or empty it.
 6. Only whoever answers for a task can finish it. No task is ever deleted.
 7. Only a coordinator changes the chart, and every post on it leads up to the top post.
-8. Everyone who holds a post can sign in.
+8. Nobody's account is disabled while they hold a post.
 9. A post's briefings are read only by whoever answers for it, the relief that it's on offer to, and coordinators.
 10. Nothing in the log is ever changed or removed.
 
-## Who may see and do what
+### Who may see and do what
 | Person | Sees | Does |
 |-|-|-|
 | A visitor | Only the sign-in form | Nothing. People join by invitation |
-| A responder | The chart, every task, everyone's load and the log | Takes empty posts, offers or steps down from their own, and answers offers. Adds a task to any post, and a note to any task. Finishes the tasks that they answer for |
-| A coordinator | Also every briefing, and people's email addresses | Also opens the center, draws the chart, changes any task, arranges anyone's relief, and invites or disables responders |
+| A responder | The chart, every task, everyone's load and the log | Takes empty posts, offers or steps down from their own, and answers offers. Adds a task to any post, and a note to any task. Finishes the tasks that they answer for. Edits, moves, cancels or reopens those, and any that they added or closed |
+| A coordinator | Also every briefing, and people's email addresses | Also opens the center, draws the chart, edits, moves, cancels or reopens any task, arranges anyone's relief, and invites or disables responders |
 | An admin | The same | Also gives out roles |
+
+## Other rules
+- Whoever opens the center is the first holder of the top post.
+- A post is on offer to one relief at a time, who has to have an account that works. An offer needs a briefing, and doesn't expire.
+- An offer ends if it's declined or withdrawn, if the post is emptied, or if the relief is disabled. Its briefing stays with the post.
+- If a post's open tasks change while its relief is reading the offer, they're asked to look again before they accept.
+- Accepting a post doesn't give up any other that the relief holds.
+- Only an empty post can be removed. Its tasks and the posts under it pass to the post above, and its briefings are deleted.
+- The standard chart can only be loaded while the top post is the only one.
+- No two posts have the same title, and nobody can choose a name that someone else has. Each admin who is added by the server's settings starts as "Admin".
+- Someone's load is their number of open tasks, whatever the priorities. Everyone who ties for the most is highlighted, and nobody is while there are none.
+- Tasks are listed by priority, then by when they're due, and then oldest first.
+- A due time can't be set in the past, but an overdue task can still be edited. A closed one has to be reopened first.
+- A post's page shows its latest 20 briefings and 20 log entries. The log keeps names and titles as they were at the time.
