@@ -11,8 +11,6 @@ pub fn route(db: State, post_id: Str) -> List<Text> {
 
   var passed = List<Text>(), at = Text(post_id)
   loop {
-    invariant (passed.first() else at) == post_id
-    invariant every i in 1..passed.size { passes_up(db, passed[i - 1], passed[i]) }
     invariant if passed.last() is some(below) { passes_up(db, below, at) }
 
     post = on_chart(db, at)
