@@ -30,7 +30,7 @@
 - Whoever opens the center is the first holder of the top post.
 - A post is on offer to one relief at a time, who has to have an account that works. An offer needs a briefing, and doesn't expire.
 - An offer ends if it's declined or withdrawn, if the post is emptied, or if the relief is disabled. Its briefing stays with the post.
-- If a post's open tasks change while its relief is reading the offer, they're asked to look again before they accept.
+- If a post's open tasks change while its relief is reading the offer, they're asked to look again before they accept. That's when one is added, edited, moved, closed or reopened, but not when it only gets a note.
 - Accepting a post doesn't give up any other that the relief holds.
 - Only an empty post can be removed. Its tasks and the posts under it pass to the post above, and its briefings are deleted.
 - The standard chart can only be loaded while the top post is the only one.

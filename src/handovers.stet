@@ -58,7 +58,7 @@ export mutation accept(user: User, edit db: State, edit tx: Tx, seen: Seen<Terms
   )
   db.posts.put(post_id, Post { ..saved, holder: Holder { user_id: user.id, since: tx.now } })
 
-  tasks = terms.task_numbers.size.with_noun("open task", "open tasks")
+  tasks = terms.tasks.size.with_noun("open task", "open tasks")
   deed = "relieved {account.name_of(db, holder.user_id)} as {saved.details.title}, with {tasks}"
   logbook.record(edit db, edit tx, :staffing(post_id), deed)
 }

@@ -1,13 +1,17 @@
+import calls { Edit }
 import tasks
 import server/scenarios { TestClient, kill, start }
 import ./account { joined }
 import ./helpers {
-  Center, add_task, answerers, last_logged, my_tasks, offer_to, open_center, tenure, waiting_terms,
+  Center, add_task, answerers, last_logged, my_tasks, offer_to, open_center, tenure, version,
+  waiting_terms,
 }
 import ./main { play }
 import ./people { invited }
 import ./post { top_id }
 import ./staffing
+import ./task { TaskDetails }
+import ./work
 
 // Ann holds Shelter Lead, covers the kitchen's one task, and has offered the post to Bo.
 fn shift_change() -> (Center, TestClient, TestClient) {
@@ -78,6 +82,49 @@ test "a relief can't accept a task or a briefing that they haven't been shown" w
     ann.send(Server.handovers.withdraw(center.shelter, first_offer.value.offer_id))
     offer_to(ann, center.shelter, people.id_of(center.admin, "Bo"))
     expect bo.send(Server.handovers.accept(first_offer)) fails e and e.kind is :forbidden
+  })
+}
+
+test "a relief has to look again after any change to a task that comes with the post"
+    with scenarios {
+  play(() => {
+    (center, ann, bo) = shift_change()
+    seen = waiting_terms(bo)
+    was = TaskDetails { title: "Cook", post_id: center.kitchen }
+    edits = [
+      TaskDetails { ..was, title: "Cook for 400" },
+      TaskDetails { ..was, priority: :urgent },
+      TaskDetails { ..was, due: Clock.now() + 1h },
+      TaskDetails { ..was, description: "There's no gas." },
+      TaskDetails { ..was, post_id: center.shelter },
+      TaskDetails { ..was, post_id: center.logistics },
+    ]
+
+    match each(0..8) {
+      6 => _ = ann.send(Server.work.finish(version(1, 1)))
+      7 => {
+        ann.send(Server.work.cancel(version(1, 1)))
+        ann.send(Server.work.reopen(version(1, 2)))
+      }
+      choice => _ = ann.send(Server.work.update(1, Edit.of(was, edits[choice])))
+    }
+
+    expect bo.send(Server.handovers.accept(seen)) fails e
+      and e.message == "This post's tasks have changed. Look at them again before you accept."
+    bo.send(Server.handovers.accept(waiting_terms(bo)))
+    expect answerers(bo)[2] == "Bo"
+  })
+}
+
+test "neither a note nor another post's work holds up an acceptance" with scenarios {
+  play(() => {
+    (center, ann, bo) = shift_change()
+    seen = waiting_terms(bo)
+    ann.send(Server.work.add_note(1, "The soup is on."))
+    ann.send(Server.work.cancel(version(add_task(ann, center.operations, "Close the bridge"), 1)))
+    _ = add_task(ann, center.logistics, "Buy fuel")
+    bo.send(Server.handovers.accept(seen))
+    expect my_tasks(bo) == ["Cook"]
   })
 }
 

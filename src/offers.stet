@@ -4,16 +4,22 @@ import ./account
 import ./briefings { ShownBriefing }
 import ./duties
 import ./state { database, State }
-import ./task_lists { OpenTask }
+import ./task_lists { OpenTask, TaskVersion }
 
-// What a relief agrees to. They send this back, so that they can't accept tasks that they haven't
-// been shown.
-pub data Terms { post_id: Text, offer_id: Text, task_numbers: List<Int> }
+// What a relief agrees to. They send this back, so that they can't accept a task that they haven't
+// been shown, or that has changed since.
+pub data Terms { post_id: Text, offer_id: Text, tasks: List<TaskVersion> }
 
 pub fn terms(db: State, post_id: Str, offer_id: Str) -> Terms {
-  numbers = duties.carried_by(db, post_id)
-    .flat_map(id => db.tasks.all_with_key(it => it.open_at, id).keys())
-  Terms { post_id, offer_id, task_numbers: numbers.sorted() }
+  var tasks = List<TaskVersion>()
+  for id in duties.carried_by(db, post_id) {
+    for row in db.tasks.all_with_key(it => it.open_at, id) {
+      tasks.push(TaskVersion(row.key(), row.value()))
+    }
+  }
+
+  tasks.sort_by(task => task.number)
+  Terms { post_id, offer_id, tasks }
 }
 
 pub data WaitingOffer {

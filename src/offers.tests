@@ -1,3 +1,4 @@
+import calls { Edit }
 import test_tabs { BrowserTab, css }
 import server/scenarios { becomes_true }
 import ./account { joined }
@@ -6,6 +7,8 @@ import ./helpers { add_task, answerers, offer_to, open_center, waiting_terms }
 import ./main { play }
 import ./people { invited }
 import ./staffing
+import ./task { TaskDetails }
+import ./work
 
 fn choose_relief(tab: BrowserTab, name: Str) {
   tab.type("Relief", name)
@@ -79,6 +82,26 @@ test "a relief whose Accept is overtaken by a withdrawal is told so" with scenar
       () => tab.has_text(css("body"), "Duty Officer isn't on offer to you now."),
     )
     expect answerers(bo)[0] == "Admin"
+  })
+}
+
+test "a relief whose Accept is overtaken by an edit sees it, and can then accept"
+    with scenarios, test_tabs {
+  play(() => {
+    (center, (bo, bo_id)) = (open_center(), invited("Bo"))
+    was = TaskDetails { title: "Cook", post_id: center.kitchen }
+    number = center.admin.send(Server.work.add(was))
+    offer_to(center.admin, "top", bo_id)
+    tab = bo.open_tab("/")
+    tab.set_network(:late_request(2s))
+    tab.click("Accept Duty Officer")
+    urgent = TaskDetails { ..was, title: "Cook for 400", priority: :urgent }
+    _ = center.admin.send(Server.work.update(number, Edit.of(was, urgent)))
+    tab.set_network(:ok)
+    expect becomes_true(10s, () => tab.has_text(css("body"), "This post's tasks have changed."))
+    expect tab.texts(css(".offer .task-title")) == ["Cook for 400"] and answerers(bo)[0] == "Admin"
+    tab.click("Accept Duty Officer")
+    expect answerers(bo)[0] == "Bo"
   })
 }
 
