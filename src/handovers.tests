@@ -2,13 +2,15 @@ import calls { Edit }
 import tasks
 import server/scenarios { TestClient, kill, start }
 import ./account { joined }
+import ./board { PostName }
+import ./chart
 import ./helpers {
-  Center, add_task, answerers, last_logged, my_tasks, offer_to, open_center, tenure, version,
-  waiting_terms,
+  Center, add_post, add_task, answerers, last_logged, my_tasks, offer_to, open_center, tenure,
+  version, waiting_terms,
 }
 import ./main { play }
 import ./people { invited }
-import ./post { top_id }
+import ./post { PostDetails, top_id }
 import ./staffing
 import ./task { TaskDetails }
 import ./work
@@ -33,6 +35,23 @@ test "a post and its tasks stay with the holder until the relief accepts, across
     expect my_tasks(bo) == ["Cook"] and my_tasks(ann).is_empty()
     expect last_logged(ann) == "Bo relieved Ann as Shelter Lead, with 1 open task"
     expect bo.send(Server.offers.mine()).is_empty()
+  })
+}
+
+test "a holder and their offer last while the chart is redrawn around them" with scenarios {
+  play(() => {
+    (center, ann, bo) = shift_change()
+    (admin, held, seen) = (center.admin, tenure(ann, center.shelter), waiting_terms(bo))
+    renaming = Edit.of(PostDetails { title: "Shelter Lead" }, PostDetails { title: "Mass Care" })
+    _ = admin.send(Server.chart.update(center.shelter, renaming))
+    admin.send(Server.chart.move(center.shelter, center.logistics, none))
+    fuel = add_post(admin, center.shelter, "Fuel")
+    admin.send(Server.chart.move(fuel, center.logistics, center.shelter))
+    admin.send(Server.chart.remove(Seen.of(PostName { id: center.logistics, title: "Logistics" })))
+
+    expect tenure(ann, center.shelter).value == held.value and my_tasks(ann) == ["Cook"]
+    bo.send(Server.handovers.accept(seen))
+    expect last_logged(ann) == "Bo relieved Ann as Mass Care, with 1 open task"
   })
 }
 

@@ -18,7 +18,21 @@ pub fn top_stays(before: State, after: State) -> Bool {
 }
 
 pub fn chart_is_coordinated(before: State, after: State, tx: Tx) -> Bool {
-  is_coordinator(tx) or after.posts.all_changes(before.posts, (_, old_post, new_post) => {
+  is_coordinator(tx) or has_same_chart(before, after)
+}
+
+// The rules on holders let a coordinator empty a post or end its offer. This keeps that from being
+// a side effect of adding, renaming, moving or removing a post, whether that one or another.
+pub fn redrawing_keeps_holders(before: State, after: State) -> Bool {
+  is_opening = not before.posts.has(top_id)
+  has_same_chart(before, after)
+    or after.posts.all_changes(before.posts, (id, old_post, new_post) => {
+      old_post?.holder == new_post?.holder or (is_opening and id == top_id)
+    })
+}
+
+fn has_same_chart(before: State, after: State) -> Bool {
+  after.posts.all_changes(before.posts, (_, old_post, new_post) => {
     old_post?.details == new_post?.details
       and old_post?.position == new_post?.position
       and old_post?.parent_id == new_post?.parent_id
@@ -56,6 +70,25 @@ pub fn offered_by_right(before: State, after: State, tx: Tx) -> Bool {
   is_coordinator(tx) or after.posts.all_changes(before.posts, (_, old_post, new_post) => {
     offer = new_post?.holder?.offer else return true
     old_post?.holder?.offer == offer or old_post?.holder?.user_id == tx.user_id
+  })
+}
+
+pub fn offer_ended_by_right(before: State, after: State, tx: Tx) -> Bool {
+  is_coordinator(tx) or after.posts.all_changes(before.posts, (_, old_post, new_post) => {
+    holder = old_post?.holder else return true
+    offer = holder.offer else return true
+    new_post?.holder?.offer == offer
+      or tx.user_id == holder.user_id
+      or tx.user_id == offer.relief_id
+  })
+}
+
+// So a relief always answers the offer that they read.
+pub fn offers_stay_as_made(before: State, after: State) -> Bool {
+  after.posts.all_changes(before.posts, (_, old_post, new_post) => {
+    made = old_post?.holder?.offer else return true
+    still_open = new_post?.holder?.offer else return true
+    still_open == made and new_post?.holder?.user_id == old_post?.holder?.user_id
   })
 }
 

@@ -29,15 +29,17 @@ fn task_at(post_id: Str, closing: Closing? = none) -> Task {
   Task { details: TaskDetails { title: "Cook", post_id }, author_id: "ann", closing }
 }
 
-// Ann holds the top post, and has offered it to Di.
-// Under it is "shelter", which Bo holds, and under that "kitchen", which is
-// empty and has a task. There's also an empty "media" under the top post.
+// Ann holds the top post, and has offered it to Di. Under it is "shelter", which Bo holds, and
+// under that "kitchen", which is empty and has a task. The rest are empty: "media" and "roads"
+// under the top post, and "bridges" under "roads".
 fn sample_state() -> State {
   var sample = State {}
   sample.posts.insert(top_id, post_under(none, offering("ann", "di")))
   sample.posts.insert("shelter", post_under(top_id, held_by("bo")))
   sample.posts.insert("kitchen", post_under("shelter"))
   sample.posts.insert("media", post_under(top_id))
+  sample.posts.insert("roads", post_under(top_id))
+  sample.posts.insert("bridges", post_under("roads"))
   sample.briefings.insert(("media", "1"), briefing("All quiet"))
   sample.tasks.insert(1, task_at("kitchen"))
   sample.log.insert("1", logged_by("ann"))
@@ -94,9 +96,9 @@ test "the chart has no loop, loose end or second top" {
   expect broken_by("cora", db => db.posts.put("shelter", post_under(parent_id, held_by("bo"))))
     == rule
   expect broken_by("cora", db => db.posts.put("shelter", post_under(none, held_by("bo")))) == rule
-  expect broken_by("cora", db => db.posts.put(top_id, post_under("shelter", held_by("ann"))))
+  expect broken_by("cora", db => db.posts.put(top_id, post_under("shelter", offering("ann", "di"))))
     == rule
-  expect broken_by("cora", db => db.posts.remove("shelter")) == rule
+  expect broken_by("cora", db => db.posts.remove("roads")) == rule
 }
 
 fn seat(edit db: State, post_id: Str, holder: Holder?) {
@@ -157,6 +159,56 @@ test "only its holder or a coordinator offers a post" {
   expect broken_by(each("bo", "cora"), db => seat(edit db, "shelter", offered)) == ""
   expect broken_by(each("ann", "cy"), db => seat(edit db, "shelter", offered))
     == "only its holder or a coordinator offers a post"
+}
+
+test "only its holder, its relief or a coordinator ends an offer" {
+  expect broken_by(each("ann", "di", "cora"), db => seat(edit db, top_id, held_by("ann"))) == ""
+  expect broken_by("bo", db => seat(edit db, top_id, held_by("ann")))
+    == "only its holder, its relief or a coordinator ends an offer"
+}
+
+test "an open offer isn't turned to another relief, or inherited by the next holder" {
+  rule = "an open offer stays as it was made"
+  expect broken_by(each("ann", "cora"), db => seat(edit db, top_id, offering("ann", "cy"))) == rule
+  expect broken_by("di", db => seat(edit db, top_id, offering("di", "di"))) == rule
+}
+
+type Redrawing = add | rename | move | reorder | remove
+
+fn redraw(edit db: State, redrawing: Redrawing) {
+  match redrawing {
+    :add => db.posts.insert("new", post_under("shelter"))
+    :rename => _ = db.posts.update("shelter", post => { post.details.title = "Chief" })
+    :move => _ = db.posts.update("shelter", post => { post.parent_id = "media" })
+    :reorder => _ = db.posts.update("shelter", post => { post.position += 1 })
+    :remove => db.posts.remove("media")
+  }
+}
+
+test "redrawing the chart changes no holder and no offer" {
+  redrawing = Redrawing.all[each(0..5)]
+  expect broken_by("cora", db => redraw(edit db, redrawing)) == ""
+
+  // Cora may do any of these by itself.
+  seatings: List<(Text, Holder?)> = [
+    ("shelter", none),
+    (top_id, held_by("ann")),
+    ("kitchen", held_by("cora")),
+  ]
+  for (post_id, holder) in seatings {
+    expect broken_by("cora", db => seat(edit db, post_id, holder)) == ""
+    broken = broken_by("cora", db => {
+      redraw(edit db, redrawing)
+      seat(edit db, post_id, holder)
+    })
+
+    expect broken == "redrawing the chart changes no holder and no offer"
+  }
+}
+
+test "a post isn't removed from under its holder" {
+  expect broken_by("cora", db => db.posts.remove("shelter"))
+    == "redrawing the chart changes no holder and no offer"
 }
 
 test "a briefing stays as it was written while its post lasts" {

@@ -78,6 +78,22 @@ pub State is saved_state.Stored {
     )
     proved require kept_offers
 
+    kept_ending = tx.keeps_rule(
+      "only its holder, its relief or a coordinator ends an offer",
+      rules.offer_ended_by_right(before, after, tx),
+    )
+    proved require kept_ending
+
+    kept_terms =
+      tx.keeps_rule("an open offer stays as it was made", rules.offers_stay_as_made(before, after))
+    proved require kept_terms
+
+    kept_holders = tx.keeps_rule(
+      "redrawing the chart changes no holder and no offer",
+      rules.redrawing_keeps_holders(before, after),
+    )
+    proved require kept_holders
+
     kept_tasks = tx.keeps_rule("no task is deleted", rules.tasks_stay(before, after))
     proved require kept_tasks
 
