@@ -6,6 +6,7 @@ import ./outline
 import ./post { top_id }
 import ./roles { Role }
 import ./state { State }
+import ./task { Task, TaskDetails }
 
 fn is_coordinator(tx: Tx) -> Bool { tx.role >= Role.coordinator.rank() }
 
@@ -123,6 +124,46 @@ pub fn changed_by_right(before: State, after: State, tx: Tx) -> Bool {
       or task.closing?.user_id == tx.user_id
       or duties.answerer(before, task.details.post_id) == tx.user_id
   })
+}
+
+// Being a task's author, or whoever closed it, gives the right to change it. So this rule and the
+// next say how someone comes to be either.
+pub fn authors_stay(before: State, after: State, tx: Tx) -> Bool {
+  after.tasks.all_changes(before.tasks, (_, old_task, new_task) => {
+    task = new_task else return true
+    task.author_id == (old_task?.author_id else tx.user_id)
+  })
+}
+
+pub fn closings_are_signed(before: State, after: State, tx: Tx) -> Bool {
+  after.tasks.all_changes(before.tasks, (_, old_task, new_task) => {
+    closing = new_task?.closing else return true
+    old_task?.closing == closing or closing.user_id == tx.user_id
+  })
+}
+
+pub fn closed_tasks_stay(before: State, after: State) -> Bool {
+  after.tasks.all_changes(before.tasks, (_, old_task, new_task) => {
+    (some(was), some(now)) = (old_task, new_task) else return true
+    was.closing is none or now.closing is none or is_only_passed_up(before, after, was, now)
+  })
+}
+
+// Finishing a task and accepting a post both tell by the revision whether a screen is behind.
+pub fn revisions_go_up(before: State, after: State) -> Bool {
+  after.tasks.all_changes(before.tasks, (_, old_task, new_task) => {
+    (some(was), some(now)) = (old_task, new_task) else return true
+    now.revision > was.revision or is_only_passed_up(before, after, was, now)
+  })
+}
+
+// Whether all that has happened to a task is that its post was removed, and it went to the one
+// above.
+fn is_only_passed_up(before: State, after: State, was: Task, now: Task) -> Bool {
+  post_id = now.details.post_id
+  not after.posts.has(was.details.post_id)
+    and before.posts.get(was.details.post_id)?.parent_id == post_id
+    and now == Task { ..was, details: TaskDetails { ..was.details, post_id } }
 }
 
 pub fn tasks_have_posts(before: State, after: State) -> Bool {

@@ -4,7 +4,7 @@ import server/private_rows { Private }
 import server/saved_state
 import ./entry { Entry }
 import ./post { Briefing, Holder, Offer, Post, PostDetails }
-import ./task { Closing, Task, TaskDetails }
+import ./task { Closing, Outcome, Task, TaskDetails }
 
 fn held_by(user_id: Str) -> Holder { Holder { user_id, since: Moment.epoch() } }
 
@@ -25,13 +25,18 @@ fn post_under(parent_id: Text?, holder: Holder? = none) -> Post {
   Post { details: PostDetails { title: "A post" }, parent_id, holder }
 }
 
+// Its revision is one more than that of the sample's task.
 fn task_at(post_id: Str, closing: Closing? = none) -> Task {
-  Task { details: TaskDetails { title: "Cook", post_id }, author_id: "ann", closing }
+  Task { details: TaskDetails { title: "Cook", post_id }, author_id: "ann", closing, revision: 2 }
+}
+
+fn closed_by(user_id: Str, outcome: Outcome) -> Closing {
+  Closing { outcome, user_id, at: Moment.epoch(), post_title: "" }
 }
 
 // Ann holds the top post, and has offered it to Di. Under it is "shelter", which Bo holds, and
 // under that "kitchen", which is empty and has a task. The rest are empty: "media" and "roads"
-// under the top post, and "bridges" under "roads".
+// under the top post, and "bridges" under "roads", which has a task that Cy canceled.
 fn sample_state() -> State {
   var sample = State {}
   sample.posts.insert(top_id, post_under(none, offering("ann", "di")))
@@ -41,7 +46,8 @@ fn sample_state() -> State {
   sample.posts.insert("roads", post_under(top_id))
   sample.posts.insert("bridges", post_under("roads"))
   sample.briefings.insert(("media", "1"), briefing("All quiet"))
-  sample.tasks.insert(1, task_at("kitchen"))
+  sample.tasks.insert(1, Task { ..task_at("kitchen"), revision: 1 })
+  sample.tasks.insert(2, Task { ..task_at("bridges", closed_by("cy", :canceled)), revision: 1 })
   sample.log.insert("1", logged_by("ann"))
   sample
 }
@@ -119,9 +125,7 @@ test "only its holder or a coordinator empties a post" {
     == "only its holder or a coordinator empties a post"
 }
 
-fn finished_by(user_id: Str) -> Task {
-  task_at("kitchen", Closing { outcome: :finished, user_id, at: Moment.epoch(), post_title: "" })
-}
+fn finished_by(user_id: Str) -> Task { task_at("kitchen", closed_by(user_id, :finished)) }
 
 test "only whoever answers for a task finishes it" {
   expect broken_by("bo", db => db.tasks.put(1, finished_by("bo"))) == ""
@@ -144,6 +148,47 @@ test "a bystander can't change a task" {
   expect broken_by(each("ann", "bo", "cora"), db => db.tasks.put(1, task_at("media"))) == ""
   expect broken_by("cy", db => db.tasks.put(1, task_at("media")))
     == "a bystander can't change a task"
+}
+
+test "a task's author is whoever added it" {
+  rule = "a task's author is whoever added it"
+  expect broken_by("ann", db => db.tasks.insert(3, task_at("media"))) == ""
+  expect broken_by(each("bo", "cora"), db => db.tasks.insert(3, task_at("media"))) == rule
+
+  reopener = each("cy", "cora")
+  reopened = task_at("bridges")
+  expect broken_by(reopener, db => db.tasks.put(2, reopened)) == ""
+  expect broken_by(reopener, db => db.tasks.put(2, Task { ..reopened, author_id: reopener }))
+    == rule
+}
+
+test "no task is canceled in someone else's name" {
+  canceled = task_at("kitchen", closed_by("bo", :canceled))
+  expect broken_by("bo", db => db.tasks.put(1, canceled)) == ""
+  expect broken_by(each("ann", "cora"), db => db.tasks.put(1, canceled))
+    == "no task is closed in someone else's name"
+}
+
+test "a closed task stays as it is until it's reopened" {
+  changed = each(
+    task_at("roads", closed_by("cy", :canceled)),
+    task_at("bridges", closed_by("cora", :canceled)),
+  )
+  expect broken_by("cora", db => db.tasks.put(2, changed))
+    == "a closed task stays as it is until it's reopened"
+}
+
+fn remove_kitchen(edit db: State, heir_id: Str) {
+  db.posts.remove("kitchen")
+  _ = db.tasks.update(1, task => { task.details.post_id = heir_id })
+}
+
+test "a change to a task raises its revision, unless it only passes up from a removed post" {
+  rule = "a change to a task raises its revision"
+  unraised = Task { ..each(task_at("shelter"), finished_by("bo")), revision: each(0, 1) }
+  expect broken_by("bo", db => db.tasks.put(1, unraised)) == rule
+  expect broken_by("cora", db => remove_kitchen(edit db, "shelter")) == ""
+  expect broken_by("cora", db => remove_kitchen(edit db, "media")) == rule
 }
 
 test "a held post only passes to the relief, by their own doing" {

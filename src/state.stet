@@ -107,6 +107,26 @@ pub State is saved_state.Stored {
       tx.keeps_rule("a bystander can't change a task", rules.changed_by_right(before, after, tx))
     proved require kept_changing
 
+    kept_authorship =
+      tx.keeps_rule("a task's author is whoever added it", rules.authors_stay(before, after, tx))
+    proved require kept_authorship
+
+    kept_closings = tx.keeps_rule(
+      "no task is closed in someone else's name",
+      rules.closings_are_signed(before, after, tx),
+    )
+    proved require kept_closings
+
+    kept_closed = tx.keeps_rule(
+      "a closed task stays as it is until it's reopened",
+      rules.closed_tasks_stay(before, after),
+    )
+    proved require kept_closed
+
+    kept_revisions =
+      tx.keeps_rule("a change to a task raises its revision", rules.revisions_go_up(before, after))
+    proved require kept_revisions
+
     kept_briefings = tx.keeps_rule(
       "a briefing stays as it was written while its post lasts",
       rules.briefings_stay(before, after),
