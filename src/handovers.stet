@@ -81,9 +81,20 @@ export mutation withdraw(user: User, edit db: State, edit tx: Tx, post_id: Text,
 
 // For someone who can no longer sign in to answer them.
 pub fn withdraw_offers_to(edit db: State, edit tx: Tx, relief_id: Str) {
+  claim has_logged_each_post(db, old db)
+
   for post_id in db.posts.all_with_key(it => it.relief, relief_id).keys() {
+    invariant has_logged_each_post(db, old db)
+
     saved = access.post(db, post_id)
     if saved.holder is some(holder) { end_offer(edit db, edit tx, post_id, saved, holder) }
+  }
+}
+
+spec fn has_logged_each_post(db: State, was: State) -> Bool {
+  every id: Text {
+    added = logbook.added_since(db, was, :staffing(id))
+    added > 0 or (added == 0 and identical(db.posts.row(id), was.posts.row(id)))
   }
 }
 

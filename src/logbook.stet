@@ -11,6 +11,11 @@ pub fn record(edit db: State, edit tx: Tx, subject: Subject, deed: Str, remark: 
   db.log.insert(tx.new_id(), logged)
 }
 
+// How many entries about a subject have been added since `was`, earlier in the same change.
+pub fn added_since(db: State, was: State, subject: Subject) -> i128 {
+  db.log.total_change(was.log, entry => if entry.subject == subject { 1 } else { 0 })
+}
+
 pub data Line { key id: Text, at: Moment, name: Text, subject: Subject, deed: Text, remark: Text }
 
 // `next` is what to pass as `before` for the following page, if there is one.

@@ -2,6 +2,8 @@
 // state.stet enforces each one, and has its name in plain words.
 import server/saved_state { Tx }
 import ./duties
+import ./entry { Subject }
+import ./logbook
 import ./outline
 import ./post { top_id }
 import ./roles { Role }
@@ -190,6 +192,24 @@ pub fn log_stays(before: State, after: State) -> Bool {
 
 pub fn log_is_signed(before: State, after: State, tx: Tx) -> Bool {
   after.log.all_new_values(before.log, entry => entry.user_id, id => id == tx.user_id)
+}
+
+// An offer is part of its holder, so this covers those too.
+pub fn staffing_is_logged(before: State, after: State) -> Bool {
+  after.posts.all_changes(before.posts, (id, old_post, new_post) => {
+    old_post?.holder == new_post?.holder or is_logged(before, after, :staffing(id))
+  })
+}
+
+pub fn tasks_are_logged(before: State, after: State) -> Bool {
+  after.tasks.all_changes(before.tasks, (number, old_task, new_task) => {
+    ((old_task, new_task) is (some(was), some(now)) and is_only_passed_up(before, after, was, now))
+      or is_logged(before, after, :task(number))
+  })
+}
+
+fn is_logged(before: State, after: State, subject: Subject) -> Bool {
+  logbook.added_since(after, before, subject) > 0
 }
 
 pub fn named_by_right(before: State, after: State, tx: Tx) -> Bool {

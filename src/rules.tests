@@ -2,7 +2,7 @@
 // a rule were weakened or removed.
 import server/private_rows { Private }
 import server/saved_state
-import ./entry { Entry }
+import ./entry { Entry, Subject }
 import ./post { Briefing, Holder, Offer, Post, PostDetails }
 import ./task { Closing, Outcome, Task, TaskDetails }
 
@@ -16,9 +16,9 @@ fn briefing(note: Str) -> Private<Briefing> {
   Private("media", Briefing { author_id: "bo", relief_id: none, at: Moment.epoch(), note })
 }
 
-fn logged_by(user_id: Str) -> Entry {
+fn logged_by(user_id: Str, subject: Subject = :chart(top_id)) -> Entry {
   at = Moment.epoch()
-  Entry { at, user_id, name: "", subject: :chart(top_id), deed: "", remark: "" }
+  Entry { at, user_id, name: "", subject, deed: "", remark: "" }
 }
 
 fn post_under(parent_id: Text?, holder: Holder? = none) -> Post {
@@ -52,8 +52,23 @@ fn sample_state() -> State {
   sample
 }
 
-// Returns the name of the rule that this edit breaks, or "". Only Cora is a coordinator.
+// Returns the name of the rule that this edit breaks, or "". It logs an entry for each post and
+// each task, as a mutation would for those that it changed.
 fn broken_by(user_id: Str, make_edit: fn(edit State)) -> Text {
+  broken_by_just(user_id, db => {
+    make_edit(edit db)
+    for id in db.posts.all().keys() {
+      db.log.insert("post {id}", logged_by(user_id, :staffing(id)))
+    }
+
+    for number in db.tasks.all().keys() {
+      db.log.insert("task {number}", logged_by(user_id, :task(number)))
+    }
+  })
+}
+
+// The same, with nothing added to the edit. Only Cora is a coordinator.
+fn broken_by_just(user_id: Str, make_edit: fn(edit State)) -> Text {
   role = if user_id == "cora" { Role.coordinator } else { Role.responder }
   before = sample_state()
   var after = copy before, tx = saved_state.fake_tx(user_id, Moment.epoch(), role.rank())
@@ -260,4 +275,27 @@ test "a briefing stays as it was written while its post lasts" {
   rule = "a briefing stays as it was written while its post lasts"
   expect broken_by("cora", db => db.briefings.put(("media", "1"), briefing("Fire"))) == rule
   expect broken_by("cora", db => db.briefings.remove(("media", "1"))) == rule
+}
+
+test "each change of holder or offer is logged, under that post" {
+  holder: Holder? = each(none, some(offering("bo", "cy")))
+  subject: Subject = each(:staffing("shelter"), :staffing("kitchen"), :chart("shelter"))
+  broken = broken_by_just("bo", db => {
+    seat(edit db, "shelter", holder)
+    db.log.insert("2", logged_by("bo", subject))
+  })
+
+  rule = "each change of holder or offer is logged"
+  expect broken == if subject == :staffing("shelter") { "" } else { rule }
+  expect broken_by_just("bo", db => seat(edit db, "shelter", holder)) == rule
+}
+
+test "each change to a task is logged, under that task" {
+  (changed, logged) = (each(1, 3), each(1, 3))
+  broken = broken_by_just("ann", db => {
+    db.tasks.put(changed, task_at("media"))
+    db.log.insert("2", logged_by("ann", :task(logged)))
+  })
+
+  expect broken == if changed == logged { "" } else { "each change to a task is logged" }
 }

@@ -143,6 +143,16 @@ pub State is saved_state.Stored {
     )
     proved require kept_authors
 
+    kept_staffing_log = tx.keeps_rule(
+      "each change of holder or offer is logged",
+      rules.staffing_is_logged(before, after),
+    )
+    proved require kept_staffing_log
+
+    kept_task_log =
+      tx.keeps_rule("each change to a task is logged", rules.tasks_are_logged(before, after))
+    proved require kept_task_log
+
     tx.guard_rule("nobody who holds a post is disabled", rules.holders_are_enabled(after, tx))
     tx.guard_rule(
       "only a coordinator can set someone else's name",

@@ -36,7 +36,9 @@ export mutation update(
   if details.due != saved.details.due { check_due(details.due, tx.now) }
   db.tasks.put(number, Task { ..saved, details, revision: saved.revision + 1 })
 
-  for deed in edits(number, saved.details, details, post.details.title) {
+  for done, deed in edits(number, saved.details, details, post.details.title) {
+    invariant logbook.added_since(db, old db, :task(number)) == done
+
     logbook.record(edit db, edit tx, :task(number), deed)
   }
 
@@ -94,6 +96,8 @@ export mutation add_note(_: User, edit db: State, edit tx: Tx, number: Int, note
 
 // Says what's different, for the log.
 fn edits(number: Int, was: TaskDetails, now: TaskDetails, post_title: Str) -> List<Text> {
+  claim result.is_empty() == (was == now)
+
   task = mention(number, now)
   var deeds = List<Text>()
   if now.title != was.title {
