@@ -6,6 +6,16 @@ import ./account
 import ./post { Briefing, BriefingNote }
 import ./state { State }
 
+// Each open offer has its briefing, which belongs to its post. State.invariants proves that this is
+// true of all saved data.
+pub spec fn are_in_place(db: State) -> Bool {
+  every post_id: Text {
+    if db.posts.row(post_id)?.holder?.offer is some(offer) {
+      db.briefings.row((post_id, offer.id))?.owner == post_id
+    }
+  }
+}
+
 // Saves a note from the caller, and returns its id.
 pub fn leave(
   edit db: State,
@@ -31,6 +41,14 @@ pub data ShownBriefing {
 
 // Returns none to someone who may not read the post's briefings.
 pub fn get(db: State, user: User, post_id: Str, id: Str) -> ShownBriefing? {
+  // A relief can always read the offer's briefing, which every one of their screens asks for.
+  claim if are_in_place(db)
+      and db.posts.row(post_id)?.holder?.offer is some(offer)
+      and offer.id == id
+      and offer.relief_id == user.id {
+    result is not none
+  }
+
   stored = try db.briefings.get((post_id, id))
   briefing = try access.briefing(db, user, stored)
   ShownBriefing {

@@ -186,6 +186,26 @@ pub fn briefings_stay(before: State, after: State) -> Bool {
   })
 }
 
+// Who may read a briefing goes by its owner, and where it's listed goes by its key.
+pub fn briefings_belong_to_posts(before: State, after: State) -> Bool {
+  after.briefings.all_changes(before.briefings, ((post_id, _), _, new_note) => {
+    note = new_note else return true
+    note.owner == post_id
+  })
+}
+
+pub fn offers_have_briefings(before: State, after: State) -> Bool {
+  are_made_with_one = after.posts.all_changes(before.posts, (id, old_post, new_post) => {
+    offer = new_post?.holder?.offer else return true
+    old_post?.holder?.offer == offer or after.briefings.has((id, offer.id))
+  })
+
+  are_made_with_one
+    and after.briefings.all_changes(before.briefings, ((post_id, id), _, new_note) => {
+      new_note is not none or after.posts.get(post_id)?.holder?.offer?.id != id
+    })
+}
+
 pub fn log_stays(before: State, after: State) -> Bool {
   after.log.all_old_rows(before.log, _ => false)
 }

@@ -12,8 +12,8 @@ fn offering(user_id: Str, relief_id: Str) -> Holder {
   Holder { ..held_by(user_id), offer: Offer { id: "1", relief_id, at: Moment.epoch() } }
 }
 
-fn briefing(note: Str) -> Private<Briefing> {
-  Private("media", Briefing { author_id: "bo", relief_id: none, at: Moment.epoch(), note })
+fn briefing(note: Str, post_id: Str = "media") -> Private<Briefing> {
+  Private(post_id, Briefing { author_id: "bo", relief_id: none, at: Moment.epoch(), note })
 }
 
 fn logged_by(user_id: Str, subject: Subject = :chart(top_id)) -> Entry {
@@ -45,7 +45,10 @@ fn sample_state() -> State {
   sample.posts.insert("media", post_under(top_id))
   sample.posts.insert("roads", post_under(top_id))
   sample.posts.insert("bridges", post_under("roads"))
-  sample.briefings.insert(("media", "1"), briefing("All quiet"))
+  for post_id in [top_id, "shelter", "media"] {
+    sample.briefings.insert((post_id, "1"), briefing("All quiet", post_id))
+  }
+
   sample.tasks.insert(1, Task { ..task_at("kitchen"), revision: 1 })
   sample.tasks.insert(2, Task { ..task_at("bridges", closed_by("cy", :canceled)), revision: 1 })
   sample.log.insert("1", logged_by("ann"))
@@ -275,6 +278,29 @@ test "a briefing stays as it was written while its post lasts" {
   rule = "a briefing stays as it was written while its post lasts"
   expect broken_by("cora", db => db.briefings.put(("media", "1"), briefing("Fire"))) == rule
   expect broken_by("cora", db => db.briefings.remove(("media", "1"))) == rule
+}
+
+test "a briefing belongs to the post that it's filed under" {
+  expect broken_by("bo", db => db.briefings.put(("shelter", "2"), briefing("Fire", "shelter")))
+    == ""
+  expect broken_by("bo", db => db.briefings.put(("shelter", "2"), briefing("Fire", "media")))
+    == "a briefing belongs to the post that it's filed under"
+}
+
+test "an open offer has its briefing" {
+  offered = Holder {
+    ..held_by("bo"),
+    offer: Offer { id: "2", relief_id: "cy", at: Moment.epoch() },
+  }
+
+  (post_id, id) = (each("shelter", "media"), each("2", "3"))
+  broken = broken_by("bo", db => {
+    seat(edit db, "shelter", offered)
+    db.briefings.insert((post_id, id), briefing("Fire", post_id))
+  })
+
+  expect broken
+    == if post_id == "shelter" and id == "2" { "" } else { "an open offer has its briefing" }
 }
 
 test "each change of holder or offer is logged, under that post" {

@@ -4,6 +4,7 @@ import server/members
 import server/private_rows { Private }
 import server/saved_state
 import server/store
+import ./briefings
 import ./entry { Entry, EntryIndexes }
 import ./post { Briefing, Post, PostIndexes }
 import ./roles { Role }
@@ -172,5 +173,24 @@ pub State is saved_state.Stored {
       "a removed post leaves no task behind",
       rules.no_task_is_left_behind(before, after),
     )
+
+    kept_owners = checks.keeps_rule(
+      "a briefing belongs to the post that it's filed under",
+      rules.briefings_belong_to_posts(before, after),
+    )
+    proved require kept_owners
+
+    kept_briefed = checks.keeps_rule(
+      "an open offer has its briefing",
+      rules.offers_have_briefings(before, after),
+    )
+    proved require kept_briefed
+
+    // Those look only at the rows that changed. This proves that they're enough for all the rows.
+    proved require if briefings.are_in_place(before) and checks.have_passed() {
+      briefings.are_in_place(after)
+    }
   }
 }
+
+pub proof fn new_state_is_sound() { claim briefings.are_in_place(State {}) }
