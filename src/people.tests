@@ -1,7 +1,8 @@
+import tasks
 import test_tabs { open_tab }
 import server/scenarios { TestClient, anonymous, checkpoint }
 import ./account { mailed_code, signed_in }
-import ./helpers { last_logged, offer_to, open_center, tenure }
+import ./helpers { last_logged, offer_to, open_center, tenure, waiting_terms }
 import ./main { play }
 import ./people
 import ./reset
@@ -82,6 +83,36 @@ test "a holder can't be disabled, and disabling a relief withdraws their offer" 
 
     center.admin.send(Server.staffing.vacate(tenure(ann, center.shelter), none))
     center.admin.send(disabling_ann)
+  })
+}
+
+test "if someone is disabled as they take or accept a post, just one of those happens"
+    with scenarios {
+  play(() => {
+    (center, (ann, ann_id)) = (open_center(), invited("Ann"))
+    offer_to(center.admin, "top", ann_id)
+    (seen, is_accepting, arriver) = (waiting_terms(ann), each(false, true), each(0, 1))
+    replies = tasks.map_index(2, i => if i != arriver {
+      center.admin.post_call(Server.people.set_disabled(ann_id, true))
+    } else if is_accepting {
+      ann.post_call(Server.handovers.accept(seen))
+    } else {
+      ann.post_call(Server.staffing.take_post(center.shelter))
+    })
+
+    has_arrived = helpers.answerers(center.admin)[2] == "Ann"
+    expect replies[arriver].status() == if has_arrived { 200 } else { 401 }
+    expect replies[1 - arriver].status() == if has_arrived { 400 } else { 200 }
+    expect replies[1 - arriver].contains("Ann holds") == has_arrived
+  })
+}
+
+test "a holder's account can't be removed as if it were an invitation" with scenarios {
+  play(() => {
+    (center, (ann, ann_id)) = (open_center(), invited("Ann"))
+    ann.send(Server.staffing.take_post(center.shelter))
+    expect center.admin.send(Server.people.withdraw(ann_id)) fails e and e.kind is :invalid
+    expect helpers.answerers(ann)[2] == "Ann"
   })
 }
 

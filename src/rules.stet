@@ -95,13 +95,19 @@ pub fn offers_stay_as_made(before: State, after: State) -> Bool {
   })
 }
 
-// Disabling an account changes no post, so this looks at them all.
+// Disabling an account changes no post, so these two rules look at them all.
 pub fn holders_are_enabled(after: State, tx: Tx) -> Bool {
   after.posts.all().values().all(post => {
     holder = post.holder else return true
-    tx.members.get(holder.user_id)?.disabled != true
+    is_enabled(tx, holder.user_id)
   })
 }
+
+pub fn reliefs_are_enabled(after: State, tx: Tx) -> Bool {
+  after.posts.all_by(it => it.relief).map(row => row.walk_key()).all(id => is_enabled(tx, id))
+}
+
+fn is_enabled(tx: Tx, user_id: Str) -> Bool { tx.members.get(user_id)?.disabled != true }
 
 // ## Tasks
 

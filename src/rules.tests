@@ -1,5 +1,6 @@
 // These tests break each rule on purpose. The mutations never do, so nothing else would notice if
 // a rule were weakened or removed.
+import server/members
 import server/private_rows { Private }
 import server/saved_state
 import ./entry { Entry, Subject }
@@ -76,6 +77,10 @@ fn broken_by_just(user_id: Str, make_edit: fn(edit State)) -> Text {
   before = sample_state()
   var after = copy before, tx = saved_state.fake_tx(user_id, Moment.epoch(), role.rank())
   make_edit(edit after)
+  first_broken(before, after, edit tx)
+}
+
+fn first_broken(before: State, after: State, edit tx: Tx) -> Text {
   saved_state.run_rules(before, after, edit tx)
   if tx.broken_rule is some(rule) { "{rule.text()}" } else { "" }
 }
@@ -324,4 +329,25 @@ test "each change to a task is logged, under that task" {
   })
 
   expect broken == if changed == logged { "" } else { "each change to a task is logged" }
+}
+
+// Returns the rule that Cora breaks by disabling a new account, which `give_post` has put on the
+// chart. As when she really does that, no post changes.
+fn broken_by_disabling(give_post: fn(edit State, Str)) -> Text {
+  var db = sample_state(), tx = saved_state.fake_tx("cora", Moment.epoch(), Role.coordinator.rank())
+  added = members.add_account(edit tx, "eve@example.com", members.no_password(), state.database)
+  id = added.to_member().id
+  give_post(edit db, id)
+  expect first_broken(db, db, edit tx) == ""
+
+  members.disable(edit tx, id, members.allowed_by_app(), state.database)
+  first_broken(db, db, edit tx)
+}
+
+test "nobody is disabled while they hold a post, or have one on offer to them" {
+  expect broken_by_disabling((_, _) => {}) == ""
+  expect broken_by_disabling((db, id) => seat(edit db, each(top_id, "kitchen"), held_by(id)))
+    == "nobody who holds a post is disabled"
+  expect broken_by_disabling((db, id) => seat(edit db, "shelter", offering("bo", id)))
+    == "no post is on offer to someone who is disabled"
 }

@@ -156,6 +156,10 @@ pub State is saved_state.Stored {
 
     tx.guard_rule("nobody who holds a post is disabled", rules.holders_are_enabled(after, tx))
     tx.guard_rule(
+      "no post is on offer to someone who is disabled",
+      rules.reliefs_are_enabled(after, tx),
+    )
+    tx.guard_rule(
       "only a coordinator can set someone else's name",
       rules.named_by_right(before, after, tx),
     )
