@@ -8,6 +8,7 @@ import ./board { ChartPost, PostName }
 import ./logbook
 import ./outline
 import ./post { Holder, Post, PostDetails, PostTitle, top_id }
+import ./soundness { is_in_same_place, is_sound }
 import ./state { State }
 
 // This is the chart that everyone sees, but it keeps others off the editor's screen.
@@ -28,10 +29,13 @@ export mutation add(
   parent_id: Text,
   details: PostDetails,
 ) -> Text {
+  claim if succeeds and is_sound(old db.posts) { is_sound(db.posts) }
+
   parent = access.post(db, parent_id)
   id = tx.new_id()
   check_title_is_free(db, id, details.title)
   db.posts.insert(id, Post { details, parent_id, position: next_position(db, parent_id) })
+  proof soundness.placing_a_post(old db.posts, db.posts, id, parent_id)
   logbook.record(edit db, edit tx, :chart(id), "added {details.title} under {parent.details.title}")
   id
 }
@@ -68,6 +72,8 @@ export mutation move(
   parent_id: Text,
   before_id: Text?,
 ) {
+  claim if succeeds and is_sound(old db.posts) { is_sound(db.posts) }
+
   (saved, parent) = (access.post(db, id), access.post(db, parent_id))
   if id == top_id { fail calls.invalid("The top post stays at the top.") }
   if outline.is_within(db, parent_id, id) {
@@ -80,9 +86,15 @@ export mutation move(
   siblings.insert(siblings.find_where(other => other == before_id) else siblings.size, id)
   db.posts.put(id, Post { ..saved, parent_id })
   for position, sibling_id in siblings {
+    invariant db.posts.row(id)?.parent_id == parent_id
+    invariant every other: Text {
+      other == id or is_in_same_place(old db.posts, db.posts, other)
+    }
+
     _ = db.posts.update(sibling_id, sibling => { sibling.position = position })
   }
 
+  proof soundness.placing_a_post(old db.posts, db.posts, id, parent_id)
   if saved.parent_id != parent_id {
     deed = "moved {saved.details.title} under {parent.details.title}"
     logbook.record(edit db, edit tx, :chart(id), deed)
@@ -92,6 +104,8 @@ export mutation move(
 // What was under the post passes to the one above it. Only an empty post can go, so nobody's duties
 // change.
 export mutation remove(_: Staff, edit db: State, edit tx: Tx, seen: Seen<PostName>) {
+  claim if succeeds and is_sound(old db.posts) { is_sound(db.posts) }
+
   id = seen.value.id
   saved = access.post(db, id)
   seen.check_unchanged(PostName { id, title: saved.details.title })
@@ -105,6 +119,7 @@ export mutation remove(_: Staff, edit db: State, edit tx: Tx, seen: Seen<PostNam
   if parent_id == id or not db.posts.has(parent_id) { panic("every post leads up to the top post") }
   pass_posts_up(edit db, id, parent_id)
   db.posts.remove(id)
+  proof soundness.removing_a_post(old db.posts, db.posts, id)
   pass_tasks_up(edit db, id, parent_id)
   for key in db.briefings.all().under(id).keys() { db.briefings.remove(key) }
   logbook.record(edit db, edit tx, :chart(id), "removed {saved.details.title}")
@@ -112,6 +127,15 @@ export mutation remove(_: Staff, edit db: State, edit tx: Tx, seen: Seen<PostNam
 
 fn pass_posts_up(edit db: State, id: Str, parent_id: Str) {
   proved require db.posts.has(parent_id)
+  claim if succeeds {
+    every other: Text {
+      if (old db.posts).row(other)?.parent_id == id {
+        db.posts.row(other)?.parent_id == parent_id
+      } else {
+        is_in_same_place(old db.posts, db.posts, other)
+      }
+    }
+  }
 
   for child_id in outline.children(db, id) {
     invariant db.posts.has(parent_id)

@@ -1,23 +1,35 @@
 // Who answers for what. This is never saved, but worked out from the chart whenever it's needed, so
 // it can't fall behind when a post is filled, emptied or moved.
-import ./post { Post }
+import ./post { Post, top_id }
+import ./soundness { is_sound, leads_to }
 import ./state { State }
 
 // The posts that this one's duties pass through, from itself up to the nearest that's filled.
 pub fn route(db: State, post_id: Str) -> List<Text> {
-  claim result.first() == post_id
-  claim every i in 1..result.size { passes_up(db, result[i - 1], result[i]) }
-  claim result.last() is some(last_id) and holder_of(db, last_id) is not none
+  claim is_route(db, post_id, result)
+
+  find_route(db, post_id) else panic("every post leads up to the top post")
+}
+
+// Returns none if the post isn't on the chart, or if the chart has a loop or a loose end above it.
+fn find_route(db: State, post_id: Str) -> List<Text>? {
+  claim if result is some(found) { is_route(db, post_id, found) }
+  claim if is_sound(db.posts) and db.posts.has(post_id) { result is not none }
 
   var passed = List<Text>(), at = Text(post_id)
-  loop {
+  for _steps in 0..db.posts.size() {
     invariant if passed.last() is some(below) { passes_up(db, below, at) }
+    invariant if is_sound(db.posts) and db.posts.has(post_id) {
+      leads_to(db.posts, at, top_id, db.posts.size() - _steps)
+    }
 
-    post = on_chart(db, at)
+    post = try db.posts.get(at)
     passed.push(at)
     if post.holder is not none { return passed }
-    at = post.parent_id else panic("the top post is filled")
+    at = try post.parent_id
   }
+
+  none
 }
 
 // The id of the post itself if it's filled, or else of the nearest filled one above it.
@@ -39,6 +51,24 @@ pub fn answerer(db: State, post_id: Str) -> Text {
 // The posts whose tasks come with this one: itself, and the empty ones whose duties reach it.
 pub fn carried_by(db: State, post_id: Str) -> List<Text> {
   db.posts.all().keys().filter(id => route(db, id).has(post_id))
+}
+
+// The claims above are about calls that return. This proves that on a sound chart they all do, so
+// that somebody answers for every post. Nothing calls it.
+pub fn someone_answers(db: State, post_id: Str) -> Text {
+  proved require is_sound(db.posts), db.posts.has(post_id)
+  claim never panics
+  claim terminates
+
+  answerer(db, post_id)
+}
+
+// Whether these posts start at this one, go up through empty ones, and end at a filled one.
+spec fn is_route(db: State, post_id: Text, ids: [Text]) -> Bool {
+  ids.first() == post_id
+    and (every i in 1..ids.size { passes_up(db, ids[i - 1], ids[i]) })
+    and ids.last() is some(last_id)
+    and holder_of(db, last_id) is not none
 }
 
 spec fn holder_of(db: State, post_id: Text) -> Text? { db.posts.row(post_id)?.holder?.user_id }

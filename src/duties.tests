@@ -75,3 +75,13 @@ test "every open task is carried by exactly one filled post, the nearest" (
 
   expect Set.of(carried).size == chart.sum(drawn => drawn.open_tasks)
 }
+
+test "a route can be as long as the chart, and there's none from a loop or a loose end" {
+  empty = Drawn { above: 0, holder: none, open_tasks: 0, closed_tasks: 0 }
+  var db = build([Drawn { ..empty, holder: :ann }, empty, Drawn { ..empty, above: 1 }])
+  expect route(db, "post 2") == ["post 2", "post 1", top_id]
+
+  parent_id = each("post 1", "post 2", "nowhere")
+  _ = db.posts.update("post 1", post => { post.parent_id = parent_id })
+  expect find_route(db, "post 2") is none
+}

@@ -5,8 +5,9 @@ import ./duties
 import ./entry { Subject }
 import ./logbook
 import ./outline
-import ./post { top_id }
+import ./post { Post, top_id }
 import ./roles { Role }
+import ./soundness { is_sound }
 import ./state { State }
 import ./task { Task, TaskDetails }
 
@@ -42,13 +43,26 @@ fn has_same_chart(before: State, after: State) -> Bool {
   })
 }
 
-// A loop or a loose end has to go through a post that has changed, so only those are followed.
+// A loop or a loose end has to go through a post that has changed, so only those are followed. When
+// a release starts, `before` is empty, and that's all of them.
 pub fn posts_lead_to_top(before: State, after: State) -> Bool {
+  claim if result and before.posts.size() == 0 { is_sound(after.posts) }
+
+  if before.posts.size() == 0 { return all_lead_to_top(after) }
   after.posts.all_changes(before.posts, (id, _, new_post) => match new_post {
-    some(post) =>
-      (id == top_id) == (post.parent_id is none) and outline.is_within(after, id, top_id)
+    some(post) => leads_to_top(after, id, post)
     none => after.posts.count_by(it => it.parent, id) == 0
   })
+}
+
+fn all_lead_to_top(db: State) -> Bool {
+  claim if result { is_sound(db.posts) }
+
+  db.posts.all().to_list().all(((id, post)) => leads_to_top(db, id, post))
+}
+
+fn leads_to_top(db: State, id: Str, post: Post) -> Bool {
+  (id == top_id) == (post.parent_id is none) and outline.is_within(db, id, top_id)
 }
 
 // ## Holders

@@ -130,6 +130,14 @@ test "the chart has no loop, loose end or second top" {
   expect broken_by("cora", db => db.posts.remove("roads")) == rule
 }
 
+test "a release doesn't start on a chart that has a loop, a loose end or a second top" {
+  var saved = sample_state()
+  expect posts_lead_to_top(State {}, saved)
+  parent_id: Text? = each(some("kitchen"), some("nowhere"), none)
+  saved.posts.put("shelter", post_under(parent_id, held_by("bo")))
+  expect not posts_lead_to_top(State {}, saved)
+}
+
 fn seat(edit db: State, post_id: Str, holder: Holder?) {
   db.posts.put(post_id, Post { ..(db.posts.get(post_id) else panic("no such post")), holder })
 }

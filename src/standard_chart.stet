@@ -5,6 +5,7 @@ import ./access
 import ./chart
 import ./logbook
 import ./post { Post, PostDetails, PostTitle, Purpose, top_id }
+import ./soundness { is_sound }
 import ./state { State }
 
 data Section { title: PostTitle, purpose: Purpose, posts: List<PostDetails> }
@@ -53,16 +54,24 @@ const sections: List<Section> = [
 ]
 
 export mutation load(_: Staff, edit db: State, edit tx: Tx) {
+  claim if succeeds and is_sound(old db.posts) { is_sound(db.posts) }
+
   _ = access.post(db, top_id)
   if db.posts.size() > 1 {
     fail calls.invalid("The chart already has posts under the top one.")
   }
 
   for position, section in sections {
+    invariant db.posts.has(top_id) and if is_sound(old db.posts) { is_sound(db.posts) }
+
     id = tx.new_id()
     details = PostDetails { title: section.title, purpose: section.purpose }
     insert(edit db, id, Post { details, parent_id: top_id, position })
     for place, lead in section.posts {
+      invariant db.posts.has(top_id)
+        and db.posts.has(id)
+        and if is_sound(old db.posts) { is_sound(db.posts) }
+
       insert(edit db, tx.new_id(), Post { details: lead, parent_id: id, position: place })
     }
   }
@@ -72,11 +81,16 @@ export mutation load(_: Staff, edit db: State, edit tx: Tx) {
 
 // The top post may have been given one of the standard titles.
 fn insert(edit db: State, id: Str, take post: Post) {
+  proved require post.parent_id is some(parent_id) and db.posts.has(parent_id)
+  claim if succeeds and is_sound(old db.posts) { is_sound(db.posts) }
+
   if chart.is_title_taken(db, id, post.details.title) {
     fail calls.invalid(
       "The standard chart has its own {post.details.title}, so rename the top post first."
     )
   }
 
+  spec above = post.parent_id else top_id
   db.posts.insert(id, post)
+  proof soundness.placing_a_post(old db.posts, db.posts, id, above)
 }

@@ -9,6 +9,7 @@ import ./entry { Entry, EntryIndexes }
 import ./post { Briefing, Post, PostIndexes }
 import ./roles { Role }
 import ./rules
+import ./soundness { is_sound }
 import ./task { Task, TaskIndexes }
 
 // A form shows the message that follows each `where`.
@@ -154,6 +155,12 @@ pub State is saved_state.Stored {
       tx.keeps_rule("each change to a task is logged", rules.tasks_are_logged(before, after))
     proved require kept_task_log
 
+    // No mutation even tries to break the chart. This doesn't rest on the guard in `invariants`.
+    if not tx.skips_proof {
+      proof soundness.keeping_the_shape(before.posts, after.posts)
+      proved require if is_sound(before.posts) { is_sound(after.posts) }
+    }
+
     tx.guard_rule("nobody who holds a post is disabled", rules.holders_are_enabled(after, tx))
     tx.guard_rule(
       "no post is on offer to someone who is disabled",
@@ -194,7 +201,13 @@ pub State is saved_state.Stored {
     proved require if briefings.are_in_place(before) and checks.have_passed() {
       briefings.are_in_place(after)
     }
+
+    // A release only starts on a sound chart. From then on, `rules` proves that it stays sound.
+    is_first = before.posts.size() == 0
+    proved require if is_first and checks.have_passed() { is_sound(after.posts) }
   }
 }
 
-pub proof fn new_state_is_sound() { claim briefings.are_in_place(State {}) }
+pub proof fn new_state_is_sound() {
+  claim is_sound(State {}.posts) and briefings.are_in_place(State {})
+}
