@@ -147,11 +147,12 @@ fn pass_posts_up(edit db: State, id: Str, parent_id: Str) {
 
 // Closed tasks go too, so that one that's reopened has a post.
 fn pass_tasks_up(edit db: State, id: Str, parent_id: Str) {
+  proved require parent_id != id
+  claim every number: Int { db.tasks.row(number)?.details.post_id != id }
+
   for number in db.tasks.all_with_key(it => it.post, id).keys() {
     _ = db.tasks.update(number, task => { task.details.post_id = parent_id })
   }
-
-  if db.tasks.count_by(it => it.post, id) != 0 { panic("they've all been moved") }
 }
 
 fn next_position(db: State, parent_id: Str) -> Int {

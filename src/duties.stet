@@ -63,6 +63,12 @@ pub fn someone_answers(db: State, post_id: Str) -> Text {
   answerer(db, post_id)
 }
 
+pub spec fn tasks_are_on_chart(db: State) -> Bool {
+  every number: Int {
+    if db.tasks.row(number) is some(task) { db.posts.row(task.details.post_id) is not none }
+  }
+}
+
 // Whether these posts start at this one, go up through empty ones, and end at a filled one.
 spec fn is_route(db: State, post_id: Text, ids: [Text]) -> Bool {
   ids.first() == post_id

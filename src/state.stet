@@ -5,6 +5,7 @@ import server/private_rows { Private }
 import server/saved_state
 import server/store
 import ./briefings
+import ./duties
 import ./entry { Entry, EntryIndexes }
 import ./post { Briefing, Post, PostIndexes }
 import ./roles { Role }
@@ -155,10 +156,12 @@ pub State is saved_state.Stored {
       tx.keeps_rule("each change to a task is logged", rules.tasks_are_logged(before, after))
     proved require kept_task_log
 
-    // No mutation even tries to break the chart. This doesn't rest on the guard in `invariants`.
+    // No mutation even tries to break the chart or to strand a task. These proofs don't rest on the
+    // guards in `invariants`.
     if not tx.skips_proof {
       proof soundness.keeping_the_shape(before.posts, after.posts)
       proved require if is_sound(before.posts) { is_sound(after.posts) }
+      proved require if duties.tasks_are_on_chart(before) { duties.tasks_are_on_chart(after) }
     }
 
     tx.guard_rule("nobody who holds a post is disabled", rules.holders_are_enabled(after, tx))
@@ -202,12 +205,17 @@ pub State is saved_state.Stored {
       briefings.are_in_place(after)
     }
 
-    // A release only starts on a sound chart. From then on, `rules` proves that it stays sound.
-    is_first = before.posts.size() == 0
-    proved require if is_first and checks.have_passed() { is_sound(after.posts) }
+    // A release only starts on a sound chart that has every task's post. From then on, `rules`
+    // proves that it stays so.
+    is_first = before.posts.size() == 0 and before.tasks.size() == 0
+    proved require if is_first and checks.have_passed() {
+      is_sound(after.posts) and duties.tasks_are_on_chart(after)
+    }
   }
 }
 
 pub proof fn new_state_is_sound() {
-  claim is_sound(State {}.posts) and briefings.are_in_place(State {})
+  claim is_sound(State {}.posts)
+  claim duties.tasks_are_on_chart(State {})
+  claim briefings.are_in_place(State {})
 }
