@@ -1,8 +1,23 @@
 // Who answers for what. This is never saved, but worked out from the chart whenever it's needed, so
 // it can't fall behind when a post is filled, emptied or moved.
 import ./post { Post, top_id }
-import ./soundness { is_sound, leads_to }
+import ./soundness { Posts, is_sound, leads_to }
 import ./state { State }
+
+// The center's main rule, as the claims use it: a post's duties are its holder's, or else they go
+// wherever those of the post above it do.
+pub spec fn owed_by(posts: Posts, post_id: Text) -> Text? {
+  nearest_holder(posts, post_id, posts.size())
+}
+
+spec fn nearest_holder(posts: Posts, post_id: Text, limit: Int) -> Text? {
+  decreases max(limit, 0)
+
+  if limit <= 0 { return none }
+  post = try posts.row(post_id)
+  if post.holder is some(holder) { return holder.user_id }
+  nearest_holder(posts, try post.parent_id, limit - 1)
+}
 
 // The posts that this one's duties pass through, from itself up to the nearest that's filled.
 pub fn route(db: State, post_id: Str) -> List<Text> {
@@ -19,6 +34,7 @@ fn find_route(db: State, post_id: Str) -> List<Text>? {
   var passed = List<Text>(), at = Text(post_id)
   for _steps in 0..db.posts.size() {
     invariant if passed.last() is some(below) { passes_up(db, below, at) }
+    invariant owed_by(db.posts, post_id) == nearest_holder(db.posts, at, db.posts.size() - _steps)
     invariant if is_sound(db.posts) and db.posts.has(post_id) {
       leads_to(db.posts, at, top_id, db.posts.size() - _steps)
     }
@@ -39,6 +55,7 @@ pub fn nearest_filled(db: State, post_id: Str) -> Text {
 
 // The id of the person who answers for a post's tasks.
 pub fn answerer(db: State, post_id: Str) -> Text {
+  claim owed_by(db.posts, post_id) == result
   claim route(db, post_id).last() is some(last_id) and holder_of(db, last_id) == result
 
   // Nobody loses their own post's tasks to someone above them.
@@ -69,12 +86,14 @@ pub spec fn tasks_are_on_chart(db: State) -> Bool {
   }
 }
 
-// Whether these posts start at this one, go up through empty ones, and end at a filled one.
+// Whether these posts start at this one, go up through empty ones, and end at the filled one
+// whose holder answers for it.
 spec fn is_route(db: State, post_id: Text, ids: [Text]) -> Bool {
   ids.first() == post_id
     and (every i in 1..ids.size { passes_up(db, ids[i - 1], ids[i]) })
     and ids.last() is some(last_id)
     and holder_of(db, last_id) is not none
+    and holder_of(db, last_id) == owed_by(db.posts, post_id)
 }
 
 spec fn holder_of(db: State, post_id: Text) -> Text? { db.posts.row(post_id)?.holder?.user_id }
