@@ -96,4 +96,4 @@ fn carried_counts(db: State) -> Map<Text, Int> {
   counts
 }
 
-fn open_count(db: State, post_id: Str) -> Int { db.tasks.count_by(it => it.open_at, post_id) }
+pub fn open_count(db: State, post_id: Str) -> Int { db.tasks.count_by(it => it.open_at, post_id) }

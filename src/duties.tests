@@ -1,9 +1,11 @@
 // The server follows each post up the chart. This model hands duties down from the top instead, and
 // the two are compared on generated charts.
+import server/backend
 import ./board
 import ./post { Holder, PostDetails, top_id }
 import ./task { Closing, Task, TaskDetails }
 import ./task_lists
+import ./workload
 
 type Someone = ann | bo | cy
 type Few = Int where 0 <= it <= 3
@@ -84,4 +86,28 @@ test "a route can be as long as the chart, and there's none from a loop or a loo
   parent_id = each("post 1", "post 2", "nowhere")
   _ = db.posts.update("post 1", post => { post.parent_id = parent_id })
   expect find_route(db, "post 2") is none
+}
+
+test "each person's list and load are what's handed down to them" (top: Drawn, below: List<Drawn>) {
+  chart = [Drawn { ..top, holder: top.holder else :ann }] + below
+  (db, filled) = (build(chart), hand_down(chart))
+  for someone in Someone.all {
+    var post_ids = List<Text>(), passed_up = 0
+    for position, drawn in chart {
+      if chart[filled[position]].holder != someone { continue }
+      for _ in 0..drawn.open_tasks { post_ids.push(id_at(position)) }
+      if drawn.holder is none { passed_up += drawn.open_tasks }
+    }
+
+    user = backend.fake_user(someone.name)
+    tasks = task_lists.mine(user, db)
+    expect tasks.map(open => open.post.id).sorted() == post_ids.sorted()
+    expect tasks.count(open => open.is_passed_up) == passed_up
+
+    own_loads = workload.loads(user, db).filter(load => load.person.is_me)
+    expect own_loads.size == min(chart.count(drawn => drawn.holder == someone), 1)
+    for load in own_loads {
+      expect (load.total, load.passed_up) == (post_ids.size, passed_up)
+    }
+  }
 }

@@ -1,6 +1,7 @@
 // How much each person is carrying.
 import server/backend { User }
-import ./board { ChartPost, Person }
+import ./board { Person }
+import ./duties { owed_by }
 import ./state { State }
 
 // `total` counts the open tasks that someone answers for, and `passed_up` those of them that belong
@@ -9,22 +10,56 @@ pub data Load { person: Person, total: Int, passed_up: Int, is_heaviest: Bool = 
 
 // Everyone who holds a post, with the heaviest load first.
 export query loads(user: User, db: State) -> List<Load> {
-  var found = with_heaviest(add_up(board.chart_posts(db, user.id)))
+  claim succeeds and every load in result { is_counted_right(db, load) }
+  claim succeeds and every id in db.posts.all().keys() {
+    any load in result { owed_by(db.posts, id) == load.person.id }
+  }
+
+  claim succeeds and every load in result {
+    load.is_heaviest == (load.total > 0 and every other in result { other.total <= load.total })
+  }
+
+  var found = with_heaviest(add_up(db, user.id))
   found.sort_by(load => (-load.total, load.person.name[..]))
   found
 }
 
-fn add_up(posts: [ChartPost]) -> List<Load> {
-  var by_person = Map<Text, Load>()
-  for post in posts {
-    edit load = by_person.get_or_insert(post.answerer.id, Load {
-      person: post.answerer,
-      total: 0,
-      passed_up: 0,
-    })
+spec fn is_counted_right(db: State, load: Load) -> Bool {
+  load.total == share_of(db, db.posts.all().keys(), load.person.id)
+}
 
-    load.total += post.own_tasks
-    if post.tenure is none { load.passed_up += post.own_tasks }
+// How many open tasks someone answers for at these posts. An index counts no higher than 2^50.
+spec fn share_of(db: State, post_ids: [Text], user_id: Text) -> Int {
+  post_ids.sum(id => if owed_by(db.posts, id) == user_id {
+    min(db.tasks.rows_with(it => it.open_at, id).size(), 1 << 50)
+  } else {
+    0
+  })
+}
+
+fn add_up(db: State, viewer_id: Str) -> List<Load> {
+  claim every load in result { is_counted_right(db, load) }
+  claim every id in db.posts.all().keys() {
+    any load in result { owed_by(db.posts, id) == load.person.id }
+  }
+
+  post_ids = db.posts.all().keys()
+  var by_person = Map<Text, Load>()
+  for _done, post_id in post_ids {
+    invariant every id: Text {
+      (by_person.get(id)?.total else 0) == share_of(db, post_ids[.._done], id)
+    }
+
+    invariant every id, load in by_person { load.person.id == id }
+    invariant every id in post_ids[.._done] {
+      owed_by(db.posts, id) is some(user_id) and by_person.has(user_id)
+    }
+
+    person = board.person(db, viewer_id, duties.answerer(db, post_id))
+    count = board.open_count(db, post_id)
+    edit load = by_person.get_or_insert(person.id, Load { person, total: 0, passed_up: 0 })
+    load.total += count
+    if db.posts.get(post_id)?.holder is none { load.passed_up += count }
   }
 
   by_person.values()
