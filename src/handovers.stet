@@ -49,6 +49,16 @@ export mutation offer(
 
 // The post's tasks aren't touched. They name the post, so they're the relief's from now on.
 export mutation accept(user: User, edit db: State, edit tx: Tx, seen: Seen<Terms>) {
+  // Nobody comes to answer for a task that they weren't shown as it is now.
+  claim if succeeds {
+    offers.are_current(old db, seen.value.post_id, seen.value.tasks)
+  }
+
+  claim if succeeds {
+    db.posts.row(seen.value.post_id)?.holder?.user_id == user.id
+      and identical(db.tasks, old db.tasks)
+  }
+
   post_id = seen.value.post_id
   (saved, holder) = access.post_offered_to(db, user, post_id, seen.value.offer_id)
   terms = offers.terms(db, post_id, seen.value.offer_id)

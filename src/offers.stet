@@ -1,5 +1,6 @@
 // The offers that are waiting for someone's answer.
 import server/backend { User }
+import ./access
 import ./account
 import ./briefings { ShownBriefing }
 import ./duties
@@ -11,15 +12,23 @@ import ./task_lists { OpenTask, TaskVersion }
 pub data Terms { post_id: Text, offer_id: Text, tasks: List<TaskVersion> }
 
 pub fn terms(db: State, post_id: Str, offer_id: Str) -> Terms {
-  var tasks = List<TaskVersion>()
-  for id in duties.carried_by(db, post_id) {
-    for row in db.tasks.all_with_key(it => it.open_at, id) {
-      tasks.push(TaskVersion(row.key(), row.value()))
-    }
-  }
+  claim succeeds and are_current(db, post_id, result.tasks)
 
-  tasks.sort_by(task => task.number)
-  Terms { post_id, offer_id, tasks }
+  numbers = task_lists.open_numbers(db, duties.carried_by(db, post_id)).sorted()
+  Terms {
+    post_id,
+    offer_id,
+    tasks: numbers.map(number => TaskVersion(number, access.task(db, number))),
+  }
+}
+
+// Whether these are just the open tasks that come with a post, each as it is now.
+pub spec fn are_current(db: State, post_id: Text, tasks: [TaskVersion]) -> Bool {
+  (every task in tasks { db.tasks.row(task.number)?.revision == task.revision })
+    and every number: Int {
+      (any task in tasks { task.number == number })
+        == task_lists.is_open_at(db, number, duties.carried_by(db, post_id))
+    }
 }
 
 pub data WaitingOffer {
@@ -31,6 +40,9 @@ pub data WaitingOffer {
 }
 
 export query mine(user: User, db: State) -> List<WaitingOffer> {
+  // Every screen waits for this query, so no data that can be saved may reach the panic below.
+  claim if briefings.are_in_place(db) { briefings.get never returned none }
+
   var waiting = List<WaitingOffer>()
   for row in db.posts.all_with_key(it => it.relief, user.id) {
     (post_id, post) = (row.key(), row.value())

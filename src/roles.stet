@@ -11,6 +11,10 @@ pub table Role.rank(self) -> Int {
   :admin       => 5
 }
 
+// The rules compare ranks with a coordinator's, so they'd still be proved if a responder had it.
+claim Role.responder.rank() == 0
+claim Role.responder.rank() < Role.coordinator.rank() < Role.admin.rank()
+
 pub fn with_rank(rank: Int) -> Role {
   Role.all.filter(role => role.rank() <= rank).max_by(role => role.rank()) else :responder
 }

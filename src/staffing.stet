@@ -11,6 +11,9 @@ import ./post { BriefingNote, Holder, Post, top_id }
 import ./state { State }
 
 export mutation take_post(user: User, edit db: State, edit tx: Tx, id: Text) {
+  claim succeeds == ((old db.posts).row(id) is some(was) and was.holder is none)
+  claim if succeeds { db.posts.row(id)?.holder?.user_id == user.id }
+
   saved = access.post(db, id)
   title = saved.details.title
   if saved.holder is some(holder) {
