@@ -1,14 +1,17 @@
+import calls { Seen }
 import server/access_test { Customer }
 import server/scenarios { TestClient, anonymous }
 import server/two_worlds
 import ./account { joined, signed_in }
 import ./helpers { add_post, add_task, offer_to, open_center, tenure, version, waiting_terms }
 import ./main { play }
+import ./offers { Terms }
 import ./people { invited }
 import ./staffing
 import ./handovers
 import ./work
 import ./chart
+import ./board
 
 // This finds each export by itself, and fails if someone can use one that's above their role.
 // Everyone in a center works on the same chart, so the routes are shared.
@@ -48,6 +51,59 @@ test "a bystander can't tell what a briefing says" with scenarios {
       () => ann.post_call(Server.handovers.offer(seen, bo_id, "The key is under the mat.")),
     )
     cy.send(Server.work.reopen(version(1, 2)))
+  })
+}
+
+type Ending = declined | withdrawn | accepted | stood_down
+
+test "once an offer has ended, a former holder or relief can't tell what its briefing says"
+    with scenarios {
+  set_time_limit(5m)
+  ending = Ending.all[each(0..4)]
+  two_worlds.run(play, worlds => {
+    (center, (ann, _), (bo, bo_id)) = (open_center(), invited("ann"), invited("bo"))
+    admin = center.admin
+    ann.send(Server.staffing.take_post(center.shelter))
+
+    // They each keep a post, one above the shelter and one below it.
+    ann.send(Server.staffing.take_post(center.operations))
+    bo.send(Server.staffing.take_post(center.kitchen))
+    _ = add_task(admin, center.shelter, "Find cots")
+    seen = tenure(admin, center.shelter)
+    outsiders: List<TestClient> = match ending {
+      :declined | :withdrawn => [copy bo]
+      :accepted => [copy ann]
+      :stood_down => [copy ann, copy bo]
+    }
+
+    _ = worlds.secretly_either(
+      owner: admin,
+      outsiders: outsiders,
+      () => admin.post_call(Server.handovers.offer(seen, bo_id, "The code is 4411.")),
+      () => admin.post_call(Server.handovers.offer(seen, bo_id, "The key is under the mat.")),
+    )
+
+    offer_id = admin.send(Server.board.posts())[2].offer?.id else never
+    match ending {
+      :declined => bo.send(Server.handovers.decline(center.shelter, offer_id))
+      :withdrawn => ann.send(Server.handovers.withdraw(center.shelter, offer_id))
+      :accepted => bo.send(Server.handovers.accept(waiting_terms(bo)))
+      :stood_down => {
+        admin.send(Server.staffing.vacate(seen, none))
+        admin.send(Server.staffing.take_post(center.shelter))
+      }
+    }
+
+    // A screen that's behind could still send these, and their refusals are compared too.
+    terms = Terms { post_id: center.shelter, offer_id, tasks: [version(1, 1).value] }
+    for outsider in outsiders {
+      expect outsider.send(Server.handovers.accept(Seen.of(terms))) fails e and e.kind is :forbidden
+      expect outsider.send(Server.handovers.decline(center.shelter, offer_id)) fails e
+        and e.kind is :forbidden
+      expect outsider.send(Server.handovers.withdraw(center.shelter, offer_id)) fails e
+        and e.kind is :forbidden
+      expect outsider.send(Server.staffing.vacate(seen, none)) fails e and e.kind is :forbidden
+    }
   })
 }
 

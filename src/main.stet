@@ -13,12 +13,27 @@ import server/http
 import server/private_rows
 import server/saved_state
 import ./access
+import ./briefings
+import ./offers
 import ./people
+import ./post_page
+import ./privacy
 import ./routes
 import ./state { database }
 
 // Only access.briefing can look inside a saved briefing.
 claim never uses private_rows.read_as except [access.briefing]
+
+// That's only called by briefings.get, which privacy.stet proves to give nothing away. No mutation
+// calls it, so none can copy a saved briefing to where others would see it.
+claim never uses access.briefing except [briefings.get]
+
+claim never uses briefings.get except [
+  briefings.latest_for_me,
+  briefings.unused_note,
+  offers.mine,
+  post_page.get,
+]
 
 fn main() {
   system.private_file_modes()  // so that this machine's other users can't read what it saves
