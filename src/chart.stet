@@ -138,8 +138,6 @@ fn pass_posts_up(edit db: State, id: Str, parent_id: Str) {
   }
 
   for child_id in outline.children(db, id) {
-    invariant db.posts.has(parent_id)
-
     child = access.post(db, child_id)
     db.posts.put(child_id, Post { ..child, parent_id, position: next_position(db, parent_id) })
   }

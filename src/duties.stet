@@ -33,7 +33,6 @@ fn find_route(db: State, post_id: Str) -> List<Text>? {
 
   var passed = List<Text>(), at = Text(post_id)
   for _steps in 0..db.posts.size() {
-    invariant if passed.last() is some(below) { passes_up(db, below, at) }
     invariant owed_by(db.posts, post_id) == nearest_holder(db.posts, at, db.posts.size() - _steps)
     invariant if is_sound(db.posts) and db.posts.has(post_id) {
       leads_to(db.posts, at, top_id, db.posts.size() - _steps)

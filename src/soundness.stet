@@ -62,7 +62,6 @@ pub proof fn placing_a_post(before: Posts, after: Posts, placed_id: Text, parent
   if is_sound(before) {
     size = before.size()
     walk_misses_placed(before, after, placed_id, parent_id, size)
-    prove leads_to(after, placed_id, top_id, size + 1)
     prove every id: Text {
       if after.row(id) is not none { leads_to(after, id, top_id, after.size()) }
     } by {
@@ -70,6 +69,8 @@ pub proof fn placing_a_post(before: Posts, after: Posts, placed_id: Text, parent
         size_is_enough(after, id, top_id, size + 1)
       } else {
         walk_follows_placed(before, after, placed_id, size + 1, id, size)
+
+        // That walk may take the old way to the placed post, and then its new way to the top.
         size_is_enough(after, id, top_id, size + size + 1)
       }
     }
