@@ -11,12 +11,12 @@
 2. The top post is never empty, and can't be removed or put under another.
 3. Two people never hold one post at once.
 4. Nobody is put in a post by someone else. They take an empty one, or accept one that's on offer to them, and until then its holder keeps it.
-5. Only its holder or a coordinator can offer a post or empty it.
-6. Only whoever answers for a task can finish it. No task is ever deleted.
-7. Only a coordinator changes the chart, and every post on it leads up to the top post.
+5. Only its holder or a coordinator can offer a post or empty it. An offer always has its briefing, and stays as it was made until they or its relief end it.
+6. Only whoever answers for a task can finish it. No task is ever deleted, gets another author, or is closed in someone else's name.
+7. Only a coordinator changes the chart, and every post on it leads up to the top post. Redrawing it changes no holder and no offer, and leaves no task without a post.
 8. Nobody's account is disabled while they hold a post.
 9. A post's briefings are read only by whoever answers for it, the relief that it's on offer to, and coordinators.
-10. Nothing in the log is ever changed or removed.
+10. Nothing in the log is ever changed or removed. It has each change of holder or offer, and each change to a task, apart from its passing up from a removed post.
 
 ### Who may see and do what
 | Person | Sees | Does |
@@ -30,7 +30,7 @@
 - Whoever opens the center is the first holder of the top post.
 - A post is on offer to one relief at a time, who has to have an account that works. An offer needs a briefing, and doesn't expire.
 - An offer ends if it's declined or withdrawn, if the post is emptied, or if the relief is disabled. Its briefing stays with the post.
-- If a post's open tasks change while its relief is reading the offer, they're asked to look again before they accept. That's when one is added, edited, moved, closed or reopened, but not when it only gets a note.
+- If a post's open tasks change while its relief is reading the offer, they're asked to look again before they accept. That's when one is added, edited, moved, closed or reopened, but not when it only gets a note, or passes up from an empty post that's removed.
 - Accepting a post doesn't give up any other that the relief holds.
 - Only an empty post can be removed. Its tasks and the posts under it pass to the post above, and its briefings are deleted.
 - The standard chart can only be loaded while the top post is the only one.

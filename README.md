@@ -12,25 +12,35 @@ Sign in at http://127.0.0.1:8081, and set your name under Your account. Open the
 [NOTES.md](NOTES.md) has the rules, and who may do what.
 
 ## How sure the rules are
-**Proved for every change that the server can make** (src/rules.stet and src/state.stet):
-- The top post is never emptied or removed.
+**Proved for every change that the server can make** (src/rules.stet, src/state.stet and src/soundness.stet):
+- The top post is never emptied, removed or put under another, and every post leads up to it. Every task's post is on the chart.
 - Nobody is put in a post by someone else, and a held post only passes to the relief that it was on offer to.
-- Only its holder or a coordinator offers a post or empties it, and only a coordinator changes the chart.
+- Only its holder or a coordinator offers a post or empties it. An offer stays as it was made until they or its relief end it, and it always has its briefing.
+- Only a coordinator changes the chart. Once the center is open, adding, renaming, moving or removing a post changes no holder and no offer.
 - Only whoever answers for a task finishes it. Nobody changes one but that person, its author, whoever closed it or a coordinator, and none is deleted.
+- A task's author is whoever added it, and it's closed in the name of whoever closed it. It then stays as it is until it's reopened, apart from passing up when its post is removed.
+- Each change of holder or offer is logged under its post, and each change to a task under that task, apart from that passing up.
 - The log is only added to, under the account of whoever acted. A briefing stays as it was written for as long as its post does.
 
-Those say what can't happen. That an allowed change does happen, and is logged, is only tested.
+Those say what can't happen. That an allowed change does happen is proved only of taking an empty post, and tested of the rest. What a log entry says, and that changes to the chart are logged, is only tested. Data that another release saved is checked at the start, and the server won't run on a broken chart, a task with no post or an offer with no briefing.
 
-**Proved of one function:**
-- Whoever is found to answer for a post is its holder, or else the holder of the nearest filled post above (src/duties.stet). Gathering each person's tasks from that is only tested.
-- Those who are marked as carrying the most are just those with the highest count, if that isn't zero (src/workload.stet). The counting is only tested.
-- The one function that can open a briefing does so just for coordinators, whoever answers for its post, and the relief (src/access.stet). That no reply passes it on to others is only tested.
+**Proved of what people are sent,** on any such data:
+- Someone answers for every post: its holder, or else the holder of the nearest filled post above. Finding them always ends, and never panics (src/duties.stet).
+- Each person's list has every open task that they answer for, once, and no others (src/task_lists.stet). Its order is only tested.
+- Everyone on duty has a load, which is the number of open tasks that they answer for. Those who are marked as carrying the most are just those with the highest, if that isn't zero (src/workload.stet). How much of a load comes from empty posts is only tested, as are the counts on the chart.
+- A relief's list of offers finds each one's briefing (src/offers.stet). Their acceptance only goes through if it names the open tasks that come with the post, and none has been edited, closed or reopened since (src/handovers.stet). Which empty posts come with a post is only tested, and so is that the page shows those same tasks.
+
+Apart from the first, those are about calls that return, and don't rule out a panic on the way.
+
+**Proved of briefings** (src/privacy.stet, src/access.stet and src/main.stet): one function opens them, and does so just for coordinators, whoever answers for the post, and the relief. What it gives anyone else doesn't depend on their words. Offering a post and stepping down save those words nowhere else, and put them in no refusal. That whole replies give nothing away is only tested, for a visitor, the holder of the post above, a former holder, and a relief whose offer has ended. Timing is neither proved nor tested.
+
+The proofs take the word of Stet's store and its sign-in.
 
 **True by the data's shape:** a post has room for one holder, so two people can't hold it at once.
 
-**Checked on every change,** which isn't saved otherwise: every post leads up to the top one, no task is left without a post, and no holder's account is disabled.
+**Checked on every change,** which isn't saved otherwise: no holder's or relief's account is disabled, and only a coordinator sets someone else's name.
 
-**Only tested:** everything on the page, each refusal and its wording, and what happens with races, lost replies, crashes and screens that are out of date. Generated charts and shifts are compared with plain models, and test/large_center.py runs 200 posts and 3,000 tasks through the built server.
+**Only tested:** everything on the page, each refusal and its wording, that titles and names are unique, and what happens with races, lost replies, crashes and screens that are out of date. src/rules.tests breaks each rule on purpose. Generated charts and shifts are compared with plain models, which say what's allowed, whose list each task is on, each load, and who may read a briefing. test/large_center.py runs 200 posts and 3,000 tasks through the built server.
 
     stet prove --thorough
     stet test --thorough --scripts
