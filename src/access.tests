@@ -1,4 +1,4 @@
-import calls { Seen }
+import calls { Edit, Seen }
 import server/access_test { Customer }
 import server/scenarios { TestClient, anonymous }
 import server/two_worlds
@@ -8,6 +8,7 @@ import ./main { play }
 import ./offers { Terms }
 import ./people { invited }
 import ./staffing
+import ./standard_chart
 import ./handovers
 import ./work
 import ./chart
@@ -103,6 +104,11 @@ test "once an offer has ended, a former holder or relief can't tell what its bri
       expect outsider.send(Server.handovers.withdraw(center.shelter, offer_id)) fails e
         and e.kind is :forbidden
       expect outsider.send(Server.staffing.vacate(seen, none)) fails e and e.kind is :forbidden
+
+      // two_worlds tries the other writes by itself, but can't make up these two.
+      expect outsider.send(Server.standard_chart.load()) fails e and e.kind is :forbidden
+      name = outsider.send(Server.account.my_name())
+      _ = outsider.send(Server.account.rename(Edit.of(name, name)))
     }
   })
 }
