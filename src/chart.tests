@@ -83,6 +83,21 @@ test "no two posts have the same title" with scenarios {
   })
 }
 
+test "a space or an unseen character doesn't make a new title" with scenarios {
+  play(() => {
+    admin = helpers.open_center().admin
+    for title in ["Shelter  Lead", "Shelter\u{a0}Lead", "Shelter Lead\u{200b}"] {
+      expect add_post(admin, top_id, title) fails e
+        and e.message == "Another post already has that title."
+    }
+
+    for title in ["\u{202e}nehctiK", "\u{3164}"] {
+      expect add_post(admin, top_id, title) fails e
+        and e.message == "That title has hidden characters. Type it again without them."
+    }
+  })
+}
+
 // ## Through the editor
 
 fn tree_row(title: Str) -> Text { css("[role=treeitem]", text: title) }

@@ -1,6 +1,7 @@
+import calls { Edit }
 import tasks
 import test_tabs { open_tab }
-import server/scenarios { TestClient, anonymous, checkpoint }
+import server/scenarios { TestClient, anonymous, checkpoint, kill, start }
 import ./account { mailed_code, signed_in }
 import ./helpers { last_logged, offer_to, open_center, tenure, waiting_terms }
 import ./main { play }
@@ -129,5 +130,35 @@ test "people choose their own names, but not each other's" with scenarios, test_
     expect last_logged(center.admin) == "Admin added Logistics under Duty Officer"
     expect center.admin.send(Server.people.invite("Dana", "d@example.com", :responder)) fails e
       and e.kind is :invalid
+  })
+}
+
+test "nobody passes for someone else by a space or an unseen character in their name"
+    with scenarios {
+  play(() => {
+    ((bo, _), admin) = (invited("Bo"), signed_in("admin"))
+    admin.send(Server.people.invite("Ann Lee", "ann@example.com", :responder))
+    for name in ["Ann  Lee", "Ann\u{a0}Lee", "Ann Lee\u{200b}", "A\u{ad}nn Lee"] {
+      expect bo.send(Server.account.rename(Edit.of("Bo", name))) fails e
+        and e.message == "Someone else has that name. Add an initial or a department."
+    }
+
+    // The first is drawn from right to left, as "Ann Lee". The others are drawn as nothing.
+    for name in ["\u{202e}eeL nnA", "\u{3164}", "\u{2800}"] {
+      expect bo.send(Server.account.rename(Edit.of("Bo", name))) fails e
+        and e.message == "That name has hidden characters. Type it again without them."
+    }
+  })
+}
+
+test "each admin whom the settings add has a name of their own" with scenarios {
+  play(() => {
+    for name in ["second", "third"] {
+      kill()
+      start(["ADMIN_EMAIL={name}@example.com"])
+    }
+
+    expect signed_in("third").send(Server.offers.reliefs()).map(relief => relief.name)
+      == ["Admin", "Admin 2", "Admin 3"]
   })
 }
