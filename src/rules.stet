@@ -3,6 +3,7 @@
 import server/saved_state { Tx }
 import ./duties
 import ./entry { Subject }
+import ./labels
 import ./logbook
 import ./outline
 import ./post { Post, top_id }
@@ -254,4 +255,27 @@ fn is_logged(before: State, after: State, subject: Subject) -> Bool {
 
 pub fn named_by_right(before: State, after: State, tx: Tx) -> Bool {
   is_coordinator(tx) or after.names.all_changes(before.names, (id, _, _) => id == tx.user_id)
+}
+
+// ## Labels
+
+// These two only judge a label as it's given, so a pair that an earlier release saved can stay.
+pub fn names_stand_apart(before: State, after: State) -> Bool {
+  after.names.all_changes(before.names, (id, old_name, new_name) => {
+    name = new_name else return true
+    old_name == name
+      or (labels.is_legible(name) and after.names.all()
+        .to_list()
+        .all(((other_id, other)) => { other_id == id or labels.key(other) != labels.key(name) }))
+  })
+}
+
+pub fn titles_stand_apart(before: State, after: State) -> Bool {
+  after.posts.all_changes(before.posts, (id, old_post, new_post) => {
+    title = new_post?.details.title else return true
+    old_post?.details.title == title
+      or (labels.is_legible(title) and after.posts.all().to_list().all(((other_id, other)) => {
+        other_id == id or labels.key(other.details.title) != labels.key(title)
+      }))
+  })
 }

@@ -26,6 +26,10 @@ fn post_under(parent_id: Text?, holder: Holder? = none) -> Post {
   Post { details: PostDetails { title: "A post" }, parent_id, holder }
 }
 
+fn new_post_under(parent_id: Str) -> Post {
+  Post { details: PostDetails { title: "A new post" }, parent_id }
+}
+
 // Its revision is one more than that of the sample's task.
 fn task_at(post_id: Str, closing: Closing? = none) -> Task {
   Task { details: TaskDetails { title: "Cook", post_id }, author_id: "ann", closing, revision: 2 }
@@ -91,13 +95,32 @@ test "only a coordinator can set someone else's name" {
     == "only a coordinator can set someone else's name"
 }
 
+test "a new name looks like no other" {
+  name = each("Anne", "A nn\u{200b}", "\u{3164}")
+  broken = broken_by("cora", db => {
+    db.names.put("ann", "Ann")
+    db.names.put("bo", name)
+  })
+
+  expect broken == if name == "Anne" { "" } else { "a new name looks like no other" }
+}
+
+// The sample's posts all have one title, which shows that those that are already saved can stay.
+test "a new title looks like no other" {
+  title = each("A pest", "a  post", "\u{3164}")
+  post = Post { details: PostDetails { title }, parent_id: top_id }
+  id = each("new", "media")
+  expect broken_by("cora", db => db.posts.put(id, post))
+    == if title == "A pest" { "" } else { "a new title looks like no other" }
+}
+
 test "not even a coordinator can remove the top post" {
   expect broken_by("cora", db => db.posts.remove(top_id))
     == "the top post is never emptied or removed"
 }
 
 test "only a coordinator changes the chart" {
-  added = post_under(top_id)
+  added = new_post_under(top_id)
   id = each("new", "kitchen")
   expect broken_by("cora", db => db.posts.put(id, added)) == ""
 
@@ -253,7 +276,7 @@ type Redrawing = add | rename | move | reorder | remove
 
 fn redraw(edit db: State, redrawing: Redrawing) {
   match redrawing {
-    :add => db.posts.insert("new", post_under("shelter"))
+    :add => db.posts.insert("new", new_post_under("shelter"))
     :rename => _ = db.posts.update("shelter", post => { post.details.title = "Chief" })
     :move => _ = db.posts.update("shelter", post => { post.parent_id = "media" })
     :reorder => _ = db.posts.update("shelter", post => { post.position += 1 })

@@ -156,6 +156,14 @@ pub State is saved_state.Stored {
       tx.keeps_rule("each change to a task is logged", rules.tasks_are_logged(before, after))
     proved require kept_task_log
 
+    kept_names =
+      tx.keeps_rule("a new name looks like no other", rules.names_stand_apart(before, after))
+    proved require kept_names
+
+    kept_titles =
+      tx.keeps_rule("a new title looks like no other", rules.titles_stand_apart(before, after))
+    proved require kept_titles
+
     // No mutation even tries to break the chart or to strand a task. These proofs don't rest on the
     // guards in `invariants`.
     if not tx.skips_proof {
