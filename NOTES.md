@@ -17,6 +17,7 @@
 8. Nobody's account is disabled while they hold a post.
 9. A post's briefings are read only by whoever answers for it, the relief that it's on offer to, and coordinators.
 10. Nothing in the log is ever changed or removed. It has each change of holder or offer, and each change to a task, apart from its passing up from a removed post.
+11. Nobody is given a name, and no post a title, that differs from another's only in case, spacing, hidden characters or a letter's form, such as a wide one.
 
 ### Who may see and do what
 | Person | Sees | Does |
@@ -34,7 +35,8 @@
 - Accepting a post doesn't give up any other that the relief holds.
 - Only an empty post can be removed. Its tasks and the posts under it pass to the post above, and its briefings are deleted.
 - The standard chart can only be loaded while the top post is the only one.
-- No two posts have the same title, and nobody can choose a name that someone else has. Each admin who is added by the server's settings starts as "Admin".
+- A name or a title is refused if it would be drawn as nothing, or has a character that sets the text's direction. Two that an earlier release let look alike stay until one is changed.
+- Each admin who is added by the server's settings starts as "Admin", or if that's taken as "Admin 2", and so on.
 - Someone's load is their number of open tasks, whatever the priorities. Everyone who ties for the most is highlighted, and nobody is while there are none.
 - Tasks are listed by priority, then by when they're due, and then oldest first.
 - A due time can't be set in the past, but an overdue task can still be edited. A closed one has to be reopened first.

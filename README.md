@@ -21,6 +21,7 @@ Sign in at http://127.0.0.1:8081, and set your name under Your account. Open the
 - A task's author is whoever added it, and it's closed in the name of whoever closed it. It then stays as it is until it's reopened, apart from passing up when its post is removed.
 - Each change of holder or offer is logged under its post, and each change to a task under that task, apart from that passing up.
 - The log is only added to, under the account of whoever acted. A briefing stays as it was written for as long as its post does.
+- Nobody is given a name that src/labels.stet takes for someone else's. That it sees through case, spacing and hidden characters is only tested.
 
 Those say what can't happen. That an allowed change does happen is proved only of taking an empty post, and tested of the rest. What a log entry says, and that changes to the chart are logged, is only tested. Data that another release saved is checked at the start, and the server won't run on a broken chart, a task with no post or an offer with no briefing.
 
@@ -38,9 +39,9 @@ The proofs take the word of Stet's store and its sign-in.
 
 **True by the data's shape:** a post has room for one holder, so two people can't hold it at once.
 
-**Checked on every change,** which isn't saved otherwise: no holder's or relief's account is disabled, and only a coordinator sets someone else's name.
+**Checked on every change,** which isn't saved otherwise: no holder's or relief's account is disabled, no post is given a title that looks like another's, and only a coordinator sets someone else's name.
 
-**Only tested:** everything on the page, each refusal and its wording, that titles and names are unique, and what happens with races, lost replies, crashes and screens that are out of date. src/rules.tests breaks each rule on purpose. Generated charts and shifts are compared with plain models, which say what's allowed, whose list each task is on, each load, and who may read a briefing. test/large_center.py runs 200 posts and 3,000 tasks through the built server.
+**Only tested:** everything on the page, each refusal and its wording, and what happens with races, lost replies, crashes and screens that are out of date. src/rules.tests breaks each rule on purpose. Generated charts and shifts are compared with plain models, which say what's allowed, whose list each task is on, each load, and who may read a briefing. test/large_center.py runs 200 posts and 3,000 tasks through the built server.
 
     stet prove --thorough
     stet test --thorough --scripts
@@ -60,5 +61,5 @@ For a hosting service, run `stet release --verify --target x86_64-linux-gnu` and
 - HOST=0.0.0.0 serves other machines, and PORT is 8080 by default. HOSTS lists the names that people call it by, separated by commas, such as duties.example.com or a router's nas.lan or nas.fritz.box. The server refuses any other, apart from an address or a local name such as localhost.
 - STET_BEHIND_PROXY=https says that a proxy in front of it handles TLS. With no proxy, as on a local network, set it to `none`. Passwords and cookies then travel unencrypted.
 - DATA is the folder that it saves in, which has to be on a disk that lasts. After the first start, set DATA_THERE=1, so that it won't start empty if that disk is missing. Back it up with `out/backup --from FOLDER --to NEW_FOLDER`, and never with cp.
-- ADMIN_EMAIL and ADMIN_PASSWORD add an admin. Use an address that's yours, since its mail can reset the password. If no admin can sign in, a new address adds another.
+- ADMIN_EMAIL and ADMIN_PASSWORD add an admin. Use an address that's yours, since its mail can reset the password. A new address adds another, which is the way back in if no admin can sign in.
 - SMTP is the mail relay's HOST:PORT, and SMTP_LOGIN is user:password@HOST if it needs a login. MAIL_FROM is the sender's address, and SITE_URL is where a mail's links lead. Without mail, nobody can be invited.

@@ -1,11 +1,12 @@
 // Joining, signing in, and a user's own account.
 import calls { Edit }
-import unicode
+import error
 import server/backend { Password, Session, User }
 import server/members
 import ../share/joining { anyone_may_join }
 import ./access
 import ./account_mail
+import ./labels
 import ./roles { Role }
 import ./state { database, State }
 
@@ -13,16 +14,24 @@ pub type UserName = state.UserName
 
 pub fn name_of(db: State, user_id: Str) -> Text { db.names.get(user_id) else "" }
 
-// A relief is chosen by name, so no two people's may look the same.
+// A relief is chosen by name, so no two people's may look the same. This fails with an Error,
+// and not a CallError, since that's all that the change which adds an account may fail with.
 pub fn set_name(edit db: State, user_id: Str, name: UserName) {
-  wanted = unicode.name_key(name)
-  if db.names.all()
-      .to_list()
-      .any(((id, other)) => id != user_id and unicode.name_key(other) == wanted) {
-    fail calls.invalid("Someone else has that name. Add an initial or a department.")
+  if db.names.get(user_id) == name { return }
+  if not labels.is_legible(name) {
+    fail error.bad_request("That name has hidden characters. Type it again without them.")
+  }
+
+  if is_name_taken(db, user_id, name) {
+    fail error.bad_request("Someone else has that name. Add an initial or a department.")
   }
 
   db.names.put(user_id, name)
+}
+
+pub fn is_name_taken(db: State, user_id: Str, name: Str) -> Bool {
+  wanted = labels.key(name)
+  db.names.all().to_list().any(((id, other)) => id != user_id and labels.key(other) == wanted)
 }
 
 export mutation rename(user: User, edit db: State, change: Edit<UserName>) -> UserName {
@@ -60,7 +69,7 @@ export mutation join(
   if not anyone_may_join { fail calls.forbidden("You need an invitation to join.") }
   account_mail.check_can_send()
   backend.sign_up_with_code(edit session, email, password, code, database, (draft, user) => {
-    draft.state.names.insert(user.id, name)
+    set_name(edit draft.state, user.id, name)
   })
 }
 

@@ -1,10 +1,10 @@
 // How coordinators draw up the chart.
 import calls { Edit, Seen }
-import unicode
 import server/backend { Staff, Tx }
 import ./access
 import ./account
 import ./board { ChartPost, PostName }
+import ./labels
 import ./logbook
 import ./outline
 import ./post { Holder, Post, PostDetails, PostTitle, top_id }
@@ -17,6 +17,7 @@ export query to_edit(staff: Staff, db: State) -> List<ChartPost> { board.chart_p
 // The top post can't be empty, so whoever opens the center is its first holder.
 export mutation open_center(_: Staff, edit db: State, edit tx: Tx, title: PostTitle) {
   if db.posts.has(top_id) { fail calls.invalid("The center is already open.") }
+  check_title(db, top_id, title)
   holder = Holder { user_id: tx.user_id, since: tx.now }
   db.posts.insert(top_id, Post { details: PostDetails { title }, parent_id: none, holder })
   logbook.record(edit db, edit tx, :staffing(top_id), "opened the center as {title}")
@@ -33,7 +34,7 @@ export mutation add(
 
   parent = access.post(db, parent_id)
   id = tx.new_id()
-  check_title_is_free(db, id, details.title)
+  check_title(db, id, details.title)
   db.posts.insert(id, Post { details, parent_id, position: next_position(db, parent_id) })
   proof soundness.placing_a_post(old db.posts, db.posts, id, parent_id)
   logbook.record(edit db, edit tx, :chart(id), "added {details.title} under {parent.details.title}")
@@ -50,7 +51,7 @@ export mutation update(
   saved = access.post(db, id)
   details = change.over(saved.details)
   if details == saved.details { return details }
-  check_title_is_free(db, id, details.title)
+  if details.title != saved.details.title { check_title(db, id, details.title) }
   db.posts.put(id, Post { ..saved, details })
 
   deed = if details.title == saved.details.title {
@@ -159,15 +160,22 @@ fn next_position(db: State, parent_id: Str) -> Int {
 }
 
 // People choose a post by its title, so no two may look the same.
-fn check_title_is_free(db: State, id: Str, title: Str) {
+fn check_title(db: State, id: Str, title: Str) {
+  if not labels.is_legible(title) {
+    fail calls.invalid(
+      "That title has hidden characters. Type it again without them.",
+      field: "title",
+    )
+  }
+
   if is_title_taken(db, id, title) {
     fail calls.invalid("Another post already has that title.", field: "title")
   }
 }
 
 pub fn is_title_taken(db: State, id: Str, title: Str) -> Bool {
-  wanted = unicode.name_key(title)
+  wanted = labels.key(title)
   db.posts.all()
     .to_list()
-    .any(((other_id, other)) => other_id != id and unicode.name_key(other.details.title) == wanted)
+    .any(((other_id, other)) => other_id != id and labels.key(other.details.title) == wanted)
 }

@@ -17,16 +17,26 @@ import ./roles
 import ./roles { Role }
 import ./state { database, State }
 
-// If the role went to whoever joined first, a stranger could take over a new server. If no admin
-// can sign in, a new ADMIN_EMAIL adds another, who can then disable the old ones.
+// If the role went to whoever joined first, a stranger could take over a new server. A new
+// ADMIN_EMAIL adds another admin, who can then disable any that can't sign in.
 pub fn add_first_admin() {
   members.add_admin_from_env_with(
     "ADMIN_EMAIL",
     "ADMIN_PASSWORD",
     database,
     Role.admin.rank(),
-    (draft, admin) => { draft.state.names.insert(admin.id, "Admin") },
+    (draft, admin) => name_admin(edit draft.state, admin.id),
   )
+}
+
+fn name_admin(edit db: State, id: Str) {
+  var name = "Admin", number = 1
+  while account.is_name_taken(db, id, name) {
+    number += 1
+    name = "Admin {number}"
+  }
+
+  account.set_name(edit db, id, name)
 }
 
 pub data Account {

@@ -160,10 +160,6 @@ pub State is saved_state.Stored {
       tx.keeps_rule("a new name looks like no other", rules.names_stand_apart(before, after))
     proved require kept_names
 
-    kept_titles =
-      tx.keeps_rule("a new title looks like no other", rules.titles_stand_apart(before, after))
-    proved require kept_titles
-
     // No mutation even tries to break the chart or to strand a task. These proofs don't rest on the
     // guards in `invariants`.
     if not tx.skips_proof {
@@ -172,6 +168,7 @@ pub State is saved_state.Stored {
       proved require if duties.tasks_are_on_chart(before) { duties.tasks_are_on_chart(after) }
     }
 
+    tx.guard_rule("a new title looks like no other", rules.titles_stand_apart(before, after))
     tx.guard_rule("nobody who holds a post is disabled", rules.holders_are_enabled(after, tx))
     tx.guard_rule(
       "no post is on offer to someone who is disabled",
