@@ -1,9 +1,17 @@
+import tasks
 import test_tabs { css }
+import server/backend
+import server/saved_state
 import server/scenarios
 import ./account { joined, signed_in }
 import ./main { play }
 import ./chart
 import ./helpers
+import ./post { Holder, Post, PostDetails, top_id }
+import ./task { TaskDetails }
+import ./task_lists
+import ./task_page
+import ./work
 
 test "everyone can read who opened the center, and when" with scenarios, test_tabs {
   play(() => {
@@ -33,4 +41,21 @@ test "the log's second page starts where the first ends, on the same topic"
     tab.click("Newest entries")
     expect tab.texts(css(".deed"))[0] == "Admin added #52 “Job 52” for Duty Officer"
   })
+}
+
+// A request may use 256 MiB. This is the same on a smaller scale, with 3 MB of notes.
+test "a task's notes don't make it too large to list or to open" {
+  (user, at) = (backend.fake_user("ann"), Moment.epoch())
+  var db = State {}, tx = saved_state.fake_tx("ann", at, 0)
+  holder = Holder { user_id: "ann", since: at }
+  db.posts.insert(top_id, Post { details: PostDetails { title: "Chief" }, parent_id: none, holder })
+  _ = work.add(user, edit db, edit tx, TaskDetails { title: "Cook", post_id: top_id })
+  for count in 1..=3_000 {
+    work.add_note(user, edit db, edit tx, 1, "{count}".pad_end(1_000))
+  }
+
+  limits = tasks.Limits { memory: 1 << 20 }
+  listed = tasks.isolated(limits: limits, () => task_lists.mine(user, db))
+  expect listed.map(open => open.latest_note?.remark.trim()) == [some("3000")]
+  expect tasks.isolated(limits: limits, () => task_page.get(user, db, 1).details.title) == "Cook"
 }
