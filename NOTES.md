@@ -40,4 +40,4 @@
 - Someone's load is their number of open tasks, whatever the priorities. Everyone who ties for the most is highlighted, and nobody is while there are none.
 - Tasks are listed by priority, then by when they're due, and then oldest first.
 - A due time can't be set in the past, but an overdue task can still be edited. A closed one has to be reopened first.
-- A post's page shows its latest 20 briefings and 20 log entries. The log keeps names and titles as they were at the time.
+- A post's page shows its latest 20 briefings and 20 log entries, and a task's shows its history 50 entries at a time. The log keeps names and titles as they were at the time.

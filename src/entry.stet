@@ -16,14 +16,17 @@ pub table Subject.topic(self) -> Topic {
 // and the deed make a sentence, as in "Ann" and "took Shelter Lead".
 pub data Entry { at: Moment, user_id: Text, name: Text, subject: Subject, deed: Text, remark: Text }
 
-pub data EntryIndexes { topic: store.Index<Text>, post: store.Index<Text>, task: store.Index<Int> }
+pub data EntryIndexes { topic: store.Index<Text>, post: store.Index<Text>, task: store.Index<Int>, note: store.Index<Int> }
 
 pub EntryIndexes is store.Indexes<Text, Entry> {
   fn add_keys(edit self, _id: Text, entry: Entry) {
     @topic.add(entry.subject.topic().name)
     match entry.subject {
       :staffing(post_id) | :chart(post_id) => @post.add(post_id)
-      :task(number) => @task.add(number)
+      :task(number) => {
+        @task.add(number)
+        if not entry.remark.is_empty() { @note.add(number) }
+      }
     }
   }
 }

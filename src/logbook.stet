@@ -43,9 +43,18 @@ export query page(_: User, db: State, topic: Topic?, before: Text?) -> LogPage {
   LogPage { lines: found.items, next: found.next }
 }
 
-// A task's whole history, newest first.
-pub fn about_task(db: State, number: Int) -> List<Line> {
-  db.log.all_with_key(it => it.task, number).reversed().map(row => line_for(row.key(), row.value()))
+// A page of a task's history, newest first.
+pub fn about_task(db: State, number: Int, before: Text?) -> LogPage {
+  found = db.log
+    .all_with_key(it => it.task, number)
+    .reversed()
+    .page(before else "", page_size, (id, logged) => some(line_for(id, logged)))
+  LogPage { lines: found.items, next: found.next }
+}
+
+pub fn latest_note(db: State, number: Int) -> Line? {
+  newest = db.log.all_with_key(it => it.note, number).reversed().limit(1)
+  newest.map(row => line_for(row.key(), row.value())).pop()
 }
 
 // The latest entries on who has held a post, and on its place in the chart.

@@ -57,5 +57,6 @@ test "a task's notes don't make it too large to list or to open" {
   limits = tasks.Limits { memory: 1 << 20 }
   listed = tasks.isolated(limits: limits, () => task_lists.mine(user, db))
   expect listed.map(open => open.latest_note?.remark.trim()) == [some("3000")]
-  expect tasks.isolated(limits: limits, () => task_page.get(user, db, 1).details.title) == "Cook"
+  expect tasks.isolated(limits: limits, () => task_page.get(user, db, 1, none).details.title)
+    == "Cook"
 }

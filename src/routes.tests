@@ -68,7 +68,7 @@ test "however a responder piles up history, each query needs only a little memor
     _ = offers.terms(db, "shelter", "")
     _ = post_page.get(user, db, "shelter")
     _ = task_lists.mine(user, db)
-    _ = task_page.get(user, db, 1)
+    _ = task_page.get(user, db, 1, none)
     _ = task_table.closed(user, db, Query {})
     _ = task_table.open(user, db)
     _ = workload.loads(user, db)

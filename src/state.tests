@@ -143,7 +143,7 @@ fn Shift.terms(self, which: Which) -> offers.Terms? {
   waiting.first_where(offer => offer.terms.post_id == @post_ids[which])?.terms
 }
 
-fn Shift.task(self, job: Job) -> TaskPage { @crew[0].send(Server.task_page.get(job + 1)) }
+fn Shift.task(self, job: Job) -> TaskPage { @crew[0].send(Server.task_page.get(job + 1, none)) }
 
 fn Shift.title(self, which: Which) -> Text {
   @crew[0].send(Server.board.posts()).first_where(it => it.id == @post_ids[which])?.title

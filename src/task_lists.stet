@@ -129,6 +129,6 @@ fn listed(db: State, viewer_id: Str, number: Int) -> OpenTask {
     post: PostName { id: details.post_id, title: post.details.title },
     is_passed_up: post.holder is none,
     answerer: board.person(db, viewer_id, duties.answerer(db, details.post_id)),
-    latest_note: logbook.about_task(db, number).first_where(line => not line.remark.is_empty()),
+    latest_note: logbook.latest_note(db, number),
   }
 }

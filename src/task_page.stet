@@ -4,7 +4,7 @@ import ./access
 import ./account
 import ./board { Person, PostName }
 import ./duties
-import ./logbook { Line }
+import ./logbook { LogPage }
 import ./state { State }
 import ./task { Outcome, TaskDetails }
 import ./task_lists { TaskVersion }
@@ -19,10 +19,11 @@ pub data TaskPage {
   details: TaskDetails,
   standing: Standing,
   may_change: Bool,
-  history: List<Line>,
+  history: LogPage,
 }
 
-export query get(user: User, db: State, number: Int) -> TaskPage {
+// `before` picks the page of its history, as it does for the log.
+export query get(user: User, db: State, number: Int, before: Text?) -> TaskPage {
   saved = access.task(db, number)
   post_id = saved.details.post_id
   standing: Standing = if saved.closing is some(closing) {
@@ -37,6 +38,6 @@ export query get(user: User, db: State, number: Int) -> TaskPage {
     details: saved.details,
     standing,
     may_change: access.may_change_task(db, user, saved),
-    history: logbook.about_task(db, number),
+    history: logbook.about_task(db, number, before),
   }
 }

@@ -4,6 +4,7 @@ import ./account { joined }
 import ./helpers { add_task, my_tasks, open_center }
 import ./main { play }
 import ./staffing
+import ./work
 
 test "a task's page shows its way up the chart, and a note follows it" with scenarios, test_tabs {
   play(() => {
@@ -22,6 +23,29 @@ test "a task's page shows its way up the chart, and a note follows it" with scen
 
     expect tab.texts(css(".remark")) == ["Gas is back", "No gas"]
     expect ann.open_tab("/").texts(css(".latest-note")) == ["Bo: Gas is back"]
+  })
+}
+
+test "a long history is shown a page at a time, and lists keep the latest note"
+    with scenarios, test_tabs {
+  play(() => {
+    admin = open_center().admin
+    _ = add_task(admin, "top", "Cook")
+    for note in ["No gas", "Gas is back"] { admin.send(Server.work.add_note(1, note)) }
+    for round in 0..25 {
+      admin.send(Server.work.cancel(helpers.version(1, 2 * round + 1)))
+      admin.send(Server.work.reopen(helpers.version(1, 2 * round + 2)))
+    }
+
+    tab = admin.open_tab("/")
+    expect tab.texts(css(".latest-note")) == ["Admin: Gas is back"]
+    tab.click("Cook")
+    expect tab.count(css(".deed")) == 50 and tab.count(css(".remark")) == 0
+    tab.click("Older entries")
+    expect tab.count(css(".deed")) == 3 and tab.texts(css(".remark")) == ["Gas is back", "No gas"]
+    expect not tab.is_visible("Older entries")
+    tab.click("Newest entries")
+    expect tab.count(css(".deed")) == 50 and tab.is_visible("Add note")
   })
 }
 

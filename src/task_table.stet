@@ -4,10 +4,10 @@ import text_search
 import extra/data_table
 import extra/data_table { Query }
 import server/backend { User }
+import ./access
 import ./account
-
 import ./state { State }
-import ./task { Closing, Outcome, Priority }
+import ./task { Closing, Outcome, Priority, Task }
 import ./task_lists
 
 pub data OpenRow {
@@ -46,19 +46,28 @@ pub data ClosedRow {
 
 pub ClosedRow is fields.Fields
 
-// Closed tasks pile up, so they're sent a page at a time, with the latest first.
+// Closed tasks pile up, so they're sent a page at a time, with the latest first. Only that page's
+// rows are kept in memory.
 export query closed(_: User, db: State, query: Query) -> data_table.ServerPage<ClosedRow> {
   words = query.search_words()
-  var found = List<ClosedRow>()
-  for row in db.tasks.all().reversed() {
-    (number, task) = (row.key(), row.value())
-    Closing { outcome, user_id, at, post_title } = task.closing else continue
-    (title, name) = (task.details.title, account.name_of(db, user_id))
-    if words.all(word => text_search.contains("#{number} {title} {post_title} {name}", word)) {
-      found.push(ClosedRow { number, title, post: post_title, outcome, name, at })
-    }
+  var found = List<(Moment, Int)>()
+  for saved in db.tasks.all() {
+    row = closed_row(db, saved.key(), saved.value()) else continue
+    text = text_search.fold("#{row.number} {row.title} {row.post} {row.name}")
+    if words.all(word => text.contains(word)) { found.push((row.at, row.number)) }
   }
 
-  found.sort_by(it => -it.at.ms())
-  query.page_of(found)
+  found.sort_by(((at, number)) => (-at.ms(), -number))
+  page = query.page_of(found)
+  rows = page.rows.map(((_, number)) => {
+    closed_row(db, number, access.task(db, number)) else panic("only closed tasks were found")
+  })
+
+  data_table.ServerPage { rows, total: page.total, query: page.query }
+}
+
+fn closed_row(db: State, number: Int, task: Task) -> ClosedRow? {
+  Closing { outcome, user_id, at, post_title } = try task.closing
+  name = account.name_of(db, user_id)
+  ClosedRow { number, title: task.details.title, post: post_title, outcome, name, at }
 }

@@ -6,6 +6,21 @@ import ./main { play }
 import ./staffing
 import ./work
 
+test "closed tasks come a page at a time, and a search ignores case and accents" with scenarios {
+  play(() => {
+    admin = open_center().admin
+    for count in 1..=30 {
+      _ = add_task(admin, "top", if count % 2 == 0 { "Café" } else { "Cots" })
+    }
+
+    for number in reverse 1..=29 { admin.send(Server.work.cancel(version(number, 1))) }
+    second = admin.send(Server.task_table.closed(Query { page: 2 }))
+    expect second.total == 29 and second.rows.map(row => row.number) == [26, 27, 28, 29]
+    found = admin.send(Server.task_table.closed(Query { search: "CAFE #2 admin" }))
+    expect found.rows.map(row => row.number) == [2, 20, 22, 24, 26, 28]
+  })
+}
+
 test "the tables list each task once, with who answers for it or who closed it"
     with scenarios, test_tabs {
   play(() => {

@@ -12,8 +12,8 @@ import ./task_forms { EditTaskDialog }
 import ./task_list { Due, PriorityBadge }
 import ./timeline { Timeline }
 
-view TaskScreen(number: Int) at "/tasks/{number}" in Shell {
-  live shown = await Server.task_page.get(number)
+view TaskScreen(number: Int, before: Text? = none) at "/tasks/{number}" in Shell {
+  live shown = await Server.task_page.get(number, before)
   live posts = await Server.board.posts()
   live details = @shown.details
 
@@ -41,8 +41,17 @@ view TaskScreen(number: Int) at "/tasks/{number}" in Shell {
     if not @details.description.is_blank() { <p class="written">{@details.description}</p> }
     <section>
       <h2>"Notes and history"</h2>
-      <NoteForm number={number}/>
-      <Timeline lines={@shown.history}/>
+      // A new note would be out of sight on an older page.
+      if before is none { <NoteForm number={number}/> }
+      <Timeline lines={@shown.history.lines}/>
+      if before is not none or @shown.history.next is not none {
+        <nav class="row" aria-label="Pages">
+          if before is not none { <a href="/tasks/{number}">"Newest entries"</a> }
+          if @shown.history.next is some(next) {
+            <a href="/tasks/{number}?before={next}" class="end">"Older entries"</a>
+          }
+        </nav>
+      }
     </section>
   </main>
 }
