@@ -10,7 +10,7 @@ import ./post { Post, top_id }
 import ./roles { Role }
 import ./soundness { is_sound }
 import ./state { State }
-import ./task { Task, TaskDetails }
+import ./task { Task, TaskDetails, max_open_by_author }
 
 fn is_coordinator(tx: Tx) -> Bool { tx.role >= Role.coordinator.rank() }
 
@@ -187,6 +187,17 @@ fn is_only_passed_up(before: State, after: State, was: Task, now: Task) -> Bool 
   not after.posts.has(was.details.post_id)
     and before.posts.get(was.details.post_id)?.parent_id == post_id
     and now == Task { ..was, details: TaskDetails { ..was.details, post_id } }
+}
+
+// This only judges a task that's added or reopened, so any that an earlier release saved over the
+// limit can still be worked on.
+pub fn open_tasks_are_bounded(before: State, after: State) -> Bool {
+  after.tasks.all_changes(before.tasks, (_, old_task, new_task) => {
+    task = new_task else return true
+    task.closing is not none
+      or (old_task is some(was) and was.closing is none)
+      or after.tasks.count_by(it => it.open_by, task.author_id) <= max_open_by_author
+  })
 }
 
 pub fn tasks_have_posts(before: State, after: State) -> Bool {

@@ -5,7 +5,7 @@ import server/private_rows { Private }
 import server/saved_state
 import ./entry { Entry, Subject }
 import ./post { Briefing, Holder, Offer, Post, PostDetails }
-import ./task { Closing, Outcome, Task, TaskDetails }
+import ./task { Closing, Outcome, Task, TaskDetails, max_open_by_author }
 
 fn held_by(user_id: Str) -> Holder { Holder { user_id, since: Moment.epoch() } }
 
@@ -214,6 +214,18 @@ test "a task's author is whoever added it" {
   expect broken_by(reopener, db => db.tasks.put(2, reopened)) == ""
   expect broken_by(reopener, db => db.tasks.put(2, Task { ..reopened, author_id: reopener }))
     == rule
+}
+
+// The sample has one open task of Ann's, and one that's closed.
+test "no one person's open tasks swamp the center" {
+  (is_reopening, is_over) = (each(false, true), each(false, true))
+  broken = broken_by("ann", db => {
+    for count in 2..max_open_by_author { db.tasks.insert(count + 10, task_at("media")) }
+    db.tasks.put(if is_reopening { 2 } else { 3 }, task_at("bridges"))
+    if is_over { db.tasks.insert(4, task_at("media")) }
+  })
+
+  expect broken == if is_over { "no one person's open tasks swamp the center" } else { "" }
 }
 
 test "no task is canceled in someone else's name" {

@@ -26,11 +26,18 @@ pub data Closing { outcome: Outcome, user_id: Text, at: Moment, post_title: Text
 // `revision` goes up whenever the task is edited, closed or reopened.
 pub data Task { details: TaskDetails, author_id: Text, closing: Closing? = none, revision: Int = 1 }
 
-pub data TaskIndexes { post: store.Index<Text>, open_at: store.Index<Text> }
+// Lists and acceptances name every open task, and an acceptance has room for about 60,000. So one
+// person's may only take up a small part of that, which is still far more than a shift needs.
+pub const max_open_by_author = 2_000
+
+pub data TaskIndexes { post: store.Index<Text>, open_at: store.Index<Text>, open_by: store.Index<Text> }
 
 pub TaskIndexes is store.Indexes<Int, Task> {
   fn add_keys(edit self, _number: Int, task: Task) {
     @post.add(task.details.post_id)
-    if task.closing is none { @open_at.add(task.details.post_id) }
+    if task.closing is none {
+      @open_at.add(task.details.post_id)
+      @open_by.add(task.author_id)
+    }
   }
 }
