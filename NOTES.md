@@ -18,6 +18,7 @@
 9. A post's briefings are read only by whoever answers for it, the relief that it's on offer to, and coordinators.
 10. Nothing in the log is ever changed or removed. It has each change of holder or offer, and each change to a task, apart from its passing up from a removed post.
 11. Nobody is given a name, and no post a title, that differs from another's only in case, spacing, hidden characters or a letter's form, such as a wide one.
+12. No task is added or reopened while its author has 2,000 open ones.
 
 ### Who may see and do what
 | Person | Sees | Does |

@@ -19,6 +19,7 @@ Sign in at http://127.0.0.1:8081, and set your name under Your account. Open the
 - Only a coordinator changes the chart. Once the center is open, adding, renaming, moving or removing a post changes no holder and no offer.
 - Only whoever answers for a task finishes it. Nobody changes one but that person, its author, whoever closed it or a coordinator, and none is deleted.
 - A task's author is whoever added it, and it's closed in the name of whoever closed it. It then stays as it is until it's reopened, apart from passing up when its post is removed.
+- No task is added or reopened if that would give its author more than 2,000 open ones.
 - Each change of holder or offer is logged under its post, and each change to a task under that task, apart from that passing up.
 - The log is only added to, under the account of whoever acted. A briefing stays as it was written for as long as its post does.
 - Nobody is given a name that src/labels.stet takes for someone else's. That it sees through case, spacing and hidden characters is only tested.
@@ -41,7 +42,7 @@ The proofs take the word of Stet's store and its sign-in.
 
 **Checked on every change,** which isn't saved otherwise: no holder's or relief's account is disabled, no post is given a title that looks like another's, and only a coordinator sets someone else's name.
 
-**Only tested:** everything on the page, each refusal and its wording, and what happens with races, lost replies, crashes and screens that are out of date. src/rules.tests breaks each rule on purpose. Generated charts and shifts are compared with plain models, which say what's allowed, whose list each task is on, each load, and who may read a briefing. test/large_center.py runs 200 posts and 3,000 tasks through the built server.
+**Only tested:** everything on the page, each refusal and its wording, and what happens with races, lost replies, crashes and screens that are out of date. src/rules.tests breaks each rule on purpose. Generated charts and shifts are compared with plain models, which say what's allowed, whose list each task is on, each load, and who may read a briefing. test/large_center.py runs 200 posts and 3,000 tasks through the built server, and test/flooded_center.py hands over the top post after a responder has added all the tasks that they can. src/routes.tests checks that the screens' queries need little memory after a long history.
 
     stet prove --thorough
     stet test --thorough --scripts

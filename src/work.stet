@@ -5,13 +5,14 @@ import ./access
 import ./account
 import ./logbook
 import ./state { State }
-import ./task { Closing, Outcome, Task, TaskDetails }
+import ./task { Closing, Outcome, Task, TaskDetails, max_open_by_author }
 import ./task_lists { TaskVersion }
 
 // Returns the task's number, which is short enough to say over a radio.
 export mutation add(user: User, edit db: State, edit tx: Tx, details: TaskDetails) -> Int {
   post = access.post(db, details.post_id)
   check_due(details.due, tx.now)
+  check_has_room(db, user.id)
   number = db.tasks.size() + 1
   db.tasks.insert(number, Task { details, author_id: user.id })
   deed = "added {mention(number, details)} for {post.details.title}"
@@ -82,6 +83,7 @@ export mutation reopen(user: User, edit db: State, edit tx: Tx, seen: Seen<TaskV
   saved = access.task_to_change(db, user, number)
   if saved.closing is none { fail calls.invalid("That task is already open.") }
   seen.check_unchanged(TaskVersion(number, saved))
+  check_has_room(db, saved.author_id)
   db.tasks.put(number, Task { ..saved, closing: none, revision: saved.revision + 1 })
   logbook.record(edit db, edit tx, :task(number), "reopened {mention(number, saved.details)}")
 }
@@ -115,6 +117,13 @@ fn check_open(db: State, task: Task) {
   if task.closing is some(closing) {
     name = account.name_of(db, closing.user_id)
     fail calls.invalid("{name} has already {closing.outcome.name} this task.")
+  }
+}
+
+fn check_has_room(db: State, author_id: Str) {
+  if db.tasks.count_by(it => it.open_by, author_id) >= max_open_by_author {
+    name = account.name_of(db, author_id)
+    fail calls.invalid("{name} has added too many open tasks. One has to be closed first.")
   }
 }
 

@@ -1,8 +1,10 @@
+import server/backend
+import server/saved_state
 import server/scenarios { anonymous, kill, start, wait }
 import ./account { joined }
 import ./helpers { add_task, last_logged, my_tasks, open_center, version }
 import ./main { play }
-import ./post { top_id }
+import ./post { Holder, Post, PostDetails, top_id }
 import ./staffing
 import ./chart
 import ./board
@@ -143,4 +145,28 @@ test "whoever finished a task can reopen it after they've stepped down" with sce
     ann.send(Server.work.reopen(Seen.of(finished)))
     expect my_tasks(center.admin) == ["Cook"]
   })
+}
+
+test "someone's 2,001st open task is refused, whether it's added or reopened, and nobody else's is" {
+  (ann, bo, at) = (backend.fake_user("ann"), backend.fake_user("bo"), Moment.epoch())
+  var db = State {}
+
+  // Two fakes with the same time would make the same ids.
+  var as_ann = saved_state.fake_tx("ann", at), as_bo = saved_state.fake_tx("bo", at + 1h)
+  db.names.put("ann", "Ann")
+  holder = Holder { user_id: "bo", since: at }
+  db.posts.insert(top_id, Post { details: PostDetails { title: "Chief" }, parent_id: none, holder })
+  cooking = TaskDetails { title: "Cook", post_id: top_id }
+  for _ in 0..2_000 { _ = add(ann, edit db, edit as_ann, cooking) }
+
+  refusal = "Ann has added too many open tasks. One has to be closed first."
+  expect add(ann, edit db, edit as_ann, cooking) fails calls.CallError(e) and e.message == refusal
+  expect add(bo, edit db, edit as_bo, cooking) == 2_001
+
+  cancel(bo, edit db, edit as_bo, version(1, 1))
+  expect add(ann, edit db, edit as_ann, cooking) == 2_002
+  expect reopen(bo, edit db, edit as_bo, version(1, 2)) fails calls.CallError(e)
+    and e.message == refusal
+  cancel(bo, edit db, edit as_bo, version(2, 1))
+  expect reopen(bo, edit db, edit as_bo, version(1, 2)) succeeds
 }
