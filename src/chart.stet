@@ -148,7 +148,10 @@ fn pass_posts_up(edit db: State, id: Str, parent_id: Str) {
 fn pass_tasks_up(edit db: State, id: Str, parent_id: Str) {
   proved require parent_id != id
   claim every number: Int { db.tasks.row(number)?.details.post_id != id }
-  claim every number: Int { db.tasks.row(number).map(task => task.closing) == (old db.tasks).row(number).map(task => task.closing) }
+  claim every number: Int {
+    db.tasks.row(number).map(task => task.closing)
+      == (old db.tasks).row(number).map(task => task.closing)
+  }
 
   for number in db.tasks.all_with_key(it => it.post, id).keys() {
     _ = db.tasks.update(number, task => { task.details.post_id = parent_id })

@@ -16,7 +16,12 @@ pub table Subject.topic(self) -> Topic {
 // and the deed make a sentence, as in "Ann" and "took Shelter Lead".
 pub data Entry { at: Moment, user_id: Text, name: Text, subject: Subject, deed: Text, remark: Text }
 
-pub data EntryIndexes { topic: store.Index<Text>, post: store.Index<Text>, task: store.Index<Int>, note: store.Index<Int> }
+pub data EntryIndexes {
+  topic: store.Index<Text>,
+  post: store.Index<Text>,
+  task: store.Index<Int>,
+  note: store.Index<Int>,
+}
 
 pub EntryIndexes is store.Indexes<Text, Entry> {
   fn add_keys(edit self, _id: Text, entry: Entry) {

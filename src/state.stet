@@ -130,7 +130,10 @@ pub State is saved_state.Stored {
       tx.keeps_rule("a change to a task raises its revision", rules.revisions_go_up(before, after))
     proved require kept_revisions
 
-    kept_bound = tx.keeps_rule("no one person's open tasks swamp the center", rules.open_tasks_are_bounded(before, after))
+    kept_bound = tx.keeps_rule(
+      "no one person's open tasks swamp the center",
+      rules.open_tasks_are_bounded(before, after),
+    )
     proved require kept_bound
 
     kept_briefings = tx.keeps_rule(

@@ -30,7 +30,11 @@ pub data Task { details: TaskDetails, author_id: Text, closing: Closing? = none,
 // person's may only take up a small part of that, which is still far more than a shift needs.
 pub const max_open_by_author = 2_000
 
-pub data TaskIndexes { post: store.Index<Text>, open_at: store.Index<Text>, open_by: store.Index<Text> }
+pub data TaskIndexes {
+  post: store.Index<Text>,
+  open_at: store.Index<Text>,
+  open_by: store.Index<Text>,
+}
 
 pub TaskIndexes is store.Indexes<Int, Task> {
   fn add_keys(edit self, _number: Int, task: Task) {
