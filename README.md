@@ -24,13 +24,13 @@ Sign in at http://127.0.0.1:8081, and set your name under Your account. Open the
 - The log is only added to, under the account of whoever acted. A briefing stays as it was written for as long as its post does.
 - Nobody is given a name that src/labels.stet takes for someone else's. That it sees through case, spacing and hidden characters is only tested.
 
-Those say what can't happen. That an allowed change does happen is proved only of taking an empty post, and tested of the rest. What a log entry says, and that changes to the chart are logged, is only tested. Data that another release saved is checked at the start, and the server won't run on a broken chart, a task with no post or an offer with no briefing.
+Those say what can't happen. That an allowed change does happen is proved only of taking an empty post, and tested of the rest. What a log entry says, and that adding, editing, moving or removing a post is logged, is only tested. Data that another release saved is checked at the start, and the server won't run on a broken chart, a task with no post or an offer with no briefing.
 
 **Proved of what people are sent,** on any such data:
 - Someone answers for every post: its holder, or else the holder of the nearest filled post above. Finding them always ends, and never panics (src/duties.stet).
 - Each person's list has every open task that they answer for, once, and no others (src/task_lists.stet). Its order is only tested.
 - Everyone on duty has a load, which is the number of open tasks that they answer for. Those who are marked as carrying the most are just those with the highest, if that isn't zero (src/workload.stet). How much of a load comes from empty posts is only tested, as are the counts on the chart.
-- A relief's list of offers finds each one's briefing (src/offers.stet). Their acceptance only goes through if it names the open tasks that come with the post, and none has been edited, closed or reopened since (src/handovers.stet). Which empty posts come with a post is only tested, and so is that the page shows those same tasks.
+- A relief's list of offers finds each one's briefing (src/offers.stet). Their acceptance only goes through if it names the open tasks that come with the post, and none has been edited, closed or reopened since (src/handovers.stet). They then answer for each of those tasks, and no other task changes hands. That the page shows those same tasks is only tested.
 
 Apart from the first, those are about calls that return, and don't rule out a panic on the way.
 

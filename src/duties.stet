@@ -19,9 +19,25 @@ spec fn nearest_holder(posts: Posts, post_id: Text, limit: Int) -> Text? {
   nearest_holder(posts, try post.parent_id, limit - 1)
 }
 
+// Whether a post's duties come to `goal`: it's that post, or it's empty and those of the post above
+// it do.
+pub spec fn reaches(posts: Posts, post_id: Text, goal: Text, limit: Int) -> Bool {
+  decreases max(limit, 0)
+
+  if limit <= 0 { return false }
+  post = posts.row(post_id) else return false
+  post_id == goal
+    or (post.holder is none
+      and post.parent_id is some(above)
+      and reaches(posts, above, goal, limit - 1))
+}
+
 // The posts that this one's duties pass through, from itself up to the nearest that's filled.
 pub fn route(db: State, post_id: Str) -> List<Text> {
   claim is_route(db, post_id, result)
+  claim every id: Text {
+    result.has(id) == reaches(db.posts, post_id, id, db.posts.size())
+  }
 
   find_route(db, post_id) else panic("every post leads up to the top post")
 }
@@ -29,11 +45,22 @@ pub fn route(db: State, post_id: Str) -> List<Text> {
 // Returns none if the post isn't on the chart, or if the chart has a loop or a loose end above it.
 fn find_route(db: State, post_id: Str) -> List<Text>? {
   claim if result is some(found) { is_route(db, post_id, found) }
+  claim if result is some(found) {
+    every id: Text {
+      found.has(id) == reaches(db.posts, post_id, id, db.posts.size())
+    }
+  }
+
   claim if is_sound(db.posts) and db.posts.has(post_id) { result is not none }
 
   var passed = List<Text>(), at = Text(post_id)
   for _steps in 0..db.posts.size() {
     invariant owed_by(db.posts, post_id) == nearest_holder(db.posts, at, db.posts.size() - _steps)
+    invariant every id: Text {
+      reaches(db.posts, post_id, id, db.posts.size())
+        == (passed.has(id) or reaches(db.posts, at, id, db.posts.size() - _steps))
+    }
+
     invariant if is_sound(db.posts) and db.posts.has(post_id) {
       leads_to(db.posts, at, top_id, db.posts.size() - _steps)
     }
@@ -66,7 +93,28 @@ pub fn answerer(db: State, post_id: Str) -> Text {
 
 // The posts whose tasks come with this one: itself, and the empty ones whose duties reach it.
 pub fn carried_by(db: State, post_id: Str) -> List<Text> {
+  claim every id: Text {
+    result.has(id) == reaches(db.posts, id, post_id, db.posts.size())
+  }
+
   db.posts.all().keys().filter(id => route(db, id).has(post_id))
+}
+
+// When a filled post changes hands, so do the duties that reach it, and no others.
+pub proof fn changing_hands(before: Posts, after: Posts, post_id: Text, id: Text, limit: Int) {
+  decreases max(limit, 0)
+  require before.row(post_id)?.holder is not none, after.row(post_id)?.holder is not none
+  require after.differs_only_at(before, post_id)
+  claim nearest_holder(after, id, limit)
+    == if reaches(before, id, post_id, limit) {
+      after.row(post_id)?.holder?.user_id
+    } else {
+      nearest_holder(before, id, limit)
+    }
+
+  if limit > 0 and before.row(id)?.parent_id is some(above) {
+    changing_hands(before, after, post_id, above, limit - 1)
+  }
 }
 
 // The claims above are about calls that return. This proves that on a sound chart they all do, so

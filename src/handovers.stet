@@ -5,10 +5,12 @@ import ./access
 import ./account
 import ./board { Tenure }
 import ./briefings
+import ./duties { owed_by }
 import ./logbook
 import ./offers { Terms }
 import ./post { BriefingNote, Holder, Offer, Post }
 import ./state { State }
+import ./task_lists { open_post }
 
 export mutation offer(
   user: User,
@@ -49,7 +51,7 @@ export mutation offer(
 
 // The post's tasks aren't touched. They name the post, so they're the relief's from now on.
 export mutation accept(user: User, edit db: State, edit tx: Tx, seen: Seen<Terms>) {
-  // Nobody comes to answer for a task that they weren't shown as it is now.
+  // The acceptance names the open tasks that come with the post, each at its latest revision.
   claim if succeeds {
     offers.are_current(old db, seen.value.post_id, seen.value.tasks)
   }
@@ -57,6 +59,20 @@ export mutation accept(user: User, edit db: State, edit tx: Tx, seen: Seen<Terms
   claim if succeeds {
     db.posts.row(seen.value.post_id)?.holder?.user_id == user.id
       and identical(db.tasks, old db.tasks)
+  }
+
+  // The relief comes to answer for each task that they named, and no other task changes hands.
+  claim if succeeds {
+    every number: Int {
+      if open_post(db, number) is some(id) {
+        owed_by(db.posts, id)
+          == if any task in seen.value.tasks { task.number == number } {
+            some(user.id)
+          } else {
+            owed_by(old db.posts, id)
+          }
+      }
+    }
   }
 
   post_id = seen.value.post_id
@@ -67,6 +83,16 @@ export mutation accept(user: User, edit db: State, edit tx: Tx, seen: Seen<Terms
     "This post's tasks have changed. Look at them again before you accept.",
   )
   db.posts.put(post_id, Post { ..saved, holder: Holder { user_id: user.id, since: tx.now } })
+  prove every id: Text {
+    owed_by(db.posts, id)
+      == if duties.reaches(old db.posts, id, post_id, db.posts.size()) {
+        some(user.id)
+      } else {
+        owed_by(old db.posts, id)
+      }
+  } by {
+    duties.changing_hands(old db.posts, db.posts, post_id, id, db.posts.size())
+  }
 
   tasks = terms.tasks.size.with_noun("open task", "open tasks")
   deed = "relieved {account.name_of(db, holder.user_id)} as {saved.details.title}, with {tasks}"
