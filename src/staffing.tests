@@ -84,3 +84,14 @@ test "the chart shows who holds or covers each post, as people take them"
       and center.admin.open_tab("/chart").is_visible("Edit the chart")
   })
 }
+
+test "the chart shows every post, even if each is under the last" with scenarios, test_tabs {
+  set_time_limit(2m)
+  play(() => {
+    center = open_center()
+    var id = copy center.kitchen
+    for level in 4..200 { id = helpers.add_post(center.admin, id, "Level {level}") }
+    titles = center.admin.open_tab("/chart").texts(css(".box .title"))
+    expect titles.size == 201 and titles[199..] == ["Level 199", "Logistics"]
+  })
+}
