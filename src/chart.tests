@@ -132,3 +132,30 @@ test "a responder can't open the editor" with scenarios, test_tabs {
     expect tab.count(css("[role=tree]")) == 0 and tab.is_visible("Go to my duties")
   })
 }
+
+test "every screen that shows posts opens on the deepest chart, the widest and one between"
+    with scenarios, test_tabs {
+  set_time_limit(5m)
+  play(() => {
+    admin = signed_in("admin")
+    admin.send(Server.chart.open_center("Duty Officer"))
+    (fan_out, count) = (each(1, 3, 200), 200)
+    var ids: List<Text> = [top_id]
+    for i in 0..count { ids.push(add_post(admin, ids[i / fan_out], "Post {i}")) }
+    _ = helpers.add_task(admin, ids[count], "Cook")
+
+    tab = admin.open_tab("/")
+    expect tab.texts(css(".task-title")) == ["Cook"]
+    tab.click("New task")
+    expect tab.count(css("option")) == count + 1 + 3  // The posts and the priorities.
+    tab.visit("/tasks/1")
+    expect tab.texts(css(".route a")).last() == "Duty Officer"
+    tab.visit("/posts/{ids[count]}")
+    expect tab.is_visible("You cover it.")
+    tab.visit("/chart/edit?selected={ids[count]}")
+    expect tab.is_visible("New post under Post 199")
+    tab.visit("/chart")
+    expect tab.texts(css(".box .title"))
+      == admin.send(Server.board.posts()).map(post => Text(post.title))
+  })
+}
