@@ -38,6 +38,7 @@
 - The standard chart can only be loaded while the top post is the only one.
 - A name or a title is refused if it would be drawn as nothing, or has a character that sets the text's direction. Two that an earlier release let look alike stay until one is changed.
 - Each admin who is added by the server's settings starts as "Admin", or if that's taken as "Admin 2", and so on.
+- The chart indents 20 levels. Any deeper posts are in one list, where each says which it's under.
 - Someone's load is their number of open tasks, whatever the priorities. Everyone who ties for the most is highlighted, and nobody is while there are none.
 - Tasks are listed by priority, then by when they're due, and then oldest first.
 - A due time can't be set in the past, but an overdue task can still be edited. A closed one has to be reopened first.

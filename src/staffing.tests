@@ -91,7 +91,13 @@ test "the chart shows every post, even if each is under the last" with scenarios
     center = open_center()
     var id = copy center.kitchen
     for level in 4..200 { id = helpers.add_post(center.admin, id, "Level {level}") }
-    titles = center.admin.open_tab("/chart").texts(css(".box .title"))
+    tab = center.admin.open_tab("/chart")
+    titles = tab.texts(css(".box .title"))
     expect titles.size == 201 and titles[199..] == ["Level 199", "Logistics"]
+    expect tab.is_visible("Under Level 198")
+
+    // A post that's past the deepest level that's indented can leave the chart that's on screen.
+    center.admin.send(Server.chart.remove(Seen.of(board.PostName { id, title: "Level 199" })))
+    expect becomes_true(5s, () => tab.count(css(".box")) == 200)
   })
 }

@@ -49,14 +49,23 @@ fn tally(posts: [ChartPost]) -> Text {
   "{filled} of {posts.size.with_noun("post", "posts")} filled, {tasks}"
 }
 
+// Each level is drawn inside the one above, and a browser runs out of stack if there are too many.
+const max_nesting = 20
+
 view Branch(post: ChartPost, posts: [ChartPost], heaviest_ids: [Text]) {
   live below = posts.filter(other => other.parent_id == post.id)
 
-  <PostBox
-    post={post}
-    is_heaviest={post.tenure is some(tenure) and heaviest_ids.has(tenure.holder_id)}
-  />
-  if not @below.is_empty() {
+  <PostBox post={post} heaviest_ids={heaviest_ids}/>
+  if post.depth >= max_nesting and not @below.is_empty() {
+    <ul class="units">
+      for lower in all_under(post, posts) {
+        <li class.passes-up={lower.tenure is none}>
+          <PostBox post={lower} heaviest_ids={heaviest_ids}/>
+          <small class="muted">"Under {posts.first_where(it => it.id == lower.parent_id)?.title else ""}"</small>
+        </li>
+      }
+    </ul>
+  } else if not @below.is_empty() {
     <ul class={if post.depth == 0 { "sections" } else { "units" }}>
       for child in @below {
         <li class.passes-up={child.tenure is none}>
@@ -67,12 +76,22 @@ view Branch(post: ChartPost, posts: [ChartPost], heaviest_ids: [Text]) {
   }
 }
 
-view PostBox(post: ChartPost, is_heaviest: Bool) {
+// The chart lists each post just before all those that are under it.
+fn all_under(post: ChartPost, posts: [ChartPost]) -> List<ChartPost> {
+  at = posts.find_where(it => it.id == post.id) else panic("it's on the chart")
+  later = posts[at + 1..]
+  end = later.find_where(it => it.depth <= post.depth) else later.size
+  copy later[..end]
+}
+
+view PostBox(post: ChartPost, heaviest_ids: [Text]) {
+  live is_heaviest = post.tenure is some(tenure) and heaviest_ids.has(tenure.holder_id)
+
   <div
     class="box"
     class.unfilled={post.tenure is none}
     class.mine={post.answerer.is_me}
-    class.heaviest={is_heaviest}
+    class.heaviest={@is_heaviest}
   >
     <a class="title" href="/posts/{post.id}">{post.title}</a>
     if post.carried_tasks > 0 {
@@ -92,9 +111,9 @@ view PostBox(post: ChartPost, is_heaviest: Bool) {
         </span>
       }
     </p>
-    if is_heaviest or post.offer is not none {
+    if @is_heaviest or post.offer is not none {
       <p class="flags">
-        if is_heaviest { <HeaviestBadge/> }
+        if @is_heaviest { <HeaviestBadge/> }
         if post.offer is some(offer) {
           <span class="badge primary offered">
             <Icon name={icons.arrow_right_left}/>"Offered to {offer.relief}"
