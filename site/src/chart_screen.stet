@@ -61,7 +61,9 @@ view Branch(post: ChartPost, posts: [ChartPost], heaviest_ids: [Text]) {
       for lower in all_under(post, posts) {
         <li class.passes-up={lower.tenure is none}>
           <PostBox post={lower} heaviest_ids={heaviest_ids}/>
-          <small class="muted">"Under {posts.first_where(it => it.id == lower.parent_id)?.title else ""}"</small>
+          <small class="muted">
+            "Under {posts.first_where(it => it.id == lower.parent_id)?.title else ""}"
+          </small>
         </li>
       }
     </ul>
