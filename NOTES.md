@@ -1,14 +1,8 @@
 # Notes
 
 ## Open questions
-- **What if a holder can't be reached?** The brief only has holders offer their own posts. Here a coordinator may also offer a post on its holder's behalf, to anyone including themselves, and the relief still has to accept. A coordinator may also stand someone down from any post but the top one.
-- **Does the center ever close?** The brief says that the top post can't be left empty, so it doesn't. There's one chart, and between emergencies it shrinks back to a duty officer.
-- **May one person hold several posts?** Here they may, and their load is the sum.
-- **Who reads a briefing note?** It may name casualties or give a door code, so here it's not for the whole center (rule 9). But any responder may take an empty post, which is logged, and can then read its briefings and those of the empty posts that it covers. So a briefing is only private while its post is filled, and one that's left on stepping down is open to anyone who takes the post. A new holder could instead be shown only the briefings that were written to them.
 - **Should a coordinator be able to shut out someone who won't go?** An account can't be disabled while it holds a post (rule 8). Whoever has a stolen one can take a post again as soon as they're stood down, and can keep the top post by withdrawing each offer. Disabling could instead empty their posts in the same step, and give the top post to whoever disabled them.
 - **Should people choose their own names?** Here they do, a change isn't logged, and the log shows only the name that they had then. So someone can act as "Fire Chief", or as "Ann" with a Cyrillic A, and change back, and no screen says who it was. Names could instead be set only by coordinators, or each change could be logged.
-- **How much may one person add?** The brief has no limit. Here it's 2,000 open tasks (rule 12), so that one account can't make a post too large to hand over. Notes, briefings and closed tasks have none and are never cleared, so a script could fill the server's memory, and then nobody could save anything. A daily allowance would stop that, but might also stop a duty officer at a bad time.
-- **Should a new note on a task make a relief look again?** Here it doesn't, so that a busy post can still be handed over. They may therefore accept without having seen one that came a moment before.
 - **Should a briefing that wasn't sent be kept?** Here Escape or Cancel throws it away with no question. Keeping it as a draft would leave its words on what may be a shared computer.
 
 ## Rules that must always hold
@@ -34,11 +28,13 @@
 | An admin | The same | Also gives out roles |
 
 ## Other rules
-- Whoever opens the center is the first holder of the top post.
+- Whoever opens the center is the first holder of the top post. The center never closes.
+- A coordinator may offer a post on its holder's behalf, even to themselves, and the relief still has to accept. They may also stand someone down from any post but the top one.
 - A post is on offer to one relief at a time, who has to have an account that works. An offer needs a briefing, and doesn't expire.
 - An offer ends if it's declined or withdrawn, if the post is emptied, or if the relief is disabled. Its briefing stays with the post.
 - If a post's open tasks change while its relief is reading the offer, they're asked to look again before they accept. That's when one is added, edited, moved, closed or reopened, but not when it only gets a note, or passes up from an empty post that's removed.
-- Accepting a post doesn't give up any other that the relief holds.
+- One person may hold several posts, so accepting one doesn't give up any other.
+- Whoever takes an empty post may read its briefings, and those of the empty posts that it covers. Both forms that take a briefing say who can read it.
 - Changing the order of the posts under one post isn't logged.
 - Only an empty post can be removed. Its tasks and the posts under it pass to the post above, and its briefings are deleted.
 - The standard chart can only be loaded while the top post is the only one.

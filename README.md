@@ -11,6 +11,9 @@ Sign in at http://127.0.0.1:8081, and set your name under Your account. Open the
 
 [NOTES.md](NOTES.md) has the rules, and who may do what.
 
+## Limits
+- Each person may have 2,000 open tasks that they added. Notes, briefings and closed tasks have no quota, so they can fill the server's memory.
+
 ## How sure the rules are
 **Proved for every change that the server can make** (src/rules.stet, src/state.stet and src/soundness.stet):
 - The top post is never emptied, removed or put under another, and every post leads up to it. Every task's post is on the chart.
