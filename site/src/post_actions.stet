@@ -81,17 +81,12 @@ view OfferDialog(post: ChartPost, seen: Seen<Tenure>, on.close) {
         </p>
       </hgroup>
       <ReliefPicker holder_id={post.answerer.id}/>
-      <div>
-        <label>
-          "Briefing"
-          <textarea
-            name="note"
-            required
-            value={@unused_note else ""}
-            placeholder="What's under way, what's at risk, and who is waiting to hear?"
-          ></textarea>
-        </label>
-      </div>
+      <BriefingField
+        label="Briefing"
+        required
+        value={@unused_note else ""}
+        placeholder="What's under way, what's at risk, and who is waiting to hear?"
+      />
       <footer>
         <button type="button" on.click={on.close()}>"Cancel"</button>
         <button class="primary">"Send offer"</button>
@@ -137,11 +132,20 @@ view StepDownDialog(post: ChartPost, seen: Seen<Tenure>, on.close) {
         <h2>"Leave {post.title} empty?"</h2>
         <p>"Its duties, with {task_count(post)}, will pass up to {post.next_in_line else ""}."</p>
       </hgroup>
-      <div><label>"Briefing (optional)" <textarea name="note"></textarea></label></div>
+      <BriefingField label="Briefing (optional)"/>
       <footer>
         <button type="button" on.click={on.close()}>"Cancel"</button>
         <button class="primary">"Leave it empty"</button>
       </footer>
     </form>
   </dialog.AlertDialog>
+}
+
+view BriefingField(label: Str, ...textarea) {
+  <div>
+    <label>{label} <textarea name="note" aria-describedby="readers" ...></textarea></label>
+    <small id="readers" class="muted">
+      "Coordinators, and anyone who later holds, covers or is offered this post, can read this."
+    </small>
+  </div>
 }
