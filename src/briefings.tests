@@ -28,3 +28,28 @@ test "whoever writes a briefing is told who can read it" with scenarios, test_ta
     ]
   })
 }
+
+const question = "Discard this briefing?"
+
+test "Escape and Cancel ask before they discard a briefing that's been typed"
+    with scenarios, test_tabs {
+  form = Form.all[each(0..2)]
+  play(() => {
+    (ann, tab) = with_form_open(form)
+    tab.press("escape")
+    expect tab.count(css("dialog")) == 0
+
+    tab.click(form.button)
+    tab.type(form.field, "River crests at 18:00.")
+    tab.press("escape")
+    expect tab.is_visible(question)
+    tab.click("Keep writing")
+    expect tab.value(form.field) == "River crests at 18:00."
+
+    tab.click("Cancel")
+    tab.click("Discard")
+    expect tab.count(css("dialog")) == 0 and helpers.last_logged(ann) == "Ann took Shelter Lead"
+    tab.click(form.button)
+    expect tab.value(form.field) == ""
+  })
+}
