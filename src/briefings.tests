@@ -1,4 +1,4 @@
-import test_tabs { BrowserTab, css }
+import test_tabs { BrowserTab, TabStorageArea, css }
 import server/scenarios { TestClient }
 import ./account { joined }
 import ./helpers { open_center }
@@ -51,5 +51,66 @@ test "Escape and Cancel ask before they discard a briefing that's been typed"
     expect tab.count(css("dialog")) == 0 and helpers.last_logged(ann) == "Ann took Shelter Lead"
     tab.click(form.button)
     expect tab.value(form.field) == ""
+  })
+}
+
+// Words that someone has typed only ever go because they said so. The device keeps no copy, since
+// it may be shared.
+type Act = write | erase | escape | cancel
+type Answer = keep_writing | escape | discard
+
+fn is_on_device(tab: BrowserTab, words: Str) -> Bool {
+  tab.hide()  // That's when a page stores what's been typed.
+  is_stored = TabStorageArea.all.any(area => {
+    tab.stored_keys(area).any(key => (tab.stored(area, key) else "").contains(words))
+  })
+
+  tab.show()
+  is_stored
+}
+
+test "whatever is pressed, a briefing is only lost by choice, and no draft is kept" (
+  form: Form,
+  acts: List<(Act, Answer)>,
+) with scenarios, test_tabs {
+  set_time_limit(2m)
+  play(() => {
+    (ann, tab) = with_form_open(form)
+    var words = ""
+    for count, (act, answer) in acts {
+      match act {
+        :write | :erase => {
+          words = if act is :write { "River crests at {count}:00." } else { "" }
+          tab.type(form.field, words)
+        }
+        :escape => tab.press_in(form.field, "escape")
+        :cancel => tab.click("Cancel")
+      }
+
+      is_leaving = act is :escape | :cancel
+      is_asked = is_leaving and not words.is_empty()
+      expect tab.is_visible(question) == is_asked
+      if is_asked {
+        match answer {
+          :keep_writing => tab.click("Keep writing")
+          :escape => tab.press("escape")
+          :discard => {
+            tab.click("Discard")
+            words = ""
+          }
+        }
+      }
+
+      if is_leaving and words.is_empty() {
+        expect tab.count(css("dialog")) == 0
+        tab.click(form.button)
+      }
+
+      expect tab.value(form.field) == words and not is_on_device(tab, "River crests")
+    }
+
+    tab.reload()
+    expect not tab.screen().contains("River crests")
+    expect helpers.last_logged(ann) == "Ann took Shelter Lead"
   })
 }
