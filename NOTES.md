@@ -3,7 +3,6 @@
 ## Open questions
 - **Should a coordinator be able to shut out someone who won't go?** An account can't be disabled while it holds a post (rule 8). Whoever has a stolen one can take a post again as soon as they're stood down, and can keep the top post by withdrawing each offer. Disabling could instead empty their posts in the same step, and give the top post to whoever disabled them.
 - **Should people choose their own names?** Here they do, a change isn't logged, and the log shows only the name that they had then. So someone can act as "Fire Chief", or as "Ann" with a Cyrillic A, and change back, and no screen says who it was. Names could instead be set only by coordinators, or each change could be logged.
-- **Should a briefing that wasn't sent be kept?** Here Escape or Cancel throws it away with no question. Keeping it as a draft would leave its words on what may be a shared computer.
 
 ## Rules that must always hold
 1. Every open task has exactly one person who answers for it: the holder of its post, or else the holder of the nearest filled post above.
@@ -31,6 +30,7 @@
 - Whoever opens the center is the first holder of the top post. The center never closes.
 - A coordinator may offer a post on its holder's behalf, even to themselves, and the relief still has to accept. They may also stand someone down from any post but the top one.
 - A post is on offer to one relief at a time, who has to have an account that works. An offer needs a briefing, and doesn't expire.
+- Once a briefing has been typed, Escape and Cancel ask before they discard it. No draft is kept, so a reload loses it. One that's filled in from an offer that ended is already saved, and only counts as typed once it's edited.
 - An offer ends if it's declined or withdrawn, if the post is emptied, or if the relief is disabled. Its briefing stays with the post.
 - If a post's open tasks change while its relief is reading the offer, they're asked to look again before they accept. That's when one is added, edited, moved, closed or reopened, but not when it only gets a note, or passes up from an empty post that's removed.
 - One person may hold several posts, so accepting one doesn't give up any other.

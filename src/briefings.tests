@@ -1,8 +1,9 @@
 import test_tabs { BrowserTab, TabStorageArea, css }
 import server/scenarios { TestClient }
 import ./account { joined }
-import ./helpers { open_center }
+import ./helpers { last_logged, offer_to, open_center }
 import ./main { play }
+import ./people { invited }
 import ./staffing
 
 // The forms that take a briefing, with the button that opens each and its field's label.
@@ -48,7 +49,7 @@ test "Escape and Cancel ask before they discard a briefing that's been typed"
 
     tab.click("Cancel")
     tab.click("Discard")
-    expect tab.count(css("dialog")) == 0 and helpers.last_logged(ann) == "Ann took Shelter Lead"
+    expect tab.count(css("dialog")) == 0 and last_logged(ann) == "Ann took Shelter Lead"
     tab.click(form.button)
     expect tab.value(form.field) == ""
   })
@@ -111,6 +112,38 @@ test "whatever is pressed, a briefing is only lost by choice, and no draft is ke
 
     tab.reload()
     expect not tab.screen().contains("River crests")
-    expect helpers.last_logged(ann) == "Ann took Shelter Lead"
+    expect last_logged(ann) == "Ann took Shelter Lead"
+  })
+}
+
+// Run this with --browser too. After a few Escapes in a row, Chromium sends each to both dialogs.
+test "pressing Escape again and again doesn't lose a briefing" with scenarios, test_tabs {
+  form = Form.all[each(0..2)]
+  play(() => {
+    (_, tab) = with_form_open(form)
+    tab.type(form.field, "River crests at 18:00.")
+    for _ in 0..7 { tab.press("escape") }
+    tab.click("Keep writing")
+    expect tab.count(css("dialog[open]")) == 1 and tab.value(form.field) == "River crests at 18:00."
+  })
+}
+
+test "a briefing that's filled in from an earlier offer is only asked about once it's edited"
+    with scenarios, test_tabs {
+  play(() => {
+    (center, (bo, bo_id)) = (open_center(), invited("Bo"))
+    offer_to(center.admin, "top", bo_id, "All quiet.")
+    bo.open_tab("/").click("Decline Duty Officer")
+    tab = center.admin.open_tab("/")
+    tab.click("Offer Duty Officer to a relief")
+    tab.click("Cancel")
+    expect tab.count(css("dialog")) == 0
+
+    tab.click("Offer Duty Officer to a relief")
+    tab.type("Briefing", "All quiet. River crests at 18:00.")
+    tab.click("Cancel")
+    tab.click("Discard")
+    tab.click("Offer Duty Officer to a relief")
+    expect tab.value("Briefing") == "All quiet."
   })
 }

@@ -65,8 +65,15 @@ fn task_count(post: ChartPost) -> Text { post.carried_tasks.with_noun("open task
 
 view OfferDialog(post: ChartPost, seen: Seen<Tenure>, on.close) {
   live unused_note = Server.briefings.unused_note(post.id)
+  var typed = ""
 
-  <dialog.AlertDialog aria-label="Offer {post.title}" class="roomy" on.close={on.close()}>
+  action leave() {
+    skip if running
+
+    if await may_discard(@typed) { await on.close() }
+  }
+
+  <dialog.AlertDialog aria-label="Offer {post.title}" class="roomy" on.close={leave()}>
     <form
       key={post.id}
       on.submit={
@@ -86,9 +93,10 @@ view OfferDialog(post: ChartPost, seen: Seen<Tenure>, on.close) {
         required
         value={@unused_note else ""}
         placeholder="What's under way, what's at risk, and who is waiting to hear?"
+        on.input={@typed = value}
       />
       <footer>
-        <button type="button" on.click={on.close()}>"Cancel"</button>
+        <button type="button" on.click={leave()}>"Cancel"</button>
         <button class="primary">"Send offer"</button>
       </footer>
     </form>
@@ -120,7 +128,15 @@ view ReliefPicker(holder_id: Str) {
 }
 
 view StepDownDialog(post: ChartPost, seen: Seen<Tenure>, on.close) {
-  <dialog.AlertDialog aria-label="Leave {post.title} empty" class="roomy" on.close={on.close()}>
+  var typed = ""
+
+  action leave() {
+    skip if running
+
+    if await may_discard(@typed) { await on.close() }
+  }
+
+  <dialog.AlertDialog aria-label="Leave {post.title} empty" class="roomy" on.close={leave()}>
     <form
       key={post.id}
       on.submit={
@@ -132,20 +148,31 @@ view StepDownDialog(post: ChartPost, seen: Seen<Tenure>, on.close) {
         <h2>"Leave {post.title} empty?"</h2>
         <p>"Its duties, with {task_count(post)}, will pass up to {post.next_in_line else ""}."</p>
       </hgroup>
-      <BriefingField label="Briefing (optional)"/>
+      <BriefingField label="Briefing (optional)" on.input={@typed = value}/>
       <footer>
-        <button type="button" on.click={on.close()}>"Cancel"</button>
+        <button type="button" on.click={leave()}>"Cancel"</button>
         <button class="primary">"Leave it empty"</button>
       </footer>
     </form>
   </dialog.AlertDialog>
 }
 
+// The device may be shared, so it keeps no draft.
 view BriefingField(label: Str, ...textarea) {
   <div>
-    <label>{label} <textarea name="note" aria-describedby="readers" ...></textarea></label>
+    <label>{label} <textarea name="note" aria-describedby="readers" data-never-store="" ...></textarea></label>
     <small id="readers" class="muted">
       "Coordinators, and anyone who later holds, covers or is offered this post, can read this."
     </small>
   </div>
+}
+
+fn may_discard(typed: Str) -> Bool {
+  typed.is_blank() or await dialog.confirm(
+    "Discard this briefing?",
+    detail: "It hasn't been sent, and no draft is kept.",
+    accept: "Discard",
+    decline: "Keep writing",
+    is_destructive: true,
+  )
 }
