@@ -77,6 +77,7 @@ export mutation accept(user: User, edit db: State, edit tx: Tx, seen: Seen<Terms
 
   post_id = seen.value.post_id
   (saved, holder) = access.post_offered_to(db, user, post_id, seen.value.offer_id)
+  if holder.user_id == user.id { panic("no post is on offer to its own holder") }
   terms = offers.terms(db, post_id, seen.value.offer_id)
   seen.check_unchanged(
     terms,

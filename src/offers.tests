@@ -137,3 +137,20 @@ test "a briefing from an earlier shift isn't offered for reuse" with scenarios {
     expect ann.send(Server.briefings.unused_note(center.shelter)) == ""
   })
 }
+
+test "a holder's time in a post starts when they accept it" with scenarios, test_tabs {
+  play(() => {
+    (center, ann, (bo, bo_id)) = (open_center(), joined("Ann"), invited("Bo"))
+    ann.send(Server.staffing.take_post(center.shelter))
+    scenarios.wait(1h)
+    offer_to(ann, center.shelter, bo_id)
+    expect ann.open_tab("/").is_visible("Yours since 9:00 AM")
+
+    scenarios.wait(1h)
+    tab = bo.open_tab("/")
+    tab.click("Accept Shelter Lead")
+    expect tab.is_visible("Yours since 11:00 AM")
+    tab.visit("/posts/{center.shelter}")
+    expect tab.is_visible("In this post since 11:00 AM")
+  })
+}

@@ -77,6 +77,17 @@ pub fn filled_by_consent(before: State, after: State, tx: Tx) -> Bool {
   })
 }
 
+pub fn tenures_start_on_arrival(before: State, after: State, tx: Tx) -> Bool {
+  after.posts.all_changes(before.posts, (_, old_post, new_post) => {
+    holder = new_post?.holder else return true
+    if old_post?.holder is some(was) and was.user_id == holder.user_id {
+      holder.since == was.since
+    } else {
+      holder.since == tx.now
+    }
+  })
+}
+
 pub fn emptied_by_right(before: State, after: State, tx: Tx) -> Bool {
   after.posts.all_changes(before.posts, (_, old_post, new_post) => {
     leaving = old_post?.holder else return true

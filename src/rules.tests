@@ -173,6 +173,14 @@ test "nobody is put in a post, and nobody seizes one" {
   expect broken_by(each("bo", "cy", "cora"), db => seat(edit db, "shelter", held_by("cy"))) == rule
 }
 
+// Di accepts the top post, Cy takes the kitchen, and Bo stays in the shelter.
+test "a holder's time in a post starts when they come to hold it, and isn't moved" {
+  (user_id, post_id) = each(("di", top_id), ("cy", "kitchen"), ("bo", "shelter"))
+  since = Moment.epoch() + 1h
+  expect broken_by(user_id, db => seat(edit db, post_id, Holder { ..held_by(user_id), since }))
+    == "a holder's time in a post starts when they come to hold it"
+}
+
 test "only its holder or a coordinator empties a post" {
   expect broken_by(each("bo", "cora"), db => seat(edit db, "shelter", none)) == ""
   expect broken_by("ann", db => seat(edit db, "shelter", none))

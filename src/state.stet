@@ -69,6 +69,12 @@ pub State is saved_state.Stored {
     )
     proved require kept_consent
 
+    kept_tenures = tx.keeps_rule(
+      "a holder's time in a post starts when they come to hold it",
+      rules.tenures_start_on_arrival(before, after, tx),
+    )
+    proved require kept_tenures
+
     kept_emptying = tx.keeps_rule(
       "only its holder or a coordinator empties a post",
       rules.emptied_by_right(before, after, tx),
