@@ -1,5 +1,8 @@
 // These tests break each rule on purpose. The mutations never do, so nothing else would notice if
 // a rule were weakened or removed.
+import clock { FakeRandom }
+import sim
+import system
 import server/members
 import server/private_rows { Private }
 import server/saved_state
@@ -7,19 +10,57 @@ import ./entry { Entry, Subject }
 import ./post { Briefing, Holder, Offer, Post, PostDetails }
 import ./task { Closing, Outcome, Task, TaskDetails, max_open_by_author }
 
-fn held_by(user_id: Str) -> Holder { Holder { user_id, since: Moment.epoch() } }
+const people: List<Text> = ["ann", "bo", "cy", "di", "cora"]
 
-fn offering(user_id: Str, relief_id: Str) -> Holder {
-  Holder { ..held_by(user_id), offer: Offer { id: "1", relief_id, at: Moment.epoch() } }
+// Gives everyone an account. Those can't choose their ids, but get the same ones each time.
+fn accounts(password: members.PasswordHash) -> members.Members {
+  with Random = FakeRandom() {
+    var tx = saved_state.fake_tx("", Moment.epoch())
+    for name in people {
+      _ = members.add_account(edit tx, "{name}@example.com", password, state.database)
+    }
+
+    tx.members
+  }
+}
+
+const everyone = accounts(members.no_password()).list().items
+
+fn id_of(name: Str) -> Text {
+  everyone.first_where(member => member.name == "{name}@example.com")?.id else never
+}
+
+// An account with no password is only an invitation, and hashing one takes an open store.
+fn a_password() -> members.PasswordHash {
+  sim.fast_hashes()
+  with Fs, Disk, FileInfo, FileControl = system.FakeDisk(), Env = system.FakeEnv() {
+    with saved_state.Store = state.database.open(state.store_options) {
+      members.hash_password("a-password", state.database)
+    }
+  }
+}
+
+// A change by this person. Only Cora is a coordinator.
+fn change_by(name: Str) -> Tx {
+  role = if name == "cora" { Role.coordinator } else { Role.responder }
+  var tx = saved_state.fake_tx(id_of(name), Moment.epoch(), role.rank())
+  tx.members = accounts(a_password())
+  tx
+}
+
+fn held_by(name: Str) -> Holder { Holder { user_id: id_of(name), since: Moment.epoch() } }
+
+fn offering(name: Str, relief: Str) -> Holder {
+  Holder { ..held_by(name), offer: Offer { id: "1", relief_id: id_of(relief), at: Moment.epoch() } }
 }
 
 fn briefing(note: Str, post_id: Str = "media") -> Private<Briefing> {
-  Private(post_id, Briefing { author_id: "bo", relief_id: none, at: Moment.epoch(), note })
+  Private(post_id, Briefing { author_id: id_of("bo"), relief_id: none, at: Moment.epoch(), note })
 }
 
-fn logged_by(user_id: Str, subject: Subject = :chart(top_id)) -> Entry {
+fn logged_by(name: Str, subject: Subject = :chart(top_id)) -> Entry {
   at = Moment.epoch()
-  Entry { at, user_id, name: "", subject, deed: "", remark: "" }
+  Entry { at, user_id: id_of(name), name, subject, deed: "", remark: "" }
 }
 
 fn post_under(parent_id: Text?, holder: Holder? = none) -> Post {
@@ -32,11 +73,16 @@ fn new_post_under(parent_id: Str) -> Post {
 
 // Its revision is one more than that of the sample's task.
 fn task_at(post_id: Str, closing: Closing? = none) -> Task {
-  Task { details: TaskDetails { title: "Cook", post_id }, author_id: "ann", closing, revision: 2 }
+  Task {
+    details: TaskDetails { title: "Cook", post_id },
+    author_id: id_of("ann"),
+    closing,
+    revision: 2,
+  }
 }
 
-fn closed_by(user_id: Str, outcome: Outcome) -> Closing {
-  Closing { outcome, user_id, at: Moment.epoch(), post_title: "" }
+fn closed_by(name: Str, outcome: Outcome) -> Closing {
+  Closing { outcome, user_id: id_of(name), at: Moment.epoch(), post_title: "" }
 }
 
 // Ann holds the top post, and has offered it to Di. Under it is "shelter", which Bo holds, and
@@ -62,24 +108,21 @@ fn sample_state() -> State {
 
 // Returns the name of the rule that this edit breaks, or "". It logs an entry for each post and
 // each task, as a mutation would for those that it changed.
-fn broken_by(user_id: Str, make_edit: fn(edit State)) -> Text {
-  broken_by_just(user_id, db => {
+fn broken_by(name: Str, make_edit: fn(edit State)) -> Text {
+  broken_by_just(name, db => {
     make_edit(edit db)
-    for id in db.posts.all().keys() {
-      db.log.insert("post {id}", logged_by(user_id, :staffing(id)))
-    }
+    for id in db.posts.all().keys() { db.log.insert("post {id}", logged_by(name, :staffing(id))) }
 
     for number in db.tasks.all().keys() {
-      db.log.insert("task {number}", logged_by(user_id, :task(number)))
+      db.log.insert("task {number}", logged_by(name, :task(number)))
     }
   })
 }
 
-// The same, with nothing added to the edit. Only Cora is a coordinator.
-fn broken_by_just(user_id: Str, make_edit: fn(edit State)) -> Text {
-  role = if user_id == "cora" { Role.coordinator } else { Role.responder }
+// The same, with nothing added to the edit.
+fn broken_by_just(name: Str, make_edit: fn(edit State)) -> Text {
   before = sample_state()
-  var after = copy before, tx = saved_state.fake_tx(user_id, Moment.epoch(), role.rank())
+  var after = copy before, tx = change_by(name)
   make_edit(edit after)
   first_broken(before, after, edit tx)
 }
@@ -90,16 +133,16 @@ fn first_broken(before: State, after: State, edit tx: Tx) -> Text {
 }
 
 test "only a coordinator can set someone else's name" {
-  expect broken_by(each("ann", "cora"), db => db.names.put("ann", "Ann")) == ""
-  expect broken_by("bo", db => db.names.put("ann", "Ann"))
+  expect broken_by(each("ann", "cora"), db => db.names.put(id_of("ann"), "Ann")) == ""
+  expect broken_by("bo", db => db.names.put(id_of("ann"), "Ann"))
     == "only a coordinator can set someone else's name"
 }
 
 test "a new name looks like no other" {
   name = each("Anne", "A nn\u{200b}", "\u{3164}")
   broken = broken_by("cora", db => {
-    db.names.put("ann", "Ann")
-    db.names.put("bo", name)
+    db.names.put(id_of("ann"), "Ann")
+    db.names.put(id_of("bo"), name)
   })
 
   expect broken == if name == "Anne" { "" } else { "a new name looks like no other" }
@@ -175,9 +218,9 @@ test "nobody is put in a post, and nobody seizes one" {
 
 // Di accepts the top post, Cy takes the kitchen, and Bo stays in the shelter.
 test "a holder's time in a post starts when they come to hold it, and isn't moved" {
-  (user_id, post_id) = each(("di", top_id), ("cy", "kitchen"), ("bo", "shelter"))
+  (name, post_id) = each(("di", top_id), ("cy", "kitchen"), ("bo", "shelter"))
   since = Moment.epoch() + 1h
-  expect broken_by(user_id, db => seat(edit db, post_id, Holder { ..held_by(user_id), since }))
+  expect broken_by(name, db => seat(edit db, post_id, Holder { ..held_by(name), since }))
     == "a holder's time in a post starts when they come to hold it"
 }
 
@@ -187,7 +230,7 @@ test "only its holder or a coordinator empties a post" {
     == "only its holder or a coordinator empties a post"
 }
 
-fn finished_by(user_id: Str) -> Task { task_at("kitchen", closed_by(user_id, :finished)) }
+fn finished_by(name: Str) -> Task { task_at("kitchen", closed_by(name, :finished)) }
 
 test "only whoever answers for a task finishes it" {
   expect broken_by("bo", db => db.tasks.put(1, finished_by("bo"))) == ""
@@ -220,7 +263,7 @@ test "a task's author is whoever added it" {
   reopener = each("cy", "cora")
   reopened = task_at("bridges")
   expect broken_by(reopener, db => db.tasks.put(2, reopened)) == ""
-  expect broken_by(reopener, db => db.tasks.put(2, Task { ..reopened, author_id: reopener }))
+  expect broken_by(reopener, db => db.tasks.put(2, Task { ..reopened, author_id: id_of(reopener) }))
     == rule
 }
 
@@ -346,7 +389,7 @@ test "a briefing belongs to the post that it's filed under" {
 test "an open offer has its briefing" {
   offered = Holder {
     ..held_by("bo"),
-    offer: Offer { id: "2", relief_id: "cy", at: Moment.epoch() },
+    offer: Offer { id: "2", relief_id: id_of("cy"), at: Moment.epoch() },
   }
 
   (post_id, id) = (each("shelter", "media"), each("2", "3"))
@@ -382,23 +425,20 @@ test "each change to a task is logged, under that task" {
   expect broken == if changed == logged { "" } else { "each change to a task is logged" }
 }
 
-// Returns the rule that Cora breaks by disabling a new account, which `give_post` has put on the
-// chart. As when she really does that, no post changes.
-fn broken_by_disabling(give_post: fn(edit State, Str)) -> Text {
-  var db = sample_state(), tx = saved_state.fake_tx("cora", Moment.epoch(), Role.coordinator.rank())
-  added = members.add_account(edit tx, "eve@example.com", members.no_password(), state.database)
-  id = added.to_member().id
-  give_post(edit db, id)
-  expect first_broken(db, db, edit tx) == ""
-
-  members.disable(edit tx, id, members.allowed_by_app(), state.database)
-  first_broken(db, db, edit tx)
+fn disable(edit tx: Tx, name: Str) {
+  members.disable(edit tx, id_of(name), members.allowed_by_app(), state.database)
 }
 
 test "nobody is disabled while they hold a post, or have one on offer to them" {
-  expect broken_by_disabling((_, _) => {}) == ""
-  expect broken_by_disabling((db, id) => seat(edit db, each(top_id, "kitchen"), held_by(id)))
-    == "nobody who holds a post is disabled"
-  expect broken_by_disabling((db, id) => seat(edit db, "shelter", offering("bo", id)))
-    == "no post is on offer to someone who is disabled"
+  (name, rule) = each(
+    ("cy", ""),
+    ("ann", "nobody who holds a post is disabled"),
+    ("bo", "nobody who holds a post is disabled"),
+    ("di", "no post is on offer to someone who is disabled"),
+  )
+
+  db = sample_state()
+  var tx = change_by("cora")
+  disable(edit tx, name)
+  expect first_broken(db, db, edit tx) == rule
 }
