@@ -442,3 +442,17 @@ test "nobody is disabled while they hold a post, or have one on offer to them" {
   disable(edit tx, name)
   expect first_broken(db, db, edit tx) == rule
 }
+
+// Ann and Bo hold posts, and Ann's is on offer to Di.
+test "nobody's account is removed, or loses its password, while they're a holder or a relief" {
+  (db, name) = (sample_state(), each("cy", "ann", "bo", "di"))
+  (id, permission) = (id_of(name), members.allowed_by_app())
+  var tx = change_by("cora")
+  if each(false, true) {
+    members.set_password(edit tx, id, members.no_password(), permission, state.database)
+  } else {
+    members.remove_account(edit tx, id, permission, state.database)
+  }
+
+  expect (first_broken(db, db, edit tx) == "") == (name == "cy")
+}
