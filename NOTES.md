@@ -12,7 +12,7 @@
 5. Only its holder or a coordinator can offer a post or empty it. An offer always has its briefing, and stays as it was made until they or its relief end it.
 6. Only whoever answers for a task can finish it. No task is ever deleted, gets another author, or is closed in someone else's name.
 7. Only a coordinator changes the chart, and every post on it leads up to the top post. Redrawing it changes no holder and no offer, and leaves no task without a post.
-8. Nobody's account is disabled while they hold a post.
+8. Every holder and relief has an account that works, so nobody who is disabled holds a post.
 9. A post's briefings are read only by whoever answers for it, the relief that it's on offer to, and coordinators.
 10. Nothing in the log is ever changed or removed. It has each change of holder or offer, and each change to a task, apart from its passing up from a removed post.
 11. Nobody is given a name, and no post a title, that differs from another's only in case, spacing, hidden characters or a letter's form, such as a wide one.
@@ -29,10 +29,11 @@
 ## Other rules
 - Whoever opens the center is the first holder of the top post. The center never closes.
 - A coordinator may offer a post on its holder's behalf, even to themselves, and the relief still has to accept. They may also stand someone down from any post but the top one.
-- A post is on offer to one relief at a time, who has to have an account that works. An offer needs a briefing, and doesn't expire.
+- A post is on offer to one relief at a time. An offer needs a briefing, and doesn't expire.
 - Once a briefing has been typed, Escape and Cancel ask before they discard it. No draft is kept, so a reload loses it. One that's filled in from an offer that ended is already saved, and only counts as typed once it's edited.
 - An offer ends if it's declined or withdrawn, if the post is emptied, or if the relief is disabled. Its briefing stays with the post.
 - If a post's open tasks change while its relief is reading the offer, they're asked to look again before they accept. That's when one is added, edited, moved, closed or reopened, but not when it only gets a note, or passes up from an empty post that's removed.
+- A holder's time in a post starts when they take it or accept it.
 - One person may hold several posts, so accepting one doesn't give up any other.
 - Whoever takes an empty post may read its briefings, and those of the empty posts that it covers. Both forms that take a briefing say who can read it.
 - Changing the order of the posts under one post isn't logged.

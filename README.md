@@ -18,6 +18,7 @@ Sign in at http://127.0.0.1:8081, and set your name under Your account. Open the
 **Proved for every change that the server can make** (src/rules.stet, src/state.stet and src/soundness.stet):
 - The top post is never emptied, removed or put under another, and every post leads up to it. Every task's post is on the chart.
 - Nobody is put in a post by someone else, and a held post only passes to the relief that it was on offer to.
+- A holder's time in a post starts when they come to hold it, and isn't moved.
 - Only its holder or a coordinator offers a post or empties it. An offer stays as it was made until they or its relief end it, and it always has its briefing.
 - Only a coordinator changes the chart. Once the center is open, adding, renaming, moving or removing a post changes no holder and no offer.
 - Only whoever answers for a task finishes it. Nobody changes one but that person, its author, whoever closed it or a coordinator, and none is deleted.
@@ -43,7 +44,7 @@ The proofs take the word of Stet's store and its sign-in.
 
 **True by the data's shape:** a post has room for one holder, so two people can't hold it at once.
 
-**Checked on every change,** which isn't saved otherwise: no holder's or relief's account is disabled, no post is given a title that looks like another's, and only a coordinator sets someone else's name.
+**Checked on every change,** which isn't saved otherwise: every holder and relief has an account that works, no post is given a title that looks like another's, and only a coordinator sets someone else's name.
 
 **Only tested:** everything on the page, each refusal and its wording, and what happens with races, lost replies, crashes and screens that are out of date. src/rules.tests breaks each rule on purpose. Generated charts and shifts are compared with plain models, which say what's allowed, whose list each task is on, each load, and who may read a briefing. test/large_center.py runs 200 posts and 3,000 tasks through the built server, and test/flooded_center.py hands over the top post after a responder has added all the tasks that they can. src/routes.tests checks that the screens' queries need little memory after a long history.
 

@@ -10,6 +10,7 @@ import server/compression
 import server/config
 import server/earlier_pages
 import server/http
+import server/members
 import server/private_rows
 import server/saved_state
 import ./access
@@ -34,6 +35,9 @@ claim never uses briefings.get except [
   offers.mine,
   post_page.get,
 ]
+
+// Posts, tasks and the log name accounts, so only one that's never been used is removed.
+claim never uses members.remove_account except [members.withdraw_invitation]
 
 fn main() {
   system.private_file_modes()  // so that this machine's other users can't read what it saves

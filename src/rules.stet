@@ -1,6 +1,7 @@
 // The rules that every change to the saved data has to follow, whichever mutation made it.
 // state.stet enforces each one, and has its name in plain words.
 import server/saved_state { Tx }
+import ./account
 import ./duties
 import ./entry { Subject }
 import ./labels
@@ -121,19 +122,19 @@ pub fn offers_stay_as_made(before: State, after: State) -> Bool {
   })
 }
 
-// Disabling an account changes no post, so these two rules look at them all.
-pub fn holders_are_enabled(after: State, tx: Tx) -> Bool {
+// Disabling or removing an account needn't change a post, so these two rules look at them all.
+pub fn holders_can_sign_in(after: State, tx: Tx) -> Bool {
   after.posts.all().values().all(post => {
     holder = post.holder else return true
-    is_enabled(tx, holder.user_id)
+    can_sign_in(tx, holder.user_id)
   })
 }
 
-pub fn reliefs_are_enabled(after: State, tx: Tx) -> Bool {
-  after.posts.all_by(it => it.relief).map(row => row.walk_key()).all(id => is_enabled(tx, id))
+pub fn reliefs_can_sign_in(after: State, tx: Tx) -> Bool {
+  after.posts.all_by(it => it.relief).map(row => row.walk_key()).all(id => can_sign_in(tx, id))
 }
 
-fn is_enabled(tx: Tx, user_id: Str) -> Bool { tx.members.get(user_id)?.disabled != true }
+fn can_sign_in(tx: Tx, user_id: Str) -> Bool { account.can_sign_in(tx.members.get(user_id)) }
 
 // ## Tasks
 

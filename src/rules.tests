@@ -429,30 +429,24 @@ fn disable(edit tx: Tx, name: Str) {
   members.disable(edit tx, id_of(name), members.allowed_by_app(), state.database)
 }
 
-test "nobody is disabled while they hold a post, or have one on offer to them" {
+type Loss = disabled | removed | password_cleared
+
+test "every holder and relief has an account that works" {
   (name, rule) = each(
     ("cy", ""),
-    ("ann", "nobody who holds a post is disabled"),
-    ("bo", "nobody who holds a post is disabled"),
-    ("di", "no post is on offer to someone who is disabled"),
+    ("ann", "every holder has an account that works"),
+    ("bo", "every holder has an account that works"),
+    ("di", "every relief has an account that works"),
   )
 
-  db = sample_state()
+  (db, id, permission) = (sample_state(), id_of(name), members.allowed_by_app())
   var tx = change_by("cora")
-  disable(edit tx, name)
-  expect first_broken(db, db, edit tx) == rule
-}
-
-// Ann and Bo hold posts, and Ann's is on offer to Di.
-test "nobody's account is removed, or loses its password, while they're a holder or a relief" {
-  (db, name) = (sample_state(), each("cy", "ann", "bo", "di"))
-  (id, permission) = (id_of(name), members.allowed_by_app())
-  var tx = change_by("cora")
-  if each(false, true) {
-    members.set_password(edit tx, id, members.no_password(), permission, state.database)
-  } else {
-    members.remove_account(edit tx, id, permission, state.database)
+  match Loss.all[each(0..3)] {
+    :disabled => disable(edit tx, name)
+    :removed => members.remove_account(edit tx, id, permission, state.database)
+    :password_cleared =>
+      members.set_password(edit tx, id, members.no_password(), permission, state.database)
   }
 
-  expect (first_broken(db, db, edit tx) == "") == (name == "cy")
+  expect first_broken(db, db, edit tx) == rule
 }

@@ -181,11 +181,8 @@ pub State is saved_state.Stored {
     }
 
     tx.guard_rule("a new title looks like no other", rules.titles_stand_apart(before, after))
-    tx.guard_rule("nobody who holds a post is disabled", rules.holders_are_enabled(after, tx))
-    tx.guard_rule(
-      "no post is on offer to someone who is disabled",
-      rules.reliefs_are_enabled(after, tx),
-    )
+    tx.guard_rule("every holder has an account that works", rules.holders_can_sign_in(after, tx))
+    tx.guard_rule("every relief has an account that works", rules.reliefs_can_sign_in(after, tx))
     tx.guard_rule(
       "only a coordinator can set someone else's name",
       rules.named_by_right(before, after, tx),

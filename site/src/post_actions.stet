@@ -160,7 +160,9 @@ view StepDownDialog(post: ChartPost, seen: Seen<Tenure>, on.close) {
 // The device may be shared, so it keeps no draft.
 view BriefingField(label: Str, ...textarea) {
   <div>
-    <label>{label} <textarea name="note" aria-describedby="readers" data-never-store="" ...></textarea></label>
+    <label>
+      {label} <textarea name="note" aria-describedby="readers" data-never-store="" ...></textarea>
+    </label>
     <small id="readers" class="muted">
       "Coordinators, and anyone who later holds, covers or is offered this post, can read this."
     </small>
@@ -168,11 +170,12 @@ view BriefingField(label: Str, ...textarea) {
 }
 
 fn may_discard(typed: Str) -> Bool {
-  typed.is_blank() or await dialog.confirm(
-    "Discard this briefing?",
-    detail: "It hasn't been sent, and no draft is kept.",
-    accept: "Discard",
-    decline: "Keep writing",
-    is_destructive: true,
-  )
+  typed.is_blank()
+    or await dialog.confirm(
+      "Discard this briefing?",
+      detail: "It hasn't been sent, and no draft is kept.",
+      accept: "Discard",
+      decline: "Keep writing",
+      is_destructive: true,
+    )
 }
