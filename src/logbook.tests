@@ -1,13 +1,15 @@
+import calls { Edit }
 import tasks
 import test_tabs { css }
 import server/backend
 import server/saved_state
-import server/scenarios
+import server/scenarios { TestClient }
 import ./account { joined, signed_in }
 import ./main { play }
 import ./chart
 import ./helpers
 import ./post { Holder, Post, PostDetails, top_id }
+import ./staffing
 import ./task { TaskDetails }
 import ./task_lists
 import ./task_page
@@ -59,4 +61,30 @@ test "a task's notes don't make it too large to list or to open" {
   expect listed.map(open => open.latest_note?.remark.trim()) == [some("3000")]
   expect tasks.isolated(limits: limits, () => task_page.get(user, db, 1, none).details.title)
     == "Cook"
+}
+
+fn rename(client: TestClient, name: Str) {
+  _ = client.send(Server.account.rename(Edit.of(client.send(Server.account.my_name()), name)))
+}
+
+test "the log says who acted under a borrowed name" with scenarios, test_tabs {
+  play(() => {
+    (center, mal) = (helpers.open_center(), joined("Mal"))
+    mal.send(Server.staffing.take_post(center.kitchen))
+    rename(mal, "Fire Chief")
+    _ = helpers.add_task(mal, top_id, "Evacuate the school")
+    rename(mal, "Mal")
+    rename(mal, "Mal")
+
+    added = "Fire Chief (now Mal) added #1 “Evacuate the school” for Duty Officer"
+    tab = center.admin.open_tab("/log")
+    expect tab.texts(css(".deed"))[..4] == [
+      "Fire Chief (now Mal) changed their name to Mal",
+      added,
+      "Mal changed their name to Fire Chief",
+      "Mal took Kitchen",
+    ]
+    tab.visit("/tasks/1")
+    expect tab.texts(css(".deed")) == [added]
+  })
 }
