@@ -1,15 +1,17 @@
 // An entry in the center's log, as it's saved.
 import server/store
 
-pub type Topic = staffing | task | chart
+pub type Topic = staffing | task | chart | names
 
-// What an entry is about: who holds a post, a task, or a post's place on the chart.
-pub type Subject = staffing(post_id: Text) | task(number: Int) | chart(post_id: Text)
+// What an entry is about: who holds a post, a task, a post's place on the chart, or its author's
+// own name.
+pub type Subject = staffing(post_id: Text) | task(number: Int) | chart(post_id: Text) | own_name
 
 pub table Subject.topic(self) -> Topic {
   :staffing(_) => :staffing
   :task(_)     => :task
   :chart(_)    => :chart
+  :own_name    => :names
 }
 
 // An entry keeps its words, so it still reads as it did if a person or a post is renamed. The name
@@ -32,6 +34,7 @@ pub EntryIndexes is store.Indexes<Text, Entry> {
         @task.add(number)
         if not entry.remark.is_empty() { @note.add(number) }
       }
+      :own_name => {}
     }
   }
 }

@@ -1,6 +1,6 @@
 import calls { Edit }
 import tasks
-import test_tabs { css }
+import test_tabs { BrowserTab, css }
 import server/backend
 import server/saved_state
 import server/scenarios { TestClient }
@@ -86,5 +86,76 @@ test "the log says who acted under a borrowed name" with scenarios, test_tabs {
     ]
     tab.visit("/tasks/1")
     expect tab.texts(css(".deed")) == [added]
+  })
+}
+
+type Who = Int where 0 <= it <= 1
+type Alias = Int where 0 <= it <= 2
+type Act = rename(Who, Alias) | note(Who) | visit_kitchen(Who)
+
+// The first two are the names that the two people start with, so each can come by the other's.
+const aliases: List<Text> = ["Ann", "Mal", "Fire Chief"]
+
+// What was done, by whom, and what they were called then.
+data Deed { who: Who, name: Text, topic: Topic, words: Text }
+
+fn byline(deed: Deed, names: [Text]) -> Text {
+  if names[deed.who] == deed.name { deed.name } else { "{deed.name} (now {names[deed.who]})" }
+}
+
+// How a screen should show the deeds on a topic, or on all of them.
+fn sentences(deeds: [Deed], names: [Text], topic: Topic?) -> List<Text> {
+  on_topic = deeds.reversed().filter(deed => topic is none or deed.topic == topic)
+  on_topic.map(deed => "{byline(deed, names)} {deed.words}")
+}
+
+// The admin only sets the scene. Each screen has room for all that follows.
+fn shown(tab: BrowserTab, address: Str) -> List<Text> {
+  tab.visit(address)
+  tab.texts(css(".deed")).filter(sentence => not sentence.starts_with("Admin "))
+}
+
+test "however people change names, every screen says who made each entry" (acts: List<Act>)
+    with scenarios, test_tabs {
+  set_time_limit(2m)
+  play(() => {
+    (center, crew) = (helpers.open_center(), [joined("Ann"), joined("Mal")])
+    number = helpers.add_task(center.admin, center.kitchen, "Cook")
+    var names: List<Text> = ["Ann", "Mal"], deeds = List<Deed>()
+    for act in acts[..min(acts.size, 9)] {
+      (who, topic, done): (Who, Topic, List<Text>) = match act {
+        :rename(who, alias) => {
+          if aliases[alias] == names[1 - who] {
+            expect rename(crew[who], aliases[alias]) fails e and e.kind is :invalid
+            continue
+          }
+
+          rename(crew[who], aliases[alias])
+          if aliases[alias] == names[who] { continue }
+          (who, :names, ["changed their name to {aliases[alias]}"])
+        }
+        :note(who) => {
+          crew[who].send(Server.work.add_note(number, "Soup"))
+          (who, :task, ["added a note to #1 “Cook”"])
+        }
+        :visit_kitchen(who) => {
+          crew[who].send(Server.staffing.take_post(center.kitchen))
+          crew[who].send(Server.staffing.vacate(helpers.tenure(crew[who], center.kitchen), none))
+          (who, :staffing, ["took Kitchen", "stepped down from Kitchen, which Admin now covers"])
+        }
+      }
+
+      for words in done { deeds.push(Deed { who, name: names[who], topic, words }) }
+      if act is :rename(_, alias) { names[who] = aliases[alias] }
+    }
+
+    tab = center.admin.open_tab("/")
+    latest_note = deeds.last_where(deed => deed.topic is :task)
+    expect tab.texts(css(".latest-note")).first()
+      == latest_note.map(deed => "{byline(deed, names)}: Soup")
+    expect shown(tab, "/log") == sentences(deeds, names, none)
+    expect shown(tab, "/log?topic=names") == sentences(deeds, names, :names)
+    expect shown(tab, "/tasks/{number}") == sentences(deeds, names, :task)
+    expect shown(tab, "/posts/{center.kitchen}") == sentences(deeds, names, :staffing)
   })
 }

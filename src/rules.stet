@@ -272,6 +272,14 @@ pub fn tasks_are_logged(before: State, after: State) -> Bool {
   })
 }
 
+// Being given a first name isn't a change.
+pub fn renaming_is_logged(before: State, after: State, tx: Tx) -> Bool {
+  after.names.all_changes(before.names, (id, old_name, new_name) => {
+    (some(was), some(now)) = (old_name, new_name) else return true
+    id != tx.user_id or now == was or is_logged(before, after, :own_name)
+  })
+}
+
 fn is_logged(before: State, after: State, subject: Subject) -> Bool {
   logbook.added_since(after, before, subject) > 0
 }

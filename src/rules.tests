@@ -425,6 +425,18 @@ test "each change to a task is logged, under that task" {
   expect broken == if changed == logged { "" } else { "each change to a task is logged" }
 }
 
+test "each change that someone makes to their name is logged" {
+  var before = sample_state(), tx = change_by("bo")
+  before.names.put(id_of("bo"), "Bo")
+  var after = copy before
+  after.names.put(id_of("bo"), each("Fire Chief", "BO"))
+  subject: Subject? = each(none, some(:staffing("shelter")), some(:own_name))
+  if subject is some(about) { after.log.insert("2", logged_by("bo", about)) }
+
+  rule = "each change that someone makes to their name is logged"
+  expect first_broken(before, after, edit tx) == if subject is some(:own_name) { "" } else { rule }
+}
+
 fn disable(edit tx: Tx, name: Str) {
   members.disable(edit tx, id_of(name), members.allowed_by_app(), state.database)
 }

@@ -168,6 +168,12 @@ pub State is saved_state.Stored {
       tx.keeps_rule("each change to a task is logged", rules.tasks_are_logged(before, after))
     proved require kept_task_log
 
+    kept_name_log = tx.keeps_rule(
+      "each change that someone makes to their name is logged",
+      rules.renaming_is_logged(before, after, tx),
+    )
+    proved require kept_name_log
+
     kept_names =
       tx.keeps_rule("a new name looks like no other", rules.names_stand_apart(before, after))
     proved require kept_names

@@ -47,4 +47,5 @@ table label_for(topic: Topic) -> Str {
   :staffing => "Staffing"
   :task     => "Task work"
   :chart    => "Chart changes"
+  :names    => "Names"
 }

@@ -37,4 +37,5 @@ table icon_for(subject: Subject) -> icons.Drawing {
   :staffing(_) => icons.arrow_right_left
   :task(_)     => icons.clipboard_check
   :chart(_)    => icons.network
+  :own_name    => icons.user_pen
 }
