@@ -2,7 +2,7 @@
 
 ## Open questions
 - **Should a coordinator be able to shut out someone who won't go?** An account can't be disabled while it holds a post (rule 8). Whoever has a stolen one can take a post again as soon as they're stood down, and can keep the top post by withdrawing each offer. Disabling could instead empty their posts in the same step, and give the top post to whoever disabled them.
-- **Should people choose their own names?** Here they do, a change isn't logged, and the log shows only the name that they had then. So someone can act as "Fire Chief", or as "Ann" with a Cyrillic A, and change back, and no screen says who it was. Names could instead be set only by coordinators, or each change could be logged.
+- **May a name end like "(now Ann)"?** Here it may, since people choose their names. While Mal is called "Fire Chief (now Ann)", their entries read as if they were Ann's, though the log's Names has the change. Such names could instead be refused.
 
 ## Rules that must always hold
 1. Every open task has exactly one person who answers for it: the holder of its post, or else the holder of the nearest filled post above.
@@ -14,7 +14,7 @@
 7. Only a coordinator changes the chart, and every post on it leads up to the top post. Redrawing it changes no holder and no offer, and leaves no task without a post.
 8. Every holder and relief has an account that works, so nobody who is disabled holds a post.
 9. A post's briefings are read only by whoever answers for it, the relief that it's on offer to, and coordinators.
-10. Nothing in the log is ever changed or removed. It has each change of holder or offer, and each change to a task, apart from its passing up from a removed post.
+10. Nothing in the log is ever changed or removed. It has each change of holder or offer, each change that someone makes to their name, and each change to a task, apart from its passing up from a removed post.
 11. Nobody is given a name, and no post a title, that differs from another's only in case, spacing, hidden characters or a letter's form, such as a wide one.
 12. No task is added or reopened while its author has 2,000 open ones.
 
@@ -46,3 +46,5 @@
 - Tasks are listed by priority, then by when they're due, and then oldest first.
 - A due time can't be set in the past, but an overdue task can still be edited. A closed one has to be reopened first.
 - A post's page shows its latest 20 briefings and 20 log entries, and a task's shows its history 50 entries at a time. The log keeps names and titles as they were at the time.
+- People choose their own names. A change is logged under the old name, and is listed under Names. Saving the same name logs nothing.
+- Wherever an entry is shown whose author now has another name, it has both, as in "Fire Chief (now Mal)". That includes a task's latest note in a list.

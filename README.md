@@ -13,6 +13,7 @@ Sign in at http://127.0.0.1:8081, and set your name under Your account. Open the
 
 ## Limits
 - Each person may have 2,000 open tasks that they added. Notes, briefings and closed tasks have no quota, so they can fill the server's memory.
+- Letters from other alphabets are allowed in names, even if they look the same. So "Ann" with a Cyrillic A can pass for Ann, and only the log of name changes says who that is.
 
 ## How sure the rules are
 **Proved for every change that the server can make** (src/rules.stet, src/state.stet and src/soundness.stet):
@@ -25,10 +26,11 @@ Sign in at http://127.0.0.1:8081, and set your name under Your account. Open the
 - A task's author is whoever added it, and it's closed in the name of whoever closed it. It then stays as it is until it's reopened, apart from passing up when its post is removed.
 - No task is added or reopened if that would give its author more than 2,000 open ones.
 - Each change of holder or offer is logged under its post, and each change to a task under that task, apart from that passing up.
+- Each change that someone makes to their own name is logged.
 - The log is only added to, under the account of whoever acted. A briefing stays as it was written for as long as its post does.
 - Nobody is given a name that src/labels.stet takes for someone else's. That it sees through case, spacing and hidden characters is only tested.
 
-Those say what can't happen. That an allowed change does happen is proved only of taking an empty post, and tested of the rest. What a log entry says, and that adding, editing, moving or removing a post is logged, is only tested. Data that another release saved is checked at the start, and the server won't run on a broken chart, a task with no post or an offer with no briefing.
+Those say what can't happen. That an allowed change does happen is proved only of taking an empty post, and tested of the rest. What a log entry says, that it shows its author's present name, and that adding, editing, moving or removing a post is logged, is only tested. Data that another release saved is checked at the start, and the server won't run on a broken chart, a task with no post or an offer with no briefing.
 
 **Proved of what people are sent,** on any such data:
 - Someone answers for every post: its holder, or else the holder of the nearest filled post above. Finding them always ends, and never panics (src/duties.stet).

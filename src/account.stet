@@ -1,12 +1,13 @@
 // Joining, signing in, and a user's own account.
 import calls { Edit }
 import error
-import server/backend { Password, Session, User }
+import server/backend { Password, Session, Tx, User }
 import server/members
 import ../share/joining { anyone_may_join }
 import ./access
 import ./account_mail
 import ./labels
+import ./logbook
 import ./roles { Role }
 import ./state { database, State }
 
@@ -16,7 +17,7 @@ pub fn name_of(db: State, user_id: Str) -> Text { db.names.get(user_id) else "" 
 
 // A relief is chosen by name, so no two people's may look the same. This fails with an Error,
 // and not a CallError, since that's all that the change which adds an account may fail with.
-pub fn set_name(edit db: State, user_id: Str, name: UserName) {
+pub fn set_name(edit db: State, edit tx: Tx, user_id: Str, name: UserName) {
   if db.names.get(user_id) == name { return }
   if not labels.is_legible(name) {
     fail error.bad_request("That name has hidden characters. Type it again without them.")
@@ -24,6 +25,11 @@ pub fn set_name(edit db: State, user_id: Str, name: UserName) {
 
   if is_name_taken(db, user_id, name) {
     fail error.bad_request("Someone else has that name. Add an initial or a department.")
+  }
+
+  // This comes first, so that the entry is under the name that they're giving up.
+  if user_id == tx.user_id and db.names.has(user_id) {
+    logbook.record(edit db, edit tx, :own_name, "changed their name to {name}")
   }
 
   db.names.put(user_id, name)
@@ -34,9 +40,9 @@ pub fn is_name_taken(db: State, user_id: Str, name: Str) -> Bool {
   db.names.all().to_list().any(((id, other)) => id != user_id and labels.key(other) == wanted)
 }
 
-export mutation rename(user: User, edit db: State, change: Edit<UserName>) -> UserName {
+export mutation rename(user: User, edit db: State, edit tx: Tx, change: Edit<UserName>) -> UserName {
   name = change.over(own_name(db, user))
-  set_name(edit db, user.id, name)
+  set_name(edit db, edit tx, user.id, name)
   name
 }
 
@@ -69,7 +75,7 @@ export mutation join(
   if not anyone_may_join { fail calls.forbidden("You need an invitation to join.") }
   account_mail.check_can_send()
   backend.sign_up_with_code(edit session, email, password, code, database, (draft, user) => {
-    set_name(edit draft.state, user.id, name)
+    set_name(edit draft.state, edit draft.tx, user.id, name)
   })
 }
 

@@ -4,7 +4,7 @@ import ./account
 import ./entry { Entry, Subject, Topic }
 import ./state { State }
 
-// Logs something that the caller has done to a post or a task.
+// Logs something that the caller has done to a post, a task or their own name.
 pub fn record(edit db: State, edit tx: Tx, subject: Subject, deed: Str, remark: Str = "") {
   name = account.name_of(db, tx.user_id)
   logged = Entry { at: tx.now, user_id: tx.user_id, name, subject, deed, remark }
@@ -16,6 +16,7 @@ pub fn added_since(db: State, was: State, subject: Subject) -> i128 {
   db.log.total_change(was.log, entry => if entry.subject == subject { 1 } else { 0 })
 }
 
+// If its author has since been renamed, `name` has both, as in "Fire Chief (now Mal)".
 pub data Line { key id: Text, at: Moment, name: Text, subject: Subject, deed: Text, remark: Text }
 
 // `next` is what to pass as `before` for the following page, if there is one.
@@ -23,9 +24,11 @@ pub data LogPage { lines: List<Line>, next: Text? }
 
 const page_size = 50
 
-fn line_for(id: Str, logged: Entry) -> Line {
-  Entry { at, name, subject, deed, remark, .. } = logged
-  Line { id, at, name, subject, deed, remark }
+fn line_for(db: State, id: Str, logged: Entry) -> Line {
+  Entry { at, user_id, name, subject, deed, remark } = logged
+  current = account.name_of(db, user_id)
+  both = if current == name { name } else { "{name} (now {current})" }
+  Line { id, at, name: both, subject, deed, remark }
 }
 
 // Gives the newest entries first, on one topic or on all of them.
@@ -35,9 +38,9 @@ export query page(_: User, db: State, topic: Topic?, before: Text?) -> LogPage {
     db.log
       .all_with_key(it => it.topic, chosen.name)
       .reversed()
-      .page(cursor, page_size, (id, logged) => some(line_for(id, logged)))
+      .page(cursor, page_size, (id, logged) => some(line_for(db, id, logged)))
   } else {
-    db.log.all().reversed().page(cursor, page_size, (id, logged) => some(line_for(id, logged)))
+    db.log.all().reversed().page(cursor, page_size, (id, logged) => some(line_for(db, id, logged)))
   }
 
   LogPage { lines: found.items, next: found.next }
@@ -48,17 +51,17 @@ pub fn about_task(db: State, number: Int, before: Text?) -> LogPage {
   found = db.log
     .all_with_key(it => it.task, number)
     .reversed()
-    .page(before else "", page_size, (id, logged) => some(line_for(id, logged)))
+    .page(before else "", page_size, (id, logged) => some(line_for(db, id, logged)))
   LogPage { lines: found.items, next: found.next }
 }
 
 pub fn latest_note(db: State, number: Int) -> Line? {
   newest = db.log.all_with_key(it => it.note, number).reversed().limit(1)
-  newest.map(row => line_for(row.key(), row.value())).pop()
+  newest.map(row => line_for(db, row.key(), row.value())).pop()
 }
 
 // The latest entries on who has held a post, and on its place in the chart.
 pub fn about_post(db: State, post_id: Str, limit: Int) -> List<Line> {
   newest = db.log.all_with_key(it => it.post, post_id).reversed().limit(limit)
-  newest.map(row => line_for(row.key(), row.value()))
+  newest.map(row => line_for(db, row.key(), row.value()))
 }

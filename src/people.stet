@@ -25,18 +25,18 @@ pub fn add_first_admin() {
     "ADMIN_PASSWORD",
     database,
     Role.admin.rank(),
-    (draft, admin) => name_admin(edit draft.state, admin.id),
+    (draft, admin) => name_admin(edit draft.state, edit draft.tx, admin.id),
   )
 }
 
-fn name_admin(edit db: State, id: Str) {
+fn name_admin(edit db: State, edit tx: Tx, id: Str) {
   var name = "Admin", number = 1
   while account.is_name_taken(db, id, name) {
     number += 1
     name = "Admin {number}"
   }
 
-  account.set_name(edit db, id, name)
+  account.set_name(edit db, edit tx, id, name)
 }
 
 pub data Account {
@@ -79,7 +79,7 @@ Invitation is backend.Change {
     if @role is not :responder { roles.check_at_least(staff.role, :admin) }
     member = password_reset.invite(edit tx, @email, members.as_staff(staff), database)
     members.set_role(edit tx, member.id, @role.rank(), members.as_staff(staff), database)
-    account.set_name(edit db, member.id, @name)
+    account.set_name(edit db, edit tx, member.id, @name)
   }
 }
 

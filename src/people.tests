@@ -127,7 +127,7 @@ test "people choose their own names, but not each other's" with scenarios, test_
     tab.type("Your name, as others see it", "Dana")
     tab.click("Change name")
     expect helpers.answerers(center.admin)[0] == "Dana"
-    expect last_logged(center.admin) == "Admin added Logistics under Duty Officer"
+    expect last_logged(center.admin) == "Admin (now Dana) changed their name to Dana"
     expect center.admin.send(Server.people.invite("Dana", "d@example.com", :responder)) fails e
       and e.kind is :invalid
   })
