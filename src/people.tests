@@ -1,15 +1,19 @@
 import calls { Edit }
 import tasks
-import test_tabs { open_tab }
+import test_tabs { BrowserTab, css, open_tab }
 import server/scenarios { TestClient, anonymous, checkpoint, kill, start }
 import ./account { mailed_code, signed_in }
-import ./helpers { last_logged, offer_to, open_center, tenure, waiting_terms }
+import ./helpers {
+  Center, add_task, last_logged, my_tasks, offer_to, open_center, tenure, waiting_terms,
+}
 import ./main { play }
 import ./people
 import ./reset
 import ./roles { Role }
 import ./staffing
 import ./offers
+import ./board
+import ./logbook
 
 // Returns someone whom the admin has invited, and their account's id.
 pub fn invited(name: Str, role: Role = :responder) -> (TestClient, Text) {
@@ -160,5 +164,118 @@ test "each admin whom the settings add has a name of their own" with scenarios {
 
     expect signed_in("third").send(Server.offers.reliefs()).map(relief => relief.name)
       == ["Admin", "Admin 2", "Admin 3"]
+  })
+}
+
+// ## Shutting out a stolen account
+
+type Theft { center: Center, co: TestClient, mal: TestClient, mal_id: Text }
+
+fn Theft.new() -> Theft {
+  (center, (co, _), (mal, mal_id)) = (open_center(), invited("Co", :coordinator), invited("Mal"))
+  Theft { center, co, mal, mal_id }
+}
+
+fn Theft.give_mal_the_top(self) {
+  offer_to(@center.admin, "top", @mal_id)
+  @mal.send(Server.handovers.accept(waiting_terms(@mal)))
+}
+
+fn choose_for_mal(tab: BrowserTab, item: Str) {
+  tab.click("Change mal@example.com")
+  tab.click(item)
+}
+
+// Who holds each post, in the chart's order.
+fn holders(client: TestClient) -> List<Text> {
+  client.send(Server.board.posts()).map(it => if it.tenure is none { "" } else { it.answerer.name })
+}
+
+// Newest first.
+fn whole_log(client: TestClient) -> List<Text> {
+  client.send(Server.logbook.page(none, none)).lines.map(line => "{line.name} {line.deed}")
+}
+
+fn is_signed_out(client: TestClient) -> Bool {
+  client.post_call(Server.account.my_name()).status() == 401
+}
+
+test "disabling someone empties their posts, even one that they took after the page asked"
+    with scenarios, test_tabs {
+  play(() => {
+    (Theft { center, co, mal, .. }, (ann, _), (bo, bo_id)) =
+      (Theft(), invited("Ann"), invited("Bo"))
+    mal.send(Server.staffing.take_post(center.operations))
+    mal.send(Server.staffing.take_post(center.kitchen))
+    ann.send(Server.staffing.take_post(center.shelter))
+    for i, id in [copy center.operations, copy center.kitchen, copy center.logistics] {
+      _ = add_task(co, id, "Task {i + 1}")
+    }
+
+    offer_to(mal, center.operations, bo_id)
+    (old_offer, tab) = (waiting_terms(bo), co.open_tab("/people"))
+    choose_for_mal(tab, "Disable")
+    expect tab.has_text(css("dialog"), "Operations and Kitchen will be left empty")
+    mal.send(Server.staffing.take_post(center.logistics))
+    tab.click("Disable Mal")
+
+    expect is_signed_out(mal) and holders(co) == ["Admin", "", "Ann", "", ""]
+    expect whole_log(co)[..3].sorted() == [
+      "Co stood Mal down from Kitchen, which Ann now covers",
+      "Co stood Mal down from Logistics, which Admin now covers",
+      "Co stood Mal down from Operations, which Admin now covers",
+    ]
+    expect my_tasks(center.admin) == ["Task 1", "Task 3"] and my_tasks(ann) == ["Task 2"]
+    expect bo.send(Server.offers.mine()).is_empty()
+    expect bo.send(Server.handovers.accept(old_offer)) fails e and e.kind is :forbidden
+
+    choose_for_mal(tab, "Enable")
+    expect holders(signed_in("Mal")) == ["Admin", "", "Ann", "", ""]
+  })
+}
+
+test "whoever disables the top post's holder accepts that post, with the tasks that it has by then"
+    with scenarios, test_tabs {
+  play(() => {
+    (theft, (bo, bo_id)) = (Theft(), invited("Bo"))
+    Theft { center, co, mal, .. } = theft
+    _ = add_task(co, "top", "Task 1")
+    theft.give_mal_the_top()
+    tab = co.open_tab("/people")
+    choose_for_mal(tab, "Disable")
+    _ = add_task(mal, center.kitchen, "Task 2")
+    offer_to(mal, "top", bo_id)
+    scenarios.wait(5s)
+    tab.click("Accept Duty Officer and disable Mal")
+
+    expect is_signed_out(mal) and holders(co) == ["Co", "", "", "", ""]
+    expect my_tasks(co) == ["Task 1", "Task 2"] and bo.send(Server.offers.mine()).is_empty()
+    expect last_logged(co) == "Co took over Duty Officer from Mal"
+  })
+}
+
+test "nothing changes if someone has come to hold the top post since the page asked"
+    with scenarios, test_tabs {
+  play(() => {
+    theft = Theft()
+    Theft { center, co, mal, .. } = theft
+    mal.send(Server.staffing.take_post(center.operations))
+    tab = co.open_tab("/people")
+    choose_for_mal(tab, "Disable")
+    expect tab.has_text(css("dialog"), "Operations will be left empty")
+    theft.give_mal_the_top()
+    scenarios.wait(5s)
+    expect not tab.has_text(css("dialog"), "Duty Officer")
+    log = whole_log(co)
+    tab.click("Disable Mal")
+
+    expect tab.has_text(css("body"), "Mal holds Duty Officer, so nothing was changed.")
+    expect holders(signed_in("Mal")) == ["Mal", "Mal", "", "", ""] and not is_signed_out(mal)
+    expect whole_log(co) == log
+
+    choose_for_mal(tab, "Disable")
+    tab.click("Accept Duty Officer and disable Mal")
+    expect holders(co) == ["Co", "", "", "", ""]
+    expect last_logged(co) == "Co stood Mal down from Operations, which Co now covers"
   })
 }
