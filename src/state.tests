@@ -2,6 +2,7 @@
 // whether each step is allowed, so a wrong refusal is caught as surely as a wrong change.
 import calls { CallError, Edit, Seen }
 import server/scenarios { TestClient, kill, start }
+import ./account { signed_in }
 import ./board { PostName }
 import ./chart
 import ./handovers
@@ -38,6 +39,7 @@ type Step =
   | rename(Which)
   | move(Which, Which)
   | remove(Which)
+  | disable(by: Who, whom: Who, accepts_top: Bool)  // They're then enabled, and sign in again.
   | restart
 
 // ## The model
@@ -82,6 +84,8 @@ fn Model.allows(self, step: Step) -> Bool {
     :reopen(who, job) => @tasks[job].closer is not none and @may_change(who, job)
     :move(which, above) =>
       not (@posts[which].is_gone or @posts[above].is_gone or @chain(above).has(which))
+    :disable(by, whom, accepts_top) =>
+      by == 0 and whom != 0 and (accepts_top or @posts[0].holder != whom)
     :restart => true
   }
 }
@@ -109,6 +113,14 @@ fn Model.apply(edit self, step: Step) {
 
       for edit task in @tasks {
         if task.post == which { task.post = heir }
+      }
+    }
+    :disable(by, whom, _) => {
+      for edit post in @posts {
+        if post.relief == whom { post.relief = none }
+        if post.holder == whom {
+          post = ModelPost { above: post.above, holder: if post.above is none { by } else { none } }
+        }
       }
     }
     :rename(_) | :restart => {}
@@ -151,8 +163,8 @@ fn Shift.title(self, which: Which) -> Text {
 }
 
 // Makes the step's call. Returns false if there's no holder or offer to make it about.
-fn Shift.send(self, step: Step) -> Bool fails CallError {
-  (admin, ids) = (@crew[0], @post_ids)
+fn Shift.send(edit self, step: Step) -> Bool fails CallError {
+  (admin, ids) = (copy @crew[0], @post_ids)
   match step {
     :fill(who, which) => @crew[who].send(Server.staffing.take_post(ids[which]))
     :vacate(_, which) | :offer(_, which, _) if @model.posts[which].holder is none => return false
@@ -187,6 +199,12 @@ fn Shift.send(self, step: Step) -> Bool fails CallError {
     :move(which, above) => admin.send(Server.chart.move(ids[which], ids[above], none))
     :remove(which) =>
       admin.send(Server.chart.remove(Seen.of(PostName { id: ids[which], title: @title(which) })))
+    :disable(by, whom, _) => {
+      @crew[by].send(Server.people.set_disabled(@user_ids[whom], true))
+      expect @crew[whom].send(Server.board.posts()) fails e and e.kind is :signed_out
+      admin.send(Server.people.set_disabled(@user_ids[whom], false))
+      @crew[whom] = signed_in(["admin", "Ann", "Bo"][whom])
+    }
     :restart => {
       kill()
       start([])
@@ -240,6 +258,18 @@ fn Shift.check_briefings(self, who: Who) {
 
 fn range(size: Int) -> List<Int> { List.filled_by(size, i => Int(i)) }
 
+fn Shift.play(edit self, step: Step) {
+  was_done = @send(step) catch e {
+    expect e.kind is :invalid | :forbidden | :not_found
+    false
+  }
+
+  expect was_done == @model.allows(step)
+  if was_done { @model.apply(step) }
+  @check_chart()
+  for who in 0..3 { @check_duties(who) }
+}
+
 fn play_shift(steps: [Step]) {
   // It starts busy, so that even a short list of steps has something to disturb.
   opening: List<Step> = [
@@ -249,19 +279,11 @@ fn play_shift(steps: [Step]) {
 
   play(() => {
     var shift = Shift()
-    for step in opening + steps {
-      was_done = shift.send(step) catch e {
-        expect e.kind is :invalid | :forbidden | :not_found
-        false
-      }
-
-      expect was_done == shift.model.allows(step)
-      if was_done { shift.model.apply(step) }
-      shift.check_chart()
-      for who in 0..3 { shift.check_duties(who) }
-    }
-
+    for step in opening + steps { shift.play(step) }
     for who in 0..3 { shift.check_briefings(who) }
+
+    // Whatever they've done, each responder can be shut out in one step.
+    for who in 1..3 { shift.play(:disable(0, who, true)) }
   })
 }
 
@@ -278,5 +300,7 @@ test "the server agrees with the model through a shift that has every kind of st
     :rename(2), :move(2, 4), :accept(2, 2), :decline(1, 0), :offer(0, 0, 2), :restart,
     :withdraw(0, 0), :cancel(2, 0), :reopen(2, 0), :vacate(2, 2), :cancel(2, 0),
     :move_task(1, 1, 2), :fill(1, 4), :remove(2), :finish(1, 1), :add_task(2, 3),
+    :offer(0, 0, 1), :accept(1, 0), :offer(1, 0, 2), :disable(2, 1, true), :disable(0, 1, false),
+    :disable(0, 2, true), :disable(0, 1, true),
   ])
 }
