@@ -1,14 +1,13 @@
 # Notes
 
 ## Open questions
-- **Should a coordinator be able to shut out someone who won't go?** An account can't be disabled while it holds a post (rule 8). Whoever has a stolen one can take a post again as soon as they're stood down, and can keep the top post by withdrawing each offer. Disabling could instead empty their posts in the same step, and give the top post to whoever disabled them.
 - **May a name end like "(now Ann)"?** Here it may, since people choose their names. While Mal is called "Fire Chief (now Ann)", their entries read as if they were Ann's, though the log's Names has the change. Such names could instead be refused.
 
 ## Rules that must always hold
 1. Every open task has exactly one person who answers for it: the holder of its post, or else the holder of the nearest filled post above.
 2. The top post is never empty, and can't be removed or put under another.
 3. Two people never hold one post at once.
-4. Nobody is put in a post by someone else. They take an empty one, or accept one that's on offer to them, and until then its holder keeps it.
+4. Nobody is put in a post by someone else. They take an empty one, or accept one that's on offer to them, and until then its holder keeps it. The only held post that passes without an offer is the top one, when someone disables its holder and accepts it.
 5. Only its holder or a coordinator can offer a post or empty it. An offer always has its briefing, and stays as it was made until they or its relief end it.
 6. Only whoever answers for a task can finish it. No task is ever deleted, gets another author, or is closed in someone else's name.
 7. Only a coordinator changes the chart, and every post on it leads up to the top post. Redrawing it changes no holder and no offer, and leaves no task without a post.
@@ -17,6 +16,7 @@
 10. Nothing in the log is ever changed or removed. It has each change of holder or offer, each change that someone makes to their name, and each change to a task, apart from its passing up from a removed post.
 11. Nobody is given a name, and no post a title, that differs from another's only in case, spacing, hidden characters or a letter's form, such as a wide one.
 12. No task is added or reopened while its author has 2,000 open ones.
+13. Nothing that someone does with posts, offers or tasks can keep them from being disabled.
 
 ### Who may see and do what
 | Person | Sees | Does |
@@ -32,6 +32,8 @@
 - A post is on offer to one relief at a time. An offer needs a briefing, and doesn't expire.
 - Once a briefing has been typed, Escape and Cancel ask before they discard it. No draft is kept, so a reload loses it. One that's filled in from an offer that ended is already saved, and only counts as typed once it's edited.
 - An offer ends if it's declined or withdrawn, if the post is emptied, or if the relief is disabled. Its briefing stays with the post.
+- Disabling someone asks first, and names their posts. In the same step, each post that they then hold below the top is emptied and logged as a stand-down. Enabling them gives no post back.
+- If they hold the top post by then, it goes to whoever disables them, and any offer of it ends. If that person wasn't asked to accept it, nothing changes. A change to its tasks doesn't make them look again.
 - If a post's open tasks change while its relief is reading the offer, they're asked to look again before they accept. That's when one is added, edited, moved, closed or reopened, but not when it only gets a note, or passes up from an empty post that's removed.
 - A holder's time in a post starts when they take it or accept it.
 - One person may hold several posts, so accepting one doesn't give up any other.

@@ -18,7 +18,7 @@ Sign in at http://127.0.0.1:8081, and set your name under Your account. Open the
 ## How sure the rules are
 **Proved for every change that the server can make** (src/rules.stet, src/state.stet and src/soundness.stet):
 - The top post is never emptied, removed or put under another, and every post leads up to it. Every task's post is on the chart.
-- Nobody is put in a post by someone else, and a held post only passes to the relief that it was on offer to.
+- Nobody is put in a post by someone else, and a held post only passes to the relief that it was on offer to. The one exception is the top post, which a coordinator can take from a holder who is disabled. That the holder is disabled is checked on every call.
 - A holder's time in a post starts when they come to hold it, and isn't moved.
 - Only its holder or a coordinator offers a post or empties it. An offer stays as it was made until they or its relief end it, and it always has its briefing.
 - Only a coordinator changes the chart. Once the center is open, adding, renaming, moving or removing a post changes no holder and no offer.
@@ -30,7 +30,7 @@ Sign in at http://127.0.0.1:8081, and set your name under Your account. Open the
 - The log is only added to, under the account of whoever acted. A briefing stays as it was written for as long as its post does.
 - Nobody is given a name that src/labels.stet takes for someone else's. That it sees through case, spacing and hidden characters is only tested.
 
-Those say what can't happen. That an allowed change does happen is proved only of taking an empty post, and tested of the rest. What a log entry says, that it shows its author's present name, and that adding, editing, moving or removing a post is logged, is only tested. Data that another release saved is checked at the start, and the server won't run on a broken chart, a task with no post or an offer with no briefing.
+Those say what can't happen. That an allowed change does happen is proved only of taking an empty post and of disabling someone, and tested of the rest. What a log entry says, that it shows its author's present name, and that adding, editing, moving or removing a post is logged, is only tested. Data that another release saved is checked at the start, and the server won't run on a broken chart, a task with no post or an offer with no briefing.
 
 **Proved of what people are sent,** on any such data:
 - Someone answers for every post: its holder, or else the holder of the nearest filled post above. Finding them always ends, and never panics (src/duties.stet).
@@ -39,6 +39,8 @@ Those say what can't happen. That an allowed change does happen is proved only o
 - A relief's list of offers finds each one's briefing (src/offers.stet). Their acceptance only goes through if it names the open tasks that come with the post, and none has been edited, closed or reopened since (src/handovers.stet). They then answer for each of those tasks, and no other task changes hands. That the page shows those same tasks is only tested.
 
 Apart from the first, those are about calls that return, and don't rule out a panic on the way.
+
+**Proved of disabling someone** (src/people.stet), for calls that return: if Stet's sign-in allows it, it's refused just when they hold the top post and the caller hasn't accepted that. Otherwise their other posts are emptied, the top one goes to the caller if they had it, and no other holder changes. Who may disable whom, and that the page only sends an acceptance that it asked for, are only tested.
 
 **Proved of briefings** (src/privacy.stet, src/access.stet and src/main.stet): one function opens them, and does so just for coordinators, whoever answers for the post, and the relief. What it gives anyone else doesn't depend on their words. Offering a post and stepping down save those words nowhere else, and put them in no refusal. That whole replies give nothing away is only tested, for a visitor, the holder of the post above, a former holder, and a relief whose offer has ended. Timing is neither proved nor tested.
 

@@ -116,7 +116,7 @@ test "once an offer has ended, a former holder or relief can't tell what its bri
 // List what a lower role may use after `except`, so that a route that's added later is refused too.
 const only_for_admins = """
   /_calls/people/* except /_calls/people/list /_calls/people/invite /_calls/people/withdraw
-  /_calls/people/set_disabled
+  /_calls/people/holdings /_calls/people/disable /_calls/people/enable
   """
 
 const for_members = """
@@ -137,7 +137,7 @@ fn set_up_users(name: Str) -> Customer {
   expect signed_out.post("/_calls/sign_out", "").status() == 204
   ((clerk, _), (leaver, leaver_id)) =
     (invited("clerk-{name}", :coordinator), invited("left-{name}", :coordinator))
-  admin.send(Server.people.set_disabled(leaver_id, true))
+  admin.send(Server.people.disable(leaver_id, false))
   work_a_shift(admin, user, name)
   Customer {
     people: [user],

@@ -40,7 +40,12 @@ pub fn is_name_taken(db: State, user_id: Str, name: Str) -> Bool {
   db.names.all().to_list().any(((id, other)) => id != user_id and labels.key(other) == wanted)
 }
 
-export mutation rename(user: User, edit db: State, edit tx: Tx, change: Edit<UserName>) -> UserName {
+export mutation rename(
+  user: User,
+  edit db: State,
+  edit tx: Tx,
+  change: Edit<UserName>,
+) -> UserName {
   name = change.over(own_name(db, user))
   set_name(edit db, edit tx, user.id, name)
   name

@@ -1,5 +1,6 @@
 // Who answers for what. This is never saved, but worked out from the chart whenever it's needed, so
 // it can't fall behind when a post is filled, emptied or moved.
+import ./outline { Placed }
 import ./post { Post, top_id }
 import ./soundness { Posts, is_sound, leads_to }
 import ./state { State }
@@ -89,6 +90,17 @@ pub fn answerer(db: State, post_id: Str) -> Text {
 
   on_chart(db, nearest_filled(db, post_id)).holder?.user_id
     else panic("a route ends at a filled post")
+}
+
+// The same for every post, by its id. This takes one pass down the chart, where asking `answerer`
+// about each would take one walk up it for each.
+pub fn answerers(db: State) -> Map<Text, Text> {
+  var found = Map<Text, Text>()
+  for Placed { id, post, .. } in outline.in_order(db) {
+    found[id] = post.holder?.user_id else found[post.parent_id else panic("the top post is filled")]
+  }
+
+  found
 }
 
 // The posts whose tasks come with this one: itself, and the empty ones whose duties reach it.

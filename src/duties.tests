@@ -58,6 +58,8 @@ test "every open task is carried by exactly one filled post, the nearest" (
   shown = board.chart_posts(db, "ann")
   expect shown.size == chart.size
 
+  expect answerers(db) == Map.of(shown, post => (post.id, post.answerer.id))
+
   var carried = List<Int>()
   for position, drawn in chart {
     post = shown.first_where(it => it.id == id_at(position)) else never

@@ -8,7 +8,7 @@ import ./briefings
 import ./duties { owed_by }
 import ./logbook
 import ./offers { Terms }
-import ./post { BriefingNote, Holder, Offer, Post }
+import ./post { BriefingNote, Holder, Offer, Post, top_id }
 import ./state { State }
 import ./task_lists { open_post }
 
@@ -116,22 +116,37 @@ export mutation withdraw(user: User, edit db: State, edit tx: Tx, post_id: Text,
   end_offer(edit db, edit tx, post_id, saved, holder)
 }
 
+// The only way for a held post to pass without an offer. The caller has just disabled its holder.
+pub fn take_over_top(edit db: State, edit tx: Tx, top: Post, holder_id: Str) {
+  if holder_id == tx.user_id or tx.members.get(holder_id)?.disabled != true {
+    panic("the top post is only taken from someone else, who has been disabled")
+  }
+
+  db.posts.put(top_id, Post { ..top, holder: Holder { user_id: tx.user_id, since: tx.now } })
+  deed = "took over {top.details.title} from {account.name_of(db, holder_id)}"
+  logbook.record(edit db, edit tx, :staffing(top_id), deed)
+}
+
 // For someone who can no longer sign in to answer them.
 pub fn withdraw_offers_to(edit db: State, edit tx: Tx, relief_id: Str) {
-  claim has_logged_each_post(db, old db)
+  claim succeeds and logbook.has_logged_each_post(db, old db)
+  claim has_same_tenures(db, old db)
 
   for post_id in db.posts.all_with_key(it => it.relief, relief_id).keys() {
-    invariant has_logged_each_post(db, old db)
+    invariant logbook.has_logged_each_post(db, old db)
+    invariant has_same_tenures(db, old db)
 
     saved = access.post(db, post_id)
     if saved.holder is some(holder) { end_offer(edit db, edit tx, post_id, saved, holder) }
   }
 }
 
-spec fn has_logged_each_post(db: State, was: State) -> Bool {
+spec fn has_same_tenures(db: State, was: State) -> Bool {
   every id: Text {
-    added = logbook.added_since(db, was, :staffing(id))
-    added > 0 or (added == 0 and identical(db.posts.row(id), was.posts.row(id)))
+    (now, before) = (db.posts.row(id), was.posts.row(id))
+    (now is none) == (before is none)
+      and now?.holder?.user_id == before?.holder?.user_id
+      and now?.holder?.since == before?.holder?.since
   }
 }
 

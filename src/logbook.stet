@@ -16,6 +16,14 @@ pub fn added_since(db: State, was: State, subject: Subject) -> i128 {
   db.log.total_change(was.log, entry => if entry.subject == subject { 1 } else { 0 })
 }
 
+// Whether each post that has changed since `was` has a new entry about its staffing.
+pub spec fn has_logged_each_post(db: State, was: State) -> Bool {
+  every id: Text {
+    added = added_since(db, was, :staffing(id))
+    added > 0 or (added == 0 and identical(db.posts.row(id), was.posts.row(id)))
+  }
+}
+
 // If its author has since been renamed, `name` has both, as in "Fire Chief (now Mal)".
 pub data Line { key id: Text, at: Moment, name: Text, subject: Subject, deed: Text, remark: Text }
 

@@ -13,8 +13,11 @@ import ./account
 import ./account { UserName }
 import ./account_mail
 import ./handovers
+import ./outline
+import ./post { top_id }
 import ./roles
 import ./roles { Role }
+import ./staffing
 import ./state { database, State }
 
 // If the role went to whoever joined first, a stranger could take over a new server. A new
@@ -94,28 +97,61 @@ export mutation set_role(staff: Staff, edit _db: State, edit tx: Tx, id: Text, r
   members.set_role(edit tx, id, role.rank(), members.as_staff(staff), database)
 }
 
-// For someone who has left. They're signed out and can't sign in, and their rows stay.
-export mutation set_disabled(
-  staff: Staff,
-  edit db: State,
-  edit tx: Tx,
-  id: Text,
-  is_disabled: Bool,
-) {
-  if is_disabled {
-    members.disable(edit tx, id, members.as_staff(staff), database)
-    check_holds_no_post(db, id)
-    handovers.withdraw_offers_to(edit db, edit tx, id)
-  } else {
-    members.enable(edit tx, id, members.as_staff(staff), database)
+// The titles of the posts that someone holds, in the chart's order.
+pub data Holdings { top: Text?, below: List<Text> }
+
+export query holdings(_: Staff, db: State, id: Text) -> Holdings {
+  var found = Holdings { top: none, below: [] }
+  for placed in outline.in_order(db) {
+    if placed.post.holder?.user_id != id { continue }
+    title = placed.post.details.title
+    if placed.id == top_id { found.top = title } else { found.below.push(title) }
   }
+
+  found
 }
 
-// Otherwise that post's tasks would belong to someone who can't see them.
-fn check_holds_no_post(db: State, id: Str) {
-  if db.posts.all().values().first_where(post => post.holder?.user_id == id) is some(held) {
-    fail calls.invalid(
-      "{account.name_of(db, id)} holds {held.details.title}. Stand them down, or find a relief, first."
-    )
+// For someone who has left, or whose account was stolen. They're signed out and can't sign in, and
+// their rows stay. This takes no `Seen`, since a thief could then keep it from ever going through.
+// `accepts_top` is whether the caller agrees to hold the top post, should this person have it.
+export mutation disable(staff: Staff, edit db: State, edit tx: Tx, id: Text, accepts_top: Bool) {
+  // Once the account can be disabled, only a top post that isn't accepted stands in the way.
+  claim if members.disable returned _ {
+    succeeds == (accepts_top or (old db.posts).row(top_id)?.holder?.user_id != id)
   }
+
+  // The caller only comes to hold the top post, and only by accepting it. Other holders stay.
+  claim if succeeds {
+    every post_id: Text {
+      was = (old db.posts).row(post_id)?.holder?.user_id
+      now = db.posts.row(post_id)?.holder?.user_id
+      if was != id {
+        now == was
+      } else if post_id == top_id {
+        accepts_top and now == tx.user_id
+      } else {
+        now is none
+      }
+    }
+  }
+
+  tx.allow_when_full()  // Notes have no quota, so a thief may have filled the server.
+  members.disable(edit tx, id, members.as_staff(staff), database)
+  if db.posts.get(top_id) is some(top) and top.holder?.user_id == id {
+    if not accepts_top {
+      name = account.name_of(db, id)
+      fail calls.invalid(
+        "{name} holds {top.details.title}, so nothing was changed. Try again, and accept that post."
+      )
+    }
+
+    handovers.take_over_top(edit db, edit tx, top, id)
+  }
+
+  staffing.stand_down_everywhere(edit db, edit tx, id)
+  handovers.withdraw_offers_to(edit db, edit tx, id)
+}
+
+export mutation enable(staff: Staff, edit _db: State, edit tx: Tx, id: Text) {
+  members.enable(edit tx, id, members.as_staff(staff), database)
 }

@@ -47,6 +47,7 @@ test "an admin invites someone as staff, demotes them, and disables them"
     expect ann.send(Server.people.list()) fails e and e.kind is :forbidden
     office.click("Change ann@example.com")
     office.click("Disable")
+    office.click("Disable ann")
     expect ann.send(Server.people.list()) fails e and e.kind is :signed_out
   })
 }
@@ -57,7 +58,7 @@ test "staff can't give a role, or change their equals or an admin" with scenario
     inviting = Server.people.invite("cy", "cy@example.com", :coordinator)
     expect ann.send(inviting) fails e and e.kind is :forbidden
     for person in ann.send(Server.people.list()) {
-      expect ann.send(Server.people.set_disabled(person.id, true)) fails e and e.kind is :forbidden
+      expect ann.send(Server.people.disable(person.id, false)) fails e and e.kind is :forbidden
     }
   })
 }
@@ -65,50 +66,46 @@ test "staff can't give a role, or change their equals or an admin" with scenario
 test "an admin can disable another, even the first, but not themselves" with scenarios {
   play(() => {
     ((ann, ann_id), first) = (invited("ann", :admin), signed_in("admin"))
-    ann.send(Server.people.set_disabled(id_of(ann, "admin"), true))
+    ann.send(Server.people.disable(id_of(ann, "admin"), false))
     expect first.send(Server.people.list()) fails e and e.kind is :signed_out
-    expect ann.send(Server.people.set_disabled(ann_id, true)) fails e and e.kind is :forbidden
+    expect ann.send(Server.people.disable(ann_id, false)) fails e and e.kind is :forbidden
   })
 }
 
-test "a holder can't be disabled, and disabling a relief withdraws their offer" with scenarios {
+test "disabling a relief withdraws their offer" with scenarios {
   play(() => {
-    (center, (ann, ann_id), (_, bo_id)) = (open_center(), invited("Ann"), invited("Bo"))
+    (center, (ann, _), (_, bo_id)) = (open_center(), invited("Ann"), invited("Bo"))
     ann.send(Server.staffing.take_post(center.shelter))
     offer_to(ann, center.shelter, bo_id)
-    disabling_ann = Server.people.set_disabled(ann_id, true)
-    expect center.admin.send(disabling_ann) fails e
-      and e.message == "Ann holds Shelter Lead. Stand them down, or find a relief, first."
-
-    center.admin.send(Server.people.set_disabled(bo_id, true))
+    center.admin.send(Server.people.disable(bo_id, false))
     expect last_logged(ann) == "Admin withdrew the offer of Shelter Lead"
     expect ann.send(Server.offers.reliefs()).map(relief => relief.name) == ["Admin", "Ann"]
     expect offer_to(ann, center.shelter, bo_id) fails e
       and e.message.starts_with("That person can't sign in")
-
-    center.admin.send(Server.staffing.vacate(tenure(ann, center.shelter), none))
-    center.admin.send(disabling_ann)
   })
 }
 
-test "if someone is disabled as they take or accept a post, just one of those happens"
+test "someone who is disabled as they take or accept a post is never left holding it"
     with scenarios {
   play(() => {
     (center, (ann, ann_id)) = (open_center(), invited("Ann"))
     offer_to(center.admin, "top", ann_id)
     (seen, is_accepting, arriver) = (waiting_terms(ann), each(false, true), each(0, 1))
+    accepts_top = each(false, true)
     replies = tasks.map_index(2, i => if i != arriver {
-      center.admin.post_call(Server.people.set_disabled(ann_id, true))
+      center.admin.post_call(Server.people.disable(ann_id, accepts_top))
     } else if is_accepting {
       ann.post_call(Server.handovers.accept(seen))
     } else {
       ann.post_call(Server.staffing.take_post(center.shelter))
     })
 
-    has_arrived = helpers.answerers(center.admin)[2] == "Ann"
+    has_arrived = whole_log(center.admin).any(sentence => sentence.starts_with("Ann "))
+    is_refused = has_arrived and is_accepting and not accepts_top
     expect replies[arriver].status() == if has_arrived { 200 } else { 401 }
-    expect replies[1 - arriver].status() == if has_arrived { 400 } else { 200 }
-    expect replies[1 - arriver].contains("Ann holds") == has_arrived
+    expect replies[1 - arriver].status() == if is_refused { 400 } else { 200 }
+    expect holders(center.admin) == [if is_refused { "Ann" } else { "Admin" }, "", "", "", ""]
+    expect is_signed_out(ann) == not is_refused
   })
 }
 
@@ -277,5 +274,81 @@ test "nothing changes if someone has come to hold the top post since the page as
     tab.click("Accept Duty Officer and disable Mal")
     expect holders(co) == ["Co", "", "", "", ""]
     expect last_logged(co) == "Co stood Mal down from Operations, which Co now covers"
+  })
+}
+
+test "holding a post doesn't change who may disable whom" with scenarios {
+  play(() => {
+    (Theft { center, co, mal, mal_id }, (ann, _)) = (Theft(), invited("Ann"))
+    mal.send(Server.staffing.take_post(center.operations))
+    log = whole_log(co)
+    for (client, id) in [(copy co, id_of(co, "admin")), (ann, mal_id)] {
+      expect client.send(Server.people.disable(id, true)) fails e and e.kind is :forbidden
+      expect holders(co) == ["Admin", "Mal", "", "", ""] and whole_log(co) == log
+    }
+  })
+}
+
+test "nobody is disabled, or given the top post, if the question is declined"
+    with scenarios, test_tabs {
+  play(() => {
+    theft = Theft()
+    theft.give_mal_the_top()
+    tab = theft.co.open_tab("/people")
+    choose_for_mal(tab, "Disable")
+    if each(false, true) { tab.click("Cancel") } else { tab.press("escape") }
+    expect holders(theft.mal) == ["Mal", "", "", "", ""]
+  })
+}
+
+test "the top post stays with whoever it was handed to after the page asked" with scenarios {
+  play(() => {
+    (theft, (bo, bo_id)) = (Theft(), invited("Bo"))
+    theft.give_mal_the_top()
+    offer_to(theft.mal, "top", bo_id)
+    bo.send(Server.handovers.accept(waiting_terms(bo)))
+    theft.co.send(Server.people.disable(theft.mal_id, true))
+    expect is_signed_out(theft.mal) and holders(bo) == ["Bo", "", "", "", ""]
+  })
+}
+
+test "if two admins disable each other at once, the one who is left holds the top post"
+    with scenarios {
+  play(() => {
+    (first, (mal, mal_id)) = (open_center().admin, invited("Mal", :admin))
+    (admins, targets, lead) = ([copy first, mal], [mal_id, id_of(first, "admin")], each(0, 1))
+    replies = tasks.map_index(2, i => {
+      who = (i + lead) % 2
+      admins[who].post_call(Server.people.disable(targets[who], true))
+    })
+
+    expect replies.map(reply => reply.status()).sorted() == [200, 401]
+    left = if is_signed_out(first) { 1 } else { 0 }
+    expect holders(admins[left]) == [["Admin", "Mal"][left], "", "", "", ""]
+  })
+}
+
+test "disabling happens whole and once, even if the server crashes or its disk fails"
+    with scenarios {
+  set_time_limit(2m)
+  play(() => {
+    theft = Theft()
+    Theft { center, co, mal, mal_id } = theft
+    theft.give_mal_the_top()
+    mal.send(Server.staffing.take_post(center.kitchen))
+    log = whole_log(co)
+
+    (disabling, same_call) =
+      (Server.people.disable(mal_id, true), co.with_header("idempotency-key", "k1"))
+    _ = simulate(() => same_call.post_call(disabling))
+    expect holders(co)
+      == if is_signed_out(mal) { ["Co", "", "", "", ""] } else { ["Mal", "", "", "Mal", ""] }
+
+    same_call.send(disabling)
+    expect whole_log(co)
+      == [
+        "Co stood Mal down from Kitchen, which Co now covers",
+        "Co took over Duty Officer from Mal",
+      ] + log
   })
 }

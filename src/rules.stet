@@ -70,11 +70,15 @@ fn leads_to_top(db: State, id: Str, post: Post) -> Bool {
 // ## Holders
 
 pub fn filled_by_consent(before: State, after: State, tx: Tx) -> Bool {
-  after.posts.all_changes(before.posts, (_, old_post, new_post) => {
+  after.posts.all_changes(before.posts, (id, old_post, new_post) => {
     arriving = new_post?.holder else return true
     leaving = old_post?.holder else return arriving.user_id == tx.user_id
     arriving.user_id == leaving.user_id
       or (arriving.user_id == tx.user_id and leaving.offer?.relief_id == tx.user_id)
+      or (arriving.user_id == tx.user_id
+        and id == top_id
+        and is_coordinator(tx)
+        and tx.members.get(leaving.user_id)?.disabled == true)
   })
 }
 

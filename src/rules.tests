@@ -441,6 +441,26 @@ fn disable(edit tx: Tx, name: Str) {
   members.disable(edit tx, id_of(name), members.allowed_by_app(), state.database)
 }
 
+// Returns the rule that's broken if someone disables a post's holder, and puts `heir` in it.
+fn broken_by_takeover(name: Str, disabled: Str, post_id: Str, heir: Str) -> Text {
+  var after = sample_state(), tx = change_by(name)
+  before = copy after
+  disable(edit tx, disabled)
+  seat(edit after, post_id, held_by(heir))
+  after.log.insert("2", logged_by(name, :staffing(post_id)))
+  first_broken(before, after, edit tx)
+}
+
+test "only the top post passes without an offer, and only to whoever disables its holder" {
+  expect broken_by_takeover("cora", "ann", top_id, "cora") == ""
+
+  rule = "a post is only filled by someone who takes it or accepts it"
+  expect broken_by_takeover("cora", "cy", top_id, "cora") == rule
+  expect broken_by_takeover("cora", "ann", top_id, each("cy", "di")) == rule
+  expect broken_by_takeover("cy", "ann", top_id, "cy") == rule
+  expect broken_by_takeover("cora", "bo", "shelter", "cora") == rule
+}
+
 type Loss = disabled | removed | password_cleared
 
 test "every holder and relief has an account that works" {

@@ -44,13 +44,62 @@ export mutation vacate(
 
   db.posts.put(id, Post { ..saved, holder: none })
   if note is some(written) { _ = briefings.leave(edit db, edit tx, id, none, written) }
+  log_emptying(edit db, edit tx, id, holder.user_id, duties.answerer(db, id))
+}
 
-  deed = if holder.user_id == user.id {
-    "stepped down from {title}"
-  } else {
-    "stood {account.name_of(db, holder.user_id)} down from {title}"
+// Empties each post that someone holds below the top.
+pub fn stand_down_everywhere(edit db: State, edit tx: Tx, holder_id: Str) {
+  claim logbook.has_logged_each_post(db, old db)
+  claim every id: Text {
+    was_theirs = id != top_id and (old db.posts).row(id)?.holder?.user_id == holder_id
+    is_emptied_if(was_theirs, (old db.posts).row(id), db.posts.row(id))
   }
 
-  cover = account.name_of(db, duties.answerer(db, id))
+  held = db.posts.all().keys().filter(id => {
+    id != top_id and db.posts.get(id)?.holder?.user_id == holder_id
+  })
+
+  prove every id: Text {
+    held.has(id) == (id != top_id and db.posts.row(id)?.holder?.user_id == holder_id)
+  }
+
+  for _done, id in held {
+    invariant every other: Text {
+      is_emptied_if(held[.._done].has(other), (old db.posts).row(other), db.posts.row(other))
+    }
+
+    _ = db.posts.update(id, post => { post.holder = none })
+  }
+
+  // Who covers each one is only known once they're all empty.
+  covers = duties.answerers(db)
+  for _done, id in held {
+    invariant every other: Text {
+      added = logbook.added_since(db, old db, :staffing(other))
+      added > 0 or (added == 0 and not held[.._done].has(other))
+    }
+
+    log_emptying(edit db, edit tx, id, holder_id, covers[id])
+  }
+}
+
+// Whether all that has happened to a post is that it was emptied, if it was meant to be.
+spec fn is_emptied_if(is_meant: Bool, before: Post?, after: Post?) -> Bool {
+  if is_meant and before is some(was) {
+    after is some(now) and identical(now, Post { ..was, holder: none })
+  } else {
+    identical(after, before)
+  }
+}
+
+fn log_emptying(edit db: State, edit tx: Tx, id: Str, holder_id: Str, cover_id: Str) {
+  title = db.posts.get(id)?.details.title else panic("an emptied post is on the chart")
+  deed = if holder_id == tx.user_id {
+    "stepped down from {title}"
+  } else {
+    "stood {account.name_of(db, holder_id)} down from {title}"
+  }
+
+  cover = account.name_of(db, cover_id)
   logbook.record(edit db, edit tx, :staffing(id), "{deed}, which {cover} now covers")
 }

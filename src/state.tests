@@ -199,10 +199,10 @@ fn Shift.send(edit self, step: Step) -> Bool fails CallError {
     :move(which, above) => admin.send(Server.chart.move(ids[which], ids[above], none))
     :remove(which) =>
       admin.send(Server.chart.remove(Seen.of(PostName { id: ids[which], title: @title(which) })))
-    :disable(by, whom, _) => {
-      @crew[by].send(Server.people.set_disabled(@user_ids[whom], true))
+    :disable(by, whom, accepts_top) => {
+      @crew[by].send(Server.people.disable(@user_ids[whom], accepts_top))
       expect @crew[whom].send(Server.board.posts()) fails e and e.kind is :signed_out
-      admin.send(Server.people.set_disabled(@user_ids[whom], false))
+      admin.send(Server.people.enable(@user_ids[whom]))
       @crew[whom] = signed_in(["admin", "Ann", "Bo"][whom])
     }
     :restart => {

@@ -2,12 +2,14 @@
 // page.
 import avatar { Avatar }
 import icons { Icon }
+import locale
 import extra/data_table
 import extra/data_table { DataTable }
+import widgets/dialog
 import widgets/menus
 import widgets/toasts
 import ../../src/account
-import ../../src/people { Account }
+import ../../src/people { Account, Holdings }
 import ../../src/roles { Role }
 import ./layout { Field }
 import ./shell { Shell }
@@ -65,15 +67,50 @@ view ChangeMenu(person: Account, is_admin: Bool) {
         "Make {role.name}"
       </menus.MenuItem>
     }
-    <menus.MenuItem on.click={await Server.people.set_disabled(person.id, not person.is_disabled)}>
-      if person.is_disabled { "Enable" } else { "Disable" }
-    </menus.MenuItem>
+    if person.is_disabled {
+      <menus.MenuItem on.click={await Server.people.enable(person.id)}>"Enable"</menus.MenuItem>
+    } else {
+      <menus.MenuItem on.click={disable(person)}>"Disable"</menus.MenuItem>
+    }
     if person.is_invited {
       <menus.MenuItem on.click={await Server.people.withdraw(person.id)}>
         "Withdraw the invitation"
       </menus.MenuItem>
     }
   </menus.Menu>
+}
+
+// The question stays as it was asked, whatever they do meanwhile. This is outside the row's view,
+// since they could move that off the table's page by changing their name.
+action disable(person: Account) {
+  skip if running
+
+  held = await Server.people.holdings(person.id)
+  if await dialog.confirm(
+    "Disable {person.name}?",
+    detail: consequences(held),
+    accept: if held.top is some(top) {
+      "Accept {top} and disable {person.name}"
+    } else {
+      "Disable {person.name}"
+    },
+    is_destructive: true,
+  ) {
+    await Server.people.disable(person.id, held.top is not none)
+  }
+}
+
+fn consequences(held: Holdings) -> Text {
+  var said = "They'll be signed out, and can't sign in until they're enabled."
+  if held.top is some(top) {
+    said.add(" They hold {top}, which can't be empty, so you have to accept it and its tasks.")
+  }
+
+  if not held.below.is_empty() {
+    said.add(" {locale.list(held.below)} will be left empty, and any tasks will pass up.")
+  }
+
+  said
 }
 
 view InviteForm(is_admin: Bool) {
