@@ -352,3 +352,18 @@ test "disabling happens whole and once, even if the server crashes or its disk f
       ] + log
   })
 }
+
+// A list of offers can take longer than a request may, if there are thousands.
+test "someone can be disabled while the list of offers can't be fetched" with scenarios, test_tabs {
+  play(() => {
+    Theft { center, co, mal, .. } = Theft()
+    mal.send(Server.staffing.take_post(center.kitchen))
+    offer_to(mal, center.kitchen, id_of(co, "Co"))
+    tab = co.open_tab("/account")
+    tab.set_network(:lost_request(1_000), only: "/_calls/offers/mine", optional: true)
+    tab.visit("/people")
+    choose_for_mal(tab, "Disable")
+    tab.click("Disable Mal")
+    expect is_signed_out(mal)
+  })
+}
