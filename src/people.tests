@@ -14,6 +14,7 @@ import ./staffing
 import ./offers
 import ./board
 import ./logbook
+import ./work
 
 // Returns someone whom the admin has invited, and their account's id.
 pub fn invited(name: Str, role: Role = :responder) -> (TestClient, Text) {
@@ -365,5 +366,37 @@ test "someone can be disabled while the list of offers can't be fetched" with sc
     choose_for_mal(tab, "Disable")
     tab.click("Disable Mal")
     expect is_signed_out(mal)
+  })
+}
+
+// Mal holds this many new posts, and has offered each to Co with a task and a note on it.
+fn Theft.pile_up(self, posts: Int) {
+  for count in 0..posts {
+    id = helpers.add_post(@center.admin, @center.kitchen, "Post {count}")
+    @mal.send(Server.staffing.take_post(id))
+    @mal.send(Server.work.add_note(add_task(@mal, id, "Work"), "Done soon"))
+    offer_to(@mal, id, id_of(@co, "Co"))
+  }
+}
+
+// How much the page is sent when it opens People.
+fn bytes_for_people(client: TestClient) -> Int {
+  tab = client.open_tab("/account")
+  earlier = tab.received_text().size
+  tab.visit("/people")
+  received = tab.received_text().size - earlier
+  tab.close()
+  received
+}
+
+test "what People needs doesn't grow with anyone's posts, offers or tasks"
+    with scenarios, test_tabs {
+  play(() => {
+    theft = Theft()
+    theft.mal.send(Server.staffing.take_post(theft.center.kitchen))
+    offer_to(theft.mal, theft.center.kitchen, id_of(theft.co, "Co"))
+    at_first = bytes_for_people(theft.co)
+    theft.pile_up(each(1, 20))
+    expect bytes_for_people(theft.co) == at_first
   })
 }
