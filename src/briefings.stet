@@ -41,7 +41,7 @@ pub data ShownBriefing {
 
 // Returns none to someone who may not read the post's briefings.
 pub fn get(db: State, user: User, post_id: Str, id: Str) -> ShownBriefing? {
-  // A relief can always read the offer's briefing, which every one of their screens asks for.
+  // A relief can always read the offer's briefing, which their first screen asks for.
   claim if are_in_place(db)
       and db.posts.row(post_id)?.holder?.offer is some(offer)
       and offer.id == id

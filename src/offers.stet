@@ -40,7 +40,7 @@ pub data WaitingOffer {
 }
 
 export query mine(user: User, db: State) -> List<WaitingOffer> {
-  // Every screen waits for this query, so no data that can be saved may reach the panic below.
+  // My duties waits for this query, so no data that can be saved may reach the panic below.
   claim if briefings.are_in_place(db) { briefings.get never returned none }
 
   var waiting = List<WaitingOffer>()
@@ -58,6 +58,13 @@ export query mine(user: User, db: State) -> List<WaitingOffer> {
   }
 
   waiting
+}
+
+// For the banner on every screen. It reads just one post, so that no number of offers can keep a
+// coordinator from getting to People.
+export query first_title(user: User, db: State) -> Text? {
+  first = db.posts.all_with_key(it => it.relief, user.id).limit(1)
+  first.map(row => Text(row.value().details.title)).pop()
 }
 
 pub data Relief { key id: Text, name: Text }

@@ -65,6 +65,7 @@ test "however a responder piles up history, each query needs only a little memor
     _ = briefings.latest_for_me(user, db, "shelter")
     _ = briefings.unused_note(user, db, "shelter")
     _ = logbook.page(user, db, none, none)
+    _ = offers.first_title(user, db)
     _ = offers.terms(db, "shelter", "")
     _ = post_page.get(user, db, "shelter")
     _ = task_lists.mine(user, db)

@@ -14,7 +14,7 @@ pub view Shell(children: view()) in Layout {
   live name = await Server.account.my_name()
   live is_coordinator = await Server.account.is_coordinator()
   live in_charge = await Server.board.in_charge()
-  live offers = await Server.offers.mine()
+  live on_offer = await Server.offers.first_title()
 
   task live { await Server.follow_changes() }
 
@@ -47,9 +47,9 @@ pub view Shell(children: view()) in Layout {
         <AccountMenu name={@name}/>
       </div>
     </header>
-    if current_if("") is none and @offers.first() is some(offer) {
+    if current_if("") is none and @on_offer is some(title) {
       <p class="offer-banner" role="status">
-        <span>"{offer.title} is on offer to you."</span>
+        <span>"{title} is on offer to you."</span>
         <a href="/">"Read the briefing"</a>
       </p>
     }
