@@ -1,10 +1,12 @@
 #!/usr/bin/env python3
 """Has one responder add the longest tasks that they can, as many as they can, and checks that the
-duty officer, who answers for them all, can still hand the top post to a relief."""
+duty officer, who answers for them all, can still hand the top post to a relief. Then has
+that relief take every post and fill the server with notes, and checks that they can be disabled."""
 import http.client, json, os, re, subprocess, time
 
 PASSWORD = "a-long-password"
 ENOUGH = 70_000  # More than an acceptance can name.
+POSTS = 200
 
 
 def wait_for(find):
@@ -69,6 +71,28 @@ def flood(client):
     return ENOUGH
 
 
+def fill_server(client):
+    for _ in range(ENOUGH):
+        status, result = client.send("work/add_note", number=1, note="🔥" * 1000)
+        if status != 200:
+            assert status == 507, (status, result)
+            return
+    raise SystemExit("the server never filled up")
+
+
+def check_shutting_out(admin, thief, thief_id):
+    for number in range(POSTS):
+        details = {"title": f"Post {number}", "purpose": "🔥" * 500}
+        thief.call("staffing/take_post", id=admin.call("chart/add", parent_id="top", details=details))
+    fill_server(thief)
+
+    assert len(admin.call("people/holdings", id=thief_id)["below"]) == POSTS
+    admin.call("people/disable", id=thief_id, accepts_top=True)
+    assert thief.send("account/my_name")[0] == 401
+    held = [post for post in admin.call("board/posts") if post.get("tenure")]
+    assert [(post["id"], post["answerer"]["name"]) for post in held] == [("top", "Admin")]
+
+
 def check():
     admin = signed_in("admin")
     admin.call("chart/open_center", title="Duty Officer")
@@ -81,9 +105,12 @@ def check():
     admin.call("handovers/offer", seen=tenure, relief_id=bo_id, note="Ann is busy.")
     bo.call("handovers/accept", seen=bo.call("offers/mine")[0]["terms"])
     assert len(bo.call("task_lists/mine")) == added + 1
+    check_shutting_out(admin, bo, bo_id)
 
 
-settings = {"ADMIN_EMAIL": "admin@example.com", "ADMIN_PASSWORD": PASSWORD, "SMTP": "log"}
+settings = {
+    "ADMIN_EMAIL": "admin@example.com", "ADMIN_PASSWORD": PASSWORD, "SMTP": "log", "STET_MEMORY": "256M",
+}
 with open("flooded.log", "w") as log:
     server = subprocess.Popen([os.environ["PROGRAM"]], env=os.environ | settings, stdout=log, stderr=log)
 try:
