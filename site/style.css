@@ -19,6 +19,7 @@
 .offer-banner { display: flex; flex-wrap: wrap; justify-content: center; gap: 0 0.75rem; margin: 0; padding: 0.6rem 1rem; background: var(--primary); color: var(--primary-foreground) }
 .offer-banner a { color: inherit; font-weight: 600; text-decoration: underline }
 .account-button { padding: 0; border-radius: 50% }
+.segmented { flex-wrap: wrap }
 main.reading { max-width: 56rem; margin-inline: auto; width: 100% }
 .with-sidebar { display: grid; grid-template-columns: minmax(0, 1fr); gap: 1.25rem; align-items: start }
 @media (width >= 56rem) { .with-sidebar { grid-template-columns: minmax(0, 1fr) 23rem } }
@@ -36,6 +37,7 @@ a.quiet:hover { text-decoration: underline }
 .badge.most { background: var(--warning); color: var(--background) }
 
 /* Forms */
+dialog :is(h2, button.danger) { max-width: 100%; white-space: normal; overflow-wrap: anywhere }
 dialog.roomy { width: min(34rem, 100% - 1rem) }
 dialog.roomy [role=combobox] { width: 100% }
 textarea[name=note] { min-height: 8rem }
