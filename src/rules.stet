@@ -70,16 +70,20 @@ fn leads_to_top(db: State, id: Str, post: Post) -> Bool {
 // ## Holders
 
 pub fn filled_by_consent(before: State, after: State, tx: Tx) -> Bool {
+  may_take_top = is_coordinator(tx) and disables_top_holder(before, tx)
   after.posts.all_changes(before.posts, (id, old_post, new_post) => {
     arriving = new_post?.holder else return true
     leaving = old_post?.holder else return arriving.user_id == tx.user_id
     arriving.user_id == leaving.user_id
       or (arriving.user_id == tx.user_id and leaving.offer?.relief_id == tx.user_id)
-      or (arriving.user_id == tx.user_id
-        and id == top_id
-        and is_coordinator(tx)
-        and tx.members.get(leaving.user_id)?.disabled == true)
+      or (arriving.user_id == tx.user_id and id == top_id and may_take_top)
   })
+}
+
+// Its holder could sign in before this change, so this is the one that has disabled them.
+fn disables_top_holder(before: State, tx: Tx) -> Bool {
+  holder = before.posts.get(top_id)?.holder else return false
+  tx.members.get(holder.user_id)?.disabled == true
 }
 
 pub fn tenures_start_on_arrival(before: State, after: State, tx: Tx) -> Bool {
