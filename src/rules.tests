@@ -3,12 +3,14 @@
 import clock { FakeRandom }
 import sim
 import system
+import tasks
 import server/members
 import server/private_rows { Private }
 import server/saved_state
 import ./entry { Entry, Subject }
 import ./post { Briefing, Holder, Offer, Post, PostDetails }
 import ./task { Closing, Outcome, Task, TaskDetails, max_open_by_author }
+import ./staffing
 
 const people: List<Text> = ["ann", "bo", "cy", "di", "cora"]
 
@@ -481,4 +483,23 @@ test "every holder and relief has an account that works" {
   }
 
   expect first_broken(db, db, edit tx) == rule
+}
+
+// A request may take 10 s, and only a coordinator's patience limits the size of the chart.
+test "the rules keep up with the disabling of someone who holds a great many posts" {
+  set_time_limit(2m)
+  var before = sample_state(), tx = change_by("cora"), parent_id = "media"
+  for count in 0..12_000 {
+    before.posts.insert("{count}", post_under(parent_id, held_by("cy")))
+    parent_id = "{count}"
+  }
+
+  var after = copy before
+  disable(edit tx, "cy")
+  staffing.stand_down_everywhere(edit after, edit tx, id_of("cy"))
+  limits = tasks.Limits { cpu: :total(5s) }
+  expect tasks.isolated(limits: limits, () => {
+    var judged = copy tx
+    first_broken(before, after, edit judged)
+  }) == ""
 }
