@@ -21,6 +21,7 @@ pub data Entry { at: Moment, user_id: Text, name: Text, subject: Subject, deed: 
 pub data EntryIndexes {
   topic: store.Index<Text>,
   post: store.Index<Text>,
+  staffing: store.Index<Text>,
   task: store.Index<Int>,
   note: store.Index<Int>,
 }
@@ -29,7 +30,11 @@ pub EntryIndexes is store.Indexes<Text, Entry> {
   fn add_keys(edit self, _id: Text, entry: Entry) {
     @topic.add(entry.subject.topic().name)
     match entry.subject {
-      :staffing(post_id) | :chart(post_id) => @post.add(post_id)
+      :staffing(post_id) => {
+        @post.add(post_id)
+        @staffing.add(post_id)
+      }
+      :chart(post_id) => @post.add(post_id)
       :task(number) => {
         @task.add(number)
         if not entry.remark.is_empty() { @note.add(number) }

@@ -45,13 +45,14 @@ fn has_same_chart(before: State, after: State) -> Bool {
   })
 }
 
-// A loop or a loose end has to go through a post that has changed, so only those are followed. When
-// a release starts, `before` is empty, and that's all of them.
+// A loop or a loose end has to go through a post that was added or moved, so only those are
+// followed. When a release starts, `before` is empty, and that's all of them.
 pub fn posts_lead_to_top(before: State, after: State) -> Bool {
   claim if result and before.posts.size() == 0 { is_sound(after.posts) }
 
   if before.posts.size() == 0 { return all_lead_to_top(after) }
-  after.posts.all_changes(before.posts, (id, _, new_post) => match new_post {
+  after.posts.all_changes(before.posts, (id, old_post, new_post) => match new_post {
+    some(post) if old_post is some(was) and was.parent_id == post.parent_id => true
     some(post) => leads_to_top(after, id, post)
     none => after.posts.count_by(it => it.parent, id) == 0
   })
@@ -269,7 +270,11 @@ pub fn log_is_signed(before: State, after: State, tx: Tx) -> Bool {
 // An offer is part of its holder, so this covers those too.
 pub fn staffing_is_logged(before: State, after: State) -> Bool {
   after.posts.all_changes(before.posts, (id, old_post, new_post) => {
-    old_post?.holder == new_post?.holder or is_logged(before, after, :staffing(id))
+    // The last two say the same. The index answers at once, even if thousands of posts have
+    // changed, and `is_logged` is what a proof can follow.
+    old_post?.holder == new_post?.holder
+      or after.log.count_by(it => it.staffing, id) > before.log.count_by(it => it.staffing, id)
+      or is_logged(before, after, :staffing(id))
   })
 }
 
