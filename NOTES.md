@@ -1,6 +1,7 @@
 # Notes
 
 ## Open questions
+- **Should the chart have a greatest size?** It has none, since the owner wants no other quota, and that's the one hole in rule 13. Disabling is one change, which may write 64 MB, or roughly 25,000 posts with the longest purposes. Only a coordinator's account could add that many. A limit of a few thousand posts would close it.
 - **May a name end like "(now Ann)"?** Here it may, since people choose their names. While Mal is called "Fire Chief (now Ann)", their entries read as if they were Ann's, though the log's Names has the change. Such names could instead be refused.
 
 ## Rules that must always hold

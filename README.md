@@ -13,7 +13,8 @@ Sign in at http://127.0.0.1:8081, and set your name under Your account. Open the
 
 ## Limits
 - Each person may have 2,000 open tasks that they added. Notes, briefings and closed tasks have no quota, so they can fill the server's memory.
-- Letters from other alphabets are allowed in names, even if they look the same. So "Ann" with a Cyrillic A can pass for Ann, and only the log of name changes says who that is.
+- Letters from other alphabets are allowed in names, even if they look the same. So "Ann" with a Cyrillic A can pass for Ann, though the change of name is logged.
+- The chart has no limit. With thousands of posts, My duties and Chart may stop loading, and People, at /people, still works. Disabling someone has been tried with 12,000 posts, and NOTES.md says where it would stop.
 
 ## How sure the rules are
 **Proved for every change that the server can make** (src/rules.stet, src/state.stet and src/soundness.stet):
@@ -40,7 +41,7 @@ Those say what can't happen. That an allowed change does happen is proved only o
 
 Apart from the first, those are about calls that return, and don't rule out a panic on the way.
 
-**Proved of disabling someone** (src/people.stet), for calls that return: if Stet's sign-in allows it, it's refused just when they hold the top post and the caller hasn't accepted that. Otherwise their other posts are emptied, the top one goes to the caller if they had it, and no other holder changes. Who may disable whom, and that the page only sends an acceptance that it asked for, are only tested.
+**Proved of disabling someone** (src/people.stet), for calls that return: if Stet's sign-in allows it, it's refused just when they hold the top post and the caller hasn't accepted that. Otherwise their other posts are emptied, the top one goes to the caller if they had it, and no other holder changes. Who may disable whom, that the call ends within a request's limits, and that the page only sends an acceptance that it asked for, are only tested.
 
 **Proved of briefings** (src/privacy.stet, src/access.stet and src/main.stet): one function opens them, and does so just for coordinators, whoever answers for the post, and the relief. What it gives anyone else doesn't depend on their words. Offering a post and stepping down save those words nowhere else, and put them in no refusal. That whole replies give nothing away is only tested, for a visitor, the holder of the post above, a former holder, and a relief whose offer has ended. Timing is neither proved nor tested.
 
@@ -48,9 +49,9 @@ The proofs take the word of Stet's store and its sign-in.
 
 **True by the data's shape:** a post has room for one holder, so two people can't hold it at once.
 
-**Checked on every change,** which isn't saved otherwise: every holder and relief has an account that works, no post is given a title that looks like another's, and only a coordinator sets someone else's name.
+**Checked on every change,** which isn't saved otherwise: every holder and relief has an account that works, no post is given a title that looks like another's, and only a coordinator sets someone else's name. The compiler also checks that no route removes an account, other than by withdrawing an invitation.
 
-**Only tested:** everything on the page, each refusal and its wording, and what happens with races, lost replies, crashes and screens that are out of date. src/rules.tests breaks each rule on purpose. Generated charts and shifts are compared with plain models, which say what's allowed, whose list each task is on, each load, and who may read a briefing. test/large_center.py runs 200 posts and 3,000 tasks through the built server, and test/flooded_center.py hands over the top post after a responder has added all the tasks that they can. src/routes.tests checks that the screens' queries need little memory after a long history.
+**Only tested:** everything on the page, each refusal and its wording, and what happens with races, lost replies, crashes and screens that are out of date. src/rules.tests breaks each rule on purpose. Generated charts and shifts are compared with plain models, which say what's allowed, whose list each task is on, each load, and who may read a briefing. test/large_center.py runs 200 posts and 3,000 tasks through the built server, and test/flooded_center.py hands over the top post after a responder has added all the tasks that they can. It then disables that post's holder, who has filled the server with notes. src/routes.tests checks that the screens' queries need little memory after a long history.
 
     stet prove --thorough
     stet test --thorough --scripts
@@ -66,7 +67,7 @@ The page uses Stet's look, tables, tree view, dialogs, menus, tabs, toasts and c
 ## Putting it online
 Stet's pages are experimental.
 
-For a hosting service, run `stet release --verify --target x86_64-linux-gnu` and then `stet deploy docker`, which adds a Dockerfile and out/backup. Ship everything in out/, and give it these settings. `stet doc DEPLOY BACKUPS` has the rest.
+For a hosting service, run `stet release --verify --target x86_64-linux-gnu` and then `stet deploy docker`, which adds a Dockerfile and out/backup. Ship everything in out/, and give it these settings. `stet doc DEPLOY BACKUPS` has the rest. Once a change of name has been logged, a release that didn't log them can only start from a backup.
 - HOST=0.0.0.0 serves other machines, and PORT is 8080 by default. HOSTS lists the names that people call it by, separated by commas, such as duties.example.com or a router's nas.lan or nas.fritz.box. The server refuses any other, apart from an address or a local name such as localhost.
 - STET_BEHIND_PROXY=https says that a proxy in front of it handles TLS. With no proxy, as on a local network, set it to `none`. Passwords and cookies then travel unencrypted.
 - DATA is the folder that it saves in, which has to be on a disk that lasts. After the first start, set DATA_THERE=1, so that it won't start empty if that disk is missing. Back it up with `out/backup --from FOLDER --to NEW_FOLDER`, and never with cp.
