@@ -117,13 +117,16 @@ test "whatever is pressed, a briefing is only lost by choice, and no draft is ke
 }
 
 // Run this with --browser too. After a few Escapes in a row, Chromium sends each to both dialogs.
-test "pressing Escape again and again doesn't lose a briefing" with scenarios, test_tabs {
+test "pressing Escape again and again asks and declines by turns" with scenarios, test_tabs {
   form = Form.all[each(0..2)]
   play(() => {
     (_, tab) = with_form_open(form)
     tab.type(form.field, "River crests at 18:00.")
-    for _ in 0..7 { tab.press("escape") }
-    tab.click("Keep writing")
+    for presses in 1..=8 {
+      tab.press("escape")
+      expect tab.is_visible(question) == (presses % 2 == 1)
+    }
+
     expect tab.count(css("dialog[open]")) == 1 and tab.value(form.field) == "River crests at 18:00."
   })
 }
