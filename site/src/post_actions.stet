@@ -170,12 +170,16 @@ view BriefingField(label: Str, ...textarea) {
 }
 
 fn may_discard(typed: Str) -> Bool {
-  typed.is_blank()
-    or await dialog.confirm(
-      "Discard this briefing?",
-      detail: "It hasn't been sent, and no draft is kept.",
-      accept: "Discard",
-      decline: "Keep writing",
-      is_destructive: true,
-    )
+  if typed.is_blank() { return true }
+  is_discarded = await dialog.confirm(
+    "Discard this briefing?",
+    detail: "It hasn't been sent, and no draft is kept.",
+    accept: "Discard",
+    decline: "Keep writing",
+    is_destructive: true,
+  )
+
+  // A browser may send the Escape that declined this to the form too, which mustn't ask again.
+  await sleep(0ms)
+  is_discarded
 }
