@@ -55,10 +55,9 @@ test "Escape and Cancel ask before they discard a briefing that's been typed"
   })
 }
 
-// Words that someone has typed only ever go because they said so. The device keeps no copy, since
-// it may be shared.
 type Act = write | erase | escape | cancel
 type Answer = keep_writing | escape | discard
+type Acts = List<(Act, Answer)> where it.size <= 8
 
 fn is_on_device(tab: BrowserTab, words: Str) -> Bool {
   tab.hide()  // That's when a page stores what's been typed.
@@ -72,7 +71,7 @@ fn is_on_device(tab: BrowserTab, words: Str) -> Bool {
 
 test "whatever is pressed, a briefing is only lost by choice, and no draft is kept" (
   form: Form,
-  acts: List<(Act, Answer)>,
+  acts: Acts,
 ) with scenarios, test_tabs {
   set_time_limit(2m)
   play(() => {

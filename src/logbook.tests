@@ -92,6 +92,7 @@ test "the log says who acted under a borrowed name" with scenarios, test_tabs {
 type Who = Int where 0 <= it <= 1
 type Alias = Int where 0 <= it <= 2
 type Act = rename(Who, Alias) | note(Who) | visit_kitchen(Who)
+type Acts = List<Act> where it.size <= 9  // A post's page has room for all of their entries.
 
 // The first two are the names that the two people start with, so each can come by the other's.
 const aliases: List<Text> = ["Ann", "Mal", "Fire Chief"]
@@ -109,20 +110,20 @@ fn sentences(deeds: [Deed], names: [Text], topic: Topic?) -> List<Text> {
   on_topic.map(deed => "{byline(deed, names)} {deed.words}")
 }
 
-// The admin only sets the scene. Each screen has room for all that follows.
+// The admin only sets the scene.
 fn shown(tab: BrowserTab, address: Str) -> List<Text> {
   tab.visit(address)
   tab.texts(css(".deed")).filter(sentence => not sentence.starts_with("Admin "))
 }
 
-test "however people change names, every screen says who made each entry" (acts: List<Act>)
+test "however people change names, every screen says who made each entry" (acts: Acts)
     with scenarios, test_tabs {
   set_time_limit(2m)
   play(() => {
     (center, crew) = (helpers.open_center(), [joined("Ann"), joined("Mal")])
     number = helpers.add_task(center.admin, center.kitchen, "Cook")
     var names: List<Text> = ["Ann", "Mal"], deeds = List<Deed>()
-    for act in acts[..min(acts.size, 9)] {
+    for act in acts {
       (who, topic, done): (Who, Topic, List<Text>) = match act {
         :rename(who, alias) => {
           if aliases[alias] == names[1 - who] {
