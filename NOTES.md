@@ -1,8 +1,8 @@
 # Notes
 
 ## Open questions
-- **Should the chart have a greatest size?** It has none, since the owner wants no other quota, and that's the one hole in rule 13. Disabling is one change, which may write 64 MB, or roughly 25,000 posts with the longest purposes. Only a coordinator's account could add that many. A limit of a few thousand posts would close it.
-- **May a name end like "(now Ann)"?** Here it may, since people choose their names. While Mal is called "Fire Chief (now Ann)", their entries read as if they were Ann's, though the log's Names has the change. Such names could instead be refused.
+- **Should the open tasks of removed duties have a limit?** They have none, since a raised task counts toward nobody's 2,000 and outlasts its duty. A coordinator's account that kept adding, raising and removing duties could leave more open tasks than an acceptance can name, which is about 60,000. Disabling that account would still work.
+- **May two tasks of a removed duty be open at once?** Here they may not, so reopening one is still refused while another is open.
 
 ## Rules that must always hold
 1. Every open task has exactly one person who answers for it: the holder of its post, or else the holder of the nearest filled post above.
@@ -14,17 +14,21 @@
 7. Only a coordinator changes the chart, and every post on it leads up to the top post. Redrawing it changes no holder and no offer, and leaves no task without a post.
 8. Every holder and relief has an account that works, so nobody who is disabled holds a post.
 9. A post's briefings are read only by whoever answers for it, the relief that it's on offer to, and coordinators.
-10. Nothing in the log is ever changed or removed. It has each change of holder or offer, each change that someone makes to their name, and each change to a task, apart from its passing up from a removed post.
-11. Nobody is given a name, and no post a title, that differs from another's only in case, spacing, hidden characters or a letter's form, such as a wide one.
-12. No task is added or reopened while its author has 2,000 open ones.
+10. Nothing in the log is ever changed or removed. It has each change of holder or offer, each change that someone makes to their name or to a standing duty, and each change to a task, apart from a missed round and its passing up from a removed post.
+11. Nobody is given a name, and no post a title, that differs from another's only in case, spacing, hidden characters or a letter's form, such as a wide one. Compared in that way, no new name contains "(now".
+12. No task is added or reopened while its author has 2,000 open ones. A raised task has no author, and counts toward nobody's.
 13. Nothing that someone does with posts, offers or tasks can keep them from being disabled.
+14. A standing duty never has two open tasks.
+15. Each round of an unpaused duty raises one task or is counted as missed, exactly once and never early, whatever restarts happen.
+16. Only a coordinator changes standing duties, and raising arrival tasks never keeps anyone from taking a post, accepting one or being disabled.
+17. No post is added to a chart that has 2,000, and no standing duty to a center that has 500. A larger saved chart still opens.
 
 ### Who may see and do what
 | Person | Sees | Does |
 |-|-|-|
 | A visitor | Only the sign-in form | Nothing. People join by invitation |
-| A responder | The chart, every task, everyone's load and the log | Takes empty posts, offers or steps down from their own, and answers offers. Adds a task to any post, and a note to any task. Finishes the tasks that they answer for. Edits, moves, cancels or reopens those, and any that they added or closed |
-| A coordinator | Also every briefing, and people's email addresses | Also opens the center, draws the chart, edits, moves, cancels or reopens any task, arranges anyone's relief, and invites or disables responders |
+| A responder | The chart, every task and standing duty, everyone's load and the log | Takes empty posts, offers or steps down from their own, and answers offers. Adds a task to any post, and a note to any task. Finishes the tasks that they answer for. Edits, moves, cancels or reopens those, and any that they added or closed |
+| A coordinator | Also every briefing, and people's email addresses | Also opens the center, draws the chart, adds, edits, pauses, resumes and removes standing duties, edits, moves, cancels or reopens any task, arranges anyone's relief, and invites or disables responders |
 | An admin | The same | Also gives out roles |
 
 ## Other rules
@@ -33,21 +37,35 @@
 - A post is on offer to one relief at a time. An offer needs a briefing, and doesn't expire.
 - Once a briefing has been typed, Escape and Cancel ask before they discard it. No draft is kept, so a reload loses it. One that's filled in from an offer that ended is already saved, and only counts as typed once it's edited.
 - An offer ends if it's declined or withdrawn, if the post is emptied, or if the relief is disabled. Its briefing stays with the post.
+- A holder may step down, or be stood down, while an offer is waiting.
 - Disabling someone asks first, and names their posts. In the same step, each post that they then hold below the top is emptied and logged as a stand-down. Enabling them gives no post back.
 - If they hold the top post by then, it goes to whoever disables them, and any offer of it ends. If that person wasn't asked to accept it, nothing changes. A change to its tasks doesn't make them look again.
-- If a post's open tasks change while its relief is reading the offer, they're asked to look again before they accept. That's when one is added, edited, moved, closed or reopened, but not when it only gets a note, or passes up from an empty post that's removed.
+- If a post's open tasks change while its relief is reading the offer, they're asked to look again before they accept. That's when one is added, raised, edited, moved, closed or reopened, but not when it only gets a note, misses a round, or passes up from an empty post that's removed. A change to a standing duty doesn't count either.
 - A holder's time in a post starts when they take it or accept it.
 - One person may hold several posts, so accepting one doesn't give up any other.
 - Whoever takes an empty post may read its briefings, and those of the empty posts that it covers. Both forms that take a briefing say who can read it.
 - Changing the order of the posts under one post isn't logged.
-- Only an empty post can be removed. Its tasks and the posts under it pass to the post above, and its briefings are deleted.
+- Only an empty post can be removed. Its tasks, its repeating duties and the posts under it pass to the post above, and its briefings and arrival duties are deleted. The page first warns of that, and the log has just the post's removal.
 - The standard chart can only be loaded while the top post is the only one.
 - A name or a title is refused if it would be drawn as nothing, or has a character that sets the text's direction. Two that an earlier release let look alike stay until one is changed.
 - Each admin who is added by the server's settings starts as "Admin", or if that's taken as "Admin 2", and so on.
 - The chart indents 20 levels. Any deeper posts are in one list, where each says which it's under.
 - Someone's load is their number of open tasks, whatever the priorities. Everyone who ties for the most is highlighted, and nobody is while there are none.
+- "Where help is needed" ranks empty posts by the urgent tasks that they'd take over, then the overdue ones, then all, and then in the chart's order. It and the chart show the first two counts, which a task may be in both of. A task turns overdue by the device's clock.
 - Tasks are listed by priority, then by when they're due, and then oldest first.
 - A due time can't be set in the past, but an overdue task can still be edited. A closed one has to be reopened first.
 - A post's page shows its latest 20 briefings and 20 log entries, and a task's shows its history 50 entries at a time. The log keeps names and titles as they were at the time.
 - People choose their own names. A change is logged under the old name, and is listed under Names. Saving the same name logs nothing.
 - Wherever an entry is shown whose author now has another name, it has both, as in "Fire Chief (now Mal)". That includes a task's latest note in a list.
+
+### Standing duties
+- A duty raises tasks on its post, with its title, details and priority. If it has minutes allowed, from 1 to 1,440, they set the due time. Its kind never changes.
+- An arrival duty raises a task in the step in which someone takes its post, accepts it or takes it over by disabling its holder. Covering it doesn't count. Several are raised in the order they were added.
+- A repeating duty has a next round, which can only be set in the future, and an interval of 5 to 1,440 minutes. Each round raises a task, even on an empty post. The due time and the following round count from the round's own time.
+- After an outage, tasks and rounds stand as if the server had kept running. The log has the time at which a task was really raised.
+- While a duty's task is open, on any post, the duty raises no other, and its closed ones can't be reopened. A round that comes then is counted as missed on that task, which keeps the count once closed. An arrival isn't counted.
+- A raised task is marked as a standing duty, and is logged under nobody's name. Otherwise it's like any task.
+- Editing, pausing or removing a duty leaves its tasks as they are. A new interval applies after the next round, and an edit only moves that round if it gives a time for it.
+- A paused duty raises and misses nothing, and resumes on its old schedule. It still counts toward the 500.
+- Duties outlast the account that added them. Changes to them are in their post's history, and under Chart changes in the log.
+- An offer lists its own post's duties, including paused ones, and not those of the empty posts that it covers.
