@@ -23,6 +23,10 @@ pub fn set_name(edit db: State, edit tx: Tx, user_id: Str, name: UserName) {
     fail error.bad_request("That name has hidden characters. Type it again without them.")
   }
 
+  if labels.mimics_renaming(name) {
+    fail error.bad_request("A name can't contain “(now”, which is how the log marks a new name.")
+  }
+
   if is_name_taken(db, user_id, name) {
     fail error.bad_request("Someone else has that name. Add an initial or a department.")
   }

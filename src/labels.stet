@@ -23,6 +23,9 @@ pub fn is_legible(label: Str) -> Bool {
   not key(label).is_empty()
 }
 
+// Whether a name could pass for the two that the log shows after a change, as in "Mal (now Ann)".
+pub fn mimics_renaming(name: Str) -> Bool { key(name).contains("(now") }
+
 const blank_braille = '\u{2800}'
 
 fn is_drawn(c: Char) -> Bool {

@@ -153,6 +153,22 @@ test "nobody passes for someone else by a space or an unseen character in their 
   })
 }
 
+test "no new name contains “(now”, however that's written" with scenarios {
+  play(() => {
+    ((bo, _), admin) = (invited("Bo"), signed_in("admin"))
+    refusal = "A name can't contain “(now”, which is how the log marks a new name."
+    for name in ["Fire Chief (now Ann)", "Fire Chief ( NOW Ann)", "Bo \u{ff08}n\u{200b}ow Ann)"] {
+      expect bo.send(Server.account.rename(Edit.of("Bo", name))) fails e and e.message == refusal
+      expect admin.send(Server.people.invite(name, "di@example.com", :responder)) fails e
+        and e.message == refusal
+    }
+
+    expect whole_log(bo).is_empty() and admin.send(Server.people.list()).size == 2
+    expect bo.send(Server.account.rename(Edit.of("Bo", "Bo (Fire)"))) == "Bo (Fire)"
+    expect bo.send(Server.account.rename(Edit.of("Bo (Fire)", "Bo Nowak"))) == "Bo Nowak"
+  })
+}
+
 test "each admin whom the settings add has a name of their own" with scenarios {
   play(() => {
     for name in ["second", "third"] {

@@ -303,7 +303,7 @@ pub fn named_by_right(before: State, after: State, tx: Tx) -> Bool {
 
 // ## Labels
 
-// These two only judge a label as it's given, so a pair that an earlier release saved can stay.
+// These only judge a label as it's given, so any that an earlier release saved can stay.
 pub fn names_stand_apart(before: State, after: State) -> Bool {
   after.names.all_changes(before.names, (id, old_name, new_name) => {
     name = new_name else return true
@@ -312,6 +312,14 @@ pub fn names_stand_apart(before: State, after: State) -> Bool {
         .to_list()
         .all(((other_id, other)) => { other_id == id or labels.key(other) != labels.key(name) }))
   })
+}
+
+pub fn names_mimic_no_renaming(before: State, after: State) -> Bool {
+  after.names.all_new_values(
+    before.names,
+    name => Text(name),
+    name => not labels.mimics_renaming(name),
+  )
 }
 
 pub fn titles_stand_apart(before: State, after: State) -> Bool {

@@ -150,6 +150,16 @@ test "a new name looks like no other" {
   expect broken == if name == "Anne" { "" } else { "a new name looks like no other" }
 }
 
+test "a new name doesn't read like a change of name, though a saved one may" {
+  var before = sample_state(), tx = change_by("cora")
+  before.names.put(id_of("ann"), "Chief (now Di)")
+  var after = copy before
+  name = each("Bo (Fire)", "Bo ( NOW Ann)")
+  after.names.put(id_of("bo"), name)
+  expect first_broken(before, after, edit tx)
+    == if name == "Bo (Fire)" { "" } else { "a new name doesn't read like a change of name" }
+}
+
 // The sample's posts all have one title, which shows that those that are already saved can stay.
 test "a new title looks like no other" {
   title = each("A pest", "a  post", "\u{3164}")

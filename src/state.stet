@@ -178,6 +178,12 @@ pub State is saved_state.Stored {
       tx.keeps_rule("a new name looks like no other", rules.names_stand_apart(before, after))
     proved require kept_names
 
+    kept_bylines = tx.keeps_rule(
+      "a new name doesn't read like a change of name",
+      rules.names_mimic_no_renaming(before, after),
+    )
+    proved require kept_bylines
+
     // No mutation even tries to break the chart or to strand a task. These proofs don't rest on the
     // guards in `invariants`.
     if not tx.skips_proof {
