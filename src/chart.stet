@@ -7,7 +7,7 @@ import ./board { ChartPost, PostName }
 import ./labels
 import ./logbook
 import ./outline
-import ./post { Holder, Post, PostDetails, PostTitle, top_id }
+import ./post { Holder, Post, PostDetails, PostTitle, max_posts, top_id }
 import ./soundness { is_in_same_place, is_sound }
 import ./state { State }
 
@@ -33,6 +33,10 @@ export mutation add(
   claim if succeeds and is_sound(old db.posts) { is_sound(db.posts) }
 
   parent = access.post(db, parent_id)
+  if db.posts.size() >= max_posts {
+    fail calls.invalid("The chart has room for 2,000 posts. One has to be removed first.")
+  }
+
   id = tx.new_id()
   check_title(db, id, details.title)
   db.posts.insert(id, Post { details, parent_id, position: next_position(db, parent_id) })

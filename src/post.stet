@@ -12,6 +12,9 @@ pub data PostDetails { title: PostTitle, purpose: Purpose = "" }
 // The chart has one top post, which is saved under this id.
 pub const top_id = "top"
 
+// Disabling someone empties all their posts in one change, so that has to fit in one.
+pub const max_posts = 2_000
+
 // `id` is also that of the offer's briefing.
 pub data Offer { id: Text, relief_id: Text, at: Moment }
 

@@ -7,7 +7,7 @@ import ./entry { Subject }
 import ./labels
 import ./logbook
 import ./outline
-import ./post { Post, top_id }
+import ./post { Post, max_posts, top_id }
 import ./roles { Role }
 import ./soundness { is_sound }
 import ./state { State }
@@ -43,6 +43,13 @@ fn has_same_chart(before: State, after: State) -> Bool {
       and old_post?.position == new_post?.position
       and old_post?.parent_id == new_post?.parent_id
   })
+}
+
+// This only judges a post that's added, so a larger chart that an earlier release saved still
+// works.
+pub fn chart_is_bounded(before: State, after: State) -> Bool {
+  after.posts.size() <= max_posts
+    or after.posts.all_changes(before.posts, (_, old_post, _) => old_post is not none)
 }
 
 // A loop or a loose end has to go through a post that was added or moved, so only those are

@@ -187,6 +187,19 @@ test "only a coordinator changes the chart" {
     == rule
 }
 
+test "no post is added to a full chart, though a larger one still opens and can be redrawn" {
+  size = each(1_999, 2_000, 2_500)
+  var before = sample_state(), tx = change_by("cora")
+  for count in before.posts.size()..size { before.posts.insert("{count}", post_under(top_id)) }
+  expect posts_lead_to_top(State {}, before)
+
+  var after = copy before
+  redrawing = Redrawing.all[each(0..5)]
+  redraw(edit after, redrawing)
+  expect first_broken(before, after, edit tx)
+    == if redrawing is :add and size >= 2_000 { "no post is added to a full chart" } else { "" }
+}
+
 test "the log is only added to, and each entry is its author's own" {
   expect broken_by("bo", db => db.log.put("2", logged_by("bo"))) == ""
   expect broken_by("bo", db => db.log.put("2", logged_by("ann")))
@@ -495,7 +508,7 @@ test "every holder and relief has an account that works" {
   expect first_broken(db, db, edit tx) == rule
 }
 
-// A request may take 10 s, and only a coordinator's patience limits the size of the chart.
+// A request may take 10 s, and a chart that an earlier release saved may be of any size.
 test "the rules keep up with the disabling of someone who holds a great many posts" {
   set_time_limit(2m)
   var before = sample_state(), tx = change_by("cora"), parent_id = "media"

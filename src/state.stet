@@ -63,6 +63,10 @@ pub State is saved_state.Stored {
     )
     proved require kept_chart
 
+    kept_size =
+      tx.keeps_rule("no post is added to a full chart", rules.chart_is_bounded(before, after))
+    proved require kept_size
+
     kept_consent = tx.keeps_rule(
       "a post is only filled by someone who takes it or accepts it",
       rules.filled_by_consent(before, after, tx),

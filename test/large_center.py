@@ -1,18 +1,20 @@
 #!/usr/bin/env python3
 """Fills the built server with far more than a large city's center would have, all of it carried by
-one duty officer, and checks that the screens' queries still add up and answer promptly."""
+one duty officer, and checks that the screens' queries still add up and answer promptly. Then
+fills the chart to its limit."""
 import http.client, json, os, subprocess, time
 
 POSTS, OPEN_TASKS, CLOSED_TASKS = 200, 1000, 2000
+MAX_POSTS = 2000
 ADMIN = {"email": "admin@example.com", "password": "a-long-password"}
 headers = {"content-type": "application/json"}
 
 
-def call(path, **arguments):
+def call(path, status=200, **arguments):
     connection.request("POST", f"/_calls/{path}", json.dumps(arguments), headers)
     reply = connection.getresponse()
     body = reply.read()
-    assert reply.status == 200, (path, reply.status, body)
+    assert reply.status == status, (path, reply.status, body)
     if cookies := reply.headers.get_all("set-cookie"):
         headers["cookie"] = "; ".join(cookie.split(";")[0] for cookie in cookies)
     return json.loads(body)
@@ -60,6 +62,17 @@ def check():
     assert len(timed("logbook/page")["lines"]) == 50
 
 
+def check_full_chart():
+    for number in range(POSTS, MAX_POSTS):
+        last = call("chart/add", parent_id="top", details={"title": f"Post {number}"})
+    one_more = {"parent_id": "top", "details": {"title": "One more"}}
+    refusal = call("chart/add", status=400, **one_more)
+    assert refusal["message"] == "The chart has room for 2,000 posts. One has to be removed first."
+    assert len(timed("board/posts")) == MAX_POSTS
+    call("chart/remove", seen={"id": last, "title": f"Post {MAX_POSTS - 1}"})
+    timed("chart/add", **one_more)
+
+
 settings = {"ADMIN_EMAIL": ADMIN["email"], "ADMIN_PASSWORD": ADMIN["password"]}
 with open("server.log", "w") as log:
     server = subprocess.Popen([os.environ["PROGRAM"]], env=os.environ | settings, stdout=log, stderr=log)
@@ -68,6 +81,7 @@ try:
     call("account/sign_in", **ADMIN)
     fill()
     check()
+    check_full_chart()
 finally:
     server.terminate()
     server.wait()
