@@ -124,6 +124,31 @@ test "someone who steps down is told who will cover, and can leave them a note"
   })
 }
 
+test "a holder can leave any post but the top one while an offer is waiting, which ends it"
+    with scenarios, test_tabs {
+  play(() => {
+    (center, ann, (bo, bo_id)) = (open_center(), joined("Ann"), invited("Bo"))
+    ann.send(Server.staffing.take_post(center.shelter))
+    offer_to(ann, center.shelter, bo_id)
+    offer_to(center.admin, "top", bo_id)
+    expect center.admin.open_tab("/").texts(css(".held button")) == ["Withdraw"]
+
+    (client, button) = if each(false, true) {
+      (ann, "Step down from Shelter Lead")
+    } else {
+      (copy center.admin, "Stand Ann down from Shelter Lead")
+    }
+
+    tab = client.open_tab("/posts/{center.shelter}")
+    expect not tab.is_visible("Offer Shelter Lead to a relief")
+    tab.click(button)
+    expect tab.is_visible("The offer to Bo will end.")
+    tab.click("Leave it empty")
+    expect tab.is_visible("This post is empty")
+    expect bo.send(Server.offers.mine()).map(offer => offer.title) == ["Duty Officer"]
+  })
+}
+
 test "a briefing from an earlier shift isn't offered for reuse" with scenarios {
   play(() => {
     (center, ann, (bo, bo_id)) = (open_center(), joined("Ann"), invited("Bo"))

@@ -32,12 +32,16 @@ pub view PostActions(post: ChartPost, tenure: Tenure) {
         "Withdraw"
       </button>
     </div>
-  } else {
-    if post.declined_by is some(name) { <p class="alert warning">"{name} declined this post."</p> }
+  } else if post.declined_by is some(name) {
+    <p class="alert warning">"{name} declined this post."</p>
+  }
+  if post.offer is none or post.parent_id is not none {
     <div class="row">
-      <button aria-label="Offer {post.title} to a relief" on.click={@open = :offer}>
-        <Icon name={icons.arrow_right_left}/>"Offer to a relief"
-      </button>
+      if post.offer is none {
+        <button aria-label="Offer {post.title} to a relief" on.click={@open = :offer}>
+          <Icon name={icons.arrow_right_left}/>"Offer to a relief"
+        </button>
+      }
       if post.parent_id is not none {
         <button
           class="ghost"
@@ -147,6 +151,7 @@ view StepDownDialog(post: ChartPost, seen: Seen<Tenure>, on.close) {
       <hgroup>
         <h2>"Leave {post.title} empty?"</h2>
         <p>"Its duties, with {task_count(post)}, will pass up to {post.next_in_line else ""}."</p>
+        if post.offer is some(offer) { <p>"The offer to {offer.relief} will end."</p> }
       </hgroup>
       <BriefingField label="Briefing (optional)" on.input={@typed = value}/>
       <footer>
