@@ -6,6 +6,7 @@ import ./duties
 import ./outline { Placed }
 import ./post { Holder, PostTitle, Purpose, top_id }
 import ./state { State }
+import ./task { TaskDetails }
 
 pub data OnDuty { post_title: Text, name: Text }
 
@@ -97,3 +98,18 @@ fn carried_counts(db: State) -> Map<Text, Int> {
 }
 
 pub fn open_count(db: State, post_id: Str) -> Int { db.tasks.count_by(it => it.open_at, post_id) }
+
+pub data PressingTask { post_id: Text, is_urgent: Bool, due: Moment? }
+
+// The open tasks that are urgent or have a due time. The page counts them, since one can turn
+// overdue while nothing changes here.
+export query pressing_tasks(_: User, db: State) -> List<PressingTask> {
+  var found = List<PressingTask>()
+  for row in db.tasks.all_by(it => it.open_at) {
+    TaskDetails { post_id, priority, due, .. } = row.value().details
+    is_urgent = priority is :urgent
+    if is_urgent or due is not none { found.push(PressingTask { post_id, is_urgent, due }) }
+  }
+
+  found
+}

@@ -1,6 +1,7 @@
 // A small center for scenes to start from.
 import calls { Seen }
-import server/scenarios { TestClient }
+import time
+import server/scenarios { TestClient, wait }
 import ./account { signed_in }
 import ./board { Tenure }
 import ./chart
@@ -76,3 +77,10 @@ pub fn offer_to(client: TestClient, post_id: Str, relief_id: Str, note: Str = "A
 pub fn waiting_terms(relief: TestClient) -> Seen<Terms> {
   Seen.of(relief.send(Server.offers.mine())[0].terms)
 }
+
+// A time on the day that each scene starts, just after 9:00.
+pub fn at(hour: Int, minute: Int = 0) -> Moment {
+  (time.parse("2027-03-01T00:00:00Z") else never) + 1h * hour + 1m * minute
+}
+
+pub fn wait_until(hour: Int, minute: Int = 0) { wait(at(hour, minute) - Clock.now()) }

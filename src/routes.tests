@@ -62,6 +62,7 @@ test "however a responder piles up history, each query needs only a little memor
   (db, user) = (long_history(Habit.all[each(0..5)]), backend.fake_user("ann"))
   expect tasks.isolated(limits: tasks.Limits { memory: 1 << 20 }, () => {
     _ = board.posts(user, db)
+    _ = board.pressing_tasks(user, db)
     _ = briefings.latest_for_me(user, db, "shelter")
     _ = briefings.unused_note(user, db, "shelter")
     _ = logbook.page(user, db, none, none)

@@ -5,14 +5,18 @@ import ../../src/account
 import ../../src/board { ChartPost }
 import ../../src/workload
 import ./chart_editor { StandardChartOffer }
+import ./clock
 import ./load_panel { HeaviestBadge, TakeButton }
 import ./opening { Opening }
+import ./pressure { Pressure, PressureBadges, pressures }
 import ./shell { Shell }
 
 view ChartScreen() at "/chart" in Shell {
   live posts = await Server.board.posts()
   live loads = await Server.workload.loads()
   live heaviest_ids = @loads.filter(load => load.is_heaviest).map(load => load.person.id)
+  live pressing = await Server.board.pressing_tasks()
+  live by_post = pressures(@posts, @pressing, clock.now)
   live is_coordinator = await Server.account.is_coordinator()
 
   <title>"Command chart"</title>
@@ -28,7 +32,9 @@ view ChartScreen() at "/chart" in Shell {
         }
       </header>
       if @is_coordinator and @posts.size == 1 { <StandardChartOffer/> }
-      <div class="chart"><Branch post={top} posts={@posts} heaviest_ids={@heaviest_ids}/></div>
+      <div class="chart">
+        <Branch post={top} posts={@posts} heaviest_ids={@heaviest_ids} by_post={@by_post}/>
+      </div>
       <p class="key">
         <span><i></i>"Filled"</span>
         <span>
@@ -52,15 +58,20 @@ fn tally(posts: [ChartPost]) -> Text {
 // Each level is drawn inside the one above, and a browser runs out of stack if there are too many.
 const max_nesting = 20
 
-view Branch(post: ChartPost, posts: [ChartPost], heaviest_ids: [Text]) {
+view Branch(
+  post: ChartPost,
+  posts: [ChartPost],
+  heaviest_ids: [Text],
+  by_post: Map<Text, Pressure>,
+) {
   live below = posts.filter(other => other.parent_id == post.id)
 
-  <PostBox post={post} heaviest_ids={heaviest_ids}/>
+  <PostBox post={post} heaviest_ids={heaviest_ids} pressure={by_post[post.id]}/>
   if post.depth >= max_nesting and not @below.is_empty() {
     <ul class="units">
       for lower in all_under(post, posts) {
         <li class.passes-up={lower.tenure is none}>
-          <PostBox post={lower} heaviest_ids={heaviest_ids}/>
+          <PostBox post={lower} heaviest_ids={heaviest_ids} pressure={by_post[lower.id]}/>
           <small class="muted">
             "Under {posts.first_where(it => it.id == lower.parent_id)?.title else ""}"
           </small>
@@ -71,7 +82,7 @@ view Branch(post: ChartPost, posts: [ChartPost], heaviest_ids: [Text]) {
     <ul class={if post.depth == 0 { "sections" } else { "units" }}>
       for child in @below {
         <li class.passes-up={child.tenure is none}>
-          <Branch post={child} posts={posts} heaviest_ids={heaviest_ids}/>
+          <Branch post={child} posts={posts} heaviest_ids={heaviest_ids} by_post={by_post}/>
         </li>
       }
     </ul>
@@ -86,7 +97,7 @@ fn all_under(post: ChartPost, posts: [ChartPost]) -> List<ChartPost> {
   copy later[..end]
 }
 
-view PostBox(post: ChartPost, heaviest_ids: [Text]) {
+view PostBox(post: ChartPost, heaviest_ids: [Text], pressure: Pressure) {
   live is_heaviest = post.tenure is some(tenure) and heaviest_ids.has(tenure.holder_id)
 
   <div
@@ -113,8 +124,9 @@ view PostBox(post: ChartPost, heaviest_ids: [Text]) {
         </span>
       }
     </p>
-    if @is_heaviest or post.offer is not none {
+    if @is_heaviest or post.offer is not none or pressure != Pressure {} {
       <p class="flags">
+        <PressureBadges pressure={pressure}/>
         if @is_heaviest { <HeaviestBadge/> }
         if post.offer is some(offer) {
           <span class="badge primary offered">

@@ -5,10 +5,12 @@ import ../../src/board { ChartPost }
 import ../../src/offers
 import ../../src/task_lists { OpenTask }
 import ../../src/workload
+import ./clock
 import ./held_post { HeldPost }
 import ./load_panel { HelpWanted, LoadPanel }
 import ./offer_card { OfferCard }
 import ./opening { Opening }
+import ./pressure
 import ./shell { Shell }
 import ./task_forms { AddTaskButton }
 import ./task_list { TaskList }
@@ -19,6 +21,8 @@ view DutiesScreen() at "/" in Shell {
   live tasks = await Server.task_lists.mine()
   live loads = await Server.workload.loads()
   live offers = await Server.offers.mine()
+  live pressing = await Server.board.pressing_tasks()
+  live pressures = pressure.pressures(@posts, @pressing, clock.now)
   live held = @posts.filter(post => post.answerer.is_me and post.tenure is not none)
 
   <title>"My duties ({@tasks.size})"</title>
@@ -40,7 +44,7 @@ view DutiesScreen() at "/" in Shell {
       <div class="with-sidebar">
         <div class="stack">
           if @held.is_empty() {
-            <HelpWanted posts={@posts} limit={8}/>
+            <HelpWanted posts={@posts} pressures={@pressures} limit={8}/>
           } else if @tasks.is_empty() {
             <p class="empty">
               "Nothing is waiting for you. New tasks for your posts will appear here."
@@ -56,7 +60,9 @@ view DutiesScreen() at "/" in Shell {
             }
           }
           <LoadPanel loads={@loads}/>
-          if not @held.is_empty() { <HelpWanted posts={@posts} limit={3}/> }
+          if not @held.is_empty() {
+            <HelpWanted posts={@posts} pressures={@pressures} limit={3}/>
+          }
         </aside>
       </div>
     } else {

@@ -11,3 +11,5 @@
 
 .legend { display: flex; gap: 1rem; font-size: 0.85em; color: var(--muted-foreground) }
 .legend i { display: inline-block; width: 1.1rem; height: 0.5rem; margin-inline-end: 0.35rem; border-radius: 2px }
+
+.flags { display: flex; flex-wrap: wrap; gap: 0.25rem; margin: 0.25rem 0 0 }

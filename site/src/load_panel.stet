@@ -4,6 +4,7 @@ import icons { Icon }
 import ../../src/board { ChartPost }
 import ../../src/staffing
 import ../../src/workload { Load }
+import ./pressure { Pressure, PressureBadges }
 
 pub view LoadPanel(loads: [Load]) {
   live most = max(1, loads.first()?.total else 0)
@@ -49,9 +50,11 @@ pub view HeaviestBadge() {
   <span class="badge most"><Icon name={icons.weight}/>"Carrying the most"</span>
 }
 
-// The empty posts that would take the most tasks off someone.
-pub view HelpWanted(posts: [ChartPost], limit: Size) {
-  live empty = posts.filter(post => post.tenure is none).sorted_by(post => -post.carried_tasks)
+// The empty posts that would take the most pressing work off someone. Ties keep the chart's order.
+pub view HelpWanted(posts: [ChartPost], pressures: Map<Text, Pressure>, limit: Size) {
+  live empty = posts.filter(post => post.tenure is none).sorted_by(post => {
+    (-pressures[post.id].urgent, -pressures[post.id].overdue, -post.carried_tasks)
+  })
 
   <div class="card stack">
     <h2>"Where help is needed"</h2>
@@ -62,6 +65,9 @@ pub view HelpWanted(posts: [ChartPost], limit: Size) {
           <div>
             <a class="quiet" href="/posts/{post.id}">{post.title}</a>
             <small>{relief_from(post)}</small>
+            if pressures[post.id] != Pressure {} {
+              <p class="flags"><PressureBadges pressure={pressures[post.id]}/></p>
+            }
           </div>
           if not post.answerer.is_me { <TakeButton post={post}/> }
         </li>
