@@ -6,6 +6,7 @@ import ./account
 import ./duties
 import ./post { Briefing, Holder, Post }
 import ./roles { Role }
+import ./standing_duty { Duty }
 import ./state { State }
 import ./task { Task }
 
@@ -61,6 +62,11 @@ pub fn briefing(db: State, user: User, stored: Private<Briefing>) -> read Briefi
 
   if not may_read_briefings(db, user, stored.owner) { return none }
   stored.read(private_rows.read_as(stored.owner))
+}
+
+// Everyone who is signed in may see every standing duty.
+pub fn standing_duty(db: State, id: Str) -> Duty {
+  db.standing_duties.get(id) else fail calls.not_found("That standing duty has been removed.")
 }
 
 // Everyone who is signed in may see every task.

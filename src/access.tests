@@ -3,12 +3,15 @@ import server/access_test { Customer }
 import server/scenarios { TestClient, anonymous }
 import server/two_worlds
 import ./account { joined, signed_in }
-import ./helpers { add_post, add_task, offer_to, open_center, tenure, version, waiting_terms }
+import ./helpers {
+  add_headcount, add_post, add_task, offer_to, open_center, tenure, version, waiting_terms,
+}
 import ./main { play }
 import ./offers { Terms }
 import ./people { invited }
 import ./staffing
 import ./standard_chart
+import ./task { TaskDetails }
 import ./handovers
 import ./work
 import ./chart
@@ -52,6 +55,8 @@ test "a bystander can't tell what a briefing says" with scenarios {
       () => ann.post_call(Server.handovers.offer(seen, bo_id, "The key is under the mat.")),
     )
     cy.send(Server.work.reopen(version(1, 2)))
+    was = TaskDetails { title: "Cook", post_id: center.operations }
+    _ = cy.send(Server.work.update(1, Edit.of(was, TaskDetails { ..was, post_id: center.shelter })))
   })
 }
 
@@ -142,16 +147,20 @@ fn set_up_users(name: Str) -> Customer {
   Customer {
     people: [user],
     staff: [copy admin, copy clerk],  // They may see every user's data.
-    staff_only: ["/_calls/people/*", "/_calls/chart/*", "/_calls/standard_chart/*"],
+    staff_only: [
+      "/_calls/people/*", "/_calls/chart/*", "/_calls/standard_chart/*",
+      "/_calls/standing_duties/*",
+    ],
     refused: [(signed_out, for_members), (leaver, for_members), (clerk, only_for_admins)],
   }
 }
 
-// Leaves a held post that's on offer, an empty one, and an open and a closed task.
+// Leaves a held post that's on offer, an empty one with a duty, and an open and a closed task.
 fn work_a_shift(admin: TestClient, user: TestClient, name: Str) {
   section = add_post(admin, "top", "{name} section")
   unit = add_post(admin, section, "{name} unit")
   _ = add_task(user, unit, "{name} work")
+  _ = add_headcount(admin, unit)
   admin.send(Server.staffing.take_post(section))
   offer_to(admin, section, people.id_of(admin, name))
   user.send(Server.handovers.accept(waiting_terms(user)))

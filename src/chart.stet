@@ -9,6 +9,7 @@ import ./logbook
 import ./outline
 import ./post { Holder, Post, PostDetails, PostTitle, max_posts, top_id }
 import ./soundness { is_in_same_place, is_sound }
+import ./standing_duties
 import ./state { State }
 
 // This is the chart that everyone sees, but it keeps others off the editor's screen.
@@ -126,6 +127,7 @@ export mutation remove(_: Staff, edit db: State, edit tx: Tx, seen: Seen<PostNam
   db.posts.remove(id)
   proof soundness.removing_a_post(old db.posts, db.posts, id)
   pass_tasks_up(edit db, id, parent_id)
+  standing_duties.pass_up(edit db, id, parent_id)
   for key in db.briefings.all().under(id).keys() { db.briefings.remove(key) }
   logbook.record(edit db, edit tx, :chart(id), "removed {saved.details.title}")
 }

@@ -3,8 +3,8 @@ import server/store
 
 pub type Topic = staffing | task | chart | names
 
-// What an entry is about: who holds a post, a task, a post's place on the chart, or its author's
-// own name.
+// What an entry is about: who holds a post, a task, a post's place on the chart or its standing
+// duties, or its author's own name.
 pub type Subject = staffing(post_id: Text) | task(number: Int) | chart(post_id: Text) | own_name
 
 pub table Subject.topic(self) -> Topic {

@@ -9,6 +9,9 @@ import ./handovers
 import ./logbook
 import ./offers { Terms }
 import ./post { PostDetails, top_id }
+import ./post_page
+import ./standing_duties { DutyVersion, ListedDuty }
+import ./standing_duty { DutyDetails, MinutesAllowed }
 import ./task { TaskDetails }
 import ./task_lists { TaskVersion }
 import ./work
@@ -84,3 +87,34 @@ pub fn at(hour: Int, minute: Int = 0) -> Moment {
 }
 
 pub fn wait_until(hour: Int, minute: Int = 0) { wait(at(hour, minute) - Clock.now()) }
+
+pub const headcount = DutyDetails {
+  title: "Headcount",
+  kind: :repeating(120),
+  priority: :high,
+  minutes_allowed: 30,
+}
+
+// Its first round is at 10:00. Returns its id.
+pub fn add_headcount(coordinator: TestClient, post_id: Str) -> Text {
+  coordinator.send(Server.standing_duties.add(post_id, headcount, at(10)))
+}
+
+pub fn add_arrival_duty(
+  coordinator: TestClient,
+  post_id: Str,
+  title: Str,
+  minutes_allowed: MinutesAllowed? = none,
+) -> Text {
+  details = DutyDetails { title, kind: :on_arrival, minutes_allowed }
+  coordinator.send(Server.standing_duties.add(post_id, details, none))
+}
+
+pub fn duties_of(client: TestClient, post_id: Str) -> List<ListedDuty> {
+  client.send(Server.post_page.get(post_id)).standing_duties
+}
+
+// A post's first duty, as this client sees it now.
+pub fn first_duty(client: TestClient, post_id: Str) -> Seen<DutyVersion> {
+  Seen.of(duties_of(client, post_id)[0].version)
+}

@@ -4,7 +4,7 @@ import ./account
 import ./entry { Entry, Subject, Topic }
 import ./state { State }
 
-// Logs something that the caller has done to a post, a task or their own name.
+// Logs something that the caller has done to a post, a standing duty, a task or their own name.
 pub fn record(edit db: State, edit tx: Tx, subject: Subject, deed: Str, remark: Str = "") {
   name = account.name_of(db, tx.user_id)
   logged = Entry { at: tx.now, user_id: tx.user_id, name, subject, deed, remark }
@@ -68,7 +68,7 @@ pub fn latest_note(db: State, number: Int) -> Line? {
   newest.map(row => line_for(db, row.key(), row.value())).pop()
 }
 
-// The latest entries on who has held a post, and on its place in the chart.
+// The latest entries on who has held a post, its place in the chart and its standing duties.
 pub fn about_post(db: State, post_id: Str, limit: Int) -> List<Line> {
   newest = db.log.all_with_key(it => it.post, post_id).reversed().limit(limit)
   newest.map(row => line_for(db, row.key(), row.value()))

@@ -14,6 +14,7 @@ import ./post_page
 import ./reset
 import ./staffing
 import ./standard_chart
+import ./standing_duties
 import ./state { database }
 import ./task_lists
 import ./task_page
@@ -42,6 +43,7 @@ pub fn add(edit router: backend.Router) {
   reset.add_routes(edit router)
   staffing.add_routes(edit router)
   standard_chart.add_routes(edit router)
+  standing_duties.add_routes(edit router)
   task_lists.add_routes(edit router)
   task_page.add_routes(edit router)
   task_table.add_routes(edit router)

@@ -10,6 +10,7 @@ import ./outline
 import ./post { Post, max_posts, top_id }
 import ./roles { Role }
 import ./soundness { is_sound }
+import ./standing_duty { max_duties }
 import ./state { State }
 import ./task { Task, TaskDetails, max_open_by_author }
 
@@ -238,6 +239,38 @@ pub fn no_task_is_left_behind(before: State, after: State) -> Bool {
   })
 }
 
+// ## Standing duties
+
+pub fn duties_are_coordinated(before: State, after: State, tx: Tx) -> Bool {
+  is_coordinator(tx)
+    or after.standing_duties.all_changes(before.standing_duties, (_, _, _) => false)
+}
+
+pub fn kinds_stay(before: State, after: State) -> Bool {
+  after.standing_duties.all_changes(before.standing_duties, (_, old_duty, new_duty) => {
+    (some(was), some(now)) = (old_duty, new_duty) else return true
+    (was.details.kind is :on_arrival) == (now.details.kind is :on_arrival)
+  })
+}
+
+pub fn duties_are_bounded(before: State, after: State) -> Bool {
+  after.standing_duties.size() <= max(max_duties, before.standing_duties.size())
+}
+
+pub fn duties_have_posts(before: State, after: State) -> Bool {
+  after.standing_duties.all_new_values(
+    before.standing_duties,
+    duty => duty.post_id,
+    id => after.posts.has(id),
+  )
+}
+
+pub fn no_duty_is_left_behind(before: State, after: State) -> Bool {
+  after.posts.all_changes(before.posts, (id, _, new_post) => {
+    new_post is not none or after.standing_duties.count_by(it => it.post, id) == 0
+  })
+}
+
 // ## Records
 
 pub fn briefings_stay(before: State, after: State) -> Bool {
@@ -289,6 +322,14 @@ pub fn tasks_are_logged(before: State, after: State) -> Bool {
   after.tasks.all_changes(before.tasks, (number, old_task, new_task) => {
     ((old_task, new_task) is (some(was), some(now)) and is_only_passed_up(before, after, was, now))
       or is_logged(before, after, :task(number))
+  })
+}
+
+// When a post is removed, the entry for that stands for its duties too.
+pub fn duties_are_logged(before: State, after: State) -> Bool {
+  after.standing_duties.all_changes(before.standing_duties, (_, old_duty, new_duty) => {
+    post_id = old_duty?.post_id else (new_duty?.post_id else return true)
+    is_logged(before, after, :chart(post_id))
   })
 }
 

@@ -9,6 +9,7 @@ import server/private_rows { Private }
 import server/saved_state
 import ./entry { Entry, Subject }
 import ./post { Briefing, Holder, Offer, Post, PostDetails }
+import ./standing_duty { Duty, DutyDetails }
 import ./task { Closing, Outcome, Task, TaskDetails, max_open_by_author }
 import ./staffing
 
@@ -81,6 +82,16 @@ fn task_at(post_id: Str, closing: Closing? = none) -> Task {
     closing,
     revision: 2,
   }
+}
+
+fn arrival_duty(post_id: Str) -> Duty {
+  Duty { post_id, details: DutyDetails { title: "Check", kind: :on_arrival }, next_round: none }
+}
+
+// Each change is made at the epoch.
+fn hourly_duty(post_id: Str, next_round_in: Duration) -> Duty {
+  details = DutyDetails { title: "Count", kind: :repeating(60) }
+  Duty { post_id, details, next_round: Moment.epoch() + next_round_in }
 }
 
 fn closed_by(name: Str, outcome: Outcome) -> Closing {
@@ -525,4 +536,72 @@ test "the rules keep up with the disabling of someone who holds a great many pos
     var judged = copy tx
     first_broken(before, after, edit judged)
   }) == ""
+}
+
+// ## Standing duties
+
+// The sample, in which "roads" has the arrival duty "radio", and the hourly duty "count".
+fn sample_with_duties(next_round_in: Duration = 1h) -> State {
+  var sample = sample_state()
+  sample.standing_duties.insert("radio", arrival_duty("roads"))
+  sample.standing_duties.insert("count", hourly_duty("roads", next_round_in))
+  sample
+}
+
+// Returns the rule that this edit breaks, if it's logged under "roads".
+fn broken_from(before: State, name: Str, make_edit: fn(edit State)) -> Text {
+  var after = copy before, tx = change_by(name)
+  make_edit(edit after)
+  after.log.insert("roads", logged_by(name, :chart("roads")))
+  first_broken(before, after, edit tx)
+}
+
+type DutyChange = add | retitle | pause | postpone | remove
+
+fn change_duty(edit db: State, change: DutyChange) {
+  match change {
+    :add => db.standing_duties.insert("new", arrival_duty("roads"))
+    :retitle => _ = db.standing_duties.update("radio", duty => { duty.details.title = "Rest" })
+    :pause => _ = db.standing_duties.update("count", duty => { duty.is_paused = true })
+    :postpone => db.standing_duties.put("count", hourly_duty("roads", 2h))
+    :remove => db.standing_duties.remove("count")
+  }
+}
+
+test "only a coordinator changes standing duties, and each change is logged" {
+  (before, change) = (sample_with_duties(), DutyChange.all[each(0..5)])
+  expect broken_from(before, "cora", db => change_duty(edit db, change)) == ""
+  expect broken_from(before, "ann", db => change_duty(edit db, change))
+    == "only a coordinator changes standing duties"
+
+  var after = copy before, tx = change_by("cora")
+  change_duty(edit after, change)
+  after.log.insert("2", logged_by("cora", :chart("media")))
+  expect first_broken(before, after, edit tx) == "each change to a standing duty is logged"
+}
+
+test "a standing duty's kind never changes" {
+  (id, duty) = each(("radio", hourly_duty("roads", 1h)), ("count", arrival_duty("roads")))
+  expect broken_from(sample_with_duties(), "cora", db => db.standing_duties.put(id, duty))
+    == "a standing duty's kind never changes"
+}
+
+test "no standing duty is added to a center that has 500" {
+  size = each(499, 500)
+  var before = sample_state()
+  for count in 0..size {
+    before.standing_duties.insert("{count}", arrival_duty("media"))
+  }
+
+  expect broken_from(before, "cora", db => change_duty(edit db, :add))
+    == if size == 499 { "" } else { "no standing duty is added to a center that has its fill" }
+}
+
+test "no standing duty is left without a post" {
+  var before = sample_with_duties()
+  expect broken_from(before, "cora", db => db.standing_duties.put("radio", arrival_duty("nowhere")))
+    == "a standing duty's post is on the chart"
+  before.standing_duties.put("radio", arrival_duty("media"))
+  expect broken_from(before, "cora", db => db.posts.remove("media"))
+    == "a removed post leaves no standing duty behind"
 }

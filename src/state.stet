@@ -11,6 +11,7 @@ import ./post { Briefing, Post, PostIndexes }
 import ./roles { Role }
 import ./rules
 import ./soundness { is_sound }
+import ./standing_duty { Duty, DutyIndexes }
 import ./task { Task, TaskIndexes }
 
 // A form shows the message that follows each `where`.
@@ -26,6 +27,9 @@ pub type State {
   pub briefings: store.Table<(Text, Text), Private<Briefing>> = store.Table(),
   pub tasks: store.Table<Int, Task, store.InMemory, TaskIndexes> = store.Table(),   // by number
   pub log: store.Table<Text, Entry, store.InMemory, EntryIndexes> = store.Table(),  // oldest first
+
+  // By id, which is the order that they were added in.
+  pub standing_duties: store.Table<Text, Duty, store.InMemory, DutyIndexes> = store.Table(),
 }
 
 pub State is store.Tables
@@ -51,7 +55,7 @@ pub State is saved_state.Stored {
   // is also proved, so no mutation can even try.
   fn rules(before: State, after: State, edit tx: saved_state.Tx) {
     // A new table won't compile until it's listed here, as a reminder to give it a rule.
-    State { names: _, posts: _, briefings: _, tasks: _, log: _ } = after
+    State { names: _, posts: _, briefings: _, tasks: _, log: _, standing_duties: _ } = after
 
     kept_top =
       tx.keeps_rule("the top post is never emptied or removed", rules.top_stays(before, after))
@@ -146,6 +150,22 @@ pub State is saved_state.Stored {
     )
     proved require kept_bound
 
+    kept_duties = tx.keeps_rule(
+      "only a coordinator changes standing duties",
+      rules.duties_are_coordinated(before, after, tx),
+    )
+    proved require kept_duties
+
+    kept_kinds =
+      tx.keeps_rule("a standing duty's kind never changes", rules.kinds_stay(before, after))
+    proved require kept_kinds
+
+    kept_duty_bound = tx.keeps_rule(
+      "no standing duty is added to a center that has its fill",
+      rules.duties_are_bounded(before, after),
+    )
+    proved require kept_duty_bound
+
     kept_briefings = tx.keeps_rule(
       "a briefing stays as it was written while its post lasts",
       rules.briefings_stay(before, after),
@@ -171,6 +191,12 @@ pub State is saved_state.Stored {
     kept_task_log =
       tx.keeps_rule("each change to a task is logged", rules.tasks_are_logged(before, after))
     proved require kept_task_log
+
+    kept_duty_log = tx.keeps_rule(
+      "each change to a standing duty is logged",
+      rules.duties_are_logged(before, after),
+    )
+    proved require kept_duty_log
 
     kept_name_log = tx.keeps_rule(
       "each change that someone makes to their name is logged",
@@ -216,6 +242,17 @@ pub State is saved_state.Stored {
     checks.guard_rule(
       "a removed post leaves no task behind",
       rules.no_task_is_left_behind(before, after),
+    )
+
+    kept_duty_posts = checks.keeps_rule(
+      "a standing duty's post is on the chart",
+      rules.duties_have_posts(before, after),
+    )
+    proved require kept_duty_posts
+
+    checks.guard_rule(
+      "a removed post leaves no standing duty behind",
+      rules.no_duty_is_left_behind(before, after),
     )
 
     kept_owners = checks.keeps_rule(

@@ -1,0 +1,172 @@
+import json
+import server/scenarios { TestClient }
+import ./account { joined }
+import ./board { PostName }
+import ./chart
+import ./helpers {
+  add_arrival_duty, add_headcount, at, duties_of, first_duty, headcount, last_logged, open_center,
+}
+import ./main { play }
+import ./people { invited }
+import ./staffing
+import ./post_page
+
+fn titles(client: TestClient, post_id: Str) -> List<Text> {
+  duties_of(client, post_id).map(duty => Text(duty.version.details.title))
+}
+
+test "a coordinator adds, edits, pauses, resumes and removes a duty, and each is logged once"
+    with scenarios {
+  play(() => {
+    (center, (co, _)) = (open_center(), invited("Co", :coordinator))
+    id = add_headcount(co, center.shelter)
+    beds = DutyDetails { ..headcount, title: "Bed count" }
+    _ = co.send(Server.standing_duties.update(id, Edit.of(headcount, beds), none))
+    _ = co.send(Server.standing_duties.update(id, Edit.of(beds, beds), none))
+    expect duties_of(co, center.shelter)[0].next_round == at(10)
+    _ = co.send(Server.standing_duties.update(id, Edit.of(beds, beds), at(9, 30)))
+    expect duties_of(co, center.shelter)[0].next_round == at(9, 30)
+    for is_paused in [true, true, false] {
+      co.send(Server.standing_duties.set_paused(first_duty(co, center.shelter), is_paused))
+    }
+
+    co.send(Server.standing_duties.remove(first_duty(co, center.shelter)))
+    expect titles(co, center.shelter).is_empty()
+    expect co.send(Server.post_page.get(center.shelter)).history.map(it => "{it.name} {it.deed}")
+      == [
+        "Co removed Shelter Lead's standing duty “Bed count”",
+        "Co resumed Shelter Lead's standing duty “Bed count”",
+        "Co paused Shelter Lead's standing duty “Bed count”",
+        "Co edited Shelter Lead's standing duty “Bed count”",
+        "Co edited Shelter Lead's standing duty “Headcount”, and renamed it “Bed count”",
+        "Co gave Shelter Lead the standing duty “Headcount”",
+        "Admin added Shelter Lead under Operations",
+      ]
+  })
+}
+
+test "not even its holder changes a post's duties" with scenarios {
+  play(() => {
+    (center, ann) = (open_center(), joined("Ann"))
+    id = add_headcount(center.admin, center.shelter)
+    ann.send(Server.staffing.take_post(center.shelter))
+    (seen, listed) = (first_duty(ann, center.shelter), duties_of(ann, center.shelter))
+    editing = Server.standing_duties.update(id, Edit.of(headcount, headcount), at(11))
+    expect add_arrival_duty(ann, center.shelter, "Rest") fails e and e.kind is :forbidden
+    expect ann.send(editing) fails e and e.kind is :forbidden
+    expect ann.send(Server.standing_duties.set_paused(seen, true)) fails e and e.kind is :forbidden
+    expect ann.send(Server.standing_duties.remove(seen)) fails e and e.kind is :forbidden
+    expect duties_of(ann, center.shelter) == listed and last_logged(ann) == "Ann took Shelter Lead"
+  })
+}
+
+test "an interval is 5 to 1,440 minutes, and the minutes allowed are 1 to 1,440" with scenarios {
+  play(() => {
+    admin = open_center().admin
+    for (interval, allowed, is_valid) in [
+      (4, 30, false), (1_441, 30, false), (120, 0, false), (120, 1_441, false), (5, 1_440, true),
+      (1_440, 1, true),
+    ] {
+      details = json.fill_raw(
+        `{"title": "Count", "kind": {"repeating": ?}, "minutes_allowed": ?}`,
+        interval,
+        allowed,
+      )
+      body = json.fill(`{"post_id": "top", "details": ?, "next_round": ?}`, details, at(10))
+      expect admin.post("/_calls/standing_duties/add", body).status()
+        == if is_valid { 200 } else { 400 }
+    }
+
+    expect duties_of(admin, "top").map(duty => duty.version.details.kind)
+      == [:repeating(5), :repeating(1_440)]
+  })
+}
+
+test "a duty needs a post and keeps its kind, and only a repeating one has a next round"
+    with scenarios {
+  play(() => {
+    admin = open_center().admin
+    expect add_headcount(admin, "nowhere") fails e and e.kind is :not_found
+    radio = DutyDetails { title: "Radio", kind: :on_arrival }
+    (count_id, radio_id) = (add_headcount(admin, "top"), add_arrival_duty(admin, "top", "Radio"))
+    listed = duties_of(admin, "top")
+
+    expect admin.send(Server.standing_duties.add("top", headcount, none)) fails e
+      and e.message == "Say when its next round is."
+    for (id, details, next_round, refusal) in [
+      (copy count_id, copy headcount, at(8, 59), "That time has already passed."),
+      (copy radio_id, copy radio, at(10), "An arrival duty has no rounds."),
+    ] {
+      expect admin.send(Server.standing_duties.add("top", details, next_round)) fails e
+        and e.message == refusal
+      expect admin.send(
+        Server.standing_duties.update(id, Edit.of(details, details), next_round)
+      ) fails e and e.message == refusal
+    }
+
+    for (id, change) in [
+      (count_id, Edit.of(headcount, radio)),
+      (radio_id, Edit.of(radio, headcount)),
+    ] {
+      expect admin.send(Server.standing_duties.update(id, change, none)) fails e
+        and e.message.starts_with("A standing duty's kind can't be changed.")
+    }
+
+    expect duties_of(admin, "top") == listed
+  })
+}
+
+test "a duty isn't changed from a screen that's behind" with scenarios {
+  play(() => {
+    admin = open_center().admin
+    id = add_headcount(admin, "top")
+    seen = first_duty(admin, "top")
+    editing = Server.standing_duties.update(
+      id,
+      Edit.of(headcount, DutyDetails { ..headcount, title: "Beds" }),
+      none,
+    )
+    _ = admin.send(
+      Server.standing_duties.update(
+        id,
+        Edit.of(headcount, DutyDetails { ..headcount, priority: :urgent }),
+        none,
+      )
+    )
+    expect admin.send(editing) fails e and e.code == "changed_elsewhere"
+    expect admin.send(Server.standing_duties.set_paused(seen, true)) fails e
+      and e.code == "changed_elsewhere"
+    expect admin.send(Server.standing_duties.remove(seen)) fails e and e.code == "changed_elsewhere"
+    admin.send(Server.standing_duties.remove(first_duty(admin, "top")))
+    expect admin.send(editing) fails e and e.message == "That standing duty has been removed."
+  })
+}
+
+test "a 501st duty is refused, on any post, until one has been removed" with scenarios {
+  set_time_limit(2m)
+  play(() => {
+    center = open_center()
+    admin = center.admin
+    for count in 0..500 { _ = add_arrival_duty(admin, center.kitchen, "Check {count}") }
+    expect add_headcount(admin, center.shelter) fails e
+      and e.message == "The center has room for 500 standing duties. One has to be removed first."
+    admin.send(Server.standing_duties.remove(first_duty(admin, center.kitchen)))
+    expect add_headcount(admin, center.shelter) succeeds
+  })
+}
+
+test "a removed post's repeating duties pass up as they are, and its arrival duties go"
+    with scenarios {
+  play(() => {
+    center = open_center()
+    admin = center.admin
+    _ = add_headcount(admin, center.shelter)
+    admin.send(Server.standing_duties.set_paused(first_duty(admin, center.shelter), true))
+    listed = duties_of(admin, center.shelter)
+    _ = add_arrival_duty(admin, center.shelter, "Check the radio")
+    _ = add_arrival_duty(admin, center.kitchen, "Check the gas")
+    admin.send(Server.chart.remove(Seen.of(PostName { id: center.shelter, title: "Shelter Lead" })))
+    expect duties_of(admin, center.operations) == listed
+    expect titles(admin, center.kitchen) == ["Check the gas"]
+  })
+}
