@@ -15,7 +15,8 @@ pub table Subject.topic(self) -> Topic {
 }
 
 // An entry keeps its words, so it still reads as it did if a person or a post is renamed. The name
-// and the deed make a sentence, as in "Ann" and "took Shelter Lead".
+// and the deed make a sentence, as in "Ann" and "took Shelter Lead". The raising of a task is
+// under nobody, so its `user_id` and `name` are empty.
 pub data Entry { at: Moment, user_id: Text, name: Text, subject: Subject, deed: Text, remark: Text }
 
 pub data EntryIndexes {

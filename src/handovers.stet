@@ -9,6 +9,7 @@ import ./duties { owed_by }
 import ./logbook
 import ./offers { Terms }
 import ./post { BriefingNote, Holder, Offer, Post, top_id }
+import ./raising
 import ./state { State }
 import ./task_lists { open_post }
 
@@ -56,15 +57,13 @@ export mutation accept(user: User, edit db: State, edit tx: Tx, seen: Seen<Terms
     offers.are_current(old db, seen.value.post_id, seen.value.tasks)
   }
 
-  claim if succeeds {
-    db.posts.row(seen.value.post_id)?.holder?.user_id == user.id
-      and identical(db.tasks, old db.tasks)
-  }
+  claim if succeeds { db.posts.row(seen.value.post_id)?.holder?.user_id == user.id }
+  claim if succeeds { raising.only_adds_tasks(old db, db, seen.value.post_id) }
 
   // The relief comes to answer for each task that they named, and no other task changes hands.
   claim if succeeds {
     every number: Int {
-      if open_post(db, number) is some(id) {
+      if open_post(old db, number) is some(id) {
         owed_by(db.posts, id)
           == if any task in seen.value.tasks { task.number == number } {
             some(user.id)
@@ -98,6 +97,7 @@ export mutation accept(user: User, edit db: State, edit tx: Tx, seen: Seen<Terms
   tasks = terms.tasks.size.with_noun("open task", "open tasks")
   deed = "relieved {account.name_of(db, holder.user_id)} as {saved.details.title}, with {tasks}"
   logbook.record(edit db, edit tx, :staffing(post_id), deed)
+  raising.on_arrival(edit db, edit tx, post_id)
 }
 
 export mutation decline(user: User, edit db: State, edit tx: Tx, post_id: Text, offer_id: Text) {
@@ -125,6 +125,7 @@ pub fn take_over_top(edit db: State, edit tx: Tx, top: Post, holder_id: Str) {
   db.posts.put(top_id, Post { ..top, holder: Holder { user_id: tx.user_id, since: tx.now } })
   deed = "took over {top.details.title} from {account.name_of(db, holder_id)}"
   logbook.record(edit db, edit tx, :staffing(top_id), deed)
+  raising.on_arrival(edit db, edit tx, top_id)
 }
 
 // For someone who can no longer sign in to answer them.

@@ -11,6 +11,12 @@ pub fn record(edit db: State, edit tx: Tx, subject: Subject, deed: Str, remark: 
   db.log.insert(tx.new_id(), logged)
 }
 
+// Logs that a task was raised. That's nobody's doing, even if someone's arrival set it off.
+pub fn record_raising(edit db: State, edit tx: Tx, number: Int, deed: Str) {
+  logged = Entry { at: tx.now, user_id: "", name: "", subject: :task(number), deed, remark: "" }
+  db.log.insert(tx.new_id(), logged)
+}
+
 // How many entries about a subject have been added since `was`, earlier in the same change.
 pub fn added_since(db: State, was: State, subject: Subject) -> i128 {
   db.log.total_change(was.log, entry => if entry.subject == subject { 1 } else { 0 })

@@ -10,7 +10,7 @@ import ./outline
 import ./post { Post, max_posts, top_id }
 import ./roles { Role }
 import ./soundness { is_sound }
-import ./standing_duty { max_duties }
+import ./standing_duty { Duty, max_duties }
 import ./state { State }
 import ./task { Task, TaskDetails, max_open_by_author }
 
@@ -183,7 +183,11 @@ pub fn changed_by_right(before: State, after: State, tx: Tx) -> Bool {
 pub fn authors_stay(before: State, after: State, tx: Tx) -> Bool {
   after.tasks.all_changes(before.tasks, (_, old_task, new_task) => {
     task = new_task else return true
-    task.author_id == (old_task?.author_id else tx.user_id)
+    if old_task is some(was) {
+      task.author_id == was.author_id and task.raised?.duty_id == was.raised?.duty_id
+    } else {
+      task.author_id == if task.raised is none { some(tx.user_id) } else { none }
+    }
   })
 }
 
@@ -223,9 +227,10 @@ fn is_only_passed_up(before: State, after: State, was: Task, now: Task) -> Bool 
 pub fn open_tasks_are_bounded(before: State, after: State) -> Bool {
   after.tasks.all_changes(before.tasks, (_, old_task, new_task) => {
     task = new_task else return true
+    author_id = task.author_id else return true
     task.closing is not none
       or (old_task is some(was) and was.closing is none)
-      or after.tasks.count_by(it => it.open_by, task.author_id) <= max_open_by_author
+      or after.tasks.count_by(it => it.open_by, author_id) <= max_open_by_author
   })
 }
 
@@ -256,6 +261,60 @@ pub fn kinds_stay(before: State, after: State) -> Bool {
 pub fn duties_are_bounded(before: State, after: State) -> Bool {
   after.standing_duties.size() <= max(max_duties, before.standing_duties.size())
 }
+
+// Otherwise anyone could add a task that has no author, and counts toward nobody's limit.
+pub fn raised_when_called_for(before: State, after: State, tx: Tx) -> Bool {
+  after.tasks.all_changes(before.tasks, (_, old_task, new_task) => {
+    (none, some(task)) = (old_task, new_task) else return true
+    raised = task.raised else return true
+    duty = before.standing_duties.get(raised.duty_id) else return false
+    not duty.is_paused
+      and duty.details.kind is :on_arrival
+      and is_arrival(before.posts.get(duty.post_id), after.posts.get(duty.post_id))
+      and is_made_from(duty, tx.now, task)
+  })
+}
+
+fn is_made_from(duty: Duty, start: Moment, task: Task) -> Bool {
+  task.closing is none
+    and task.details == TaskDetails {
+      title: duty.details.title,
+      post_id: duty.post_id,
+      priority: duty.details.priority,
+      due: duty.details.minutes_allowed.map(minutes => start + 1m * minutes),
+      description: duty.details.description,
+    }
+}
+
+fn is_arrival(old_post: Post?, new_post: Post?) -> Bool {
+  old_post is some(was)
+    and new_post?.holder is some(holder)
+    and was.holder?.user_id != holder.user_id
+}
+
+fn is_newly_raised(before: State, after: State, number: Int) -> Bool {
+  not before.tasks.has(number) and after.tasks.get(number)?.raised is not none
+}
+
+// This covers any way of coming to hold a post that's added later.
+pub fn arrivals_raise_tasks(before: State, after: State) -> Bool {
+  after.posts.all_changes(before.posts, (post_id, old_post, new_post) => {
+    not is_arrival(old_post, new_post)
+      or after.standing_duties.all_with_key(it => it.post, post_id).to_list().all(((id, duty)) => {
+        duty.details.kind is :repeating(_) or duty.is_paused or open_count(after, id) > 0
+      })
+  })
+}
+
+pub fn one_open_task_each(before: State, after: State) -> Bool {
+  after.tasks.all_new_values(
+    before.tasks,
+    task => if task.closing is none { task.raised?.duty_id } else { none },
+    open_for => open_for is not some(id) or open_count(after, id) <= 1,
+  )
+}
+
+fn open_count(db: State, duty_id: Str) -> Int { db.tasks.count_by(it => it.open_for, duty_id) }
 
 pub fn duties_have_posts(before: State, after: State) -> Bool {
   after.standing_duties.all_new_values(
@@ -304,7 +363,14 @@ pub fn log_stays(before: State, after: State) -> Bool {
 }
 
 pub fn log_is_signed(before: State, after: State, tx: Tx) -> Bool {
-  after.log.all_new_values(before.log, entry => entry.user_id, id => id == tx.user_id)
+  after.log.all_changes(before.log, (_, _, new_entry) => {
+    entry = new_entry else return true
+    if entry.subject is :task(number) and is_newly_raised(before, after, number) {
+      entry.user_id == "" and entry.name == ""
+    } else {
+      entry.user_id == tx.user_id
+    }
+  })
 }
 
 // An offer is part of its holder, so this covers those too.
@@ -318,9 +384,11 @@ pub fn staffing_is_logged(before: State, after: State) -> Bool {
   })
 }
 
+// This asks the index first too, since one arrival may raise hundreds of tasks.
 pub fn tasks_are_logged(before: State, after: State) -> Bool {
   after.tasks.all_changes(before.tasks, (number, old_task, new_task) => {
     ((old_task, new_task) is (some(was), some(now)) and is_only_passed_up(before, after, was, now))
+      or after.log.count_by(it => it.task, number) > before.log.count_by(it => it.task, number)
       or is_logged(before, after, :task(number))
   })
 }

@@ -10,7 +10,7 @@ import server/saved_state
 import ./entry { Entry, Subject }
 import ./post { Briefing, Holder, Offer, Post, PostDetails }
 import ./standing_duty { Duty, DutyDetails }
-import ./task { Closing, Outcome, Task, TaskDetails, max_open_by_author }
+import ./task { Closing, Outcome, Raised, Task, TaskDetails, max_open_by_author }
 import ./staffing
 
 const people: List<Text> = ["ann", "bo", "cy", "di", "cora"]
@@ -604,4 +604,74 @@ test "no standing duty is left without a post" {
   before.standing_duties.put("radio", arrival_duty("media"))
   expect broken_from(before, "cora", db => db.posts.remove("media"))
     == "a removed post leaves no standing duty behind"
+}
+
+fn raised_by(duty_id: Str, title: Str = "Check") -> Task {
+  details = TaskDetails { title, post_id: "roads" }
+  Task { details, author_id: none, raised: Raised { duty_id } }
+}
+
+fn add_raised(edit db: State, number: Int, take task: Task) {
+  db.tasks.insert(number, task)
+  db.log.insert("task {number}", Entry { ..logged_by("cy", :task(number)), user_id: "", name: "" })
+}
+
+// Returns the rule that's broken if Cy takes "roads", and this edit comes with that.
+fn broken_on_arrival(before: State, make_edit: fn(edit State)) -> Text {
+  broken_from(before, "cy", db => {
+    seat(edit db, "roads", held_by("cy"))
+    db.log.insert("arrival", logged_by("cy", :staffing("roads")))
+    make_edit(edit db)
+  })
+}
+
+test "an arrival raises just the tasks that the post's arrival duties describe" {
+  var before = sample_with_duties()
+  expect broken_on_arrival(before, db => add_raised(edit db, 3, raised_by("radio"))) == ""
+  expect broken_on_arrival(before, _ => {})
+    == "whoever comes to hold a post has its arrival duties raised"
+
+  rule = "a task is only raised when its standing duty calls for it"
+  expect broken_from(before, "cy", db => add_raised(edit db, 3, raised_by("radio"))) == rule
+  for task in [raised_by("radio", "Rest"), raised_by("count", "Count"), raised_by("nothing")] {
+    expect broken_on_arrival(before, db => add_raised(edit db, 3, task)) == rule
+  }
+
+  _ = before.standing_duties.update("radio", duty => { duty.is_paused = true })
+  expect broken_on_arrival(before, db => add_raised(edit db, 3, raised_by("radio"))) == rule
+}
+
+test "a raised task has no author, is logged under nobody, and stays its duty's" {
+  var before = sample_with_duties()
+  claimed = Task { ..raised_by("radio"), author_id: id_of("cy") }
+  expect broken_on_arrival(before, db => add_raised(edit db, 3, claimed))
+    == "a task's author is whoever added it"
+
+  signed = broken_on_arrival(before, db => {
+    db.tasks.insert(3, raised_by("radio"))
+    db.log.insert("2", logged_by("cy", :task(3)))
+  })
+
+  unsigned = broken_from(before, "ann", db => add_raised(edit db, 3, task_at("roads")))
+  expect signed == "nothing is logged in someone else's name" and unsigned == signed
+
+  add_raised(edit before, 3, raised_by("radio"))
+  disowned = Task { ..raised_by("radio"), raised: none, revision: 2 }
+  expect broken_from(before, "cora", db => db.tasks.put(3, disowned))
+    == "a task's author is whoever added it"
+}
+
+test "a standing duty never has two open tasks" {
+  var before = sample_with_duties()
+  add_raised(edit before, 3, Task { ..raised_by("radio"), closing: closed_by("cy", :canceled) })
+  add_raised(edit before, 4, raised_by("radio"))
+
+  rule = "a standing duty never has two open tasks"
+  expect broken_on_arrival(before, db => add_raised(edit db, 5, raised_by("radio"))) == rule
+  reopened = broken_from(before, "cy", db => {
+    db.tasks.put(3, Task { ..raised_by("radio"), revision: 2 })
+    db.log.insert("2", logged_by("cy", :task(3)))
+  })
+
+  expect reopened == rule
 }

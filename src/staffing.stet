@@ -8,6 +8,7 @@ import ./briefings
 import ./duties
 import ./logbook
 import ./post { BriefingNote, Holder, Post, top_id }
+import ./raising
 import ./state { State }
 
 export mutation take_post(user: User, edit db: State, edit tx: Tx, id: Text) {
@@ -24,6 +25,7 @@ export mutation take_post(user: User, edit db: State, edit tx: Tx, id: Text) {
 
   db.posts.put(id, Post { ..saved, holder: Holder { user_id: user.id, since: tx.now } })
   logbook.record(edit db, edit tx, :staffing(id), "took {title}")
+  raising.on_arrival(edit db, edit tx, id)
 }
 
 // A holder steps down, or a coordinator stands them down. The note is for whoever covers the post.

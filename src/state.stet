@@ -166,6 +166,18 @@ pub State is saved_state.Stored {
     )
     proved require kept_duty_bound
 
+    kept_raising = tx.keeps_rule(
+      "a task is only raised when its standing duty calls for it",
+      rules.raised_when_called_for(before, after, tx),
+    )
+    proved require kept_raising
+
+    kept_arrivals = tx.keeps_rule(
+      "whoever comes to hold a post has its arrival duties raised",
+      rules.arrivals_raise_tasks(before, after),
+    )
+    proved require kept_arrivals
+
     kept_briefings = tx.keeps_rule(
       "a briefing stays as it was written while its post lasts",
       rules.briefings_stay(before, after),
@@ -254,6 +266,12 @@ pub State is saved_state.Stored {
       "a removed post leaves no standing duty behind",
       rules.no_duty_is_left_behind(before, after),
     )
+
+    kept_one_open = checks.keeps_rule(
+      "a standing duty never has two open tasks",
+      rules.one_open_task_each(before, after),
+    )
+    proved require kept_one_open
 
     kept_owners = checks.keeps_rule(
       "a briefing belongs to the post that it's filed under",

@@ -23,8 +23,17 @@ pub type Outcome = finished | canceled
 // This keeps the post's title, since the post may later be renamed or removed.
 pub data Closing { outcome: Outcome, user_id: Text, at: Moment, post_title: Text }
 
-// `revision` goes up whenever the task is edited, closed or reopened.
-pub data Task { details: TaskDetails, author_id: Text, closing: Closing? = none, revision: Int = 1 }
+// The standing duty that raised a task, which may since have been removed.
+pub data Raised { duty_id: Text }
+
+// `revision` goes up whenever the task is edited, closed or reopened. A raised task has no author.
+pub data Task {
+  details: TaskDetails,
+  author_id: Text?,
+  closing: Closing? = none,
+  revision: Int = 1,
+  raised: Raised? = none,
+}
 
 // Lists and acceptances name every open task, and an acceptance has room for about 60,000. So one
 // person's may only take up a small part of that, which is still far more than a shift needs.
@@ -34,6 +43,7 @@ pub data TaskIndexes {
   post: store.Index<Text>,
   open_at: store.Index<Text>,
   open_by: store.Index<Text>,
+  open_for: store.Index<Text>,
 }
 
 pub TaskIndexes is store.Indexes<Int, Task> {
@@ -41,7 +51,8 @@ pub TaskIndexes is store.Indexes<Int, Task> {
     @post.add(task.details.post_id)
     if task.closing is none {
       @open_at.add(task.details.post_id)
-      @open_by.add(task.author_id)
+      if task.author_id is some(author_id) { @open_by.add(author_id) }
+      if task.raised is some(raised) { @open_for.add(raised.duty_id) }
     }
   }
 }

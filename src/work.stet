@@ -4,6 +4,7 @@ import server/backend { Tx, User }
 import ./access
 import ./account
 import ./logbook
+import ./raising
 import ./state { State }
 import ./task { Closing, Outcome, Task, TaskDetails, max_open_by_author }
 import ./task_lists { TaskVersion }
@@ -83,7 +84,13 @@ export mutation reopen(user: User, edit db: State, edit tx: Tx, seen: Seen<TaskV
   saved = access.task_to_change(db, user, number)
   if saved.closing is none { fail calls.invalid("That task is already open.") }
   seen.check_unchanged(TaskVersion(number, saved))
-  check_has_room(db, saved.author_id)
+  if saved.author_id is some(author_id) { check_has_room(db, author_id) }
+  if saved.raised is some(raised) and raising.open_task(db, raised.duty_id) is some(other) {
+    fail calls.invalid(
+      "Task #{other} is open for the same standing duty. It has to be closed first."
+    )
+  }
+
   db.tasks.put(number, Task { ..saved, closing: none, revision: saved.revision + 1 })
   logbook.record(edit db, edit tx, :task(number), "reopened {mention(number, saved.details)}")
 }
@@ -133,4 +140,4 @@ fn check_due(due: Moment?, now: Moment) {
   }
 }
 
-fn mention(number: Int, details: TaskDetails) -> Text { "#{number} “{details.title}”" }
+pub fn mention(number: Int, details: TaskDetails) -> Text { "#{number} “{details.title}”" }
