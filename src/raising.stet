@@ -28,6 +28,30 @@ pub spec fn only_adds_tasks(before: State, after: State, post_id: Text) -> Bool 
   }
 }
 
+// Deals with each of a duty's rounds that has come, however many an outage has left. A job calls
+// this, but may be late. So whatever would change a round's outcome calls it first.
+pub fn catch_up(edit db: State, edit tx: Tx, duty_id: Str) fails nothing {
+  duty = db.standing_duties.get(duty_id) else return
+  first = duty.next_round else return
+  rounds = duty.rounds_by(tx.now)
+  if rounds == 0 { return }
+  db.standing_duties.put(duty_id, duty.after_rounds_by(tx.now))
+  if duty.is_paused { return }
+
+  if open_task(db, duty_id) is some(number) {
+    _ = db.tasks.update(number, task => {
+      if edit task.raised is some(raised) { raised.rounds_missed += rounds }
+    })
+  } else {
+    raise(edit db, edit tx, duty, Raised { duty_id, rounds_missed: rounds - 1 }, first)
+  }
+}
+
+// The same for the duty that raised a task, if one did.
+pub fn catch_up_on_task(edit db: State, edit tx: Tx, number: Int) {
+  if db.tasks.get(number)?.raised is some(raised) { catch_up(edit db, edit tx, raised.duty_id) }
+}
+
 // The number of a duty's open task, whichever post that's on by now.
 pub fn open_task(db: State, duty_id: Str) -> Int? {
   db.tasks.all_with_key(it => it.open_for, duty_id).keys().pop()

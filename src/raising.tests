@@ -1,24 +1,30 @@
 import calls { Edit, Seen }
 import tasks
-import server/scenarios { TestClient }
-import ./account { joined }
+import server/scenarios { TestClient, kill, move_clock, power_loss, start }
+import ./account { joined, signed_in }
 import ./handovers
 import ./helpers {
-  add_arrival_duty, at, first_duty, my_tasks, offer_to, open_center, tenure, version, wait_until,
-  waiting_terms,
+  add_arrival_duty, add_headcount, duties_of, headcount, last_logged, at, first_duty, my_tasks,
+  offer_to, open_center, tenure, version, wait_until, waiting_terms,
 }
 import ./main { play }
 import ./people { invited }
 import ./staffing
 import ./standing_duties
+import ./board { PostName }
+import ./standing_duty { DutyDetails }
+import ./task { TaskDetails }
 import ./task_lists
 import ./task_table
+import ./task_page
+import ./chart
 
-// Someone's tasks, oldest first, as in "#1 Headcount, due 10:30".
+// Someone's tasks, oldest first, as in "#1 Headcount, due 10:30, 2 missed".
 fn owed(client: TestClient) -> List<Text> {
   client.send(Server.task_lists.mine()).sorted_by(it => it.version.number).map(it => {
     due = it.due.map(moment => ", due {clock_time(moment)}") else ""
-    "#{it.version.number} {it.title}{due}"
+    missed = it.raised?.rounds_missed else 0
+    "#{it.version.number} {it.title}{due}{if missed == 0 { "" } else { ", {missed} missed" }}"
   })
 }
 
@@ -136,5 +142,214 @@ test "whoever takes over the top post by disabling its holder has arrived" with 
     expect owed(co) == ["#1 Call the mayor"]
     center.admin.send(Server.people.disable(co_id, true))
     expect owed(center.admin) == ["#1 Call the mayor"]
+  })
+}
+
+// ## Rounds
+
+fn next_round(client: TestClient, post_id: Str) -> Moment? {
+  duties_of(client, post_id)[0].next_round
+}
+
+test "a round is missed while the duty's task is open on any post, and that task keeps the count"
+    with scenarios {
+  play(() => {
+    (center, (co, _), ann) = (open_center(), invited("Co", :coordinator), joined("Ann"))
+    admin = center.admin
+    ann.send(Server.staffing.take_post(center.shelter))
+    _ = add_headcount(co, center.shelter)
+    wait_until(10, 5)
+    was = ann.send(Server.task_page.get(1, none)).details
+    _ = ann.send(Server.work.update(1, Edit.of(was, TaskDetails {
+      ..was,
+      post_id: center.logistics,
+    })))
+
+    wait_until(14, 5)
+    expect owed(admin) == ["#1 Headcount, due 10:30, 2 missed"] and owed(ann).is_empty()
+    expect last_logged(ann) == "Ann moved #1 “Headcount” to Logistics"
+    admin.send(Server.work.cancel(version(1, 2)))
+
+    wait_until(16, 1)
+    expect owed(ann) == ["#2 Headcount, due 16:30"]
+    expect admin.send(Server.work.reopen(version(1, 3))) fails e
+      and e.message.starts_with("Task #2 ")
+    _ = ann.send(Server.work.finish(version(2, 1)))
+    admin.send(Server.work.reopen(version(1, 3)))
+    expect owed(admin) == ["#1 Headcount, due 10:30, 2 missed"]
+    wait_until(18, 1)
+    expect owed(admin) == ["#1 Headcount, due 10:30, 3 missed"]
+    expect admin.send(Server.task_page.get(3, none)) fails e and e.kind is :not_found
+  })
+}
+
+test "after an outage, tasks and rounds stand as if the server had kept running" with scenarios {
+  play(() => {
+    (center, (co, _)) = (open_center(), invited("Co", :coordinator))
+    _ = add_headcount(co, center.shelter)
+    wait_until(9, 30)
+    kill()
+    wait_until(14, 45)
+    start([])
+    wait_until(14, 46)
+    for _ in 0..2 {
+      expect owed(center.admin) == ["#1 Headcount, due 10:30, 2 missed"]
+      expect next_round(co, center.shelter) == at(16)
+      wait_until(15)
+      power_loss()
+      start([])
+      scenarios.wait(10s)
+    }
+  })
+}
+
+test "a round counts once through crashes, a failing disk and a clock that's set back"
+    with scenarios {
+  set_time_limit(2m)
+  play(() => {
+    admin = open_center().admin
+    _ = add_headcount(admin, "top")
+    move_clock(at(each(9, 11), 59) + 58s - Clock.now())
+    _ = simulate(() => scenarios.wait(5s))
+    move_clock(at(12, 1) - Clock.now())
+    scenarios.wait(2m)
+    move_clock(-3h)
+    scenarios.wait(4h)
+    expect owed(admin) == ["#1 Headcount, due 10:30, 1 missed"]
+      and next_round(admin, "top") == at(14)
+    expect admin.send(Server.task_page.get(1, none)).history.lines.size == 1
+  })
+}
+
+test "a raised task makes a relief look again, but a missed round or an edited duty doesn't"
+    with scenarios {
+  play(() => {
+    (center, (co, _), ann, (bo, bo_id)) =
+      (open_center(), invited("Co", :coordinator), joined("Ann"), invited("Bo"))
+    ann.send(Server.staffing.take_post(center.shelter))
+    id = add_headcount(co, center.shelter)
+    offer_to(ann, center.shelter, bo_id)
+    wait_until(9, 55)
+    early = waiting_terms(bo)
+    wait_until(10, 1)
+    expect bo.send(Server.handovers.accept(early)) fails e
+      and e.message.contains("Look at them again")
+    seen = waiting_terms(bo)
+
+    wait_until(11)
+    urgent = DutyDetails { ..headcount, priority: :urgent }
+    _ = co.send(Server.standing_duties.update(id, Edit.of(headcount, urgent), none))
+    wait_until(12, 1)
+    bo.send(Server.handovers.accept(seen))
+    expect owed(bo) == ["#1 Headcount, due 10:30, 1 missed"]
+    expect bo.send(Server.task_lists.mine())[0].priority is :high
+  })
+}
+
+test "pausing, editing, passing up and removing a duty leave its tasks and its schedule alone"
+    with scenarios {
+  play(() => {
+    (center, (co, _)) = (open_center(), invited("Co", :coordinator))
+    admin = center.admin
+    id = add_headcount(co, center.shelter)
+    wait_until(10, 10)
+    _ = admin.send(Server.work.finish(version(1, 1)))
+    wait_until(11)
+    co.send(Server.standing_duties.set_paused(first_duty(co, center.shelter), true))
+    wait_until(14, 30)
+    co.send(Server.standing_duties.set_paused(first_duty(co, center.shelter), false))
+    expect owed(admin).is_empty() and next_round(co, center.shelter) == at(16)
+
+    wait_until(16, 5)
+    beds = DutyDetails { ..headcount, title: "Bed count", kind: :repeating(60) }
+    _ = co.send(Server.standing_duties.update(id, Edit.of(headcount, beds), none))
+    expect owed(admin) == ["#2 Headcount, due 16:30"] and next_round(co, center.shelter) == at(18)
+    _ = admin.send(Server.work.finish(version(2, 1)))
+    _ = add_arrival_duty(co, center.shelter, "Check the radio")
+    co.send(Server.chart.remove(Seen.of(PostName { id: center.shelter, title: "Shelter Lead" })))
+    expect duties_of(co, center.operations).map(duty => duty.version.details) == [beds]
+
+    wait_until(18, 1)
+    expect owed(admin) == ["#3 Bed count, due 18:30"]
+      and next_round(co, center.operations) == at(19)
+    expect admin.send(Server.task_lists.mine())[0].post.title == "Operations"
+    co.send(Server.standing_duties.remove(first_duty(co, center.operations)))
+    wait_until(19, 1)
+    expect owed(admin) == ["#3 Bed count, due 18:30"]
+  })
+}
+
+type Deed = finish | cancel | edit_duty | pause | remove
+
+// The job only notices a jump of the clock a moment later, so each call here gets in before it.
+test "a round has the same outcome if someone acts before the job has got to it" with scenarios {
+  play(() => {
+    admin = open_center().admin
+    id = add_headcount(admin, "top")
+    wait_until(10, 1)
+    (deed, seen) = (Deed.all[each(0..5)], first_duty(admin, "top"))
+    beds = DutyDetails { ..headcount, title: "Bed count", kind: :repeating(5) }
+    if deed is not :finish | :cancel { admin.send(Server.work.cancel(version(1, 1))) }
+    move_clock(4h)
+    expect next_round(admin, "top") == at(12)
+    match deed {
+      :finish => _ = admin.send(Server.work.finish(version(1, 1)))
+      :cancel => admin.send(Server.work.cancel(version(1, 1)))
+      :edit_duty =>
+        _ = admin.send(Server.standing_duties.update(id, Edit.of(headcount, beds), none))
+      :pause => admin.send(Server.standing_duties.set_paused(seen, true))
+      :remove => admin.send(Server.standing_duties.remove(seen))
+    }
+
+    scenarios.wait(1m)
+    if deed is :finish | :cancel {
+      expect owed(admin).is_empty()
+      expect admin.send(Server.task_page.get(1, none)).raised?.rounds_missed == 2
+    } else {
+      expect owed(admin) == ["#2 Headcount, due 12:30, 1 missed"]
+    }
+
+    if deed is not :remove { expect next_round(admin, "top") == at(16) }
+  })
+}
+
+test "neither resuming nor reopening takes in a round that the job hasn't got to" with scenarios {
+  play(() => {
+    admin = open_center().admin
+    _ = add_headcount(admin, "top")
+    wait_until(10, 1)
+    admin.send(Server.work.cancel(version(1, 1)))
+    is_paused = each(false, true)
+    admin.send(Server.standing_duties.set_paused(first_duty(admin, "top"), is_paused))
+    move_clock(2h)
+    expect next_round(admin, "top") == at(12)
+    if is_paused {
+      admin.send(Server.standing_duties.set_paused(first_duty(admin, "top"), false))
+    } else {
+      expect admin.send(Server.work.reopen(version(1, 2))) fails e
+        and e.message.starts_with("Task #2 ")
+    }
+
+    scenarios.wait(1m)
+    expect owed(admin) == if is_paused { List<Text>() } else { ["#2 Headcount, due 12:30"] }
+    expect next_round(admin, "top") == at(14)
+  })
+}
+
+test "after a long outage, tasks are numbered in the order of their rounds" with scenarios {
+  play(() => {
+    admin = open_center().admin
+    for count in 0..40 {
+      minute = count * 7 % 40
+      details = DutyDetails { title: "At {minute}", kind: :repeating(5) }
+      _ = admin.send(Server.standing_duties.add("top", details, at(10, minute)))
+    }
+
+    kill()
+    move_clock(at(11) + 24h * 1_000 - Clock.now())
+    start([])
+    scenarios.wait(10s)
+    expect owed(signed_in("admin"))
+      == List.filled_by(40, i => "#{i + 1} At {i}, {288_000 + (60 - i) / 5} missed")
   })
 }

@@ -1,6 +1,7 @@
 // The server's routes.
 import server/backend
 import server/http
+import server/jobs
 import ./account
 import ./account_mail
 import ./board
@@ -11,6 +12,7 @@ import ./logbook
 import ./offers
 import ./people
 import ./post_page
+import ./raising
 import ./reset
 import ./staffing
 import ./standard_chart
@@ -52,6 +54,9 @@ pub fn add(edit router: backend.Router) {
   backend.add_sign_out(edit router, database)
   router.background(() => account_mail.send_codes(database))
   router.background(() => account_mail.send_links(database))
+  router.background(() => {
+    jobs.when_due(database, db => db.standing_duties.times(it => it.next_round), raising.catch_up)
+  })
 }
 
 // Says who sent each request.

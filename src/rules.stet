@@ -170,8 +170,10 @@ pub fn finished_by_answerer(before: State, after: State, tx: Tx) -> Bool {
 }
 
 pub fn changed_by_right(before: State, after: State, tx: Tx) -> Bool {
-  after.tasks.all_old_rows(before.tasks, task => {
+  after.tasks.all_changes(before.tasks, (_, old_task, new_task) => {
+    task = old_task else return true
     is_coordinator(tx)
+      or (new_task is some(now) and only_misses_rounds(task, now))
       or task.author_id == tx.user_id
       or task.closing?.user_id == tx.user_id
       or duties.answerer(before, task.details.post_id) == tx.user_id
@@ -209,9 +211,19 @@ pub fn closed_tasks_stay(before: State, after: State) -> Bool {
 pub fn revisions_go_up(before: State, after: State) -> Bool {
   after.tasks.all_changes(before.tasks, (_, old_task, new_task) => {
     (some(was), some(now)) = (old_task, new_task) else return true
-    now.revision > was.revision or is_only_passed_up(before, after, was, now)
+    now.revision > was.revision
+      or is_only_passed_up(before, after, was, now)
+      or only_misses_rounds(was, now)
   })
 }
+
+// Whether all that has happened to a task is that it has missed rounds. That's nobody's doing, and
+// `only_rounds_are_missed` says when it may.
+fn only_misses_rounds(was: Task, now: Task) -> Bool {
+  rounds_missed(now) > rounds_missed(was) and now == Task { ..was, raised: now.raised }
+}
+
+fn rounds_missed(task: Task) -> Int { task.raised?.rounds_missed else 0 }
 
 // Whether all that has happened to a task is that its post was removed, and it went to the one
 // above.
@@ -248,7 +260,14 @@ pub fn no_task_is_left_behind(before: State, after: State) -> Bool {
 
 pub fn duties_are_coordinated(before: State, after: State, tx: Tx) -> Bool {
   is_coordinator(tx)
-    or after.standing_duties.all_changes(before.standing_duties, (_, _, _) => false)
+    or after.standing_duties.all_changes(before.standing_duties, (_, old_duty, new_duty) => {
+      only_keeps_time(old_duty, new_duty, tx)
+    })
+}
+
+// Whether all that has happened to a duty is that its next round has moved past those that came.
+fn only_keeps_time(old_duty: Duty?, new_duty: Duty?, tx: Tx) -> Bool {
+  old_duty is some(was) and new_duty == was.after_rounds_by(tx.now)
 }
 
 pub fn kinds_stay(before: State, after: State) -> Bool {
@@ -268,10 +287,65 @@ pub fn raised_when_called_for(before: State, after: State, tx: Tx) -> Bool {
     (none, some(task)) = (old_task, new_task) else return true
     raised = task.raised else return true
     duty = before.standing_duties.get(raised.duty_id) else return false
-    not duty.is_paused
-      and duty.details.kind is :on_arrival
-      and is_arrival(before.posts.get(duty.post_id), after.posts.get(duty.post_id))
-      and is_made_from(duty, tx.now, task)
+    if duty.is_paused { return false }
+    if duty.next_round is some(round) {
+      round <= tx.now
+        and has_moved_on(before, after, raised.duty_id)
+        and is_made_from(duty, round, task)
+    } else {
+      is_arrival(before.posts.get(duty.post_id), after.posts.get(duty.post_id))
+        and is_made_from(duty, tx.now, task)
+        and raised.rounds_missed == 0
+    }
+  })
+}
+
+pub fn only_rounds_are_missed(before: State, after: State) -> Bool {
+  after.tasks.all_changes(before.tasks, (_, old_task, new_task) => {
+    (some(was), some(now)) = (old_task, new_task) else return true
+    rounds_missed(now) == rounds_missed(was)
+      or (rounds_missed(now) > rounds_missed(was)
+        and was.closing is none
+        and was.raised is some(raised)
+        and has_moved_on(before, after, raised.duty_id))
+  })
+}
+
+// Whether a duty had a next round, and now has another or is gone. The two rules above only let a
+// round be counted then, which is when the one below adds them up.
+fn has_moved_on(before: State, after: State, duty_id: Str) -> Bool {
+  before.standing_duties.get(duty_id)?.next_round is some(round)
+    and after.standing_duties.get(duty_id)?.next_round != round
+}
+
+// Whenever a schedule changes, all the rounds that have come are counted, and none is left to come
+// again.
+pub fn rounds_count_once(before: State, after: State, tx: Tx) -> Bool {
+  after.standing_duties.all_changes(before.standing_duties, (id, old_duty, new_duty) => {
+    has_same_schedule = old_duty?.next_round == new_duty?.next_round
+      and old_duty?.details.kind == new_duty?.details.kind
+      and old_duty?.is_paused == new_duty?.is_paused
+    if has_same_schedule { return true }
+    if new_duty?.next_round is some(round) and round <= tx.now { return false }
+    was = old_duty else return true
+    was.next_round is none
+      or after.tasks.total_change(before.tasks, task => rounds_counted(task, id))
+        == if was.is_paused { 0 } else { was.rounds_by(tx.now) }
+  })
+}
+
+// A task stands for the round that raised it, and for those that it missed.
+fn rounds_counted(task: Task, duty_id: Str) -> Int {
+  if task.raised?.duty_id == duty_id { 1 + rounds_missed(task) } else { 0 }
+}
+
+// Whether a round is missed goes by whether a task was open at the round's own time.
+pub fn rounds_count_before_closing(before: State, after: State, tx: Tx) -> Bool {
+  after.tasks.all_changes(before.tasks, (_, old_task, new_task) => {
+    (some(was), some(now)) = (old_task, new_task) else return true
+    raised = was.raised else return true
+    round = after.standing_duties.get(raised.duty_id)?.next_round else return true
+    was.closing == now.closing or round > tx.now
   })
 }
 
@@ -387,17 +461,18 @@ pub fn staffing_is_logged(before: State, after: State) -> Bool {
 // This asks the index first too, since one arrival may raise hundreds of tasks.
 pub fn tasks_are_logged(before: State, after: State) -> Bool {
   after.tasks.all_changes(before.tasks, (number, old_task, new_task) => {
-    ((old_task, new_task) is (some(was), some(now)) and is_only_passed_up(before, after, was, now))
+    ((old_task, new_task) is (some(was), some(now))
+        and (is_only_passed_up(before, after, was, now) or only_misses_rounds(was, now)))
       or after.log.count_by(it => it.task, number) > before.log.count_by(it => it.task, number)
       or is_logged(before, after, :task(number))
   })
 }
 
 // When a post is removed, the entry for that stands for its duties too.
-pub fn duties_are_logged(before: State, after: State) -> Bool {
+pub fn duties_are_logged(before: State, after: State, tx: Tx) -> Bool {
   after.standing_duties.all_changes(before.standing_duties, (_, old_duty, new_duty) => {
     post_id = old_duty?.post_id else (new_duty?.post_id else return true)
-    is_logged(before, after, :chart(post_id))
+    only_keeps_time(old_duty, new_duty, tx) or is_logged(before, after, :chart(post_id))
   })
 }
 

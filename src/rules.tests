@@ -675,3 +675,79 @@ test "a standing duty never has two open tasks" {
 
   expect reopened == rule
 }
+
+// Gives the hourly duty its next round, and its task this many missed ones, raising that if need
+// be.
+fn count_rounds(edit db: State, next_round_in: Duration, rounds_missed: Int?) {
+  _ = db.standing_duties.update("count", duty => {
+    duty.next_round = Moment.epoch() + next_round_in
+  })
+
+  raised = Raised { duty_id: "count", rounds_missed: rounds_missed else return }
+  task = Task { ..raised_by("count", "Count"), raised }
+  if db.tasks.has(3) { db.tasks.put(3, task) } else { add_raised(edit db, 3, task) }
+}
+
+// Three rounds have come, of which the last is at this very moment. Di has no say in any of it.
+test "each round is raised or missed, once and never early" {
+  var before = sample_with_duties(next_round_in: -2h)
+  is_open = each(false, true)
+  if is_open { add_raised(edit before, 3, raised_by("count", "Count")) }
+  missed = if is_open { 3 } else { 2 }
+  expect broken_from(before, "di", db => count_rounds(edit db, 1h, missed)) == ""
+
+  rule = "each round is raised or missed, once and never early"
+  for miscount in [none, some(missed - 1), some(missed + 1)] {
+    expect broken_from(before, "di", db => count_rounds(edit db, 1h, miscount)) == rule
+  }
+
+  expect broken_from(before, "di", db => count_rounds(edit db, 2h, missed))
+    == "only a coordinator changes standing duties"
+  expect broken_from(before, "cora", db => count_rounds(edit db, 0h, missed)) == rule
+  for change in [DutyChange.pause, :postpone, :remove] {
+    expect broken_from(before, "cora", db => change_duty(edit db, change)) == rule
+  }
+
+  expect broken_from(before, "di", db => count_rounds(edit db, -2h, missed))
+    == if is_open {
+      "only an open task misses a round, as that passes"
+    } else {
+      "a task is only raised when its standing duty calls for it"
+    }
+}
+
+test "no round is counted before it comes, or while its duty is paused" {
+  is_paused = each(false, true)
+  var before = sample_with_duties(next_round_in: if is_paused { 0ms } else { 1ms })
+  _ = before.standing_duties.update("count", duty => { duty.is_paused = is_paused })
+  expect broken_from(before, "cora", db => count_rounds(edit db, 1h, none)) == ""
+  expect broken_from(before, "cora", db => count_rounds(edit db, 1h, 0))
+    == "a task is only raised when its standing duty calls for it"
+  add_raised(edit before, 3, raised_by("count", "Count"))
+  expect broken_from(before, "cora", db => count_rounds(edit db, 1h, 1))
+    == "each round is raised or missed, once and never early"
+}
+
+test "a round that has come is counted before its task is closed, and a miss hides no other change" {
+  var before = sample_with_duties(next_round_in: 0h)
+  add_raised(edit before, 3, raised_by("count", "Count"))
+  canceled = Task {
+    ..raised_by("count", "Count"),
+    closing: closed_by("ann", :canceled),
+    revision: 2,
+  }
+
+  broken = broken_from(before, "ann", db => {
+    db.tasks.put(3, canceled)
+    db.log.insert("2", logged_by("ann", :task(3)))
+  })
+
+  expect broken == "a round that has come is counted before its task is closed or reopened"
+
+  retitled = broken_from(before, "di", db => {
+    count_rounds(edit db, 1h, 1)
+    _ = db.tasks.update(3, task => { task.details.title = "Rest" })
+  })
+
+  expect retitled == "a bystander can't change a task"
+}

@@ -3,6 +3,7 @@ import calls { Edit, Seen }
 import server/backend { Staff, Tx }
 import ./access
 import ./logbook
+import ./raising
 import ./standing_duty { Duty, DutyDetails, Kind, max_duties }
 import ./state { State }
 
@@ -54,6 +55,7 @@ export mutation update(
   change: Edit<DutyDetails>,
   next_round: Moment?,
 ) -> DutyDetails {
+  raising.catch_up(edit db, edit tx, id)
   saved = access.standing_duty(db, id)
   details = change.over(saved.details)
   if (details.kind is :on_arrival) != (saved.details.kind is :on_arrival) {
@@ -87,6 +89,7 @@ export mutation set_paused(
   is_paused: Bool,
 ) {
   id = seen.value.id
+  raising.catch_up(edit db, edit tx, id)
   saved = access.standing_duty(db, id)
   seen.check_unchanged(DutyVersion(id, saved))
   if saved.is_paused == is_paused { return }
@@ -97,6 +100,7 @@ export mutation set_paused(
 
 export mutation remove(_: Staff, edit db: State, edit tx: Tx, seen: Seen<DutyVersion>) {
   id = seen.value.id
+  raising.catch_up(edit db, edit tx, id)
   saved = access.standing_duty(db, id)
   seen.check_unchanged(DutyVersion(id, saved))
   db.standing_duties.remove(id)

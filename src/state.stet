@@ -172,6 +172,24 @@ pub State is saved_state.Stored {
     )
     proved require kept_raising
 
+    kept_misses = tx.keeps_rule(
+      "only an open task misses a round, as that passes",
+      rules.only_rounds_are_missed(before, after),
+    )
+    proved require kept_misses
+
+    kept_rounds = tx.keeps_rule(
+      "each round is raised or missed, once and never early",
+      rules.rounds_count_once(before, after, tx),
+    )
+    proved require kept_rounds
+
+    kept_order = tx.keeps_rule(
+      "a round that has come is counted before its task is closed or reopened",
+      rules.rounds_count_before_closing(before, after, tx),
+    )
+    proved require kept_order
+
     kept_arrivals = tx.keeps_rule(
       "whoever comes to hold a post has its arrival duties raised",
       rules.arrivals_raise_tasks(before, after),
@@ -206,7 +224,7 @@ pub State is saved_state.Stored {
 
     kept_duty_log = tx.keeps_rule(
       "each change to a standing duty is logged",
-      rules.duties_are_logged(before, after),
+      rules.duties_are_logged(before, after, tx),
     )
     proved require kept_duty_log
 

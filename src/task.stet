@@ -23,8 +23,9 @@ pub type Outcome = finished | canceled
 // This keeps the post's title, since the post may later be renamed or removed.
 pub data Closing { outcome: Outcome, user_id: Text, at: Moment, post_title: Text }
 
-// The standing duty that raised a task, which may since have been removed.
-pub data Raised { duty_id: Text }
+// The standing duty that raised a task, which may since have been removed, and how many of its
+// rounds came while the task was open.
+pub data Raised { duty_id: Text, rounds_missed: Int = 0 }
 
 // `revision` goes up whenever the task is edited, closed or reopened. A raised task has no author.
 pub data Task {

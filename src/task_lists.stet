@@ -5,7 +5,7 @@ import ./board { Person, PostName }
 import ./duties { owed_by }
 import ./logbook { Line }
 import ./state { State }
-import ./task { Priority, Task }
+import ./task { Priority, Raised, Task }
 
 // A task as someone saw it. A page sends this back, so that nobody closes a task that has changed.
 pub data TaskVersion { number: Int, revision: Int }
@@ -23,6 +23,7 @@ pub data OpenTask {
   is_passed_up: Bool,  // Its own post is empty.
   answerer: Person,
   latest_note: Line?,
+  raised: Raised?,
 }
 
 // The tasks that the user answers for.
@@ -60,6 +61,7 @@ spec fn is_true_to(db: State, viewer_id: Text, shown: OpenTask) -> Bool {
     and shown.title == task.details.title
     and shown.priority == task.details.priority
     and shown.due == task.details.due
+    and shown.raised == task.raised
     and shown.post.id == task.details.post_id
     and owed_by(db.posts, task.details.post_id) == shown.answerer.id
     and shown.answerer.is_me == (shown.answerer.id == viewer_id)
@@ -130,5 +132,6 @@ fn listed(db: State, viewer_id: Str, number: Int) -> OpenTask {
     is_passed_up: post.holder is none,
     answerer: board.person(db, viewer_id, duties.answerer(db, details.post_id)),
     latest_note: logbook.latest_note(db, number),
+    raised: task.raised,
   }
 }

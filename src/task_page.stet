@@ -6,7 +6,7 @@ import ./board { Person, PostName }
 import ./duties
 import ./logbook { LogPage }
 import ./state { State }
-import ./task { Outcome, TaskDetails }
+import ./task { Outcome, Raised, TaskDetails }
 import ./task_lists { TaskVersion }
 
 // An open task's `route` has the posts that it passes through, ending with the filled one.
@@ -17,6 +17,7 @@ pub type Standing =
 pub data TaskPage {
   version: TaskVersion,
   details: TaskDetails,
+  raised: Raised?,
   standing: Standing,
   may_change: Bool,
   history: LogPage,
@@ -36,6 +37,7 @@ export query get(user: User, db: State, number: Int, before: Text?) -> TaskPage 
   TaskPage {
     version: TaskVersion(number, saved),
     details: saved.details,
+    raised: saved.raised,
     standing,
     may_change: access.may_change_task(db, user, saved),
     history: logbook.about_task(db, number, before),

@@ -54,10 +54,12 @@ export mutation finish(
   edit tx: Tx,
   seen: Seen<TaskVersion>,
 ) -> TaskVersion {
+  raising.catch_up_on_task(edit db, edit tx, seen.value.number)
   close(edit db, edit tx, seen, access.task_to_finish(db, user, seen.value.number), :finished)
 }
 
 export mutation cancel(user: User, edit db: State, edit tx: Tx, seen: Seen<TaskVersion>) {
+  raising.catch_up_on_task(edit db, edit tx, seen.value.number)
   _ = close(edit db, edit tx, seen, access.task_to_change(db, user, seen.value.number), :canceled)
 }
 
@@ -81,6 +83,7 @@ fn close(
 
 export mutation reopen(user: User, edit db: State, edit tx: Tx, seen: Seen<TaskVersion>) {
   number = seen.value.number
+  raising.catch_up_on_task(edit db, edit tx, number)
   saved = access.task_to_change(db, user, number)
   if saved.closing is none { fail calls.invalid("That task is already open.") }
   seen.check_unchanged(TaskVersion(number, saved))
