@@ -1,11 +1,12 @@
 import calls { Edit, Seen }
 import tasks
+import test_tabs { css }
 import server/scenarios { TestClient, kill, move_clock, power_loss, start }
 import ./account { joined, signed_in }
 import ./handovers
 import ./helpers {
-  add_arrival_duty, add_headcount, duties_of, headcount, last_logged, at, first_duty, my_tasks,
-  offer_to, open_center, tenure, version, wait_until, waiting_terms,
+  add_arrival_duty, add_headcount, add_task, duties_of, headcount, last_logged, at, first_duty,
+  my_tasks, offer_to, open_center, tenure, version, wait_until, waiting_terms,
 }
 import ./main { play }
 import ./people { invited }
@@ -351,5 +352,82 @@ test "after a long outage, tasks are numbered in the order of their rounds" with
     scenarios.wait(10s)
     expect owed(signed_in("admin"))
       == List.filled_by(40, i => "#{i + 1} At {i}, {288_000 + (60 - i) / 5} missed")
+  })
+}
+
+// ## On the page
+
+test "a round puts a marked task on an open screen, though nobody has done anything"
+    with scenarios, test_tabs {
+  play(() => {
+    (center, (co, _), ann, bo) =
+      (open_center(), invited("Co", :coordinator), joined("Ann"), joined("Bo"))
+    ann.send(Server.staffing.take_post(center.operations))
+    _ = add_headcount(co, center.shelter)
+    wait_until(9, 59)
+    tab = ann.open_tab("/")
+    expect tab.count(css(".task-title")) == 0
+
+    wait_until(10, 1)
+    expect tab.texts(css(".task-title")) == ["Headcount"]
+    expect tab.texts(css(".facts > span"))
+      == ["#1", "High", "Standing duty", "From Shelter Lead (empty)", "Due 10:30 AM"]
+    expect tab.texts(css(".loads .name"))[0] == "Ann (you)" and tab.texts(css(".total"))[0] == "1"
+    tab.visit("/log")
+    expect tab.texts(css(".deed"))[0]
+      == "#1 “Headcount” was raised for Shelter Lead, as a standing duty"
+    tab.close()
+
+    wait_until(10, 10)
+    bo.send(Server.staffing.take_post(center.shelter))
+    wait_until(10, 50)
+    _ = bo.send(Server.work.finish(version(1, 1)))
+    wait_until(12, 1)
+    expect owed(bo) == ["#2 Headcount, due 12:30"]
+  })
+}
+
+test "a task says how many rounds it missed in each list and on its page, open or closed"
+    with scenarios, test_tabs {
+  play(() => {
+    admin = open_center().admin
+    _ = add_headcount(admin, "top")
+    wait_until(12, 1)
+    _ = add_task(admin, "top", "Cook")
+    expect admin.open_tab("/").texts(css(".raised")) == ["Standing duty", "1 round missed"]
+
+    wait_until(14, 5)
+    tab = admin.open_tab("/")
+    marks: List<Text> = ["Standing duty", "2 rounds missed"]
+    expect tab.is_visible("Overdue since 10:30 AM")
+    for address in ["/", "/posts/top", "/tasks", "/tasks/1"] {
+      tab.visit(address)
+      expect tab.texts(css(".raised")) == marks
+    }
+
+    tab.click("Finish")
+    wait_until(16, 1)
+    expect tab.is_visible("Reopen") and tab.texts(css(".raised")) == marks
+    tab.click("Reopen")
+    expect tab.has_text(css("body"), "Task #3 is open for the same standing duty.")
+    tab.visit("/tasks?status=closed")
+    expect tab.texts(css(".raised")) == marks
+  })
+}
+
+test "an arrival's task, whose due time isn't on the minute, can be edited once it's overdue"
+    with scenarios, test_tabs {
+  play(() => {
+    center = open_center()
+    _ = add_arrival_duty(center.admin, center.kitchen, "Check the gas", minutes_allowed: 1)
+    scenarios.wait(12345ms)
+    center.admin.send(Server.staffing.take_post(center.kitchen))
+    wait_until(9, 5)
+    tab = center.admin.open_tab("/tasks/1")
+    tab.click("Edit or move")
+    tab.type("What has to be done", "Shut off the gas")
+    tab.click("Save")
+    expect owed(center.admin) == ["#1 Shut off the gas, due 9:01"]
+    expect tab.texts(css(".deed")).size == 2 and tab.texts(css(".raised")) == ["Standing duty"]
   })
 }

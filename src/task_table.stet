@@ -18,6 +18,7 @@ pub data OpenRow {
   is_passed_up: Bool,
   answerer: Text,
   due: Moment?,
+  rounds_missed: Int?,  // It's none unless a standing duty raised the task.
 }
 
 pub OpenRow is fields.Fields
@@ -32,6 +33,7 @@ export query open(user: User, db: State) -> List<OpenRow> {
     is_passed_up: it.is_passed_up,
     answerer: it.answerer.name,
     due: it.due,
+    rounds_missed: it.raised?.rounds_missed,
   })
 }
 
@@ -42,6 +44,7 @@ pub data ClosedRow {
   outcome: Outcome,
   name: Text,
   at: Moment,
+  rounds_missed: Int?,
 }
 
 pub ClosedRow is fields.Fields
@@ -69,5 +72,14 @@ export query closed(_: User, db: State, query: Query) -> data_table.ServerPage<C
 fn closed_row(db: State, number: Int, task: Task) -> ClosedRow? {
   Closing { outcome, user_id, at, post_title } = try task.closing
   name = account.name_of(db, user_id)
-  ClosedRow { number, title: task.details.title, post: post_title, outcome, name, at }
+  rounds_missed = task.raised?.rounds_missed
+  ClosedRow {
+    number,
+    title: task.details.title,
+    post: post_title,
+    outcome,
+    name,
+    at,
+    rounds_missed,
+  }
 }

@@ -23,6 +23,7 @@ view TaskRow(open: OpenTask) {
       <p class="facts">
         <span>"#{@number}"</span>
         <PriorityBadge priority={open.priority}/>
+        <RaisedBadges rounds_missed={open.raised?.rounds_missed}/>
         <span class="post" class.passed-up={open.is_passed_up}>
           if open.is_passed_up {
             <Icon name={icons.corner_left_up}/>
@@ -67,6 +68,16 @@ pub view PriorityBadge(priority: Priority) {
     <span class="badge" class.danger={priority is :urgent} class.warning={priority is :high}>
       {priority_label(priority)}
     </span>
+  }
+}
+
+// `rounds_missed` is none for a task that a person added, which gets no badge.
+pub view RaisedBadges(rounds_missed: Int?) {
+  if rounds_missed is some(missed) {
+    <span class="badge raised"><Icon name={icons.repeat}/>"Standing duty"</span>
+    if missed > 0 {
+      <span class="badge warning raised">"{missed.with_noun("round", "rounds")} missed"</span>
+    }
   }
 }
 

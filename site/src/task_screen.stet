@@ -9,7 +9,7 @@ import ../../src/work
 import ./clock { day_and_time }
 import ./shell { Shell }
 import ./task_forms { EditTaskDialog }
-import ./task_list { Due, PriorityBadge }
+import ./task_list { Due, PriorityBadge, RaisedBadges }
 import ./timeline { Timeline }
 
 view TaskScreen(number: Int, before: Text? = none) at "/tasks/{number}" in Shell {
@@ -25,6 +25,7 @@ view TaskScreen(number: Int, before: Text? = none) at "/tasks/{number}" in Shell
         <p class="row">
           <span>"Task #{number}"</span>
           <PriorityBadge priority={@details.priority}/>
+          <RaisedBadges rounds_missed={@shown.raised?.rounds_missed}/>
           if @shown.standing is :open(_, _) and @details.due is some(due) { <Due at={due}/> }
         </p>
       </hgroup>

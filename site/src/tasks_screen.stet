@@ -9,7 +9,7 @@ import ../../src/task_table
 import ./clock { day_and_time }
 import ./shell { Shell }
 import ./task_forms { AddTaskButton }
-import ./task_list { Due, PriorityBadge, priority_label }
+import ./task_list { Due, PriorityBadge, RaisedBadges, priority_label }
 
 type Status = open | closed
 
@@ -55,7 +55,7 @@ view OpenTable() {
   <DataTable table={@table} label="Open tasks" empty="There are no open tasks.">
     view cell(row, field) {
       match field {
-        "title" => <TaskLink number={row.number} title={row.title}/>
+        "title" => <TaskLink number={row.number} title={row.title} rounds_missed={row.rounds_missed}/>
         "priority" => if row.priority is :routine {
           <span class="muted">"Routine"</span>
         } else {
@@ -94,7 +94,7 @@ view ClosedTable() {
   <DataTable table={@table} label="Closed tasks" empty="No task has been closed yet.">
     view cell(row, field) {
       match field {
-        "title" => <TaskLink number={row.number} title={row.title}/>
+        "title" => <TaskLink number={row.number} title={row.title} rounds_missed={row.rounds_missed}/>
         "outcome" => if row.outcome is :finished {
           "Finished by {row.name}"
         } else {
@@ -107,6 +107,9 @@ view ClosedTable() {
   </DataTable>
 }
 
-view TaskLink(number: Int, title: Str) {
+view TaskLink(number: Int, title: Str, rounds_missed: Int?) {
   <a class="row-link" href="/tasks/{number}"><span class="muted">"#{number} "</span>{title}</a>
+  if rounds_missed is not none {
+    <div class="row raised-marks"><RaisedBadges rounds_missed={rounds_missed}/></div>
+  }
 }

@@ -18,7 +18,7 @@ pub view Timeline(lines: [Line], links_tasks: Bool = false) {
         </span>
         <div>
           <p class="deed">
-            <strong>"{line.name} "</strong>
+            if not line.name.is_empty() { <strong>"{line.name} "</strong> }
             if links_tasks and line.subject is :task(number) {
               <a href="/tasks/{number}">{line.deed}</a>
             } else {
