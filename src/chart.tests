@@ -119,6 +119,10 @@ test "a coordinator adds a post, renames it, moves it and removes it" with scena
     expect drawn(admin)[4..] == ["-Logistics", "-Fuel"]
 
     tab.click("Remove this post")
+    expect tab.has_text(
+      css("dialog"),
+      "its repeating duties and the posts under it pass to the post above",
+    ) and tab.has_text(css("dialog"), "its arrival duties are deleted")
     tab.click("Remove")
     expect tab.texts(css("[role=treeitem]"))
       == ["Duty Officer", "Operations", "Shelter Lead", "Kitchen", "Logistics"]

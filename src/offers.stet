@@ -4,6 +4,7 @@ import ./access
 import ./account
 import ./briefings { ShownBriefing }
 import ./duties
+import ./standing_duties { ListedDuty }
 import ./state { database, State }
 import ./task_lists { OpenTask, TaskVersion }
 
@@ -37,6 +38,7 @@ pub data WaitingOffer {
   holder: Text,
   briefing: ShownBriefing,
   tasks: List<OpenTask>,
+  standing_duties: List<ListedDuty>,
 }
 
 export query mine(user: User, db: State) -> List<WaitingOffer> {
@@ -54,6 +56,7 @@ export query mine(user: User, db: State) -> List<WaitingOffer> {
       holder: account.name_of(db, holder.user_id),
       briefing: briefings.get(db, user, post_id, offer.id) else panic("an offer has a briefing"),
       tasks: task_lists.open_at(db, user.id, duties.carried_by(db, post_id)),
+      standing_duties: standing_duties.of_post(db, post_id),
     })
   }
 

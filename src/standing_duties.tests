@@ -1,10 +1,12 @@
 import json
+import test_tabs { css }
 import server/scenarios { TestClient }
 import ./account { joined }
 import ./board { PostName }
 import ./chart
 import ./helpers {
-  add_arrival_duty, add_headcount, at, duties_of, first_duty, headcount, last_logged, open_center,
+  add_arrival_duty, add_headcount, at, duties_of, first_duty, headcount, last_logged, my_tasks,
+  offer_to, open_center, wait_until,
 }
 import ./main { play }
 import ./people { invited }
@@ -168,5 +170,104 @@ test "a removed post's repeating duties pass up as they are, and its arrival dut
     admin.send(Server.chart.remove(Seen.of(PostName { id: center.shelter, title: "Shelter Lead" })))
     expect duties_of(admin, center.operations) == listed
     expect titles(admin, center.kitchen) == ["Check the gas"]
+  })
+}
+
+// ## On the page
+
+test "a coordinator adds a duty of each kind, which everyone then sees" with scenarios, test_tabs {
+  play(() => {
+    (center, ann) = (open_center(), joined("Ann"))
+    tab = center.admin.open_tab("/posts/{center.shelter}")
+    expect tab.is_visible("This post has none.")
+    tab.click("New standing duty")
+    tab.type("What has to be done", "Headcount")
+    tab.type("When it's raised", "repeating")
+    tab.type("Priority", "high")
+    for (round, interval, allowed, refusal) in [
+      ("10:00", "4", "30", "Enter an interval of 5 to 1,440 minutes."),
+      ("10:00", "120", "0", "Allow from 1 to 1,440 minutes."),
+      ("08:59", "120", "30", "That time has already passed."),
+    ] {
+      tab.type("Next round", "2027-03-01T{round}")
+      tab.type("Interval, in minutes", interval)
+      tab.type("Minutes allowed (optional)", allowed)
+      tab.click("Add duty")
+      expect tab.is_visible(refusal)
+    }
+
+    tab.type("Next round", "2027-03-01T10:00")
+    tab.click("Add duty")
+    tab.click("New standing duty")
+    tab.type("What has to be done", "Check the radio")
+    tab.type("Details (optional)", "Use channel 4.")
+    tab.click("Add duty")
+    expect duties_of(ann, center.shelter).map(duty => duty.version.details) == [
+      headcount,
+      DutyDetails { title: "Check the radio", kind: :on_arrival, description: "Use channel 4." },
+    ]
+
+    wait_until(9, 59)
+    seen = ann.open_tab("/posts/{center.shelter}")
+    expect seen.texts(css(".duty-title")) == ["Headcount", "Check the radio"]
+    expect seen.texts(css(".schedule")) == [
+      "Every 120 minutes, with 30 minutes allowed. The next round is at 10:00 AM.",
+      "On arrival.",
+    ]
+    expect seen.texts(css(".duties .badge")) == ["High"] and seen.is_visible("Use channel 4.")
+    expect seen.texts(css("main button")) == ["New task", "Take this post"]
+  })
+}
+
+test "a coordinator edits a duty while a round comes, and then moves, pauses, resumes and removes it"
+    with scenarios, test_tabs {
+  play(() => {
+    admin = open_center().admin
+    _ = add_headcount(admin, "top")
+    wait_until(9, 59)
+    tab = admin.open_tab("/posts/top")
+    tab.click("Change Headcount")
+    tab.click("Edit")
+    tab.type("What has to be done", "Bed count")
+    tab.type("Interval, in minutes", "60")
+    tab.type("Minutes allowed (optional)", "")
+    wait_until(10, 1)
+    tab.click("Save")
+    expect tab.texts(css(".schedule")) == ["Every 60 minutes. The next round is at 12:00 PM."]
+
+    tab.click("Change Bed count")
+    tab.click("Edit")
+    tab.type("Move the next round (optional)", "2027-03-01T10:05")
+    tab.click("Save")
+    tab.click("Change Bed count")
+    tab.click("Pause")
+    wait_until(10, 6)
+    expect tab.is_visible("Paused")
+    expect tab.texts(css(".schedule"))
+      == ["Every 60 minutes. If resumed, its next round is at 11:05 AM."]
+    tab.click("Change Bed count")
+    tab.click("Resume")
+    expect tab.texts(css(".schedule")) == ["Every 60 minutes. The next round is at 11:05 AM."]
+
+    tab.click("Change Bed count")
+    tab.click("Remove the duty")
+    tab.click("Remove")
+    expect tab.is_visible("This post has none.") and my_tasks(admin) == ["Headcount"]
+  })
+}
+
+test "an offer lists its own post's duties, and not those of a post that it covers"
+    with scenarios, test_tabs {
+  play(() => {
+    (center, ann, (bo, bo_id)) = (open_center(), joined("Ann"), invited("Bo"))
+    _ = add_arrival_duty(center.admin, center.shelter, "Check the radio", minutes_allowed: 10)
+    _ = add_arrival_duty(center.admin, center.shelter, "Walk the building")
+    _ = add_arrival_duty(center.admin, center.kitchen, "Check the gas")
+    ann.send(Server.staffing.take_post(center.shelter))
+    offer_to(ann, center.shelter, bo_id)
+    tab = bo.open_tab("/")
+    expect tab.texts(css(".offer .duty-title")) == ["Check the radio", "Walk the building"]
+    expect tab.texts(css(".offer .schedule"))
+      == ["On arrival, with 10 minutes allowed.", "On arrival."]
   })
 }

@@ -88,8 +88,7 @@ view PostEditor(post: ChartPost) {
   action remove() {
     skip if running
 
-    detail =
-      "Its open tasks and the posts under it pass to the post above, and its briefings are deleted."
+    detail = "Its open tasks, its repeating duties and the posts under it pass to the post above. Its briefings and its arrival duties are deleted."
     if await dialog.confirm(
       "Remove {post.title}?",
       detail: detail,

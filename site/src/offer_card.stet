@@ -5,6 +5,7 @@ import ../../src/briefings { ShownBriefing }
 import ../../src/handovers
 import ../../src/offers { WaitingOffer }
 import ./clock { day_and_time }
+import ./duty_list { DutyList }
 import ./task_list { TaskList }
 
 pub view OfferCard(offer: WaitingOffer) {
@@ -19,6 +20,12 @@ pub view OfferCard(offer: WaitingOffer) {
       <div class="stack">
         <h3>"It comes with {offer.tasks.size.with_noun("open task", "open tasks")}"</h3>
         <TaskList tasks={offer.tasks}/>
+        if not offer.standing_duties.is_empty() {
+          <h3>
+            "It has {offer.standing_duties.size.with_noun("standing duty", "standing duties")}"
+          </h3>
+          <DutyList duties={offer.standing_duties}/>
+        }
       </div>
     </div>
     <div class="row">

@@ -1,11 +1,14 @@
 // One post, with its holder, its tasks, its briefings and its history.
 import avatar { Avatar }
 import icons { Icon }
+import ../../src/account
 import ../../src/board { ChartPost }
 import ../../src/briefings { ShownBriefing }
 import ../../src/post_page
 import ../../src/staffing
 import ./clock
+import ./duty_forms { AddDutyButton }
+import ./duty_list { DutyList }
 import ./offer_card { BriefingNote }
 import ./post_actions { PostActions }
 import ./shell { Shell }
@@ -16,6 +19,7 @@ import ./timeline { Timeline }
 view PostScreen(id: Text) at "/posts/{id}" in Shell {
   live shown = await Server.post_page.get(id)
   live posts = await Server.board.posts()
+  live is_coordinator = await Server.account.is_coordinator()
 
   post = @posts.first_where(it => it.id == id) else return
 
@@ -40,6 +44,12 @@ view PostScreen(id: Text) at "/posts/{id}" in Shell {
         <h2>{@shown.tasks.size.with_noun("open task", "open tasks")}</h2>
         if @shown.tasks.is_empty() { <p class="empty">"Nothing is waiting for this post."</p> }
         <TaskList tasks={@shown.tasks}/>
+        <div class="row">
+          <h2>"Standing duties"</h2>
+          if @is_coordinator { <AddDutyButton post_id={id}/> }
+        </div>
+        if @shown.standing_duties.is_empty() { <p class="muted">"This post has none."</p> }
+        <DutyList duties={@shown.standing_duties} may_change={@is_coordinator}/>
         <h2>"Recent history"</h2>
         if @shown.history.is_empty() { <p class="muted">"Nobody has held this post yet."</p> }
         <Timeline lines={@shown.history}/>

@@ -87,20 +87,24 @@ view TaskFields(edit details: Draft<TaskDetails>, posts: [ChartPost]) {
     if @chosen is some(chosen) { <small class="muted goes-to">{destination(chosen)}</small> }
   </div>
   <div class="pair">
-    <div>
-      <label>
-        "Priority"
-        <select value={edit @details.priority}>
-          for priority in Priority.all {
-            <option value={priority.name}>{priority_label(priority)}</option>
-          }
-        </select>
-      </label>
-    </div>
+    <PriorityField priority={edit @details.priority}/>
     <Field label="Due (optional)" type="datetime-local" value={edit @details.due}/>
   </div>
   <div>
     <label>"Details (optional)" <textarea value={edit @details.description}></textarea></label>
+  </div>
+}
+
+pub view PriorityField(edit priority: Draft<Priority>) {
+  <div>
+    <label>
+      "Priority"
+      <select value={edit @priority}>
+        for choice in Priority.all {
+          <option value={choice.name}>{priority_label(choice)}</option>
+        }
+      </select>
+    </label>
   </div>
 }
 

@@ -55,7 +55,11 @@ view OpenTable() {
   <DataTable table={@table} label="Open tasks" empty="There are no open tasks.">
     view cell(row, field) {
       match field {
-        "title" => <TaskLink number={row.number} title={row.title} rounds_missed={row.rounds_missed}/>
+        "title" => <TaskLink
+          number={row.number}
+          title={row.title}
+          rounds_missed={row.rounds_missed}
+        />
         "priority" => if row.priority is :routine {
           <span class="muted">"Routine"</span>
         } else {
@@ -94,7 +98,11 @@ view ClosedTable() {
   <DataTable table={@table} label="Closed tasks" empty="No task has been closed yet.">
     view cell(row, field) {
       match field {
-        "title" => <TaskLink number={row.number} title={row.title} rounds_missed={row.rounds_missed}/>
+        "title" => <TaskLink
+          number={row.number}
+          title={row.title}
+          rounds_missed={row.rounds_missed}
+        />
         "outcome" => if row.outcome is :finished {
           "Finished by {row.name}"
         } else {
