@@ -1,18 +1,20 @@
 // Plays generated shifts against the real server, beside a plain model of NOTES.md. The model says
 // whether each step is allowed, so a wrong refusal is caught as surely as a wrong change.
 import calls { CallError, Edit, Seen }
-import server/scenarios { TestClient, kill, start }
+import server/scenarios { TestClient, kill, move_clock, start, wait }
 import ./account { signed_in }
 import ./board { PostName }
 import ./chart
 import ./handovers
-import ./helpers { add_task, offer_to, open_center, tenure }
+import ./helpers { add_task, at, duties_of, offer_to, open_center, tenure }
 import ./main { play }
 import ./offers
 import ./people { id_of, invited }
 import ./post { PostDetails, top_id }
 import ./post_page
 import ./staffing
+import ./standing_duties { DutyVersion }
+import ./standing_duty { DutyDetails, Kind }
 import ./task { TaskDetails }
 import ./task_lists
 import ./task_page { TaskPage }
@@ -22,7 +24,9 @@ import ./workload
 
 type Who = Int where 0 <= it <= 2    // 0 is the admin.
 type Which = Int where 0 <= it <= 4  // 0 is the top post.
-type Job = Int where 0 <= it <= 2    // One of the tasks that each shift starts with.
+type Job = Int where 0 <= it <= 4    // One of the tasks that each shift starts with.
+type Chore = Int where 0 <= it <= 2  // The same for its standing duties.
+type Hours = Int where 1 <= it <= 3
 
 type Step =
   | fill(Who, Which)
@@ -41,12 +45,72 @@ type Step =
   | remove(Which)
   | disable(by: Who, whom: Who, accepts_top: Bool)  // They're then enabled, and sign in again.
   | restart
+  | add_duty(Who, Which, interval: Hours?)  // Any first round is in half an hour.
+  | set_interval(Who, Chore, Hours)
+  | toggle_pause(Who, Chore)
+  | remove_duty(Who, Chore)
+  | pass_time(Hours, is_down: Bool)
 
 // ## The model
 
 data ModelPost { above: Which?, holder: Who? = none, relief: Who? = none, is_gone: Bool = false }
-data ModelTask { post: Which, author: Who, closer: Who? = none }
-data Model { posts: List<ModelPost>, tasks: List<ModelTask> = [] }
+
+data ModelTask {
+  post: Which,
+  author: Who?,
+  closer: Who? = none,
+  duty: Int? = none,
+  missed: Int = 0,
+  due_hour: Int? = none,
+}
+
+// People act on the hour, and rounds come at half past. Each duty allows 30 minutes.
+data ModelDuty {
+  post: Which,
+  interval: Hours?,
+  next_hour: Int,
+  is_paused: Bool = false,
+  is_gone: Bool = false,
+}
+
+data Model {
+  posts: List<ModelPost>,
+  tasks: List<ModelTask> = [],
+  duties: List<ModelDuty> = [],
+  hour: Int = 9,
+}
+
+fn Model.open_task(self, chore: Int) -> Size? {
+  @tasks.find_where(task => task.duty == chore and task.closer is none)
+}
+
+fn Model.arrive(edit self, which: Which) {
+  for chore, duty in copy @duties {
+    if duty.is_gone or duty.is_paused or duty.post != which or duty.interval is not none {
+      continue
+    }
+
+    if @open_task(chore) is none {
+      @tasks.push(ModelTask { post: which, author: none, duty: chore, due_hour: @hour })
+    }
+  }
+}
+
+fn Model.pass_an_hour(edit self) {
+  for chore, duty in copy @duties {
+    interval = duty.interval else continue
+    if duty.is_gone or duty.next_hour != @hour { continue }
+    @duties[chore].next_hour += interval
+    if duty.is_paused { continue }
+    if @open_task(chore) is some(job) {
+      @tasks[job].missed += 1
+    } else {
+      @tasks.push(ModelTask { post: duty.post, author: none, duty: chore, due_hour: @hour + 1 })
+    }
+  }
+
+  @hour += 1
+}
 
 // A post, and all those above it.
 fn Model.chain(self, which: Which) -> List<Which> {
@@ -81,20 +145,26 @@ fn Model.allows(self, step: Step) -> Bool {
       @tasks[job].closer is none and @may_change(who, job) and not @posts[which].is_gone
     :finish(who, job) => @tasks[job].closer is none and @answerer(@tasks[job].post) == who
     :cancel(who, job) => @tasks[job].closer is none and @may_change(who, job)
-    :reopen(who, job) => @tasks[job].closer is not none and @may_change(who, job)
+    :reopen(who, job) => @tasks[job].closer is not none
+      and @may_change(who, job)
+      and (@tasks[job].duty is not some(chore) or @open_task(chore) is none)
     :move(which, above) =>
       not (@posts[which].is_gone or @posts[above].is_gone or @chain(above).has(which))
     :disable(by, whom, accepts_top) =>
       by == 0 and whom != 0 and (accepts_top or @posts[0].holder != whom)
-    :restart => true
+    :add_duty(who, which, _) => who == 0 and not @posts[which].is_gone
+    :set_interval(who, chore, _) =>
+      who == 0 and not @duties[chore].is_gone and @duties[chore].interval is not none
+    :toggle_pause(who, chore) | :remove_duty(who, chore) => who == 0 and not @duties[chore].is_gone
+    :restart | :pass_time(_, _) => true
   }
 }
 
 fn Model.apply(edit self, step: Step) {
   match step {
-    :fill(who, which) | :accept(who, which) => @posts[which] = ModelPost {
-      above: @posts[which].above,
-      holder: who,
+    :fill(who, which) | :accept(who, which) => {
+      @posts[which] = ModelPost { above: @posts[which].above, holder: who }
+      @arrive(which)
     }
     :vacate(_, which) => @posts[which] = ModelPost { above: @posts[which].above }
     :offer(_, which, relief) => @posts[which].relief = relief
@@ -114,8 +184,14 @@ fn Model.apply(edit self, step: Step) {
       for edit task in @tasks {
         if task.post == which { task.post = heir }
       }
+
+      for edit duty in @duties {
+        if duty.post != which { continue }
+        if duty.interval is none { duty.is_gone = true } else { duty.post = heir }
+      }
     }
     :disable(by, whom, _) => {
+      if @posts[0].holder == whom { @arrive(0) }
       for edit post in @posts {
         if post.relief == whom { post.relief = none }
         if post.holder == whom {
@@ -123,13 +199,25 @@ fn Model.apply(edit self, step: Step) {
         }
       }
     }
+    :add_duty(_, which, interval) =>
+      @duties.push(ModelDuty { post: which, interval, next_hour: @hour })
+    :set_interval(_, chore, interval) => @duties[chore].interval = interval
+    :toggle_pause(_, chore) => @duties[chore].is_paused = not @duties[chore].is_paused
+    :remove_duty(_, chore) => @duties[chore].is_gone = true
+    :pass_time(hours, _) => for _ in 0..hours { @pass_an_hour() }
     :rename(_) | :restart => {}
   }
 }
 
 // ## The server
 
-type Shift { crew: List<TestClient>, user_ids: List<Text>, post_ids: List<Text>, model: Model }
+type Shift {
+  crew: List<TestClient>,
+  user_ids: List<Text>,
+  post_ids: List<Text>,
+  duty_ids: List<Text> = [],
+  model: Model,
+}
 
 fn Shift.new() -> Shift {
   (center, (ann, ann_id), (bo, bo_id)) = (open_center(), invited("Ann"), invited("Bo"))
@@ -160,6 +248,20 @@ fn Shift.task(self, job: Job) -> TaskPage { @crew[0].send(Server.task_page.get(j
 fn Shift.title(self, which: Which) -> Text {
   @crew[0].send(Server.board.posts()).first_where(it => it.id == @post_ids[which])?.title
     else "Gone"
+}
+
+fn chore_details(interval: Hours?) -> DutyDetails {
+  kind: Kind = if interval is some(hours) { :repeating(hours * 60) } else { :on_arrival }
+  DutyDetails { title: "Chore", kind, minutes_allowed: 30 }
+}
+
+fn Shift.duty(self, chore: Int) -> DutyVersion {
+  duty = @model.duties[chore]
+  DutyVersion {
+    id: @duty_ids[chore],
+    details: chore_details(duty.interval),
+    is_paused: duty.is_paused,
+  }
 }
 
 // Makes the step's call. Returns false if there's no holder or offer to make it about.
@@ -209,6 +311,27 @@ fn Shift.send(edit self, step: Step) -> Bool fails CallError {
       kill()
       start([])
     }
+    :add_duty(who, which, interval) => {
+      first_round = interval.map(_ => at(@model.hour, 30))
+      adding = Server.standing_duties.add(ids[which], chore_details(interval), first_round)
+      @duty_ids.push(@crew[who].send(adding))
+    }
+    :set_interval(who, chore, interval) => {
+      change = Edit.of(@duty(chore).details, chore_details(interval))
+      _ = @crew[who].send(Server.standing_duties.update(@duty_ids[chore], change, none))
+    }
+    :toggle_pause(who, chore) => {
+      seen = @duty(chore)
+      @crew[who].send(Server.standing_duties.set_paused(Seen.of(seen), not seen.is_paused))
+    }
+    :remove_duty(who, chore) =>
+      @crew[who].send(Server.standing_duties.remove(Seen.of(@duty(chore))))
+    :pass_time(hours, is_down) => {
+      if is_down { kill() }
+      move_clock(at(@model.hour + hours) - Clock.now())
+      if is_down { start([]) }
+      wait(3s)
+    }
   }
 
   true
@@ -226,7 +349,29 @@ fn Shift.check_chart(self) {
   }
 
   open = range(@model.tasks.size).filter(job => @model.tasks[job].closer is none)
-  expect @crew[0].send(Server.task_table.open()).map(it => it.number - 1).sorted() == open
+  rows = @crew[0].send(Server.task_table.open())
+  expect rows.map(it => it.number - 1).sorted() == open
+  for row in rows {
+    task = @model.tasks[row.number - 1]
+    expect row.rounds_missed == task.duty.map(_ => task.missed)
+    expect row.due.map(due => (due - at(0)) / 1h) == task.due_hour
+  }
+}
+
+fn Shift.check_standing_duties(self) {
+  for which, post in @model.posts {
+    if post.is_gone { continue }
+    chores = range(@model.duties.size).filter(chore => {
+      @model.duties[chore].post == which and not @model.duties[chore].is_gone
+    })
+
+    listed = duties_of(@crew[1], @post_ids[which])
+    expect listed.map(it => it.version) == chores.map(chore => @duty(chore))
+    for i, chore in chores {
+      duty = @model.duties[chore]
+      expect listed[i].next_round == duty.interval.map(_ => at(duty.next_hour, 30))
+    }
+  }
 }
 
 // Checks someone's list, their load and the offers that are waiting for them.
@@ -273,14 +418,16 @@ fn Shift.play(edit self, step: Step) {
 fn play_shift(steps: [Step]) {
   // It starts busy, so that even a short list of steps has something to disturb.
   opening: List<Step> = [
-    :add_task(0, 3), :add_task(1, 4), :add_task(2, 1), :fill(1, 2), :offer(1, 2, 2),
-    :offer(0, 0, 1), :finish(0, 2),
+    :add_task(0, 3), :add_task(1, 4), :add_task(2, 1), :add_duty(0, 2, none), :add_duty(0, 3, 2),
+    :add_duty(0, 0, none), :fill(1, 2), :offer(1, 2, 2), :offer(0, 0, 1), :finish(0, 2),
+    :pass_time(1, false), :finish(1, 3),
   ]
 
   play(() => {
     var shift = Shift()
     for step in opening + steps { shift.play(step) }
     for who in 0..3 { shift.check_briefings(who) }
+    shift.check_standing_duties()
 
     // Whatever they've done, each responder can be shut out in one step.
     for who in 1..3 { shift.play(:disable(0, who, true)) }
@@ -302,5 +449,16 @@ test "the server agrees with the model through a shift that has every kind of st
     :move_task(1, 1, 2), :fill(1, 4), :remove(2), :finish(1, 1), :add_task(2, 3),
     :offer(0, 0, 1), :accept(1, 0), :offer(1, 0, 2), :disable(2, 1, true), :disable(0, 1, false),
     :disable(0, 2, true), :disable(0, 1, true),
+  ])
+}
+
+test "the server agrees with the model through a shift that has every step on standing duties"
+    with scenarios {
+  play_shift([
+    :pass_time(3, true), :accept(2, 2), :reopen(1, 3), :finish(2, 4), :toggle_pause(0, 1),
+    :pass_time(2, false), :set_interval(0, 1, 1), :set_interval(0, 0, 1), :toggle_pause(0, 1),
+    :remove(3), :pass_time(3, true), :reopen(2, 4), :add_duty(0, 4, 1), :add_duty(2, 2, 1),
+    :pass_time(2, false), :remove_duty(1, 1), :remove_duty(0, 1), :vacate(2, 2), :remove(2),
+    :toggle_pause(0, 0), :accept(1, 0), :pass_time(1, false),
   ])
 }
