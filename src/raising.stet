@@ -10,7 +10,8 @@ import ./work
 pub fn on_arrival(edit db: State, edit tx: Tx, post_id: Str) fails nothing {
   claim only_adds_tasks(old db, db, post_id)
 
-  for (id, duty) in db.standing_duties.all_with_key(it => it.post, post_id).to_list() {
+  for id in db.standing_duties.all_with_key(it => it.post, post_id).keys() {
+    duty = db.standing_duties.get(id) else panic("it was just listed")
     if duty.details.kind is :on_arrival and not duty.is_paused and open_task(db, id) is none {
       raise(edit db, edit tx, duty, Raised { duty_id: id }, tx.now)
     }
@@ -60,11 +61,17 @@ pub fn open_task(db: State, duty_id: Str) -> Int? {
 // The minutes allowed count from `start`.
 fn raise(edit db: State, edit tx: Tx, duty: Duty, raised: Raised, start: Moment) {
   post = db.posts.get(duty.post_id) else panic("a standing duty's post is on the chart")
-  DutyDetails { title, priority, minutes_allowed, description, .. } = duty.details
+  DutyDetails { title, priority, minutes_allowed, .. } = duty.details
   due = minutes_allowed.map(minutes => start + 1m * minutes)
-  details = TaskDetails { title, post_id: duty.post_id, priority, due, description }
+  details = TaskDetails { title, post_id: duty.post_id, priority, due }
   number = db.tasks.size() + 1
-  db.tasks.insert(number, Task { details, author_id: none, raised })
+  db.tasks.insert(number, Task {
+    details,
+    author_id: none,
+    raised,
+    description_id: duty.description_id,
+  })
+
   event = "{work.mention(number, details)} was raised for {post.details.title}, as a standing duty"
   logbook.record_raising(edit db, edit tx, number, event)
 }

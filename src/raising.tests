@@ -131,18 +131,28 @@ test "if a task is reopened as its duty's post is taken, just one task is open" 
   })
 }
 
-test "whoever takes over the top post by disabling its holder has arrived" with scenarios {
+test "whoever disables the top post's holder has arrived, however many open tasks they've added"
+    with scenarios {
+  set_time_limit(5m)
   play(() => {
     (center, (co, co_id), (mal, mal_id)) =
       (open_center(), invited("Co", :coordinator), invited("Mal"))
     offer_to(center.admin, "top", mal_id)
     mal.send(Server.handovers.accept(waiting_terms(mal)))
+    for _ in 0..2_000 { _ = add_task(co, center.logistics, "Work") }
+    _ = add_headcount(co, center.shelter)
     _ = add_arrival_duty(co, "top", "Call the mayor")
-    expect owed(mal).is_empty()
+    expect owed(mal).size == 2_000
     co.send(Server.people.disable(mal_id, true))
-    expect owed(co) == ["#1 Call the mayor"]
+    expect owed(co)[2_000..] == ["#2001 Call the mayor"]
+    co.send(Server.work.cancel(version(2_001, 1)))
+    co.send(Server.work.reopen(version(2_001, 2)))
+
+    // The duties outlast the account that added them.
     center.admin.send(Server.people.disable(co_id, true))
-    expect owed(center.admin) == ["#1 Call the mayor"]
+    expect owed(center.admin)[2_000..] == ["#2001 Call the mayor"]
+    wait_until(10, 1)
+    expect owed(center.admin)[2_000..] == ["#2001 Call the mayor", "#2002 Headcount, due 10:30"]
   })
 }
 
@@ -278,6 +288,46 @@ test "pausing, editing, passing up and removing a duty leave its tasks and its s
     wait_until(19, 1)
     expect owed(admin) == ["#3 Bed count, due 18:30"]
   })
+}
+
+test "a task keeps the details that it was raised with, whatever happens to its duty"
+    with scenarios {
+  play(() => {
+    admin = open_center().admin
+    first = DutyDetails { ..headcount, description: "Count the cots." }
+    id = admin.send(Server.standing_duties.add("top", first, at(10)))
+    var latest = copy first
+    for number, description in ["Count the cots.", "Count the pets.", ""] {
+      wait_until(10 + 2 * number, 1)
+      admin.send(Server.work.cancel(version(number + 1, 1)))
+      edited = DutyDetails { ..headcount, description }
+      _ = admin.send(Server.standing_duties.update(id, Edit.of(latest, edited), none))
+      latest = edited
+    }
+
+    wait_until(16, 1)
+    admin.send(Server.standing_duties.remove(first_duty(admin, "top")))
+    expect [1, 2, 3, 4].map(number => Text(details_of(admin, number).description))
+      == ["Count the cots.", "Count the cots.", "Count the pets.", ""]
+
+    // An edit to one of two tasks that share a description is only to that one.
+    admin.send(Server.work.cancel(version(4, 1)))
+    admin.send(Server.work.reopen(version(1, 2)))
+    was = details_of(admin, 1)
+    (edited, deed) = if each(false, true) {
+      (TaskDetails { ..was, description: "" }, "Admin changed the details of #1 “Headcount”")
+    } else {
+      (TaskDetails { ..was, priority: :urgent }, "Admin made #1 “Headcount” urgent priority")
+    }
+
+    _ = admin.send(Server.work.update(1, Edit.of(was, edited)))
+    expect details_of(admin, 1) == edited and last_logged(admin) == deed
+    expect details_of(admin, 2).description == "Count the cots."
+  })
+}
+
+fn details_of(client: TestClient, number: Int) -> TaskDetails {
+  client.send(Server.task_page.get(number, none)).details
 }
 
 type Deed = finish | cancel | edit_duty | pause | remove

@@ -281,6 +281,19 @@ pub fn duties_are_bounded(before: State, after: State) -> Bool {
   after.standing_duties.size() <= max(max_duties, before.standing_duties.size())
 }
 
+pub fn descriptions_are_filed(before: State, after: State) -> Bool {
+  after.descriptions.all_old_rows(before.descriptions, _ => false)
+    and after.standing_duties.all_new_values(
+      before.standing_duties,
+      duty => (duty.description_id, Text(duty.details.description)),
+      ((filed_id, description)) => if filed_id is some(id) {
+        after.descriptions.get(id) == description
+      } else {
+        description.is_empty()
+      },
+    )
+}
+
 // Otherwise anyone could add a task that has no author, and counts toward nobody's limit.
 pub fn raised_when_called_for(before: State, after: State, tx: Tx) -> Bool {
   after.tasks.all_changes(before.tasks, (_, old_task, new_task) => {
@@ -351,12 +364,12 @@ pub fn rounds_count_before_closing(before: State, after: State, tx: Tx) -> Bool 
 
 fn is_made_from(duty: Duty, start: Moment, task: Task) -> Bool {
   task.closing is none
+    and task.description_id == duty.description_id
     and task.details == TaskDetails {
       title: duty.details.title,
       post_id: duty.post_id,
       priority: duty.details.priority,
       due: duty.details.minutes_allowed.map(minutes => start + 1m * minutes),
-      description: duty.details.description,
     }
 }
 
@@ -374,7 +387,8 @@ fn is_newly_raised(before: State, after: State, number: Int) -> Bool {
 pub fn arrivals_raise_tasks(before: State, after: State) -> Bool {
   after.posts.all_changes(before.posts, (post_id, old_post, new_post) => {
     not is_arrival(old_post, new_post)
-      or after.standing_duties.all_with_key(it => it.post, post_id).to_list().all(((id, duty)) => {
+      or after.standing_duties.all_with_key(it => it.post, post_id).keys().all(id => {
+        duty = after.standing_duties.get(id) else return true
         duty.details.kind is :repeating(_) or duty.is_paused or open_count(after, id) > 0
       })
   })

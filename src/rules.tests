@@ -11,6 +11,7 @@ import ./entry { Entry, Subject }
 import ./post { Briefing, Holder, Offer, Post, PostDetails }
 import ./standing_duty { Duty, DutyDetails }
 import ./task { Closing, Outcome, Raised, Task, TaskDetails, max_open_by_author }
+import ./handovers
 import ./staffing
 
 const people: List<Text> = ["ann", "bo", "cy", "di", "cora"]
@@ -528,8 +529,14 @@ test "the rules keep up with the disabling of someone who holds a great many pos
     parent_id = "{count}"
   }
 
+  seat(edit before, top_id, held_by("cy"))
+  for count in 0..500 {
+    before.standing_duties.insert("{count}", arrival_duty(top_id))
+  }
+
   var after = copy before
   disable(edit tx, "cy")
+  handovers.take_over_top(edit after, edit tx, before.posts.get(top_id) else never, id_of("cy"))
   staffing.stand_down_everywhere(edit after, edit tx, id_of("cy"))
   limits = tasks.Limits { cpu: :total(5s) }
   expect tasks.isolated(limits: limits, () => {
@@ -595,6 +602,21 @@ test "no standing duty is added to a center that has 500" {
 
   expect broken_from(before, "cora", db => change_duty(edit db, :add))
     == if size == 499 { "" } else { "no standing duty is added to a center that has its fill" }
+}
+
+test "a standing duty's description is filed for its tasks, and stays as it was" {
+  var before = sample_with_duties()
+  before.descriptions.insert("1", "Use channel 4.")
+  description_id: Text? = each(some("1"), some("2"), none)
+  broken = broken_from(before, "cora", db => _ = db.standing_duties.update("radio", duty => {
+    duty.details.description = "Use channel 4."
+    duty.description_id = description_id
+  }))
+
+  rule = "a standing duty's description is filed for its tasks, and stays as it was"
+  expect broken == if description_id == "1" { "" } else { rule }
+  expect broken_from(before, "cora", db => db.descriptions.put("1", "Shout.")) == rule
+  expect broken_from(before, "cora", db => db.descriptions.remove("1")) == rule
 }
 
 test "no standing duty is left without a post" {

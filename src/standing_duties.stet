@@ -6,6 +6,7 @@ import ./logbook
 import ./raising
 import ./standing_duty { Duty, DutyDetails, Kind, max_duties }
 import ./state { State }
+import ./task { Description }
 
 // A duty as someone saw it. This leaves out its next round, which moves by itself.
 pub data DutyVersion { id: Text, details: DutyDetails, is_paused: Bool }
@@ -39,7 +40,8 @@ export mutation add(
   }
 
   id = tx.new_id()
-  db.standing_duties.insert(id, Duty { post_id, details, next_round })
+  description_id = file_description(edit db, edit tx, details.description)
+  db.standing_duties.insert(id, Duty { post_id, details, next_round, description_id })
   deed = "gave {post.details.title} the standing duty “{details.title}”"
   logbook.record(edit db, edit tx, :chart(post_id), deed)
   id
@@ -67,6 +69,11 @@ export mutation update(
     ..saved,
     details,
     next_round: if next_round is none { saved.next_round } else { next_round },
+    description_id: if details.description == saved.details.description {
+      saved.description_id
+    } else {
+      file_description(edit db, edit tx, details.description)
+    },
   }
 
   if edited == saved { return details }
@@ -116,6 +123,13 @@ pub fn pass_up(edit db: State, post_id: Str, parent_id: Str) {
       db.standing_duties.put(id, Duty { ..duty, post_id: parent_id })
     }
   }
+}
+
+fn file_description(edit db: State, edit tx: Tx, description: Description) -> Text? {
+  if description.is_empty() { return none }
+  id = tx.new_id()
+  db.descriptions.insert(id, description)
+  id
 }
 
 // A round at this very moment may already have come, so that counts as the past.

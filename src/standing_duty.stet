@@ -19,8 +19,13 @@ pub data DutyDetails {
 }
 
 // A paused duty's `next_round` goes on moving, so that it resumes on its old schedule.
-pub data Duty { post_id: Text, details: DutyDetails, next_round: Moment?, is_paused: Bool = false }
-  where (next_round is none) == (details.kind is :on_arrival)
+pub data Duty {
+  post_id: Text,
+  details: DutyDetails,
+  next_round: Moment?,
+  is_paused: Bool = false,
+  description_id: Text? = none,  // Where its tasks find its description, if it has one.
+} where (next_round is none) == (details.kind is :on_arrival)
 
 // How many of its rounds have come by `now`, from `next_round` on.
 pub fn Duty.rounds_by(self, now: Moment) -> Int {

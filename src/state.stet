@@ -12,7 +12,7 @@ import ./roles { Role }
 import ./rules
 import ./soundness { is_sound }
 import ./standing_duty { Duty, DutyIndexes }
-import ./task { Task, TaskIndexes }
+import ./task { Description, Task, TaskIndexes }
 
 // A form shows the message that follows each `where`.
 pub type UserName = Text
@@ -30,6 +30,11 @@ pub type State {
 
   // By id, which is the order that they were added in.
   pub standing_duties: store.Table<Text, Duty, store.InMemory, DutyIndexes> = store.Table(),
+
+  // Each description that a standing duty has had, by id. A full server only has room for a small
+  // change, so if raised tasks had copies, they could keep the top post's holder from being
+  // disabled.
+  pub descriptions: store.Table<Text, Description> = store.Table(),
 }
 
 pub State is store.Tables
@@ -55,7 +60,15 @@ pub State is saved_state.Stored {
   // is also proved, so no mutation can even try.
   fn rules(before: State, after: State, edit tx: saved_state.Tx) {
     // A new table won't compile until it's listed here, as a reminder to give it a rule.
-    State { names: _, posts: _, briefings: _, tasks: _, log: _, standing_duties: _ } = after
+    State {
+      names: _,
+      posts: _,
+      briefings: _,
+      tasks: _,
+      log: _,
+      standing_duties: _,
+      descriptions: _,
+    } = after
 
     kept_top =
       tx.keeps_rule("the top post is never emptied or removed", rules.top_stays(before, after))
@@ -165,6 +178,12 @@ pub State is saved_state.Stored {
       rules.duties_are_bounded(before, after),
     )
     proved require kept_duty_bound
+
+    kept_descriptions = tx.keeps_rule(
+      "a standing duty's description is filed for its tasks, and stays as it was",
+      rules.descriptions_are_filed(before, after),
+    )
+    proved require kept_descriptions
 
     kept_raising = tx.keeps_rule(
       "a task is only raised when its standing duty calls for it",

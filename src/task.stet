@@ -34,6 +34,10 @@ pub data Task {
   closing: Closing? = none,
   revision: Int = 1,
   raised: Raised? = none,
+
+  // Until it's edited, a raised task shares its duty's description, and has none in `details`. So
+  // read that through work.details_of.
+  description_id: Text? = none,
 }
 
 // Lists and acceptances name every open task, and an acceptance has room for about 60,000. So one

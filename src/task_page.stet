@@ -8,6 +8,7 @@ import ./logbook { LogPage }
 import ./state { State }
 import ./task { Outcome, Raised, TaskDetails }
 import ./task_lists { TaskVersion }
+import ./work
 
 // An open task's `route` has the posts that it passes through, ending with the filled one.
 pub type Standing =
@@ -36,7 +37,7 @@ export query get(user: User, db: State, number: Int, before: Text?) -> TaskPage 
 
   TaskPage {
     version: TaskVersion(number, saved),
-    details: saved.details,
+    details: work.details_of(db, saved),
     raised: saved.raised,
     standing,
     may_change: access.may_change_task(db, user, saved),

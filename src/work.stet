@@ -21,6 +21,13 @@ export mutation add(user: User, edit db: State, edit tx: Tx, details: TaskDetail
   number
 }
 
+// A task's details, with any description that it shares.
+pub fn details_of(db: State, task: Task) -> TaskDetails {
+  id = task.description_id else return copy task.details
+  description = db.descriptions.get(id) else panic("no description is removed")
+  TaskDetails { ..task.details, description }
+}
+
 export mutation update(
   user: User,
   edit db: State,
@@ -30,15 +37,21 @@ export mutation update(
 ) -> TaskDetails {
   saved = access.task_to_change(db, user, number)
   check_open(db, saved)
-  details = change.over(saved.details)
-  if details == saved.details { return details }
+  was = details_of(db, saved)
+  details = change.over(was)
+  if details == was { return details }
   post = access.post(db, details.post_id)
 
   // An overdue task can still be edited.
-  if details.due != saved.details.due { check_due(details.due, tx.now) }
-  db.tasks.put(number, Task { ..saved, details, revision: saved.revision + 1 })
+  if details.due != was.due { check_due(details.due, tx.now) }
+  db.tasks.put(number, Task {
+    ..saved,
+    details,
+    description_id: none,
+    revision: saved.revision + 1,
+  })
 
-  for done, deed in edits(number, saved.details, details, post.details.title) {
+  for done, deed in edits(number, was, details, post.details.title) {
     invariant logbook.added_since(db, old db, :task(number)) == done
 
     logbook.record(edit db, edit tx, :task(number), deed)

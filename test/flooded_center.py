@@ -1,12 +1,13 @@
 #!/usr/bin/env python3
 """Has one responder add the longest tasks that they can, as many as they can, and checks that the
 duty officer, who answers for them all, can still hand the top post to a relief. Then has
-that relief take every post and fill the server with notes, and checks that they can be disabled."""
+that relief take every post and fill the server with notes, and checks that they can be disabled. Both
+changes of hands raise as many of the longest arrival duties as the center may have."""
 import http.client, json, os, re, subprocess, time
 
 PASSWORD = "a-long-password"
 ENOUGH = 70_000  # More than an acceptance can name.
-POSTS = 200
+POSTS, DUTIES = 200, 500
 
 
 def wait_for(find):
@@ -84,6 +85,10 @@ def check_shutting_out(admin, thief, thief_id):
     for number in range(POSTS):
         details = {"title": f"Post {number}", "purpose": "🔥" * 500}
         thief.call("staffing/take_post", id=admin.call("chart/add", parent_id="top", details=details))
+    for task in thief.call("task_lists/mine"):
+        if task.get("raised"):
+            thief.call("work/finish", seen=task["version"])
+    open_before = len(thief.call("task_lists/mine"))
     fill_server(thief)
 
     assert len(admin.call("people/holdings", id=thief_id)["below"]) == POSTS
@@ -91,6 +96,7 @@ def check_shutting_out(admin, thief, thief_id):
     assert thief.send("account/my_name")[0] == 401
     held = [post for post in admin.call("board/posts") if post.get("tenure")]
     assert [(post["id"], post["answerer"]["name"]) for post in held] == [("top", "Admin")]
+    assert held[0]["own_tasks"] == open_before + DUTIES
 
 
 def check():
@@ -99,12 +105,15 @@ def check():
     ann, bo = invited(admin, "ann"), invited(admin, "bo")
     added = flood(ann)
     admin.call("work/add", details={"title": "Cook", "post_id": "top"})
+    for _ in range(DUTIES):
+        details = {"title": "🔥" * 140, "kind": "on_arrival", "description": "🔥" * 2000}
+        admin.call("standing_duties/add", post_id="top", details=details)
 
     [bo_id] = [relief["id"] for relief in admin.call("offers/reliefs") if relief["name"] == "bo"]
     tenure = admin.call("board/posts")[0]["tenure"]
     admin.call("handovers/offer", seen=tenure, relief_id=bo_id, note="Ann is busy.")
     bo.call("handovers/accept", seen=bo.call("offers/mine")[0]["terms"])
-    assert len(bo.call("task_lists/mine")) == added + 1
+    assert len(bo.call("task_lists/mine")) == added + 1 + DUTIES
     check_shutting_out(admin, bo, bo_id)
 
 

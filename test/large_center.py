@@ -1,11 +1,11 @@
 #!/usr/bin/env python3
 """Fills the built server with far more than a large city's center would have, all of it carried by
 one duty officer, and checks that the screens' queries still add up and answer promptly. Then
-fills the chart to its limit."""
-import http.client, json, os, subprocess, time
+fills the chart to its limit, and has as many standing duties as it may come round."""
+import datetime, http.client, json, os, subprocess, time
 
 POSTS, OPEN_TASKS, CLOSED_TASKS = 200, 1000, 2000
-MAX_POSTS = 2000
+MAX_POSTS, MAX_DUTIES = 2000, 500
 ADMIN = {"email": "admin@example.com", "password": "a-long-password"}
 headers = {"content-type": "application/json"}
 
@@ -73,6 +73,20 @@ def check_full_chart():
     timed("chart/add", **one_more)
 
 
+def check_rounds():
+    details = {"title": "Count", "kind": {"repeating": 60}, "priority": "urgent", "description": "x" * 2000}
+    for _ in range(MAX_DUTIES):
+        soon = datetime.datetime.now(datetime.timezone.utc) + datetime.timedelta(seconds=5)
+        call("standing_duties/add", post_id="top", details=details, next_round=soon.isoformat())
+    deadline = time.monotonic() + 60
+    while len(call("board/pressing_tasks")) < MAX_DUTIES:
+        assert time.monotonic() < deadline, "the rounds raised too few tasks"
+        time.sleep(0.2)
+    assert len(timed("board/pressing_tasks")) == MAX_DUTIES
+    shown = timed("post_page/get", id="top")
+    assert (len(shown["tasks"]), len(shown["standing_duties"])) == (OPEN_TASKS + MAX_DUTIES, MAX_DUTIES)
+
+
 settings = {"ADMIN_EMAIL": ADMIN["email"], "ADMIN_PASSWORD": ADMIN["password"]}
 with open("server.log", "w") as log:
     server = subprocess.Popen([os.environ["PROGRAM"]], env=os.environ | settings, stdout=log, stderr=log)
@@ -82,6 +96,7 @@ try:
     fill()
     check()
     check_full_chart()
+    check_rounds()
 finally:
     server.terminate()
     server.wait()
