@@ -11,6 +11,7 @@ import ./post { Holder, Post, PostDetails, PostTitle, max_posts, top_id }
 import ./soundness { is_in_same_place, is_sound }
 import ./standing_duties
 import ./state { State }
+import ./task { Task, TaskDetails }
 
 // This is the chart that everyone sees, but it keeps others off the editor's screen.
 export query to_edit(staff: Staff, db: State) -> List<ChartPost> { board.chart_posts(db, staff.id) }
@@ -18,6 +19,7 @@ export query to_edit(staff: Staff, db: State) -> List<ChartPost> { board.chart_p
 // The top post can't be empty, so whoever opens the center is its first holder.
 export mutation open_center(_: Staff, edit db: State, edit tx: Tx, title: PostTitle) {
   if db.posts.has(top_id) { fail calls.invalid("The center is already open.") }
+  check_has_room(db)
   check_title(db, top_id, title)
   holder = Holder { user_id: tx.user_id, since: tx.now }
   db.posts.insert(top_id, Post { details: PostDetails { title }, parent_id: none, holder })
@@ -34,10 +36,7 @@ export mutation add(
   claim if succeeds and is_sound(old db.posts) { is_sound(db.posts) }
 
   parent = access.post(db, parent_id)
-  if db.posts.size() >= max_posts {
-    fail calls.invalid("The chart has room for 2,000 posts. One has to be removed first.")
-  }
-
+  check_has_room(db)
   id = tx.new_id()
   check_title(db, id, details.title)
   db.posts.insert(id, Post { details, parent_id, position: next_position(db, parent_id) })
@@ -128,7 +127,7 @@ export mutation remove(_: Staff, edit db: State, edit tx: Tx, seen: Seen<PostNam
   proof soundness.removing_a_post(old db.posts, db.posts, id)
   pass_tasks_up(edit db, id, parent_id)
   standing_duties.pass_up(edit db, id, parent_id)
-  for key in db.briefings.all().under(id).keys() { db.briefings.remove(key) }
+  remove_briefings(edit db, id)
   logbook.record(edit db, edit tx, :chart(id), "removed {saved.details.title}")
 }
 
@@ -155,18 +154,51 @@ fn pass_tasks_up(edit db: State, id: Str, parent_id: Str) {
   proved require parent_id != id
   claim every number: Int { db.tasks.row(number)?.details.post_id != id }
   claim every number: Int {
-    db.tasks.row(number).map(task => task.closing)
-      == (old db.tasks).row(number).map(task => task.closing)
+    was = (old db.tasks).row(number)
+    identical(
+      db.tasks.row(number),
+      if was?.details.post_id == id { moved_to(was, parent_id) } else { was },
+    )
   }
 
-  for number in db.tasks.all_with_key(it => it.post, id).keys() {
+  numbers = db.tasks.all_with_key(it => it.post, id).keys()
+  for _done, number in numbers {
+    invariant every other: Int {
+      was = (old db.tasks).row(other)
+      identical(
+        db.tasks.row(other),
+        if numbers[.._done].has(other) { moved_to(was, parent_id) } else { was },
+      )
+    }
+
     _ = db.tasks.update(number, task => { task.details.post_id = parent_id })
   }
+}
+
+spec fn moved_to(was: Task?, post_id: Text) -> Task? {
+  task = try was
+  Task { ..task, details: TaskDetails { ..task.details, post_id } }
+}
+
+fn remove_briefings(edit db: State, id: Str) {
+  claim identical(db, State { ..old db, briefings: db.briefings })
+  claim every key: (Text, Text) {
+    identical(db.briefings.row(key), (old db.briefings).row(key))
+      or (key.0 == id and db.briefings.row(key) is none)
+  }
+
+  for key in db.briefings.all().under(id).keys() { db.briefings.remove(key) }
 }
 
 fn next_position(db: State, parent_id: Str) -> Int {
   siblings = db.posts.all_with_key(it => it.parent, parent_id)
   (siblings.map(row => row.value().position).max() else 0) + 1
+}
+
+pub fn check_has_room(db: State) {
+  if db.posts.size() >= max_posts {
+    fail calls.invalid("The chart has room for 2,000 posts. One has to be removed first.")
+  }
 }
 
 // People choose a post by its title, so no two may look the same.

@@ -97,7 +97,10 @@ export mutation accept(user: User, edit db: State, edit tx: Tx, seen: Seen<Terms
   tasks = terms.tasks.size.with_noun("open task", "open tasks")
   deed = "relieved {account.name_of(db, holder.user_id)} as {saved.details.title}, with {tasks}"
   logbook.record(edit db, edit tx, :staffing(post_id), deed)
+  spec seated = db
+  prove logbook.added_since(db, old db, :staffing(post_id)) > 0
   raising.on_arrival(edit db, edit tx, post_id)
+  prove logbook.added_since(db, seated, :staffing(post_id)) == 0
 }
 
 export mutation decline(user: User, edit db: State, edit tx: Tx, post_id: Text, offer_id: Text) {
@@ -131,11 +134,11 @@ pub fn take_over_top(edit db: State, edit tx: Tx, top: Post, holder_id: Str) {
 // For someone who can no longer sign in to answer them.
 pub fn withdraw_offers_to(edit db: State, edit tx: Tx, relief_id: Str) {
   claim succeeds and logbook.has_logged_each_post(db, old db)
-  claim has_same_tenures(db, old db)
+  claim has_same_tenures(db, old db) and logbook.has_logged_no_task(db, old db)
 
   for post_id in db.posts.all_with_key(it => it.relief, relief_id).keys() {
     invariant logbook.has_logged_each_post(db, old db)
-    invariant has_same_tenures(db, old db)
+    invariant has_same_tenures(db, old db) and logbook.has_logged_no_task(db, old db)
 
     saved = access.post(db, post_id)
     if saved.holder is some(holder) { end_offer(edit db, edit tx, post_id, saved, holder) }

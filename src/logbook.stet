@@ -30,6 +30,10 @@ pub spec fn has_logged_each_post(db: State, was: State) -> Bool {
   }
 }
 
+pub spec fn has_logged_no_task(db: State, was: State) -> Bool {
+  every number: Int { added_since(db, was, :task(number)) == 0 }
+}
+
 // If its author has since been renamed, `name` has both, as in "Fire Chief (now Mal)".
 pub data Line { key id: Text, at: Moment, name: Text, subject: Subject, deed: Text, remark: Text }
 

@@ -13,8 +13,10 @@ import ./account
 import ./account { UserName }
 import ./account_mail
 import ./handovers
+import ./logbook
 import ./outline
 import ./post { top_id }
+import ./raising
 import ./roles
 import ./roles { Role }
 import ./staffing
@@ -148,8 +150,19 @@ export mutation disable(staff: Staff, edit db: State, edit tx: Tx, id: Text, acc
     handovers.take_over_top(edit db, edit tx, top, id)
   }
 
+  // Only the takeover raises tasks, and what follows leaves those and their entries alone.
+  spec relieved = db
+  spec had_top = (old db.posts).row(top_id)?.holder?.user_id == id
+  prove if had_top { raising.has_seen_to_all(db, top_id) }
+  prove raising.opens_one_each(old db, db) and raising.logs_new_tasks(old db, db)
+  prove logbook.has_logged_each_post(db, old db)
   staffing.stand_down_everywhere(edit db, edit tx, id)
   handovers.withdraw_offers_to(edit db, edit tx, id)
+  prove logbook.has_logged_each_post(db, relieved)
+  prove logbook.has_logged_each_post(db, old db)
+  prove identical(db.tasks, relieved.tasks) and logbook.has_logged_no_task(db, relieved)
+  prove raising.opens_one_each(old db, db) and raising.logs_new_tasks(old db, db)
+  prove if had_top { raising.has_seen_to_all(db, top_id) }
 }
 
 export mutation enable(staff: Staff, edit _db: State, edit tx: Tx, id: Text) {

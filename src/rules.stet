@@ -8,6 +8,7 @@ import ./labels
 import ./logbook
 import ./outline
 import ./post { Post, max_posts, top_id }
+import ./raising
 import ./roles { Role }
 import ./soundness { is_sound }
 import ./standing_duty { Duty, max_duties }
@@ -342,14 +343,25 @@ pub fn rounds_count_once(before: State, after: State, tx: Tx) -> Bool {
     if new_duty?.next_round is some(round) and round <= tx.now { return false }
     was = old_duty else return true
     was.next_round is none
-      or after.tasks.total_change(before.tasks, task => rounds_counted(task, id))
-        == if was.is_paused { 0 } else { was.rounds_by(tx.now) }
+      or rounds_counted(before, after, id) == if was.is_paused { 0 } else { was.rounds_by(tx.now) }
   })
 }
 
-// A task stands for the round that raised it, and for those that it missed.
-fn rounds_counted(task: Task, duty_id: Str) -> Int {
-  if task.raised?.duty_id == duty_id { 1 + rounds_missed(task) } else { 0 }
+// How many of a duty's rounds this change has raised a task for, or counted as missed.
+fn rounds_counted(before: State, after: State, duty_id: Str) -> i128 {
+  raised = after.tasks.total_change(before.tasks, task => if task.raised?.duty_id == duty_id {
+    1
+  } else {
+    0
+  })
+
+  missed = after.tasks.total_change(before.tasks, task => if task.raised?.duty_id == duty_id {
+    rounds_missed(task)
+  } else {
+    0
+  })
+
+  raised + missed
 }
 
 // Whether a round is missed goes by whether a task was open at the round's own time.
@@ -386,23 +398,33 @@ fn is_newly_raised(before: State, after: State, number: Int) -> Bool {
 // This covers any way of coming to hold a post that's added later.
 pub fn arrivals_raise_tasks(before: State, after: State) -> Bool {
   after.posts.all_changes(before.posts, (post_id, old_post, new_post) => {
-    not is_arrival(old_post, new_post)
-      or after.standing_duties.all_with_key(it => it.post, post_id).keys().all(id => {
-        duty = after.standing_duties.get(id) else return true
-        duty.details.kind is :repeating(_) or duty.is_paused or open_count(after, id) > 0
-      })
+    not is_arrival(old_post, new_post) or has_arrival_tasks(after, post_id)
+  })
+}
+
+fn has_arrival_tasks(db: State, post_id: Str) -> Bool {
+  claim result == raising.has_seen_to_all(db, post_id)
+
+  db.standing_duties.all_with_key(it => it.post, post_id).keys().all(id => {
+    duty = db.standing_duties.get(id) else return true
+    duty.details.kind is :repeating(_) or duty.is_paused or not open_tasks(db, id).is_empty()
   })
 }
 
 pub fn one_open_task_each(before: State, after: State) -> Bool {
-  after.tasks.all_new_values(
-    before.tasks,
-    task => if task.closing is none { task.raised?.duty_id } else { none },
-    open_for => open_for is not some(id) or open_count(after, id) <= 1,
-  )
+  after.tasks.all_changes(before.tasks, (_, _, new_task) => {
+    raised = new_task?.raised else return true
+    after.tasks.count_by(it => it.open_for, raised.duty_id) <= 1
+  })
 }
 
-fn open_count(db: State, duty_id: Str) -> Int { db.tasks.count_by(it => it.open_for, duty_id) }
+fn open_tasks(db: State, duty_id: Str) -> List<Int> {
+  claim every number: Int {
+    result.has(number) == (raising.open_for(db, number) == duty_id)
+  }
+
+  db.tasks.all_with_key(it => it.open_for, duty_id).keys()
+}
 
 pub fn duties_have_posts(before: State, after: State) -> Bool {
   after.standing_duties.all_new_values(

@@ -25,7 +25,10 @@ export mutation take_post(user: User, edit db: State, edit tx: Tx, id: Text) {
 
   db.posts.put(id, Post { ..saved, holder: Holder { user_id: user.id, since: tx.now } })
   logbook.record(edit db, edit tx, :staffing(id), "took {title}")
+  spec seated = db
+  prove logbook.added_since(db, old db, :staffing(id)) > 0
   raising.on_arrival(edit db, edit tx, id)
+  prove logbook.added_since(db, seated, :staffing(id)) == 0
 }
 
 // A holder steps down, or a coordinator stands them down. The note is for whoever covers the post.
@@ -51,7 +54,7 @@ export mutation vacate(
 
 // Empties each post that someone holds below the top.
 pub fn stand_down_everywhere(edit db: State, edit tx: Tx, holder_id: Str) {
-  claim logbook.has_logged_each_post(db, old db)
+  claim logbook.has_logged_each_post(db, old db) and logbook.has_logged_no_task(db, old db)
   claim every id: Text {
     was_theirs = id != top_id and (old db.posts).row(id)?.holder?.user_id == holder_id
     is_emptied_if(was_theirs, (old db.posts).row(id), db.posts.row(id))
@@ -76,6 +79,7 @@ pub fn stand_down_everywhere(edit db: State, edit tx: Tx, holder_id: Str) {
   // Who covers each one is only known once they're all empty.
   covers = duties.answerers(db)
   for _done, id in held {
+    invariant logbook.has_logged_no_task(db, old db)
     invariant every other: Text {
       added = logbook.added_since(db, old db, :staffing(other))
       added > 0 or (added == 0 and not held[.._done].has(other))

@@ -4,7 +4,7 @@ import server/backend { Staff, Tx }
 import ./access
 import ./chart
 import ./logbook
-import ./post { Post, PostDetails, PostTitle, Purpose, top_id }
+import ./post { Post, PostDetails, PostTitle, Purpose, max_posts, top_id }
 import ./soundness { is_sound }
 import ./state { State }
 
@@ -63,6 +63,7 @@ export mutation load(_: Staff, edit db: State, edit tx: Tx) {
 
   for position, section in sections {
     invariant db.posts.has(top_id) and if is_sound(old db.posts) { is_sound(db.posts) }
+    invariant db.posts.size() <= max_posts
 
     id = tx.new_id()
     details = PostDetails { title: section.title, purpose: section.purpose }
@@ -71,6 +72,7 @@ export mutation load(_: Staff, edit db: State, edit tx: Tx) {
       invariant db.posts.has(top_id)
         and db.posts.has(id)
         and if is_sound(old db.posts) { is_sound(db.posts) }
+      invariant db.posts.size() <= max_posts
 
       insert(edit db, tx.new_id(), Post { details: lead, parent_id: id, position: place })
     }
@@ -83,7 +85,9 @@ export mutation load(_: Staff, edit db: State, edit tx: Tx) {
 fn insert(edit db: State, id: Str, take post: Post) {
   proved require post.parent_id is some(parent_id) and db.posts.has(parent_id)
   claim if succeeds and is_sound(old db.posts) { is_sound(db.posts) }
+  claim if succeeds { db.posts.size() <= max_posts }
 
+  chart.check_has_room(db)
   if chart.is_title_taken(db, id, post.details.title) {
     fail calls.invalid(
       "The standard chart has its own {post.details.title}, so rename the top post first."

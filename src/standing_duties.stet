@@ -116,13 +116,39 @@ export mutation remove(_: Staff, edit db: State, edit tx: Tx, seen: Seen<DutyVer
 
 // For a post that's being removed. Nobody can arrive there again, but its rounds still need doing.
 pub fn pass_up(edit db: State, post_id: Str, parent_id: Str) {
-  for (id, duty) in db.standing_duties.all_with_key(it => it.post, post_id).to_list() {
-    if duty.details.kind is :on_arrival {
+  proved require parent_id != post_id
+  claim identical(db, State { ..old db, standing_duties: db.standing_duties })
+  claim db.standing_duties.size() <= (old db.standing_duties).size()
+  claim every id: Text {
+    was = (old db.standing_duties).row(id)
+    identical(
+      db.standing_duties.row(id),
+      if was?.post_id == post_id { passed_up(was, parent_id) } else { was },
+    )
+  }
+
+  ids = db.standing_duties.all_with_key(it => it.post, post_id).keys()
+  for _done, id in ids {
+    invariant db.standing_duties.size() <= (old db.standing_duties).size()
+    invariant every other: Text {
+      was = (old db.standing_duties).row(other)
+      identical(
+        db.standing_duties.row(other),
+        if ids[.._done].has(other) { passed_up(was, parent_id) } else { was },
+      )
+    }
+
+    if db.standing_duties.get(id)?.details.kind == :on_arrival {
       db.standing_duties.remove(id)
     } else {
-      db.standing_duties.put(id, Duty { ..duty, post_id: parent_id })
+      _ = db.standing_duties.update(id, duty => { duty.post_id = parent_id })
     }
   }
+}
+
+spec fn passed_up(was: Duty?, parent_id: Text) -> Duty? {
+  duty = try was
+  if duty.details.kind is :on_arrival { none } else { Duty { ..duty, post_id: parent_id } }
 }
 
 fn file_description(edit db: State, edit tx: Tx, description: Description) -> Text? {

@@ -46,6 +46,7 @@ pub fn Duty.rounds_by(self, now: Moment) -> Int {
 // The duty with its next round moved past those.
 pub fn Duty.after_rounds_by(self, now: ChangeTime) -> Duty {
   claim result == Duty { ..self, next_round: result.next_round }
+  claim if result.next_round is some(round) { round > now }
   claim if (@details.kind, @next_round) is (:repeating(interval), some(first)) {
     result.next_round?.micros() == first.micros() + @rounds_by(now) * interval * 60_000_000
   }

@@ -8,6 +8,7 @@ import ./briefings
 import ./duties
 import ./entry { Entry, EntryIndexes }
 import ./post { Briefing, Post, PostIndexes }
+import ./raising
 import ./roles { Role }
 import ./rules
 import ./soundness { is_sound }
@@ -263,12 +264,13 @@ pub State is saved_state.Stored {
     )
     proved require kept_bylines
 
-    // No mutation even tries to break the chart or to strand a task. These proofs don't rest on the
-    // guards in `invariants`.
+    // No mutation even tries to break the chart, to strand a task or to give a standing duty two
+    // open ones. These proofs don't rest on the guards in `invariants`.
     if not tx.skips_proof {
       proof soundness.keeping_the_shape(before.posts, after.posts)
       proved require if is_sound(before.posts) { is_sound(after.posts) }
       proved require if duties.tasks_are_on_chart(before) { duties.tasks_are_on_chart(after) }
+      proved require if raising.has_one_open_each(before) { raising.has_one_open_each(after) }
     }
 
     tx.guard_rule("a new title looks like no other", rules.titles_stand_apart(before, after))
@@ -293,23 +295,6 @@ pub State is saved_state.Stored {
       rules.no_task_is_left_behind(before, after),
     )
 
-    kept_duty_posts = checks.keeps_rule(
-      "a standing duty's post is on the chart",
-      rules.duties_have_posts(before, after),
-    )
-    proved require kept_duty_posts
-
-    checks.guard_rule(
-      "a removed post leaves no standing duty behind",
-      rules.no_duty_is_left_behind(before, after),
-    )
-
-    kept_one_open = checks.keeps_rule(
-      "a standing duty never has two open tasks",
-      rules.one_open_task_each(before, after),
-    )
-    proved require kept_one_open
-
     kept_owners = checks.keeps_rule(
       "a briefing belongs to the post that it's filed under",
       rules.briefings_belong_to_posts(before, after),
@@ -333,6 +318,22 @@ pub State is saved_state.Stored {
     proved require if is_first and checks.have_passed() {
       is_sound(after.posts) and duties.tasks_are_on_chart(after)
     }
+
+    kept_duty_posts = checks.keeps_rule(
+      "a standing duty's post is on the chart",
+      rules.duties_have_posts(before, after),
+    )
+    proved require kept_duty_posts
+
+    checks.guard_rule(
+      "a removed post leaves no standing duty behind",
+      rules.no_duty_is_left_behind(before, after),
+    )
+
+    checks.guard_rule(
+      "a standing duty never has two open tasks",
+      rules.one_open_task_each(before, after),
+    )
   }
 }
 
@@ -340,4 +341,5 @@ pub proof fn new_state_is_sound() {
   claim is_sound(State {}.posts)
   claim duties.tasks_are_on_chart(State {})
   claim briefings.are_in_place(State {})
+  claim raising.has_one_open_each(State {})
 }
