@@ -1,6 +1,7 @@
 # Notes
 
 ## Open questions
+- **May disabling take more than one step on a server whose memory is full?** The limit of 2,000 posts doesn't close this hole in rules 13 and 16. A full server saves only a small change, of about 1 MB if it has 256 MB, and about 2 MB however much it has. Emptying a post takes up to 2.5 KB of that, and raising an arrival task up to 1.5 KB. So 500 duties alone fit on either, but someone who also holds hundreds of posts with long purposes may not be disabled until some are emptied, or the server has more memory. Only a coordinator's account could set that up. Shutting the account first, and doing the rest a little at a time, would close it, but would bend rule 8.
 - **Should the open tasks of removed duties have a limit?** They have none, since a raised task counts toward nobody's 2,000 and outlasts its duty. A coordinator's account that kept adding, raising and removing duties could leave more open tasks than an acceptance can name, which is about 60,000. Disabling that account would still work.
 - **May two tasks of a removed duty be open at once?** Here they may not, so reopening one is still refused while another is open.
 
@@ -51,7 +52,7 @@
 - Each admin who is added by the server's settings starts as "Admin", or if that's taken as "Admin 2", and so on.
 - The chart indents 20 levels. Any deeper posts are in one list, where each says which it's under.
 - Someone's load is their number of open tasks, whatever the priorities. Everyone who ties for the most is highlighted, and nobody is while there are none.
-- "Where help is needed" ranks empty posts by the urgent tasks that they'd take over, then the overdue ones, then all, and then in the chart's order. It and the chart show the first two counts, which a task may be in both of. A task turns overdue by the device's clock.
+- "Where help is needed" ranks empty posts by the urgent tasks that they'd take over, then the overdue ones, then all, and then in the chart's order. It and the chart show the first two counts, and a task may be in both. A task turns overdue by the device's clock.
 - Tasks are listed by priority, then by when they're due, and then oldest first.
 - A due time can't be set in the past, but an overdue task can still be edited. A closed one has to be reopened first.
 - A post's page shows its latest 20 briefings and 20 log entries, and a task's shows its history 50 entries at a time. The log keeps names and titles as they were at the time.
@@ -67,5 +68,6 @@
 - A raised task is marked as a standing duty, and is logged under nobody's name. Otherwise it's like any task.
 - Editing, pausing or removing a duty leaves its tasks as they are. A new interval applies after the next round, and an edit only moves that round if it gives a time for it.
 - A paused duty raises and misses nothing, and resumes on its old schedule. It still counts toward the 500.
+- A round that comes while the server is full waits until there's room, and then counts as after an outage.
 - Duties outlast the account that added them. Changes to them are in their post's history, and under Chart changes in the log.
 - An offer lists its own post's duties, including paused ones, and not those of the empty posts that it covers.

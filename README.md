@@ -1,6 +1,6 @@
 # Duties Follow the Post
 
-A command chart for a city's emergency center. Tasks are attached to posts, and not to people. The duties of an empty post pass up to the nearest filled one, and at a shift change they follow the post to the relief who accepts it. Everyone sees what they answer for, who is carrying the most, and which empty post would help.
+A command chart for a city's emergency center. Tasks are attached to posts, and not to people. The duties of an empty post pass up to the nearest filled one, and at a shift change they follow the post to the relief who accepts it. Everyone sees what they answer for, who is carrying the most, and which empty post would help. A post's standing duties raise its routine work by themselves, when someone comes on or at an interval.
 
 ## Starting it
 It's written in Stet, and needs Node 22.15 or later.
@@ -12,9 +12,10 @@ Sign in at http://127.0.0.1:8081, and set your name under Your account. Open the
 [NOTES.md](NOTES.md) has the rules, and who may do what.
 
 ## Limits
-- Each person may have 2,000 open tasks that they added. Notes, briefings and closed tasks have no quota, so they can fill the server's memory.
+- Each person may have 2,000 open tasks that they added. Notes, briefings, closed tasks and the tasks of removed duties have no quota, so they can fill the server's memory.
 - Letters from other alphabets are allowed in names, even if they look the same. So "Ann" with a Cyrillic A can pass for Ann, though the change of name is logged.
-- The chart has no limit. With thousands of posts, My duties and Chart may stop loading, and People, at /people, still works. Disabling someone has been tried with 12,000 posts, and NOTES.md says where it would stop.
+- The chart may have 2,000 posts, and the center 500 standing duties. A larger chart that an earlier release saved still opens. With thousands of posts, My duties and Chart may stop loading, and People, at /people, still works.
+- Disabling someone has been tried with 12,000 posts. On a server whose memory is full, a few hundred can be too many, as NOTES.md says.
 
 ## How sure the rules are
 **Proved for every change that the server can make** (src/rules.stet, src/state.stet and src/soundness.stet):
@@ -22,22 +23,32 @@ Sign in at http://127.0.0.1:8081, and set your name under Your account. Open the
 - Nobody is put in a post by someone else, and a held post only passes to the relief that it was on offer to. The one exception is the top post, which a coordinator can take from a holder who is disabled. That the holder is disabled is checked on every call.
 - A holder's time in a post starts when they come to hold it, and isn't moved.
 - Only its holder or a coordinator offers a post or empties it. An offer stays as it was made until they or its relief end it, and it always has its briefing.
-- Only a coordinator changes the chart. Once the center is open, adding, renaming, moving or removing a post changes no holder and no offer.
-- Only whoever answers for a task finishes it. Nobody changes one but that person, its author, whoever closed it or a coordinator, and none is deleted.
-- A task's author is whoever added it, and it's closed in the name of whoever closed it. It then stays as it is until it's reopened, apart from passing up when its post is removed.
+- Only a coordinator changes the chart, and no post is added to one that has 2,000. Once the center is open, adding, renaming, moving or removing a post changes no holder and no offer.
+- Only whoever answers for a task finishes it. Nobody changes one but that person, its author, whoever closed it or a coordinator, apart from its missing a round, and none is deleted.
+- A task's author is whoever added it, or nobody if it was raised, and it's closed in the name of whoever closed it. It then stays as it is until it's reopened, apart from passing up when its post is removed.
 - No task is added or reopened if that would give its author more than 2,000 open ones.
-- Each change of holder or offer is logged under its post, and each change to a task under that task, apart from that passing up.
+- Each change of holder or offer is logged under its post, and each change to a task under that task, apart from that passing up and a missed round.
 - Each change that someone makes to their own name is logged.
-- The log is only added to, under the account of whoever acted. A briefing stays as it was written for as long as its post does.
-- Nobody is given a name that src/labels.stet takes for someone else's. That it sees through case, spacing and hidden characters is only tested.
+- The log is only added to, under the account of whoever acted, or under nobody for the raising of a task. A briefing stays as it was written for as long as its post does.
+- Nobody is given a name that src/labels.stet takes for someone else's, or in which it finds "(now". That it sees through case, spacing and hidden characters is only tested.
 
-Those say what can't happen. That an allowed change does happen is proved only of taking an empty post and of disabling someone, and tested of the rest. What a log entry says, that it shows its author's present name, and that adding, editing, moving or removing a post is logged, is only tested. Data that another release saved is checked at the start, and the server won't run on a broken chart, a task with no post or an offer with no briefing.
+**Proved of standing duties,** for every change in the same way:
+- A duty never has two open tasks, and its post is on the chart.
+- Only a coordinator adds, changes or removes one, and that's logged under its post. Anyone else's change can only move its next round past those that have come. Its kind never changes, and none is added to a center that has 500.
+- Whenever a duty's schedule changes or it's removed, each round that has come raises a task or is counted as missed, once, unless the duty was paused. Its next round is then in the future. No round is counted at any other time, so none is counted early, twice or while paused.
+- Only an open task misses a round, and the rounds that have come are counted before a task is closed or reopened.
+- A task is only raised by an unpaused duty, at a round or when someone comes to hold its post. It has that duty's post, title, details and priority, and a due time that counts from the round or the arrival.
+- Once someone has come to hold a post, each of its unpaused arrival duties has an open task. Raising those can't refuse the call.
+
+That the job which counts rounds does run, and soon after a restart, is only tested. So are the order of raised tasks, what an edit does to the schedule, what becomes of a removed post's duties, and that a task's page finds the details that it shares with its duty.
+
+Those say what can't happen. That an allowed change does happen is proved only of taking an empty post and of disabling someone, and tested of the rest. What a log entry says, that it shows its author's present name, and that adding, editing, moving or removing a post is logged, is only tested. Data that another release saved is checked at the start, and the server won't run on a broken chart, a task or a standing duty with no post, a duty with two open tasks, or an offer with no briefing.
 
 **Proved of what people are sent,** on any such data:
 - Someone answers for every post: its holder, or else the holder of the nearest filled post above. Finding them always ends, and never panics (src/duties.stet).
 - Each person's list has every open task that they answer for, once, and no others (src/task_lists.stet). Its order is only tested.
-- Everyone on duty has a load, which is the number of open tasks that they answer for. Those who are marked as carrying the most are just those with the highest, if that isn't zero (src/workload.stet). How much of a load comes from empty posts is only tested, as are the counts on the chart.
-- A relief's list of offers finds each one's briefing (src/offers.stet). Their acceptance only goes through if it names the open tasks that come with the post, and none has been edited, closed or reopened since (src/handovers.stet). They then answer for each of those tasks, and no other task changes hands. That the page shows those same tasks is only tested.
+- Everyone on duty has a load, which is the number of open tasks that they answer for. Those who are marked as carrying the most are just those with the highest, if that isn't zero (src/workload.stet). How much of a load comes from empty posts is only tested, as are the counts on the chart and the order of "Where help is needed".
+- A relief's list of offers finds each one's briefing (src/offers.stet). Their acceptance only goes through if it names the open tasks that come with the post, and none has been edited, closed or reopened since (src/handovers.stet). They then answer for each of those tasks, and no other task changes hands. No task is altered, and any new one was raised on that post. That the page shows those same tasks is only tested.
 
 Apart from the first, those are about calls that return, and don't rule out a panic on the way.
 
@@ -51,23 +62,23 @@ The proofs take the word of Stet's store and its sign-in.
 
 **Checked on every change,** which isn't saved otherwise: every holder and relief has an account that works, no post is given a title that looks like another's, and only a coordinator sets someone else's name. The compiler also checks that no route removes an account, other than by withdrawing an invitation.
 
-**Only tested:** everything on the page, each refusal and its wording, and what happens with races, lost replies, crashes and screens that are out of date. src/rules.tests breaks each rule on purpose. Generated charts and shifts are compared with plain models, which say what's allowed, whose list each task is on, each load, and who may read a briefing. test/large_center.py runs 200 posts and 3,000 tasks through the built server, and test/flooded_center.py hands over the top post after a responder has added all the tasks that they can. It then disables that post's holder, who has filled the server with notes. src/routes.tests checks that the screens' queries need little memory after a long history.
+**Only tested:** everything on the page, each refusal and its wording, and what happens with races, lost replies, crashes and screens that are out of date. src/rules.tests breaks each rule on purpose. Generated charts and shifts are compared with plain models, which say what's allowed, whose list each task is on, what each arrival and round raises, each load, and who may read a briefing. test/large_center.py runs 200 posts and 3,000 tasks through the built server, and then 2,000 posts and 500 repeating duties. test/flooded_center.py hands over the top post after a responder has added all the tasks that they can. It then disables that post's holder, who has filled the server with notes. Both raise 500 of the longest arrival duties. src/routes.tests checks that the screens' queries need little memory after a long history.
 
     stet prove --thorough
     stet test --thorough --scripts
 
 ## The code
-src/ is the server. Start with post.stet, task.stet and duties.stet, and then handovers.stet. access.stet says who may do what. site/ is the page, whose screens are listed in site/src/app.stet. After changing a saved type, run `stet accept`.
+src/ is the server. Start with post.stet, task.stet and duties.stet, and then handovers.stet. standing_duty.stet and raising.stet have the standing duties, and access.stet says who may do what. site/ is the page, whose screens are listed in site/src/app.stet. After changing a saved type, run `stet accept`.
 
 The page uses Stet's look, tables, tree view, dialogs, menus, tabs, toasts and combobox. These were left:
 - extra/tree_view edits the chart, but doesn't show it. It draws an indented list of rows, and the chart needs its sections side by side.
 - extra/zoomable, since the chart wraps to fit the screen, and so stays at a size that can be read.
-- extra/data_table for My duties and the log. Each has one fixed order, and rows of several lines. All tasks is the table.
+- extra/data_table for My duties, a post's standing duties and the log. Each has one fixed order, and rows of several lines. All tasks is the table.
 
 ## Putting it online
 Stet's pages are experimental.
 
-For a hosting service, run `stet release --verify --target x86_64-linux-gnu` and then `stet deploy docker`, which adds a Dockerfile and out/backup. Ship everything in out/, and give it these settings. `stet doc DEPLOY BACKUPS` has the rest. Once a change of name has been logged, a release that didn't log them can only start from a backup.
+For a hosting service, run `stet release --verify --target x86_64-linux-gnu` and then `stet deploy docker`, which adds a Dockerfile and out/backup. Ship everything in out/, and give it these settings. `stet doc DEPLOY BACKUPS` has the rest. Once a change of name has been logged, or a standing duty added, a release from before those can only start from a backup.
 - HOST=0.0.0.0 serves other machines, and PORT is 8080 by default. HOSTS lists the names that people call it by, separated by commas, such as duties.example.com or a router's nas.lan or nas.fritz.box. The server refuses any other, apart from an address or a local name such as localhost.
 - STET_BEHIND_PROXY=https says that a proxy in front of it handles TLS. With no proxy, as on a local network, set it to `none`. Passwords and cookies then travel unencrypted.
 - DATA is the folder that it saves in, which has to be on a disk that lasts. After the first start, set DATA_THERE=1, so that it won't start empty if that disk is missing. Back it up with `out/backup --from FOLDER --to NEW_FOLDER`, and never with cp.
