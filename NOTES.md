@@ -68,6 +68,6 @@
 - A raised task is marked as a standing duty, and is logged under nobody's name. Otherwise it's like any task.
 - Editing, pausing or removing a duty leaves its tasks as they are. A new interval applies after the next round, and an edit only moves that round if it gives a time for it.
 - A paused duty raises and misses nothing, and resumes on its old schedule. It still counts toward the 500.
-- A round that comes while the server is full waits until there's room, and then counts as after an outage.
+- A round that the server is too full to save waits until there's room, and then counts as after an outage.
 - Duties outlast the account that added them. Changes to them are in their post's history, and under Chart changes in the log.
 - An offer lists its own post's duties, including paused ones, and not those of the empty posts that it covers.

@@ -33,12 +33,12 @@ Sign in at http://127.0.0.1:8081, and set your name under Your account. Open the
 - Nobody is given a name that src/labels.stet takes for someone else's, or in which it finds "(now". That it sees through case, spacing and hidden characters is only tested.
 
 **Proved of standing duties,** for every change in the same way:
-- A duty never has two open tasks, and its post is on the chart.
+- A duty never has two open tasks, and is never put on a post that isn't on the chart.
 - Only a coordinator adds, changes or removes one, and that's logged under its post. Anyone else's change can only move its next round past those that have come. Its kind never changes, and none is added to a center that has 500.
 - Whenever a duty's schedule changes or it's removed, each round that has come raises a task or is counted as missed, once, unless the duty was paused. Its next round is then in the future. No round is counted at any other time, so none is counted early, twice or while paused.
 - Only an open task misses a round, and the rounds that have come are counted before a task is closed or reopened.
 - A task is only raised by an unpaused duty, at a round or when someone comes to hold its post. It has that duty's post, title, details and priority, and a due time that counts from the round or the arrival.
-- Once someone has come to hold a post, each of its unpaused arrival duties has an open task. Raising those can't refuse the call.
+- Once someone has come to hold a post, each of its unpaused arrival duties has an open task. The code that raises those refuses nobody, though a full server may refuse the whole change.
 
 That the job which counts rounds does run, and soon after a restart, is only tested. So are the order of raised tasks, what an edit does to the schedule, what becomes of a removed post's duties, and that a task's page finds the details that it shares with its duty.
 
@@ -60,7 +60,7 @@ The proofs take the word of Stet's store and its sign-in.
 
 **True by the data's shape:** a post has room for one holder, so two people can't hold it at once.
 
-**Checked on every change,** which isn't saved otherwise: every holder and relief has an account that works, no post is given a title that looks like another's, and only a coordinator sets someone else's name. The compiler also checks that no route removes an account, other than by withdrawing an invitation.
+**Checked on every change,** which isn't saved otherwise: every holder and relief has an account that works, no post is given a title that looks like another's, a removed post leaves no standing duty behind, and only a coordinator sets someone else's name. The compiler also checks that no route removes an account, other than by withdrawing an invitation.
 
 **Only tested:** everything on the page, each refusal and its wording, and what happens with races, lost replies, crashes and screens that are out of date. src/rules.tests breaks each rule on purpose. Generated charts and shifts are compared with plain models, which say what's allowed, whose list each task is on, what each arrival and round raises, each load, and who may read a briefing. test/large_center.py runs 200 posts and 3,000 tasks through the built server, and then 2,000 posts and 500 repeating duties. test/flooded_center.py hands over the top post after a responder has added all the tasks that they can. It then disables that post's holder, who has filled the server with notes. Both raise 500 of the longest arrival duties. src/routes.tests checks that the screens' queries need little memory after a long history.
 
