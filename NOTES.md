@@ -1,9 +1,7 @@
 # Notes
 
 ## Open questions
-- **May disabling take more than one step on a server whose memory is full?** The limit of 2,000 posts doesn't close this hole in rules 13 and 16. A full server saves only a small change, of about 1 MB if it has 256 MB, and about 2 MB however much it has. Emptying a post takes up to 2.5 KB of that, and raising an arrival task up to 1.5 KB. So 500 duties alone fit on either, but someone who also holds hundreds of posts with long purposes may not be disabled until some are emptied, or the server has more memory. Only a coordinator's account could set that up. Shutting the account first, and doing the rest a little at a time, would close it, but would bend rule 8.
-- **Should the open tasks of removed duties have a limit?** They have none, since a raised task counts toward nobody's 2,000 and outlasts its duty. A coordinator's account that kept adding, raising and removing duties could leave more open tasks than an acceptance can name, which is about 60,000. Disabling that account would still work.
-- **May two tasks of a removed duty be open at once?** Here they may not, so reopening one is still refused while another is open.
+- **What should Go off duty do for whoever holds the top post?** The ticket has it empty all of anyone's posts, and rule 2 says that the top one is never empty. Emptying just their others wouldn't be whole. So here they have the button, but it tells them to hand the top post to a relief first, and changes nothing. They can still step down from their other posts one at a time.
 
 ## Rules that must always hold
 1. Every open task has exactly one person who answers for it: the holder of its post, or else the holder of the nearest filled post above.
@@ -18,24 +16,26 @@
 10. Nothing in the log is ever changed or removed. It has each change of holder or offer, each change that someone makes to their name or to a standing duty, and each change to a task, apart from a missed round and its passing up from a removed post.
 11. Nobody is given a name, and no post a title, that differs from another's only in case, spacing, hidden characters or a letter's form, such as a wide one. Compared in that way, no new name contains "(now".
 12. No task is added or reopened while its author has 2,000 open ones. A raised task has no author, and counts toward nobody's.
-13. Nothing that someone does with posts, offers or tasks can keep them from being disabled.
-14. A standing duty never has two open tasks.
+13. Nothing that someone does with posts, offers or tasks can keep them from being disabled, except on a server whose memory is full. Disabling is one step, and such a server saves only about 1 MB in a step if it has 256 MB, and about 2 MB however much it has. Emptying a post takes up to 2.5 KB of that, and raising an arrival task up to 1.5 KB. So 500 duties alone fit, but someone who also holds hundreds of posts with long purposes may not be disabled until some are emptied, or the server has more memory.
+14. A standing duty never has two open tasks, even once it's removed.
 15. Each round of an unpaused duty raises one task or is counted as missed, exactly once and never early, whatever restarts happen.
-16. Only a coordinator changes standing duties, and raising arrival tasks never keeps anyone from taking a post, accepting one or being disabled.
+16. Only a coordinator changes standing duties, and raising arrival tasks never keeps anyone from taking a post, accepting one or being disabled, apart from the limit in rule 13.
 17. No post is added to a chart that has 2,000, and no standing duty to a center that has 500. A larger saved chart still opens.
+18. Going off duty happens whole or not at all, and only empties posts that the person was asked about.
+19. Going off duty changes no task, and no post that someone else holds.
 
 ### Who may see and do what
 | Person | Sees | Does |
 |-|-|-|
 | A visitor | Only the sign-in form | Nothing. People join by invitation |
-| A responder | The chart, every task and standing duty, everyone's load and the log | Takes empty posts, offers or steps down from their own, and answers offers. Adds a task to any post, and a note to any task. Finishes the tasks that they answer for. Edits, moves, cancels or reopens those, and any that they added or closed |
+| A responder | The chart, every task and standing duty, everyone's load and the log | Takes empty posts, offers or steps down from their own, goes off duty, and answers offers. Adds a task to any post, and a note to any task. Finishes the tasks that they answer for. Edits, moves, cancels or reopens those, and any that they added or closed |
 | A coordinator | Also every briefing, and people's email addresses | Also opens the center, draws the chart, adds, edits, pauses, resumes and removes standing duties, edits, moves, cancels or reopens any task, arranges anyone's relief, and invites or disables responders |
 | An admin | The same | Also gives out roles |
 
 ## Other rules
 - Whoever opens the center is the first holder of the top post. The center never closes.
 - A coordinator may offer a post on its holder's behalf, even to themselves, and the relief still has to accept. They may also stand someone down from any post but the top one.
-- A post is on offer to one relief at a time. An offer needs a briefing, and doesn't expire.
+- A post is on offer to one relief at a time. An offer needs a briefing, and doesn't expire. Whoever may withdraw it sees when it was made, written as in "Yours since".
 - Once a briefing has been typed, Escape and Cancel ask before they discard it. No draft is kept, so a reload loses it. One that's filled in from an offer that ended is already saved, and only counts as typed once it's edited.
 - An offer ends if it's declined or withdrawn, if the post is emptied, or if the relief is disabled. Its briefing stays with the post.
 - A holder may step down, or be stood down, while an offer is waiting.
@@ -44,7 +44,7 @@
 - If a post's open tasks change while its relief is reading the offer, they're asked to look again before they accept. That's when one is added, raised, edited, moved, closed or reopened, but not when it only gets a note, misses a round, or passes up from an empty post that's removed. A change to a standing duty doesn't count either.
 - A holder's time in a post starts when they take it or accept it.
 - One person may hold several posts, so accepting one doesn't give up any other.
-- Whoever takes an empty post may read its briefings, and those of the empty posts that it covers. Both forms that take a briefing say who can read it.
+- Whoever takes an empty post may read its briefings, and those of the empty posts that it covers. Each form that takes a briefing says who can read it.
 - Changing the order of the posts under one post isn't logged.
 - Only an empty post can be removed. Its tasks, its repeating duties and the posts under it pass to the post above, and its briefings and arrival duties are deleted. The page first warns of that, and the log has just the post's removal.
 - The standard chart can only be loaded while the top post is the only one.
@@ -53,11 +53,18 @@
 - The chart indents 20 levels. Any deeper posts are in one list, where each says which it's under.
 - Someone's load is their number of open tasks, whatever the priorities. Everyone who ties for the most is highlighted, and nobody is while there are none.
 - "Where help is needed" ranks empty posts by the urgent tasks that they'd take over, then the overdue ones, then all, and then in the chart's order. It and the chart show the first two counts, and a task may be in both. A task turns overdue by the device's clock.
+- My duties says how many of someone's tasks come from empty posts below them, or that all of them do.
 - Tasks are listed by priority, then by when they're due, and then oldest first.
 - A due time can't be set in the past, but an overdue task can still be edited. A closed one has to be reopened first.
 - A post's page shows its latest 20 briefings and 20 log entries, and a task's shows its history 50 entries at a time. The log keeps names and titles as they were at the time.
 - People choose their own names. A change is logged under the old name, and is listed under Names. Saving the same name logs nothing.
 - Wherever an entry is shown whose author now has another name, it has both, as in "Fire Chief (now Mal)". That includes a task's latest note in a list.
+
+### Going off duty
+- Anyone who holds a post has Go off duty on My duties, and it asks first. The question lists their posts in the chart's order. Each has its open tasks, including those of the empty posts that it covers, who will cover it once they've left them all, and any offer of it that will end.
+- Confirming steps them down from all of those at once. Each post gets the briefing, if they wrote one, and its own log entry as a step-down, in the chart's order. Offers made to them stay open, and they stay signed in.
+- If their posts aren't those that they were asked about, nothing changes, and they're asked to look again. That includes a post that they've lost and come to hold again. A change to tasks, offers or the chart doesn't stop them.
+- The open question follows each change, and keeps what they've typed, even if they no longer hold any post.
 
 ### Standing duties
 - A duty raises tasks on its post, with its title, details and priority. If it has minutes allowed, from 1 to 1,440, they set the due time. Its kind never changes.
@@ -66,7 +73,7 @@
 - After an outage, tasks and rounds stand as if the server had kept running. The log has the time at which a task was really raised.
 - While a duty's task is open, on any post, the duty raises no other, and its closed ones can't be reopened. A round that comes then is counted as missed on that task, which keeps the count once closed. An arrival isn't counted.
 - A raised task is marked as a standing duty, and is logged under nobody's name. Otherwise it's like any task.
-- Editing, pausing or removing a duty leaves its tasks as they are. A new interval applies after the next round, and an edit only moves that round if it gives a time for it.
+- Editing, pausing or removing a duty leaves its tasks as they are, and the open tasks of removed duties have no limit. A new interval applies after the next round, and an edit only moves that round if it gives a time for it.
 - A paused duty raises and misses nothing, and resumes on its old schedule. It still counts toward the 500.
 - A round that the server is too full to save waits until there's room, and then counts as after an outage.
 - Duties outlast the account that added them. Changes to them are in their post's history, and under Chart changes in the log.

@@ -12,10 +12,10 @@ Sign in at http://127.0.0.1:8081, and set your name under Your account. Open the
 [NOTES.md](NOTES.md) has the rules, and who may do what.
 
 ## Limits
-- Each person may have 2,000 open tasks that they added. Notes, briefings, closed tasks and the tasks of removed duties have no quota, so they can fill the server's memory.
+- Each person may have 2,000 open tasks that they added. Notes, briefings, closed tasks and the tasks of removed duties have no quota, so they can fill the server's memory. An acceptance can name about 60,000 open tasks, which removed duties' tasks could exceed.
 - Letters from other alphabets are allowed in names, even if they look the same. So "Ann" with a Cyrillic A can pass for Ann, though the change of name is logged.
 - The chart may have 2,000 posts, and the center 500 standing duties. A larger chart that an earlier release saved still opens. With thousands of posts, My duties and Chart may stop loading, and People, at /people, still works.
-- Disabling someone has been tried with 12,000 posts. On a server whose memory is full, a few hundred can be too many, as NOTES.md says.
+- Disabling someone has been tried with 12,000 posts. It's one step, and a server whose memory is full saves only 1 to 2 MB in a step. There it can be refused for someone who holds hundreds of posts with long purposes: 400 of the longest pass at 256 MB, but 250 don't if taking over the top post also raises 500 of the longest arrival duties. Empty some of their posts first, or give the server more memory.
 
 ## How sure the rules are
 **Proved for every change that the server can make** (src/rules.stet, src/state.stet and src/soundness.stet):
