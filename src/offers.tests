@@ -179,3 +179,27 @@ test "a holder's time in a post starts when they accept it" with scenarios, test
     expect tab.is_visible("In this post since 11:00 AM")
   })
 }
+
+test "a waiting offer says when it was made, with the day once that has passed"
+    with scenarios, test_tabs {
+  play(() => {
+    (center, ann, (_, bo_id)) = (open_center(), joined("Ann"), invited("Bo"))
+    ann.send(Server.staffing.take_post(center.shelter))
+    offer_to(ann, center.shelter, bo_id)
+    tab = ann.open_tab("/")
+    for pause in [0m, 20m] {
+      scenarios.wait(pause)
+      expect tab.is_visible("Offered to Bo at 9:00 AM. Nothing changes until they accept.")
+    }
+
+    tab.click("Withdraw the offer of Shelter Lead")
+    offer_to(ann, center.shelter, bo_id)
+    tab.close()
+    scenarios.wait(24h)
+    next_day = ann.open_tab("/")
+    expect next_day.is_visible("Yours since Mar 1, 9:00 AM")
+    expect next_day.is_visible(
+      "Offered to Bo at Mar 1, 9:20 AM. Nothing changes until they accept."
+    )
+  })
+}

@@ -33,6 +33,24 @@ test "a responder sees their own tasks and those of empty posts below, and finis
   })
 }
 
+test "My duties says whether none, all or some of the tasks come from empty posts"
+    with scenarios, test_tabs {
+  play(() => {
+    (center, ann) = (open_center(), joined("Ann"))
+    ann.send(Server.staffing.take_post(center.shelter))
+    tab = ann.open_tab("/")
+    expect tab.is_visible("As Shelter Lead, you answer for 0 open tasks.")
+    for (post_id, ending) in [
+      (center.kitchen, "1 open task, from an empty post below you."),
+      (center.kitchen, "2 open tasks, all from empty posts below you."),
+      (center.shelter, "3 open tasks, 2 from empty posts below you."),
+    ] {
+      _ = add_task(center.admin, post_id, "Work")
+      expect becomes_true(5s, () => tab.is_visible("As Shelter Lead, you answer for {ending}"))
+    }
+  })
+}
+
 test "a new task's form says where it will go, and the task turns overdue in time"
     with scenarios, test_tabs {
   play(() => {

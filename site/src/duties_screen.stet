@@ -76,5 +76,8 @@ fn summary(held: [ChartPost], tasks: [OpenTask]) -> Text {
   titles = locale.list(held.map(post => Text(post.title)))
   total = "As {titles}, you answer for {tasks.size.with_noun("open task", "open tasks")}"
   passed_up = tasks.count(open => open.is_passed_up)
-  if passed_up == 0 { "{total}." } else { "{total}, {passed_up} from empty posts below you." }
+  if passed_up == 0 { return "{total}." }
+  if tasks.size == 1 { return "{total}, from an empty post below you." }
+  if passed_up == tasks.size { return "{total}, all from empty posts below you." }
+  "{total}, {passed_up} from empty posts below you."
 }

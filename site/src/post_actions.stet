@@ -4,12 +4,12 @@ import icons { Icon }
 import text_search
 import widgets/combobox
 import widgets/dialog
-import widgets/relative_time { RelativeTime }
 import ../../src/board { ChartPost, Tenure }
 import ../../src/briefings
 import ../../src/handovers
 import ../../src/offers
 import ../../src/staffing
+import ./clock
 
 type OpenDialog = offer | step_down
 
@@ -20,9 +20,8 @@ pub view PostActions(post: ChartPost, tenure: Tenure) {
   if post.offer is some(offer) {
     <div class="alert row pending">
       <p>
-        "Offered to {offer.relief} ("
-        <RelativeTime at={offer.at} is_past={true}/>
-        "). Nothing changes until they accept."
+        "Offered to {offer.relief} at {clock.short_time(offer.at, clock.now)}. "
+        "Nothing changes until they accept."
       </p>
       <button
         class="small"
