@@ -3,6 +3,7 @@ import calls
 import server/backend { User }
 import server/private_rows { Private }
 import ./account
+import ./board { Tenure }
 import ./duties
 import ./post { Briefing, Holder, Post }
 import ./roles { Role }
@@ -30,6 +31,19 @@ pub fn post_to_release(db: State, user: User, id: Str) -> (Post, Holder) {
   }
 
   (saved, holder)
+}
+
+// The posts that the user leaves by going off duty, in the order of their ids. They're just the
+// user's own, even for a coordinator.
+pub fn own_tenures(db: State, user: User) -> List<Tenure> {
+  var found = List<Tenure>()
+  for id in db.posts.all().keys() {
+    if db.posts.get(id)?.holder is some(holder) and holder.user_id == user.id {
+      found.push(Tenure(id, holder))
+    }
+  }
+
+  found
 }
 
 pub fn post_offered_to(db: State, user: User, id: Str, offer_id: Str) -> (Post, Holder) {

@@ -4,7 +4,8 @@ import server/scenarios { TestClient, anonymous }
 import server/two_worlds
 import ./account { joined, signed_in }
 import ./helpers {
-  add_headcount, add_post, add_task, offer_to, open_center, tenure, version, waiting_terms,
+  add_headcount, add_post, add_task, offer_to, open_center, my_tenures, tenure, version,
+  waiting_terms,
 }
 import ./main { play }
 import ./offers { Terms }
@@ -16,6 +17,7 @@ import ./handovers
 import ./work
 import ./chart
 import ./board
+import ./off_duty
 
 // This finds each export by itself, and fails if someone can use one that's above their role.
 // Everyone in a center works on the same chart, so the routes are shared.
@@ -36,6 +38,14 @@ test "only staff can tell what a member's email address is" with scenarios {
       () => admin.post_call(Server.people.invite("Ann", "ann@example.com", :responder)),
       () => admin.post_call(Server.people.invite("Ann", "amy@example.com", :responder)),
     )
+
+    // two_worlds can't make up these writes, so they're sent here.
+    admin.send(Server.chart.open_center("Duty Officer"))
+    expect bo.send(Server.standard_chart.load()) fails e and e.kind is :forbidden
+    kitchen = board.PostName { id: add_post(admin, "top", "Kitchen"), title: "Kitchen" }
+    expect bo.send(Server.chart.remove(Seen.of(kitchen))) fails e and e.kind is :forbidden
+    bo.send(Server.staffing.take_post(kitchen.id))
+    take_a_break(bo)
   })
 }
 
@@ -57,7 +67,15 @@ test "a bystander can't tell what a briefing says" with scenarios {
     cy.send(Server.work.reopen(version(1, 2)))
     was = TaskDetails { title: "Cook", post_id: center.operations }
     _ = cy.send(Server.work.update(1, Edit.of(was, TaskDetails { ..was, post_id: center.shelter })))
+    take_a_break(cy)
   })
+}
+
+// two_worlds can't make up a call that goes off duty. This sends one, and takes the posts back.
+fn take_a_break(outsider: TestClient) {
+  held = my_tenures(outsider)
+  outsider.send(Server.off_duty.go(held, none))
+  for left in held.value { outsider.send(Server.staffing.take_post(left.post_id)) }
 }
 
 type Ending = declined | withdrawn | accepted | stood_down
@@ -109,6 +127,7 @@ test "once an offer has ended, a former holder or relief can't tell what its bri
       expect outsider.send(Server.handovers.withdraw(center.shelter, offer_id)) fails e
         and e.kind is :forbidden
       expect outsider.send(Server.staffing.vacate(seen, none)) fails e and e.kind is :forbidden
+      take_a_break(outsider)
 
       // two_worlds tries the other writes by itself, but can't make up these two.
       expect outsider.send(Server.standard_chart.load()) fails e and e.kind is :forbidden

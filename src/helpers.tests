@@ -60,6 +60,12 @@ pub fn tenure(client: TestClient, post_id: Str) -> Seen<Tenure> {
   Seen.of(posts.first_where(post => post.id == post_id)?.tenure else panic("it's empty"))
 }
 
+// All of this client's posts, as they see them now.
+pub fn my_tenures(client: TestClient) -> Seen<List<Tenure>> {
+  posts = client.send(Server.board.posts())
+  Seen.of(posts.filter(post => post.answerer.is_me).filter_map(post => post.tenure))
+}
+
 pub fn add_task(client: TestClient, post_id: Str, title: Str) -> Int {
   client.send(Server.work.add(TaskDetails { title, post_id }))
 }

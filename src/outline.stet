@@ -30,6 +30,13 @@ pub fn is_within(db: State, post_id: Str, other_id: Str) -> Bool {
   false
 }
 
+// These posts' ids, in the chart's order.
+pub fn sorted(db: State, ids: [Text]) -> List<Text> {
+  var places = Map<Text, Int>()
+  for place, placed in in_order(db) { places[placed.id] = place }
+  ids.sorted_by(id => places[id])
+}
+
 pub data Placed { id: Text, post: Post, depth: Int }
 
 // Every post, from the top down, with each one followed by those under it.

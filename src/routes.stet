@@ -9,6 +9,7 @@ import ./briefings
 import ./chart
 import ./handovers
 import ./logbook
+import ./off_duty
 import ./offers
 import ./people
 import ./post_page
@@ -39,6 +40,7 @@ pub fn add(edit router: backend.Router) {
   chart.add_routes(edit router)
   handovers.add_routes(edit router)
   logbook.add_routes(edit router)
+  off_duty.add_routes(edit router)
   offers.add_routes(edit router)
   people.add_routes(edit router)
   post_page.add_routes(edit router)

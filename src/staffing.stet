@@ -1,5 +1,5 @@
 // Filling an empty post, and leaving one empty.
-import calls { Seen }
+import calls { CallError, Seen }
 import server/backend { Tx, User }
 import ./access
 import ./account
@@ -42,14 +42,15 @@ export mutation vacate(
   id = seen.value.post_id
   (saved, holder) = access.post_to_release(db, user, id)
   seen.check_unchanged(Tenure(id, holder))
-  title = saved.details.title
-  if id == top_id {
-    fail calls.invalid("{title} is the top post, so it can't be left empty. Offer it to a relief.")
-  }
+  if id == top_id { fail top_refusal(saved.details.title) }
 
   db.posts.put(id, Post { ..saved, holder: none })
   if note is some(written) { _ = briefings.leave(edit db, edit tx, id, none, written) }
   log_emptying(edit db, edit tx, id, holder.user_id, duties.answerer(db, id))
+}
+
+pub fn top_refusal(title: Str) -> CallError {
+  calls.invalid("{title} is the top post, so it can't be left empty. Offer it to a relief.")
 }
 
 // Empties each post that someone holds below the top.
@@ -68,6 +69,11 @@ pub fn stand_down_everywhere(edit db: State, edit tx: Tx, holder_id: Str) {
     held.has(id) == (id != top_id and db.posts.row(id)?.holder?.user_id == holder_id)
   }
 
+  empty_together(edit db, edit tx, holder_id, held)
+}
+
+// Empties these posts of one holder's, and logs each in turn.
+pub fn empty_together(edit db: State, edit tx: Tx, holder_id: Str, held: [Text]) {
   for _done, id in held {
     invariant every other: Text {
       is_emptied_if(held[.._done].has(other), (old db.posts).row(other), db.posts.row(other))
@@ -90,7 +96,7 @@ pub fn stand_down_everywhere(edit db: State, edit tx: Tx, holder_id: Str) {
 }
 
 // Whether all that has happened to a post is that it was emptied, if it was meant to be.
-spec fn is_emptied_if(is_meant: Bool, before: Post?, after: Post?) -> Bool {
+pub spec fn is_emptied_if(is_meant: Bool, before: Post?, after: Post?) -> Bool {
   if is_meant and before is some(was) {
     after is some(now) and identical(now, Post { ..was, holder: none })
   } else {
