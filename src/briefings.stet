@@ -34,7 +34,9 @@ pub fn leave(
 pub fn leave_on_each(edit db: State, edit tx: Tx, post_ids: [Text], note: BriefingNote) {
   id = tx.new_id()
   briefing = Briefing { author_id: tx.user_id, relief_id: none, at: tx.now, note }
-  for post_id in post_ids { db.briefings.insert((post_id, id), Private(post_id, briefing)) }
+  for post_id in post_ids {
+    db.briefings.insert((post_id, id), Private(post_id, briefing))
+  }
 }
 
 pub data ShownBriefing {

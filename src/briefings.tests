@@ -10,6 +10,7 @@ import ./staffing
 table Form  | button: Str                      | field: Str {
   offer     | "Offer Shelter Lead to a relief" | "Briefing"
   step_down | "Step down from Shelter Lead"    | "Briefing (optional)"
+  off_duty  | "Go off duty"                    | "Briefing (optional)"
 }
 
 // Ann holds Shelter Lead, and has opened this form.
@@ -23,7 +24,7 @@ fn with_form_open(form: Form) -> (TestClient, BrowserTab) {
 
 test "whoever writes a briefing is told who can read it" with scenarios, test_tabs {
   play(() => {
-    (_, tab) = with_form_open(Form.all[each(0..2)])
+    (_, tab) = with_form_open(Form.all[each(0..3)])
     expect tab.texts(css("dialog small")) == [
       "Coordinators, and anyone who later holds, covers or is offered this post, can read this.",
     ]
@@ -34,7 +35,7 @@ const question = "Discard this briefing?"
 
 test "Escape and Cancel ask before they discard a briefing that's been typed"
     with scenarios, test_tabs {
-  form = Form.all[each(0..2)]
+  form = Form.all[each(0..3)]
   play(() => {
     (ann, tab) = with_form_open(form)
     tab.press("escape")
@@ -117,7 +118,7 @@ test "whatever is pressed, a briefing is only lost by choice, and no draft is ke
 
 // Run this with --browser too. After a few Escapes in a row, Chromium sends each to both dialogs.
 test "pressing Escape again and again asks and declines by turns" with scenarios, test_tabs {
-  form = Form.all[each(0..2)]
+  form = Form.all[each(0..3)]
   play(() => {
     (_, tab) = with_form_open(form)
     tab.type(form.field, "River crests at 18:00.")

@@ -1,6 +1,7 @@
 import calls { Edit }
 import tasks
-import server/scenarios { TestClient, wait }
+import test_tabs { BrowserTab, css }
+import server/scenarios { TestClient, becomes_true, wait }
 import ./account { joined }
 import ./chart
 import ./handovers
@@ -15,6 +16,7 @@ import ./post { PostDetails }
 import ./post_page
 import ./task_lists
 import ./task_page
+import ./workload
 
 const look_again = "Your posts have changed. Look at them again before you go off duty."
 
@@ -177,5 +179,217 @@ test "going off duty happens whole and once, even if the server crashes or its d
     expect my_tenures(ann).value.is_empty() and logged(ann).size == earlier.size + 2
     expect notes(center.admin, center.logistics) is some(["Ann: Good night."])
     expect notes(center.admin, center.shelter) is some(["Ann: Good night.", "Ann: All quiet."])
+  })
+}
+
+// ## The question
+
+const field = "Briefing (optional)"
+const confirm = "Step down and go off duty"
+
+fn asked(client: TestClient) -> BrowserTab {
+  tab = client.open_tab("/")
+  tab.click("Go off duty")
+  tab
+}
+
+fn listed(tab: BrowserTab) -> List<Text> {
+  (titles, details) = (tab.texts(css(".leaving strong")), tab.texts(css(".leaving p")))
+  List.filled_by(titles.size, i => "{titles[i]}: {details[i]}")
+}
+
+test "someone with three posts is asked about each in the chart's order, and leaves them all"
+    with scenarios, test_tabs {
+  play(() => {
+    (center, ann) = (open_center(), joined("Ann"))
+    take_posts(ann, [center.logistics, center.shelter, center.operations])
+    for id in [center.logistics, center.shelter, center.operations, center.kitchen] {
+      _ = add_task(ann, id, "Work")
+    }
+
+    (earlier, tab) = (logged(ann), asked(ann))
+    expect listed(tab) == [
+      "Operations: 1 open task. Admin will cover it.",
+      "Shelter Lead: 2 open tasks. Admin will cover it.",
+      "Logistics: 1 open task. Admin will cover it.",
+    ]
+    expect logged(ann) == earlier
+
+    tab.click(confirm)
+    expect tab.is_visible("You hold no post, so no task is yours.")
+    expect tab.count(css("dialog")) == 0 and not tab.is_visible("Go off duty")
+    loads = ann.send(Server.workload.loads())
+    expect loads.map(load => "{load.person.name} {load.total}") == ["Admin 4"]
+    expect my_tasks(center.admin).size == 4
+    expect logged(ann)
+      == earlier + [
+        "Ann stepped down from Operations, which Admin now covers",
+        "Ann stepped down from Shelter Lead, which Admin now covers",
+        "Ann stepped down from Logistics, which Admin now covers",
+      ]
+    for post in ann.send(Server.board.posts()) { expect notes(center.admin, post.id) is some([]) }
+  })
+}
+
+test "each post gets the briefing, for whoever covers it" with scenarios, test_tabs {
+  play(() => {
+    (center, ann, bo, cy) = (open_center(), joined("Ann"), joined("Bo"), joined("Cy"))
+    take_posts(ann, [center.operations, center.kitchen])
+    take_posts(bo, [center.shelter])
+    shift = tenure(bo, center.shelter).value
+    wait(1m)
+    tab = asked(ann)
+    expect listed(tab) == [
+      "Operations: 0 open tasks. Admin will cover it.",
+      "Kitchen: 0 open tasks. Bo will cover it.",
+    ]
+    expect tab.has_text(css("dialog"), "covers or is offered any of these posts, can read this.")
+    tab.type(field, "The gas is off.")
+    tab.click(confirm)
+
+    expect notes(center.admin, center.operations) is some(["Ann: The gas is off."])
+    expect notes(bo, center.kitchen) is some(["Ann: The gas is off."])
+    expect notes(bo, center.shelter) is some([]) and notes(bo, center.operations) is none
+    expect notes(cy, center.kitchen) is none and notes(cy, center.operations) is none
+    expect not logged(cy).any(line => line.contains("gas"))
+    expect tenure(bo, center.shelter).value == shift
+  })
+}
+
+test "offers of their posts end, and those made to them stay open" with scenarios, test_tabs {
+  play(() => {
+    ((center, ann, bo), cy) = (end_of_shift(), joined("Cy"))
+    take_posts(cy, [center.operations])
+    offer_to(cy, center.operations, people.id_of(center.admin, "Ann"))
+    (terms, tab) = (waiting_terms(bo), asked(ann))
+    expect listed(tab) == [
+      "Shelter Lead: 0 open tasks. Cy will cover it. The offer to Bo will end.",
+      "Logistics: 0 open tasks. Admin will cover it.",
+    ]
+
+    tab.click(confirm)
+    expect answerers(ann) == ["Admin", "Cy", "Cy", "Cy", "Admin"]
+    expect notes(cy, center.shelter) is some(["Ann: All quiet."])
+    expect bo.send(Server.handovers.accept(terms)) fails e
+      and e.message == "Shelter Lead isn't on offer to you now."
+    tab.click("Accept Operations")
+    expect answerers(ann) == ["Admin", "Ann", "Ann", "Ann", "Admin"]
+  })
+}
+
+// Presses the button as something changes: either once the page has heard, or too soon for that.
+fn confirm_after(tab: BrowserTab, has_heard: Bool, change: fn()) {
+  if has_heard {
+    change()
+    wait(5s)
+    tab.click(confirm)
+  } else {
+    tab.set_network(:late_request(2s))
+    tab.click(confirm)
+    change()
+    tab.set_network(:ok)
+    wait(5s)
+  }
+}
+
+test "someone who has lost a post is asked to look again, and keeps their words"
+    with scenarios, test_tabs {
+  play(() => {
+    ((center, ann, bo), cy) = (end_of_shift(), joined("Cy"))
+    tab = asked(ann)
+    tab.type(field, "Cots come at noon.")
+    confirm_after(tab, each(false, true), () => bo.send(Server.handovers.accept(waiting_terms(bo))))
+    expect tab.is_visible(look_again) and tab.value(field) == "Cots come at noon."
+    expect answerers(ann)[4] == "Ann"
+    expect listed(tab) == ["Logistics: 0 open tasks. Admin will cover it."]
+
+    _ = add_task(cy, center.logistics, "Buy fuel")
+    expect becomes_true(5s, () => listed(tab) == ["Logistics: 1 open task. Admin will cover it."])
+    tab.click(confirm)
+    expect answerers(ann) == ["Admin", "Admin", "Bo", "Bo", "Admin"]
+    expect notes(center.admin, center.logistics) is some(["Ann: Cots come at noon."])
+    expect notes(center.admin, center.shelter) is some(["Ann: All quiet."])
+  })
+}
+
+test "someone who has gained a post is asked to look again, and a lost reply does nothing twice"
+    with scenarios, test_tabs {
+  play(() => {
+    (center, ann) = (open_center(), joined("Ann"))
+    take_posts(ann, [center.logistics])
+    tab = asked(ann)
+    confirm_after(tab, each(false, true), () => take_posts(ann, [center.kitchen]))
+    expect tab.is_visible(look_again) and answerers(ann)[3..] == ["Ann", "Ann"]
+
+    earlier = logged(ann)
+    tab.type(field, "The gas is off.")
+    tab.press("escape")
+    expect tab.is_visible("Discard this briefing?")
+    tab.click("Keep writing")
+    tab.set_network(:lost_reply(1))
+    tab.click(confirm)
+    tab.set_network(:offline)
+    wait(each(1s, 2m))
+    tab.set_network(:ok)
+    expect becomes_true(1m, () => not tab.screen().lower_ascii().contains("go off duty"))
+    expect logged(ann)
+      == earlier + [
+        "Ann stepped down from Kitchen, which Admin now covers",
+        "Ann stepped down from Logistics, which Admin now covers",
+      ]
+    for id in [center.kitchen, center.logistics] {
+      expect notes(center.admin, id) is some(["Ann: The gas is off."])
+    }
+  })
+}
+
+test "a change from before the question was asked doesn't stop it" with scenarios, test_tabs {
+  play(() => {
+    (center, ann, _) = end_of_shift()
+    tab = asked(ann)
+    tab.click("Cancel")
+    take_posts(ann, [center.kitchen])
+    wait(5s)
+    tab.click("Go off duty")
+    tab.click(confirm)
+    expect my_tenures(ann).value.is_empty()
+  })
+}
+
+test "their words stay if they lose their last post, or gain the top one"
+    with scenarios, test_tabs {
+  play(() => {
+    (center, (ann, ann_id)) = (open_center(), invited("Ann"))
+    take_posts(ann, [center.kitchen])
+    (tab, gains_top) = (asked(ann), each(false, true))
+    tab.type(field, "The gas is off.")
+    if gains_top {
+      offer_to(center.admin, top_id, ann_id)
+      ann.send(Server.handovers.accept(waiting_terms(ann)))
+    } else {
+      center.admin.send(Server.staffing.vacate(tenure(ann, center.kitchen), none))
+    }
+
+    heading = if gains_top { "Hand over Duty Officer first" } else { "You're off duty" }
+    expect becomes_true(5s, () => tab.is_visible(heading))
+    expect tab.value(field) == "The gas is off." and not tab.is_visible(confirm)
+  })
+}
+
+test "the top post's holder is told to hand it over first, and can then go"
+    with scenarios, test_tabs {
+  play(() => {
+    (center, (bo, bo_id)) = (open_center(), invited("Bo"))
+    take_posts(center.admin, [center.kitchen])
+    offer_to(center.admin, top_id, bo_id)
+    tab = asked(center.admin)
+    expect tab.is_visible("Hand over Duty Officer first")
+    expect tab.texts(css("dialog button")) == ["Cancel"] and not tab.is_visible(field)
+
+    confirm_after(tab, true, () => bo.send(Server.handovers.accept(waiting_terms(bo))))
+    expect tab.is_visible(look_again)
+      and listed(tab) == ["Kitchen: 0 open tasks. Bo will cover it."]
+    tab.click(confirm)
+    expect last_logged(bo) == "Admin stepped down from Kitchen, which Bo now covers"
   })
 }

@@ -1,13 +1,15 @@
 // The first screen, which has what this person answers for.
+import icons { Icon }
 import locale
 import ../../src/account
-import ../../src/board { ChartPost }
+import ../../src/board { ChartPost, Tenure }
 import ../../src/offers
 import ../../src/task_lists { OpenTask }
 import ../../src/workload
 import ./clock
 import ./held_post { HeldPost }
 import ./load_panel { HelpWanted, LoadPanel }
+import ./going_off { GoOffDutyDialog }
 import ./offer_card { OfferCard }
 import ./opening { Opening }
 import ./pressure
@@ -25,6 +27,11 @@ view DutiesScreen() at "/" in Shell {
   live pressures = pressure.pressures(@posts, @pressing, clock.now)
   live held = @posts.filter(post => post.answerer.is_me and post.tenure is not none)
 
+  // The posts that Go off duty has asked about, while its question is open.
+  var asked: List<Tenure>? = none
+
+  fn ask() { @asked = @held.filter_map(post => post.tenure) }
+
   <title>"My duties ({@tasks.size})"</title>
   <main class="flow">
     if @posts.first() is some(top) {
@@ -33,7 +40,12 @@ view DutiesScreen() at "/" in Shell {
           <h1>"My duties"</h1>
           <p class="tally">{summary(@held, @tasks)}</p>
         </hgroup>
-        <AddTaskButton posts={@posts} post_id={@held.first()?.id else top.id}/>
+        <div class="row">
+          if not @held.is_empty() {
+            <button on.click={ask()}><Icon name={icons.log_out}/>"Go off duty"</button>
+          }
+          <AddTaskButton posts={@posts} post_id={@held.first()?.id else top.id}/>
+        </div>
       </header>
       if @is_coordinator and @posts.size == 1 {
         <p class="alert">
@@ -69,6 +81,15 @@ view DutiesScreen() at "/" in Shell {
       <Opening is_coordinator={@is_coordinator}/>
     }
   </main>
+  if @asked is some(asked) {
+    <GoOffDutyDialog
+      asked={asked}
+      held={@held}
+      posts={@posts}
+      on.outdated={ask()}
+      on.close={@asked = none}
+    />
+  }
 }
 
 fn summary(held: [ChartPost], tasks: [OpenTask]) -> Text {

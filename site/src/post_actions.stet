@@ -64,7 +64,7 @@ fn leaving_label(post: ChartPost) -> Text {
   if post.answerer.is_me { "Step down" } else { "Stand {post.answerer.name} down" }
 }
 
-fn task_count(post: ChartPost) -> Text { post.carried_tasks.with_noun("open task", "open tasks") }
+pub fn task_count(post: ChartPost) -> Text { post.carried_tasks.with_noun("open task", "open tasks") }
 
 view OfferDialog(post: ChartPost, seen: Seen<Tenure>, on.close) {
   live unused_note = Server.briefings.unused_note(post.id)
@@ -162,18 +162,18 @@ view StepDownDialog(post: ChartPost, seen: Seen<Tenure>, on.close) {
 }
 
 // The device may be shared, so it keeps no draft.
-view BriefingField(label: Str, ...textarea) {
+pub view BriefingField(label: Str, posts: Str = "this post", ...textarea) {
   <div>
     <label>
       {label} <textarea name="note" aria-describedby="readers" data-never-store="" ...></textarea>
     </label>
     <small id="readers" class="muted">
-      "Coordinators, and anyone who later holds, covers or is offered this post, can read this."
+      "Coordinators, and anyone who later holds, covers or is offered {posts}, can read this."
     </small>
   </div>
 }
 
-fn may_discard(typed: Str) -> Bool {
+pub fn may_discard(typed: Str) -> Bool {
   if typed.is_blank() { return true }
   is_discarded = await dialog.confirm(
     "Discard this briefing?",
