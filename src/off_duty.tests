@@ -393,3 +393,42 @@ test "the top post's holder is told to hand it over first, and can then go"
     expect last_logged(bo) == "Admin stepped down from Kitchen, which Bo now covers"
   })
 }
+
+type Someone = ann | bo
+
+// The page works out who will cover, and the server does so again for the log.
+test "whoever holds which posts, the question names those who then cover them" (
+  holders: (Someone?, Someone?, Someone?),
+) with scenarios, test_tabs {
+  set_time_limit(2m)
+  play(() => {
+    (center, ann, bo) = (open_center(), joined("Ann"), joined("Bo"))
+    stores = helpers.add_post(center.admin, center.kitchen, "Stores")
+    var cover = "Admin", expected = List<(Text, Text)>()
+    for (id, title, holder) in [
+      (center.operations, "Operations", holders.0),
+      (center.shelter, "Shelter Lead", holders.1),
+      (center.kitchen, "Kitchen", holders.2),
+      (stores, "Stores", some(Someone.ann)),
+    ] {
+      someone = holder else continue
+      match someone {
+        :ann => {
+          take_posts(ann, [id])
+          expected.push((title, cover))
+        }
+        :bo => {
+          take_posts(bo, [id])
+          cover = "Bo"
+        }
+      }
+    }
+
+    (earlier, tab) = (logged(ann), asked(ann))
+    expect listed(tab)
+      == expected.map(((title, name)) => "{title}: 0 open tasks. {name} will cover it.")
+    tab.click(confirm)
+    expect logged(ann)[earlier.size..]
+      == expected.map(((title, name)) => "Ann stepped down from {title}, which {name} now covers")
+  })
+}

@@ -6,8 +6,9 @@ import ./account { signed_in }
 import ./board { PostName }
 import ./chart
 import ./handovers
-import ./helpers { add_task, at, duties_of, offer_to, open_center, tenure }
+import ./helpers { add_task, at, duties_of, my_tenures, offer_to, open_center, tenure }
 import ./main { play }
+import ./off_duty
 import ./offers
 import ./people { id_of, invited }
 import ./post { PostDetails, top_id }
@@ -31,6 +32,7 @@ type Hours = Int where 1 <= it <= 3
 type Step =
   | fill(Who, Which)
   | vacate(Who, Which)
+  | go_off_duty(Who)
   | offer(Who, Which, Who)
   | accept(Who, Which)
   | decline(Who, Which)
@@ -136,6 +138,7 @@ fn Model.allows(self, step: Step) -> Bool {
   match step {
     :fill(_, which) | :remove(which) => not @posts[which].is_gone and @posts[which].holder is none
     :vacate(who, which) => @may_release(who, which) and which != 0
+    :go_off_duty(who) => @posts.any(post => post.holder == who) and @posts[0].holder != who
     :offer(who, which, relief) =>
       @may_release(who, which) and @posts[which].relief is none and @posts[which].holder != relief
     :accept(who, which) | :decline(who, which) => @posts[which].relief == who
@@ -167,6 +170,9 @@ fn Model.apply(edit self, step: Step) {
       @arrive(which)
     }
     :vacate(_, which) => @posts[which] = ModelPost { above: @posts[which].above }
+    :go_off_duty(who) => for edit post in @posts {
+      if post.holder == who { post = ModelPost { above: post.above } }
+    }
     :offer(_, which, relief) => @posts[which].relief = relief
     :decline(_, which) | :withdraw(_, which) => @posts[which].relief = none
     :add_task(who, which) => @tasks.push(ModelTask { post: which, author: who })
@@ -271,6 +277,7 @@ fn Shift.send(edit self, step: Step) -> Bool fails CallError {
     :fill(who, which) => @crew[who].send(Server.staffing.take_post(ids[which]))
     :vacate(_, which) | :offer(_, which, _) if @model.posts[which].holder is none => return false
     :vacate(who, which) => @crew[who].send(Server.staffing.vacate(tenure(admin, ids[which]), none))
+    :go_off_duty(who) => @crew[who].send(Server.off_duty.go(my_tenures(@crew[who]), "Good night."))
     :offer(who, which, relief) => offer_to(@crew[who], ids[which], @user_ids[relief])
     :accept(who, which) => {
       terms = @terms(which) else return false
@@ -448,7 +455,8 @@ test "the server agrees with the model through a shift that has every kind of st
     :withdraw(0, 0), :cancel(2, 0), :reopen(2, 0), :vacate(2, 2), :cancel(2, 0),
     :move_task(1, 1, 2), :fill(1, 4), :remove(2), :finish(1, 1), :add_task(2, 3),
     :offer(0, 0, 1), :accept(1, 0), :offer(1, 0, 2), :disable(2, 1, true), :disable(0, 1, false),
-    :disable(0, 2, true), :disable(0, 1, true),
+    :disable(0, 2, true), :disable(0, 1, true), :fill(2, 1), :fill(2, 3), :fill(0, 4),
+    :offer(2, 3, 1), :offer(0, 0, 2), :go_off_duty(0), :go_off_duty(1), :go_off_duty(2),
   ])
 }
 
