@@ -1,8 +1,9 @@
 #!/usr/bin/env python3
 """Fills the built server with far more than a large city's center would have, all of it carried by
 one duty officer, and checks that the screens' queries still add up and answer promptly. Then
-fills the chart to its limit, and has as many standing duties as it may come round."""
-import datetime, http.client, json, os, subprocess, time
+fills the chart to its limit, and has as many standing duties as it may come round. Last, a
+responder goes off duty from every post but the top one, with the longest briefing."""
+import datetime, http.client, json, os, re, subprocess, time
 
 POSTS, OPEN_TASKS, CLOSED_TASKS = 200, 1000, 2000
 MAX_POSTS, MAX_DUTIES = 2000, 500
@@ -87,7 +88,33 @@ def check_rounds():
     assert (len(shown["tasks"]), len(shown["standing_duties"])) == (OPEN_TASKS + MAX_DUTIES, MAX_DUTIES)
 
 
-settings = {"ADMIN_EMAIL": ADMIN["email"], "ADMIN_PASSWORD": ADMIN["password"]}
+def sign_in_responder():
+    call("people/invite", name="Ann", email="ann@example.com", role="responder")
+    for _ in range(300):
+        with open("server.log") as log:
+            if found := re.search(r"/reset#([\w.-]+)", log.read()):
+                call("reset/set_password", code=found[1], password=ADMIN["password"])
+                return call("account/sign_in", email="ann@example.com", password=ADMIN["password"])
+        time.sleep(0.1)
+    raise SystemExit("the server didn't send its mail")
+
+
+def check_going_off_duty():
+    sign_in_responder()
+    for post in call("board/posts")[1:]:
+        call("staffing/take_post", id=post["id"])
+    held, note = call("board/posts")[1:], "🔥" * 4000
+    timed("off_duty/go", seen=[post["tenure"] for post in held], note=note)
+    assert [post["id"] for post in call("board/posts") if post.get("tenure")] == ["top"]
+    assert [line["deed"] for line in call("logbook/page")["lines"]] == [
+        f"stepped down from {post['title']}, which Admin now covers" for post in held[:-51:-1]
+    ]
+    call("account/sign_in", **ADMIN)
+    for post in held[0], held[-1]:
+        assert [left["note"] for left in call("post_page/get", id=post["id"])["briefings"]] == [note]
+
+
+settings = {"ADMIN_EMAIL": ADMIN["email"], "ADMIN_PASSWORD": ADMIN["password"], "SMTP": "log"}
 with open("server.log", "w") as log:
     server = subprocess.Popen([os.environ["PROGRAM"]], env=os.environ | settings, stdout=log, stderr=log)
 try:
@@ -97,6 +124,7 @@ try:
     check()
     check_full_chart()
     check_rounds()
+    check_going_off_duty()
 finally:
     server.terminate()
     server.wait()
