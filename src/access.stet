@@ -36,14 +36,33 @@ pub fn post_to_release(db: State, user: User, id: Str) -> (Post, Holder) {
 // The posts that the user leaves by going off duty, in the order of their ids. They're just the
 // user's own, even for a coordinator.
 pub fn own_tenures(db: State, user: User) -> List<Tenure> {
+  claim every tenure in result { is_own(db, user, tenure) }
+  claim every id: Text {
+    (any tenure in result { tenure.post_id == id })
+      == (db.posts.row(id)?.holder?.user_id == user.id)
+  }
+
   var found = List<Tenure>()
-  for id in db.posts.all().keys() {
+  ids = db.posts.all().keys()
+  for _done, id in ids {
+    invariant every tenure in found { is_own(db, user, tenure) }
+    invariant every other: Text {
+      (any tenure in found { tenure.post_id == other })
+        == (ids[.._done].has(other) and db.posts.row(other)?.holder?.user_id == user.id)
+    }
+
     if db.posts.get(id)?.holder is some(holder) and holder.user_id == user.id {
       found.push(Tenure(id, holder))
     }
   }
 
   found
+}
+
+pub spec fn is_own(db: State, user: User, tenure: Tenure) -> Bool {
+  db.posts.row(tenure.post_id)?.holder is some(holder)
+    and holder.user_id == user.id
+    and holder.since == tenure.since
 }
 
 pub fn post_offered_to(db: State, user: User, id: Str, offer_id: Str) -> (Post, Holder) {

@@ -30,10 +30,10 @@ pub fn leave(
   id
 }
 
-// Saves a note from the caller, who is stepping down, under each of these posts.
-pub fn leave_on_each(edit db: State, edit tx: Tx, post_ids: [Text], note: BriefingNote) {
-  id = tx.new_id()
-  briefing = Briefing { author_id: tx.user_id, relief_id: none, at: tx.now, note }
+// Each post gets a copy, since who may read a briefing goes by its post.
+pub fn file_under_each(edit db: State, post_ids: [Text], id: Str, briefing: Briefing) {
+  claim identical(db, State { ..old db, briefings: db.briefings })
+
   for post_id in post_ids {
     db.briefings.insert((post_id, id), Private(post_id, briefing))
   }

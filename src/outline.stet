@@ -32,6 +32,8 @@ pub fn is_within(db: State, post_id: Str, other_id: Str) -> Bool {
 
 // These posts' ids, in the chart's order.
 pub fn sorted(db: State, ids: [Text]) -> List<Text> {
+  claim every id: Text { result.has(id) == ids.has(id) }
+
   var places = Map<Text, Int>()
   for place, placed in in_order(db) { places[placed.id] = place }
   ids.sorted_by(id => places[id])

@@ -1,7 +1,7 @@
 // Proves that what a briefing says reaches nobody who may not read it. Each function does something
 // twice, with different words in a briefing, and compares the outcomes. Nothing calls this code.
 //
-// Those words are only at hand in `briefings.get`, as main.stet claims, and in the two mutations
+// Those words are only at hand in `briefings.get`, as main.stet claims, and in the three mutations
 // that are sent them. Add a function here for any other that takes a briefing.
 import calls { Seen }
 import server/backend { Tx, User }
@@ -10,6 +10,7 @@ import ./board { Tenure }
 import ./briefings
 import ./duties { owed_by }
 import ./handovers
+import ./off_duty
 import ./post { Briefing, BriefingNote }
 import ./roles { Role }
 import ./staffing
@@ -83,6 +84,28 @@ pub fn stepping_down_copies_it_nowhere(
     copy db,
     copy tx,
     (state, change) => staffing.vacate(user, edit state, edit change, seen, notes.1),
+  )
+  proof_only(differ_only_in_briefings(first, second))
+}
+
+pub fn going_off_duty_copies_it_nowhere(
+  db: State,
+  tx: Tx,
+  user: User,
+  seen: Seen<List<Tenure>>,
+  notes: (BriefingNote, BriefingNote),
+) -> ProofOnly<Bool> fails nothing {
+  claim result
+
+  first = try_out(
+    copy db,
+    copy tx,
+    (state, change) => off_duty.go(user, edit state, edit change, seen, notes.0),
+  )
+  second = try_out(
+    copy db,
+    copy tx,
+    (state, change) => off_duty.go(user, edit state, edit change, seen, notes.1),
   )
   proof_only(differ_only_in_briefings(first, second))
 }

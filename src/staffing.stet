@@ -72,8 +72,12 @@ pub fn stand_down_everywhere(edit db: State, edit tx: Tx, holder_id: Str) {
   empty_together(edit db, edit tx, holder_id, held)
 }
 
-// Empties these posts of one holder's, and logs each in turn.
+// Empties these posts of one holder's, and logs each in the order given.
 pub fn empty_together(edit db: State, edit tx: Tx, holder_id: Str, held: [Text]) {
+  claim every id: Text {
+    is_emptied_if(held.has(id), (old db.posts).row(id), db.posts.row(id))
+  }
+
   for _done, id in held {
     invariant every other: Text {
       is_emptied_if(held[.._done].has(other), (old db.posts).row(other), db.posts.row(other))

@@ -27,6 +27,7 @@ pub view GoOffDutyDialog(
   <dialog.AlertDialog aria-label="Leave all your posts" class="roomy" on.close={leave()}>
     <form
       on.submit={
+        // allow(unchecked-edit): no refresh changes `asked`.
         await Server.off_duty.go(Seen.of(asked), form) catch refusal {
           if refusal.code == "changed_elsewhere" { await on.outdated() }
           fail refusal

@@ -64,7 +64,9 @@ fn leaving_label(post: ChartPost) -> Text {
   if post.answerer.is_me { "Step down" } else { "Stand {post.answerer.name} down" }
 }
 
-pub fn task_count(post: ChartPost) -> Text { post.carried_tasks.with_noun("open task", "open tasks") }
+pub fn task_count(post: ChartPost) -> Text {
+  post.carried_tasks.with_noun("open task", "open tasks")
+}
 
 view OfferDialog(post: ChartPost, seen: Seen<Tenure>, on.close) {
   live unused_note = Server.briefings.unused_note(post.id)
