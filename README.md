@@ -1,6 +1,6 @@
 # Duties Follow the Post
 
-A command chart for a city's emergency center. Tasks are attached to posts, and not to people. The duties of an empty post pass up to the nearest filled one, and at a shift change they follow the post to the relief who accepts it. Everyone sees what they answer for, who is carrying the most, and which empty post would help. A post's standing duties raise its routine work by themselves, when someone comes on or at an interval.
+A command chart for a city's emergency center. Tasks are attached to posts, and not to people. The duties of an empty post pass up to the nearest filled one, and at a shift change they follow the post to the relief who accepts it. Everyone sees what they answer for, who is carrying the most, and which empty post would help. A post's standing duties raise its routine work by themselves, when someone comes on or at an interval. At the end of a shift, Go off duty steps someone down from all of their posts at once, with one briefing.
 
 ## Starting it
 It's written in Stet, and needs Node 22.15 or later.
@@ -15,6 +15,7 @@ Sign in at http://127.0.0.1:8081, and set your name under Your account. Open the
 - Each person may have 2,000 open tasks that they added. Notes, briefings, closed tasks and the tasks of removed duties have no quota, so they can fill the server's memory. An acceptance can name about 60,000 open tasks, which removed duties' tasks could exceed.
 - Letters from other alphabets are allowed in names, even if they look the same. So "Ann" with a Cyrillic A can pass for Ann, though the change of name is logged.
 - The chart may have 2,000 posts, and the center 500 standing duties. A larger chart that an earlier release saved still opens. With thousands of posts, My duties and Chart may stop loading, and People, at /people, still works.
+- Going off duty saves a copy of the briefing for each post, which is up to 32 MB for 1,999. A server that has no room for that refuses it whole.
 - Disabling someone has been tried with 12,000 posts. It's one step, and a server whose memory is full saves only 1 to 2 MB in a step. There it can be refused for someone who holds hundreds of posts with long purposes: 400 of the longest pass at 256 MB, but 250 don't if taking over the top post also raises 500 of the longest arrival duties. Empty some of their posts first, or give the server more memory.
 
 ## How sure the rules are
@@ -54,7 +55,9 @@ Apart from the first, those are about calls that return, and don't rule out a pa
 
 **Proved of disabling someone** (src/people.stet), for calls that return: if Stet's sign-in allows it, it's refused just when they hold the top post and the caller hasn't accepted that. Otherwise their other posts are emptied, the top one goes to the caller if they had it, and no other holder changes. Who may disable whom, that the call ends within a request's limits, and that the page only sends an acceptance that it asked for, are only tested.
 
-**Proved of briefings** (src/privacy.stet, src/access.stet and src/main.stet): one function opens them, and does so just for coordinators, whoever answers for the post, and the relief. What it gives anyone else doesn't depend on their words. Offering a post and stepping down save those words nowhere else, and put them in no refusal. That whole replies give nothing away is only tested, for a visitor, the holder of the post above, a former holder, and a relief whose offer has ended. Timing is neither proved nor tested.
+**Proved of going off duty** (src/off_duty.stet), for calls that return: if it's refused, nothing changes. Otherwise all of that person's posts are emptied, and no other post changes. Those are just the posts that their request names, each held since the time that it gives. No task, standing duty or account changes. That the request names the posts that the question showed, that it goes through when it should, that each post gets the briefing, and the order of its log entries are only tested.
+
+**Proved of briefings** (src/privacy.stet, src/access.stet and src/main.stet): one function opens them, and does so just for coordinators, whoever answers for the post, and the relief. What it gives anyone else doesn't depend on their words. Offering a post, stepping down and going off duty save those words nowhere else, and put them in no refusal. That whole replies give nothing away is only tested, for a visitor, the holder of the post above, a former holder, and a relief whose offer has ended. Timing is neither proved nor tested.
 
 The proofs take the word of Stet's store and its sign-in.
 
@@ -62,18 +65,18 @@ The proofs take the word of Stet's store and its sign-in.
 
 **Checked on every change,** which isn't saved otherwise: every holder and relief has an account that works, no post is given a title that looks like another's, a removed post leaves no standing duty behind, and only a coordinator sets someone else's name. The compiler also checks that no route removes an account, other than by withdrawing an invitation.
 
-**Only tested:** everything on the page, each refusal and its wording, and what happens with races, lost replies, crashes and screens that are out of date. src/rules.tests breaks each rule on purpose. Generated charts and shifts are compared with plain models, which say what's allowed, whose list each task is on, what each arrival and round raises, each load, and who may read a briefing. test/large_center.py runs 200 posts and 3,000 tasks through the built server, and then 2,000 posts and 500 repeating duties. test/flooded_center.py hands over the top post after a responder has added all the tasks that they can. It then disables that post's holder, who has filled the server with notes. Both raise 500 of the longest arrival duties. src/routes.tests checks that the screens' queries need little memory after a long history.
+**Only tested:** everything on the page, each refusal and its wording, and what happens with races, lost replies, crashes and screens that are out of date. src/rules.tests breaks each rule on purpose. Generated charts and shifts are compared with plain models, which say what's allowed, whose list each task is on, what each arrival and round raises, each load, and who may read a briefing. test/large_center.py runs 200 posts and 3,000 tasks through the built server, and then 2,000 posts and 500 repeating duties, and has someone go off duty from 1,999. test/flooded_center.py hands over the top post after a responder has added all the tasks that they can. It then disables that post's holder, who has filled the server with notes. Both raise 500 of the longest arrival duties. src/routes.tests checks that the screens' queries need little memory after a long history.
 
     stet prove --thorough
     stet test --thorough --scripts
 
 ## The code
-src/ is the server. Start with post.stet, task.stet and duties.stet, and then handovers.stet. standing_duty.stet and raising.stet have the standing duties, and access.stet says who may do what. site/ is the page, whose screens are listed in site/src/app.stet. After changing a saved type, run `stet accept`.
+src/ is the server. Start with post.stet, task.stet and duties.stet, and then handovers.stet. off_duty.stet empties all of someone's posts, standing_duty.stet and raising.stet have the standing duties, and access.stet says who may do what. site/ is the page, whose screens are listed in site/src/app.stet. After changing a saved type, run `stet accept`.
 
 The page uses Stet's look, tables, tree view, dialogs, menus, tabs, toasts and combobox. These were left:
 - extra/tree_view edits the chart, but doesn't show it. It draws an indented list of rows, and the chart needs its sections side by side.
 - extra/zoomable, since the chart wraps to fit the screen, and so stays at a size that can be read.
-- extra/data_table for My duties, a post's standing duties and the log. Each has one fixed order, and rows of several lines. All tasks is the table.
+- extra/data_table for My duties, the posts in Go off duty's question, a post's standing duties and the log. Each has one fixed order, and rows of several lines. All tasks is the table.
 
 ## Putting it online
 Stet's pages are experimental.
