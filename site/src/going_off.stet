@@ -70,7 +70,7 @@ pub view GoOffDutyDialog(
 view PostsToLeave(held: [ChartPost], posts: [ChartPost]) {
   live covers = covers_without_me(posts)
 
-  <ul class="list leaving">
+  <ul class="list leaving" tabindex="0" aria-label="Your posts">
     for post in held {
       <li>
         <div>
