@@ -1,0 +1,40 @@
+# Reviews
+
+## 2027-01-09, at def9793
+Three bugs, none of which loses data or leaves a task with the wrong person. None is in going off duty.
+
+### What was tried
+- **The built server:** a stranger, invitations across ranks, bad ids and cursors, and due times up to the last that it takes, in the year 20237. Seven people took, offered, accepted, finished and went off duty at once through three kills, and the log, the holders and the lists still agreed. Also 2,000 posts, wide and deep, 1,999 offers, removing a post with 100,000 closed tasks, and a full server.
+- **The page, in Chromium and in scenes:** Go off duty with a blank or too long briefing, a double click, Escape, Back, an outage, a restart and an ended session. Also each side of a handover changing under the other, a post removed under an open form, a 49-hour outage of rounds, markup in names, the tables, a phone and a slow network.
+
+The cases below use the chart in src/helpers.tests.
+
+### Bugs
+1. **One hidden character lets someone pass for another person, or have no name.**
+   - Input: Ann has an account. Under Your account, Mal changes his name to "Ann" followed by U+FFFC, the object replacement character, which Chromium draws as nothing.
+   - Right answer: it's refused, by rule 11 of NOTES.md, as it is with a zero-width space.
+   - What happened: it's saved. The offer's Relief list has two entries that both read "Ann", so a post and its briefing can go to the wrong one. The chart and the loads show two Anns too.
+   - The same character gets a second "Kitchen" on the chart, and gets "Chief (n*U+FFFC*ow Bo)" past the ban on "(now". It's also taken as a whole name, though NOTES.md refuses one that's drawn as nothing, and the log then reads " took Logistics". Of the 63 characters that left "Ann" looking the same in this Chromium, it's the only one that got through.
+2. **A relief isn't always asked to look again at an offer whose tasks have changed.**
+   - Input: Bo holds Logistics, which has a task. Ann offers him Shelter Lead, and his My duties says that it comes with 0 open tasks. He presses Finish on his own task, and that request takes 3 seconds. Meanwhile a coordinator adds a task to Kitchen. Bo then presses Accept Shelter Lead.
+   - Right answer: he's asked to look again. NOTES.md says so of any task that's added while the relief is reading the offer, and he is asked if he hasn't pressed Finish.
+   - What happened: the first press goes through, and the log has "Bo relieved Ann as Shelter Lead, with 1 open task". The task had appeared on the offer, with no warning.
+   - It also happens on a fast network, if the task is added, 11 minutes pass, and he presses Finish and then Accept.
+3. **All tasks can't find an open task by its number as that's written.**
+   - Input: with task 12 open, search the Open tab for "#12".
+   - Right answer: its row, which begins "#12". The app writes each number that way, and the Closed tab finds "#112".
+   - What happened: "No results". Only "12" finds it.
+
+### For the owner to decide
+Each of these was seen. Most are gaps that README.md or NOTES.md already names.
+- **One responder can stop the center, and disabling them doesn't restart it.** A script filled a 256 MB server with notes in 11 seconds. After its account was disabled, and after a restart, nobody could finish a task, take a post, accept one or go off duty. Nothing can be deleted, so it took more memory. Should notes and briefings have a quota?
+- **README.md's way round a refused disabling may be out of reach.** On that full server, someone with 1,000 posts with the longest purposes couldn't be disabled. The page for standing them down didn't load either, so "empty some of their posts first" only worked by calling the server directly. With 600 such posts, disabling worked.
+- **A briefing that's older than a post's latest 20 can't be read by anyone.** Ann went off duty with "The gas is off." Mal took the empty post and stepped down with a briefing 20 times, and then not even an admin could see hers. Twenty ordinary handovers would do the same.
+- **My duties shows only a post's newest briefing.** Ann offered Kitchen with its details, and then went off duty with "Good night." Whoever covers Kitchen sees just that, with no sign that the post's page has more.
+- **The question for standing someone down names nobody.** A coordinator opened it for Ann, and Bo then accepted the post. The first press was refused with "this has changed", but the question read just as before, and the second press stood Bo down.
+- **A new briefing doesn't make a relief look again.** While Bo had an offer on his screen, Ann withdrew it and made another, with "Gas leak" in place of "All quiet". His Accept, 2 seconds later, went through.
+- **Any responder can read an empty post's briefings,** by taking it or the empty post above it. That's logged, but needs nobody's consent.
+- **"Ann" with a Cyrillic A is taken as a new name,** which has the same effect as bug 1.
+- **My duties is slow for someone who covers many empty posts.** With 200, a 150 ms delay on the network and a change every 2 seconds, Finish took 4 seconds. With 1,999 and no delay, a new task took 7 to 13 seconds to appear.
+
+The limit on an acceptance, which the owner has settled, is as README.md says: one that named 70,000 tasks of removed duties was refused as too large.
