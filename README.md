@@ -19,51 +19,58 @@ Sign in at http://127.0.0.1:8081, and set your name under Your account. Open the
 - Disabling someone has been tried with 12,000 posts. It's one step, and a server whose memory is full saves only 1 to 2 MB in a step. There it can be refused for someone who holds hundreds of posts with long purposes: 400 of the longest pass at 256 MB, but 250 don't if taking over the top post also raises 500 of the longest arrival duties. Empty some of their posts first, or give the server more memory.
 
 ## How sure the rules are
+The proofs are about the server, and take the word of Stet's store and its sign-in. They say what can't happen. That an allowed change does happen is only tested, apart from taking an empty post, and a full server may refuse any change. [REVIEWS.md](REVIEWS.md) has the bugs that are known.
+
 **Proved for every change that the server can make** (src/rules.stet, src/state.stet and src/soundness.stet):
 - The top post is never emptied, removed or put under another, and every post leads up to it. Every task's post is on the chart.
 - Nobody is put in a post by someone else, and a held post only passes to the relief that it was on offer to. The one exception is the top post, which a coordinator can take from a holder who is disabled. That the holder is disabled is checked on every call.
 - A holder's time in a post starts when they come to hold it, and isn't moved.
-- Only its holder or a coordinator offers a post or empties it. An offer stays as it was made until they or its relief end it, and it always has its briefing.
+- Only its holder or a coordinator offers a post or empties it. An offer stays as it was made until they or its relief end it, and it always has a briefing.
 - Only a coordinator changes the chart, and no post is added to one that has 2,000. Once the center is open, adding, renaming, moving or removing a post changes no holder and no offer.
-- Only whoever answers for a task finishes it. Nobody changes one but that person, its author, whoever closed it or a coordinator, apart from its missing a round, and none is deleted.
-- A task's author is whoever added it, or nobody if it was raised, and it's closed in the name of whoever closed it. It then stays as it is until it's reopened, apart from passing up when its post is removed.
+- Only whoever answers for a task finishes it. Only they, its author, whoever closed it or a coordinator can change it, though its missed rounds are counted by themselves. No task is deleted.
+- A task's author is whoever added it, or nobody if a standing duty raised it. It's closed in the name of whoever closed it. It then stays as it is until it's reopened, apart from passing up when its post is removed.
 - No task is added or reopened if that would give its author more than 2,000 open ones.
-- Each change of holder or offer is logged under its post, and each change to a task under that task, apart from that passing up and a missed round.
-- Each change that someone makes to their own name is logged.
-- The log is only added to, under the account of whoever acted, or under nobody for the raising of a task. A briefing stays as it was written for as long as its post does.
-- Nobody is given a name that src/labels.stet takes for someone else's, or in which it finds "(now". That it sees through case, spacing and hidden characters is only tested.
+- Each change of holder or offer is logged under its post. Each change to a task is logged under that task, apart from a missed round and passing up from a removed post. Each change that someone makes to their own name is logged.
+- The log is only added to. Each entry is under the account of whoever acted, or under nobody for the raising of a task.
+- A saved briefing stays as it is for as long as its post does, though only a post's latest 20 are shown.
+- Each new name passes the check that it looks like nobody else's and doesn't contain "(now". What that check catches is only tested, and it misses at least one hidden character, in posts' titles too.
+
+Only tested: who may invite someone or make them a coordinator, what a log entry says and the name that it shows, and that adding, editing, moving or removing a post is logged. So are the numbers 2,000 and 500, which the proofs take from the code.
 
 **Proved of standing duties,** for every change in the same way:
 - A duty never has two open tasks, and is never put on a post that isn't on the chart.
-- Only a coordinator adds, changes or removes one, and that's logged under its post. Anyone else's change can only move its next round past those that have come. Its kind never changes, and none is added to a center that has 500.
-- Whenever a duty's schedule changes or it's removed, each round that has come raises a task or is counted as missed, once, unless the duty was paused. Its next round is then in the future. No round is counted at any other time, so none is counted early, twice or while paused.
+- Only a coordinator adds, changes or removes one, and that's logged under its post. Its next round also moves on by itself, once that has come. Its kind never changes, and none is added to a center that has 500.
+- No round is counted early, twice or while its duty is paused. Nor is one skipped: before an unpaused duty moves on to a later round, or is rescheduled, paused or removed, each round that has come raises a task or is counted as missed.
 - Only an open task misses a round, and the rounds that have come are counted before a task is closed or reopened.
 - A task is only raised by an unpaused duty, at a round or when someone comes to hold its post. It has that duty's post, title, details and priority, and a due time that counts from the round or the arrival.
-- Once someone has come to hold a post, each of its unpaused arrival duties has an open task. The code that raises those refuses nobody, though a full server may refuse the whole change.
+- As someone comes to hold a post, each of its unpaused arrival duties raises a task, unless it has one open. The code that raises those refuses nobody.
 
-That the job which counts rounds does run, and soon after a restart, is only tested. So are the order of raised tasks, what an edit does to the schedule, what becomes of a removed post's duties, and that a task's page finds the details that it shares with its duty.
+Only tested: that rounds are counted on time, and soon after a restart. So are the order of raised tasks, what an edit does to the schedule, what becomes of a removed post's duties, and that a raised task's page shows its details.
 
-Those say what can't happen. That an allowed change does happen is proved only of taking an empty post and of disabling someone, and tested of the rest. What a log entry says, that it shows its author's present name, and that adding, editing, moving or removing a post is logged, is only tested. Data that another release saved is checked at the start, and the server won't run on a broken chart, a task or a standing duty with no post, a duty with two open tasks, or an offer with no briefing.
+**Proved that someone answers for every post** (src/duties.stet): its holder, or else the holder of the nearest filled post above. Finding them always ends, and never panics.
 
-**Proved of what people are sent,** on any such data:
-- Someone answers for every post: its holder, or else the holder of the nearest filled post above. Finding them always ends, and never panics (src/duties.stet).
+The other proofs are about calls that return. They don't rule out a panic, or a call that runs out of time or memory.
+
+**Proved of what people are sent:**
 - Each person's list has every open task that they answer for, once, and no others (src/task_lists.stet). Its order is only tested.
-- Everyone on duty has a load, which is the number of open tasks that they answer for. Those who are marked as carrying the most are just those with the highest, if that isn't zero (src/workload.stet). How much of a load comes from empty posts is only tested, as are the counts on the chart and the order of "Where help is needed".
-- A relief's list of offers finds each one's briefing (src/offers.stet). Their acceptance only goes through if it names the open tasks that come with the post, and none has been edited, closed or reopened since (src/handovers.stet). They then answer for each of those tasks, and no other task changes hands. No task is altered, and any new one was raised on that post. That the page shows those same tasks is only tested.
+- Everyone on duty has a load, which is the number of open tasks that they answer for. Those who are marked as carrying the most are just those with the highest, if that isn't zero (src/workload.stet). Which tasks are shown as coming from empty posts is only tested, as are the counts on the chart and the order of "Where help is needed".
+- Each offer on a relief's list has a briefing that they can read (src/offers.stet). That the list has all of their offers is only tested.
 
-Apart from the first, those are about calls that return, and don't rule out a panic on the way.
+**Proved of accepting a post** (src/handovers.stet): it only goes through if the request names just the open tasks that come with the post, each as it now stands. The relief then answers for each of those, and no other task changes hands. No task is altered, and any new one was raised on that post. It's only tested that the page shows those tasks, and asks the relief to look again when they change. It doesn't always ask.
 
-**Proved of disabling someone** (src/people.stet), for calls that return: if Stet's sign-in allows it, it's refused just when they hold the top post and the caller hasn't accepted that. Otherwise their other posts are emptied, the top one goes to the caller if they had it, and no other holder changes. Who may disable whom, that the call ends within a request's limits, and that the page only sends an acceptance that it asked for, are only tested.
+**Proved of disabling someone** (src/people.stet): their posts below the top are emptied, and no other person's post changes holder. If they hold the top post, it goes to whoever disables them, and only if that person has accepted it. Only tested: who may disable whom, that the person is then shut out, that nothing they've done can get it refused, and that the page asks before it accepts the top post.
 
-**Proved of going off duty** (src/off_duty.stet), for calls that return: if it's refused, nothing changes. Otherwise all of that person's posts are emptied, and no other post changes. Those are just the posts that their request names, each held since the time that it gives. No task, standing duty or account changes. That the request names the posts that the question showed, that it goes through when it should, that each post gets the briefing, and the order of its log entries are only tested.
+**Proved of going off duty** (src/off_duty.stet): if it's refused, nothing changes. Otherwise all of that person's posts are emptied, and no other post's holder, offer or place on the chart changes. Their request has to name just the posts that they hold, and when they came to hold each. No task, standing duty or account changes. That the request names the posts that the question showed is only tested, as is the order of its log entries.
 
-**Proved of briefings** (src/privacy.stet, src/access.stet and src/main.stet): one function opens them, and does so just for coordinators, whoever answers for the post, and the relief. What it gives anyone else doesn't depend on their words. Offering a post, stepping down and going off duty save those words nowhere else, and put them in no refusal. That whole replies give nothing away is only tested, for a visitor, the holder of the post above, a former holder, and a relief whose offer has ended. Timing is neither proved nor tested.
+**Proved of briefings** (src/privacy.stet, src/access.stet and src/main.stet): a post's briefings are opened just for coordinators, whoever answers for it, and the relief that it's on offer to. What anyone else gets on asking for one doesn't depend on its words. Offering a post, stepping down and going off duty never put those words in the log, a task, a refusal or anywhere else but a briefing.
 
-The proofs take the word of Stet's store and its sign-in.
+Only tested: that a briefing is saved with the words that were typed, in its author's name, and under the right posts and no others. So is that whole replies give nothing away, to a visitor, the holder of the post above, a former holder, and a relief whose offer has ended. Timing is neither proved nor tested.
 
 **True by the data's shape:** a post has room for one holder, so two people can't hold it at once.
 
-**Checked on every change,** which isn't saved otherwise: every holder and relief has an account that works, no post is given a title that looks like another's, a removed post leaves no standing duty behind, and only a coordinator sets someone else's name. The compiler also checks that no route removes an account, other than by withdrawing an invitation.
+**Checked on every change,** which isn't saved otherwise: every holder and relief has an account that works, a new title passes the check that it looks like no other post's, a removed post leaves no standing duty behind, and only a coordinator sets someone else's name. The compiler also checks that no route removes an account, other than by withdrawing an invitation.
+
+**Checked at the start,** on data that another release saved: the server won't run on a broken chart, a task or a standing duty with no post, a duty with two open tasks, or an offer with no briefing.
 
 **Only tested:** everything on the page, each refusal and its wording, and what happens with races, lost replies, crashes and screens that are out of date. src/rules.tests breaks each rule on purpose. Generated charts and shifts are compared with plain models, which say what's allowed, whose list each task is on, what each arrival and round raises, each load, and who may read a briefing. test/large_center.py runs 200 posts and 3,000 tasks through the built server, and then 2,000 posts and 500 repeating duties, and has someone go off duty from 1,999. test/flooded_center.py hands over the top post after a responder has added all the tasks that they can. It then disables that post's holder, who has filled the server with notes. Both raise 500 of the longest arrival duties. src/routes.tests checks that the screens' queries need little memory after a long history.
 
