@@ -38,3 +38,28 @@ Each of these was seen. Most are gaps that README.md or NOTES.md already names.
 - **My duties is slow for someone who covers many empty posts.** With 200, a 150 ms delay on the network and a change every 2 seconds, Finish took 4 seconds. With 1,999 and no delay, a new task took 7 to 13 seconds to appear.
 
 The limit on an acceptance, which the owner has settled, is as README.md says: one that named 70,000 tasks of removed duties was refused as too large.
+
+## 2027-01-09, a second review, at 663df6d
+One more bug, which loses no data. The code is as it was for the review above, whose findings weren't tried again.
+
+### What was tried
+This looked where that review didn't.
+- **Accounts and mail:** an invitation that's repeated, or whose sender or invitee is disabled, a reset link after a change of password, and an ADMIN_EMAIL that someone already has. Also a relay that refuses, defers or hangs on some addresses among good ones.
+- **The data:** an upgrade from 0197cf3 with an offer waiting, a file cut short, two servers on one folder, and a search of 100,000 closed tasks. Also a next round in the year 20237, a restart with the clock set back, and a year's pause.
+- **The page, in Chromium:** the chart's editor by keyboard, two people editing one task or duty, half-typed dates, the hours that summer time skips and repeats, and four other languages and zones. Also the Relief list with close names, a chart that's reordered under an open form, plain HTTP by a local name, Back after signing out, and a demotion under an open briefing.
+- **Not tried:** backups, since `stet deploy docker` doesn't run with this copy of Stet.
+
+### Bugs
+1. **A briefing or a log entry from an earlier year reads as this year's.**
+   - Input: on March 1, 2027 at 9:00, Ann finishes a task on Shelter Lead, and steps down with the briefing "The gas is off." On March 1, 2028 at 10:01, Bo takes the post and opens its briefing on My duties. This was a scene, with the clock moved on.
+   - Right answer: her briefing's date has its year, as a due time in another year does. The center never closes, and a post may stand empty from one emergency to the next. That date is all that tells Bo whether her words still hold.
+   - What happened: it's signed "Ann, Mar 1, 9:00 AM", under "Yours since 10:01 AM", so it looks an hour old. The log has "Bo took Shelter Lead" at "Mar 1, 10:01 AM", just above "Ann stepped down from Shelter Lead" at "Mar 1, 9:00 AM". The task's page, its history and the Closed tab leave out the year too.
+
+### For the owner to decide
+Each of these was seen, and breaks no written rule.
+- **Disabling a stolen account leaves its invitations working.** Mal, an admin, invited another address of his as the admin "Night Desk", and was then disabled. The link still worked. Night Desk read a post's briefings, disabled Admin and took over the top post. People lists the invitation, but neither it nor the log says who sent it, and the question for disabling doesn't mention it. Should disabling end someone's invitations, or name them?
+- **The count in the tab's title stops while the tab is hidden.** An hour after Ann was given a task, her hidden tab still read "My duties (0)". It changed when she went back to it.
+- **Nobody is told that an invitation couldn't be mailed.** The relay refused one address, and couldn't take "güs@example.com". Both invitations were accepted as usual, and only the server's log said that it had given up.
+- **Someone who is disabled and enabled before they've joined still shows as "Invited",** but their link no longer works.
+- **A space after a name keeps it from being typed in the Relief list.** With "Dee " and "Aydee" there, typing "Dee" and Enter chose Aydee, and Tab chose nobody. Without such a space, a whole name chooses its owner.
+- **Long words and titles run off a phone's screen.** At 375 pixels, the Accept button for a title of 60 characters reached to 519. A long link in a post's purpose made its page 1,080 wide.
