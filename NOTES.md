@@ -23,6 +23,8 @@
 17. No post is added to a chart that has 2,000, and no standing duty to a center that has 500. A larger saved chart still opens.
 18. Going off duty happens whole or not at all, and only empties posts that the person was asked about.
 19. Going off duty changes no task, and no post that someone else holds.
+20. Nobody joins by an invitation whose sender has since been disabled or demoted, even if they've been enabled or promoted again. Its sender is whoever last sent it. One that an earlier release saved has none, until it's sent again.
+21. No number of invitations keeps their sender from being disabled, even on a full server.
 
 ### Who may see and do what
 | Person | Sees | Does |
@@ -59,6 +61,11 @@
 - A post's page shows its latest 20 briefings and 20 log entries, and a task's shows its history 50 entries at a time. The log keeps names and titles as they were at the time.
 - People choose their own names. A change is logged under the old name, and is listed under Names. Saving the same name logs nothing.
 - Wherever an entry is shown whose author now has another name, it has both, as in "Fire Chief (now Mal)". That includes a task's latest note in a list.
+
+### Invitations
+- Any step down in role ends someone's invitations, even from admin to coordinator, and a promotion ends none. Those who have already joined stay, and so do the invitations that they've sent.
+- An invitation that has ended is as if withdrawn, even if it had expired or its invitee was disabled. It leaves People at once, and any coordinator can invite that address afresh. Its name is free for other people a moment later.
+- Asking for a password reset doesn't change an invitation's sender.
 
 ### Going off duty
 - Anyone who holds a post has Go off duty on My duties, and it asks first. The question lists their posts in the chart's order. Each has its open tasks, including those of the empty posts that it covers, who will cover it once they've left them all, and any offer of it that will end.

@@ -1,6 +1,7 @@
-import server/scenarios { TestClient, anonymous, checkpoint, kill, start, wait }
+import tasks
+import server/scenarios { TestClient, anonymous, checkpoint, kill, move_clock, start, wait }
 import ./account { mailed_code, signed_in }
-import ./main { play }
+import ./main { play, play_with_old_invitation }
 import ./people { id_of, invited }
 import ./reset
 import ./roles { Role }
@@ -32,6 +33,75 @@ test "a thief can't come back by an invitation that they sent" with scenarios {
     }
 
     expect not joins_by(code)
+  })
+}
+
+fn still_invited(staff: TestClient) -> List<Text> {
+  staff.send(Server.people.list()).filter(person => person.is_invited).map(person => person.name)
+}
+
+test "invitations end with the disabling, and don't wait for the job that clears them away"
+    with scenarios {
+  play(() => {
+    (admin, (mal, mal_id), (cy, _)) =
+      (signed_in("admin"), invited("Mal", :admin), invited("Cy", :coordinator))
+    for count in 0..250 {
+      mal.send(Server.people.invite("{count}", "{count}@example.com", :admin))
+    }
+
+    wait(1m)
+    (night, gus) = (send_invitation(mal, "Night", :admin), send_invitation(mal, "Gus", :admin))
+    admin.send(Server.people.disable(mal_id, false))
+    move_clock(-1h)  // This holds up the job.
+
+    admin.send(Server.people.enable(mal_id))
+    expect not joins_by(night) and still_invited(admin).is_empty()
+    again = send_invitation(cy, "Gus")
+    expect not joins_by(gus) and joins_by(again)
+    expect scenarios.stored_rows("names").any(row => row.value.contains("Night"))
+
+    wait(2h)
+    expect scenarios.stored_rows("names").size == 4 and not joins_by(night)
+    expect scenarios.stored_rows("invitations").size == 3
+  })
+}
+
+test "nobody is left waiting on an invitation that's sent or used as its sender is disabled"
+    with scenarios {
+  play(() => {
+    (admin, (mal, mal_id), lead) = (signed_in("admin"), invited("Mal", :admin), each(0, 1, 2))
+    code = send_invitation(mal, "Night", :admin)
+    replies = tasks.map_index(3, i => match (i + lead) % 3 {
+      0 => admin.post_call(Server.people.disable(mal_id, false))
+      1 => mal.post_call(Server.people.invite("Gus", "gus@example.com", :admin))
+      else => anonymous().post_call(Server.reset.set_password(code, "a-password"))
+    })
+
+    (disabling, joining) = (replies[(3 - lead) % 3].status(), replies[(5 - lead) % 3].status())
+    has_joined = admin.send(Server.people.list()).any(person => person.name == "Night")
+    expect disabling == 200 and joining == if has_joined { 200 } else { 400 }
+    expect still_invited(admin).is_empty() and not joins_by(code)
+  })
+}
+
+test "invitations end just if the disabling is saved, even if the server crashes or its disk fails"
+    with scenarios {
+  set_time_limit(2m)
+  play(() => {
+    (admin, (mal, mal_id)) = (signed_in("admin"), invited("Mal", :admin))
+    code = send_invitation(mal, "Night", :admin)
+    _ = simulate(() => admin.post_call(Server.people.disable(mal_id, false)))
+    is_disabled = admin.send(Server.people.list()).any(person => person.is_disabled)
+    expect joins_by(code) == not is_disabled
+  })
+}
+
+test "an invitation that an earlier release saved has no sender, and keeps working" with scenarios {
+  play_with_old_invitation(() => {
+    code = mailed_code("Gus", scenarios.Checkpoint {})
+    (mal, _) = invited("Mal", :admin)
+    mal.send(Server.people.disable(id_of(mal, "admin"), false))
+    expect still_invited(mal) == ["Gus"] and joins_by(code)
   })
 }
 

@@ -15,6 +15,7 @@ import server/private_rows
 import server/saved_state
 import ./access
 import ./briefings
+import ./invitations
 import ./offers
 import ./people
 import ./post_page
@@ -38,6 +39,9 @@ claim never uses briefings.get except [
 
 // Posts, tasks and the log name accounts, so only one that's never been used is removed.
 claim never uses members.remove_account except [members.withdraw_invitation]
+
+// Any other change to an account goes by the rank of whoever makes it.
+claim never uses members.allowed_by_app except [invitations.withdraw_if_ended]
 
 fn main() {
   system.private_file_modes()  // so that this machine's other users can't read what it saves

@@ -13,6 +13,7 @@ import ./account
 import ./account { UserName }
 import ./account_mail
 import ./handovers
+import ./invitations
 import ./logbook
 import ./outline
 import ./post { top_id }
@@ -57,9 +58,11 @@ pub data Account {
 pub Account is fields.Fields
 
 export query list(staff: Staff) -> List<Account> {
-  database.members().list().items.map(member => Account {
+  db = database.state()
+  listed = database.members().list().items.filter(it => not invitations.has_ended(db, it.id))
+  listed.map(member => Account {
     id: member.id,
-    name: account.name_of(database.state(), member.id),
+    name: account.name_of(db, member.id),
     email: member.name,
     role: roles.with_rank(member.role),
     is_invited: member.invited,
@@ -82,21 +85,25 @@ data Invitation { name: UserName, email: Text, role: Role }
 Invitation is backend.Change {
   fn save(self, staff: Staff, edit db: State, edit tx: Tx) {
     if @role is not :responder { roles.check_at_least(staff.role, :admin) }
+    if tx.members.by_name(@email) is some(earlier) {
+      invitations.withdraw_if_ended(edit db, edit tx, earlier.id)
+    }
+
     member = password_reset.invite(edit tx, @email, members.as_staff(staff), database)
     members.set_role(edit tx, member.id, @role.rank(), members.as_staff(staff), database)
     account.set_name(edit db, edit tx, member.id, @name)
+    invitations.record(edit db, edit tx, member.id)
   }
 }
 
-// Removes someone who hasn't accepted, which ends their link and frees their address.
 export mutation withdraw(staff: Staff, edit db: State, edit tx: Tx, id: Text) {
-  members.withdraw_invitation(edit tx, id, members.as_staff(staff), database)
-  db.names.remove(id)
+  invitations.withdraw(edit db, edit tx, id, members.as_staff(staff))
 }
 
-export mutation set_role(staff: Staff, edit _db: State, edit tx: Tx, id: Text, role: Role) {
+export mutation set_role(staff: Staff, edit db: State, edit tx: Tx, id: Text, role: Role) {
   roles.check_at_least(staff.role, :admin)
   members.set_role(edit tx, id, role.rank(), members.as_staff(staff), database)
+  invitations.follow_sender(edit db, tx, id)
 }
 
 // The titles of the posts that someone holds, in the chart's order.
@@ -139,6 +146,7 @@ export mutation disable(staff: Staff, edit db: State, edit tx: Tx, id: Text, acc
 
   tx.allow_when_full()  // Notes have no quota, so a thief may have filled the server.
   members.disable(edit tx, id, members.as_staff(staff), database)
+  invitations.follow_sender(edit db, tx, id)
   if db.posts.get(top_id) is some(top) and top.holder?.user_id == id {
     if not accepts_top {
       name = account.name_of(db, id)

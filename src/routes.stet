@@ -8,6 +8,7 @@ import ./board
 import ./briefings
 import ./chart
 import ./handovers
+import ./invitations
 import ./logbook
 import ./off_duty
 import ./offers
@@ -58,6 +59,14 @@ pub fn add(edit router: backend.Router) {
   router.background(() => account_mail.send_links(database))
   router.background(() => {
     jobs.when_due(database, db => db.standing_duties.times(it => it.next_round), raising.catch_up)
+  })
+
+  router.background(() => {
+    jobs.when_due(
+      database,
+      db => db.invitation_batches.times(it => it.clear_at),
+      invitations.clear_some,
+    )
   })
 }
 

@@ -4,6 +4,7 @@ import server/saved_state { Tx }
 import ./account
 import ./duties
 import ./entry { Subject }
+import ./invitations
 import ./labels
 import ./logbook
 import ./outline
@@ -524,8 +525,38 @@ fn is_logged(before: State, after: State, subject: Subject) -> Bool {
   logbook.added_since(after, before, subject) > 0
 }
 
+// A name also goes with its account, when an invitation that has ended is cleared away.
 pub fn named_by_right(before: State, after: State, tx: Tx) -> Bool {
-  is_coordinator(tx) or after.names.all_changes(before.names, (id, _, _) => id == tx.user_id)
+  is_coordinator(tx) or after.names.all_changes(before.names, (id, _, new_name) => {
+    id == tx.user_id or (new_name is none and tx.members.get(id) is none)
+  })
+}
+
+// ## Invitations
+
+// Disabling or demoting someone needn't change a batch, so this looks at each one that's open.
+pub fn senders_keep_their_standing(after: State, tx: Tx) -> Bool {
+  after.invitation_batches.all_by(it => it.open_by).values().all(batch => {
+    sender = tx.members.get(batch.sender_id) else return false
+    not sender.disabled and batch.stage == :open(sender.role)
+  })
+}
+
+// It may be sent again, which puts it in another batch.
+pub fn invitations_stay_ended(before: State, after: State) -> Bool {
+  after.invitation_batches.all_changes(before.invitation_batches, (_, old_batch, new_batch) => {
+    not (old_batch?.stage is some(:ended(_)) and new_batch?.stage is some(:open(_)))
+  })
+    and after.invitations.all_changes(before.invitations, (id, _, new_invitation) => {
+      invitation = new_invitation else return true
+      invitation.batch_id is not none or not invitations.has_ended(before, id)
+    })
+}
+
+// A change that sets a password is made for its owner, so this covers any way to join that's added
+// later.
+pub fn joined_by_accepting(after: State, tx: Tx) -> Bool {
+  after.invitations.get(tx.user_id)?.batch_id is none or tx.members.get(tx.user_id)?.invited == true
 }
 
 // ## Labels

@@ -8,6 +8,7 @@ import server/members
 import server/private_rows { Private }
 import server/saved_state
 import ./entry { Entry, Subject }
+import ./invitation { Batch, Invitation, Stage }
 import ./post { Briefing, Holder, Offer, Post, PostDetails }
 import ./standing_duty { Duty, DutyDetails }
 import ./task { Closing, Outcome, Raised, Task, TaskDetails, max_open_by_author }
@@ -150,6 +151,57 @@ test "only a coordinator can set someone else's name" {
   expect broken_by(each("ann", "cora"), db => db.names.put(id_of("ann"), "Ann")) == ""
   expect broken_by("bo", db => db.names.put(id_of("ann"), "Ann"))
     == "only a coordinator can set someone else's name"
+}
+
+test "anyone's change may remove a name whose account is gone, but no other" {
+  id = each("gone", id_of("ann"))
+  var before = sample_state()
+  before.names.put(id, "Ann")
+  expect broken_from(before, "bo", db => db.names.remove(id))
+    == if id == "gone" { "" } else { "only a coordinator can set someone else's name" }
+}
+
+// Bo has sent Cy's invitation.
+fn sample_with_invitation(stage: Stage) -> State {
+  var sample = sample_state()
+  sample.invitation_batches.insert("1", Batch { sender_id: id_of("bo"), stage })
+  sample.invitations.insert(id_of("cy"), Invitation { sender_id: id_of("bo"), batch_id: "1" })
+  sample
+}
+
+test "someone's invitations end when they're disabled or demoted" {
+  is_disabled = each(false, true)
+  var before = sample_with_invitation(:open(if is_disabled { 0 } else { 1 }))
+  _ = before.posts.update("shelter", post => { post.holder = none })
+  for has_ended in [false, true] {
+    var after = copy before, tx = change_by("cora")
+    if is_disabled {
+      members.disable(edit tx, id_of("bo"), members.allowed_by_app(), state.database)
+    }
+
+    if has_ended {
+      _ = after.invitation_batches.update("1", batch => { batch.stage = :ended(tx.now) })
+    }
+
+    expect first_broken(before, after, edit tx)
+      == if has_ended { "" } else { "someone's invitations end when they're disabled or demoted" }
+  }
+}
+
+test "an invitation that has ended is never revived or accepted" {
+  rule = "an invitation that has ended is never revived or accepted"
+  (open, ended) = (sample_with_invitation(:open(0)), sample_with_invitation(:ended(Moment.epoch())))
+  accepted = Invitation { sender_id: id_of("bo"), batch_id: none }
+  expect broken_from(open, "cy", db => db.invitations.put(id_of("cy"), accepted)) == ""
+  expect broken_from(ended, "cy", db => db.invitations.put(id_of("cy"), accepted)) == rule
+  expect broken_from(ended, "cora", db => { db.invitation_batches = copy open.invitation_batches })
+    == rule
+}
+
+// Cy has a password by the end of her change.
+test "nobody joins without accepting their invitation" {
+  before = sample_with_invitation(each(Stage.open(0), Stage.ended(Moment.epoch())))
+  expect broken_from(before, "cy", _ => {}) == "nobody joins without accepting their invitation"
 }
 
 test "a new name looks like no other" {

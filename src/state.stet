@@ -7,6 +7,7 @@ import server/store
 import ./briefings
 import ./duties
 import ./entry { Entry, EntryIndexes }
+import ./invitation { Batch, BatchIndexes, Invitation, InvitationIndexes }
 import ./post { Briefing, Post, PostIndexes }
 import ./raising
 import ./roles { Role }
@@ -36,6 +37,10 @@ pub type State {
   // change, so if raised tasks had copies, they could keep the top post's holder from being
   // disabled.
   pub descriptions: store.Table<Text, Description> = store.Table(),
+
+  // By the invitee's user id.
+  pub invitations: store.Table<Text, Invitation, store.InMemory, InvitationIndexes> = store.Table(),
+  pub invitation_batches: store.Table<Text, Batch, store.InMemory, BatchIndexes> = store.Table(),
 }
 
 pub State is store.Tables
@@ -69,6 +74,8 @@ pub State is saved_state.Stored {
       log: _,
       standing_duties: _,
       descriptions: _,
+      invitations: _,
+      invitation_batches: _,
     } = after
 
     kept_top =
@@ -264,6 +271,12 @@ pub State is saved_state.Stored {
     )
     proved require kept_bylines
 
+    kept_endings = tx.keeps_rule(
+      "an invitation that has ended is never revived or accepted",
+      rules.invitations_stay_ended(before, after),
+    )
+    proved require kept_endings
+
     // No mutation even tries to break the chart, to strand a task or to give a standing duty two
     // open ones. These proofs don't rest on the guards in `invariants`.
     if not tx.skips_proof {
@@ -279,6 +292,14 @@ pub State is saved_state.Stored {
     tx.guard_rule(
       "only a coordinator can set someone else's name",
       rules.named_by_right(before, after, tx),
+    )
+    tx.guard_rule(
+      "someone's invitations end when they're disabled or demoted",
+      rules.senders_keep_their_standing(after, tx),
+    )
+    tx.guard_rule(
+      "nobody joins without accepting their invitation",
+      rules.joined_by_accepting(after, tx),
     )
   }
 
