@@ -1,7 +1,12 @@
+import calls { Edit }
 import tasks
+import test_tabs { BrowserTab, css }
+import server/password_reset
+import server/saved_state
 import server/scenarios { TestClient, anonymous, checkpoint, kill, move_clock, start, wait }
 import ./account { mailed_code, signed_in }
-import ./main { play, play_with_old_invitation }
+import ./helpers { open_center }
+import ./main { play, play_program }
 import ./people { id_of, invited }
 import ./reset
 import ./roles { Role }
@@ -96,12 +101,126 @@ test "invitations end just if the disabling is saved, even if the server crashes
   })
 }
 
+// An earlier release has invited Gus, and so saved no sender.
+fn main_after_upgrade() -> u8 {
+  save_old_invitation() catch e { panic("{e}") }
+  main.main()
+}
+
+fn save_old_invitation() {
+  rank = Role.admin.rank()
+  with saved_state.Store = database.open(state.store_options) {
+    members.add_admin_from_env_with(
+      "ADMIN_EMAIL",
+      "ADMIN_PASSWORD",
+      database,
+      rank,
+      (draft, admin) => {
+        permission = members.allowed_by_app()
+        guest = password_reset.invite(edit draft.tx, "gus@example.com", permission, database)
+        draft.state.names.put(admin.id, "Admin")
+        draft.state.names.put(guest.id, "Gus")
+      },
+    )
+  }
+}
+
 test "an invitation that an earlier release saved has no sender, and keeps working" with scenarios {
-  play_with_old_invitation(() => {
+  play_program(main_after_upgrade, () => {
     code = mailed_code("Gus", scenarios.Checkpoint {})
     (mal, _) = invited("Mal", :admin)
     mal.send(Server.people.disable(id_of(mal, "admin"), false))
     expect still_invited(mal) == ["Gus"] and joins_by(code)
+    expect mal.send(Server.people.list()).map(person => person.invited_by) == [none, none, "Admin"]
+  })
+}
+
+// ## On People
+
+// Each row's address, any badge and who invited them, as in "gus Invited < Mal".
+fn rows(tab: BrowserTab) -> List<Text> {
+  wait(2s)
+  (emails, senders) =
+    (tab.texts(css("tbody td:nth-child(2)")), tab.texts(css("tbody td:nth-child(4)")))
+  List.filled_by(emails.size, i => {
+    badges = tab.texts(css("tbody tr:nth-child({i + 1}) .badge"))
+    "{emails[i].cut('@').0}{badges.map(badge => " {badge}").join("")} < {senders[i]}"
+  })
+}
+
+fn question_for(tab: BrowserTab, email: Str) -> Text {
+  tab.click("Change {email}")
+  tab.click("Disable")
+  tab.texts(css("dialog")).join("")
+}
+
+test "disabling a thief ends their invitations, and People says whom they let in"
+    with scenarios, test_tabs {
+  play(() => {
+    (admin, (mal, mal_id), since) = (open_center().admin, invited("Mal", :admin), checkpoint())
+    mal.send(Server.people.invite("Night Desk", "night@example.com", :admin))
+    ended = [mailed_code("night", since), send_invitation(mal, "Gus")]
+    expect joins_by(send_invitation(mal, "Dee"))
+    (eve, tab) = (send_invitation(admin, "Eve"), admin.open_tab("/people"))
+    expect rows(tab) == [
+      "admin < ",
+      "dee < Mal",
+      "eve Invited < Admin",
+      "gus Invited < Mal",
+      "mal < Admin",
+      "night Invited < Mal",
+    ]
+
+    expect question_for(tab, "mal@example.com").contains(" 2 invitations will end.")
+    tab.click("Disable Mal")
+    expect rows(tab) == ["admin < ", "dee < Mal", "eve Invited < Admin", "mal Disabled < Admin"]
+    tab.close()
+    for stage in 0..3 {
+      if stage == 1 {
+        kill()
+        start([])
+      }
+
+      if stage == 2 { admin.send(Server.people.enable(mal_id)) }
+      wait(11m)
+      asked = checkpoint()
+      for name in ["night", "gus"] {
+        anonymous().send(Server.reset.send_link("{name}@example.com"))
+      }
+
+      wait(1m)
+      expect asked.outgoing_calls("MAIL").is_empty() and not ended.any(code => joins_by(code))
+      expect still_invited(admin) == ["Eve"]
+    }
+
+    expect joins_by(eve) and signed_in("Dee").send(Server.account.my_name()) == "Dee"
+    expect joins_by(send_invitation(admin, "Gus"))
+    later = admin.open_tab("/people")
+    expect rows(later) == ["admin < ", "dee < Mal", "eve < Admin", "gus < Admin", "mal < Admin"]
+    expect not question_for(later, "mal@example.com").contains("invitation")
+  })
+}
+
+test "a demotion ends the invitations that someone last sent, and a promotion ends none"
+    with scenarios, test_tabs {
+  play(() => {
+    (admin, (cy, cy_id)) = (open_center().admin, invited("Cy", :coordinator))
+    (gus, _) = (send_invitation(cy, "Gus"), send_invitation(cy, "Hal"))
+    hal = send_invitation(admin, "Hal")
+    for role in [Role.responder, :coordinator] {
+      admin.send(Server.people.set_role(cy_id, role))
+      expect not joins_by(gus)
+    }
+
+    expect joins_by(hal)
+    ida = send_invitation(cy, "Ida")
+    admin.send(Server.people.set_role(cy_id, :admin))
+    tab = admin.open_tab("/people")
+    expect question_for(tab, "cy@example.com").contains(" 1 invitation will end.")
+    tab.click("Cancel")
+    expect joins_by(ida)
+    _ = cy.send(Server.account.rename(Edit.of("Cy", "Cyd")))
+    expect rows(tab) == ["admin < ", "cy < Admin", "hal < Admin", "ida < Cyd"]
   })
 }
 
@@ -125,7 +244,7 @@ type Step =
   | restart
 
 type Sender { client: TestClient, id: Text, role: Role, is_disabled: Bool = false }
-type Standing = outside | waiting(sender: Int, role: Role) | joined
+type Standing = outside | waiting(sender: Int, role: Role) | joined(sender: Int)
 type Guest { standing: Standing = :outside, codes: List<Text> = [] }
 type Model { admin: TestClient, senders: List<Sender>, guests: List<Guest> }
 
@@ -142,7 +261,7 @@ fn Model.new() -> Model {
 fn Model.may_invite(self, sender: Sender, guest: Guest, role: Role) -> Bool {
   if sender.is_disabled or sender.role is :responder { return false }
   match guest.standing {
-    :joined => false
+    :joined(_) => false
     :outside => sender.role is :admin or role is :responder
     :waiting(_, given) => sender.role is :admin or (given is :responder and role is :responder)
   }
@@ -165,11 +284,11 @@ fn Model.try_links(edit self, index: GuestIndex) {
   }
 
   guest.codes.clear()
-  if is_waiting { guest.standing = :joined }
+  if guest.standing is :waiting(sender, _) { guest.standing = :joined(sender) }
 }
 
 fn Model.ask_for_reset(edit self, index: GuestIndex) {
-  if @guests[index].standing is :joined { return }
+  if @guests[index].standing is :joined(_) { return }
   wait(11m)
   (name, since) = (guest_names[index], checkpoint())
   anonymous().send(Server.reset.send_link("{name.lower_ascii()}@example.com"))
@@ -221,11 +340,16 @@ fn Model.check_people(self) {
   everyone = @admin.send(Server.people.list())
   for i, guest in @guests {
     listed = everyone.first_where(person => person.name == guest_names[i])
-    expect listed?.is_invited == match guest.standing {
+    expect listed.map(person => (person.is_invited, person.invited_by)) == match guest.standing {
       :outside => none
-      :waiting(_, _) => some(true)
-      :joined => some(false)
+      :waiting(sender, _) => some((true, some(sender_names[sender])))
+      :joined(sender) => some((false, some(sender_names[sender])))
     }
+  }
+
+  for i, sender in @senders {
+    expect @admin.send(Server.people.holdings(sender.id)).invitations
+      == @guests.count(guest => guest.standing is :waiting(last_sender, _) and last_sender == i)
   }
 }
 

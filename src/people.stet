@@ -50,6 +50,7 @@ pub data Account {
   name: Text,
   email: Text,
   role: Role,
+  invited_by: Text?,
   is_invited: Bool,
   is_disabled: Bool,
   may_change: Bool,
@@ -65,6 +66,7 @@ export query list(staff: Staff) -> List<Account> {
     name: account.name_of(db, member.id),
     email: member.name,
     role: roles.with_rank(member.role),
+    invited_by: invitations.sender_name(db, member.id),
     is_invited: member.invited,
     is_disabled: member.disabled,
     may_change: member.role < staff.role
@@ -106,11 +108,12 @@ export mutation set_role(staff: Staff, edit db: State, edit tx: Tx, id: Text, ro
   invitations.follow_sender(edit db, tx, id)
 }
 
-// The titles of the posts that someone holds, in the chart's order.
-pub data Holdings { top: Text?, below: List<Text> }
+// The titles of the posts that someone holds, in the chart's order, and how many of their
+// invitations are waiting.
+pub data Holdings { top: Text?, below: List<Text>, invitations: Int }
 
 export query holdings(_: Staff, db: State, id: Text) -> Holdings {
-  var found = Holdings { top: none, below: [] }
+  var found = Holdings { top: none, below: [], invitations: invitations.count_waiting(db, id) }
   for placed in outline.in_order(db) {
     if placed.post.holder?.user_id != id { continue }
     title = placed.post.details.title

@@ -18,9 +18,11 @@ view PeopleScreen() at "/people" in Shell {
   live everyone = await Server.people.list()
   live is_admin = await Server.account.is_admin()
   live columns = [
-    data_table.column("name", "Name"),
-    data_table.column("email", "Email"),
+    data_table.column("name", "Name", cell_class: "wrap"),
+    data_table.column("email", "Email", cell_class: "email"),
     data_table.column("role", "Role"),
+    // A search for a thief mustn't bury them among all whom they've invited.
+    data_table.column("invited_by", "Invited by", searchable: false),
     data_table.actions_column("Changes"),
   ]
   live table = data_table.table(@everyone, person => person.id, @columns, default_sort: "name")
@@ -35,6 +37,7 @@ view PeopleScreen() at "/people" in Shell {
             "name" => <NameCell person={person}/>
             "email" => "{person.email}"
             "role" => "{role_label(person.role)}"
+            "invited_by" => if person.invited_by is some(sender) { "{sender}" }
             else => if person.may_change { <ChangeMenu person={person} is_admin={@is_admin}/> }
           }
         }
@@ -108,6 +111,11 @@ fn consequences(held: Holdings) -> Text {
 
   if not held.below.is_empty() {
     said.add(" {locale.list(held.below)} will be left empty, and any tasks will pass up.")
+  }
+
+  if held.invitations > 0 {
+    count = held.invitations.with_noun("invitation", "invitations")
+    said.add(" Nobody can join by a link that they sent, so {count} will end.")
   }
 
   said
