@@ -117,13 +117,18 @@ def check():
     check_shutting_out(admin, bo, bo_id)
 
 
-settings = {
-    "ADMIN_EMAIL": "admin@example.com", "ADMIN_PASSWORD": PASSWORD, "SMTP": "log", "STET_MEMORY": "256M",
-}
-with open("flooded.log", "w") as log:
-    server = subprocess.Popen([os.environ["PROGRAM"]], env=os.environ | settings, stdout=log, stderr=log)
-try:
-    check()
-finally:
-    server.terminate()
-    server.wait()
+def run(check, memory):
+    settings = {
+        "ADMIN_EMAIL": "admin@example.com", "ADMIN_PASSWORD": PASSWORD, "SMTP": "log", "STET_MEMORY": memory,
+    }
+    with open("flooded.log", "w") as log:
+        server = subprocess.Popen([os.environ["PROGRAM"]], env=os.environ | settings, stdout=log, stderr=log)
+    try:
+        check()
+    finally:
+        server.terminate()
+        server.wait()
+
+
+if __name__ == "__main__":
+    run(check, memory="256M")
