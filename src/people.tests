@@ -416,3 +416,17 @@ test "what People needs doesn't grow with anyone's posts, offers or tasks"
     expect bytes_for_people(theft.co) == at_first
   })
 }
+
+test "nor does it grow with anyone's invitations, once there's a page of people"
+    with scenarios, test_tabs {
+  play(() => {
+    (Theft { co, .. }, (thief, _), more) = (Theft(), invited("Thief", :admin), each(1, 60))
+    var at_first = 0
+    for count in 100..130 + more {
+      if count == 130 { at_first = bytes_for_people(co) }
+      thief.send(Server.people.invite("Zed {count}", "{count}@example.com", :responder))
+    }
+
+    expect bytes_for_people(co) == at_first
+  })
+}
