@@ -66,7 +66,8 @@
 - Any step down in role ends someone's invitations, even from admin to coordinator, and a promotion ends none. Those who have already joined stay, and so do the invitations that they've sent.
 - An invitation that has ended is as if withdrawn, even if it had expired or its invitee was disabled. It leaves People at once, and any coordinator can invite that address afresh. Its name is free for other people a moment later.
 - Asking for a password reset doesn't change an invitation's sender.
-- People shows who invited each person, by the sender's current name, and can be sorted by that. Its search leaves that out. The question for disabling says how many invitations will end, if any.
+- People shows who invited each person, by the sender's current name, and can be sorted by that. Its search goes by a person's own name, address and role.
+- The question for disabling says how many invitations will end, if any.
 
 ### Going off duty
 - Anyone who holds a post has Go off duty on My duties, and it asks first. The question lists their posts in the chart's order. Each has its open tasks, including those of the empty posts that it covers, who will cover it once they've left them all, and any offer of it that will end.

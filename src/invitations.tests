@@ -7,7 +7,7 @@ import server/scenarios { TestClient, anonymous, checkpoint, kill, move_clock, s
 import ./account { mailed_code, signed_in }
 import ./helpers { open_center }
 import ./main { play, play_program }
-import ./people { id_of, invited }
+import ./people { everyone, id_of, invited }
 import ./reset
 import ./roles { Role }
 
@@ -42,7 +42,7 @@ test "a thief can't come back by an invitation that they sent" with scenarios {
 }
 
 fn still_invited(staff: TestClient) -> List<Text> {
-  staff.send(Server.people.list()).filter(person => person.is_invited).map(person => person.name)
+  everyone(staff).filter(person => person.is_invited).map(person => person.name)
 }
 
 test "invitations end with the disabling, and don't wait for the job that clears them away"
@@ -83,7 +83,7 @@ test "nobody is left waiting on an invitation that's sent or used as its sender 
     })
 
     (disabling, joining) = (replies[(3 - lead) % 3].status(), replies[(5 - lead) % 3].status())
-    has_joined = admin.send(Server.people.list()).any(person => person.name == "Night")
+    has_joined = everyone(admin).any(person => person.name == "Night")
     expect disabling == 200 and joining == if has_joined { 200 } else { 400 }
     expect still_invited(admin).is_empty() and not joins_by(code)
   })
@@ -96,7 +96,7 @@ test "invitations end just if the disabling is saved, even if the server crashes
     (admin, (mal, mal_id)) = (signed_in("admin"), invited("Mal", :admin))
     code = send_invitation(mal, "Night", :admin)
     _ = simulate(() => admin.post_call(Server.people.disable(mal_id, false)))
-    is_disabled = admin.send(Server.people.list()).any(person => person.is_disabled)
+    is_disabled = everyone(admin).any(person => person.is_disabled)
     expect joins_by(code) == not is_disabled
   })
 }
@@ -131,7 +131,7 @@ test "an invitation that an earlier release saved has no sender, and keeps worki
     (mal, _) = invited("Mal", :admin)
     mal.send(Server.people.disable(id_of(mal, "admin"), false))
     expect still_invited(mal) == ["Gus"] and joins_by(code)
-    expect mal.send(Server.people.list()).map(person => person.invited_by) == [none, none, "Admin"]
+    expect everyone(mal).map(person => person.invited_by) == [none, none, "Admin"]
   })
 }
 
@@ -337,9 +337,9 @@ fn Model.take_step(edit self, step: Step) {
 }
 
 fn Model.check_people(self) {
-  everyone = @admin.send(Server.people.list())
+  accounts = everyone(@admin)
   for i, guest in @guests {
-    listed = everyone.first_where(person => person.name == guest_names[i])
+    listed = accounts.first_where(person => person.name == guest_names[i])
     expect listed.map(person => (person.is_invited, person.invited_by)) == match guest.standing {
       :outside => none
       :waiting(sender, _) => some((true, some(sender_names[sender])))

@@ -6,6 +6,10 @@
 // read what's private to them. People choose their own passwords, by a link that's mailed to them.
 import calls
 import fields
+import text_search
+import extra/data_table
+import extra/data_table { Query }
+import extra/text_order
 import server/backend { After, Staff, Tx }
 import server/members
 import server/password_reset
@@ -58,10 +62,37 @@ pub data Account {
 
 pub Account is fields.Fields
 
-export query list(staff: Staff) -> List<Account> {
-  db = database.state()
-  listed = database.members().list().items.filter(it => not invitations.has_ended(db, it.id))
-  listed.map(member => Account {
+// Anyone who may invite can add accounts without end, and People has to load even on a full server.
+// So this reads a few at a time, and keeps only those that may come by the end of the page.
+export query list(staff: Staff, query: Query) -> data_table.ServerPage<Account> {
+  (db, accounts) = (database.state(), database.members())
+  (words, orders) = (query.search_words(), query.orders("name"))
+  wanted = query.offset() + query.limit()
+  var kept = List<Ranked>(), total = 0, cursor: Text? = ""
+  while cursor is some(after) {
+    part = accounts.list(after: after, limit: 100)
+    for member in part.items {
+      if invitations.has_ended(db, member.id) { continue }
+      person = describe(db, staff, member)
+      if not has_words(person, words) { continue }
+      total += 1
+      kept.push(Ranked { keys: orders.map(order => sort_key(person, order.field)), member })
+    }
+
+    cursor = part.next
+    if cursor is none or kept.size > 2 * wanted {
+      kept.sort_with((a, b) => comes_before(a, b, orders))
+      kept.truncate(wanted)
+    }
+  }
+
+  page = query.page_of(kept)
+  rows = page.rows.map(ranked => describe(db, staff, ranked.member))
+  data_table.ServerPage { rows, total, query: page.query }
+}
+
+fn describe(db: State, staff: Staff, member: members.Member) -> Account {
+  Account {
     id: member.id,
     name: account.name_of(db, member.id),
     email: member.name,
@@ -71,7 +102,35 @@ export query list(staff: Staff) -> List<Account> {
     is_disabled: member.disabled,
     may_change: member.role < staff.role
       or (member.role == staff.role and staff.role >= Role.admin.rank() and member.id != staff.id),
+  }
+}
+
+// This leaves out the sender, or a search for a thief would bury them among all whom they've
+// invited.
+fn has_words(person: Account, words: [Text]) -> Bool {
+  if words.is_empty() { return true }
+  text = text_search.fold("{person.name} {person.email} {person.role.name}")
+  words.all(word => text.contains(word))
+}
+
+// It has a key for each column that the list is sorted by.
+type Ranked { keys: List<Text>, member: members.Member }
+
+fn sort_key(person: Account, field: Str) -> Text {
+  text_order.sort_key(match field {
+    "email" => person.email
+    "role" => "{person.role.rank()}"
+    "invited_by" => person.invited_by else ""
+    else => person.name
   })
+}
+
+fn comes_before(a: Ranked, b: Ranked, orders: [data_table.Sort]) -> Bool {
+  for i, order in orders {
+    if a.keys[i] != b.keys[i] { return (a.keys[i] < b.keys[i]) != order.is_descending }
+  }
+
+  false
 }
 
 // Adds a member, and mails them a link. Until they've used it, inviting them again sends a new one.

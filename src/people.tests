@@ -24,10 +24,15 @@ pub fn invited(name: Str, role: Role = :responder) -> (TestClient, Text) {
   (signed_in(name), id_of(admin, name))
 }
 
+// In the order of their names.
+pub fn everyone(staff: TestClient) -> List<Account> {
+  staff.send(Server.people.list(Query { page_size: 1_000 })).rows
+}
+
 pub fn id_of(staff: TestClient, name: Str) -> Text {
-  everyone = staff.send(Server.people.list())
+  accounts = everyone(staff)
   email = "{name.lower_ascii()}@example.com"
-  copy (everyone.first_where(it => it.email == email) else panic("not listed")).id
+  copy (accounts.first_where(it => it.email == email) else panic("not listed")).id
 }
 
 test "an admin invites someone as staff, demotes them, and disables them"
@@ -42,14 +47,14 @@ test "an admin invites someone as staff, demotes them, and disables them"
     anonymous().send(Server.reset.set_password(mailed_code("ann", since), "a-password"))
 
     ann = signed_in("ann")
-    expect ann.send(Server.people.list()).size == 2
+    expect everyone(ann).size == 2
     office.click("Change ann@example.com")
     office.click("Make responder")
-    expect ann.send(Server.people.list()) fails e and e.kind is :forbidden
+    expect everyone(ann) fails e and e.kind is :forbidden
     office.click("Change ann@example.com")
     office.click("Disable")
     office.click("Disable ann")
-    expect ann.send(Server.people.list()) fails e and e.kind is :signed_out
+    expect everyone(ann) fails e and e.kind is :signed_out
   })
 }
 
@@ -58,7 +63,7 @@ test "staff can't give a role, or change their equals or an admin" with scenario
     ((ann, _), _) = (invited("ann", :coordinator), invited("bo", :coordinator))
     inviting = Server.people.invite("cy", "cy@example.com", :coordinator)
     expect ann.send(inviting) fails e and e.kind is :forbidden
-    for person in ann.send(Server.people.list()) {
+    for person in everyone(ann) {
       expect ann.send(Server.people.disable(person.id, false)) fails e and e.kind is :forbidden
     }
   })
@@ -68,7 +73,7 @@ test "an admin can disable another, even the first, but not themselves" with sce
   play(() => {
     ((ann, ann_id), first) = (invited("ann", :admin), signed_in("admin"))
     ann.send(Server.people.disable(id_of(ann, "admin"), false))
-    expect first.send(Server.people.list()) fails e and e.kind is :signed_out
+    expect everyone(first) fails e and e.kind is :signed_out
     expect ann.send(Server.people.disable(ann_id, false)) fails e and e.kind is :forbidden
   })
 }
@@ -163,7 +168,7 @@ test "no new name contains “(now”, however that's written" with scenarios {
         and e.message == refusal
     }
 
-    expect whole_log(bo).is_empty() and admin.send(Server.people.list()).size == 2
+    expect whole_log(bo).is_empty() and everyone(admin).size == 2
     expect bo.send(Server.account.rename(Edit.of("Bo", "Bo (Fire)"))) == "Bo (Fire)"
     expect bo.send(Server.account.rename(Edit.of("Bo (Fire)", "Bo Nowak"))) == "Bo Nowak"
   })
@@ -178,6 +183,46 @@ test "each admin whom the settings add has a name of their own" with scenarios {
 
     expect signed_in("third").send(Server.offers.reliefs()).map(relief => relief.name)
       == ["Admin", "Admin 2", "Admin 3"]
+  })
+}
+
+// There are more people than are read or kept at once, and they weren't invited in order.
+test "People is searched, sorted and paged across everyone" with scenarios, test_tabs {
+  play(() => {
+    (admin, (co, _)) = (signed_in("admin"), invited("Co", :coordinator))
+    for count in 0..230 {
+      number = count * 7 % 230
+      sender = if number % 2 == 0 { copy admin } else { copy co }
+      sender.send(Server.people.invite("Zoé {number}", "{999 - number}@x.example", :responder))
+    }
+
+    for page in [2, 5, 10, 11] {
+      found = admin.send(Server.people.list(Query { page }))
+      first = min(page, 10) * 25 - 27
+      expect found.total == 232
+      expect found.rows.map(it => it.name)
+        == List.filled_by(min(25, 230 - first), i => "Zoé {first + i}")
+    }
+
+    for (sort, expected) in [
+      ("email", "Zoé 229, Zoé 228"), ("-role", "Admin, Co"),
+      ("-invited_by,name", "Zoé 1, Zoé 3"),
+    ] {
+      expect admin.send(Server.people.list(Query { sort })).rows[..2].map(it => it.name).join(", ")
+        == expected
+    }
+
+    (tab, emails) = (admin.open_tab("/people"), css("tbody .email"))
+    expect tab.is_visible("1–25 of 232") and tab.texts(emails)[2] == "999@x.example"
+    tab.click("Name")
+    expect tab.texts(emails)[0] == "770@x.example"
+    for (search, email) in [
+      ("ZOE 117", "882@x.example"), ("coordinator", "co@example.com"), ("co@", "co@example.com"),
+    ] {
+      tab.type(css("input[type=search]"), search)
+      scenarios.wait(2s)
+      expect tab.texts(emails) == [email]
+    }
   })
 }
 

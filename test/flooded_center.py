@@ -124,7 +124,7 @@ def run(check, memory):
     with open("flooded.log", "w") as log:
         server = subprocess.Popen([os.environ["PROGRAM"]], env=os.environ | settings, stdout=log, stderr=log)
     try:
-        check()
+        return check()
     finally:
         server.terminate()
         server.wait()

@@ -6,8 +6,8 @@ from flooded_center import PASSWORD, Client, fill_server, invited, mailed_codes,
 INVITATIONS = 3_000
 
 
-def listed(admin):
-    return {person["email"]: person["id"] for person in admin.call("people/list")}
+def listed(admin, **query):
+    return {person["email"]: person["id"] for person in admin.call("people/list", query=query)["rows"]}
 
 
 def check():
@@ -22,14 +22,20 @@ def check():
     codes = wait_for(lambda: len(mailed_codes()) > INVITATIONS and mailed_codes()[1:])
     fill_server(mal)
 
-    mal_id = listed(admin)["mal@example.com"]
+    assert len(listed(admin)) == 25
+    mal_id = listed(admin, search="mal@example.com")["mal@example.com"]
     assert admin.call("people/holdings", id=mal_id)["invitations"] == INVITATIONS
     admin.call("people/disable", id=mal_id, accepts_top=False)
     assert mal.send("account/my_name")[0] == 401
     assert sorted(listed(admin)) == ["admin@example.com", "mal@example.com"]
+    return codes
+
+
+def check_links(codes):
     for code in codes[-1], codes[0]:
         status, refusal = Client().send("reset/set_password", code=code, password=PASSWORD)
         assert (status, refusal.get("code")) == (400, "bad-link"), (status, refusal)
 
 
-run(check, memory="96M")
+codes = run(check, memory="96M")
+run(lambda: check_links(codes), memory="256M")  # The full one has no room to hash a password.

@@ -4,7 +4,7 @@ import avatar { Avatar }
 import icons { Icon }
 import locale
 import extra/data_table
-import extra/data_table { DataTable }
+import extra/data_table { DataTable, Query }
 import widgets/dialog
 import widgets/menus
 import widgets/toasts
@@ -14,18 +14,39 @@ import ../../src/roles { Role }
 import ./layout { Field }
 import ./shell { Shell }
 
-view PeopleScreen() at "/people" in Shell {
-  live everyone = await Server.people.list()
+view PeopleScreen(
+  edit search: Text = "",
+  edit sort: Text = "",
+  edit page: Int = 1,
+  edit page_size: Int = 25,
+) at "/people" in Shell {
+  live query = Query { search: @search, sort: @sort, page: @page, page_size: @page_size }
+  live found = await Server.people.list(Query {
+    search: @search,
+    sort: @sort,
+    page: @page,
+    page_size: @page_size,
+  })
+
   live is_admin = await Server.account.is_admin()
   live columns = [
     data_table.column("name", "Name", cell_class: "wrap"),
     data_table.column("email", "Email", cell_class: "email"),
     data_table.column("role", "Role"),
-    // A search for a thief mustn't bury them among all whom they've invited.
-    data_table.column("invited_by", "Invited by", searchable: false),
+    data_table.column("invited_by", "Invited by"),
     data_table.actions_column("Changes"),
   ]
-  live table = data_table.table(@everyone, person => person.id, @columns, default_sort: "name")
+  live table = data_table.table(
+    @found.rows,
+    person => person.id,
+    @columns,
+    @query,
+    default_sort: "name",
+    server_total: @found.total,
+    is_loading: @found.query != @query,
+    server_sorts: 4,
+    on.query: (@search, _, @sort, @page, @page_size) = value.parts(),
+  )
 
   <title>"People"</title>
   <main class="flow">
