@@ -1,14 +1,16 @@
 import calls { Edit }
+import test_server { NetworkMode }
 import test_tabs { BrowserTab, css }
 import server/scenarios { becomes_true }
 import ./account { joined }
 import ./handovers
-import ./helpers { add_task, answerers, offer_to, open_center, waiting_terms }
+import ./helpers { Center, add_task, answerers, last_logged, offer_to, open_center, waiting_terms }
 import ./main { play }
 import ./people { invited }
 import ./staffing
 import ./task { TaskDetails }
 import ./work
+import ./task_page
 
 fn choose_relief(tab: BrowserTab, name: Str) {
   tab.type("Relief", name)
@@ -201,5 +203,62 @@ test "a waiting offer says when it was made, with the day once that has passed"
     expect next_day.is_visible(
       "Offered to Bo at Mar 1, 9:20 AM. Nothing changes until they accept."
     )
+  })
+}
+
+// ## Looking again
+
+// Bo has My duties open. He holds Logistics, which has "Order cots", and Ann has offered him
+// Shelter Lead.
+type Reading { center: Center, tab: BrowserTab }
+
+fn Reading.new() -> Reading {
+  (center, ann, (bo, bo_id)) = (open_center(), joined("Ann"), invited("Bo"))
+  ann.send(Server.staffing.take_post(center.shelter))
+  bo.send(Server.staffing.take_post(center.logistics))
+  _ = add_task(center.admin, center.logistics, "Order cots")
+  offer_to(ann, center.shelter, bo_id)
+  Reading { center, tab: bo.open_tab("/") }
+}
+
+fn Reading.has_accepted(self) -> Bool { answerers(@center.admin)[2] == "Bo" }
+
+// Presses Accept, and returns whether that went through. If not, he has to have been told why.
+fn Reading.accepts(self) -> Bool {
+  @tab.click("Accept Shelter Lead")
+  expect becomes_true(10s, () => @has_accepted() or @tab.has_text(css("body"), " changed"))
+  if @has_accepted() { return true }
+  @tab.click("Dismiss")
+  false
+}
+
+test "a relief is asked to look again at a task that came while they were finishing their own"
+    with scenarios, test_tabs {
+  play(() => {
+    reading = Reading()
+    Reading { center, tab } = reading
+    tab.set_network(each(NetworkMode.late_request(3s), NetworkMode.late_reply(3s)))
+    tab.click("Finish Order cots")
+    _ = add_task(center.admin, center.kitchen, "Check the gas")
+    scenarios.wait(each(5s, 0s))
+    expect not reading.accepts() and answerers(center.admin)[2] == "Ann"
+    scenarios.wait(5s)
+    expect center.admin.send(Server.task_page.get(1, none)).standing is :closed(:finished, _, _, _)
+    expect reading.accepts()
+    expect last_logged(center.admin) == "Bo relieved Ann as Shelter Lead, with 1 open task"
+  })
+}
+
+test "a relief is asked to look again at a task that came long ago, if it comes with the post"
+    with scenarios, test_tabs {
+  play(() => {
+    reading = Reading()
+    Reading { center, tab } = reading
+    post_id = each(some(copy center.kitchen), some(copy center.operations), none)
+    if post_id is some(id) { _ = add_task(center.admin, id, "Check the gas") }
+    scenarios.wait(11m)
+    tab.click("Finish Order cots")
+    if post_id == center.kitchen { expect not reading.accepts() }
+    expect reading.accepts()
   })
 }
