@@ -1,4 +1,4 @@
-import calls { Edit }
+import calls { Edit, Seen }
 import test_server { NetworkMode }
 import test_tabs { BrowserTab, css }
 import server/scenarios { becomes_true }
@@ -11,6 +11,7 @@ import ./staffing
 import ./task { TaskDetails }
 import ./work
 import ./task_page
+import ./post_page
 
 fn choose_relief(tab: BrowserTab, name: Str) {
   tab.type("Relief", name)
@@ -221,6 +222,8 @@ fn Reading.new() -> Reading {
   Reading { center, tab: bo.open_tab("/") }
 }
 
+const dismiss_error = css("[role=alert] button")
+
 fn Reading.has_accepted(self) -> Bool { answerers(@center.admin)[2] == "Bo" }
 
 // Presses Accept, and returns whether that went through. If not, he has to have been told why.
@@ -228,7 +231,7 @@ fn Reading.accepts(self) -> Bool {
   @tab.click("Accept Shelter Lead")
   expect becomes_true(10s, () => @has_accepted() or @tab.has_text(css("body"), " changed"))
   if @has_accepted() { return true }
-  @tab.click("Dismiss")
+  @tab.click(dismiss_error)
   false
 }
 
@@ -260,5 +263,116 @@ test "a relief is asked to look again at a task that came long ago, if it comes 
     tab.click("Finish Order cots")
     if post_id == center.kitchen { expect not reading.accepts() }
     expect reading.accepts()
+  })
+}
+
+// The first four change the offer's tasks, if there's one to change.
+type Meanwhile = add | retitle | cancel | move_away | add_elsewhere | note | nothing
+
+// What Bo is doing on the screen as that happens, or just after.
+type Doing = reading | finishing | finishing_slowly | finishing_much_later | accepting
+
+// Returns whether the offer's tasks have changed.
+fn Reading.happen(self, meanwhile: Meanwhile) -> Bool {
+  Center { admin, kitchen, operations, .. } = @center
+  if meanwhile is :add | :add_elsewhere {
+    _ = add_task(admin, if meanwhile is :add { kitchen } else { operations }, "Check")
+    return meanwhile is :add
+  }
+
+  version = admin.send(Server.post_page.get(kitchen)).tasks.last()?.version else return false
+  was = admin.send(Server.task_page.get(version.number, none)).details
+  match meanwhile {
+    :cancel => admin.send(Server.work.cancel(Seen.of(version)))
+    :retitle | :move_away => {
+      post_id = if meanwhile is :retitle { kitchen } else { operations }
+      now = TaskDetails { ..was, title: "Check {version.revision}", post_id }
+      _ = admin.send(Server.work.update(version.number, Edit.of(was, now)))
+    }
+    :note => admin.send(Server.work.add_note(version.number, "Soon"))
+    else => {}
+  }
+
+  meanwhile is :cancel | :retitle | :move_away
+}
+
+fn check_looking_again(steps: [(Meanwhile, Doing)]) {
+  play(() => {
+    reading = Reading()
+    Reading { center, tab } = reading
+    _ = reading.happen(:add)
+    tab.reload()
+
+    var is_unread = false
+    for i, (meanwhile, doing) in steps {
+      _ = add_task(center.admin, center.logistics, "Chore {i}")
+      scenarios.wait(5s)
+      if doing is :finishing_slowly {
+        tab.set_network(:late_request(3s))
+        tab.click("Finish Chore {i}")
+      }
+
+      if reading.happen(meanwhile) { is_unread = true }
+      if doing is :finishing_much_later { scenarios.wait(11m) }
+      if doing is :finishing | :finishing_much_later { tab.click("Finish Chore {i}") }
+      if doing is :accepting {
+        expect reading.accepts() == not is_unread
+        if not is_unread { return }
+        is_unread = false
+      }
+    }
+
+    scenarios.wait(5s)
+    if is_unread { expect not reading.accepts() }
+    expect reading.accepts()
+  })
+}
+
+test "whatever else a relief does, they're asked to look again just if the tasks have changed" (
+  steps: [(Meanwhile, Doing); 3],
+) with scenarios, test_tabs {
+  set_time_limit(2m)
+  check_looking_again(steps)
+}
+
+test "each change to an offer's tasks counts, whatever its relief is doing"
+    with scenarios, test_tabs {
+  set_time_limit(2m)
+  check_looking_again([(Meanwhile.all[each(0..7)], Doing.all[each(0..5)])])
+}
+
+test "a relief is asked to look again even if the task that came has gone"
+    with scenarios, test_tabs {
+  check_looking_again([(:add, :reading), (:cancel, Doing.all[each(0..5)])])
+}
+
+test "a double click doesn't stand for looking again" with scenarios, test_tabs {
+  play(() => {
+    reading = Reading()
+    _ = reading.happen(:add)
+    scenarios.wait(5s)
+    if each(false, true) {
+      _ = reading.happen(:cancel)
+      scenarios.wait(5s)
+    }
+
+    reading.tab.double_click("Accept Shelter Lead")
+    scenarios.wait(5s)
+    expect not reading.has_accepted() and reading.accepts()
+  })
+}
+
+test "an Accept that's lost in an outage doesn't stand for looking again"
+    with scenarios, test_tabs {
+  play(() => {
+    reading = Reading()
+    reading.tab.set_network(:offline)
+    _ = reading.happen(:add)
+    reading.tab.click("Accept Shelter Lead")
+    scenarios.wait(1m)
+    reading.tab.set_network(:ok)
+    scenarios.wait(1m)
+    reading.tab.click(dismiss_error)
+    expect not reading.accepts() and reading.accepts()
   })
 }
