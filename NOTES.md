@@ -25,6 +25,7 @@
 19. Going off duty changes no task, and no post that someone else holds.
 20. Nobody joins by an invitation whose sender has since been disabled or demoted, even if they've been enabled or promoted again. Its sender is whoever last sent it. One that an earlier release saved has none, until it's sent again.
 21. No number of invitations keeps their sender from being disabled, even on a full server.
+22. If an offer's tasks change while its relief is reading it, they're asked to look again before they accept, however long it has been and whatever else they've done on that screen.
 
 ### Who may see and do what
 | Person | Sees | Does |
@@ -43,7 +44,7 @@
 - A holder may step down, or be stood down, while an offer is waiting.
 - Disabling someone asks first, and names their posts. In the same step, each post that they then hold below the top is emptied and logged as a stand-down. Enabling them gives no post back.
 - If they hold the top post by then, it goes to whoever disables them, and any offer of it ends. If that person wasn't asked to accept it, nothing changes. A change to its tasks doesn't make them look again.
-- If a post's open tasks change while its relief is reading the offer, they're asked to look again before they accept. That's when one is added, raised, edited, moved, closed or reopened, but not when it only gets a note, misses a round, or passes up from an empty post that's removed. A change to a standing duty doesn't count either.
+- An offer's tasks change when one is added, raised, edited, moved, closed or reopened, even by the relief. They don't when one only gets a note, misses a round, or passes up from an empty post that's removed, or when a standing duty changes. A relief who has been asked to look again isn't asked twice for the same change.
 - A holder's time in a post starts when they take it or accept it.
 - One person may hold several posts, so accepting one doesn't give up any other.
 - Whoever takes an empty post may read its briefings, and those of the empty posts that it covers. Each form that takes a briefing says who can read it.

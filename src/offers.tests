@@ -222,6 +222,7 @@ fn Reading.new() -> Reading {
   Reading { center, tab: bo.open_tab("/") }
 }
 
+const look_again = "This post's tasks have changed. Look at them again before you accept."
 const dismiss_error = css("[role=alert] button")
 
 fn Reading.has_accepted(self) -> Bool { answerers(@center.admin)[2] == "Bo" }
@@ -229,7 +230,7 @@ fn Reading.has_accepted(self) -> Bool { answerers(@center.admin)[2] == "Bo" }
 // Presses Accept, and returns whether that went through. If not, he has to have been told why.
 fn Reading.accepts(self) -> Bool {
   @tab.click("Accept Shelter Lead")
-  expect becomes_true(10s, () => @has_accepted() or @tab.has_text(css("body"), " changed"))
+  expect becomes_true(10s, () => @has_accepted() or @tab.has_text(css("body"), look_again))
   if @has_accepted() { return true }
   @tab.click(dismiss_error)
   false
@@ -373,6 +374,43 @@ test "an Accept that's lost in an outage doesn't stand for looking again"
     reading.tab.set_network(:ok)
     scenarios.wait(1m)
     reading.tab.click(dismiss_error)
+    expect not reading.accepts() and reading.accepts()
+  })
+}
+
+type Distraction = own_link | new_task | taking_a_post | stepping_down | other_tab | restart
+
+test "nothing else that happens on the screen stands for looking again" with scenarios, test_tabs {
+  play(() => {
+    reading = Reading()
+    tab = reading.tab
+    _ = reading.happen(:add)
+    scenarios.wait(11m)
+    match Distraction.all[each(0..6)] {
+      :own_link => tab.click("My duties")
+      :new_task => {
+        tab.click("New task")
+        tab.type("What has to be done", "Count the cots")
+        tab.click("Add task")
+      }
+      :taking_a_post => tab.click("Take Operations")
+      :stepping_down => {
+        tab.click("Step down from Logistics")
+        tab.click("Leave it empty")
+      }
+      :other_tab => {
+        tab.hide()
+        scenarios.wait(1h)
+        tab.show()
+      }
+      :restart => {
+        scenarios.kill()
+        scenarios.wait(2m)
+        scenarios.start([])
+      }
+    }
+
+    scenarios.wait(1m)
     expect not reading.accepts() and reading.accepts()
   })
 }
