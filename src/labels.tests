@@ -1,3 +1,13 @@
+import calls { Edit }
+import server/scenarios { TestClient }
+import ./account { joined }
+import ./helpers { add_post, last_logged, open_center }
+import ./main { play }
+import ./people { everyone }
+import ./post { PostDetails, top_id }
+import ./chart
+import ./offers
+
 // A browser draws each of these as a gap, or as nothing.
 const unseen: List<Text> = [
   " ", "\t", "\n", "\u{0}", "\u{a0}", "\u{ad}", "\u{34f}", "\u{115f}", "\u{180e}", "\u{2003}",
@@ -42,4 +52,57 @@ test "labels that read differently are told apart, in any script" {
 
   expect labels.all(label => is_legible(label))
   expect Set.of(labels.map(label => key(label))).size == labels.size
+}
+
+// ## On the server
+
+const name_in_lines = "A name can't have a tab or a line break. Type it again on one line."
+const title_in_lines = "A title can't have a tab or a line break. Type it again on one line."
+
+// Bo can't take this name, and nobody can be invited under it.
+fn check_name_is_refused(admin: TestClient, bo: TestClient, name: Str, reason: Str) {
+  expect bo.send(Server.account.rename(Edit.of("Bo", name))) fails e and e.message == reason
+  expect admin.send(Server.people.invite(name, "di@example.com", :responder)) fails e
+    and e.message == reason
+}
+
+// No post can be added under this title, or be given it.
+fn check_title_is_refused(admin: TestClient, title: Str, reason: Str) {
+  expect add_post(admin, top_id, title) fails e and e.message == reason
+  renaming = Edit.of(PostDetails { title: "Duty Officer" }, PostDetails { title })
+  expect admin.send(Server.chart.update(top_id, renaming)) fails e and e.message == reason
+}
+
+test "no name or title hides behind U+FFFC, or has a line break" with scenarios {
+  play(() => {
+    (admin, _, bo) = (open_center().admin, joined("Ann"), joined("Bo"))
+    logged = last_logged(bo)
+    for (name, reason) in [
+      ("Ann\u{fffc}", "Someone else has that name. Add an initial or a department."),
+      ("\u{fffc}", "That name has hidden characters. Type it again without them."),
+      (
+        "Chief (n\u{fffc}ow Bo)",
+        "A name can't contain “(now”, which is how the log marks a new name.",
+      ),
+    ] {
+      check_name_is_refused(admin, bo, name, reason)
+    }
+
+    for between in ["\n", "\r", "\t", "\u{85}", "\u{2028}", "\u{2029}"] {
+      check_name_is_refused(admin, bo, "Bo{between}Night", name_in_lines)
+    }
+
+    check_title_is_refused(admin, "Kitchen\u{fffc}", "Another post already has that title.")
+    check_title_is_refused(admin, "Night\nDesk", title_in_lines)
+    expect everyone(admin).map(person => person.name) == ["Admin", "Ann", "Bo"]
+    expect last_logged(bo) == logged
+
+    for (was, name) in [("Bo", "Bo Night"), ("Bo Night", "Zoë"), ("Zoë", "李明")] {
+      expect bo.send(Server.account.rename(Edit.of(was, name))) == name
+      _ = add_post(admin, top_id, name)
+    }
+
+    helpers.offer_to(admin, top_id, people.id_of(admin, "Bo"), "Gas:\toff\nWater:\ton")
+    expect bo.send(Server.offers.mine())[0].briefing.note == "Gas:\toff\nWater:\ton"
+  })
 }
