@@ -12,7 +12,7 @@ import ./offers
 const unseen: List<Text> = [
   " ", "\t", "\n", "\u{0}", "\u{a0}", "\u{ad}", "\u{34f}", "\u{115f}", "\u{180e}", "\u{2003}",
   "\u{200a}", "\u{200b}", "\u{200d}", "\u{2028}", "\u{2060}", "\u{2800}", "\u{3000}", "\u{3164}",
-  "\u{fe0f}", "\u{feff}", "\u{ffa0}", "\u{e0041}",
+  "\u{fe0f}", "\u{feff}", "\u{ffa0}", "\u{fffc}", "\u{e0041}",
 ]
 
 // The ways to write each letter of "Zoé Li".
@@ -52,6 +52,28 @@ test "labels that read differently are told apart, in any script" {
 
   expect labels.all(label => is_legible(label))
   expect Set.of(labels.map(label => key(label))).size == labels.size
+}
+
+// The first two are all that Chromium draws with no ink, of the letters, marks, numbers,
+// punctuation and symbols that Unicode doesn't call ignorable.
+test "nothing that's drawn without ink makes a label new, or stands as one" {
+  var inkless: List<Char> = ['\u{2800}', '\u{fffc}']
+  for property in ["White_Space", "Default_Ignorable_Code_Point", "Cc", "Cf"] {
+    inkless.append(characters_with(property))
+  }
+
+  for c in inkless {
+    expect key("A{c}nn{c}") == key("Ann") and not is_legible("{c}") and mimics_renaming("(n{c}ow")
+  }
+}
+
+fn characters_with(property: Str) -> List<Char> {
+  var found = List<Char>()
+  for range in (unicode.property_ranges(property) else never).chunks(2) {
+    for code in range[0]..=range[1] { found.push(Char.of(code) else never) }
+  }
+
+  found
 }
 
 // ## On the server
@@ -104,5 +126,31 @@ test "no name or title hides behind U+FFFC, or has a line break" with scenarios 
 
     helpers.offer_to(admin, top_id, people.id_of(admin, "Bo"), "Gas:\toff\nWater:\ton")
     expect bo.send(Server.offers.mine())[0].briefing.note == "Gas:\toff\nWater:\ton"
+  })
+}
+
+// A plain space, of whatever width, is the only white space that keeps to its place in a line.
+test "a new name or title may have any space, and no other white space, wherever that is"
+    with scenarios {
+  play(() => {
+    admin = account.signed_in("admin")
+    (bo, (before, after)) = (joined("Bo"), each(("", "Al"), ("A", "l"), ("Al", "")))
+    (spaces, others) = (characters_with("Zs"), characters_with("White_Space"))
+    breaks = others.filter(c => not spaces.has(c))
+    for c in breaks {
+      expect admin.send(Server.chart.open_center("{before}{c}{after}")) fails e
+        and e.message == title_in_lines
+    }
+
+    admin.send(Server.chart.open_center("Duty Officer"))
+    for c in breaks {
+      check_name_is_refused(admin, bo, "{before}{c}{after}", name_in_lines)
+      check_title_is_refused(admin, "{before}{c}{after}", title_in_lines)
+    }
+
+    for i, c in spaces {
+      admin.send(Server.people.invite("{i}{before}{c}{after}", "{i}@example.com", :responder))
+      _ = add_post(admin, top_id, "{i}{before}{c}{after}")
+    }
   })
 }
