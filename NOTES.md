@@ -51,7 +51,7 @@
 - Changing the order of the posts under one post isn't logged.
 - Only an empty post can be removed. Its tasks, its repeating duties and the posts under it pass to the post above, and its briefings and arrival duties are deleted. The page first warns of that, and the log has just the post's removal.
 - The standard chart can only be loaded while the top post is the only one.
-- A name or a title is refused if it would be drawn as nothing, or has a character that sets the text's direction. Two that an earlier release let look alike stay until one is changed.
+- A name or a title is refused if it would be drawn as nothing, or has a tab, any kind of line break or a character that sets the text's direction. One that an earlier release saved stays until it's changed, as do two that it let look alike.
 - Each admin who is added by the server's settings starts as "Admin", or if that's taken as "Admin 2", and so on.
 - The chart indents 20 levels. Any deeper posts are in one list, where each says which it's under.
 - Someone's load is their number of open tasks, whatever the priorities. Everyone who ties for the most is highlighted, and nobody is while there are none.

@@ -19,6 +19,10 @@ pub fn name_of(db: State, user_id: Str) -> Text { db.names.get(user_id) else "" 
 // and not a CallError, since that's all that the change which adds an account may fail with.
 pub fn set_name(edit db: State, edit tx: Tx, user_id: Str, name: UserName) {
   if db.names.get(user_id) == name { return }
+  if not labels.is_one_line(name) {
+    fail error.bad_request("A name can't have a tab or a line break. Type it again on one line.")
+  }
+
   if not labels.is_legible(name) {
     fail error.bad_request("That name has hidden characters. Type it again without them.")
   }

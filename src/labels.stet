@@ -26,11 +26,25 @@ pub fn is_legible(label: Str) -> Bool {
 // Whether a name could pass for the two that the log shows after a change, as in "Mal (now Ann)".
 pub fn mimics_renaming(name: Str) -> Bool { key(name).contains("(now") }
 
+// Whether a label has no tab, and nothing that Unicode says ends a line or a paragraph.
+pub fn is_one_line(label: Str) -> Bool {
+  for c in label.chars {
+    if c is '\t'..='\r' | '\u{1c}'..='\u{1e}' | '\u{85}' | '\u{2028}' | '\u{2029}' { return false }
+  }
+
+  true
+}
+
+// Unicode counts these as symbols.
 const blank_braille = '\u{2800}'
+const object_replacement = '\u{fffc}'
 
 fn is_drawn(c: Char) -> Bool {
   unicode.is_printable(c)
-    and not (c == ' ' or c == blank_braille or unicode.is_default_ignorable(c))
+    and not (c == ' '
+      or c == blank_braille
+      or c == object_replacement
+      or unicode.is_default_ignorable(c))
 }
 
 fn sets_direction(c: Char) -> Bool {

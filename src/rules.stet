@@ -580,6 +580,15 @@ pub fn names_mimic_no_renaming(before: State, after: State) -> Bool {
   )
 }
 
+pub fn labels_are_one_line(before: State, after: State) -> Bool {
+  after.names.all_new_values(before.names, name => Text(name), name => labels.is_one_line(name))
+    and after.posts.all_new_values(
+      before.posts,
+      post => Text(post.details.title),
+      title => labels.is_one_line(title),
+    )
+}
+
 pub fn titles_stand_apart(before: State, after: State) -> Bool {
   after.posts.all_changes(before.posts, (id, old_post, new_post) => {
     title = new_post?.details.title else return true

@@ -1,9 +1,11 @@
 // These tests break each rule on purpose. The mutations never do, so nothing else would notice if
 // a rule were weakened or removed.
+import calls
 import clock { FakeRandom }
 import sim
 import system
 import tasks
+import server/backend
 import server/members
 import server/private_rows { Private }
 import server/saved_state
@@ -14,6 +16,8 @@ import ./standing_duty { Duty, DutyDetails }
 import ./task { Closing, Outcome, Raised, Task, TaskDetails, max_open_by_author }
 import ./handovers
 import ./staffing
+import ./offers
+import ./board
 
 const people: List<Text> = ["ann", "bo", "cy", "di", "cora"]
 
@@ -231,6 +235,26 @@ test "a new title looks like no other" {
   id = each("new", "media")
   expect broken_by("cora", db => db.posts.put(id, post))
     == if title == "A pest" { "" } else { "a new title looks like no other" }
+}
+
+test "a new name or title is on one line" {
+  label = each("Night Desk", "Night\nDesk")
+  rule = if label == "Night Desk" { "" } else { "a new name or title is on one line" }
+  expect broken_by("cora", db => db.names.put(id_of("bo"), label)) == rule
+  post = Post { details: PostDetails { title: label }, parent_id: top_id }
+  expect broken_by("cora", db => db.posts.put(each("new", "media"), post)) == rule
+}
+
+test "a name and a title that were saved in two lines stay, and their post can be handed over" {
+  var before = sample_state()
+  before.names.put(id_of("di"), "Di\nNight")
+  _ = before.posts.update(top_id, post => { post.details.title = "Night\nDesk" })
+  var after = copy before, tx = change_by("di")
+  di = backend.fake_user(id_of("di"))
+  account.set_name(edit after, edit tx, di.id, "Di\nNight")
+  handovers.accept(di, edit after, edit tx, calls.Seen.of(offers.terms(before, top_id, "1")))
+  expect first_broken(before, after, edit tx) == ""
+  expect board.in_charge(di, after) == board.OnDuty { post_title: "Night\nDesk", name: "Di\nNight" }
 }
 
 test "not even a coordinator can remove the top post" {

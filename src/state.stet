@@ -287,6 +287,7 @@ pub State is saved_state.Stored {
     }
 
     tx.guard_rule("a new title looks like no other", rules.titles_stand_apart(before, after))
+    tx.guard_rule("a new name or title is on one line", rules.labels_are_one_line(before, after))
     tx.guard_rule("every holder has an account that works", rules.holders_can_sign_in(after, tx))
     tx.guard_rule("every relief has an account that works", rules.reliefs_can_sign_in(after, tx))
     tx.guard_rule(
