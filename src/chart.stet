@@ -204,7 +204,10 @@ pub fn check_has_room(db: State) {
 // People choose a post by its title, so no two may look the same.
 fn check_title(db: State, id: Str, title: Str) {
   if not labels.is_one_line(title) {
-    fail calls.invalid("A title can't have a tab or a line break. Type it again on one line.", field: "title")
+    fail calls.invalid(
+      "A title can't have a tab or a line break. Type it again on one line.",
+      field: "title",
+    )
   }
 
   if not labels.is_legible(title) {
