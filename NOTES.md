@@ -59,6 +59,7 @@
 - My duties says how many of someone's tasks come from empty posts below them, or that all of them do.
 - Tasks are listed by priority, then by when they're due, and then oldest first.
 - A due time can't be set in the past, but an overdue task can still be edited. A closed one has to be reopened first.
+- A date has its year unless that's the current one, by the clock and the zone of the reader's device. An open screen follows that.
 - A post's page shows its latest 20 briefings and 20 log entries, and a task's shows its history 50 entries at a time. The log keeps names and titles as they were at the time.
 - People choose their own names. A change is logged under the old name, and is listed under Names. Saving the same name logs nothing.
 - Wherever an entry is shown whose author now has another name, it has both, as in "Fire Chief (now Mal)". That includes a task's latest note in a list.

@@ -4,7 +4,7 @@ import icons { Icon }
 import ../../src/briefings { ShownBriefing }
 import ../../src/handovers
 import ../../src/offers { Terms, WaitingOffer }
-import ./clock { day_and_time }
+import ./clock
 import ./duty_list { DutyList }
 import ./task_list { TaskList }
 
@@ -71,7 +71,7 @@ pub view BriefingNote(briefing: ShownBriefing) {
     <figcaption>
       {briefing.author}
       if briefing.relief is some(relief) { " to {relief}" }
-      ", {day_and_time(briefing.at)}"
+      ", {clock.day_and_time(briefing.at, clock.now)}"
     </figcaption>
   </figure>
 }

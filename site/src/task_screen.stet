@@ -6,7 +6,7 @@ import widgets/dialog
 import ../../src/board { ChartPost, Person, PostName }
 import ../../src/task_page { TaskPage }
 import ../../src/work
-import ./clock { day_and_time }
+import ./clock
 import ./shell { Shell }
 import ./task_forms { EditTaskDialog }
 import ./task_list { Due, PriorityBadge, RaisedBadges }
@@ -35,7 +35,7 @@ view TaskScreen(number: Int, before: Text? = none) at "/tasks/{number}" in Shell
       :open(route, answerer) => <Route route={route} answerer={answerer}/>
       :closed(outcome, name, post_title, at) => {
         <p class="alert" class.success={outcome is :finished}>
-          "{name} {outcome.name} this for {post_title} on {day_and_time(at)}."
+          "{name} {outcome.name} this for {post_title} on {clock.day_and_time(at, clock.now)}."
         </p>
       }
     }

@@ -6,7 +6,7 @@ import widgets/tabs
 import ../../src/board
 import ../../src/task { Priority }
 import ../../src/task_table
-import ./clock { day_and_time }
+import ./clock
 import ./shell { Shell }
 import ./task_forms { AddTaskButton }
 import ./task_list { Due, PriorityBadge, RaisedBadges, priority_label }
@@ -108,7 +108,7 @@ view ClosedTable() {
         } else {
           <span class="muted">"Canceled by {row.name}"</span>
         }
-        "at" => "{day_and_time(row.at)}"
+        "at" => "{clock.day_and_time(row.at, clock.now)}"
         else => "{row.post}"
       }
     }

@@ -2,7 +2,7 @@
 import icons { Icon }
 import ../../src/entry { Subject }
 import ../../src/logbook { Line }
-import ./clock { day_and_time }
+import ./clock
 
 // With `links_tasks`, an entry about a task leads to that task.
 pub view Timeline(lines: [Line], links_tasks: Bool = false) {
@@ -27,7 +27,7 @@ pub view Timeline(lines: [Line], links_tasks: Bool = false) {
           </p>
           if not line.remark.is_empty() { <p class="remark">{line.remark}</p> }
         </div>
-        <small class="muted">{day_and_time(line.at)}</small>
+        <small class="muted">{clock.day_and_time(line.at, clock.now)}</small>
       </li>
     }
   </ol>
