@@ -1,4 +1,4 @@
-import test_tabs { css }
+import test_tabs { BrowserTab, css }
 import server/scenarios { wait }
 import ./account { joined }
 import ./helpers { add_task, open_center, version }
@@ -44,5 +44,27 @@ test "the tables list each task once, with who answers for it or who closed it"
     tab.type(css("input[type=search]"), "sweep")
     wait(2s)
     expect tab.texts(css("tbody .row-link")) == ["#3 Sweep"]
+  })
+}
+
+// The numbers of the tasks that a search finds, from the lowest.
+fn found_by(tab: BrowserTab, search: Str) -> List<Int> {
+  tab.type(css("input[type=search]"), search)
+  wait(2s)
+  tab.texts(css("tbody .row-link")).map(link => link.cut(' ').0[1..].to_int() else never).sorted()
+}
+
+test "an open task is found by its number as that's written" with scenarios, test_tabs {
+  play(() => {
+    admin = open_center().admin
+    for _ in 1..=24 { _ = add_task(admin, "top", "Count the meals") }
+    tab = admin.open_tab("/tasks")
+    for search in ["#12", "12", "#12 meals"] { expect found_by(tab, search) == [12] }
+    expect found_by(tab, "#2") == [2, 20, 21, 22, 23, 24] and found_by(tab, "#25").is_empty()
+
+    admin.send(Server.work.cancel(version(12, 1)))
+    expect found_by(tab, "#12").is_empty()
+    tab.click("Closed")
+    expect found_by(tab, "#12") == [12]
   })
 }
