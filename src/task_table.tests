@@ -68,3 +68,28 @@ test "an open task is found by its number as that's written" with scenarios, tes
     expect found_by(tab, "#12") == [12]
   })
 }
+
+test "any piece of what a task's link says finds the same tasks, whether they're open or closed"
+    with scenarios, test_tabs {
+  play(() => {
+    (admin, titles) = (open_center().admin, ["Café", "Bay #2", "21 cots"])
+    links = List.filled_by(21, i => "#{add_task(admin, "top", titles[i % 3])} {titles[i % 3]}")
+    is_closed = each(false, true)
+    if is_closed {
+      for number in 1..=21 { admin.send(Server.work.cancel(version(number, 1))) }
+    }
+
+    tab = admin.open_tab(if is_closed { "/tasks?status=closed" } else { "/tasks" })
+    for piece in Set.of(links.flat_map(link => [
+      Text(link.cut(' ').0),
+      link.cut(' ').0[1..],
+      link,
+    ])) {
+      expected = List.filled_by(21, i => i + 1).filter(number => {
+        piece.words().list().all(word => links[number - 1].contains(word))
+      })
+
+      expect found_by(tab, piece) == expected
+    }
+  })
+}
