@@ -58,6 +58,7 @@
 - "Where help is needed" ranks empty posts by the urgent tasks that they'd take over, then the overdue ones, then all, and then in the chart's order. It and the chart show the first two counts, and a task may be in both. A task turns overdue by the device's clock.
 - My duties says how many of someone's tasks come from empty posts below them, or that all of them do.
 - Tasks are listed by priority, then by when they're due, and then oldest first.
+- Both tabs of All tasks find a task by any part of its number as that's written, so "#2" finds 2 and 20, but not 12.
 - A due time can't be set in the past, but an overdue task can still be edited. A closed one has to be reopened first.
 - A date has its year unless that's the current one, by the clock and the zone of the reader's device. An open screen follows that.
 - A post's page shows its latest 20 briefings and 20 log entries, and a task's shows its history 50 entries at a time. The log keeps names and titles as they were at the time.

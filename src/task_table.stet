@@ -12,6 +12,7 @@ import ./task_lists
 
 pub data OpenRow {
   number: Int,
+  written_number: Text,  // As in "#12", for the table's search.
   title: Text,
   priority: Priority,
   post: Text,
@@ -27,6 +28,7 @@ pub OpenRow is fields.Fields
 export query open(user: User, db: State) -> List<OpenRow> {
   task_lists.open_at(db, user.id, db.posts.all().keys()).map(it => OpenRow {
     number: it.version.number,
+    written_number: "#{it.version.number}",
     title: it.title,
     priority: it.priority,
     post: it.post.title,

@@ -44,7 +44,7 @@ view OpenTable() {
   live priorities =
     Priority.all.map(it => FilterOption { value: it.name, label: priority_label(it) })
   live columns = [
-    data_table.column("title", "Task", cell_class: "wrap", also_shows: ["number"]),
+    data_table.column("title", "Task", cell_class: "wrap", also_shows: ["written_number"]),
     data_table.column("priority", "Priority", options: @priorities),
     data_table.column("post", "Post", filter: true),
     data_table.column("answerer", "Who answers", filter: true),
