@@ -57,6 +57,7 @@ export mutation accept(user: User, edit db: State, edit tx: Tx, seen: Seen<Terms
     offers.are_current(old db, seen.value.post_id, seen.value.tasks)
   }
 
+  claim if seen.value.are_unread { fails }
   claim if succeeds { db.posts.row(seen.value.post_id)?.holder?.user_id == user.id }
   claim if succeeds { raising.only_adds_tasks(old db, db, seen.value.post_id) }
 

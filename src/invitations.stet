@@ -62,6 +62,7 @@ pub fn accept(edit db: State, invitee_id: Str) {
 // Removes someone who hasn't accepted, which ends their link and frees their address and name.
 pub fn withdraw(edit db: State, edit tx: Tx, invitee_id: Str, permission: members.Permission) {
   members.withdraw_invitation(edit tx, invitee_id, permission, database)
+  if invitee_id == tx.user_id { panic("an invitee can't make a change") }
   db.names.remove(invitee_id)
   db.invitations.remove(invitee_id)
 }

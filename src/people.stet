@@ -206,6 +206,9 @@ export mutation disable(staff: Staff, edit db: State, edit tx: Tx, id: Text, acc
     }
   }
 
+  // It writes none of their invitations, so it's no larger however many there are.
+  claim identical(db.invitations, old db.invitations) and identical(db.names, old db.names)
+
   tx.allow_when_full()  // Notes have no quota, so a thief may have filled the server.
   members.disable(edit tx, id, members.as_staff(staff), database)
   invitations.follow_sender(edit db, tx, id)
