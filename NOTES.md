@@ -1,7 +1,7 @@
 # Notes
 
 ## Open questions
-- **What should Go off duty do for whoever holds the top post?** The ticket has it empty all of anyone's posts, and rule 2 says that the top one is never empty. Emptying just their others wouldn't be whole. So here they have the button, but it tells them to hand the top post to a relief first, and changes nothing. They can still step down from their other posts one at a time.
+None.
 
 ## Rules that must always hold
 1. Every open task has exactly one person who answers for it: the holder of its post, or else the holder of the nearest filled post above.
@@ -74,6 +74,7 @@
 
 ### Going off duty
 - Anyone who holds a post has Go off duty on My duties, and it asks first. The question lists their posts in the chart's order. Each has its open tasks, including those of the empty posts that it covers, who will cover it once they've left them all, and any offer of it that will end.
+- Whoever holds the top post can't go off duty until a relief has accepted it. Their button says so, and changes nothing. They can still step down from their other posts one at a time.
 - Confirming steps them down from all of those at once. Each post gets the briefing, if they wrote one, and its own log entry as a step-down, in the chart's order. Offers made to them stay open, and they stay signed in.
 - If their posts aren't those that they were asked about, nothing changes, and they're asked to look again. That includes a post that they've lost and come to hold again. A change to tasks, offers or the chart doesn't stop them.
 - The open question follows each change, and keeps what they've typed, even if they no longer hold any post.

@@ -1,4 +1,5 @@
 # Reviews
+The four bugs below have since been mended, and disabling someone now ends their invitations. The other findings stand.
 
 ## 2027-01-09, at def9793
 Three bugs, none of which loses data or leaves a task with the wrong person. None is in going off duty.
