@@ -2,14 +2,12 @@ import calls { Edit, Seen }
 import server/access_test { Customer }
 import server/scenarios { TestClient, anonymous }
 import server/two_worlds
-import ./account { joined, signed_in }
 import ./helpers {
-  add_headcount, add_post, add_task, offer_to, open_center, my_tenures, tenure, version,
-  waiting_terms,
+  add_headcount, add_post, add_task, id_of, joined, joined_with_id, my_tenures, offer_to,
+  open_center, signed_in, tenure, version, waiting_terms,
 }
 import ./main { play }
 import ./offers { Terms }
-import ./people { invited }
 import ./staffing
 import ./standard_chart
 import ./task { TaskDetails }
@@ -18,6 +16,7 @@ import ./work
 import ./chart
 import ./board
 import ./off_duty
+import ./people
 
 // This finds each export by itself, and fails if someone can use one that's above their role.
 // Everyone in a center works on the same chart, so the routes are shared.
@@ -31,7 +30,7 @@ test "each route refuses those whom it isn't for" with scenarios {
 test "only staff can tell what a member's email address is" with scenarios {
   set_time_limit(5m)
   two_worlds.run(play, worlds => {
-    (admin, (bo, _)) = (signed_in("admin"), invited("bo"))
+    (admin, bo) = (signed_in("admin"), joined("bo"))
     _ = worlds.secretly_either(
       owner: admin,
       outsiders: [bo, anonymous()],
@@ -52,8 +51,8 @@ test "only staff can tell what a member's email address is" with scenarios {
 test "a bystander can't tell what a briefing says" with scenarios {
   set_time_limit(5m)
   two_worlds.run(play, worlds => {
-    (center, (ann, _), (_, bo_id), (cy, _)) =
-      (open_center(), invited("ann"), invited("bo"), invited("cy"))
+    (center, ann, (_, bo_id), cy) =
+      (open_center(), joined("ann"), joined_with_id("bo"), joined("cy"))
     ann.send(Server.staffing.take_post(center.shelter))
     cy.send(Server.staffing.take_post(center.operations))
     _ = cy.send(Server.work.finish(version(add_task(cy, center.operations, "Cook"), 1)))
@@ -85,7 +84,7 @@ test "once an offer has ended, a former holder or relief can't tell what its bri
   set_time_limit(5m)
   ending = Ending.all[each(0..4)]
   two_worlds.run(play, worlds => {
-    (center, (ann, _), (bo, bo_id)) = (open_center(), invited("ann"), invited("bo"))
+    (center, ann, (bo, bo_id)) = (open_center(), joined("ann"), joined_with_id("bo"))
     admin = center.admin
     ann.send(Server.staffing.take_post(center.shelter))
 
@@ -159,8 +158,8 @@ fn play_open(scene: fn()) {
 fn set_up_users(name: Str) -> Customer {
   (user, signed_out, admin) = (joined(name), joined("old-{name}"), signed_in("admin"))
   expect signed_out.post("/_calls/sign_out", "").status() == 204
-  ((clerk, _), (leaver, leaver_id)) =
-    (invited("clerk-{name}", :coordinator), invited("left-{name}", :coordinator))
+  (clerk, (leaver, leaver_id)) =
+    (joined("clerk-{name}", :coordinator), joined_with_id("left-{name}", :coordinator))
   admin.send(Server.people.disable(leaver_id, false))
   work_a_shift(admin, user, name)
   Customer {
@@ -181,8 +180,8 @@ fn work_a_shift(admin: TestClient, user: TestClient, name: Str) {
   _ = add_task(user, unit, "{name} work")
   _ = add_headcount(admin, unit)
   admin.send(Server.staffing.take_post(section))
-  offer_to(admin, section, people.id_of(admin, name))
+  offer_to(admin, section, id_of(admin, name))
   user.send(Server.handovers.accept(waiting_terms(user)))
   _ = user.send(Server.work.finish(version(add_task(user, unit, "{name} chore"), 1)))
-  offer_to(user, section, people.id_of(admin, "clerk-{name}"))
+  offer_to(user, section, id_of(admin, "clerk-{name}"))
 }

@@ -1,9 +1,7 @@
 import test_tabs { BrowserTab, TabStorageArea, css }
 import server/scenarios { TestClient }
-import ./account { joined }
-import ./helpers { last_logged, offer_to, open_center }
+import ./helpers { joined, joined_with_id, last_logged, offer_to, open_center }
 import ./main { play }
-import ./people { invited }
 import ./staffing
 
 // The forms that take a briefing, with the button that opens each and its field's label.
@@ -134,7 +132,7 @@ test "pressing Escape again and again asks and declines by turns" with scenarios
 test "a briefing that's filled in from an earlier offer is only asked about once it's edited"
     with scenarios, test_tabs {
   play(() => {
-    (center, (bo, bo_id)) = (open_center(), invited("Bo"))
+    (center, (bo, bo_id)) = (open_center(), joined_with_id("Bo"))
     offer_to(center.admin, "top", bo_id, "All quiet.")
     bo.open_tab("/").click("Decline Duty Officer")
     tab = center.admin.open_tab("/")

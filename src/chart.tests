@@ -1,7 +1,6 @@
 import test_tabs { css }
 import server/scenarios { TestClient, becomes_true }
-import ./account { joined, signed_in }
-import ./helpers { add_post, last_logged }
+import ./helpers { add_post, add_task, joined, last_logged, open_center, signed_in }
 import ./main { play }
 
 // The chart, with a dash for each level that a post is below the top.
@@ -29,7 +28,7 @@ test "only a coordinator opens the center, and only once" with scenarios {
 
 test "a post moves with all that's under it, to the place that was asked for" with scenarios {
   play(() => {
-    center = helpers.open_center()
+    center = open_center()
     admin = center.admin
     _ = add_post(admin, center.logistics, "Fuel")
     admin.send(Server.chart.move(center.shelter, center.logistics, none))
@@ -42,7 +41,7 @@ test "a post moves with all that's under it, to the place that was asked for" wi
 
 test "no move makes a loop, or puts a post above the top one" with scenarios {
   play(() => {
-    center = helpers.open_center()
+    center = open_center()
     for parent_id in [center.operations, center.kitchen] {
       expect center.admin.send(Server.chart.move(center.operations, parent_id, none)) fails e
         and e.message == "Operations can't report to itself, or to a post that's under it."
@@ -55,7 +54,7 @@ test "no move makes a loop, or puts a post above the top one" with scenarios {
 
 test "removing a post leaves those under it on the chart" with scenarios {
   play(() => {
-    center = helpers.open_center()
+    center = open_center()
     admin = center.admin
     admin.send(Server.chart.remove(Seen.of(PostName {
       id: center.operations,
@@ -74,7 +73,7 @@ test "removing a post leaves those under it on the chart" with scenarios {
 
 test "no two posts have the same title" with scenarios {
   play(() => {
-    center = helpers.open_center()
+    center = open_center()
     refusal = "Another post already has that title."
     expect add_post(center.admin, top_id, "shelter lead ") fails e and e.message == refusal
     renaming = Edit.of(PostDetails { title: "Kitchen" }, PostDetails { title: "Logistics" })
@@ -85,7 +84,7 @@ test "no two posts have the same title" with scenarios {
 
 test "a space or an unseen character doesn't make a new title" with scenarios {
   play(() => {
-    admin = helpers.open_center().admin
+    admin = open_center().admin
     for title in ["Shelter  Lead", "Shelter\u{a0}Lead", "Shelter Lead\u{200b}"] {
       expect add_post(admin, top_id, title) fails e
         and e.message == "Another post already has that title."
@@ -104,7 +103,7 @@ fn tree_row(title: Str) -> Text { css("[role=treeitem]", text: title) }
 
 test "a coordinator adds a post, renames it, moves it and removes it" with scenarios, test_tabs {
   play(() => {
-    admin = helpers.open_center().admin
+    admin = open_center().admin
     tab = admin.open_tab("/chart/edit")
     tab.click(tree_row("Logistics"))
     tab.type("New post under Logistics", "Feul")
@@ -131,7 +130,7 @@ test "a coordinator adds a post, renames it, moves it and removes it" with scena
 
 test "a responder can't open the editor" with scenarios, test_tabs {
   play(() => {
-    _ = helpers.open_center()
+    _ = open_center()
     tab = joined("Ann").open_tab("/chart/edit")
     expect tab.count(css("[role=tree]")) == 0 and tab.is_visible("Go to my duties")
   })
@@ -146,7 +145,7 @@ test "every screen that shows posts opens on the deepest chart, the widest and o
     (fan_out, count) = (each(1, 3, 200), 200)
     var ids: List<Text> = [top_id]
     for i in 0..count { ids.push(add_post(admin, ids[i / fan_out], "Post {i}")) }
-    _ = helpers.add_task(admin, ids[count], "Cook")
+    _ = add_task(admin, ids[count], "Cook")
 
     tab = admin.open_tab("/")
     expect tab.texts(css(".task-title")) == ["Cook"]

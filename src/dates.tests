@@ -1,16 +1,14 @@
 // How the page writes a date from another year.
 import test_tabs { css, open_blank_tab }
-import time
 import server/scenarios { wait }
-import ./account { joined, sign_in_by_form, signed_in }
-import ./helpers { add_task, offer_to, open_center, tenure, version }
+import ./helpers {
+  add_task, joined, joined_with_id, offer_to, open_center, sign_in_by_form, signed_in, tenure, utc,
+  version, wait_until,
+}
 import ./main { play }
-import ./people { invited }
 import ./staffing
 import ./task { TaskDetails }
 import ./work
-
-fn wait_until(moment: Str) { wait((time.parse(moment) else never) - Clock.now()) }
 
 test "last year's briefing, entries and closed task have their year" with scenarios, test_tabs {
   play(() => {
@@ -19,14 +17,14 @@ test "last year's briefing, entries and closed task have their year" with scenar
     _ = ann.send(Server.work.finish(version(add_task(ann, center.shelter, "Check the gas"), 1)))
     ann.send(Server.staffing.vacate(tenure(ann, center.shelter), "The gas is off."))
 
-    wait_until("2027-12-31T23:58:00Z")
+    wait_until(utc("2027-12-31T23:58:00Z"))
     office = signed_in("admin").open_tab("/posts/{center.shelter}")
     expect office.texts(css("figcaption")) == ["Ann, Mar 1, 9:00 AM"]
     wait(3m)
     expect office.texts(css("figcaption")) == ["Ann, Mar 1, 2027, 9:00 AM"]
     office.close()
 
-    wait_until("2028-03-01T10:01:00Z")
+    wait_until(utc("2028-03-01T10:01:00Z"))
     (bo, last_year, times) = (signed_in("Bo"), "Mar 1, 2027, 9:00 AM", css(".timeline small"))
     bo.send(Server.staffing.take_post(center.shelter))
     tab = bo.open_tab("/")
@@ -56,8 +54,9 @@ test "each time on each screen has its year just if the reader's device is in an
     with scenarios, test_tabs {
   set_time_limit(2m)
   play(() => {
-    wait_until("2027-12-31T20:00:00Z")
-    (center, (ann, ann_id), (_, bo_id)) = (open_center(), invited("Ann"), invited("Bo"))
+    wait_until(utc("2027-12-31T20:00:00Z"))
+    (center, (ann, ann_id), (_, bo_id)) =
+      (open_center(), joined_with_id("Ann"), joined_with_id("Bo"))
     (admin, due) = (copy center.admin, Clock.now() + 20s)
     _ = admin.send(Server.work.add(TaskDetails { title: "Cook", post_id: center.kitchen, due }))
     admin.send(Server.work.cancel(version(add_task(admin, center.kitchen, "Sweep"), 1)))
@@ -72,7 +71,7 @@ test "each time on each screen has its year just if the reader's device is in an
       ("2028-06-01T12:00:00Z", 2028),
       ("2029-01-01T02:00:00Z", 2029),
     )
-    wait_until(now)
+    wait_until(utc(now))
     year = if zone is :los_angeles and now.contains("-01-01") { utc_year - 1 } else { utc_year }
     tab = open_blank_tab()
     tab.set_time_zone(zone.zone_name)

@@ -1,23 +1,22 @@
 import calls { Edit }
 import tasks
 import server/scenarios { TestClient, kill, start }
-import ./account { joined }
 import ./board { PostName }
 import ./chart
 import ./helpers {
-  Center, add_post, add_task, answerers, last_logged, my_tasks, offer_to, open_center, tenure,
-  version, waiting_terms,
+  Center, add_post, add_task, answerers, id_of, joined, joined_with_id, last_logged, my_tasks,
+  offer_to, open_center, tenure, version, waiting_terms,
 }
 import ./main { play }
-import ./people { invited }
 import ./post { PostDetails, top_id }
 import ./staffing
 import ./task { TaskDetails }
 import ./work
+import ./people
 
 // Ann holds Shelter Lead, covers the kitchen's one task, and has offered the post to Bo.
 fn shift_change() -> (Center, TestClient, TestClient) {
-  (center, ann, (bo, bo_id)) = (open_center(), joined("Ann"), invited("Bo"))
+  (center, ann, (bo, bo_id)) = (open_center(), joined("Ann"), joined_with_id("Bo"))
   ann.send(Server.staffing.take_post(center.shelter))
   _ = add_task(ann, center.kitchen, "Cook")
   offer_to(ann, center.shelter, bo_id)
@@ -57,7 +56,7 @@ test "a holder and their offer last while the chart is redrawn around them" with
 
 test "nobody else can answer an offer, make one or withdraw it" with scenarios {
   play(() => {
-    ((center, ann, bo), (cy, cy_id)) = (shift_change(), invited("Cy"))
+    ((center, ann, bo), (cy, cy_id)) = (shift_change(), joined_with_id("Cy"))
     seen = waiting_terms(bo)
     for other in [ann, copy cy, copy center.admin] {
       expect other.send(Server.handovers.accept(seen)) fails e
@@ -99,7 +98,7 @@ test "a relief can't accept a task or a briefing that they haven't been shown" w
 
     first_offer = waiting_terms(bo)
     ann.send(Server.handovers.withdraw(center.shelter, first_offer.value.offer_id))
-    offer_to(ann, center.shelter, people.id_of(center.admin, "Bo"))
+    offer_to(ann, center.shelter, id_of(center.admin, "Bo"))
     expect bo.send(Server.handovers.accept(first_offer)) fails e and e.kind is :forbidden
   })
 }
@@ -179,7 +178,7 @@ test "a handover happens once, even if the server crashes or its disk fails" wit
 
 test "a coordinator can offer the top post for a holder who can't be reached" with scenarios {
   play(() => {
-    (_, (cora, _), (bo, bo_id)) = (open_center(), invited("Cora", :coordinator), invited("Bo"))
+    (_, cora, (bo, bo_id)) = (open_center(), joined("Cora", :coordinator), joined_with_id("Bo"))
     offer_to(cora, top_id, bo_id)
     expect last_logged(bo) == "Cora offered Duty Officer to Bo on behalf of Admin"
       and answerers(bo)[0] == "Admin"
@@ -192,12 +191,12 @@ test "a post is only offered to someone else who can sign in" with scenarios {
   play(() => {
     admin = open_center().admin
     admin.send(Server.people.invite("Di", "di@example.com", :responder))
-    for id in ["nobody", people.id_of(admin, "Di")] {
+    for id in ["nobody", id_of(admin, "Di")] {
       expect offer_to(admin, top_id, id) fails e
         and e.message.starts_with("That person can't sign in")
     }
 
-    expect offer_to(admin, top_id, people.id_of(admin, "admin")) fails e
+    expect offer_to(admin, top_id, id_of(admin, "admin")) fails e
       and e.message == "Admin already holds Duty Officer."
   })
 }

@@ -4,19 +4,13 @@ import test_tabs { BrowserTab, css }
 import server/password_reset
 import server/saved_state
 import server/scenarios { TestClient, anonymous, checkpoint, kill, move_clock, start, wait }
-import ./account { mailed_code, signed_in }
-import ./helpers { open_center }
+import ./helpers {
+  everyone, id_of, joined, joined_with_id, mailed_code, open_center, send_invitation, signed_in,
+}
 import ./main { play, play_program }
-import ./people { everyone, id_of, invited }
 import ./reset
 import ./roles { Role }
-
-// Returns the code in the link that they're mailed.
-fn send_invitation(sender: TestClient, name: Str, role: Role = :responder) -> Text {
-  since = checkpoint()
-  sender.send(Server.people.invite(name, "{name.lower_ascii()}@example.com", role))
-  mailed_code(name, since)
-}
+import ./people
 
 fn joins_by(code: Str) -> Bool {
   anonymous().send(Server.reset.set_password(code, "a-password")) catch e {
@@ -29,7 +23,7 @@ fn joins_by(code: Str) -> Bool {
 
 test "a thief can't come back by an invitation that they sent" with scenarios {
   play(() => {
-    (admin, (mal, mal_id)) = (signed_in("admin"), invited("Mal", :admin))
+    (admin, (mal, mal_id)) = (signed_in("admin"), joined_with_id("Mal", :admin))
     code = send_invitation(mal, "Night", :admin)
     if each(false, true) {
       admin.send(Server.people.disable(mal_id, false))
@@ -48,8 +42,8 @@ fn still_invited(staff: TestClient) -> List<Text> {
 test "invitations end with the disabling, and don't wait for the job that clears them away"
     with scenarios {
   play(() => {
-    (admin, (mal, mal_id), (cy, _)) =
-      (signed_in("admin"), invited("Mal", :admin), invited("Cy", :coordinator))
+    (admin, (mal, mal_id), cy) =
+      (signed_in("admin"), joined_with_id("Mal", :admin), joined("Cy", :coordinator))
     for count in 0..250 {
       mal.send(Server.people.invite("{count}", "{count}@example.com", :admin))
     }
@@ -74,7 +68,8 @@ test "invitations end with the disabling, and don't wait for the job that clears
 test "nobody is left waiting on an invitation that's sent or used as its sender is disabled"
     with scenarios {
   play(() => {
-    (admin, (mal, mal_id), lead) = (signed_in("admin"), invited("Mal", :admin), each(0, 1, 2))
+    (admin, (mal, mal_id), lead) =
+      (signed_in("admin"), joined_with_id("Mal", :admin), each(0, 1, 2))
     code = send_invitation(mal, "Night", :admin)
     replies = tasks.map_index(3, i => match (i + lead) % 3 {
       0 => admin.post_call(Server.people.disable(mal_id, false))
@@ -93,7 +88,7 @@ test "invitations end just if the disabling is saved, even if the server crashes
     with scenarios {
   set_time_limit(2m)
   play(() => {
-    (admin, (mal, mal_id)) = (signed_in("admin"), invited("Mal", :admin))
+    (admin, (mal, mal_id)) = (signed_in("admin"), joined_with_id("Mal", :admin))
     code = send_invitation(mal, "Night", :admin)
     _ = simulate(() => admin.post_call(Server.people.disable(mal_id, false)))
     is_disabled = everyone(admin).any(person => person.is_disabled)
@@ -128,7 +123,7 @@ fn save_old_invitation() {
 test "an invitation that an earlier release saved has no sender, and keeps working" with scenarios {
   play_program(main_after_upgrade, () => {
     code = mailed_code("Gus", scenarios.Checkpoint {})
-    (mal, _) = invited("Mal", :admin)
+    mal = joined("Mal", :admin)
     mal.send(Server.people.disable(id_of(mal, "admin"), false))
     expect still_invited(mal) == ["Gus"] and joins_by(code)
     expect everyone(mal).map(person => person.invited_by) == [none, none, "Admin"]
@@ -157,7 +152,8 @@ fn question_for(tab: BrowserTab, email: Str) -> Text {
 test "disabling a thief ends their invitations, and People says whom they let in"
     with scenarios, test_tabs {
   play(() => {
-    (admin, (mal, mal_id), since) = (open_center().admin, invited("Mal", :admin), checkpoint())
+    (admin, (mal, mal_id), since) =
+      (open_center().admin, joined_with_id("Mal", :admin), checkpoint())
     mal.send(Server.people.invite("Night Desk", "night@example.com", :admin))
     ended = [mailed_code("night", since), send_invitation(mal, "Gus")]
     expect joins_by(send_invitation(mal, "Dee"))
@@ -204,7 +200,7 @@ test "disabling a thief ends their invitations, and People says whom they let in
 test "a demotion ends the invitations that someone last sent, and a promotion ends none"
     with scenarios, test_tabs {
   play(() => {
-    (admin, (cy, cy_id)) = (open_center().admin, invited("Cy", :coordinator))
+    (admin, (cy, cy_id)) = (open_center().admin, joined_with_id("Cy", :coordinator))
     (gus, _) = (send_invitation(cy, "Gus"), send_invitation(cy, "Hal"))
     hal = send_invitation(admin, "Hal")
     for role in [Role.responder, :coordinator] {
@@ -251,7 +247,7 @@ type Model { admin: TestClient, senders: List<Sender>, guests: List<Guest> }
 fn Model.new() -> Model {
   senders = sender_names.map(name => {
     role: Role = if name == "Mal" { :admin } else { :coordinator }
-    (client, id) = invited(name, role)
+    (client, id) = joined_with_id(name, role)
     Sender { client, id, role }
   })
 

@@ -1,12 +1,14 @@
 import calls { Edit }
 import server/scenarios { TestClient }
-import ./account { joined }
-import ./helpers { add_post, last_logged, open_center }
+import ./helpers {
+  add_post, everyone, id_of, joined, last_logged, offer_to, open_center, signed_in,
+}
 import ./main { play }
-import ./people { everyone }
 import ./post { PostDetails, top_id }
 import ./chart
 import ./offers
+import ./account
+import ./people
 
 // A browser draws each of these as a gap, or as nothing.
 const unseen: List<Text> = [
@@ -124,7 +126,7 @@ test "no name or title hides behind U+FFFC, or has a line break" with scenarios 
       _ = add_post(admin, top_id, name)
     }
 
-    helpers.offer_to(admin, top_id, people.id_of(admin, "Bo"), "Gas:\toff\nWater:\ton")
+    offer_to(admin, top_id, id_of(admin, "Bo"), "Gas:\toff\nWater:\ton")
     expect bo.send(Server.offers.mine())[0].briefing.note == "Gas:\toff\nWater:\ton"
   })
 }
@@ -133,7 +135,7 @@ test "no name or title hides behind U+FFFC, or has a line break" with scenarios 
 test "a new name or title may have any space, and no other white space, wherever that is"
     with scenarios {
   play(() => {
-    admin = account.signed_in("admin")
+    admin = signed_in("admin")
     (bo, (before, after)) = (joined("Bo"), each(("", "Al"), ("A", "l"), ("Al", "")))
     (spaces, others) = (characters_with("Zs"), characters_with("White_Space"))
     breaks = others.filter(c => not spaces.has(c))

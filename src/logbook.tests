@@ -4,10 +4,9 @@ import test_tabs { BrowserTab, css }
 import server/backend
 import server/saved_state
 import server/scenarios { TestClient }
-import ./account { joined, signed_in }
+import ./helpers { add_task, joined, open_center, signed_in, tenure, whole_log }
 import ./main { play }
 import ./chart
-import ./helpers
 import ./post { Holder, Post, PostDetails, top_id }
 import ./staffing
 import ./task { TaskDetails }
@@ -33,8 +32,8 @@ test "everyone can read who opened the center, and when" with scenarios, test_ta
 test "the log's second page starts where the first ends, on the same topic"
     with scenarios, test_tabs {
   play(() => {
-    admin = helpers.open_center().admin
-    for number in 1..=52 { _ = helpers.add_task(admin, "top", "Job {number}") }
+    admin = open_center().admin
+    for number in 1..=52 { _ = add_task(admin, "top", "Job {number}") }
     tab = admin.open_tab("/log?topic=task")
     expect tab.count(css(".deed")) == 50
     tab.click("Older entries")
@@ -42,6 +41,9 @@ test "the log's second page starts where the first ends, on the same topic"
       == ["Admin added #2 “Job 2” for Duty Officer", "Admin added #1 “Job 1” for Duty Officer"]
     tab.click("Newest entries")
     expect tab.texts(css(".deed"))[0] == "Admin added #52 “Job 52” for Duty Officer"
+
+    log = whole_log(admin)
+    expect log.size == 57 and log[0] == "Admin opened the center as Duty Officer"
   })
 }
 
@@ -69,10 +71,10 @@ fn rename(client: TestClient, name: Str) {
 
 test "the log says who acted under a borrowed name" with scenarios, test_tabs {
   play(() => {
-    (center, mal) = (helpers.open_center(), joined("Mal"))
+    (center, mal) = (open_center(), joined("Mal"))
     mal.send(Server.staffing.take_post(center.kitchen))
     rename(mal, "Fire Chief")
-    _ = helpers.add_task(mal, top_id, "Evacuate the school")
+    _ = add_task(mal, top_id, "Evacuate the school")
     rename(mal, "Mal")
     rename(mal, "Mal")
 
@@ -120,8 +122,8 @@ test "however people change names, every screen says who made each entry" (acts:
     with scenarios, test_tabs {
   set_time_limit(2m)
   play(() => {
-    (center, crew) = (helpers.open_center(), [joined("Ann"), joined("Mal")])
-    number = helpers.add_task(center.admin, center.kitchen, "Cook")
+    (center, crew) = (open_center(), [joined("Ann"), joined("Mal")])
+    number = add_task(center.admin, center.kitchen, "Cook")
     var names: List<Text> = ["Ann", "Mal"], deeds = List<Deed>()
     for act in acts {
       (who, topic, done): (Who, Topic, List<Text>) = match act {
@@ -141,7 +143,7 @@ test "however people change names, every screen says who made each entry" (acts:
         }
         :visit_kitchen(who) => {
           crew[who].send(Server.staffing.take_post(center.kitchen))
-          crew[who].send(Server.staffing.vacate(helpers.tenure(crew[who], center.kitchen), none))
+          crew[who].send(Server.staffing.vacate(tenure(crew[who], center.kitchen), none))
           (who, :staffing, ["took Kitchen", "stepped down from Kitchen, which Admin now covers"])
         }
       }

@@ -2,18 +2,15 @@ import calls { Edit }
 import tasks
 import test_tabs { BrowserTab, css }
 import server/scenarios { TestClient, becomes_true, wait }
-import ./account { joined }
 import ./chart
 import ./handovers
 import ./helpers {
-  Center, add_arrival_duty, add_headcount, add_task, answerers, last_logged, my_tasks, offer_to,
-  open_center, my_tenures, tenure, wait_until, waiting_terms,
+  Center, add_arrival_duty, add_headcount, add_post, add_task, answerers, at, briefings_of, id_of,
+  joined, joined_with_id, last_logged, my_tasks, my_tenures, offer_to, open_center, tenure,
+  wait_until, waiting_terms, whole_log,
 }
-import ./logbook
 import ./main { play }
-import ./people { invited }
 import ./post { PostDetails }
-import ./post_page
 import ./task_lists
 import ./task_page
 import ./workload
@@ -26,22 +23,10 @@ fn take_posts(client: TestClient, post_ids: [Text]) {
 
 // Ann holds Shelter Lead and Logistics, and has offered Shelter Lead to Bo.
 fn end_of_shift() -> (Center, TestClient, TestClient) {
-  (center, ann, (bo, bo_id)) = (open_center(), joined("Ann"), invited("Bo"))
+  (center, ann, (bo, bo_id)) = (open_center(), joined("Ann"), joined_with_id("Bo"))
   take_posts(ann, [center.shelter, center.logistics])
   offer_to(ann, center.shelter, bo_id)
   (center, ann, bo)
-}
-
-// The whole log, oldest first.
-fn logged(client: TestClient) -> List<Text> {
-  lines = client.send(Server.logbook.page(none, none)).lines
-  lines.reversed().map(line => "{line.name} {line.deed}{line.remark}")
-}
-
-// A post's briefings, newest first, or none if this client may not read them.
-fn notes(client: TestClient, post_id: Str) -> List<Text>? {
-  shown = try client.send(Server.post_page.get(post_id)).briefings
-  shown.map(briefing => "{briefing.author}: {briefing.note}")
 }
 
 test "each post is briefed and logged in the chart's order, even if that changes meanwhile"
@@ -52,15 +37,15 @@ test "each post is briefed and logged in the chart's order, even if that changes
     admin.send(Server.chart.move(center.logistics, top_id, center.operations))
     renaming = Edit.of(PostDetails { title: "Logistics" }, PostDetails { title: "Supply" })
     _ = admin.send(Server.chart.update(center.logistics, renaming))
-    earlier = logged(ann)
+    earlier = whole_log(ann)
     ann.send(Server.off_duty.go(seen, "Good night."))
-    expect logged(ann)
+    expect whole_log(ann)
       == earlier + [
         "Ann stepped down from Supply, which Admin now covers",
         "Ann stepped down from Shelter Lead, which Admin now covers",
       ]
-    expect notes(admin, center.logistics) is some(["Ann: Good night."])
-    expect notes(admin, center.shelter) is some(["Ann: Good night.", "Ann: All quiet."])
+    expect briefings_of(admin, center.logistics) is some(["Ann: Good night."])
+    expect briefings_of(admin, center.shelter) is some(["Ann: Good night.", "Ann: All quiet."])
   })
 }
 
@@ -78,16 +63,16 @@ test "nothing changes if a post was gained, lost, or lost and taken again" with 
       }
     }
 
-    earlier = (logged(ann), answerers(ann))
+    earlier = (whole_log(ann), answerers(ann))
     expect ann.send(Server.off_duty.go(seen, "Good night.")) fails e and e.message == look_again
-    expect (logged(ann), answerers(ann)) == earlier
-    expect notes(center.admin, center.logistics) is some([])
+    expect (whole_log(ann), answerers(ann)) == earlier
+    expect briefings_of(center.admin, center.logistics) is some([])
   })
 }
 
 test "a change to tasks or offers doesn't stop someone from going off duty" with scenarios {
   play(() => {
-    ((center, ann, bo), (_, cy_id)) = (end_of_shift(), invited("Cy"))
+    ((center, ann, bo), (_, cy_id)) = (end_of_shift(), joined_with_id("Cy"))
     seen = my_tenures(ann)
     _ = add_task(bo, center.kitchen, "Cook")
     bo.send(Server.handovers.decline(center.shelter, waiting_terms(bo).value.offer_id))
@@ -99,7 +84,7 @@ test "a change to tasks or offers doesn't stop someone from going off duty" with
 
 test "nobody takes someone else off duty, not even a coordinator" with scenarios {
   play(() => {
-    ((center, ann, bo), (co, _)) = (end_of_shift(), invited("Co", :coordinator))
+    ((center, ann, bo), co) = (end_of_shift(), joined("Co", :coordinator))
     for other in [bo, co] {
       expect other.send(Server.off_duty.go(my_tenures(ann), none)) fails e
         and e.message == look_again
@@ -133,16 +118,16 @@ test "going off duty leaves raised tasks as they are, and the rounds go on" with
     _ = add_headcount(admin, center.shelter)
     take_posts(ann, [center.shelter])
     raised = admin.send(Server.task_page.get(1, none))
-    wait_until(9, 30)
+    wait_until(at(9, 30))
     ann.send(Server.off_duty.go(my_tenures(ann), none))
     passed_up = admin.send(Server.task_page.get(1, none))
     expect (passed_up.version, passed_up.details) == (raised.version, raised.details)
     expect my_tasks(admin) == ["Check the radio"]
 
     both: List<(Int, Text)> = [(1, "Check the radio"), (2, "Headcount")]
-    wait_until(10, 1)
+    wait_until(at(10, 1))
     expect numbered_tasks(admin) == both
-    wait_until(10, 10)
+    wait_until(at(10, 10))
     take_posts(bo, [center.shelter])
     expect numbered_tasks(bo) == both and my_tasks(admin).is_empty()
   })
@@ -171,14 +156,15 @@ test "going off duty happens whole and once, even if the server crashes or its d
     with scenarios {
   play(() => {
     (center, ann, _) = end_of_shift()
-    (going, earlier) = (Server.off_duty.go(my_tenures(ann), "Good night."), logged(ann))
+    (going, earlier) = (Server.off_duty.go(my_tenures(ann), "Good night."), whole_log(ann))
     same_call = ann.with_header("idempotency-key", "k1")
     _ = simulate(() => same_call.post_call(going))
     expect my_tenures(ann).value.size is 0 | 2
     same_call.send(going)
-    expect my_tenures(ann).value.is_empty() and logged(ann).size == earlier.size + 2
-    expect notes(center.admin, center.logistics) is some(["Ann: Good night."])
-    expect notes(center.admin, center.shelter) is some(["Ann: Good night.", "Ann: All quiet."])
+    expect my_tenures(ann).value.is_empty() and whole_log(ann).size == earlier.size + 2
+    expect briefings_of(center.admin, center.logistics) is some(["Ann: Good night."])
+    expect briefings_of(center.admin, center.shelter)
+      is some(["Ann: Good night.", "Ann: All quiet."])
   })
 }
 
@@ -207,13 +193,13 @@ test "someone with three posts is asked about each in the chart's order, and lea
       _ = add_task(ann, id, "Work")
     }
 
-    (earlier, tab) = (logged(ann), asked(ann))
+    (earlier, tab) = (whole_log(ann), asked(ann))
     expect listed(tab) == [
       "Operations: 1 open task. Admin will cover it.",
       "Shelter Lead: 2 open tasks. Admin will cover it.",
       "Logistics: 1 open task. Admin will cover it.",
     ]
-    expect logged(ann) == earlier
+    expect whole_log(ann) == earlier
 
     tab.click(confirm)
     expect tab.is_visible("You hold no post, so no task is yours.")
@@ -221,13 +207,15 @@ test "someone with three posts is asked about each in the chart's order, and lea
     loads = ann.send(Server.workload.loads())
     expect loads.map(load => "{load.person.name} {load.total}") == ["Admin 4"]
     expect my_tasks(center.admin).size == 4
-    expect logged(ann)
+    expect whole_log(ann)
       == earlier + [
         "Ann stepped down from Operations, which Admin now covers",
         "Ann stepped down from Shelter Lead, which Admin now covers",
         "Ann stepped down from Logistics, which Admin now covers",
       ]
-    for post in ann.send(Server.board.posts()) { expect notes(center.admin, post.id) is some([]) }
+    for post in ann.send(Server.board.posts()) {
+      expect briefings_of(center.admin, post.id) is some([])
+    }
   })
 }
 
@@ -247,11 +235,12 @@ test "each post gets the briefing, for whoever covers it" with scenarios, test_t
     tab.type(field, "The gas is off.")
     tab.click(confirm)
 
-    expect notes(center.admin, center.operations) is some(["Ann: The gas is off."])
-    expect notes(bo, center.kitchen) is some(["Ann: The gas is off."])
-    expect notes(bo, center.shelter) is some([]) and notes(bo, center.operations) is none
-    expect notes(cy, center.kitchen) is none and notes(cy, center.operations) is none
-    expect not logged(cy).any(line => line.contains("gas"))
+    expect briefings_of(center.admin, center.operations) is some(["Ann: The gas is off."])
+    expect briefings_of(bo, center.kitchen) is some(["Ann: The gas is off."])
+    expect briefings_of(bo, center.shelter) is some([])
+      and briefings_of(bo, center.operations) is none
+    expect briefings_of(cy, center.kitchen) is none and briefings_of(cy, center.operations) is none
+    expect not whole_log(cy).any(line => line.contains("gas"))
     expect tenure(bo, center.shelter).value == shift
   })
 }
@@ -260,7 +249,7 @@ test "offers of their posts end, and those made to them stay open" with scenario
   play(() => {
     ((center, ann, bo), cy) = (end_of_shift(), joined("Cy"))
     take_posts(cy, [center.operations])
-    offer_to(cy, center.operations, people.id_of(center.admin, "Ann"))
+    offer_to(cy, center.operations, id_of(center.admin, "Ann"))
     (terms, tab) = (waiting_terms(bo), asked(ann))
     expect listed(tab) == [
       "Shelter Lead: 0 open tasks. Cy will cover it. The offer to Bo will end.",
@@ -269,7 +258,7 @@ test "offers of their posts end, and those made to them stay open" with scenario
 
     tab.click(confirm)
     expect answerers(ann) == ["Admin", "Cy", "Cy", "Cy", "Admin"]
-    expect notes(cy, center.shelter) is some(["Ann: All quiet."])
+    expect briefings_of(cy, center.shelter) is some(["Ann: All quiet."])
     expect bo.send(Server.handovers.accept(terms)) fails e
       and e.message == "Shelter Lead isn't on offer to you now."
     tab.click("Accept Operations")
@@ -307,8 +296,8 @@ test "someone who has lost a post is asked to look again, and keeps their words"
     expect becomes_true(5s, () => listed(tab) == ["Logistics: 1 open task. Admin will cover it."])
     tab.click(confirm)
     expect answerers(ann) == ["Admin", "Admin", "Bo", "Bo", "Admin"]
-    expect notes(center.admin, center.logistics) is some(["Ann: Cots come at noon."])
-    expect notes(center.admin, center.shelter) is some(["Ann: All quiet."])
+    expect briefings_of(center.admin, center.logistics) is some(["Ann: Cots come at noon."])
+    expect briefings_of(center.admin, center.shelter) is some(["Ann: All quiet."])
   })
 }
 
@@ -321,7 +310,7 @@ test "someone who has gained a post is asked to look again, and a lost reply doe
     confirm_after(tab, each(false, true), () => take_posts(ann, [center.kitchen]))
     expect tab.is_visible(look_again) and answerers(ann)[3..] == ["Ann", "Ann"]
 
-    earlier = logged(ann)
+    earlier = whole_log(ann)
     tab.type(field, "The gas is off.")
     tab.press("escape")
     expect tab.is_visible("Discard this briefing?")
@@ -332,13 +321,13 @@ test "someone who has gained a post is asked to look again, and a lost reply doe
     wait(each(1s, 2m))
     tab.set_network(:ok)
     expect becomes_true(1m, () => not tab.screen().lower_ascii().contains("go off duty"))
-    expect logged(ann)
+    expect whole_log(ann)
       == earlier + [
         "Ann stepped down from Kitchen, which Admin now covers",
         "Ann stepped down from Logistics, which Admin now covers",
       ]
     for id in [center.kitchen, center.logistics] {
-      expect notes(center.admin, id) is some(["Ann: The gas is off."])
+      expect briefings_of(center.admin, id) is some(["Ann: The gas is off."])
     }
   })
 }
@@ -359,7 +348,7 @@ test "a change from before the question was asked doesn't stop it" with scenario
 test "their words stay if they lose their last post, or gain the top one"
     with scenarios, test_tabs {
   play(() => {
-    (center, (ann, ann_id)) = (open_center(), invited("Ann"))
+    (center, (ann, ann_id)) = (open_center(), joined_with_id("Ann"))
     take_posts(ann, [center.kitchen])
     (tab, gains_top) = (asked(ann), each(false, true))
     tab.type(field, "The gas is off.")
@@ -379,7 +368,7 @@ test "their words stay if they lose their last post, or gain the top one"
 test "the top post's holder is told to hand it over first, and can then go"
     with scenarios, test_tabs {
   play(() => {
-    (center, (bo, bo_id)) = (open_center(), invited("Bo"))
+    (center, (bo, bo_id)) = (open_center(), joined_with_id("Bo"))
     take_posts(center.admin, [center.kitchen])
     offer_to(center.admin, top_id, bo_id)
     tab = asked(center.admin)
@@ -403,7 +392,7 @@ test "whoever holds which posts, the question names those who then cover them" (
   set_time_limit(2m)
   play(() => {
     (center, ann, bo) = (open_center(), joined("Ann"), joined("Bo"))
-    stores = helpers.add_post(center.admin, center.kitchen, "Stores")
+    stores = add_post(center.admin, center.kitchen, "Stores")
     var cover = "Admin", expected = List<(Text, Text)>()
     for (id, title, holder) in [
       (center.operations, "Operations", holders.0),
@@ -424,11 +413,11 @@ test "whoever holds which posts, the question names those who then cover them" (
       }
     }
 
-    (earlier, tab) = (logged(ann), asked(ann))
+    (earlier, tab) = (whole_log(ann), asked(ann))
     expect listed(tab)
       == expected.map(((title, name)) => "{title}: 0 open tasks. {name} will cover it.")
     tab.click(confirm)
-    expect logged(ann)[earlier.size..]
+    expect whole_log(ann)[earlier.size..]
       == expected.map(((title, name)) => "Ann stepped down from {title}, which {name} now covers")
   })
 }

@@ -2,11 +2,12 @@ import calls { Edit, Seen }
 import test_server { NetworkMode }
 import test_tabs { BrowserTab, css }
 import server/scenarios { becomes_true }
-import ./account { joined }
 import ./handovers
-import ./helpers { Center, add_task, answerers, last_logged, offer_to, open_center, waiting_terms }
+import ./helpers {
+  Center, add_task, answerers, joined, joined_with_id, last_logged, offer_to, open_center, tenure,
+  waiting_terms,
+}
 import ./main { play }
-import ./people { invited }
 import ./staffing
 import ./task { TaskDetails }
 import ./work
@@ -56,7 +57,7 @@ test "a shift change, as both people see it" with scenarios, test_tabs {
 test "a holder learns that their offer was declined, and keeps the briefing for the next"
     with scenarios, test_tabs {
   play(() => {
-    (center, (bo, bo_id), cy) = (open_center(), invited("Bo"), joined("Cy"))
+    (center, (bo, bo_id), cy) = (open_center(), joined_with_id("Bo"), joined("Cy"))
     offer_to(center.admin, "top", bo_id, "The river is rising.")
     bo.open_tab("/").click("Decline Duty Officer")
 
@@ -74,7 +75,7 @@ test "a holder learns that their offer was declined, and keeps the briefing for 
 
 test "a relief whose Accept is overtaken by a withdrawal is told so" with scenarios, test_tabs {
   play(() => {
-    (center, (bo, bo_id)) = (open_center(), invited("Bo"))
+    (center, (bo, bo_id)) = (open_center(), joined_with_id("Bo"))
     offer_to(center.admin, "top", bo_id)
     (tab, offer_id) = (bo.open_tab("/"), waiting_terms(bo).value.offer_id)
     tab.set_network(:late_request(2s))
@@ -91,7 +92,7 @@ test "a relief whose Accept is overtaken by a withdrawal is told so" with scenar
 test "a relief whose Accept is overtaken by an edit sees it, and can then accept"
     with scenarios, test_tabs {
   play(() => {
-    (center, (bo, bo_id)) = (open_center(), invited("Bo"))
+    (center, (bo, bo_id)) = (open_center(), joined_with_id("Bo"))
     was = TaskDetails { title: "Cook", post_id: center.kitchen }
     number = center.admin.send(Server.work.add(was))
     offer_to(center.admin, "top", bo_id)
@@ -130,7 +131,7 @@ test "someone who steps down is told who will cover, and can leave them a note"
 test "a holder can leave any post but the top one while an offer is waiting, which ends it"
     with scenarios, test_tabs {
   play(() => {
-    (center, ann, (bo, bo_id)) = (open_center(), joined("Ann"), invited("Bo"))
+    (center, ann, (bo, bo_id)) = (open_center(), joined("Ann"), joined_with_id("Bo"))
     ann.send(Server.staffing.take_post(center.shelter))
     offer_to(ann, center.shelter, bo_id)
     offer_to(center.admin, "top", bo_id)
@@ -154,12 +155,12 @@ test "a holder can leave any post but the top one while an offer is waiting, whi
 
 test "a briefing from an earlier shift isn't offered for reuse" with scenarios {
   play(() => {
-    (center, ann, (bo, bo_id)) = (open_center(), joined("Ann"), invited("Bo"))
+    (center, ann, (bo, bo_id)) = (open_center(), joined("Ann"), joined_with_id("Bo"))
     ann.send(Server.staffing.take_post(center.shelter))
     offer_to(ann, center.shelter, bo_id, "All quiet.")
     expect ann.send(Server.briefings.unused_note(center.shelter)) == "All quiet."
     bo.send(Server.handovers.accept(waiting_terms(bo)))
-    bo.send(Server.staffing.vacate(helpers.tenure(bo, center.shelter), none))
+    bo.send(Server.staffing.vacate(tenure(bo, center.shelter), none))
     scenarios.wait(1m)
     ann.send(Server.staffing.take_post(center.shelter))
     expect ann.send(Server.briefings.unused_note(center.shelter)) == ""
@@ -168,7 +169,7 @@ test "a briefing from an earlier shift isn't offered for reuse" with scenarios {
 
 test "a holder's time in a post starts when they accept it" with scenarios, test_tabs {
   play(() => {
-    (center, ann, (bo, bo_id)) = (open_center(), joined("Ann"), invited("Bo"))
+    (center, ann, (bo, bo_id)) = (open_center(), joined("Ann"), joined_with_id("Bo"))
     ann.send(Server.staffing.take_post(center.shelter))
     scenarios.wait(1h)
     offer_to(ann, center.shelter, bo_id)
@@ -186,7 +187,7 @@ test "a holder's time in a post starts when they accept it" with scenarios, test
 test "a waiting offer says when it was made, with the day once that has passed"
     with scenarios, test_tabs {
   play(() => {
-    (center, ann, (_, bo_id)) = (open_center(), joined("Ann"), invited("Bo"))
+    (center, ann, (_, bo_id)) = (open_center(), joined("Ann"), joined_with_id("Bo"))
     ann.send(Server.staffing.take_post(center.shelter))
     offer_to(ann, center.shelter, bo_id)
     tab = ann.open_tab("/")
@@ -214,7 +215,7 @@ test "a waiting offer says when it was made, with the day once that has passed"
 type Reading { center: Center, tab: BrowserTab }
 
 fn Reading.new() -> Reading {
-  (center, ann, (bo, bo_id)) = (open_center(), joined("Ann"), invited("Bo"))
+  (center, ann, (bo, bo_id)) = (open_center(), joined("Ann"), joined_with_id("Bo"))
   ann.send(Server.staffing.take_post(center.shelter))
   bo.send(Server.staffing.take_post(center.logistics))
   _ = add_task(center.admin, center.logistics, "Order cots")

@@ -2,38 +2,17 @@ import calls { Edit }
 import tasks
 import test_tabs { BrowserTab, css, open_tab }
 import server/scenarios { TestClient, anonymous, checkpoint, kill, start }
-import ./account { mailed_code, signed_in }
 import ./helpers {
-  Center, add_task, last_logged, my_tasks, offer_to, open_center, tenure, waiting_terms,
+  Center, add_post, add_task, answerers, everyone, id_of, joined, joined_with_id, last_logged,
+  mailed_code, my_tasks, offer_to, open_center, signed_in, waiting_terms, whole_log,
 }
 import ./main { play }
 import ./people
 import ./reset
-import ./roles { Role }
 import ./staffing
 import ./offers
 import ./board
-import ./logbook
 import ./work
-
-// Returns someone whom the admin has invited, and their account's id.
-pub fn invited(name: Str, role: Role = :responder) -> (TestClient, Text) {
-  (admin, since) = (signed_in("admin"), checkpoint())
-  admin.send(Server.people.invite(name, "{name.lower_ascii()}@example.com", role))
-  anonymous().send(Server.reset.set_password(mailed_code(name, since), "a-password"))
-  (signed_in(name), id_of(admin, name))
-}
-
-// In the order of their names.
-pub fn everyone(staff: TestClient) -> List<Account> {
-  staff.send(Server.people.list(Query { page_size: 1_000 })).rows
-}
-
-pub fn id_of(staff: TestClient, name: Str) -> Text {
-  accounts = everyone(staff)
-  email = "{name.lower_ascii()}@example.com"
-  copy (accounts.first_where(it => it.email == email) else panic("not listed")).id
-}
 
 test "an admin invites someone as staff, demotes them, and disables them"
     with scenarios, test_tabs {
@@ -60,7 +39,7 @@ test "an admin invites someone as staff, demotes them, and disables them"
 
 test "staff can't give a role, or change their equals or an admin" with scenarios {
   play(() => {
-    ((ann, _), _) = (invited("ann", :coordinator), invited("bo", :coordinator))
+    (ann, _) = (joined("ann", :coordinator), joined("bo", :coordinator))
     inviting = Server.people.invite("cy", "cy@example.com", :coordinator)
     expect ann.send(inviting) fails e and e.kind is :forbidden
     for person in everyone(ann) {
@@ -71,7 +50,7 @@ test "staff can't give a role, or change their equals or an admin" with scenario
 
 test "an admin can disable another, even the first, but not themselves" with scenarios {
   play(() => {
-    ((ann, ann_id), first) = (invited("ann", :admin), signed_in("admin"))
+    ((ann, ann_id), first) = (joined_with_id("ann", :admin), signed_in("admin"))
     ann.send(Server.people.disable(id_of(ann, "admin"), false))
     expect everyone(first) fails e and e.kind is :signed_out
     expect ann.send(Server.people.disable(ann_id, false)) fails e and e.kind is :forbidden
@@ -80,7 +59,7 @@ test "an admin can disable another, even the first, but not themselves" with sce
 
 test "disabling a relief withdraws their offer" with scenarios {
   play(() => {
-    (center, (ann, _), (_, bo_id)) = (open_center(), invited("Ann"), invited("Bo"))
+    (center, ann, (_, bo_id)) = (open_center(), joined("Ann"), joined_with_id("Bo"))
     ann.send(Server.staffing.take_post(center.shelter))
     offer_to(ann, center.shelter, bo_id)
     center.admin.send(Server.people.disable(bo_id, false))
@@ -94,7 +73,7 @@ test "disabling a relief withdraws their offer" with scenarios {
 test "someone who is disabled as they take or accept a post is never left holding it"
     with scenarios {
   play(() => {
-    (center, (ann, ann_id)) = (open_center(), invited("Ann"))
+    (center, (ann, ann_id)) = (open_center(), joined_with_id("Ann"))
     offer_to(center.admin, "top", ann_id)
     (seen, is_accepting, arriver) = (waiting_terms(ann), each(false, true), each(0, 1))
     accepts_top = each(false, true)
@@ -117,23 +96,23 @@ test "someone who is disabled as they take or accept a post is never left holdin
 
 test "a holder's account can't be removed as if it were an invitation" with scenarios {
   play(() => {
-    (center, (ann, ann_id)) = (open_center(), invited("Ann"))
+    (center, (ann, ann_id)) = (open_center(), joined_with_id("Ann"))
     ann.send(Server.staffing.take_post(center.shelter))
     expect center.admin.send(Server.people.withdraw(ann_id)) fails e and e.kind is :invalid
-    expect helpers.answerers(ann)[2] == "Ann"
+    expect answerers(ann)[2] == "Ann"
   })
 }
 
 test "people choose their own names, but not each other's" with scenarios, test_tabs {
   play(() => {
-    (center, _) = (open_center(), invited("Ann"))
+    (center, _) = (open_center(), joined("Ann"))
     tab = center.admin.open_tab("/account")
     tab.type("Your name, as others see it", "ann")
     tab.click("Change name")
     expect tab.is_visible("Someone else has that name. Add an initial or a department.")
     tab.type("Your name, as others see it", "Dana")
     tab.click("Change name")
-    expect helpers.answerers(center.admin)[0] == "Dana"
+    expect answerers(center.admin)[0] == "Dana"
     expect last_logged(center.admin) == "Admin (now Dana) changed their name to Dana"
     expect center.admin.send(Server.people.invite("Dana", "d@example.com", :responder)) fails e
       and e.kind is :invalid
@@ -143,7 +122,7 @@ test "people choose their own names, but not each other's" with scenarios, test_
 test "nobody passes for someone else by a space or an unseen character in their name"
     with scenarios {
   play(() => {
-    ((bo, _), admin) = (invited("Bo"), signed_in("admin"))
+    (bo, admin) = (joined("Bo"), signed_in("admin"))
     admin.send(Server.people.invite("Ann Lee", "ann@example.com", :responder))
     for name in ["Ann  Lee", "Ann\u{a0}Lee", "Ann Lee\u{200b}", "A\u{ad}nn Lee"] {
       expect bo.send(Server.account.rename(Edit.of("Bo", name))) fails e
@@ -160,7 +139,7 @@ test "nobody passes for someone else by a space or an unseen character in their 
 
 test "no new name contains “(now”, however that's written" with scenarios {
   play(() => {
-    ((bo, _), admin) = (invited("Bo"), signed_in("admin"))
+    (bo, admin) = (joined("Bo"), signed_in("admin"))
     refusal = "A name can't contain “(now”, which is how the log marks a new name."
     for name in ["Fire Chief (now Ann)", "Fire Chief ( NOW Ann)", "Bo \u{ff08}n\u{200b}ow Ann)"] {
       expect bo.send(Server.account.rename(Edit.of("Bo", name))) fails e and e.message == refusal
@@ -189,7 +168,7 @@ test "each admin whom the settings add has a name of their own" with scenarios {
 // There are more people than are read or kept at once, and they weren't invited in order.
 test "People is searched, sorted and paged across everyone" with scenarios, test_tabs {
   play(() => {
-    (admin, (co, _)) = (signed_in("admin"), invited("Co", :coordinator))
+    (admin, co) = (signed_in("admin"), joined("Co", :coordinator))
     for count in 0..230 {
       number = count * 7 % 230
       sender = if number % 2 == 0 { copy admin } else { copy co }
@@ -231,7 +210,7 @@ test "People is searched, sorted and paged across everyone" with scenarios, test
 type Theft { center: Center, co: TestClient, mal: TestClient, mal_id: Text }
 
 fn Theft.new() -> Theft {
-  (center, (co, _), (mal, mal_id)) = (open_center(), invited("Co", :coordinator), invited("Mal"))
+  (center, co, (mal, mal_id)) = (open_center(), joined("Co", :coordinator), joined_with_id("Mal"))
   Theft { center, co, mal, mal_id }
 }
 
@@ -250,11 +229,6 @@ fn holders(client: TestClient) -> List<Text> {
   client.send(Server.board.posts()).map(it => if it.tenure is none { "" } else { it.answerer.name })
 }
 
-// Newest first.
-fn whole_log(client: TestClient) -> List<Text> {
-  client.send(Server.logbook.page(none, none)).lines.map(line => "{line.name} {line.deed}")
-}
-
 fn is_signed_out(client: TestClient) -> Bool {
   client.post_call(Server.account.my_name()).status() == 401
 }
@@ -262,8 +236,8 @@ fn is_signed_out(client: TestClient) -> Bool {
 test "disabling someone empties their posts, even one that they took after the page asked"
     with scenarios, test_tabs {
   play(() => {
-    (Theft { center, co, mal, .. }, (ann, _), (bo, bo_id)) =
-      (Theft(), invited("Ann"), invited("Bo"))
+    (Theft { center, co, mal, .. }, ann, (bo, bo_id)) =
+      (Theft(), joined("Ann"), joined_with_id("Bo"))
     mal.send(Server.staffing.take_post(center.operations))
     mal.send(Server.staffing.take_post(center.kitchen))
     ann.send(Server.staffing.take_post(center.shelter))
@@ -279,7 +253,7 @@ test "disabling someone empties their posts, even one that they took after the p
     tab.click("Disable Mal")
 
     expect is_signed_out(mal) and holders(co) == ["Admin", "", "Ann", "", ""]
-    expect whole_log(co)[..3].sorted() == [
+    expect whole_log(co).reversed()[..3].sorted() == [
       "Co stood Mal down from Kitchen, which Ann now covers",
       "Co stood Mal down from Logistics, which Admin now covers",
       "Co stood Mal down from Operations, which Admin now covers",
@@ -296,7 +270,7 @@ test "disabling someone empties their posts, even one that they took after the p
 test "whoever disables the top post's holder accepts that post, with the tasks that it has by then"
     with scenarios, test_tabs {
   play(() => {
-    (theft, (bo, bo_id)) = (Theft(), invited("Bo"))
+    (theft, (bo, bo_id)) = (Theft(), joined_with_id("Bo"))
     Theft { center, co, mal, .. } = theft
     _ = add_task(co, "top", "Task 1")
     theft.give_mal_the_top()
@@ -341,7 +315,7 @@ test "nothing changes if someone has come to hold the top post since the page as
 
 test "holding a post doesn't change who may disable whom" with scenarios {
   play(() => {
-    (Theft { center, co, mal, mal_id }, (ann, _)) = (Theft(), invited("Ann"))
+    (Theft { center, co, mal, mal_id }, ann) = (Theft(), joined("Ann"))
     mal.send(Server.staffing.take_post(center.operations))
     log = whole_log(co)
     for (client, id) in [(copy co, id_of(co, "admin")), (ann, mal_id)] {
@@ -365,7 +339,7 @@ test "nobody is disabled, or given the top post, if the question is declined"
 
 test "the top post stays with whoever it was handed to after the page asked" with scenarios {
   play(() => {
-    (theft, (bo, bo_id)) = (Theft(), invited("Bo"))
+    (theft, (bo, bo_id)) = (Theft(), joined_with_id("Bo"))
     theft.give_mal_the_top()
     offer_to(theft.mal, "top", bo_id)
     bo.send(Server.handovers.accept(waiting_terms(bo)))
@@ -377,7 +351,7 @@ test "the top post stays with whoever it was handed to after the page asked" wit
 test "if two admins disable each other at once, the one who is left holds the top post"
     with scenarios {
   play(() => {
-    (first, (mal, mal_id)) = (open_center().admin, invited("Mal", :admin))
+    (first, (mal, mal_id)) = (open_center().admin, joined_with_id("Mal", :admin))
     (admins, targets, lead) = ([copy first, mal], [mal_id, id_of(first, "admin")], each(0, 1))
     replies = tasks.map_index(2, i => {
       who = (i + lead) % 2
@@ -408,10 +382,10 @@ test "disabling happens whole and once, even if the server crashes or its disk f
 
     same_call.send(disabling)
     expect whole_log(co)
-      == [
-        "Co stood Mal down from Kitchen, which Co now covers",
+      == log + [
         "Co took over Duty Officer from Mal",
-      ] + log
+        "Co stood Mal down from Kitchen, which Co now covers",
+      ]
   })
 }
 
@@ -433,7 +407,7 @@ test "someone can be disabled while the list of offers can't be fetched" with sc
 // Mal holds this many new posts, and has offered each to Co with a task and a note on it.
 fn Theft.pile_up(self, posts: Int) {
   for count in 0..posts {
-    id = helpers.add_post(@center.admin, @center.kitchen, "Post {count}")
+    id = add_post(@center.admin, @center.kitchen, "Post {count}")
     @mal.send(Server.staffing.take_post(id))
     @mal.send(Server.work.add_note(add_task(@mal, id, "Work"), "Done soon"))
     offer_to(@mal, id, id_of(@co, "Co"))
@@ -465,7 +439,7 @@ test "what People needs doesn't grow with anyone's posts, offers or tasks"
 test "nor does it grow with anyone's invitations, once there's a page of people"
     with scenarios, test_tabs {
   play(() => {
-    (Theft { co, .. }, (thief, _), more) = (Theft(), invited("Thief", :admin), each(1, 60))
+    (Theft { co, .. }, thief, more) = (Theft(), joined("Thief", :admin), each(1, 60))
     var at_first = 0
     for count in 100..130 + more {
       if count == 130 { at_first = bytes_for_people(co) }

@@ -1,43 +1,41 @@
 import calls { Seen }
 import test_tabs { css }
-import server/scenarios { TestClient }
-import ./account { joined }
+import server/scenarios
 import ./chart
 import ./handovers
-import ./helpers { add_task, offer_to, open_center, waiting_terms }
+import ./helpers {
+  add_task, answerers, briefings_of, joined, joined_with_id, offer_to, open_center, tenure,
+  waiting_terms,
+}
 import ./main { play }
-import ./people { invited }
 import ./staffing
 import ./board
 
-fn notes(client: TestClient, post_id: Str) -> List<Text>? {
-  client.send(Server.post_page.get(post_id)).briefings.map(all => all.map(it => it.note))
-}
-
 test "briefings follow the post, and are kept from everyone else" with scenarios {
   play(() => {
-    (center, ann, (bo, bo_id), cy) = (open_center(), joined("Ann"), invited("Bo"), joined("Cy"))
+    (center, ann, (bo, bo_id), cy) =
+      (open_center(), joined("Ann"), joined_with_id("Bo"), joined("Cy"))
     cy.send(Server.staffing.take_post(center.operations))
     ann.send(Server.staffing.take_post(center.shelter))
-    expect notes(bo, center.shelter) is none
+    expect briefings_of(bo, center.shelter) is none
     offer_to(ann, center.shelter, bo_id, "The code is 4411.")
     for reader in [copy ann, copy bo, copy center.admin] {
-      expect notes(reader, center.shelter) is some(["The code is 4411."])
+      expect briefings_of(reader, center.shelter) is some(["Ann: The code is 4411."])
     }
 
-    expect notes(cy, center.shelter) is none
+    expect briefings_of(cy, center.shelter) is none
     expect cy.send(Server.briefings.latest_for_me(center.shelter)) is none
     bo.send(Server.handovers.accept(waiting_terms(bo)))
-    expect notes(ann, center.shelter) is none
-    bo.send(Server.staffing.vacate(helpers.tenure(bo, center.shelter), "We're full."))
-    expect notes(cy, center.shelter) is some(["We're full.", "The code is 4411."])
+    expect briefings_of(ann, center.shelter) is none
+    bo.send(Server.staffing.vacate(tenure(bo, center.shelter), "We're full."))
+    expect briefings_of(cy, center.shelter) is some(["Bo: We're full.", "Ann: The code is 4411."])
 
     center.admin.send(Server.chart.remove(Seen.of(board.PostName {
       id: center.shelter,
       title: "Shelter Lead",
     })))
 
-    expect notes(cy, center.shelter) fails e and e.kind is :not_found
+    expect briefings_of(cy, center.shelter) fails e and e.kind is :not_found
   })
 }
 
@@ -68,7 +66,7 @@ test "a post's page has its tasks, and only the buttons that each person may use
 test "a coordinator who meant to stand Ann down doesn't unseat her relief"
     with scenarios, test_tabs {
   play(() => {
-    (center, ann, (bo, bo_id)) = (open_center(), joined("Ann"), invited("Bo"))
+    (center, ann, (bo, bo_id)) = (open_center(), joined("Ann"), joined_with_id("Bo"))
     ann.send(Server.staffing.take_post(center.shelter))
     office = center.admin.open_tab("/posts/{center.shelter}")
     office.click("Stand Ann down from Shelter Lead")
@@ -76,6 +74,6 @@ test "a coordinator who meant to stand Ann down doesn't unseat her relief"
     bo.send(Server.handovers.accept(waiting_terms(bo)))
     scenarios.wait(3s)
     office.click("Leave it empty")
-    expect office.has_text(css("body"), "has changed since") and helpers.answerers(bo)[2] == "Bo"
+    expect office.has_text(css("body"), "has changed since") and answerers(bo)[2] == "Bo"
   })
 }

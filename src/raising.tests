@@ -2,14 +2,13 @@ import calls { Edit, Seen }
 import tasks
 import test_tabs { css }
 import server/scenarios { TestClient, kill, move_clock, power_loss, start }
-import ./account { joined, signed_in }
 import ./handovers
 import ./helpers {
-  add_arrival_duty, add_headcount, add_task, duties_of, headcount, last_logged, at, first_duty,
-  my_tasks, offer_to, open_center, tenure, version, wait_until, waiting_terms,
+  add_arrival_duty, add_headcount, add_task, at, duties_of, first_duty, headcount, joined,
+  joined_with_id, last_logged, my_tasks, offer_to, open_center, signed_in, tenure, version,
+  wait_until, waiting_terms,
 }
 import ./main { play }
-import ./people { invited }
 import ./staffing
 import ./standing_duties
 import ./board { PostName }
@@ -19,6 +18,7 @@ import ./task_lists
 import ./task_table
 import ./task_page
 import ./chart
+import ./people
 
 // Someone's tasks, oldest first, as in "#1 Headcount, due 10:30, 2 missed".
 fn owed(client: TestClient) -> List<Text> {
@@ -39,8 +39,8 @@ fn clock_time(moment: Moment) -> Text {
 test "taking a post or accepting it raises its arrival duties in order, unless they're still open"
     with scenarios {
   play(() => {
-    (center, (co, _), ann, (bo, bo_id)) =
-      (open_center(), invited("Co", :coordinator), joined("Ann"), invited("Bo"))
+    (center, co, ann, (bo, bo_id)) =
+      (open_center(), joined("Co", :coordinator), joined("Ann"), joined_with_id("Bo"))
     _ = add_arrival_duty(co, center.shelter, "Check the radio", minutes_allowed: 10)
     _ = add_arrival_duty(co, center.shelter, "Walk the building")
     _ = add_arrival_duty(co, center.kitchen, "Check the gas")
@@ -55,7 +55,7 @@ test "taking a post or accepting it raises its arrival duties in order, unless t
     _ = ann.send(Server.work.finish(version(1, 1)))
     offer_to(ann, center.shelter, bo_id)
     seen = waiting_terms(bo)
-    wait_until(11)
+    wait_until(at(11))
     bo.send(Server.handovers.accept(seen))
     expect owed(bo) == ["#2 Walk the building", "#3 Check the radio, due 11:10"]
   })
@@ -136,7 +136,7 @@ test "whoever disables the top post's holder has arrived, however many open task
   set_time_limit(5m)
   play(() => {
     (center, (co, co_id), (mal, mal_id)) =
-      (open_center(), invited("Co", :coordinator), invited("Mal"))
+      (open_center(), joined_with_id("Co", :coordinator), joined_with_id("Mal"))
     offer_to(center.admin, "top", mal_id)
     mal.send(Server.handovers.accept(waiting_terms(mal)))
     for _ in 0..2_000 { _ = add_task(co, center.logistics, "Work") }
@@ -151,7 +151,7 @@ test "whoever disables the top post's holder has arrived, however many open task
     // The duties outlast the account that added them.
     center.admin.send(Server.people.disable(co_id, true))
     expect owed(center.admin)[2_000..] == ["#2001 Call the mayor"]
-    wait_until(10, 1)
+    wait_until(at(10, 1))
     expect owed(center.admin)[2_000..] == ["#2001 Call the mayor", "#2002 Headcount, due 10:30"]
   })
 }
@@ -165,30 +165,30 @@ fn next_round(client: TestClient, post_id: Str) -> Moment? {
 test "a round is missed while the duty's task is open on any post, and that task keeps the count"
     with scenarios {
   play(() => {
-    (center, (co, _), ann) = (open_center(), invited("Co", :coordinator), joined("Ann"))
+    (center, co, ann) = (open_center(), joined("Co", :coordinator), joined("Ann"))
     admin = center.admin
     ann.send(Server.staffing.take_post(center.shelter))
     _ = add_headcount(co, center.shelter)
-    wait_until(10, 5)
+    wait_until(at(10, 5))
     was = ann.send(Server.task_page.get(1, none)).details
     _ = ann.send(Server.work.update(1, Edit.of(was, TaskDetails {
       ..was,
       post_id: center.logistics,
     })))
 
-    wait_until(14, 5)
+    wait_until(at(14, 5))
     expect owed(admin) == ["#1 Headcount, due 10:30, 2 missed"] and owed(ann).is_empty()
     expect last_logged(ann) == "Ann moved #1 “Headcount” to Logistics"
     admin.send(Server.work.cancel(version(1, 2)))
 
-    wait_until(16, 1)
+    wait_until(at(16, 1))
     expect owed(ann) == ["#2 Headcount, due 16:30"]
     expect admin.send(Server.work.reopen(version(1, 3))) fails e
       and e.message.starts_with("Task #2 ")
     _ = ann.send(Server.work.finish(version(2, 1)))
     admin.send(Server.work.reopen(version(1, 3)))
     expect owed(admin) == ["#1 Headcount, due 10:30, 2 missed"]
-    wait_until(18, 1)
+    wait_until(at(18, 1))
     expect owed(admin) == ["#1 Headcount, due 10:30, 3 missed"]
     expect admin.send(Server.task_page.get(3, none)) fails e and e.kind is :not_found
   })
@@ -196,17 +196,17 @@ test "a round is missed while the duty's task is open on any post, and that task
 
 test "after an outage, tasks and rounds stand as if the server had kept running" with scenarios {
   play(() => {
-    (center, (co, _)) = (open_center(), invited("Co", :coordinator))
+    (center, co) = (open_center(), joined("Co", :coordinator))
     _ = add_headcount(co, center.shelter)
-    wait_until(9, 30)
+    wait_until(at(9, 30))
     kill()
-    wait_until(14, 45)
+    wait_until(at(14, 45))
     start([])
-    wait_until(14, 46)
+    wait_until(at(14, 46))
     for _ in 0..2 {
       expect owed(center.admin) == ["#1 Headcount, due 10:30, 2 missed"]
       expect next_round(co, center.shelter) == at(16)
-      wait_until(15)
+      wait_until(at(15))
       power_loss()
       start([])
       scenarios.wait(10s)
@@ -235,22 +235,22 @@ test "a round counts once through crashes, a failing disk and a clock that's set
 test "a raised task makes a relief look again, but a missed round or an edited duty doesn't"
     with scenarios {
   play(() => {
-    (center, (co, _), ann, (bo, bo_id)) =
-      (open_center(), invited("Co", :coordinator), joined("Ann"), invited("Bo"))
+    (center, co, ann, (bo, bo_id)) =
+      (open_center(), joined("Co", :coordinator), joined("Ann"), joined_with_id("Bo"))
     ann.send(Server.staffing.take_post(center.shelter))
     id = add_headcount(co, center.shelter)
     offer_to(ann, center.shelter, bo_id)
-    wait_until(9, 55)
+    wait_until(at(9, 55))
     early = waiting_terms(bo)
-    wait_until(10, 1)
+    wait_until(at(10, 1))
     expect bo.send(Server.handovers.accept(early)) fails e
       and e.message.contains("Look at them again")
     seen = waiting_terms(bo)
 
-    wait_until(11)
+    wait_until(at(11))
     urgent = DutyDetails { ..headcount, priority: :urgent }
     _ = co.send(Server.standing_duties.update(id, Edit.of(headcount, urgent), none))
-    wait_until(12, 1)
+    wait_until(at(12, 1))
     bo.send(Server.handovers.accept(seen))
     expect owed(bo) == ["#1 Headcount, due 10:30, 1 missed"]
     expect bo.send(Server.task_lists.mine())[0].priority is :high
@@ -260,18 +260,18 @@ test "a raised task makes a relief look again, but a missed round or an edited d
 test "pausing, editing, passing up and removing a duty leave its tasks and its schedule alone"
     with scenarios {
   play(() => {
-    (center, (co, _)) = (open_center(), invited("Co", :coordinator))
+    (center, co) = (open_center(), joined("Co", :coordinator))
     admin = center.admin
     id = add_headcount(co, center.shelter)
-    wait_until(10, 10)
+    wait_until(at(10, 10))
     _ = admin.send(Server.work.finish(version(1, 1)))
-    wait_until(11)
+    wait_until(at(11))
     co.send(Server.standing_duties.set_paused(first_duty(co, center.shelter), true))
-    wait_until(14, 30)
+    wait_until(at(14, 30))
     co.send(Server.standing_duties.set_paused(first_duty(co, center.shelter), false))
     expect owed(admin).is_empty() and next_round(co, center.shelter) == at(16)
 
-    wait_until(16, 5)
+    wait_until(at(16, 5))
     beds = DutyDetails { ..headcount, title: "Bed count", kind: :repeating(60) }
     _ = co.send(Server.standing_duties.update(id, Edit.of(headcount, beds), none))
     expect owed(admin) == ["#2 Headcount, due 16:30"] and next_round(co, center.shelter) == at(18)
@@ -280,12 +280,12 @@ test "pausing, editing, passing up and removing a duty leave its tasks and its s
     co.send(Server.chart.remove(Seen.of(PostName { id: center.shelter, title: "Shelter Lead" })))
     expect duties_of(co, center.operations).map(duty => duty.version.details) == [beds]
 
-    wait_until(18, 1)
+    wait_until(at(18, 1))
     expect owed(admin) == ["#3 Bed count, due 18:30"]
       and next_round(co, center.operations) == at(19)
     expect admin.send(Server.task_lists.mine())[0].post.title == "Operations"
     co.send(Server.standing_duties.remove(first_duty(co, center.operations)))
-    wait_until(19, 1)
+    wait_until(at(19, 1))
     expect owed(admin) == ["#3 Bed count, due 18:30"]
   })
 }
@@ -298,14 +298,14 @@ test "a task keeps the details that it was raised with, whatever happens to its 
     id = admin.send(Server.standing_duties.add("top", first, at(10)))
     var latest = copy first
     for number, description in ["Count the cots.", "Count the pets.", ""] {
-      wait_until(10 + 2 * number, 1)
+      wait_until(at(10 + 2 * number, 1))
       admin.send(Server.work.cancel(version(number + 1, 1)))
       edited = DutyDetails { ..headcount, description }
       _ = admin.send(Server.standing_duties.update(id, Edit.of(latest, edited), none))
       latest = edited
     }
 
-    wait_until(16, 1)
+    wait_until(at(16, 1))
     admin.send(Server.standing_duties.remove(first_duty(admin, "top")))
     expect [1, 2, 3, 4].map(number => Text(details_of(admin, number).description))
       == ["Count the cots.", "Count the cots.", "Count the pets.", ""]
@@ -337,7 +337,7 @@ test "a round has the same outcome if someone acts before the job has got to it"
   play(() => {
     admin = open_center().admin
     id = add_headcount(admin, "top")
-    wait_until(10, 1)
+    wait_until(at(10, 1))
     (deed, seen) = (Deed.all[each(0..5)], first_duty(admin, "top"))
     beds = DutyDetails { ..headcount, title: "Bed count", kind: :repeating(5) }
     if deed is not :finish | :cancel { admin.send(Server.work.cancel(version(1, 1))) }
@@ -368,7 +368,7 @@ test "neither resuming nor reopening takes in a round that the job hasn't got to
   play(() => {
     admin = open_center().admin
     _ = add_headcount(admin, "top")
-    wait_until(10, 1)
+    wait_until(at(10, 1))
     admin.send(Server.work.cancel(version(1, 1)))
     is_paused = each(false, true)
     admin.send(Server.standing_duties.set_paused(first_duty(admin, "top"), is_paused))
@@ -410,15 +410,14 @@ test "after a long outage, tasks are numbered in the order of their rounds" with
 test "a round puts a marked task on an open screen, though nobody has done anything"
     with scenarios, test_tabs {
   play(() => {
-    (center, (co, _), ann, bo) =
-      (open_center(), invited("Co", :coordinator), joined("Ann"), joined("Bo"))
+    (center, co, ann, bo) = (open_center(), joined("Co", :coordinator), joined("Ann"), joined("Bo"))
     ann.send(Server.staffing.take_post(center.operations))
     _ = add_headcount(co, center.shelter)
-    wait_until(9, 59)
+    wait_until(at(9, 59))
     tab = ann.open_tab("/")
     expect tab.count(css(".task-title")) == 0
 
-    wait_until(10, 1)
+    wait_until(at(10, 1))
     expect tab.texts(css(".task-title")) == ["Headcount"]
     expect tab.texts(css(".facts > span"))
       == ["#1", "High", "Standing duty", "From Shelter Lead (empty)", "Due 10:30 AM"]
@@ -428,11 +427,11 @@ test "a round puts a marked task on an open screen, though nobody has done anyth
       == "#1 “Headcount” was raised for Shelter Lead, as a standing duty"
     tab.close()
 
-    wait_until(10, 10)
+    wait_until(at(10, 10))
     bo.send(Server.staffing.take_post(center.shelter))
-    wait_until(10, 50)
+    wait_until(at(10, 50))
     _ = bo.send(Server.work.finish(version(1, 1)))
-    wait_until(12, 1)
+    wait_until(at(12, 1))
     expect owed(bo) == ["#2 Headcount, due 12:30"]
   })
 }
@@ -442,11 +441,11 @@ test "a task says how many rounds it missed in each list and on its page, open o
   play(() => {
     admin = open_center().admin
     _ = add_headcount(admin, "top")
-    wait_until(12, 1)
+    wait_until(at(12, 1))
     _ = add_task(admin, "top", "Cook")
     expect admin.open_tab("/").texts(css(".raised")) == ["Standing duty", "1 round missed"]
 
-    wait_until(14, 5)
+    wait_until(at(14, 5))
     tab = admin.open_tab("/")
     marks: List<Text> = ["Standing duty", "2 rounds missed"]
     expect tab.is_visible("Overdue since 10:30 AM")
@@ -456,7 +455,7 @@ test "a task says how many rounds it missed in each list and on its page, open o
     }
 
     tab.click("Finish")
-    wait_until(16, 1)
+    wait_until(at(16, 1))
     expect tab.is_visible("Reopen") and tab.texts(css(".raised")) == marks
     tab.click("Reopen")
     expect tab.has_text(css("body"), "Task #3 is open for the same standing duty.")
@@ -472,7 +471,7 @@ test "an arrival's task, whose due time isn't on the minute, can be edited once 
     _ = add_arrival_duty(center.admin, center.kitchen, "Check the gas", minutes_allowed: 1)
     scenarios.wait(12345ms)
     center.admin.send(Server.staffing.take_post(center.kitchen))
-    wait_until(9, 5)
+    wait_until(at(9, 5))
     tab = center.admin.open_tab("/tasks/1")
     tab.click("Edit or move")
     tab.type("What has to be done", "Shut off the gas")

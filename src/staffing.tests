@@ -1,8 +1,7 @@
 import tasks
 import test_tabs { css }
 import server/scenarios { becomes_true }
-import ./account { joined }
-import ./helpers { answerers, last_logged, open_center, tenure }
+import ./helpers { add_post, answerers, joined, last_logged, open_center, tenure }
 import ./main { play }
 import ./post { top_id }
 import ./chart
@@ -90,7 +89,7 @@ test "the chart shows every post, even if each is under the last" with scenarios
   play(() => {
     center = open_center()
     var id = copy center.kitchen
-    for level in 4..200 { id = helpers.add_post(center.admin, id, "Level {level}") }
+    for level in 4..200 { id = add_post(center.admin, id, "Level {level}") }
     tab = center.admin.open_tab("/chart")
     titles = tab.texts(css(".box .title"))
     expect titles.size == 201 and titles[199..] == ["Level 199", "Logistics"]

@@ -1,7 +1,7 @@
 import test_tabs { css }
 import server/scenarios
-import ./account { signed_in }
 import ./board
+import ./helpers { signed_in }
 import ./main { play }
 
 test "the standard chart can be loaded under a lone top post, and only then"

@@ -1,15 +1,13 @@
 import json
 import test_tabs { css }
 import server/scenarios { TestClient }
-import ./account { joined }
 import ./board { PostName }
 import ./chart
 import ./helpers {
-  add_arrival_duty, add_headcount, at, duties_of, first_duty, headcount, last_logged, my_tasks,
-  offer_to, open_center, wait_until,
+  add_arrival_duty, add_headcount, at, duties_of, first_duty, headcount, joined, joined_with_id,
+  last_logged, my_tasks, offer_to, open_center, wait_until,
 }
 import ./main { play }
-import ./people { invited }
 import ./staffing
 import ./post_page
 
@@ -20,7 +18,7 @@ fn titles(client: TestClient, post_id: Str) -> List<Text> {
 test "a coordinator adds, edits, pauses, resumes and removes a duty, and each is logged once"
     with scenarios {
   play(() => {
-    (center, (co, _)) = (open_center(), invited("Co", :coordinator))
+    (center, co) = (open_center(), joined("Co", :coordinator))
     id = add_headcount(co, center.shelter)
     beds = DutyDetails { ..headcount, title: "Bed count" }
     _ = co.send(Server.standing_duties.update(id, Edit.of(headcount, beds), none))
@@ -207,7 +205,7 @@ test "a coordinator adds a duty of each kind, which everyone then sees" with sce
       DutyDetails { title: "Check the radio", kind: :on_arrival, description: "Use channel 4." },
     ]
 
-    wait_until(9, 59)
+    wait_until(at(9, 59))
     seen = ann.open_tab("/posts/{center.shelter}")
     expect seen.texts(css(".duty-title")) == ["Headcount", "Check the radio"]
     expect seen.texts(css(".schedule")) == [
@@ -224,14 +222,14 @@ test "a coordinator edits a duty while a round comes, and then moves, pauses, re
   play(() => {
     admin = open_center().admin
     _ = add_headcount(admin, "top")
-    wait_until(9, 59)
+    wait_until(at(9, 59))
     tab = admin.open_tab("/posts/top")
     tab.click("Change Headcount")
     tab.click("Edit")
     tab.type("What has to be done", "Bed count")
     tab.type("Interval, in minutes", "60")
     tab.type("Minutes allowed (optional)", "")
-    wait_until(10, 1)
+    wait_until(at(10, 1))
     tab.click("Save")
     expect tab.texts(css(".schedule")) == ["Every 60 minutes. The next round is at 12:00 PM."]
 
@@ -241,7 +239,7 @@ test "a coordinator edits a duty while a round comes, and then moves, pauses, re
     tab.click("Save")
     tab.click("Change Bed count")
     tab.click("Pause")
-    wait_until(10, 6)
+    wait_until(at(10, 6))
     expect tab.is_visible("Paused")
     expect tab.texts(css(".schedule"))
       == ["Every 60 minutes. If resumed, its next round is at 11:05 AM."]
@@ -259,7 +257,7 @@ test "a coordinator edits a duty while a round comes, and then moves, pauses, re
 test "an offer lists its own post's duties, and not those of a post that it covers"
     with scenarios, test_tabs {
   play(() => {
-    (center, ann, (bo, bo_id)) = (open_center(), joined("Ann"), invited("Bo"))
+    (center, ann, (bo, bo_id)) = (open_center(), joined("Ann"), joined_with_id("Bo"))
     _ = add_arrival_duty(center.admin, center.shelter, "Check the radio", minutes_allowed: 10)
     _ = add_arrival_duty(center.admin, center.shelter, "Walk the building")
     _ = add_arrival_duty(center.admin, center.kitchen, "Check the gas")

@@ -2,15 +2,16 @@
 // whether each step is allowed, so a wrong refusal is caught as surely as a wrong change.
 import calls { CallError, Edit, Seen }
 import server/scenarios { TestClient, kill, move_clock, start, wait }
-import ./account { signed_in }
 import ./board { PostName }
 import ./chart
 import ./handovers
-import ./helpers { add_task, at, duties_of, my_tenures, offer_to, open_center, tenure }
+import ./helpers {
+  add_task, at, duties_of, id_of, joined_with_id, my_tenures, offer_to, open_center, signed_in,
+  tenure,
+}
 import ./main { play }
 import ./off_duty
 import ./offers
-import ./people { id_of, invited }
 import ./post { PostDetails, top_id }
 import ./post_page
 import ./staffing
@@ -22,6 +23,7 @@ import ./task_page { TaskPage }
 import ./task_table
 import ./work
 import ./workload
+import ./people
 
 type Who = Int where 0 <= it <= 2    // 0 is the admin.
 type Which = Int where 0 <= it <= 4  // 0 is the top post.
@@ -226,7 +228,8 @@ type Shift {
 }
 
 fn Shift.new() -> Shift {
-  (center, (ann, ann_id), (bo, bo_id)) = (open_center(), invited("Ann"), invited("Bo"))
+  (center, (ann, ann_id), (bo, bo_id)) =
+    (open_center(), joined_with_id("Ann"), joined_with_id("Bo"))
   Shift {
     user_ids: [id_of(center.admin, "admin"), ann_id, bo_id],
     crew: [center.admin, ann, bo],

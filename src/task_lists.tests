@@ -1,7 +1,6 @@
 import test_tabs { css }
 import server/scenarios { becomes_true, wait }
-import ./account { joined }
-import ./helpers { add_task, my_tasks, open_center }
+import ./helpers { add_task, joined, my_tasks, open_center }
 import ./main { play }
 import ./staffing
 import ./work

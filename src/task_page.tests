@@ -1,7 +1,6 @@
 import test_tabs { css }
 import server/scenarios { becomes_true }
-import ./account { joined }
-import ./helpers { add_task, my_tasks, open_center }
+import ./helpers { add_task, joined, my_tasks, open_center, version }
 import ./main { play }
 import ./staffing
 import ./work
@@ -33,8 +32,8 @@ test "a long history is shown a page at a time, and lists keep the latest note"
     _ = add_task(admin, "top", "Cook")
     for note in ["No gas", "Gas is back"] { admin.send(Server.work.add_note(1, note)) }
     for round in 0..25 {
-      admin.send(Server.work.cancel(helpers.version(1, 2 * round + 1)))
-      admin.send(Server.work.reopen(helpers.version(1, 2 * round + 2)))
+      admin.send(Server.work.cancel(version(1, 2 * round + 1)))
+      admin.send(Server.work.reopen(version(1, 2 * round + 2)))
     }
 
     tab = admin.open_tab("/")

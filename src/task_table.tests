@@ -1,7 +1,6 @@
 import test_tabs { BrowserTab, css }
 import server/scenarios { wait }
-import ./account { joined }
-import ./helpers { add_task, open_center, version }
+import ./helpers { add_task, joined, open_center, version }
 import ./main { play }
 import ./staffing
 import ./work

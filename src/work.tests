@@ -1,8 +1,7 @@
 import server/backend
 import server/saved_state
 import server/scenarios { anonymous, kill, start, wait }
-import ./account { joined }
-import ./helpers { add_task, last_logged, my_tasks, open_center, version }
+import ./helpers { add_task, joined, last_logged, my_tasks, open_center, tenure, version }
 import ./main { play }
 import ./post { Holder, Post, PostDetails, top_id }
 import ./staffing
@@ -141,7 +140,7 @@ test "whoever finished a task can reopen it after they've stepped down" with sce
     ann.send(Server.staffing.take_post(center.kitchen))
     finished =
       ann.send(Server.work.finish(version(add_task(center.admin, center.kitchen, "Cook"), 1)))
-    ann.send(Server.staffing.vacate(helpers.tenure(ann, center.kitchen), none))
+    ann.send(Server.staffing.vacate(tenure(ann, center.kitchen), none))
     ann.send(Server.work.reopen(Seen.of(finished)))
     expect my_tasks(center.admin) == ["Cook"]
   })

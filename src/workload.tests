@@ -1,8 +1,7 @@
 import calls { Edit }
 import test_tabs { BrowserTab, css }
 import server/scenarios { TestClient, becomes_true }
-import ./account { joined }
-import ./helpers { add_task, at, open_center, version, wait_until }
+import ./helpers { add_task, at, joined, open_center, version, wait_until }
 import ./main { play }
 import ./staffing
 import ./task { TaskDetails }
@@ -90,9 +89,9 @@ test "urgent and overdue tasks say where help is needed, on screens that stay op
     _ = ann.send(Server.work.add(fuel))
 
     (home, chart) = (ann.open_tab("/"), ann.open_tab("/chart"))
-    wait_until(9, 29)
+    wait_until(at(9, 29))
     expect pressed(home, ".wanted") == ["Kitchen", "Logistics"] and heaviest(ann) == ["Bo"]
-    wait_until(9, 31)
+    wait_until(at(9, 31))
     expect pressed(home, ".wanted") == ["Logistics, 1 overdue", "Kitchen"]
 
     was = TaskDetails { title: "Cook", post_id: center.kitchen }
@@ -129,7 +128,7 @@ test "an empty post ranks by all the open tasks that it would take over, and the
       due: at(9, 1),
     }))
 
-    wait_until(9, 2)
+    wait_until(at(9, 2))
     expect pressed(ann.open_tab("/"), ".wanted") == [
       "Operations, 1 urgent, 2 overdue",
       "Logistics, 1 urgent, 1 overdue",
