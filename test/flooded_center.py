@@ -1,66 +1,12 @@
-#!/usr/bin/env python3
+#!/usr/bin/env -S python3 -B
 """Has one responder add the longest tasks that they can, as many as they can, and checks that the
 duty officer, who answers for them all, can still hand the top post to a relief. Then has
 that relief take every post and fill the server with notes, and checks that they can be disabled. Both
 changes of hands raise as many of the longest arrival duties as the center may have."""
-import http.client, json, os, re, subprocess, time
+from helpers import fill_server, joined, running_server, signed_in
 
-PASSWORD = "a-long-password"
 ENOUGH = 70_000  # More than an acceptance can name.
 POSTS, DUTIES = 200, 500
-
-
-def wait_for(find):
-    for _ in range(300):
-        if found := find():
-            return found
-        time.sleep(0.1)
-    raise SystemExit("the server didn't start, or didn't send its mail")
-
-
-def connect():
-    connection = http.client.HTTPConnection("127.0.0.1", int(os.environ["PORT"]), timeout=30)
-    try:
-        connection.connect()
-        return connection
-    except ConnectionError:
-        return None
-
-
-class Client:
-    def __init__(self):
-        self.connection, self.headers = wait_for(connect), {"content-type": "application/json"}
-
-    def send(self, path, **arguments):
-        self.connection.request("POST", f"/_calls/{path}", json.dumps(arguments), self.headers)
-        reply = self.connection.getresponse()
-        if cookies := reply.headers.get_all("set-cookie"):
-            self.headers["cookie"] = "; ".join(cookie.split(";")[0] for cookie in cookies)
-        return reply.status, json.loads(reply.read())
-
-    def call(self, path, **arguments):
-        status, result = self.send(path, **arguments)
-        assert status == 200, (path, status, result)
-        return result
-
-
-def signed_in(name):
-    client = Client()
-    client.call("account/sign_in", email=f"{name}@example.com", password=PASSWORD)
-    return client
-
-
-def mailed_codes():
-    with open("flooded.log") as log:
-        return re.findall(r"/reset#([\w.-]+)", log.read())
-
-
-def invited(admin, name):
-    earlier = len(mailed_codes())
-    admin.call("people/invite", name=name, email=f"{name}@example.com", role="responder")
-    [code] = wait_for(lambda: mailed_codes()[earlier:])
-    Client().call("reset/set_password", code=code, password=PASSWORD)
-    return signed_in(name)
 
 
 def flood(client):
@@ -70,15 +16,6 @@ def flood(client):
             assert status == 400 and "open tasks" in result["message"], (status, result)
             return added
     return ENOUGH
-
-
-def fill_server(client):
-    for _ in range(ENOUGH):
-        status, result = client.send("work/add_note", number=1, note="🔥" * 1000)
-        if status != 200:
-            assert status == 507, (status, result)
-            return
-    raise SystemExit("the server never filled up")
 
 
 def check_shutting_out(admin, thief, thief_id):
@@ -102,7 +39,7 @@ def check_shutting_out(admin, thief, thief_id):
 def check():
     admin = signed_in("admin")
     admin.call("chart/open_center", title="Duty Officer")
-    ann, bo = invited(admin, "ann"), invited(admin, "bo")
+    ann, bo = joined(admin, "ann"), joined(admin, "bo")
     added = flood(ann)
     admin.call("work/add", details={"title": "Cook", "post_id": "top"})
     for _ in range(DUTIES):
@@ -117,18 +54,5 @@ def check():
     check_shutting_out(admin, bo, bo_id)
 
 
-def run(check, memory):
-    settings = {
-        "ADMIN_EMAIL": "admin@example.com", "ADMIN_PASSWORD": PASSWORD, "SMTP": "log", "STET_MEMORY": memory,
-    }
-    with open("flooded.log", "w") as log:
-        server = subprocess.Popen([os.environ["PROGRAM"]], env=os.environ | settings, stdout=log, stderr=log)
-    try:
-        return check()
-    finally:
-        server.terminate()
-        server.wait()
-
-
-if __name__ == "__main__":
-    run(check, memory="256M")
+with running_server(memory="256M"):
+    check()

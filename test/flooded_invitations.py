@@ -1,7 +1,7 @@
 #!/usr/bin/env -S python3 -B
 """Has an admin with the longest name send thousands of invitations and fill the server with notes, and
 checks that they can still be found on People and disabled, which ends all of those."""
-from flooded_center import PASSWORD, Client, fill_server, invited, mailed_codes, run, signed_in, wait_for
+from helpers import PASSWORD, Client, fill_server, joined, mailed_codes, running_server, signed_in, wait_for
 
 INVITATIONS = 3_000
 
@@ -14,7 +14,7 @@ def check():
     admin = signed_in("admin")
     admin.call("chart/open_center", title="Duty Officer")
     admin.call("work/add", details={"title": "Cook", "post_id": "top"})
-    mal = invited(admin, "mal")
+    mal = joined(admin, "mal")
     admin.call("people/set_role", id=listed(admin)["mal@example.com"], role="admin")
     mal.call("account/rename", change={"was": "mal", "now": "🔥" * 100})
     for number in range(INVITATIONS):
@@ -37,5 +37,7 @@ def check_links(codes):
         assert (status, refusal.get("code")) == (400, "bad-link"), (status, refusal)
 
 
-codes = run(check, memory="96M")
-run(lambda: check_links(codes), memory="256M")  # The full one has no room to hash a password.
+with running_server(memory="96M"):
+    codes = check()
+with running_server(memory="256M"):  # The full one has no room to hash a password.
+    check_links(codes)
