@@ -1,6 +1,6 @@
 import test_tabs { BrowserTab, open_tab }
 import server/scenarios { Reply, anonymous, checkpoint }
-import ./helpers { joined, mailed_code, sign_in_by_form }
+import ./helpers { everyone, joined, mailed_code, open_center, sign_in_by_form }
 import ./main { play }
 
 fn post_join(name: Str, code: Text?) -> Reply {
@@ -56,5 +56,23 @@ test "nobody joins under a name that someone else has" with scenarios {
     refusal = if anyone_may_join { "Someone else has that name" } else { "You need an invitation" }
     joining = Server.account.join("Admin", "ann@example.com", "a-password", code)
     expect anonymous().post_call(joining).contains(refusal)
+  })
+}
+
+test "a request to join is forbidden, with or without a code, and mails nothing" with scenarios {
+  play(() => {
+    (admin, _, _) = (open_center().admin, joined("Ann"), joined("Bo"))
+    since = checkpoint()
+    for code in [none, some(Text("123456"))] {
+      joining = Server.account.join("Zed", "zed@example.com", "a-password", code)
+      expect anonymous().send(joining) fails e
+        and e.kind is :forbidden
+        and e.message == "You need an invitation to join."
+    }
+
+    scenarios.wait(1m)
+    expect since.outgoing_calls("MAIL").is_empty()
+    expect everyone(admin).map(person => person.name) == ["Admin", "Ann", "Bo"]
+    expect anonymous().send(Server.account.sign_in("zed@example.com", "a-password")) fails _
   })
 }

@@ -54,6 +54,28 @@ test "Escape and Cancel ask before they discard a briefing that's been typed"
   })
 }
 
+test "a coordinator who stands someone down is only asked about words, and signs what they write"
+    with scenarios, test_tabs {
+  play(() => {
+    (center, ann, field) = (open_center(), joined("Ann"), Form.step_down.field)
+    ann.send(Server.staffing.take_post(center.shelter))
+    tab = center.admin.open_tab("/posts/{center.shelter}")
+    tab.click("Stand Ann down from Shelter Lead")
+    tab.type(field, "   ")
+    tab.press("escape")
+    expect tab.count(css("dialog")) == 0
+
+    tab.click("Stand Ann down from Shelter Lead")
+    tab.type(field, "Her radio is dead.")
+    tab.press("escape")
+    expect tab.is_visible(question)
+    tab.click("Keep writing")
+    tab.click("Leave it empty")
+    expect tab.texts(css("blockquote")) == ["Her radio is dead."]
+    expect tab.texts(css("figcaption")) == ["Admin, Mar 1, 9:00 AM"]
+  })
+}
+
 type Act = write | erase | escape | cancel
 type Answer = keep_writing | escape | discard
 type Acts = List<(Act, Answer)> where it.size <= 8

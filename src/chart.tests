@@ -1,6 +1,8 @@
 import test_tabs { css }
 import server/scenarios { TestClient, becomes_true }
-import ./helpers { add_post, add_task, joined, last_logged, open_center, signed_in }
+import ./helpers {
+  Center, add_post, add_task, joined, last_logged, open_center, signed_in, whole_log,
+}
 import ./main { play }
 
 // The chart, with a dash for each level that a post is below the top.
@@ -68,6 +70,29 @@ test "removing a post leaves those under it on the chart" with scenarios {
       id: top_id,
       title: "Duty Officer",
     }))) fails e and e.message == "The top post can't be removed."
+  })
+}
+
+test "a reordering isn't logged, and a save or a removal is logged once" with scenarios {
+  play(() => {
+    Center { admin, operations, shelter, kitchen, logistics } = open_center()
+    earlier = whole_log(admin)
+    admin.send(Server.chart.move(logistics, top_id, operations))
+    described = PostDetails { title: "Kitchen", purpose: "Feeds the shelter." }
+    _ = admin.send(
+      Server.chart.update(kitchen, Edit.of(PostDetails { title: "Kitchen" }, described))
+    )
+    renamed = PostDetails { title: "Canteen", purpose: "Feeds everyone." }
+    _ = admin.send(Server.chart.update(kitchen, Edit.of(described, renamed)))
+    admin.send(Server.chart.remove(Seen.of(PostName { id: shelter, title: "Shelter Lead" })))
+
+    expect whole_log(admin)
+      == earlier + [
+        "Admin changed what Kitchen is for",
+        "Admin renamed Kitchen to Canteen",
+        "Admin removed Shelter Lead",
+      ]
+    expect drawn(admin) == ["Duty Officer", "-Logistics", "-Operations", "--Canteen"]
   })
 }
 

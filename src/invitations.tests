@@ -1,6 +1,7 @@
 import calls { Edit }
 import tasks
 import test_tabs { BrowserTab, css }
+import extra/data_table { Query }
 import server/password_reset
 import server/saved_state
 import server/scenarios { TestClient, anonymous, checkpoint, kill, move_clock, start, wait }
@@ -62,6 +63,24 @@ test "invitations end with the disabling, and don't wait for the job that clears
     wait(2h)
     expect scenarios.stored_rows("names").size == 4 and not joins_by(night)
     expect scenarios.stored_rows("invitations").size == 3
+  })
+}
+
+test "a sender's disabling ends a disabled invitee's invitation, and none that an invitee has sent"
+    with scenarios {
+  play(() => {
+    (admin, (mal, mal_id)) = (open_center().admin, joined_with_id("Mal", :admin))
+    expect joins_by(send_invitation(mal, "Dee", :coordinator))
+    (eve, _) = (send_invitation(signed_in("Dee"), "Eve"), send_invitation(mal, "Gus"))
+    admin.send(Server.people.disable(id_of(admin, "Gus"), false))
+    expect admin.send(Server.people.list(Query { search: "mal" })).rows.map(it => it.name)
+      == ["Mal"]
+
+    expect admin.send(Server.people.holdings(mal_id)).invitations == 1
+    admin.send(Server.people.disable(mal_id, false))
+    listed = everyone(admin)
+    expect listed.map(person => person.name) == ["Admin", "Dee", "Eve", "Mal"]
+    expect listed[2].is_invited and listed[2].invited_by == "Dee" and joins_by(eve)
   })
 }
 

@@ -156,3 +156,18 @@ test "a new name or title may have any space, and no other white space, wherever
     }
   })
 }
+
+test "a name with two faults is refused for the first, and a title isn't held to a name's rules"
+    with scenarios {
+  play(() => {
+    (admin, _, bo) = (open_center().admin, joined("Ann"), joined("Bo"))
+    for name in ["Ann\t", "Bo\n(now Ann)"] { check_name_is_refused(admin, bo, name, name_in_lines) }
+
+    hidden = "That name has hidden characters. Type it again without them."
+    for name in ["Ann\u{200e}", "Bo\u{200e} (now Ann)"] {
+      check_name_is_refused(admin, bo, name, hidden)
+    }
+
+    for title in ["Kitchen (now closed)", "Ann"] { _ = add_post(admin, top_id, title) }
+  })
+}

@@ -268,6 +268,26 @@ test "a relief is asked to look again at a task that came long ago, if it comes 
   })
 }
 
+test "a relief with two offers is only asked to look again at the one that changed"
+    with scenarios, test_tabs {
+  play(() => {
+    (center, ann, (bo, bo_id)) = (open_center(), joined("Ann"), joined_with_id("Bo"))
+    for id in [center.shelter, center.logistics] {
+      ann.send(Server.staffing.take_post(id))
+      offer_to(ann, id, bo_id)
+    }
+
+    reading = Reading { center, tab: bo.open_tab("/") }
+    _ = add_task(center.admin, center.kitchen, "Check the gas")
+    scenarios.wait(5s)
+    reading.tab.click("Accept Logistics")
+    expect last_logged(bo) == "Bo relieved Ann as Logistics, with 0 open tasks"
+    scenarios.wait(1s)  // Or his next press might be taken for half of a double click.
+    expect not reading.accepts() and reading.accepts()
+    expect last_logged(bo) == "Bo relieved Ann as Shelter Lead, with 1 open task"
+  })
+}
+
 // The first four change the offer's tasks, if there's one to change.
 type Meanwhile = add | retitle | cancel | move_away | add_elsewhere | note | nothing
 

@@ -3,8 +3,8 @@ import tasks
 import test_tabs { BrowserTab, css, open_tab }
 import server/scenarios { TestClient, anonymous, checkpoint, kill, start }
 import ./helpers {
-  Center, add_post, add_task, answerers, everyone, id_of, joined, joined_with_id, last_logged,
-  mailed_code, my_tasks, offer_to, open_center, signed_in, waiting_terms, whole_log,
+  Center, add_arrival_duty, add_post, add_task, answerers, everyone, id_of, joined, joined_with_id,
+  last_logged, mailed_code, my_tasks, offer_to, open_center, signed_in, waiting_terms, whole_log,
 }
 import ./main { play }
 import ./people
@@ -205,6 +205,20 @@ test "People is searched, sorted and paged across everyone" with scenarios, test
   })
 }
 
+test "People keeps its search and its order through a reload" with scenarios, test_tabs {
+  play(() => {
+    (admin, _, _) = (open_center().admin, joined("Ann"), joined("Bo"))
+    (tab, search) = (admin.open_tab("/people"), css("input[type=search]"))
+    tab.type(search, "responder")
+    scenarios.wait(2s)
+    tab.click("Name")
+    scenarios.wait(2s)
+    tab.reload()
+    expect tab.value(search) == "responder"
+    expect tab.texts(css("tbody .email")) == ["bo@example.com", "ann@example.com"]
+  })
+}
+
 // ## Shutting out a stolen account
 
 type Theft { center: Center, co: TestClient, mal: TestClient, mal_id: Text }
@@ -284,6 +298,31 @@ test "whoever disables the top post's holder accepts that post, with the tasks t
     expect is_signed_out(mal) and holders(co) == ["Co", "", "", "", ""]
     expect my_tasks(co) == ["Task 1", "Task 2"] and bo.send(Server.offers.mine()).is_empty()
     expect last_logged(co) == "Co took over Duty Officer from Mal"
+  })
+}
+
+test "disabling logs the takeover, its arrival task, each stand-down and then each withdrawal"
+    with scenarios {
+  play(() => {
+    (center, ann, (bo, bo_id)) = (open_center(), joined("Ann"), joined_with_id("Bo"))
+    admin = center.admin
+    offer_to(admin, "top", bo_id)
+    bo.send(Server.handovers.accept(waiting_terms(bo)))
+    bo.send(Server.staffing.take_post(center.kitchen))
+    ann.send(Server.staffing.take_post(center.logistics))
+    offer_to(ann, center.logistics, bo_id)
+    _ = add_arrival_duty(admin, "top", "Call the mayor")
+
+    earlier = whole_log(admin)
+    admin.send(Server.people.disable(bo_id, true))
+    expect whole_log(admin)
+      == earlier + [
+        "Admin took over Duty Officer from Bo",
+        "#1 “Call the mayor” was raised for Duty Officer, as a standing duty",
+        "Admin stood Bo down from Kitchen, which Admin now covers",
+        "Admin withdrew the offer of Logistics",
+      ]
+    expect holders(admin) == ["Admin", "", "", "", "Ann"] and my_tasks(admin) == ["Call the mayor"]
   })
 }
 
