@@ -52,7 +52,6 @@ textarea[name=note] { min-height: 8rem }
 .sign-in-again[open] { display: grid; gap: 1rem }
 .sign-in-again > .row { order: -1 }
 .sign-in-again::backdrop { background: var(--background) }
-fieldset[name=code] { display: contents }
 
 /* On a phone's card, an address has a line to itself. */
 td.email { flex-basis: 100% }

@@ -1,11 +1,9 @@
-// Joining, signing in, and a user's own account.
+// Signing in, and a user's own account.
 import calls { Edit }
 import error
 import server/backend { Password, Session, Tx, User }
 import server/members
-import ../share/joining { anyone_may_join }
 import ./access
-import ./account_mail
 import ./labels
 import ./logbook
 import ./roles { Role }
@@ -72,12 +70,9 @@ fn own_name(db: State, user: User) -> UserName {
 export query is_coordinator(user: User) -> Bool { access.is_coordinator(user) }
 export query is_admin(user: User) -> Bool { user.role >= Role.admin.rank() }
 
-// The page calls this twice: the first call mails a code, and the second brings it. Without that, a
-// stranger could take someone's address, and be given their records by staff who go by it. The
-// function that's passed last runs in the transaction that adds the user. It can refuse them or
-// save rows.
+// People only join by invitation. No screen calls this, but whoever does is told so.
 export mutation join(
-  edit session: Session,
+  edit _session: Session,
   name: UserName,
   email: Text,
   password: Password,
@@ -85,11 +80,8 @@ export mutation join(
 ) by anyone {
   safe to repeat
 
-  if not anyone_may_join { fail calls.forbidden("You need an invitation to join.") }
-  account_mail.check_can_send()
-  backend.sign_up_with_code(edit session, email, password, code, database, (draft, user) => {
-    set_name(edit draft.state, edit draft.tx, user.id, name)
-  })
+  _ = (name, email, password, code)  // A request spells out these names, so they can't take a `_`.
+  fail calls.forbidden("You need an invitation to join.")
 }
 
 export mutation sign_in(edit session: Session, email: Text, password: Password) by anyone {

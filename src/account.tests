@@ -1,27 +1,7 @@
-import test_tabs { BrowserTab, open_tab }
-import server/scenarios { Reply, anonymous, checkpoint }
-import ./helpers { everyone, joined, mailed_code, open_center, sign_in_by_form }
+import test_tabs { open_tab }
+import server/scenarios { anonymous, checkpoint }
+import ./helpers { everyone, joined, open_center, sign_in_by_form }
 import ./main { play }
-
-fn post_join(name: Str, code: Text?) -> Reply {
-  anonymous().post_call(Server.account.join(name, "{name}@example.com", "a-password", code))
-}
-
-pub fn join_by_form(tab: BrowserTab, name: Str) {
-  if not anyone_may_join {
-    _ = joined(name)
-    return sign_in_by_form(tab, name, "a-password")
-  }
-
-  tab.click("Create an account")
-  tab.type("Email", "{name}@example.com")
-  tab.type("Name", name)
-  tab.type("Password", "a-password")
-  since = checkpoint()
-  tab.click("Join")
-  tab.type("Code", mailed_code(name, since))
-  tab.click("Join")
-}
 
 test "signing in takes the right password, which its owner can change" with scenarios, test_tabs {
   play(() => {
@@ -37,38 +17,20 @@ test "signing in takes the right password, which its owner can change" with scen
   })
 }
 
-test "nobody joins without the code that was mailed to their address" with scenarios {
-  play(() => {
-    since = checkpoint()
-    _ = post_join("ann", none)
-    code = if anyone_may_join { mailed_code("ann", since) } else { "" }
-    refusal = if anyone_may_join { "That code is wrong" } else { "You need an invitation" }
-    expect post_join("bo", code).contains(refusal)
-    expect anonymous().send(Server.account.sign_in("bo@example.com", "a-password")) fails _
-  })
-}
-
-test "nobody joins under a name that someone else has" with scenarios {
-  play(() => {
-    since = checkpoint()
-    _ = post_join("ann", none)
-    code = if anyone_may_join { mailed_code("ann", since) } else { "" }
-    refusal = if anyone_may_join { "Someone else has that name" } else { "You need an invitation" }
-    joining = Server.account.join("Admin", "ann@example.com", "a-password", code)
-    expect anonymous().post_call(joining).contains(refusal)
-  })
-}
-
 test "a request to join is forbidden, with or without a code, and mails nothing" with scenarios {
   play(() => {
     (admin, _, _) = (open_center().admin, joined("Ann"), joined("Bo"))
-    since = checkpoint()
-    for code in [none, some(Text("123456"))] {
-      joining = Server.account.join("Zed", "zed@example.com", "a-password", code)
+    (since, name) = (checkpoint(), each("Zed", "Admin"))
+    for code in [none, some(Text("")), some(Text("123456"))] {
+      joining = Server.account.join(name, "zed@example.com", "a-password", code)
       expect anonymous().send(joining) fails e
         and e.kind is :forbidden
         and e.message == "You need an invitation to join."
     }
+
+    // This one doesn't follow the parameters if they're renamed.
+    request = `{"name":"Zed","email":"zed@example.com","password":"a-password","code":"123456"}`
+    expect anonymous().post("/_calls/account/join", request).contains("You need an invitation")
 
     scenarios.wait(1m)
     expect since.outgoing_calls("MAIL").is_empty()

@@ -27,7 +27,7 @@ import ./roles { Role }
 import ./staffing
 import ./state { database, State }
 
-// If the role went to whoever joined first, a stranger could take over a new server. A new
+// Everyone else joins by invitation, so the first account comes from the settings. A new
 // ADMIN_EMAIL adds another admin, who can then disable any that can't sign in.
 pub fn add_first_admin() {
   members.add_admin_from_env_with(

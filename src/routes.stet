@@ -55,7 +55,6 @@ pub fn add(edit router: backend.Router) {
   work.add_routes(edit router)
   workload.add_routes(edit router)
   backend.add_sign_out(edit router, database)
-  router.background(() => account_mail.send_codes(database))
   router.background(() => account_mail.send_links(database))
   router.background(() => {
     jobs.when_due(database, db => db.standing_duties.times(it => it.next_round), raising.catch_up)
