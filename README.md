@@ -22,7 +22,7 @@ Sign in at http://127.0.0.1:8081, and set your name under Your account. Open the
 ## How sure the rules are
 The proofs are about the server, and take the word of Stet's store and its sign-in. They say what can't happen. That an allowed change does happen is only tested, apart from taking an empty post, and a full server may refuse any change. [REVIEWS.md](REVIEWS.md) has what reviews have found.
 
-**Proved for every change that the server can make** (src/rules.stet, src/state.stet and src/soundness.stet):
+**Proved for every change that the server can make** (src/rules/, src/state.stet and src/soundness.stet):
 - The top post is never emptied, removed or put under another, and every post leads up to it. Every task's post is on the chart.
 - Nobody is put in a post by someone else, and a held post only passes to the relief that it was on offer to. The one exception is the top post, which a coordinator can take from a holder who is disabled. That the holder is disabled is checked on every call.
 - A holder's time in a post starts when they come to hold it, and isn't moved.
@@ -74,7 +74,7 @@ Only tested: that a briefing is saved with the words that were typed, in its aut
 
 **Checked at the start,** on data that another release saved: the server won't run on a broken chart, a task or a standing duty with no post, a duty with two open tasks, or an offer with no briefing.
 
-**Only tested:** everything on the page, each refusal and its wording, and what happens with races, lost replies, crashes and screens that are out of date. src/rules.tests breaks each rule on purpose. Generated charts and shifts are compared with plain models, which say what's allowed, whose list each task is on, what each arrival and round raises, each load, and who may read a briefing. Other models say which invitations let someone in, and when a relief has to look again. test/large_center.py runs 200 posts and 3,000 tasks through the built server, and then 2,000 posts and 500 repeating duties, and has someone go off duty from 1,999. test/flooded_center.py hands over the top post after a responder has added all the tasks that they can. It then disables that post's holder, who has filled the server with notes. Both raise 500 of the longest arrival duties. test/flooded_invitations.py finds and disables someone who has sent 3,000 invitations and filled the server. src/routes.tests checks that the screens' queries need little memory after a long history.
+**Only tested:** everything on the page, each refusal and its wording, and what happens with races, lost replies, crashes and screens that are out of date. The tests in src/rules/ break each rule on purpose. Generated charts and shifts are compared with plain models, which say what's allowed, whose list each task is on, what each arrival and round raises, each load, and who may read a briefing. Other models say which invitations let someone in, and when a relief has to look again. test/large_center.py runs 200 posts and 3,000 tasks through the built server, and then 2,000 posts and 500 repeating duties, and has someone go off duty from 1,999. test/flooded_center.py hands over the top post after a responder has added all the tasks that they can. It then disables that post's holder, who has filled the server with notes. Both raise 500 of the longest arrival duties. test/flooded_invitations.py finds and disables someone who has sent 3,000 invitations and filled the server. src/routes.tests checks that the screens' queries need little memory after a long history.
 
     stet prove --thorough
     stet test --thorough --scripts
