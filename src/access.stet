@@ -1,6 +1,7 @@
 // Who may do what. Queries and mutations ask these functions, and don't test the user themselves.
 import calls
-import server/backend { User }
+import server/backend { Staff, User }
+import server/members
 import server/private_rows { Private }
 import ./account
 import ./board { Tenure }
@@ -12,6 +13,18 @@ import ./state { State }
 import ./task { Task }
 
 pub fn is_coordinator(user: User) -> Bool { user.role >= Role.coordinator.rank() }
+
+pub fn is_admin(user: User) -> Bool { user.role >= Role.admin.rank() }
+
+pub fn check_may_give_roles(staff: Staff) {
+  if staff.role < Role.admin.rank() { fail calls.forbidden("You aren't allowed to do that.") }
+}
+
+// Whether People offers to change this account. server/members refuses any other change itself.
+pub fn may_change_account(staff: Staff, member: members.Member) -> Bool {
+  member.role < staff.role
+    or (member.role == staff.role and staff.role >= Role.admin.rank() and member.id != staff.id)
+}
 
 // Everyone who is signed in may see every post.
 pub fn post(db: State, id: Str) -> Post {

@@ -6,7 +6,6 @@ import server/members
 import ./access
 import ./labels
 import ./logbook
-import ./roles { Role }
 import ./state { database, State }
 
 pub type UserName = state.UserName
@@ -68,7 +67,7 @@ fn own_name(db: State, user: User) -> UserName {
 }
 
 export query is_coordinator(user: User) -> Bool { access.is_coordinator(user) }
-export query is_admin(user: User) -> Bool { user.role >= Role.admin.rank() }
+export query is_admin(user: User) -> Bool { access.is_admin(user) }
 
 // People only join by invitation. No screen calls this, but whoever does is told so.
 export mutation join(
