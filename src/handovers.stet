@@ -10,6 +10,7 @@ import ./logbook
 import ./offers { Terms }
 import ./post { BriefingNote, Holder, Offer, Post, top_id }
 import ./raising
+import ./staffing
 import ./state { State }
 import ./task_lists { open_post }
 
@@ -83,7 +84,11 @@ export mutation accept(user: User, edit db: State, edit tx: Tx, seen: Seen<Terms
     terms,
     "This post's tasks have changed. Look at them again before you accept.",
   )
-  db.posts.put(post_id, Post { ..saved, holder: Holder { user_id: user.id, since: tx.now } })
+  tasks = terms.tasks.size.with_noun("open task", "open tasks")
+  deed = "relieved {account.name_of(db, holder.user_id)} as {saved.details.title}, with {tasks}"
+  staffing.seat(edit db, edit tx, post_id, saved, user.id, deed)
+
+  // For the last claim: the relief now answers for just the posts whose duties reach this one.
   prove every id: Text {
     owed_by(db.posts, id)
       == if duties.reaches(old db.posts, id, post_id, db.posts.size()) {
@@ -94,14 +99,6 @@ export mutation accept(user: User, edit db: State, edit tx: Tx, seen: Seen<Terms
   } by {
     duties.changing_hands(old db.posts, db.posts, post_id, id, db.posts.size())
   }
-
-  tasks = terms.tasks.size.with_noun("open task", "open tasks")
-  deed = "relieved {account.name_of(db, holder.user_id)} as {saved.details.title}, with {tasks}"
-  logbook.record(edit db, edit tx, :staffing(post_id), deed)
-  spec seated = db
-  prove logbook.added_since(db, old db, :staffing(post_id)) > 0
-  raising.on_arrival(edit db, edit tx, post_id)
-  prove logbook.added_since(db, seated, :staffing(post_id)) == 0
 }
 
 export mutation decline(user: User, edit db: State, edit tx: Tx, post_id: Text, offer_id: Text) {
@@ -126,10 +123,8 @@ pub fn take_over_top(edit db: State, edit tx: Tx, top: Post, holder_id: Str) {
     panic("the top post is only taken from someone else, who has been disabled")
   }
 
-  db.posts.put(top_id, Post { ..top, holder: Holder { user_id: tx.user_id, since: tx.now } })
   deed = "took over {top.details.title} from {account.name_of(db, holder_id)}"
-  logbook.record(edit db, edit tx, :staffing(top_id), deed)
-  raising.on_arrival(edit db, edit tx, top_id)
+  staffing.seat(edit db, edit tx, top_id, top, tx.user_id, deed)
 }
 
 // For someone who can no longer sign in to answer them.

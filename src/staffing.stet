@@ -23,12 +23,17 @@ export mutation take_post(user: User, edit db: State, edit tx: Tx, id: Text) {
     fail calls.invalid("{name} already holds {title}. They can offer it to you.")
   }
 
-  db.posts.put(id, Post { ..saved, holder: Holder { user_id: user.id, since: tx.now } })
-  logbook.record(edit db, edit tx, :staffing(id), "took {title}")
-  spec seated = db
-  prove logbook.added_since(db, old db, :staffing(id)) > 0
+  seat(edit db, edit tx, id, saved, user.id, "took {title}")
+}
+
+// Puts someone in a post, logs how they came to it, and raises its arrival duties.
+pub fn seat(edit db: State, edit tx: Tx, id: Str, saved: Post, user_id: Str, deed: Str) {
+  // The rule "each change of holder or offer is logged" rests on this.
+  claim logbook.added_since(db, old db, :staffing(id)) > 0
+
+  db.posts.put(id, Post { ..saved, holder: Holder { user_id, since: tx.now } })
+  logbook.record(edit db, edit tx, :staffing(id), deed)
   raising.on_arrival(edit db, edit tx, id)
-  prove logbook.added_since(db, seated, :staffing(id)) == 0
 }
 
 // A holder steps down, or a coordinator stands them down. The note is for whoever covers the post.

@@ -57,19 +57,26 @@ export mutation disable(staff: Staff, edit db: State, edit tx: Tx, id: Text, acc
     handovers.take_over_top(edit db, edit tx, top, id)
   }
 
-  // Only the takeover raises tasks, and what follows leaves those and their entries alone.
-  spec relieved = db
-  spec had_top = (old db.posts).row(top_id)?.holder?.user_id == id
-  prove if had_top { raising.has_seen_to_all(db, top_id) }
-  prove raising.opens_one_each(old db, db) and raising.logs_new_tasks(old db, db)
+  release_posts(edit db, edit tx, id)
+
+  // For the rule "each change of holder or offer is logged".
   prove logbook.has_logged_each_post(db, old db)
+
+  // For "each change to a task is logged".
+  prove raising.logs_new_tasks(old db, db)
+
+  // For "whoever comes to hold a post has its arrival duties raised".
+  prove if (old db.posts).row(top_id)?.holder?.user_id == id { raising.has_seen_to_all(db, top_id) }
+}
+
+// Empties their posts below the top, and ends the offers that were made to them.
+fn release_posts(edit db: State, edit tx: Tx, id: Str) {
+  // Each post that changes is logged, and any tasks that a takeover has raised are left alone.
+  claim logbook.has_logged_each_post(db, old db)
+  claim identical(db.tasks, old db.tasks) and logbook.has_logged_no_task(db, old db)
+
   staffing.stand_down_everywhere(edit db, edit tx, id)
   handovers.withdraw_offers_to(edit db, edit tx, id)
-  prove logbook.has_logged_each_post(db, relieved)
-  prove logbook.has_logged_each_post(db, old db)
-  prove identical(db.tasks, relieved.tasks) and logbook.has_logged_no_task(db, relieved)
-  prove raising.opens_one_each(old db, db) and raising.logs_new_tasks(old db, db)
-  prove if had_top { raising.has_seen_to_all(db, top_id) }
 }
 
 export mutation enable(staff: Staff, edit _db: State, edit tx: Tx, id: Text) {
