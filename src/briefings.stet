@@ -16,22 +16,22 @@ pub spec fn are_in_place(db: State) -> Bool {
   }
 }
 
-// Saves a note from the caller, and returns its id.
+// Saves a note from the caller under each of these posts, and returns the id that it has there.
 pub fn leave(
   edit db: State,
   edit tx: Tx,
-  post_id: Str,
+  post_ids: [Text],
   relief_id: Text?,
   note: BriefingNote,
 ) -> Text {
   id = tx.new_id()
   briefing = Briefing { author_id: tx.user_id, relief_id, at: tx.now, note }
-  db.briefings.insert((post_id, id), Private(post_id, briefing))
+  file_under_each(edit db, post_ids, id, briefing)
   id
 }
 
 // Each post gets a copy, since who may read a briefing goes by its post.
-pub fn file_under_each(edit db: State, post_ids: [Text], id: Str, briefing: Briefing) {
+fn file_under_each(edit db: State, post_ids: [Text], id: Str, briefing: Briefing) {
   claim identical(db, State { ..old db, briefings: db.briefings })
 
   for post_id in post_ids {

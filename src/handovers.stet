@@ -38,7 +38,7 @@ export mutation offer(
     fail calls.invalid("That person can't sign in, so they couldn't accept.", field: "relief_id")
   }
 
-  id = briefings.leave(edit db, edit tx, post_id, relief_id, note)
+  id = briefings.leave(edit db, edit tx, [post_id], relief_id, note)
   offered = Holder { ..holder, offer: Offer { id, relief_id, at: tx.now }, declined_by: none }
   db.posts.put(post_id, Post { ..saved, holder: offered })
 

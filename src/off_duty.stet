@@ -5,7 +5,7 @@ import ./access
 import ./board { Tenure }
 import ./briefings
 import ./outline
-import ./post { Briefing, BriefingNote, top_id }
+import ./post { BriefingNote, top_id }
 import ./staffing
 import ./state { State }
 
@@ -46,10 +46,7 @@ export mutation go(
   claim identical(tx.members, old tx.members)
 
   ids = step_down(user, edit db, edit tx, seen)
-  if note is some(written) {
-    briefing = Briefing { author_id: user.id, relief_id: none, at: tx.now, note: written }
-    briefings.file_under_each(edit db, ids, tx.new_id(), briefing)
-  }
+  if note is some(written) { _ = briefings.leave(edit db, edit tx, ids, none, written) }
 }
 
 // Returns the posts' ids. This never sees the briefing, which lets privacy.stet prove that it can't

@@ -50,7 +50,7 @@ export mutation vacate(
   if id == top_id { fail top_refusal(saved.details.title) }
 
   db.posts.put(id, Post { ..saved, holder: none })
-  if note is some(written) { _ = briefings.leave(edit db, edit tx, id, none, written) }
+  if note is some(written) { _ = briefings.leave(edit db, edit tx, [id], none, written) }
   log_emptying(edit db, edit tx, id, holder.user_id, duties.answerer(db, id))
 }
 
