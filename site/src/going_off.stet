@@ -3,7 +3,7 @@ import calls { Seen }
 import widgets/dialog
 import ../../src/board { ChartPost, Tenure }
 import ../../src/off_duty
-import ./post_actions { BriefingField, may_discard, task_count }
+import ./briefing_form { BriefingField, briefing_draft, task_count }
 
 // What's shown follows each change, but what's confirmed is `asked`, until the server has refused
 // that and `on.outdated` has renewed it.
@@ -16,15 +16,9 @@ pub view GoOffDutyDialog(
 ) {
   live top = held.first_where(post => post.parent_id is none)
   live may_go = not held.is_empty() and @top is none
-  var typed = ""
+  live draft = briefing_draft(on.close: await on.close())
 
-  action leave() {
-    skip if running
-
-    if await may_discard(@typed) { await on.close() }
-  }
-
-  <dialog.AlertDialog aria-label="Leave all your posts" class="roomy" on.close={leave()}>
+  <dialog.AlertDialog aria-label="Leave all your posts" class="roomy" on.close={@draft.leave()}>
     <form
       on.submit={
         // allow(unchecked-edit): no refresh changes `asked`.
@@ -52,15 +46,15 @@ pub view GoOffDutyDialog(
         }
       </hgroup>
       if @may_go { <PostsToLeave held={held} posts={posts}/> }
-      if @may_go or not @typed.is_blank() {
+      if @may_go or @draft.has_words {
         <BriefingField
+          draft={@draft}
           label="Briefing (optional)"
           posts={if held.size > 1 { "any of these posts" } else { "this post" }}
-          on.input={@typed = value}
         />
       }
       <footer>
-        <button type="button" on.click={leave()}>"Cancel"</button>
+        <button type="button" on.click={@draft.leave()}>"Cancel"</button>
         if @may_go { <button class="primary">"Step down and go off duty"</button> }
       </footer>
     </form>

@@ -2,8 +2,8 @@
 import locale
 import ../../src/board { ChartPost, Tenure }
 import ../../src/briefings
+import ./briefing_quote { BriefingQuote }
 import ./clock
-import ./offer_card { BriefingNote }
 import ./post_actions { PostActions }
 
 pub view HeldPost(post: ChartPost, tenure: Tenure, posts: [ChartPost]) {
@@ -31,7 +31,7 @@ view LatestBriefing(post: ChartPost) {
   if @latest is some(some(briefing)) {
     <details>
       <summary>"Briefing for {post.title}"</summary>
-      <BriefingNote briefing={briefing}/>
+      <BriefingQuote briefing={briefing}/>
     </details>
   }
 }

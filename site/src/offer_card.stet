@@ -1,10 +1,9 @@
 // A post that's on offer to this person, with all that they'd be taking on.
 import calls { Seen }
 import icons { Icon }
-import ../../src/briefings { ShownBriefing }
 import ../../src/handovers
 import ../../src/offers { Terms, WaitingOffer }
-import ./clock
+import ./briefing_quote { BriefingQuote }
 import ./duty_list { DutyList }
 import ./task_list { TaskList }
 
@@ -40,7 +39,7 @@ pub view OfferCard(offer: WaitingOffer) {
       <Icon name={icons.arrow_right_left}/>"Will you relieve {offer.holder} as {offer.title}?"
     </h2>
     <div class="columns">
-      <div class="stack"><h3>"Briefing"</h3><BriefingNote briefing={offer.briefing}/></div>
+      <div class="stack"><h3>"Briefing"</h3><BriefingQuote briefing={offer.briefing}/></div>
       <div class="stack">
         <h3>"It comes with {offer.tasks.size.with_noun("open task", "open tasks")}"</h3>
         <TaskList tasks={offer.tasks}/>
@@ -63,15 +62,4 @@ pub view OfferCard(offer: WaitingOffer) {
       <p class="muted">"{offer.holder} holds it until you accept."</p>
     </div>
   </article>
-}
-
-pub view BriefingNote(briefing: ShownBriefing) {
-  <figure class="briefing">
-    <blockquote class="written">{briefing.note}</blockquote>
-    <figcaption>
-      {briefing.author}
-      if briefing.relief is some(relief) { " to {relief}" }
-      ", {clock.day_and_time(briefing.at, clock.now)}"
-    </figcaption>
-  </figure>
 }

@@ -9,6 +9,7 @@ import ../../src/briefings
 import ../../src/handovers
 import ../../src/offers
 import ../../src/staffing
+import ./briefing_form { BriefingField, briefing_draft, task_count }
 import ./clock
 
 type OpenDialog = offer | step_down
@@ -64,21 +65,11 @@ fn leaving_label(post: ChartPost) -> Text {
   if post.answerer.is_me { "Step down" } else { "Stand {post.answerer.name} down" }
 }
 
-pub fn task_count(post: ChartPost) -> Text {
-  post.carried_tasks.with_noun("open task", "open tasks")
-}
-
 view OfferDialog(post: ChartPost, seen: Seen<Tenure>, on.close) {
   live unused_note = Server.briefings.unused_note(post.id)
-  var typed = ""
+  live draft = briefing_draft(on.close: await on.close())
 
-  action leave() {
-    skip if running
-
-    if await may_discard(@typed) { await on.close() }
-  }
-
-  <dialog.AlertDialog aria-label="Offer {post.title}" class="roomy" on.close={leave()}>
+  <dialog.AlertDialog aria-label="Offer {post.title}" class="roomy" on.close={@draft.leave()}>
     <form
       key={post.id}
       on.submit={
@@ -94,14 +85,14 @@ view OfferDialog(post: ChartPost, seen: Seen<Tenure>, on.close) {
       </hgroup>
       <ReliefPicker holder_id={post.answerer.id}/>
       <BriefingField
+        draft={@draft}
         label="Briefing"
         required
         value={@unused_note else ""}
         placeholder="What's under way, what's at risk, and who is waiting to hear?"
-        on.input={@typed = value}
       />
       <footer>
-        <button type="button" on.click={leave()}>"Cancel"</button>
+        <button type="button" on.click={@draft.leave()}>"Cancel"</button>
         <button class="primary">"Send offer"</button>
       </footer>
     </form>
@@ -133,15 +124,9 @@ view ReliefPicker(holder_id: Str) {
 }
 
 view StepDownDialog(post: ChartPost, seen: Seen<Tenure>, on.close) {
-  var typed = ""
+  live draft = briefing_draft(on.close: await on.close())
 
-  action leave() {
-    skip if running
-
-    if await may_discard(@typed) { await on.close() }
-  }
-
-  <dialog.AlertDialog aria-label="Leave {post.title} empty" class="roomy" on.close={leave()}>
+  <dialog.AlertDialog aria-label="Leave {post.title} empty" class="roomy" on.close={@draft.leave()}>
     <form
       key={post.id}
       on.submit={
@@ -154,38 +139,11 @@ view StepDownDialog(post: ChartPost, seen: Seen<Tenure>, on.close) {
         <p>"Its duties, with {task_count(post)}, will pass up to {post.next_in_line else ""}."</p>
         if post.offer is some(offer) { <p>"The offer to {offer.relief} will end."</p> }
       </hgroup>
-      <BriefingField label="Briefing (optional)" on.input={@typed = value}/>
+      <BriefingField draft={@draft} label="Briefing (optional)"/>
       <footer>
-        <button type="button" on.click={leave()}>"Cancel"</button>
+        <button type="button" on.click={@draft.leave()}>"Cancel"</button>
         <button class="primary">"Leave it empty"</button>
       </footer>
     </form>
   </dialog.AlertDialog>
-}
-
-// The device may be shared, so it keeps no draft.
-pub view BriefingField(label: Str, posts: Str = "this post", ...textarea) {
-  <div>
-    <label>
-      {label} <textarea name="note" aria-describedby="readers" data-never-store="" ...></textarea>
-    </label>
-    <small id="readers" class="muted">
-      "Coordinators, and anyone who later holds, covers or is offered {posts}, can read this."
-    </small>
-  </div>
-}
-
-pub fn may_discard(typed: Str) -> Bool {
-  if typed.is_blank() { return true }
-  is_discarded = await dialog.confirm(
-    "Discard this briefing?",
-    detail: "It hasn't been sent, and no draft is kept.",
-    accept: "Discard",
-    decline: "Keep writing",
-    is_destructive: true,
-  )
-
-  // A browser may send the Escape that declined this to the form too, which mustn't ask again.
-  await sleep(0ms)
-  is_discarded
 }

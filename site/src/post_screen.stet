@@ -6,10 +6,10 @@ import ../../src/board { ChartPost }
 import ../../src/briefings { ShownBriefing }
 import ../../src/post_page
 import ../../src/staffing
+import ./briefing_quote { BriefingQuote }
 import ./clock
 import ./duty_forms { AddDutyButton }
 import ./duty_list { DutyList }
-import ./offer_card { BriefingNote }
 import ./post_actions { PostActions }
 import ./shell { Shell }
 import ./task_forms { AddTaskButton }
@@ -96,7 +96,7 @@ view BriefingsCard(briefings: List<ShownBriefing>?) {
     <h2>"Briefings"</h2>
     if briefings is some(notes) {
       if notes.is_empty() { <p class="muted">"Nobody has left one yet."</p> }
-      for briefing in notes { <BriefingNote briefing={briefing}/> }
+      for briefing in notes { <BriefingQuote briefing={briefing}/> }
     } else {
       <p class="muted">
         "These are only for whoever answers for this post, their relief, and coordinators."
