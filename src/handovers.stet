@@ -52,13 +52,22 @@ export mutation offer(
 }
 
 // The post's tasks aren't touched. They name the post, so they're the relief's from now on.
-export mutation accept(user: User, edit db: State, edit tx: Tx, seen: Seen<Terms>) {
+//
+// `must_look_again` is the page's word that the tasks changed on the screen, where the relief may
+// not have noticed. site/src/looking_again.stet says why it leaves the refusing to this.
+export mutation accept(
+  user: User,
+  edit db: State,
+  edit tx: Tx,
+  seen: Seen<Terms>,
+  must_look_again: Bool = false,
+) {
   // The acceptance names the open tasks that come with the post, each at its latest revision.
   claim if succeeds {
     offers.are_current(old db, seen.value.post_id, seen.value.tasks)
   }
 
-  claim if seen.value.are_unread { fails }
+  claim if must_look_again { fails }
   claim if succeeds { db.posts.row(seen.value.post_id)?.holder?.user_id == user.id }
   claim if succeeds { raising.only_adds_tasks(old db, db, seen.value.post_id) }
 
@@ -79,11 +88,14 @@ export mutation accept(user: User, edit db: State, edit tx: Tx, seen: Seen<Terms
   post_id = seen.value.post_id
   (saved, holder) = access.post_offered_to(db, user, post_id, seen.value.offer_id)
   if holder.user_id == user.id { panic("no post is on offer to its own holder") }
+  look_again = "This post's tasks have changed. Look at them again before you accept."
+  if must_look_again {
+    fail calls.invalid(look_again).with_code("changed_elsewhere")
+  }
+
   terms = offers.terms(db, post_id, seen.value.offer_id)
-  seen.check_unchanged(
-    terms,
-    "This post's tasks have changed. Look at them again before you accept.",
-  )
+  seen.check_unchanged(terms, look_again)
+
   tasks = terms.tasks.size.with_noun("open task", "open tasks")
   deed = "relieved {account.name_of(db, holder.user_id)} as {saved.details.title}, with {tasks}"
   staffing.seat(edit db, edit tx, post_id, saved, user.id, deed)

@@ -134,6 +134,19 @@ test "a relief has to look again after any change to a task that comes with the 
   })
 }
 
+test "an acceptance is refused if the page says to look again, even on the current terms"
+    with scenarios {
+  play(() => {
+    (_, _, bo) = shift_change()
+    terms = waiting_terms(bo)
+    expect bo.send(Server.handovers.accept(terms, must_look_again: true)) fails e
+      and e.code == "changed_elsewhere"
+    expect answerers(bo)[2] == "Ann"
+    bo.send(Server.handovers.accept(terms))
+    expect answerers(bo)[2] == "Bo"
+  })
+}
+
 test "neither a note nor another post's work holds up an acceptance" with scenarios {
   play(() => {
     (center, ann, bo) = shift_change()

@@ -9,9 +9,8 @@ import ./state { database, State }
 import ./task_lists { OpenTask, TaskVersion }
 
 // What a relief agrees to. They send this back, so that they can't accept a task that they haven't
-// been shown, or that has changed since. The page sets `are_unread` if they changed while it showed
-// them, which is refused in the same way. A mutation's refusal also ends a double click.
-pub data Terms { post_id: Text, offer_id: Text, tasks: List<TaskVersion>, are_unread: Bool = false }
+// been shown, or that has changed since.
+pub data Terms { post_id: Text, offer_id: Text, tasks: List<TaskVersion> }
 
 pub fn terms(db: State, post_id: Str, offer_id: Str) -> Terms {
   claim succeeds and are_current(db, post_id, result.tasks)
